@@ -1,0 +1,41 @@
+# Notes
+
+## Open questions
+The brief leaves these open. Each has the answer that the app gives today.
+
+- **Does an unlabeled question belong to a run without a follow-up?** It might turn out to be a follow-up, so it ends the run. The run that's pointed out can only grow as the rest are labeled. Of two equally long runs, the earlier is shown.
+- **What is a word?** Whatever stands between spaces or long dashes (—) and has a letter or a digit in it. So בית־מדרש, ס'איז and well-known are one word each. A transcriber's note in square brackets, such as [laughs], isn't counted.
+- **May the person who was interviewed label the questions?** They know the answers, so the instructor is warned, and sharing out never picks them. The instructor may still choose them, since a class of two has nobody else.
+- **Who reads a class's answers when its instructor leaves?** Only each interviewer. A class can't be handed to another instructor.
+
+## Rules that must always hold
+Who may see what:
+- An answer is seen only by its interviewer and by the instructor of that class. The same goes for its length, and for every chart and figure that's made from it. The person who was interviewed, other instructors and admins don't see it.
+- A labeler sees only the questions of the interviews that they're assigned, with the labels on them. They don't see the title, the date or who took part.
+- Only a class's instructor sees its join code, its list of interviews and its figures. Its students see each other's names.
+
+Who may do what:
+- Only an instructor starts a class, and only its own instructor changes it.
+- Students join a class themselves, and only its instructor removes them.
+- Only a student of a class starts an interview in it, and only in their own name.
+- Only the interviewer types, changes, reorders or deletes an interview's questions and answers.
+- Only the class's instructor assigns a labeler.
+- A labeler is always a student of the same class, and never the interviewer.
+- Only the assigned labeler labels a question, and only the class's instructor overrules a label.
+- The instructor's label wins, and the classmate's is kept beside it.
+- A label never outlives the wording that it was given for.
+- Every question has an answer, and nothing is left behind when an interview is deleted.
+
+The figures:
+- Each kind's figure is the median number of words in its answers. Unlabeled questions are left out, and a kind with no questions has no figure.
+- The run that's pointed out has no follow-up in it, and no such run is longer.
+
+## Other rules
+- Anyone may create an account, and starts as a student. An admin makes someone an instructor.
+- An instructor who is made a student again loses their classes, and the answers in them, until they get the role back.
+- Removing a student ends their labeling in that class and replaces its join code. They keep their own interviews, and the instructor still sees those.
+- An interview has at most 300 questions. A question has up to 1,000 characters and an answer up to 20,000. An answer can't be blank, so a silence is typed as [silence], which is 0 words.
+- Handing in tells the instructor that an interview is ready. It locks nothing, and the instructor may assign a labeler earlier.
+- Rewording a question removes both of its labels. Changing its answer or its place keeps them.
+- A new labeler takes over the labels that are there. A labeler can't change a question that the instructor has labeled.
+- The median of an even number of answers is halfway between the middle two.
