@@ -1,0 +1,15 @@
+// Who may make which change to the saved rows. `State.rules` asks these of every change, so they
+// don't share any code with access.stet, whose mistakes they're there to stop.
+import ./roles { Role }
+import ./state { State }
+
+// One transaction, and who made it.
+pub data Change { before: read State, after: read State, user_id: Text, rank: Int }
+
+pub fn Change.keeps_classes(self) -> Bool {
+  @after.classes.all_changes(@before.classes, (_, old_class, new_class) => {
+    @rank >= Role.instructor.rank()
+      and new_class?.instructor_id == @user_id
+      and (old_class is none or old_class?.instructor_id == @user_id)
+  })
+}
