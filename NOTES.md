@@ -31,7 +31,7 @@ The figures:
 - The run that's pointed out has no follow-up in it, and no such run is longer.
 
 ## Other rules
-- Anyone may create an account, and starts as a student. An admin makes someone an instructor.
+- Anyone may create an account, and starts as a student. Only an admin lists, invites or disables accounts, or makes someone an instructor.
 - An instructor who is made a student again loses their classes, and the answers in them, until they get the role back.
 - Removing a student ends their labeling in that class and replaces its join code. They keep their own interviews, and the instructor still sees those.
 - An interview has at most 300 questions. A question has up to 1,000 characters and an answer up to 20,000. An answer can't be blank, so a silence is typed as [silence], which is 0 words.

@@ -30,3 +30,10 @@ h2 { font-size: 1.4rem }
 .sign-in-again > .row { order: -1 }
 .sign-in-again::backdrop { background: var(--background) }
 fieldset[name=code] { display: contents }
+.cards h3 a { color: inherit; text-decoration: none }
+.cards h3 a::after { content: ""; position: absolute; inset: 0 }
+.cards > li:has(h3 a:hover) { border-color: var(--primary-text) }
+.list:empty { display: none }
+
+.join-code { display: grid; gap: .15rem; color: var(--muted-foreground); font-size: .85rem }
+.join-code code { padding: 0; border: 0; background: none; color: var(--foreground); font-size: 1.25rem; letter-spacing: .04em; user-select: all }

@@ -1,17 +1,60 @@
 // Classes, as their instructors run them.
-import server/backend { Tx, User }
+import server/backend { After, Tx, User }
 import ./access
+import ./account
+import ./join_codes
 import ./state { Class, State, Title }
 
-pub data ListedClass { key id: Text, title: Text }
+pub data ListedClass { key id: Text, title: Text, student_count: Int }
+pub data Student { key id: Text, name: Text }
+pub data Overview { title: Title, join_code: Text, students: List<Student> }
 
 export query taught(user: User, db: State) -> List<ListedClass> {
-  access.taught_classes(db, user).map(((id, class)) => ListedClass { id, title: class.title })
+  access.taught_classes(db, user).map(((id, class)) => ListedClass {
+    id,
+    title: class.title,
+    student_count: db.enrollments.count_under(id),
+  })
 }
 
-export mutation start(user: User, edit db: State, edit tx: Tx, title: Title) -> Text {
-  access.check_may_teach(user)
-  id = tx.new_id()
-  db.classes.insert(id, Class { title, instructor_id: user.id })
-  id
+export query overview(user: User, db: State, id: Text) -> Overview {
+  class = access.taught_class(db, user, id)
+  Overview { title: class.title, join_code: class.join_code, students: students_of(db, id) }
+}
+
+pub fn students_of(db: State, class_id: Str) -> List<Student> {
+  ids = db.enrollments.all().under(class_id).keys().map(key => key.1)
+  ids.map(id => Student { id, name: account.name_of(db, id) }).sorted_by(it => it.name)
+}
+
+// A transaction can't draw a random code, so this draws one first, and `save` is the transaction.
+export mutation start(_user: User, title: Title) -> After<NewClass, Text> {
+  After(NewClass { title, join_code: join_codes.random() })
+}
+
+data NewClass { title: Title, join_code: Text }
+
+NewClass is backend.Change {
+  fn save(self, user: User, edit db: State, edit tx: Tx) -> Text {
+    access.check_may_teach(user)
+    id = tx.new_id()
+    db.classes.insert(id, Class { title: @title, instructor_id: user.id, join_code: @join_code })
+    id
+  }
+}
+
+// The join code is replaced too, or else the student could come straight back.
+export mutation remove_student(_user: User, id: Text, student_id: Text) -> After<Removal, ()> {
+  After(Removal { class_id: id, student_id, join_code: join_codes.random() })
+}
+
+data Removal { class_id: Text, student_id: Text, join_code: Text }
+
+Removal is backend.Change {
+  fn save(self, user: User, edit db: State, edit _tx: Tx) {
+    class = access.taught_class(db, user, @class_id)
+    if not db.enrollments.has((@class_id, @student_id)) { return }
+    db.enrollments.remove((@class_id, @student_id))
+    db.classes.put(@class_id, Class { ..class, join_code: @join_code })
+  }
 }

@@ -3,6 +3,8 @@ import server/scenarios
 import ./account { joined, signed_in }
 import ./main { play }
 import ./people { invited }
+import ./workshop { instructor, workshop }
+import ./enrollment
 
 with scenarios
 
@@ -12,6 +14,8 @@ test "an instructor starts a class, which only they are shown" with test_tabs {
     tab.click("Start a class")
     tab.type("Name of the class", "Spring workshop")
     tab.click("Start")
+    expect tab.is_visible("Nobody has joined yet. Give your students the code above.")
+    tab.click("Home")
     expect tab.texts(css(".class-card h3")) == ["Spring workshop"]
     expect signed_in("admin").send(Server.classes.taught()).is_empty()
   })
@@ -23,5 +27,30 @@ test "a student can't start a class" with test_tabs {
     expect not ann.open_tab("/").is_visible("Start a class")
     expect ann.send(Server.classes.start("Mine")) fails e
       and e.message == "Only an instructor can start a class."
+  })
+}
+
+test "a student who is removed can't come back with the old code" with test_tabs {
+  play(() => {
+    class = workshop()
+    desk = class.rivke.client.open_tab("/classes/{class.id}")
+    old_code = copy desk.texts(css(".join-code code"))[0]
+    desk.click("Remove bo")
+    desk.click(css("dialog button", text: "Remove"))
+    expect desk.texts(css(".students bdi")) == ["ann", "cy"]
+    expect class.bo.client.send(Server.enrollment.mine()).is_empty()
+    expect class.bo.client.send(Server.enrollment.join(old_code)) fails _
+    class.bo.client.send(Server.enrollment.join(desk.texts(css(".join-code code"))[0]))
+  })
+}
+
+test "a class is closed to its students, other instructors and admins" {
+  play(() => {
+    class = workshop()
+    for other in [copy class.ann.client, instructor("zalmen").client, signed_in("admin")] {
+      expect other.send(Server.classes.overview(class.id)) fails e and e.kind is :not_found
+      expect other.send(Server.classes.remove_student(class.id, class.bo.id)) fails e
+        and e.kind is :not_found
+    }
   })
 }

@@ -5,6 +5,7 @@ import ./main { play }
 import ./people
 import ./reset
 import ./roles { Role }
+import ./classes
 
 // Returns someone whom the admin has invited, and their account's id.
 pub fn invited(name: Str, role: Role = :student) -> (TestClient, Text) {
@@ -30,22 +31,22 @@ test "an admin invites an instructor, demotes them, and disables them" with scen
     anonymous().send(Server.reset.set_password(mailed_code("ann", since), "a-password"))
 
     ann = signed_in("ann")
-    expect ann.send(Server.people.list()).size == 2
+    _ = ann.send(Server.classes.start("Spring workshop"))
     office.click("Make ann@example.com student")
-    expect ann.send(Server.people.list()) fails e and e.kind is :forbidden
+    expect ann.send(Server.classes.start("Fall workshop")) fails e and e.kind is :forbidden
     office.click("Disable ann@example.com")
     expect ann.send(Server.people.list()) fails e and e.kind is :signed_out
   })
 }
 
-test "an instructor can't give a role, or change their equals or an admin" with scenarios {
+test "an instructor can't list, invite, promote or disable anyone" with scenarios {
   play(() => {
-    ((ann, _), _) = (invited("ann", :instructor), invited("bo", :instructor))
-    inviting = Server.people.invite("cy", "cy@example.com", :instructor)
+    ((ann, _), (_, bo_id)) = (invited("ann", :instructor), invited("bo"))
+    inviting = Server.people.invite("cy", "cy@example.com", :student)
     expect ann.send(inviting) fails e and e.kind is :forbidden
-    for person in ann.send(Server.people.list()) {
-      expect ann.send(Server.people.set_disabled(person.id, true)) fails e and e.kind is :forbidden
-    }
+    expect ann.send(Server.people.list()) fails e and e.kind is :forbidden
+    expect ann.send(Server.people.set_role(bo_id, :instructor)) fails e and e.kind is :forbidden
+    expect ann.send(Server.people.set_disabled(bo_id, true)) fails e and e.kind is :forbidden
   })
 }
 

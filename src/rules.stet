@@ -13,3 +13,16 @@ pub fn Change.keeps_classes(self) -> Bool {
       and (old_class is none or old_class?.instructor_id == @user_id)
   })
 }
+
+pub fn Change.keeps_enrollments(self) -> Bool {
+  @after.enrollments.all_changes(@before.enrollments, ((class_id, student_id), _, enrollment) => {
+    if enrollment is none { return @is_by_instructor(class_id) }
+    student_id == @user_id
+      and @before.classes.get(class_id) is some(class)
+      and class.instructor_id != student_id
+  })
+}
+
+fn Change.is_by_instructor(self, class_id: Str) -> Bool {
+  @rank >= Role.instructor.rank() and @before.classes.get(class_id)?.instructor_id == @user_id
+}

@@ -12,18 +12,33 @@ pub type UserName = Text
 pub type Title = Text
   where not it.is_blank() and it.char_count() <= 120, "Enter a title of up to 120 characters."
 
-pub data Class { title: Title, instructor_id: Text }
+pub data Class { title: Title, instructor_id: Text, join_code: Text }
 
-pub data ClassIndexes { instructor: store.Index<Text> }
+pub data ClassIndexes { instructor: store.Index<Text>, join_code: store.Index<Text> }
 
 pub ClassIndexes is store.Indexes<Text, Class> {
-  fn add_keys(edit self, _id: Text, class: Class) { @instructor.add(class.instructor_id) }
+  fn add_keys(edit self, _id: Text, class: Class) {
+    @instructor.add(class.instructor_id)
+    @join_code.add_unique(class.join_code)
+  }
+}
+
+pub data Enrollment { joined_at: Moment }
+
+pub data EnrollmentIndexes { student: store.Index<Text> }
+
+pub EnrollmentIndexes is store.Indexes<(Text, Text), Enrollment> {
+  fn add_keys(edit self, key: (Text, Text), _enrollment: Enrollment) { @student.add(key.1) }
 }
 
 pub type State {
   // By user id. Show these to others, and not email addresses.
   pub names: store.Table<Text, UserName> = store.Table(),
   pub classes: store.Table<Text, Class, store.InMemory, ClassIndexes> = store.Table(),
+
+  // By class and student.
+  pub enrollments: store.Table<(Text, Text), Enrollment, store.InMemory, EnrollmentIndexes> =
+    store.Table(),
 }
 
 pub State is store.Tables
@@ -42,21 +57,27 @@ pub const store_options: saved_state.Options = saved_state.Options {
 pub State is saved_state.Stored {
   keeps_members = true
   keeps_jobs = true
-  staff_role = Role.instructor.rank()  // The lowest rank for an export that takes `Staff`.
+  staff_role = Role.admin.rank()  // The lowest rank for an export that takes `Staff`.
 
   // This runs after every change. If a rule is broken, nothing is saved.
   fn rules(before: State, after: State, edit tx: saved_state.Tx) {
     // A new table won't compile until it's listed here, as a reminder to give it rules.
-    State { names, classes: _ } = after
+    State { names, classes: _, enrollments: _ } = after
     change = rules.Change { before, after, user_id: tx.user_id, rank: tx.role }
 
     only_own_name = names.all_changes(before.names, (member_id, _, _) => member_id == tx.user_id)
     tx.guard_rule(
-      "only staff can set someone else's name",
-      only_own_name or tx.role >= Role.instructor.rank(),
+      "only an admin can set someone else's name",
+      only_own_name or tx.role >= Role.admin.rank(),
     )
 
     kept_classes = tx.keeps_rule("only its instructor changes a class", change.keeps_classes())
     proved require kept_classes
+
+    kept_enrollments = tx.keeps_rule(
+      "students join a class themselves, and only its instructor removes them",
+      change.keeps_enrollments(),
+    )
+    proved require kept_enrollments
   }
 }

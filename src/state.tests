@@ -1,18 +1,30 @@
 // These tests break each rule on purpose. The mutations never do, so nothing else would notice if a
 // rule were weakened or removed.
 
-// Rivke teaches a class.
+// Rivke teaches Ann, Bo and Cy.
 fn sample() -> State {
   var db = State {}
   db.classes.insert("class", class_of("rivke"))
+  for id in ["ann", "bo", "cy"] { enroll(edit db, id) }
   db
 }
 
-fn class_of(instructor_id: Str) -> Class { Class { title: "Workshop", instructor_id } }
+fn enroll(edit db: State, student_id: Str) {
+  db.enrollments.put(("class", student_id), Enrollment { joined_at: Moment.epoch() })
+}
+
+fn class_of(instructor_id: Str) -> Class {
+  Class { title: "Workshop", instructor_id, join_code: "code of {instructor_id}" }
+}
 
 // Rivke and Zalmen are instructors, unless `is_demoted`.
 fn is_allowed(user_id: Str, is_demoted: Bool = false, make_edit: fn(edit State)) -> Bool {
-  role: Role = if user_id is "rivke" | "zalmen" and not is_demoted { :instructor } else { :student }
+  role: Role = match user_id {
+    "admin" => :admin
+    "rivke" | "zalmen" if not is_demoted => :instructor
+    else => :student
+  }
+
   before = sample()
   var after = copy before, tx = saved_state.fake_tx(user_id, Moment.epoch(), role.rank())
   make_edit(edit after)
@@ -20,16 +32,25 @@ fn is_allowed(user_id: Str, is_demoted: Bool = false, make_edit: fn(edit State))
   tx.broken_rule is none
 }
 
-test "only staff can set someone else's name" {
+test "only an admin can set someone else's name" {
   expect is_allowed("ann", db => db.names.put("ann", "Ann"))
-  expect not is_allowed("bo", db => db.names.put("ann", "Ann"))
-  expect is_allowed("rivke", db => db.names.put("ann", "Ann"))
+  expect not is_allowed(each("bo", "rivke"), db => db.names.put("ann", "Ann"))
+  expect is_allowed("admin", db => db.names.put("ann", "Ann"))
 }
 
 test "only its instructor changes a class" {
   expect is_allowed("zalmen", db => db.classes.put("new", class_of("zalmen")))
   expect not is_allowed("ann", db => db.classes.put("new", class_of("ann")))
-  expect not is_allowed("zalmen", db => db.classes.put("new", class_of("rivke")))
+  expect not is_allowed("rivke", db => db.classes.put("new", class_of("zalmen")))
   expect not is_allowed("zalmen", db => db.classes.put("class", class_of("zalmen")))
   expect not is_allowed("zalmen", db => db.classes.remove("class"))
+}
+
+test "students join a class themselves, and only its instructor removes them" {
+  expect is_allowed("di", db => enroll(edit db, "di"))
+  expect not is_allowed(each("ann", "rivke"), db => enroll(edit db, "di"))
+  expect not is_allowed("rivke", db => enroll(edit db, "rivke"))
+  expect is_allowed("rivke", db => db.enrollments.remove(("class", "cy")))
+  expect not is_allowed(each("ann", "zalmen"), db => db.enrollments.remove(("class", "cy")))
+  expect not is_allowed("rivke", is_demoted: true, db => db.enrollments.remove(("class", "cy")))
 }

@@ -1,0 +1,33 @@
+// The instructor's list of a class's students.
+import avatar { Avatar }
+import widgets/dialog
+import ../../src/classes { Student }
+
+pub view Students(class_id: Str, students: [Student]) {
+  if students.is_empty() {
+    <p class="empty">"Nobody has joined yet. Give your students the code above."</p>
+  }
+  <ul class="list students" tabindex="-1">
+    for student in students { <StudentRow class_id={class_id} student={student}/> }
+  </ul>
+}
+
+view StudentRow(class_id: Str, student: Student) {
+  fn remove() {
+    is_sure = await dialog.confirm(
+      "Remove {student.name} from the class?",
+      detail: "They keep their own interviews, but stop labeling. The class gets a new code, so that they can't rejoin with the old one.",
+      accept: "Remove",
+      is_destructive: true,
+    )
+    if is_sure { await Server.classes.remove_student(class_id, student.id) }
+  }
+
+  <li>
+    <Avatar name={student.name}/>
+    <div><bdi>{student.name}</bdi></div>
+    <button class="ghost" aria-label="Remove {student.name}" on.click={await remove()}>
+      "Remove"
+    </button>
+  </li>
+}

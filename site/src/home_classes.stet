@@ -1,0 +1,89 @@
+// The classes on the first screen: those that someone teaches, and those that they've joined.
+import icons { Icon }
+import router
+import widgets/dialog
+import ../../src/classes { ListedClass }
+import ../../src/enrollment { JoinedClass }
+import ./layout { Field, FormButtons }
+
+pub view TaughtClasses(taught: [ListedClass]) {
+  var is_starting = false
+
+  <section>
+    <header>
+      <h2>"Classes you teach"</h2>
+      <button on.click={@is_starting = true}><Icon name={icons.plus}/>"Start a class"</button>
+    </header>
+    if taught.is_empty() {
+      <p class="empty">"Start a class, and you'll get a code for your students to join it with."</p>
+    }
+    <ul class="cards">
+      for class in taught {
+        <li class="card class-card">
+          <h3 dir="auto"><a href="/classes/{class.id}">{class.title}</a></h3>
+          <p class="muted">{class.student_count.with_noun("student", "students")}</p>
+        </li>
+      }
+    </ul>
+    if @is_starting { <NewClassDialog on.close={@is_starting = false}/> }
+  </section>
+}
+
+view NewClassDialog(on.close) {
+  <dialog.Dialog aria-label="New class" on.close={on.close()}>
+    <form
+      on.submit={
+        id = await Server.classes.start(form)
+        router.push("/classes/{id}")
+      }
+    >
+      <h2>"New class"</h2>
+      <Field label="Name of the class" name="title" dir="auto" required autofocus/>
+      <FormButtons accept="Start" on.cancel={on.close()}/>
+    </form>
+  </dialog.Dialog>
+}
+
+pub view JoinedClasses(joined: [JoinedClass]) {
+  <section>
+    <h2>
+      if joined.is_empty() { "Join a class" } else { "Classes you're in" }
+    </h2>
+    if joined.is_empty() {
+      <p class="muted">
+        "Ask your instructor for the class's code. Then you can type up an interview."
+      </p>
+    }
+    <ul class="list joined-classes">
+      for class in joined {
+        <li>
+          <div>
+            <bdi>{class.title}</bdi>
+            <small>
+              "Taught by " <bdi>{class.instructor}</bdi>
+              " · {class.classmates.size.with_noun("classmate", "classmates")}"
+            </small>
+          </div>
+        </li>
+      }
+    </ul>
+    <form
+      class="row short-form"
+      on.submit={
+        await Server.enrollment.join(form)
+        form.reset()
+      }
+    >
+      <div>
+        <input
+          name="code"
+          aria-label="Class code"
+          placeholder="Class code"
+          autocomplete="off"
+          required
+        />
+      </div>
+      <button class.primary={joined.is_empty()}>"Join the class"</button>
+    </form>
+  </section>
+}
