@@ -39,3 +39,4 @@ The figures:
 - Rewording a question removes both of its labels. Changing its answer or its place keeps them.
 - A new labeler takes over the labels that are there. A labeler can't change a question that the instructor has labeled.
 - The median of an even number of answers is halfway between the middle two.
+- An interview can't be dated later than tomorrow in UTC. Its narrator is a classmate, or else someone outside the class.

@@ -3,7 +3,9 @@
 import calls
 import server/backend { User }
 import ./roles { Role }
-import ./state { Class, State }
+import ./state { Class, Interview, State }
+
+// ## Classes
 
 pub fn may_teach(user: User) -> Bool { user.role >= Role.instructor.rank() }
 
@@ -27,9 +29,8 @@ pub fn taught_class(db: State, user: User, id: Str) -> Class {
 }
 
 pub fn joined_classes(db: State, user: User) -> List<(Text, Class)> {
-  db.enrollments.all_with_key(it => it.student, user.id).keys().map(((class_id, _)) => {
-    (class_id, db.classes.get(class_id) else panic("a class is never removed"))
-  })
+  keys = db.enrollments.all_with_key(it => it.student, user.id).keys()
+  keys.map(((class_id, _)) => (class_id, db.class(class_id)))
 }
 
 // Whoever has a class's code may join it. Returns the class's id.
@@ -38,4 +39,53 @@ pub fn class_to_join(db: State, user: User, code: Str) -> Text {
     else fail calls.invalid("No class has that code. Check it with your instructor.", field: "code")
   if class.instructor_id == user.id { fail calls.invalid("You teach that class.", field: "code") }
   id
+}
+
+pub fn check_is_student(db: State, user: User, class_id: Str) {
+  if not db.enrollments.has((class_id, user.id)) {
+    fail calls.forbidden("You aren't a student in that class.")
+  }
+}
+
+// ## Interviews
+
+// What someone is to an interview.
+type Part = interviewer | instructor | outsider
+
+// To `read` an interview is to see all of it, answers included.
+pub table Action | refusal: Str {
+  read           | "Only the interviewer and the instructor can read an interview."
+  write          | "Only the interviewer can change an interview."
+}
+
+table allows(part: Part, action: Action) -> Bool {
+  :interviewer | :read or :write => true
+  :instructor  | :read           => true
+  _            | _               => false
+}
+
+fn part_in(db: State, user: User, interview: Interview) -> Part {
+  if interview.interviewer_id == user.id { return :interviewer }
+  if may_teach(user) and db.classes.get(interview.class_id)?.instructor_id == user.id {
+    return :instructor
+  }
+
+  :outsider
+}
+
+pub fn may(db: State, user: User, interview: Interview, action: Action) -> Bool {
+  allows(part_in(db, user, interview), action)
+}
+
+// Returns the interview if `user` may do `action` to it. An outsider can't tell that it exists.
+pub fn interview(db: State, user: User, id: Str, action: Action) -> Interview {
+  missing = "That interview isn't here. It may have been deleted, or it may not be yours to see."
+  found = db.interviews.get(id) else fail calls.not_found(missing)
+  if part_in(db, user, found) is :outsider { fail calls.not_found(missing) }
+  if not may(db, user, found, action) { fail calls.forbidden(action.refusal) }
+  found
+}
+
+pub fn own_interview_ids(db: State, user: User) -> List<Text> {
+  db.interviews.all_with_key(it => it.interviewer, user.id).keys()
 }

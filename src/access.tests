@@ -2,9 +2,10 @@ import server/access_test { Customer }
 import server/scenarios { anonymous }
 import server/two_worlds
 import ./account { joined, signed_in }
+import ./interviews { Details }
 import ./main { play }
 import ./people { invited }
-import ./workshop { instructor, student }
+import ./workshop { details, instructor, student }
 import ./classes
 
 // This fails if one class can see or change what's another's, or use what's only for admins. It
@@ -40,6 +41,8 @@ fn set_up_users(name: Str) -> Customer {
   class_id = teacher.client.send(Server.classes.start("Class of {name}"))
   code = copy teacher.client.send(Server.classes.overview(class_id)).join_code
   user = student(name, code)
+  about = Details { ..details(none), title: "Interview by {name}" }
+  _ = user.client.send(Server.interviews.start(class_id, about))
   (signed_out, admin) = (joined("old-{name}"), signed_in("admin"))
   expect signed_out.post("/_calls/sign_out", "").status() == 204
   leaver = student("left-{name}", code)

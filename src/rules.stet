@@ -23,6 +23,21 @@ pub fn Change.keeps_enrollments(self) -> Bool {
   })
 }
 
+pub fn Change.keeps_interviews(self) -> Bool {
+  @after.interviews.all_changes(
+    @before.interviews,
+    (_, old_row, new_row) => match (old_row, new_row) {
+      (none, some(added)) =>
+        added.interviewer_id == @user_id and @before.enrollments.has((added.class_id, @user_id))
+      (some(was), some(edited)) => was.interviewer_id == @user_id
+        and edited.interviewer_id == was.interviewer_id
+        and edited.class_id == was.class_id
+      (some(removed), none) => removed.interviewer_id == @user_id
+      (none, none) => true
+    },
+  )
+}
+
 fn Change.is_by_instructor(self, class_id: Str) -> Bool {
   @rank >= Role.instructor.rank() and @before.classes.get(class_id)?.instructor_id == @user_id
 }

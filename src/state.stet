@@ -1,4 +1,5 @@
 // What the server saves. rules.stet says how it may change, and access.stet who may see it.
+import time
 import server/members
 import server/saved_state
 import server/store
@@ -31,6 +32,24 @@ pub EnrollmentIndexes is store.Indexes<(Text, Text), Enrollment> {
   fn add_keys(edit self, key: (Text, Text), _enrollment: Enrollment) { @student.add(key.1) }
 }
 
+// The narrator is the classmate who was interviewed, and is none for someone outside the class.
+pub data Interview {
+  class_id: Text,
+  interviewer_id: Text,
+  title: Title,
+  narrator_id: Text?,
+  held_on: time.Date,
+}
+
+pub data InterviewIndexes { class: store.Index<Text>, interviewer: store.Index<Text> }
+
+pub InterviewIndexes is store.Indexes<Text, Interview> {
+  fn add_keys(edit self, _id: Text, interview: Interview) {
+    @class.add(interview.class_id)
+    @interviewer.add(interview.interviewer_id)
+  }
+}
+
 pub type State {
   // By user id. Show these to others, and not email addresses.
   pub names: store.Table<Text, UserName> = store.Table(),
@@ -39,9 +58,16 @@ pub type State {
   // By class and student.
   pub enrollments: store.Table<(Text, Text), Enrollment, store.InMemory, EnrollmentIndexes> =
     store.Table(),
+
+  pub interviews: store.Table<Text, Interview, store.InMemory, InterviewIndexes> = store.Table(),
 }
 
 pub State is store.Tables
+
+// This is for an id that another row holds, and not for one that a caller sends.
+pub fn State.class(self, id: Str) -> Class {
+  @classes.get(id) else panic("a class is never removed")
+}
 
 pub const database = saved_state.Database<State>.new()
 
@@ -62,7 +88,7 @@ pub State is saved_state.Stored {
   // This runs after every change. If a rule is broken, nothing is saved.
   fn rules(before: State, after: State, edit tx: saved_state.Tx) {
     // A new table won't compile until it's listed here, as a reminder to give it rules.
-    State { names, classes: _, enrollments: _ } = after
+    State { names, classes: _, enrollments: _, interviews: _ } = after
     change = rules.Change { before, after, user_id: tx.user_id, rank: tx.role }
 
     only_own_name = names.all_changes(before.names, (member_id, _, _) => member_id == tx.user_id)
@@ -79,5 +105,11 @@ pub State is saved_state.Stored {
       change.keeps_enrollments(),
     )
     proved require kept_enrollments
+
+    kept_interviews = tx.keeps_rule(
+      "only its interviewer starts, changes or deletes an interview",
+      change.keeps_interviews(),
+    )
+    proved require kept_interviews
   }
 }

@@ -1,12 +1,18 @@
 // These tests break each rule on purpose. The mutations never do, so nothing else would notice if a
 // rule were weakened or removed.
 
-// Rivke teaches Ann, Bo and Cy.
+// Rivke teaches Ann, Bo and Cy, and Ann has held an interview.
 fn sample() -> State {
   var db = State {}
   db.classes.insert("class", class_of("rivke"))
   for id in ["ann", "bo", "cy"] { enroll(edit db, id) }
+  db.interviews.insert("talk", interview_by("ann"))
   db
+}
+
+fn interview_by(interviewer_id: Str) -> Interview {
+  held_on = time.date(Moment.epoch())
+  Interview { class_id: "class", interviewer_id, title: "Talk", narrator_id: none, held_on }
 }
 
 fn enroll(edit db: State, student_id: Str) {
@@ -53,4 +59,22 @@ test "students join a class themselves, and only its instructor removes them" {
   expect is_allowed("rivke", db => db.enrollments.remove(("class", "cy")))
   expect not is_allowed(each("ann", "zalmen"), db => db.enrollments.remove(("class", "cy")))
   expect not is_allowed("rivke", is_demoted: true, db => db.enrollments.remove(("class", "cy")))
+}
+
+test "only its interviewer starts, changes or deletes an interview" {
+  expect is_allowed("bo", db => db.interviews.put("new", interview_by("bo")))
+  expect not is_allowed("bo", db => db.interviews.put("new", interview_by("cy")))
+  expect not is_allowed("di", db => db.interviews.put("new", interview_by("di")))
+  expect not is_allowed(each("ann", "bo"), db => db.interviews.put("talk", interview_by("bo")))
+  expect not is_allowed("ann", db => {
+    _ = db.interviews.update("talk", it => { it.class_id = "other" })
+  })
+
+  user_id = each("ann", "bo", "rivke")
+  may_rename = is_allowed(user_id, db => {
+    _ = db.interviews.update("talk", it => { it.title = "New" })
+  })
+
+  expect may_rename == (user_id == "ann")
+  expect is_allowed(user_id, db => db.interviews.remove("talk")) == (user_id == "ann")
 }

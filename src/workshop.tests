@@ -1,7 +1,9 @@
 // The class that most scenes begin with.
+import time
 import server/scenarios { TestClient }
 import ./classes
 import ./enrollment
+import ./interviews { Details }
 import ./people { invited }
 
 pub data Person { client: TestClient, id: Text }
@@ -31,4 +33,13 @@ pub fn student(name: Str, join_code: Str) -> Person {
   (client, id) = invited(name)
   client.send(Server.enrollment.join(join_code))
   Person { client, id }
+}
+
+pub fn details(narrator_id: Text?) -> Details {
+  Details { title: "The kitchen", narrator_id, held_on: time.date(Clock.now()) }
+}
+
+// Ann starts typing up her interview with Cy.
+pub fn new_interview(class: Workshop) -> Text {
+  class.ann.client.send(Server.interviews.start(class.id, details(class.cy.id)))
 }

@@ -2,7 +2,9 @@
 import ../../src/account
 import ../../src/classes
 import ../../src/enrollment
+import ../../src/interviews
 import ./home_classes { JoinedClasses, TaughtClasses }
+import ./home_interviews { MyInterviews }
 import ./layout { Shell }
 
 view HomeScreen() at "/" in Shell {
@@ -10,8 +12,12 @@ view HomeScreen() at "/" in Shell {
   live may_teach = await Server.account.may_teach()
   live taught = await Server.classes.taught()
   live joined = await Server.enrollment.mine()
+  live mine = await Server.interviews.mine()
 
   <header><h1>"Sholem aleykhem, " <bdi>{@name}</bdi></h1></header>
   if @may_teach { <TaughtClasses taught={@taught}/> }
+  if not @joined.is_empty() or not @mine.is_empty() {
+    <MyInterviews mine={@mine} joined={@joined}/>
+  }
   <JoinedClasses joined={@joined}/>
 }

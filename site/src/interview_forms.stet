@@ -1,0 +1,77 @@
+// The dialogs that start an interview, and change its title, narrator or date.
+import editing { Draft }
+import locale
+import router
+import widgets/dialog
+import ../../src/classes { Student }
+import ../../src/enrollment { JoinedClass }
+import ../../src/interviews { Details, Summary }
+import ./layout { Field, FormButtons }
+
+pub view NewInterviewDialog(joined: [JoinedClass], on.close) {
+  var class_id = joined.last()?.id else ""
+  var today = locale.local_date(Clock.now())
+  live classmates = joined.first_where(class => class.id == @class_id)?.classmates else []
+
+  <dialog.Dialog aria-label="New interview" on.close={on.close()}>
+    <form
+      on.submit={
+        id = await Server.interviews.start(@class_id, form)
+        router.push("/interviews/{id}")
+      }
+    >
+      <h2>"New interview"</h2>
+      <Field label="Title" name="title" dir="auto" autocomplete="off" required autofocus/>
+      if joined.size > 1 {
+        <label>
+          "Class"
+          <select value={edit @class_id}>
+            for class in joined { <option value={class.id}>{class.title}</option> }
+          </select>
+        </label>
+      }
+      <label>
+        "Who did you interview?"
+        <select name="narrator_id" key={@class_id}><Narrators classmates={@classmates}/></select>
+      </label>
+      <Field label="Date" name="held_on" type="date" value={@today} required/>
+      <FormButtons accept="Start typing" on.cancel={on.close()}/>
+    </form>
+  </dialog.Dialog>
+}
+
+pub view DetailsDialog(interview: Summary, joined: [JoinedClass], on.close) {
+  var draft = Draft.of(interview.details)
+  live classmates = joined.first_where(class => class.id == interview.class_id)?.classmates else []
+
+  <dialog.Dialog aria-label="Edit details" on.close={on.close()}>
+    <form
+      edits={edit @draft}
+      key={interview.id}
+      on.submit={
+        await Server.interviews.update(interview.id, form)
+        on.close()
+      }
+    >
+      <h2>"Edit details"</h2>
+      <Field label="Title" value={edit @draft.title} dir="auto" required autofocus/>
+      <label>
+        "Who did you interview?"
+        <select value={edit @draft.narrator_id}>
+          <Narrators classmates={@classmates}/>
+          // Someone who has left the class since is still the one who was interviewed.
+          if interview.details.narrator_id is some(id) and not @classmates.any(it => it.id == id) {
+            <option value={id}>{interview.narrator else ""}</option>
+          }
+        </select>
+      </label>
+      <Field label="Date" type="date" value={edit @draft.held_on} required/>
+      <FormButtons accept="Save" on.cancel={on.close()}/>
+    </form>
+  </dialog.Dialog>
+}
+
+view Narrators(classmates: [Student]) {
+  for classmate in classmates { <option value={classmate.id}>{classmate.name}</option> }
+  <option value="">"Someone outside the class"</option>
+}

@@ -1,0 +1,57 @@
+// The top of an interview's screen: who took part, and what can be done with the whole of it.
+import calls
+import icons { Icon }
+import locale
+import router
+import widgets/dialog
+import widgets/menus
+import ../../src/enrollment
+import ../../src/interviews { Summary }
+import ./interview_forms { DetailsDialog }
+
+pub view InterviewHeader(interview: Summary) {
+  <header class="interview-header">
+    <hgroup>
+      <h1><bdi>{interview.details.title}</bdi></h1>
+      <p class="byline">
+        <bdi>{interview.interviewer}</bdi>
+        " interviewed "
+        <bdi>{interview.narrator else "someone outside the class"}</bdi>
+        " · {locale.date(interview.details.held_on)} · "
+        if interview.is_mine {
+          <bdi>{interview.class_title}</bdi>
+        } else {
+          <a href="/classes/{interview.class_id}"><bdi>{interview.class_title}</bdi></a>
+        }
+      </p>
+    </hgroup>
+    if interview.is_mine { <InterviewMenu interview={interview}/> }
+  </header>
+}
+
+view InterviewMenu(interview: Summary) {
+  live joined = Server.enrollment.mine()
+  live decision = calls.deciding_on(interview)
+  var is_editing = false
+
+  fn delete() {
+    is_sure = await dialog.confirm(
+      "Delete this interview?",
+      detail: "Its questions, answers and labels go too, and can't be brought back.",
+      accept: "Delete",
+      is_destructive: true,
+    )
+    if not is_sure { return }
+    await Server.interviews.delete(@decision.seen)
+    router.replace("/")
+  }
+
+  <menus.Menu class="icon" aria-label="More for this interview">
+    view label() { <Icon name={icons.ellipsis}/> }
+    <menus.MenuItem on.click={@is_editing = true}>"Edit details"</menus.MenuItem>
+    <menus.MenuItem on.click={await delete()}>"Delete interview"</menus.MenuItem>
+  </menus.Menu>
+  if @is_editing and @joined is some(classes) {
+    <DetailsDialog interview={interview} joined={classes} on.close={@is_editing = false}/>
+  }
+}

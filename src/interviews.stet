@@ -1,0 +1,102 @@
+// Interviews, apart from what was said in them.
+import calls { Edit, Seen }
+import time
+import server/backend { Now, Tx, User }
+import ./access
+import ./account
+import ./state { Interview, State, Title }
+
+// What the interviewer fills in. `narrator_id` is the classmate who was interviewed, if it was one.
+pub data Details { title: Title, narrator_id: Text?, held_on: time.Date }
+
+// An interview as its interviewer and its instructor see it in a list. It's never for a labeler.
+pub data Summary {
+  key id: Text,
+  details: Details,
+  class_id: Text,
+  class_title: Text,
+  interviewer: Text,
+  narrator: Text?,
+  is_mine: Bool,
+}
+
+fn details_of(interview: Interview) -> Details {
+  Details { title: interview.title, narrator_id: interview.narrator_id, held_on: interview.held_on }
+}
+
+pub fn summarize(db: State, user: User, id: Str) -> Summary {
+  interview = access.interview(db, user, id, :read)
+  Summary {
+    id,
+    details: details_of(interview),
+    class_id: interview.class_id,
+    class_title: db.class(interview.class_id).title,
+    interviewer: account.name_of(db, interview.interviewer_id),
+    narrator: interview.narrator_id.map(narrator_id => account.name_of(db, narrator_id)),
+    is_mine: access.may(db, user, interview, :write),
+  }
+}
+
+// Gives the newest first.
+export query mine(user: User, db: State) -> List<Summary> {
+  access.own_interview_ids(db, user).reversed().map(id => summarize(db, user, id))
+}
+
+export query one(user: User, db: State, id: Text) -> Summary { summarize(db, user, id) }
+
+export mutation start(
+  user: User,
+  now: Now,
+  edit db: State,
+  edit tx: Tx,
+  class_id: Text,
+  details: Details,
+) -> Text {
+  access.check_is_student(db, user, class_id)
+  Details { title, narrator_id, held_on } = details
+  interview = Interview { class_id, interviewer_id: user.id, title, narrator_id, held_on }
+  check_narrator(db, interview)
+  check_date(held_on, now)
+  id = tx.new_id()
+  db.interviews.insert(id, interview)
+  id
+}
+
+export mutation update(
+  user: User,
+  now: Now,
+  edit db: State,
+  id: Text,
+  change: Edit<Details>,
+) -> Details {
+  saved = access.interview(db, user, id, :write)
+  Details { title, narrator_id, held_on } = change.over(details_of(saved))
+  edited = Interview { ..saved, title, narrator_id, held_on }
+
+  // The narrator may have left the class since, which mustn't stop a change of title.
+  if narrator_id != saved.narrator_id { check_narrator(db, edited) }
+  check_date(held_on, now)
+  db.interviews.put(id, edited)
+  details_of(edited)
+}
+
+export mutation delete(user: User, edit db: State, seen: Seen<Summary>) {
+  id = seen.value.id
+  _ = access.interview(db, user, id, :write)
+  seen.check_unchanged(summarize(db, user, id))
+  db.interviews.remove(id)
+}
+
+fn check_narrator(db: State, interview: Interview) {
+  id = interview.narrator_id else return
+  if id == interview.interviewer_id or not db.enrollments.has((interview.class_id, id)) {
+    fail calls.invalid("Choose a classmate who is in this class.", field: "narrator_id")
+  }
+}
+
+// The day that's allowed for is because it's already tomorrow in some time zones.
+fn check_date(held_on: time.Date, now: Moment) {
+  if held_on > time.date(now + 24h) {
+    fail calls.invalid("That day hasn't come yet.", field: "held_on")
+  }
+}

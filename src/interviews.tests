@@ -1,0 +1,90 @@
+import test_tabs { css }
+import server/scenarios
+import ./account { joined, signed_in }
+import ./classes
+import ./main { play }
+import ./workshop { details, instructor, new_interview, workshop }
+
+with scenarios
+
+test "a student starts an interview, corrects its details and deletes it" with test_tabs {
+  play(() => {
+    tab = workshop().ann.client.open_tab("/")
+    tab.click("New interview")
+    tab.type("Title", "דער באָבעס קיך")
+    tab.type("Who did you interview?", "cy")
+    tab.click("Start typing")
+    expect tab.texts(css(".byline")) == ["ann interviewed cy · Mar 1, 2027 · Spring workshop"]
+
+    tab.click("More for this interview")
+    tab.click("Edit details")
+    tab.type("Who did you interview?", "bo")
+    tab.type("Date", "2027-02-14")
+    tab.click("Save")
+    tab.click("Home")
+    expect tab.has_text(css(".interview-card"), "With bo · Feb 14, 2027")
+
+    tab.click("דער באָבעס קיך")
+    tab.click("More for this interview")
+    tab.click("Delete interview")
+    tab.click("Delete")
+    expect tab.address() == "/" and tab.count(css(".interview-card")) == 0
+  })
+}
+
+test "an interview can't be dated in the future, and what was typed stays" with test_tabs {
+  play(() => {
+    tab = workshop().ann.client.open_tab("/")
+    tab.click("New interview")
+    tab.type("Title", "The kitchen")
+    tab.type("Date", "2027-03-03")
+    tab.click("Start typing")
+    expect tab.is_visible("That day hasn't come yet.") and tab.value("Title") == "The kitchen"
+  })
+}
+
+test "only a student of the class starts an interview, and not with themselves or a stranger" {
+  play(() => {
+    class = workshop()
+    for outsider in [joined("di"), copy class.rivke.client] {
+      expect outsider.send(Server.interviews.start(class.id, details(none))) fails e
+        and e.message == "You aren't a student in that class."
+    }
+
+    for narrator_id in [copy class.ann.id, copy class.rivke.id] {
+      expect class.ann.client.send(Server.interviews.start(class.id, details(narrator_id))) fails e
+        and e.message == "Choose a classmate who is in this class."
+    }
+  })
+}
+
+test "the instructor reads an interview but can't change it, and nobody else finds it" {
+  play(() => {
+    class = workshop()
+    id = new_interview(class)
+    seen = class.rivke.client.send(Server.interviews.one(id))
+    change = Server.interviews.update(id, Edit.of(seen.details, details(none)))
+    delete = Server.interviews.delete(Seen.of(seen))
+    expect class.rivke.client.send(change) fails e and e.kind is :forbidden
+    expect class.rivke.client.send(delete) fails e and e.kind is :forbidden
+    for other in [copy class.cy.client, instructor("zalmen").client, signed_in("admin")] {
+      expect other.send(Server.interviews.one(id)) fails e and e.kind is :not_found
+      expect other.send(change) fails e and e.kind is :not_found
+      expect other.send(delete) fails e and e.kind is :not_found
+    }
+  })
+}
+
+test "an interview can still be renamed after its narrator has left the class" with test_tabs {
+  play(() => {
+    class = workshop()
+    tab = class.ann.client.open_tab("/interviews/{new_interview(class)}")
+    class.rivke.client.send(Server.classes.remove_student(class.id, class.cy.id))
+    tab.reload()
+    tab.click("More for this interview")
+    tab.click("Edit details")
+    tab.type("Title", "Fridays")
+    tab.click("Save")
+    expect tab.texts(css("h1")) == ["Fridays"] and tab.has_text(css(".byline"), "interviewed cy")
+  })
+}
