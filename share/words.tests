@@ -1,0 +1,57 @@
+test "English words" {
+  expect count("") == 0
+  expect count("  We left\tin 1951.\n\nIt rained.  ") == 6
+  expect count("It's a well-known story") == 4
+  expect count("Well—I don't know - maybe … no") == 6
+}
+
+test "Yiddish words, with their points, hyphens and apostrophes" {
+  expect count("מײַן באָבע האָט געבאַקן חלה") == 5
+  expect count("ס׳איז געווען אַ בית־מדרש") == 4
+  expect count("כ'האָב געוווינט אין Brooklyn") == 4
+  expect count("יאָ ־ ניין") == 2
+}
+
+test "the invisible characters that come with pasted text aren't words" {
+  expect count("\u{200f} יאָ \u{200e}") == 1
+  expect count("ten\u{a0}years") == 2
+}
+
+test "a transcriber's notes aren't counted" {
+  expect count("[long silence]") == 0
+  expect count("Yes. [laughs] Twice.[לאַכט]Really.") == 3
+  expect count("She said [and then we left") == 6
+  expect count("a stray] bracket") == 3
+}
+
+type Word = english | yiddish | hyphenated | number
+type Gap = space | line | dash | note | comma
+
+test "words are counted once each, whatever stands between them" (parts: List<(Word, Gap)>) {
+  var text = ""
+  for (word, gap) in parts {
+    text.add(match word {
+      :english => "bread"
+      :yiddish => "פֿײַער"
+      :hyphenated => "בית־דין"
+      :number => "1948"
+    })
+
+    text.add(match gap {
+      :space => " "
+      :line => "\r\n"
+      :dash => "—"
+      :note => " [a sigh] "
+      :comma => " , "
+    })
+  }
+
+  expect count(text) == parts.size
+}
+
+test "a text's language goes by most of its letters" {
+  expect is_yiddish("Bronx איז געווען אונדזער היים")
+  expect is_yiddish("יאָ. [a very long pause]")
+  expect not is_yiddish("חלה is what she called the bread")
+  expect not is_yiddish("1948")
+}
