@@ -2,6 +2,8 @@
 // test the user themselves.
 import calls
 import server/backend { User }
+import server/private_rows
+import ../share/pairs { AnswerText }
 import ./roles { Role }
 import ./state { Class, Interview, State }
 
@@ -88,4 +90,21 @@ pub fn interview(db: State, user: User, id: Str, action: Action) -> Interview {
 
 pub fn own_interview_ids(db: State, user: User) -> List<Text> {
   db.interviews.all_with_key(it => it.interviewer, user.id).keys()
+}
+
+// ## Answers
+
+// This is the only way to look inside a saved answer, as main.stet claims.
+pub fn answer(db: State, user: User, interview_id: Str, question_id: Str) -> AnswerText {
+  // Nobody is given an answer but its interviewer and the instructor of that class.
+  claim if succeeds {
+    db.interviews.row(interview_id) is some(held)
+      and (held.interviewer_id == user.id
+        or (db.classes.row(held.class_id)?.instructor_id == user.id
+          and user.role >= Role.instructor.rank()))
+  }
+
+  owner_id = interview(db, user, interview_id, :read).interviewer_id
+  stored = db.answers.get((interview_id, question_id)) else panic("every question has an answer")
+  stored.read(private_rows.read_as(owner_id)) else panic("an answer is its interviewer's")
 }

@@ -1,12 +1,14 @@
 import server/access_test { Customer }
 import server/scenarios { anonymous }
 import server/two_worlds
+import ../share/pairs { AnswerText, Pair, QuestionText }
 import ./account { joined, signed_in }
 import ./interviews { Details }
 import ./main { play }
 import ./people { invited }
 import ./workshop { details, instructor, student }
 import ./classes
+import ./transcript
 
 // This fails if one class can see or change what's another's, or use what's only for admins. It
 // finds each export by itself.
@@ -42,7 +44,13 @@ fn set_up_users(name: Str) -> Customer {
   code = copy teacher.client.send(Server.classes.overview(class_id)).join_code
   user = student(name, code)
   about = Details { ..details(none), title: "Interview by {name}" }
-  _ = user.client.send(Server.interviews.start(class_id, about))
+  id = user.client.send(Server.interviews.start(class_id, about))
+  said = Pair {
+    question: QuestionText("Question by {name}"),
+    answer: AnswerText("Answer for {name}"),
+  }
+
+  user.client.send(Server.transcript.add(id, said))
   (signed_out, admin) = (joined("old-{name}"), signed_in("admin"))
   expect signed_out.post("/_calls/sign_out", "").status() == 204
   leaver = student("left-{name}", code)

@@ -18,7 +18,11 @@ pub data Summary {
   interviewer: Text,
   narrator: Text?,
   is_mine: Bool,
+  question_count: Int,
 }
+
+// What someone had in mind when they chose to delete an interview.
+pub data Outline { id: Text, title: Text, question_count: Int }
 
 fn details_of(interview: Interview) -> Details {
   Details { title: interview.title, narrator_id: interview.narrator_id, held_on: interview.held_on }
@@ -34,6 +38,7 @@ pub fn summarize(db: State, user: User, id: Str) -> Summary {
     interviewer: account.name_of(db, interview.interviewer_id),
     narrator: interview.narrator_id.map(narrator_id => account.name_of(db, narrator_id)),
     is_mine: access.may(db, user, interview, :write),
+    question_count: db.questions.count_under(id),
   }
 }
 
@@ -80,10 +85,12 @@ export mutation update(
   details_of(edited)
 }
 
-export mutation delete(user: User, edit db: State, seen: Seen<Summary>) {
+export mutation delete(user: User, edit db: State, seen: Seen<Outline>) {
   id = seen.value.id
-  _ = access.interview(db, user, id, :write)
-  seen.check_unchanged(summarize(db, user, id))
+  title = access.interview(db, user, id, :write).title
+  seen.check_unchanged(Outline { id, title, question_count: db.questions.count_under(id) })
+  _ = db.questions.remove_range(:under(id))
+  _ = db.answers.remove_range(:under(id))
   db.interviews.remove(id)
 }
 

@@ -64,7 +64,8 @@ test "the instructor reads an interview but can't change it, and nobody else fin
     id = new_interview(class)
     seen = class.rivke.client.send(Server.interviews.one(id))
     change = Server.interviews.update(id, Edit.of(seen.details, details(none)))
-    delete = Server.interviews.delete(Seen.of(seen))
+    delete =
+      Server.interviews.delete(Seen.of(Outline { id, title: "The kitchen", question_count: 0 }))
     expect class.rivke.client.send(change) fails e and e.kind is :forbidden
     expect class.rivke.client.send(delete) fails e and e.kind is :forbidden
     for other in [copy class.cy.client, instructor("zalmen").client, signed_in("admin")] {

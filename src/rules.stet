@@ -38,6 +38,39 @@ pub fn Change.keeps_interviews(self) -> Bool {
   )
 }
 
+pub fn Change.keeps_transcripts(self) -> Bool {
+  keeps_questions =
+    @after.questions.all_changes(@before.questions, ((id, _), _, _) => { @is_by_interviewer(id) })
+
+  keeps_answers = @after.answers.all_changes(@before.answers, ((id, _), _, answer) => {
+    @is_by_interviewer(id) and (answer is none or answer?.owner == @user_id)
+  })
+
+  keeps_questions and keeps_answers
+}
+
+fn Change.is_by_interviewer(self, interview_id: Str) -> Bool {
+  @before.interviews.get(interview_id)?.interviewer_id == @user_id
+}
+
 fn Change.is_by_instructor(self, class_id: Str) -> Bool {
   @rank >= Role.instructor.rank() and @before.classes.get(class_id)?.instructor_id == @user_id
+}
+
+// Questions and answers come and go together, and go when their interview does.
+pub fn has_no_strays(before: State, after: State) -> Bool {
+  after.questions.all_changes(before.questions, (key, _, question) => {
+    if question is none {
+      not after.answers.has(key)
+    } else {
+      after.answers.has(key) and after.interviews.has(key.0)
+    }
+  })
+    and after.answers.all_changes(
+      before.answers,
+      (key, _, answer) => after.questions.has(key) == (answer is not none),
+    )
+    and after.interviews.all_changes(before.interviews, (id, _, interview) => {
+      interview is not none or after.questions.count_under(id) == 0
+    })
 }

@@ -1,8 +1,11 @@
 // What the server saves. rules.stet says how it may change, and access.stet who may see it.
+import calls
 import time
 import server/members
+import server/private_rows { Private }
 import server/saved_state
 import server/store
+import ../share/pairs { AnswerText, QuestionText }
 import ./roles { Role }
 import ./rules
 
@@ -50,6 +53,9 @@ pub InterviewIndexes is store.Indexes<Text, Interview> {
   }
 }
 
+// An interview's questions are in the order of their positions, which may have gaps.
+pub data Question { position: Int, text: QuestionText }
+
 pub type State {
   // By user id. Show these to others, and not email addresses.
   pub names: store.Table<Text, UserName> = store.Table(),
@@ -60,6 +66,11 @@ pub type State {
     store.Table(),
 
   pub interviews: store.Table<Text, Interview, store.InMemory, InterviewIndexes> = store.Table(),
+
+  // Both are by interview and question. The answers are kept apart, so that nothing which is done
+  // for a labeler has any reason to touch them, and only `access.answer` can look inside one.
+  pub questions: store.Table<(Text, Text), Question> = store.Table(),
+  pub answers: store.Table<(Text, Text), Private<AnswerText>> = store.Table(),
 }
 
 pub State is store.Tables
@@ -67,6 +78,16 @@ pub State is store.Tables
 // This is for an id that another row holds, and not for one that a caller sends.
 pub fn State.class(self, id: Str) -> Class {
   @classes.get(id) else panic("a class is never removed")
+}
+
+pub fn State.question(self, interview_id: Str, id: Str) -> Question {
+  @questions.get((interview_id, id)) else fail calls.invalid("That question has been removed.")
+}
+
+// Returns each question with its id.
+pub fn State.questions_in_order(self, interview_id: Str) -> List<(Text, Question)> {
+  rows = @questions.all().under(interview_id).to_list()
+  rows.map(((key, question)) => (key.1, question)).sorted_by(row => row.1.position)
 }
 
 pub const database = saved_state.Database<State>.new()
@@ -88,7 +109,7 @@ pub State is saved_state.Stored {
   // This runs after every change. If a rule is broken, nothing is saved.
   fn rules(before: State, after: State, edit tx: saved_state.Tx) {
     // A new table won't compile until it's listed here, as a reminder to give it rules.
-    State { names, classes: _, enrollments: _, interviews: _ } = after
+    State { names, classes: _, enrollments: _, interviews: _, questions: _, answers: _ } = after
     change = rules.Change { before, after, user_id: tx.user_id, rank: tx.role }
 
     only_own_name = names.all_changes(before.names, (member_id, _, _) => member_id == tx.user_id)
@@ -111,5 +132,17 @@ pub State is saved_state.Stored {
       change.keeps_interviews(),
     )
     proved require kept_interviews
+
+    kept_transcripts =
+      tx.keeps_rule("only the interviewer types questions and answers", change.keeps_transcripts())
+    proved require kept_transcripts
+  }
+
+  // These are about how the tables agree, so a new release also tests them on the rows it finds.
+  fn invariants(before: State, after: State, edit checks: saved_state.Checks) {
+    checks.guard_rule(
+      "every question has an answer and an interview",
+      rules.has_no_strays(before, after),
+    )
   }
 }

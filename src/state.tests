@@ -1,13 +1,28 @@
 // These tests break each rule on purpose. The mutations never do, so nothing else would notice if a
 // rule were weakened or removed.
 
-// Rivke teaches Ann, Bo and Cy, and Ann has held an interview.
+// Rivke teaches Ann, Bo and Cy, and Ann has held an interview with one question.
 fn sample() -> State {
   var db = State {}
   db.classes.insert("class", class_of("rivke"))
   for id in ["ann", "bo", "cy"] { enroll(edit db, id) }
   db.interviews.insert("talk", interview_by("ann"))
+  add_question(edit db, "first")
   db
+}
+
+fn add_question(edit db: State, id: Str, owner_id: Str = "ann") {
+  db.questions.put(("talk", id), Question { position: 1, text: "Where?" })
+  db.answers.put(("talk", id), Private<AnswerText>(owner_id, "In Vilne."))
+}
+
+fn remove_question(edit db: State) {
+  db.questions.remove(("talk", "first"))
+  db.answers.remove(("talk", "first"))
+}
+
+fn edit_question(edit db: State, change: fn(edit Question)) {
+  _ = db.questions.update(("talk", "first"), change)
 }
 
 fn interview_by(interviewer_id: Str) -> Interview {
@@ -76,5 +91,25 @@ test "only its interviewer starts, changes or deletes an interview" {
   })
 
   expect may_rename == (user_id == "ann")
-  expect is_allowed(user_id, db => db.interviews.remove("talk")) == (user_id == "ann")
+  expect is_allowed(user_id, db => {
+    remove_question(edit db)
+    db.interviews.remove("talk")
+  }) == (user_id == "ann")
+}
+
+test "only the interviewer types questions and answers" {
+  user_id = each("ann", "bo", "rivke")
+  is_ann = user_id == "ann"
+  expect is_allowed(user_id, db => add_question(edit db, "second", user_id)) == is_ann
+  expect is_allowed(user_id, db => remove_question(edit db)) == is_ann
+  expect is_allowed(user_id, db => edit_question(edit db, it => { it.position = 2 })) == is_ann
+  other_answer = Private<AnswerText>("ann", "In Lodz.")
+  expect is_allowed(user_id, db => db.answers.put(("talk", "first"), other_answer)) == is_ann
+  expect not is_allowed("ann", db => add_question(edit db, "second", "bo"))
+}
+
+test "every question has an answer and an interview" {
+  expect not is_allowed("ann", db => db.answers.remove(("talk", "first")))
+  expect not is_allowed("ann", db => db.questions.remove(("talk", "first")))
+  expect not is_allowed("ann", db => db.interviews.remove("talk"))
 }

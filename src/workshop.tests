@@ -1,10 +1,12 @@
 // The class that most scenes begin with.
 import time
 import server/scenarios { TestClient }
+import ../share/pairs { AnswerText, Pair, QuestionText }
 import ./classes
 import ./enrollment
 import ./interviews { Details }
 import ./people { invited }
+import ./transcript
 
 pub data Person { client: TestClient, id: Text }
 
@@ -39,7 +41,15 @@ pub fn details(narrator_id: Text?) -> Details {
   Details { title: "The kitchen", narrator_id, held_on: time.date(Clock.now()) }
 }
 
-// Ann starts typing up her interview with Cy.
-pub fn new_interview(class: Workshop) -> Text {
-  class.ann.client.send(Server.interviews.start(class.id, details(class.cy.id)))
+// Ann types up her interview with Cy.
+pub fn new_interview(class: Workshop, said: [Pair] = []) -> Text {
+  id = class.ann.client.send(Server.interviews.start(class.id, details(class.cy.id)))
+  for next in said { class.ann.client.send(Server.transcript.add(id, next)) }
+  id
+}
+
+pub fn pair(question: QuestionText, answer: AnswerText) -> Pair { Pair { question, answer } }
+
+pub fn questions_of(class: Workshop, id: Str) -> List<Text> {
+  class.ann.client.send(Server.transcript.exchanges(id)).map(it => Text(it.pair.question))
 }

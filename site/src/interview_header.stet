@@ -6,7 +6,7 @@ import router
 import widgets/dialog
 import widgets/menus
 import ../../src/enrollment
-import ../../src/interviews { Summary }
+import ../../src/interviews { Outline, Summary }
 import ./interview_forms { DetailsDialog }
 
 pub view InterviewHeader(interview: Summary) {
@@ -31,7 +31,12 @@ pub view InterviewHeader(interview: Summary) {
 
 view InterviewMenu(interview: Summary) {
   live joined = Server.enrollment.mine()
-  live decision = calls.deciding_on(interview)
+  live decision = calls.deciding_on(Outline {
+    id: interview.id,
+    title: interview.details.title,
+    question_count: interview.question_count,
+  })
+
   var is_editing = false
 
   fn delete() {

@@ -1,0 +1,61 @@
+// An interview's questions and answers, which its interviewer types.
+import calls { Edit, Seen }
+import server/backend { Tx, User }
+import server/private_rows { Private }
+import ../share/pairs { max_questions, Pair }
+import ./access
+import ./state { Question, State }
+
+pub data Exchange { key id: Text, pair: Pair }
+
+pub fn exchanges_of(db: State, user: User, id: Str) -> List<Exchange> {
+  _ = access.interview(db, user, id, :read)
+  db.questions_in_order(id).map(((question_id, question)) => Exchange {
+    id: question_id,
+    pair: Pair { question: question.text, answer: access.answer(db, user, id, question_id) },
+  })
+}
+
+export query exchanges(user: User, db: State, id: Text) -> List<Exchange> {
+  exchanges_of(db, user, id)
+}
+
+export mutation add(user: User, edit db: State, edit tx: Tx, id: Text, pair: Pair) {
+  _ = access.interview(db, user, id, :write)
+  if db.questions.count_under(id) >= max_questions {
+    fail calls.invalid("An interview can have up to {max_questions} questions.")
+  }
+
+  position = (db.questions.all().under(id).map(row => row.value().position).max() else 0) + 1
+  question_id = tx.new_id()
+  db.questions.insert((id, question_id), Question { position, text: pair.question })
+  db.answers.insert((id, question_id), Private(user.id, pair.answer))
+}
+
+export mutation correct(
+  user: User,
+  edit db: State,
+  id: Text,
+  question_id: Text,
+  change: Edit<Pair>,
+) -> Pair {
+  _ = access.interview(db, user, id, :write)
+  saved = db.question(id, question_id)
+  pair =
+    change.over(Pair { question: saved.text, answer: access.answer(db, user, id, question_id) })
+  db.questions.put((id, question_id), Question { ..saved, text: pair.question })
+  db.answers.put((id, question_id), Private(user.id, pair.answer))
+  pair
+}
+
+export mutation remove(user: User, edit db: State, id: Text, question_id: Text, seen: Seen<Pair>) {
+  _ = access.interview(db, user, id, :write)
+  saved = db.questions.get((id, question_id)) else return
+  seen.check_unchanged(Pair {
+    question: saved.text,
+    answer: access.answer(db, user, id, question_id),
+  })
+
+  db.questions.remove((id, question_id))
+  db.answers.remove((id, question_id))
+}

@@ -1,0 +1,81 @@
+import server/scenarios { kill, start }
+import ./account { signed_in }
+import ./classes
+import ./interviews { Outline }
+import ./main { play }
+import ./people
+import ./workshop { instructor, new_interview, pair, questions_of, workshop }
+
+with scenarios
+
+test "answers are for the interviewer and the instructor, and not even the narrator or an admin" {
+  play(() => {
+    class = workshop()
+    id = new_interview(class, [pair("Where?", "In Vilne.")])
+    for reader in [copy class.ann.client, copy class.rivke.client] {
+      expect reader.send(Server.transcript.exchanges(id))[0].pair.answer == "In Vilne."
+    }
+
+    for other in [copy class.cy.client, instructor("zalmen").client, signed_in("admin")] {
+      expect other.send(Server.transcript.exchanges(id)) fails e and e.kind is :not_found
+    }
+  })
+}
+
+test "an instructor who is made a student again can't read the answers any more" {
+  play(() => {
+    class = workshop()
+    id = new_interview(class, [pair("Where?", "In Vilne.")])
+    signed_in("admin").send(Server.people.set_role(class.rivke.id, :student))
+    expect class.rivke.client.send(Server.transcript.exchanges(id)) fails e and e.kind is :not_found
+    expect class.rivke.client.send(Server.classes.taught()).is_empty()
+  })
+}
+
+test "nobody but the interviewer adds, corrects or removes a question" {
+  play(() => {
+    class = workshop()
+    (first, second) = (pair("Where?", "In Vilne."), pair("When?", "In 1938."))
+    id = new_interview(class, [first])
+    question_id = copy class.ann.client.send(Server.transcript.exchanges(id))[0].id
+    for other in [copy class.rivke.client, copy class.cy.client] {
+      expect other.send(Server.transcript.add(id, second)) fails _
+      expect other.send(Server.transcript.correct(id, question_id, Edit.of(first, second))) fails _
+      expect other.send(Server.transcript.remove(id, question_id, Seen.of(first))) fails _
+    }
+
+    expect questions_of(class, id) == ["Where?"]
+  })
+}
+
+test "a screen that's out of date removes neither a longer answer nor a longer interview" {
+  play(() => {
+    class = workshop()
+    (ann, short, long) =
+      (copy class.ann.client, pair("Where?", "Vilne."), pair("Where?", "Vilne, at first."))
+    id = new_interview(class, [short])
+    question_id = copy ann.send(Server.transcript.exchanges(id))[0].id
+    _ = ann.send(Server.transcript.correct(id, question_id, Edit.of(short, long)))
+    expect ann.send(Server.transcript.remove(id, question_id, Seen.of(short))) fails e
+      and e.code == "changed_elsewhere"
+
+    seen = Seen.of(Outline { id, title: "The kitchen", question_count: 1 })
+    ann.send(Server.transcript.add(id, pair("When?", "In 1938.")))
+    expect ann.send(Server.interviews.delete(seen)) fails e and e.code == "changed_elsewhere"
+    ann.send(Server.interviews.delete(Seen.of(Outline { ..seen.value, question_count: 2 })))
+    expect ann.send(Server.transcript.exchanges(id)) fails e and e.kind is :not_found
+  })
+}
+
+test "a question is added once, even if it's sent again after the server is killed" {
+  play(() => {
+    class = workshop()
+    id = new_interview(class)
+    same_call = class.ann.client.with_header("idempotency-key", "k1")
+    same_call.send(Server.transcript.add(id, pair("װוּ?", "אין װילנע.")))
+    kill()
+    start([])
+    same_call.send(Server.transcript.add(id, pair("װוּ?", "אין װילנע.")))
+    expect questions_of(class, id) == ["װוּ?"]
+  })
+}
