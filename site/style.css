@@ -1,4 +1,5 @@
 @import "stet/look";
+@import "./transcript.css";
 
 /* The red of an archive's cloth bindings, on warm paper. */
 @palette { color: #8a2f3c; gray: warm }

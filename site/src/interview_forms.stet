@@ -14,6 +14,7 @@ pub view NewInterviewDialog(joined: [JoinedClass], on.close) {
   live classmates = joined.first_where(class => class.id == @class_id)?.classmates else []
 
   <dialog.Dialog aria-label="New interview" on.close={on.close()}>
+    // allow(unchecked-edit): This form only adds an interview, and suggests today's date.
     <form
       on.submit={
         id = await Server.interviews.start(@class_id, form)

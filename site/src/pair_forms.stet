@@ -1,0 +1,93 @@
+// The forms that add a question and its answer, and correct them.
+import editing { Draft }
+import ../../share/pairs { Pair }
+import ../../share/words
+import ../../src/transcript { Exchange }
+import ./layout { FormButtons }
+import ./speech
+
+pub view NewPairForm(interview_id: Str, number: Int) {
+  var draft = Draft<Pair>.blank()
+
+  <form
+    class="card composer"
+    aria-label="Add question {number}"
+    edits={edit @draft}
+    key={interview_id}
+    on.submit={
+      await Server.transcript.add(interview_id, form)
+      form.reset()
+      Window.focus("new-question")
+    }
+  >
+    <PairFields
+      id="new"
+      question_label="Question {number}"
+      answer_label="Answer"
+      draft={edit @draft}
+    />
+    <footer><button class="primary">"Add to the transcript"</button></footer>
+  </form>
+}
+
+pub view PairEditor(interview_id: Str, exchange: Exchange, on.close) {
+  var draft = Draft.of(exchange.pair)
+
+  <form
+    class="pair-editor"
+    edits={edit @draft}
+    key={exchange.id}
+    on.submit={
+      await Server.transcript.correct(interview_id, exchange.id, form)
+      on.close()
+    }
+  >
+    <PairFields
+      id="edit"
+      question_label="Corrected question"
+      answer_label="Corrected answer"
+      draft={edit @draft}
+      has_focus
+    />
+    <FormButtons accept="Save" on.cancel={on.close()}/>
+  </form>
+}
+
+view PairFields(
+  id: Literal,
+  question_label: Str,
+  answer_label: Str,
+  edit draft: Draft<Pair>,
+  has_focus: Bool = false,
+) {
+  <div>
+    <label>
+      {question_label}
+      <textarea
+        id="{id}-question"
+        class="speech question"
+        dir="auto"
+        value={edit @draft.question}
+        required
+        autofocus={has_focus}
+        on.keydown.enter.prevent={Window.focus("{id}-answer")}
+      ></textarea>
+    </label>
+  </div>
+  <div>
+    <label>
+      {answer_label}
+      <textarea
+        id="{id}-answer"
+        class="speech answer"
+        dir="auto"
+        value={edit @draft.answer}
+        required
+      ></textarea>
+    </label>
+    <small class="answer-hint muted">
+      <output>{speech.word_count(words.count(@draft.answer.text()))}</output>
+      <span>"Notes in square brackets, such as [laughs], aren't counted."</span>
+    </small>
+  </div>
+}

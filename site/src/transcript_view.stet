@@ -1,0 +1,84 @@
+// An interview's questions and answers, in the order that they were asked.
+import calls
+import icons { Icon }
+import widgets/dialog
+import ../../share/words
+import ../../src/interviews { Summary }
+import ../../src/transcript { Exchange }
+import ./pair_forms { NewPairForm, PairEditor }
+import ./speech { Speech }
+
+pub view Transcript(interview: Summary, exchanges: [Exchange]) {
+  var editing_id: Text? = none
+
+  <div class="transcript" tabindex="-1">
+    if exchanges.is_empty() and not interview.is_mine {
+      <p class="empty">"Nothing has been typed up yet."</p>
+    }
+    for index, exchange in exchanges {
+      <article class="exchange" aria-label="Exchange {index + 1}">
+        <span class="question-number">{index + 1}</span>
+        if @editing_id == exchange.id {
+          <PairEditor
+            interview_id={interview.id}
+            exchange={exchange}
+            on.close={if @editing_id == exchange.id { @editing_id = none }}
+          />
+        } else {
+          <ExchangeBody
+            interview={interview}
+            exchange={exchange}
+            number={index + 1}
+            on.edit={@editing_id = exchange.id}
+          />
+        }
+      </article>
+    }
+  </div>
+  if interview.is_mine {
+    <NewPairForm interview_id={interview.id} number={exchanges.size + 1}/>
+  }
+}
+
+view ExchangeBody(interview: Summary, exchange: Exchange, number: Int, on.edit) {
+  live decision = calls.deciding_on(exchange.pair)
+
+  fn remove() {
+    is_sure = await dialog.confirm(
+      "Remove question {number} and its answer?",
+      accept: "Remove",
+      is_destructive: true,
+    )
+    if is_sure {
+      await Server.transcript.remove(interview.id, exchange.id, @decision.seen)
+    }
+  }
+
+  <div class="said">
+    <Speech class="question" text={exchange.pair.question}/>
+    <Speech class="answer" text={exchange.pair.answer}/>
+  </div>
+  <div class="margin">
+    <span class="length muted">{speech.word_count(words.count(exchange.pair.answer))}</span>
+    if interview.is_mine {
+      <div class="tools">
+        <button
+          class="ghost icon small"
+          aria-label="Correct question {number}"
+          data-tip="Correct"
+          on.click={on.edit()}
+        >
+          <Icon name={icons.pencil}/>
+        </button>
+        <button
+          class="ghost icon small"
+          aria-label="Remove question {number}"
+          data-tip="Remove"
+          on.click={await remove()}
+        >
+          <Icon name={icons.trash_2}/>
+        </button>
+      </div>
+    }
+  </div>
+}
