@@ -16,10 +16,15 @@ textarea.answer { min-height: 7rem; max-height: 60vh }
 .answer-hint { display: flex; flex-wrap: wrap; gap: 0 .75rem; margin-top: .35rem }
 .answer-hint output { color: var(--foreground); font-weight: 600 }
 
+dialog.roomy { width: 44rem }
+dialog.roomy form { max-width: none }
+textarea.pasted { min-height: 14rem; max-height: 45vh; unicode-bidi: plaintext }
+.reordered { flex: 1 }
+
 @media (max-width: 44rem) {
   .exchange { grid-template-columns: 1.25rem minmax(0, 1fr); column-gap: .75rem }
   .margin { grid-column: 2; flex-flow: row wrap; align-items: center; gap: .3rem .75rem }
   .tools { margin-inline-start: auto }
 }
 
-@media print { .composer, .tools { display: none } }
+@media print { .composer, .tools, .transcript-toolbar { display: none } }

@@ -21,15 +21,29 @@ export query exchanges(user: User, db: State, id: Text) -> List<Exchange> {
 }
 
 export mutation add(user: User, edit db: State, edit tx: Tx, id: Text, pair: Pair) {
+  append(edit db, edit tx, user, id, [pair])
+}
+
+export mutation add_several(user: User, edit db: State, edit tx: Tx, id: Text, said: List<Pair>) {
+  append(edit db, edit tx, user, id, said)
+}
+
+fn append(edit db: State, edit tx: Tx, user: User, id: Str, said: [Pair]) {
   _ = access.interview(db, user, id, :write)
-  if db.questions.count_under(id) >= max_questions {
+  if db.questions.count_under(id) + said.size > max_questions {
     fail calls.invalid("An interview can have up to {max_questions} questions.")
   }
 
-  position = (db.questions.all().under(id).map(row => row.value().position).max() else 0) + 1
-  question_id = tx.new_id()
-  db.questions.insert((id, question_id), Question { position, text: pair.question })
-  db.answers.insert((id, question_id), Private(user.id, pair.answer))
+  last = db.questions.all().under(id).map(row => row.value().position).max() else 0
+  for index, pair in said {
+    question_id = tx.new_id()
+    db.questions.insert((id, question_id), Question {
+      position: last + 1 + index,
+      text: pair.question,
+    })
+
+    db.answers.insert((id, question_id), Private(user.id, pair.answer))
+  }
 }
 
 export mutation correct(
@@ -58,4 +72,17 @@ export mutation remove(user: User, edit db: State, id: Text, question_id: Text, 
 
   db.questions.remove((id, question_id))
   db.answers.remove((id, question_id))
+}
+
+// Puts a question just before another, or last if `before_id` is none.
+export mutation move(user: User, edit db: State, id: Text, question_id: Text, before_id: Text?) {
+  _ = access.interview(db, user, id, :write)
+  var order = db.questions_in_order(id).map(row => row.0)
+  moved =
+    order.remove(order.find(question_id) else fail calls.invalid("That question has been removed."))
+  place = if before_id is some(next) { order.find(next) } else { order.size }
+  order.insert(place else fail calls.invalid("The questions have changed. Try again."), moved)
+  for index, next_id in order {
+    _ = db.questions.update((id, next_id), question => { question.position = index + 1 })
+  }
 }

@@ -32,7 +32,7 @@ test "an instructor who is made a student again can't read the answers any more"
   })
 }
 
-test "nobody but the interviewer adds, corrects or removes a question" {
+test "nobody but the interviewer adds, corrects, moves or removes a question" {
   play(() => {
     class = workshop()
     (first, second) = (pair("Where?", "In Vilne."), pair("When?", "In 1938."))
@@ -40,6 +40,8 @@ test "nobody but the interviewer adds, corrects or removes a question" {
     question_id = copy class.ann.client.send(Server.transcript.exchanges(id))[0].id
     for other in [copy class.rivke.client, copy class.cy.client] {
       expect other.send(Server.transcript.add(id, second)) fails _
+      expect other.send(Server.transcript.add_several(id, [second])) fails _
+      expect other.send(Server.transcript.move(id, question_id, none)) fails _
       expect other.send(Server.transcript.correct(id, question_id, Edit.of(first, second))) fails _
       expect other.send(Server.transcript.remove(id, question_id, Seen.of(first))) fails _
     }
@@ -77,5 +79,33 @@ test "a question is added once, even if it's sent again after the server is kill
     start([])
     same_call.send(Server.transcript.add(id, pair("װוּ?", "אין װילנע.")))
     expect questions_of(class, id) == ["װוּ?"]
+  })
+}
+
+test "a question moves before another or to the end, and a new one still comes last" {
+  play(() => {
+    class = workshop()
+    id = new_interview(class, [pair("a", "1"), pair("b", "2"), pair("c", "3")])
+    ann = copy class.ann.client
+    ids = ann.send(Server.transcript.exchanges(id)).map(it => it.id)
+    ann.send(Server.transcript.move(id, ids[2], ids[1]))
+    expect questions_of(class, id) == ["a", "c", "b"]
+    ann.send(Server.transcript.move(id, ids[0], none))
+    ann.send(Server.transcript.remove(id, ids[2], Seen.of(pair("c", "3"))))
+    expect ann.send(Server.transcript.move(id, ids[0], ids[2])) fails e and e.kind is :invalid
+    ann.send(Server.transcript.add(id, pair("d", "4")))
+    expect ann.send(Server.transcript.exchanges(id)).map(it => it.pair)
+      == [pair("b", "2"), pair("a", "1"), pair("d", "4")]
+  })
+}
+
+test "a paste that would go past 300 questions adds none of them" {
+  play(() => {
+    class = workshop()
+    (id, next) = (new_interview(class, List.filled(299, pair("a", "1"))), pair("b", "2"))
+    expect class.ann.client.send(Server.transcript.add_several(id, [next, next])) fails e
+      and e.message == "An interview can have up to 300 questions."
+    class.ann.client.send(Server.transcript.add(id, next))
+    expect questions_of(class, id).size == 300
   })
 }

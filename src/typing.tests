@@ -83,3 +83,23 @@ test "a correction doesn't silently overwrite one from another device" {
     expect phone.is_visible("Keep mine") and questions_of(class, id) == ["Where was it?"]
   })
 }
+
+test "a pasted transcript is checked as it's typed, added at the end and reordered" {
+  play(() => {
+    class = workshop()
+    tab = class.ann.client.open_tab("/interviews/{new_interview(class, [pair("Who?", "Me.")])}")
+    tab.click("Paste a transcript")
+    tab.type("Transcript", "Q: Where?\nA: In Vilne.\nQ: When?")
+    expect tab.is_visible("Line 3 has a question with no answer.") and tab.is_disabled("Add them")
+    tab.type("Transcript", "Q: Where?\nA: In Vilne.\nQ: When?\nA: Before the war.")
+    expect tab.is_visible("2 questions found")
+    tab.click("Add them")
+    expect tab.texts(css(".exchange .question")) == ["Who?", "Where?", "When?"]
+
+    tab.click("Reorder")
+    tab.focus(css("dialog li:first-child button"))
+    for key in ["space", "down", "space"] { tab.press(key) }
+    tab.click("Done")
+    expect tab.texts(css(".exchange .answer")) == ["In Vilne.", "Me.", "Before the war."]
+  })
+}

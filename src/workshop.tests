@@ -44,7 +44,7 @@ pub fn details(narrator_id: Text?) -> Details {
 // Ann types up her interview with Cy.
 pub fn new_interview(class: Workshop, said: [Pair] = []) -> Text {
   id = class.ann.client.send(Server.interviews.start(class.id, details(class.cy.id)))
-  for next in said { class.ann.client.send(Server.transcript.add(id, next)) }
+  class.ann.client.send(Server.transcript.add_several(id, said))
   id
 }
 

@@ -7,10 +7,14 @@ import ../../src/interviews { Summary }
 import ../../src/transcript { Exchange }
 import ./pair_forms { NewPairForm, PairEditor }
 import ./speech { Speech }
+import ./transcript_dialogs { PasteDialog, ReorderDialog }
 
 pub view Transcript(interview: Summary, exchanges: [Exchange]) {
   var editing_id: Text? = none
 
+  if interview.is_mine {
+    <Toolbar interview_id={interview.id} exchanges={exchanges}/>
+  }
   <div class="transcript" tabindex="-1">
     if exchanges.is_empty() and not interview.is_mine {
       <p class="empty">"Nothing has been typed up yet."</p>
@@ -37,6 +41,32 @@ pub view Transcript(interview: Summary, exchanges: [Exchange]) {
   </div>
   if interview.is_mine {
     <NewPairForm interview_id={interview.id} number={exchanges.size + 1}/>
+  }
+}
+
+view Toolbar(interview_id: Str, exchanges: [Exchange]) {
+  var is_pasting = false
+  var is_reordering = false
+
+  <div class="row transcript-toolbar">
+    <button class="ghost" on.click={@is_pasting = true}>
+      <Icon name={icons.clipboard_paste}/>"Paste a transcript"
+    </button>
+    if exchanges.size > 1 {
+      <button class="ghost" on.click={@is_reordering = true}>
+        <Icon name={icons.arrow_up_down}/>"Reorder"
+      </button>
+    }
+  </div>
+  if @is_pasting {
+    <PasteDialog interview_id={interview_id} on.close={@is_pasting = false}/>
+  }
+  if @is_reordering {
+    <ReorderDialog
+      interview_id={interview_id}
+      exchanges={exchanges}
+      on.close={@is_reordering = false}
+    />
   }
 }
 
