@@ -15,6 +15,8 @@ textarea.question { min-height: 2.6rem; resize: none }
 textarea.answer { min-height: 7rem; max-height: 60vh }
 .answer-hint { display: flex; flex-wrap: wrap; gap: 0 .75rem; margin-top: .35rem }
 .answer-hint output { color: var(--foreground); font-weight: 600 }
+.keys { display: flex; flex-wrap: wrap; gap: .25rem; margin-top: .5rem }
+.keys button { width: 2.4rem; height: 2.4rem; padding: 0; font-family: var(--font-story); font-size: 1.3rem; font-weight: 400 }
 
 dialog.roomy { width: 44rem }
 dialog.roomy form { max-width: none }

@@ -103,3 +103,17 @@ test "a pasted transcript is checked as it's typed, added at the end and reorder
     expect tab.texts(css(".exchange .answer")) == ["In Vilne.", "Me.", "Before the war."]
   })
 }
+
+test "the Yiddish letters are typed at the caret, in the field that was used last" {
+  play(() => {
+    class = workshop()
+    id = new_interview(class)
+    tab = class.ann.client.open_tab("/interviews/{id}")
+    tab.click("Yiddish letters")
+    for letter in ["נ", "ו"] { tab.click(letter) }
+    tab.type("Answer", "י")
+    tab.click("אָ")
+    tab.click("Add to the transcript")
+    expect tab.texts(css(".exchange .speech")) == ["נו", "יאָ"]
+  })
+}

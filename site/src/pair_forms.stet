@@ -5,6 +5,7 @@ import ../../share/words
 import ../../src/transcript { Exchange }
 import ./layout { FormButtons }
 import ./speech
+import ./yiddish_keys { YiddishKeys }
 
 pub view NewPairForm(interview_id: Str, number: Int) {
   var draft = Draft<Pair>.blank()
@@ -60,6 +61,8 @@ view PairFields(
   edit draft: Draft<Pair>,
   has_focus: Bool = false,
 ) {
+  var last_field = "question"
+
   <div>
     <label>
       {question_label}
@@ -70,6 +73,7 @@ view PairFields(
         value={edit @draft.question}
         required
         autofocus={has_focus}
+        on.focus={@last_field = "question"}
         on.keydown.enter.prevent={Window.focus("{id}-answer")}
       ></textarea>
     </label>
@@ -81,7 +85,7 @@ view PairFields(
         id="{id}-answer"
         class="speech answer"
         dir="auto"
-        value={edit @draft.answer}
+        value={edit @draft.answer} on.focus={@last_field = "answer"}
         required
       ></textarea>
     </label>
@@ -90,4 +94,5 @@ view PairFields(
       <span>"Notes in square brackets, such as [laughs], aren't counted."</span>
     </small>
   </div>
+  <YiddishKeys field_id="{id}-{@last_field}"/>
 }
