@@ -34,6 +34,7 @@ fieldset[name=code] { display: contents }
 .cards h3 a { color: inherit; text-decoration: none }
 .cards h3 a::after { content: ""; position: absolute; inset: 0 }
 .cards > li:has(h3 a:hover) { border-color: var(--primary-text) }
+.cards footer { display: flex; align-items: center; justify-content: space-between; gap: .75rem; margin-top: auto; padding-top: .25rem }
 .list:empty { display: none }
 
 .join-code { display: grid; gap: .15rem; color: var(--muted-foreground); font-size: .85rem }

@@ -58,12 +58,13 @@ type Part = interviewer | instructor | outsider
 pub table Action | refusal: Str {
   read           | "Only the interviewer and the instructor can read an interview."
   write          | "Only the interviewer can change an interview."
+  assign         | "Only the instructor can assign a labeler."
 }
 
 table allows(part: Part, action: Action) -> Bool {
-  :interviewer | :read or :write => true
-  :instructor  | :read           => true
-  _            | _               => false
+  :interviewer | :read or :write  => true
+  :instructor  | :read or :assign => true
+  _            | _                => false
 }
 
 fn part_in(db: State, user: User, interview: Interview) -> Part {
@@ -90,6 +91,11 @@ pub fn interview(db: State, user: User, id: Str, action: Action) -> Interview {
 
 pub fn own_interview_ids(db: State, user: User) -> List<Text> {
   db.interviews.all_with_key(it => it.interviewer, user.id).keys()
+}
+
+pub fn class_interview_ids(db: State, user: User, class_id: Str) -> List<Text> {
+  _ = taught_class(db, user, class_id)
+  db.interviews.all_with_key(it => it.class, class_id).keys()
 }
 
 // ## Answers

@@ -1,12 +1,11 @@
 // Classes, as their instructors run them.
 import server/backend { After, Tx, User }
 import ./access
-import ./account
 import ./join_codes
-import ./state { Class, State, Title }
+import ./state { Class, Interview, State, Title }
 
 pub data ListedClass { key id: Text, title: Text, student_count: Int }
-pub data Student { key id: Text, name: Text }
+pub data Student { key id: Text, name: Text, interview_count: Int, assigned_count: Int }
 pub data Overview { title: Title, join_code: Text, students: List<Student> }
 
 export query taught(user: User, db: State) -> List<ListedClass> {
@@ -22,9 +21,14 @@ export query overview(user: User, db: State, id: Text) -> Overview {
   Overview { title: class.title, join_code: class.join_code, students: students_of(db, id) }
 }
 
-pub fn students_of(db: State, class_id: Str) -> List<Student> {
-  ids = db.enrollments.all().under(class_id).keys().map(key => key.1)
-  ids.map(id => Student { id, name: account.name_of(db, id) }).sorted_by(it => it.name)
+fn students_of(db: State, class_id: Str) -> List<Student> {
+  held = db.interviews.all_with_key(it => it.class, class_id).values()
+  db.roster(class_id).map(((id, name)) => Student {
+    id,
+    name,
+    interview_count: held.count(interview => interview.interviewer_id == id),
+    assigned_count: held.count(interview => interview.labeler_id == id),
+  })
 }
 
 // A transaction can't draw a random code, so this draws one first, and `save` is the transaction.
@@ -54,6 +58,11 @@ Removal is backend.Change {
   fn save(self, user: User, edit db: State, edit _tx: Tx) {
     class = access.taught_class(db, user, @class_id)
     if not db.enrollments.has((@class_id, @student_id)) { return }
+    for id in db.interviews.all_with_key(it => it.labeler, (@class_id, @student_id)).keys() {
+      interview = access.interview(db, user, id, :assign)
+      db.interviews.put(id, Interview { ..interview, labeler_id: none })
+    }
+
     db.enrollments.remove((@class_id, @student_id))
     db.classes.put(@class_id, Class { ..class, join_code: @join_code })
   }

@@ -33,7 +33,7 @@ test "a student can't start a class" with test_tabs {
 test "a student who is removed can't come back with the old code" with test_tabs {
   play(() => {
     class = workshop()
-    desk = class.rivke.client.open_tab("/classes/{class.id}")
+    desk = class.rivke.client.open_tab("/classes/{class.id}?tab=students")
     old_code = copy desk.texts(css(".join-code code"))[0]
     desk.click("Remove bo")
     desk.click(css("dialog button", text: "Remove"))

@@ -3,18 +3,20 @@ import calls
 import server/backend { Now, User }
 import ./access
 import ./account
-import ./classes { Student }
 import ./join_codes
 import ./state { Enrollment, State }
 
-pub data JoinedClass { key id: Text, title: Text, instructor: Text, classmates: List<Student> }
+pub data Classmate { key id: Text, name: Text }
+pub data JoinedClass { key id: Text, title: Text, instructor: Text, classmates: List<Classmate> }
 
 export query mine(user: User, db: State) -> List<JoinedClass> {
   access.joined_classes(db, user).map(((id, class)) => JoinedClass {
     id,
     title: class.title,
     instructor: account.name_of(db, class.instructor_id),
-    classmates: classes.students_of(db, id).filter(student => student.id != user.id),
+    classmates: db.roster(id)
+      .filter(row => row.0 != user.id)
+      .map(row => Classmate { id: row.0, name: row.1 }),
   })
 }
 

@@ -3,13 +3,15 @@ import server/scenarios { becomes_true }
 import ./account { joined }
 import ./main { play }
 import ./workshop { workshop }
+import ./classes
 
 with scenarios
 
 test "a student joins with the code on the instructor's screen" with test_tabs {
   play(() => {
     class = workshop()
-    (desk, tab) = (class.rivke.client.open_tab("/classes/{class.id}"), joined("di").open_tab("/"))
+    (desk, tab) =
+      (class.rivke.client.open_tab("/classes/{class.id}?tab=students"), joined("di").open_tab("/"))
     tab.type("Class code", "AAAA-BBBB-CCCC")
     tab.click("Join the class")
     expect tab.is_visible("No class has that code. Check it with your instructor.")

@@ -15,8 +15,12 @@ pub data Summary {
   details: Details,
   class_id: Text,
   class_title: Text,
+  interviewer_id: Text,
   interviewer: Text,
   narrator: Text?,
+  labeler_id: Text?,
+  labeler: Text?,
+  is_handed_in: Bool,
   is_mine: Bool,
   question_count: Int,
 }
@@ -35,8 +39,12 @@ pub fn summarize(db: State, user: User, id: Str) -> Summary {
     details: details_of(interview),
     class_id: interview.class_id,
     class_title: db.class(interview.class_id).title,
+    interviewer_id: interview.interviewer_id,
     interviewer: account.name_of(db, interview.interviewer_id),
     narrator: interview.narrator_id.map(narrator_id => account.name_of(db, narrator_id)),
+    labeler_id: interview.labeler_id,
+    labeler: interview.labeler_id.map(labeler_id => account.name_of(db, labeler_id)),
+    is_handed_in: interview.is_handed_in,
     is_mine: access.may(db, user, interview, :write),
     question_count: db.questions.count_under(id),
   }

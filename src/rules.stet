@@ -1,7 +1,7 @@
 // Who may make which change to the saved rows. `State.rules` asks these of every change, so they
 // don't share any code with access.stet, whose mistakes they're there to stop.
 import ./roles { Role }
-import ./state { State }
+import ./state { Interview, State }
 
 // One transaction, and who made it.
 pub data Change { before: read State, after: read State, user_id: Text, rank: Int }
@@ -29,13 +29,25 @@ pub fn Change.keeps_interviews(self) -> Bool {
     (_, old_row, new_row) => match (old_row, new_row) {
       (none, some(added)) =>
         added.interviewer_id == @user_id and @before.enrollments.has((added.class_id, @user_id))
-      (some(was), some(edited)) => was.interviewer_id == @user_id
-        and edited.interviewer_id == was.interviewer_id
+      (some(was), some(edited)) => edited.interviewer_id == was.interviewer_id
         and edited.class_id == was.class_id
+        and (was.interviewer_id == @user_id or is_same_but_for_labeler(was, edited))
       (some(removed), none) => removed.interviewer_id == @user_id
       (none, none) => true
     },
   )
+}
+
+fn is_same_but_for_labeler(a: Interview, b: Interview) -> Bool {
+  (a.title, a.narrator_id, a.held_on, a.is_handed_in)
+    == (b.title, b.narrator_id, b.held_on, b.is_handed_in)
+}
+
+pub fn Change.keeps_labelers(self) -> Bool {
+  @after.interviews.all_changes(@before.interviews, (_, old_row, new_row) => {
+    interview = new_row else return true
+    interview.labeler_id == old_row?.labeler_id or @is_by_instructor(interview.class_id)
+  })
 }
 
 pub fn Change.keeps_transcripts(self) -> Bool {
@@ -72,5 +84,17 @@ pub fn has_no_strays(before: State, after: State) -> Bool {
     )
     and after.interviews.all_changes(before.interviews, (id, _, interview) => {
       interview is not none or after.questions.count_under(id) == 0
+    })
+}
+
+// That a labeler isn't the interviewer is in the type of an Interview.
+pub fn labelers_are_classmates(before: State, after: State) -> Bool {
+  after.interviews.all_new_values(
+    before.interviews,
+    interview => (interview.class_id, interview.labeler_id),
+    ((class_id, labeler_id)) => labeler_id is not some(id) or after.enrollments.has((class_id, id)),
+  )
+    and after.enrollments.all_changes(before.enrollments, (key, _, enrollment) => {
+      enrollment is not none or after.interviews.count_by(it => it.labeler, key) == 0
     })
 }

@@ -1,6 +1,7 @@
 // What the server saves. rules.stet says how it may change, and access.stet who may see it.
 import calls
 import time
+import unicode
 import server/members
 import server/private_rows { Private }
 import server/saved_state
@@ -42,14 +43,22 @@ pub data Interview {
   title: Title,
   narrator_id: Text?,
   held_on: time.Date,
-}
+  is_handed_in: Bool = false,
+  labeler_id: Text? = none,
+} where labeler_id != interviewer_id
 
-pub data InterviewIndexes { class: store.Index<Text>, interviewer: store.Index<Text> }
+// by class and student
+pub data InterviewIndexes {
+  class: store.Index<Text>,
+  interviewer: store.Index<Text>,
+  labeler: store.Index<(Text, Text)>,
+}
 
 pub InterviewIndexes is store.Indexes<Text, Interview> {
   fn add_keys(edit self, _id: Text, interview: Interview) {
     @class.add(interview.class_id)
     @interviewer.add(interview.interviewer_id)
+    if interview.labeler_id is some(id) { @labeler.add((interview.class_id, id)) }
   }
 }
 
@@ -78,6 +87,12 @@ pub State is store.Tables
 // This is for an id that another row holds, and not for one that a caller sends.
 pub fn State.class(self, id: Str) -> Class {
   @classes.get(id) else panic("a class is never removed")
+}
+
+// Returns each student's id and name, in the order of their names.
+pub fn State.roster(self, class_id: Str) -> List<(Text, Text)> {
+  ids = @enrollments.all().under(class_id).keys().map(key => key.1)
+  ids.map(id => (id, Text(@names.get(id) else ""))).sorted_by(row => unicode.name_key(row.1))
 }
 
 pub fn State.question(self, interview_id: Str, id: Str) -> Question {
@@ -133,6 +148,9 @@ pub State is saved_state.Stored {
     )
     proved require kept_interviews
 
+    kept_labelers = tx.keeps_rule("only the instructor assigns a labeler", change.keeps_labelers())
+    proved require kept_labelers
+
     kept_transcripts =
       tx.keeps_rule("only the interviewer types questions and answers", change.keeps_transcripts())
     proved require kept_transcripts
@@ -140,6 +158,10 @@ pub State is saved_state.Stored {
 
   // These are about how the tables agree, so a new release also tests them on the rows it finds.
   fn invariants(before: State, after: State, edit checks: saved_state.Checks) {
+    checks.guard_rule(
+      "a labeler is a student of the same class",
+      rules.labelers_are_classmates(before, after),
+    )
     checks.guard_rule(
       "every question has an answer and an interview",
       rules.has_no_strays(before, after),

@@ -1,14 +1,20 @@
 // These tests break each rule on purpose. The mutations never do, so nothing else would notice if a
 // rule were weakened or removed.
 
-// Rivke teaches Ann, Bo and Cy, and Ann has held an interview with one question.
+// Rivke teaches Ann, Bo and Cy, and Ann has held an interview with one question. Bo is its
+// labeler.
 fn sample() -> State {
   var db = State {}
   db.classes.insert("class", class_of("rivke"))
   for id in ["ann", "bo", "cy"] { enroll(edit db, id) }
   db.interviews.insert("talk", interview_by("ann"))
+  assign(edit db, "bo")
   add_question(edit db, "first")
   db
+}
+
+fn assign(edit db: State, labeler_id: Text?) {
+  _ = db.interviews.update("talk", it => { it.labeler_id = labeler_id })
 }
 
 fn add_question(edit db: State, id: Str, owner_id: Str = "ann") {
@@ -80,7 +86,8 @@ test "only its interviewer starts, changes or deletes an interview" {
   expect is_allowed("bo", db => db.interviews.put("new", interview_by("bo")))
   expect not is_allowed("bo", db => db.interviews.put("new", interview_by("cy")))
   expect not is_allowed("di", db => db.interviews.put("new", interview_by("di")))
-  expect not is_allowed(each("ann", "bo"), db => db.interviews.put("talk", interview_by("bo")))
+  given_away = Interview { ..interview_by("cy"), labeler_id: "bo" }
+  expect not is_allowed(each("ann", "cy"), db => db.interviews.put("talk", given_away))
   expect not is_allowed("ann", db => {
     _ = db.interviews.update("talk", it => { it.class_id = "other" })
   })
@@ -112,4 +119,17 @@ test "every question has an answer and an interview" {
   expect not is_allowed("ann", db => db.answers.remove(("talk", "first")))
   expect not is_allowed("ann", db => db.questions.remove(("talk", "first")))
   expect not is_allowed("ann", db => db.interviews.remove("talk"))
+}
+
+test "only the instructor assigns a labeler" {
+  user_id = each("ann", "bo", "cy", "rivke", "zalmen", "admin")
+  expect is_allowed(user_id, db => assign(edit db, "cy")) == (user_id == "rivke")
+  expect is_allowed(user_id, db => assign(edit db, none)) == (user_id == "rivke")
+  chosen = Interview { ..interview_by("ann"), labeler_id: "cy" }
+  expect not is_allowed("ann", db => db.interviews.put("new", chosen))
+}
+
+test "a labeler is a student of the same class" {
+  expect not is_allowed("rivke", db => assign(edit db, each("di", "rivke")))
+  expect not is_allowed("rivke", db => db.enrollments.remove(("class", "bo")))
 }

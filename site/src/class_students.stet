@@ -4,9 +4,6 @@ import widgets/dialog
 import ../../src/classes { Student }
 
 pub view Students(class_id: Str, students: [Student]) {
-  if students.is_empty() {
-    <p class="empty">"Nobody has joined yet. Give your students the code above."</p>
-  }
   <ul class="list students" tabindex="-1">
     for student in students { <StudentRow class_id={class_id} student={student}/> }
   </ul>
@@ -25,7 +22,12 @@ view StudentRow(class_id: Str, student: Student) {
 
   <li>
     <Avatar name={student.name}/>
-    <div><bdi>{student.name}</bdi></div>
+    <div>
+      <bdi>{student.name}</bdi>
+      <small>
+        "{student.interview_count.with_noun("interview", "interviews")} · {student.assigned_count} to label"
+      </small>
+    </div>
     <button class="ghost" aria-label="Remove {student.name}" on.click={await remove()}>
       "Remove"
     </button>

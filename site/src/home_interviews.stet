@@ -4,6 +4,7 @@ import locale
 import ../../src/enrollment { JoinedClass }
 import ../../src/interviews { Summary }
 import ./interview_forms { NewInterviewDialog }
+import ./stage { StageBadge }
 
 pub view MyInterviews(mine: [Summary], joined: [JoinedClass]) {
   var is_starting = false
@@ -39,5 +40,9 @@ view InterviewCard(interview: Summary) {
       if interview.narrator is some(narrator) { "With " <bdi>{narrator}</bdi> " · " }
       {locale.date(interview.details.held_on)}
     </p>
+    <footer>
+      <StageBadge interview={interview}/>
+      <span class="muted">{interview.question_count.with_noun("question", "questions")}</span>
+    </footer>
   </li>
 }

@@ -3,8 +3,7 @@ import editing { Draft }
 import locale
 import router
 import widgets/dialog
-import ../../src/classes { Student }
-import ../../src/enrollment { JoinedClass }
+import ../../src/enrollment { Classmate, JoinedClass }
 import ../../src/interviews { Details, Summary }
 import ./layout { Field, FormButtons }
 
@@ -72,7 +71,7 @@ pub view DetailsDialog(interview: Summary, joined: [JoinedClass], on.close) {
   </dialog.Dialog>
 }
 
-view Narrators(classmates: [Student]) {
+view Narrators(classmates: [Classmate]) {
   for classmate in classmates { <option value={classmate.id}>{classmate.name}</option> }
   <option value="">"Someone outside the class"</option>
 }

@@ -5,9 +5,13 @@ import locale
 import router
 import widgets/dialog
 import widgets/menus
+import ../../src/assignments
+import ../../src/classes
 import ../../src/enrollment
 import ../../src/interviews { Outline, Summary }
 import ./interview_forms { DetailsDialog }
+import ./labeler_menu { LabelerMenu }
+import ./stage { StageBadge }
 
 pub view InterviewHeader(interview: Summary) {
   <header class="interview-header">
@@ -25,8 +29,37 @@ pub view InterviewHeader(interview: Summary) {
         }
       </p>
     </hgroup>
-    if interview.is_mine { <InterviewMenu interview={interview}/> }
+    <div class="row progress">
+      <StageBadge interview={interview}/>
+      if interview.is_mine {
+        <NextStep interview={interview}/>
+        <InterviewMenu interview={interview}/>
+      } else {
+        <Assignment interview={interview}/>
+      }
+    </div>
   </header>
+}
+
+view NextStep(interview: Summary) {
+  if interview.labeler is some(labeler) {
+    <span class="muted">"Labeler: " <bdi>{labeler}</bdi></span>
+  } else if not interview.is_handed_in and interview.question_count > 0 {
+    <button
+      data-tip="Tells your instructor that it's ready to be labeled"
+      on.click={await Server.assignments.hand_in(interview.id)}
+    >
+      <Icon name={icons.send}/>
+      "Hand in"
+    </button>
+  }
+}
+
+view Assignment(interview: Summary) {
+  live class = Server.classes.overview(interview.class_id)
+
+  if interview.labeler is not none { <span class="muted">"Labeler"</span> }
+  <LabelerMenu interview={interview} students={@class?.students else []}/>
 }
 
 view InterviewMenu(interview: Summary) {

@@ -85,7 +85,8 @@ view PairFields(
         id="{id}-answer"
         class="speech answer"
         dir="auto"
-        value={edit @draft.answer} on.focus={@last_field = "answer"}
+        value={edit @draft.answer}
+        on.focus={@last_field = "answer"}
         required
       ></textarea>
     </label>

@@ -25,7 +25,9 @@ pub view YiddishKeys(field_id: Str) {
     if @is_open {
       <div class="keys" role="group" aria-label="Alef-beys" lang="yi" dir="rtl">
         for letter in letters {
-          <button type="button" on.mousedown.prevent={} on.click={type_into(field_id, letter)}>{letter}</button>
+          <button type="button" on.mousedown.prevent={} on.click={type_into(field_id, letter)}>
+            {letter}
+          </button>
         }
       </div>
     }

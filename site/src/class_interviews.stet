@@ -1,0 +1,61 @@
+// The instructor's table of a class's interviews.
+import fields
+import locale
+import time
+import extra/data_table { DataTable, FilterOption }
+import ../../src/classes { Student }
+import ../../src/interviews { Summary }
+import ./labeler_menu { LabelerMenu }
+import ./stage { Stage, stage_of, StageBadge }
+
+// What the table sorts, searches and filters by.
+data Row {
+  id: Text,
+  title: Text,
+  interviewer: Text,
+  held_on: time.Date,
+  questions: Int,
+  stage: Stage,
+  labeler: Text,
+}
+
+Row is fields.Fields
+
+fn Row.new(interview: Summary) -> Row {
+  Row {
+    id: interview.id,
+    title: interview.details.title,
+    interviewer: interview.interviewer,
+    held_on: interview.details.held_on,
+    questions: interview.question_count,
+    stage: stage_of(interview),
+    labeler: interview.labeler else "",
+  }
+}
+
+pub view ClassInterviews(interviews: [Summary], students: [Student]) {
+  live stages = Stage.all.map(it => FilterOption { value: it.name, label: it.title })
+  live columns = [
+    data_table.column("title", "Interview", cell_class: "wrap"),
+    data_table.column("interviewer", "Interviewer"),
+    data_table.column("held_on", "Date"),
+    data_table.column("questions", "Questions"),
+    data_table.column("stage", "Stage", options: @stages),
+    data_table.column("labeler", "Labeler"),
+  ]
+  live rows = interviews.map(it => Row(it))
+  live table = data_table.table(@rows, row => row.id, @columns)
+
+  <DataTable table={@table} label="Interviews" empty="Nobody has started an interview yet.">
+    view cell(row, field) {
+      interview = interviews.first_where(it => it.id == row.id) else return
+      match field {
+        "title" => <a href="/interviews/{row.id}"><bdi>{row.title}</bdi></a>
+        "held_on" => "{locale.date(row.held_on)}"
+        "stage" => <StageBadge interview={interview}/>
+        "labeler" => <LabelerMenu interview={interview} students={students}/>
+        else => "{@table.cell_text(row, field)}"
+      }
+    }
+  </DataTable>
+}

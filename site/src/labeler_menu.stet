@@ -1,0 +1,34 @@
+// The menu in which the instructor picks who labels an interview.
+import icons { Icon }
+import widgets/menus
+import ../../src/assignments
+import ../../src/classes { Student }
+import ../../src/interviews { Summary }
+
+pub view LabelerMenu(interview: Summary, students: [Student]) {
+  <menus.Menu class="small labeler-menu" aria-label="Labeler of {interview.details.title}">
+    view label() {
+      <bdi>{interview.labeler else "Choose a labeler"}</bdi>
+      <Icon name={icons.chevron_down}/>
+    }
+    for student in students if student.id != interview.interviewer_id {
+      <menus.RadioItem
+        checked={student.id == interview.labeler_id}
+        on.click={await Server.assignments.assign(interview.id, student.id)}
+      >
+        <bdi>{student.name}</bdi>
+        if student.id == interview.details.narrator_id {
+          <small class="end warning">"knows the answers"</small>
+        } else {
+          <small class="end muted">"{student.assigned_count} assigned"</small>
+        }
+      </menus.RadioItem>
+    }
+    <menus.RadioItem
+      checked={interview.labeler_id is none}
+      on.click={await Server.assignments.assign(interview.id, none)}
+    >
+      "Nobody"
+    </menus.RadioItem>
+  </menus.Menu>
+}

@@ -1,0 +1,19 @@
+// How far along an interview is.
+import ../../src/interviews { Summary }
+
+pub table Stage   | title: Str        | tone: Literal {
+  being_typed     | "Being typed"     | "neutral"
+  needs_a_labeler | "Needs a labeler" | "warning"
+  being_labeled   | "Being labeled"   | "primary"
+}
+
+pub fn stage_of(interview: Summary) -> Stage {
+  if interview.labeler_id is not none { return :being_labeled }
+  if interview.is_handed_in { :needs_a_labeler } else { :being_typed }
+}
+
+pub view StageBadge(interview: Summary) {
+  live stage = stage_of(interview)
+
+  <span class="badge stage {@stage.tone}">{@stage.title}</span>
+}

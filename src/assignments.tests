@@ -1,0 +1,70 @@
+import test_tabs { css }
+import server/scenarios { becomes_true }
+import ./account { signed_in }
+import ./classes
+import ./main { play }
+import ./workshop { new_interview, pair, workshop }
+
+with scenarios
+
+test "a student hands an interview in, and the instructor picks its labeler" with test_tabs {
+  play(() => {
+    class = workshop()
+    tab = class.ann.client.open_tab("/interviews/{new_interview(class, [pair("Who?", "Me.")])}")
+    expect tab.texts(css(".stage")) == ["Being typed"]
+    tab.click("Hand in")
+
+    desk = class.rivke.client.open_tab("/classes/{class.id}")
+    expect desk.texts(css("tbody td"))
+      == ["The kitchen", "ann", "Mar 1, 2027", "1", "Needs a labeler", "Choose a labeler"]
+    desk.click("Labeler of The kitchen")
+    expect desk.texts(css("[role=menu] bdi")) == ["bo", "cy"]
+    expect desk.texts(css("[role=menu] small")) == ["0 assigned", "knows the answers"]
+    desk.click(css("[role=menu] bdi", text: "bo"))
+    expect becomes_true(15s, () => tab.has_text(css(".progress"), "Labeler: bo"))
+    desk.click("Students")
+    expect desk.texts(css(".students small"))
+      == ["1 interview · 0 to label", "0 interviews · 1 to label", "0 interviews · 0 to label"]
+  })
+}
+
+test "an empty interview can't be handed in, and nobody hands in another's" {
+  play(() => {
+    class = workshop()
+    expect class.ann.client.send(Server.assignments.hand_in(new_interview(class))) fails e
+      and e.message == "Type at least one question first."
+    id = new_interview(class, [pair("Who?", "Me.")])
+    expect class.rivke.client.send(Server.assignments.hand_in(id)) fails e and e.kind is :forbidden
+  })
+}
+
+test "only the instructor assigns, and only to a classmate of the interviewer" {
+  play(() => {
+    class = workshop()
+    id = new_interview(class)
+    to_bo = Server.assignments.assign(id, class.bo.id)
+    expect class.ann.client.send(to_bo) fails e
+      and e.message == "Only the instructor can assign a labeler."
+    for other in [copy class.bo.client, signed_in("admin")] {
+      expect other.send(to_bo) fails e and e.kind is :not_found
+      expect other.send(Server.assignments.in_class(class.id)) fails e and e.kind is :not_found
+    }
+
+    expect class.rivke.client.send(Server.assignments.assign(id, class.ann.id)) fails e
+      and e.message == "A student can't label their own interview."
+    expect class.rivke.client.send(Server.assignments.assign(id, class.rivke.id)) fails e
+      and e.message == "That student isn't in this class."
+  })
+}
+
+test "removing a student frees the interviews that they were labeling" {
+  play(() => {
+    class = workshop()
+    (rivke, first, second) = (copy class.rivke.client, new_interview(class), new_interview(class))
+    rivke.send(Server.assignments.assign(first, class.bo.id))
+    rivke.send(Server.assignments.assign(second, class.cy.id))
+    rivke.send(Server.classes.remove_student(class.id, class.bo.id))
+    expect rivke.send(Server.assignments.in_class(class.id)).map(it => it.labeler else "")
+      == ["cy", ""]
+  })
+}
