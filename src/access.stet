@@ -52,19 +52,22 @@ pub fn check_is_student(db: State, user: User, class_id: Str) {
 // ## Interviews
 
 // What someone is to an interview.
-type Part = interviewer | instructor | outsider
+type Part = interviewer | instructor | labeler | outsider
 
 // To `read` an interview is to see all of it, answers included.
 pub table Action | refusal: Str {
   read           | "Only the interviewer and the instructor can read an interview."
   write          | "Only the interviewer can change an interview."
   assign         | "Only the instructor can assign a labeler."
+  label          | "Only the classmate who was assigned can label these questions."
+  overrule       | "Only the instructor can overrule a label."
 }
 
 table allows(part: Part, action: Action) -> Bool {
-  :interviewer | :read or :write  => true
-  :instructor  | :read or :assign => true
-  _            | _                => false
+  :interviewer | :read or :write               => true
+  :instructor  | :read or :assign or :overrule => true
+  :labeler     | :label                        => true
+  _            | _                             => false
 }
 
 fn part_in(db: State, user: User, interview: Interview) -> Part {
@@ -73,7 +76,7 @@ fn part_in(db: State, user: User, interview: Interview) -> Part {
     return :instructor
   }
 
-  :outsider
+  if interview.labeler_id == user.id { :labeler } else { :outsider }
 }
 
 pub fn may(db: State, user: User, interview: Interview, action: Action) -> Bool {
@@ -91,6 +94,11 @@ pub fn interview(db: State, user: User, id: Str, action: Action) -> Interview {
 
 pub fn own_interview_ids(db: State, user: User) -> List<Text> {
   db.interviews.all_with_key(it => it.interviewer, user.id).keys()
+}
+
+pub fn assigned_interview_ids(db: State, user: User) -> List<Text> {
+  enrolled = db.enrollments.all_with_key(it => it.student, user.id).keys()
+  enrolled.flat_map(key => db.interviews.all_with_key(it => it.labeler, key).keys())
 }
 
 pub fn class_interview_ids(db: State, user: User, class_id: Str) -> List<Text> {

@@ -7,6 +7,7 @@ import ./assignments
 import ./classes
 import ./enrollment
 import ./interviews
+import ./labeling
 import ./people
 import ./reset
 import ./state { database }
@@ -26,6 +27,7 @@ pub fn add(edit router: backend.Router) {
   classes.add_routes(edit router)
   enrollment.add_routes(edit router)
   interviews.add_routes(edit router)
+  labeling.add_routes(edit router)
   people.add_routes(edit router)
   reset.add_routes(edit router)
   transcript.add_routes(edit router)

@@ -1,5 +1,6 @@
 // Who may make which change to the saved rows. `State.rules` asks these of every change, so they
 // don't share any code with access.stet, whose mistakes they're there to stop.
+import ../share/kinds { Labels }
 import ./roles { Role }
 import ./state { Interview, State }
 
@@ -51,14 +52,35 @@ pub fn Change.keeps_labelers(self) -> Bool {
 }
 
 pub fn Change.keeps_transcripts(self) -> Bool {
-  keeps_questions =
-    @after.questions.all_changes(@before.questions, ((id, _), _, _) => { @is_by_interviewer(id) })
+  keeps_questions = @after.questions.all_changes(@before.questions, ((id, _), was, question) => {
+    @is_by_interviewer(id) or (was?.text == question?.text and was?.position == question?.position)
+  })
 
   keeps_answers = @after.answers.all_changes(@before.answers, ((id, _), _, answer) => {
     @is_by_interviewer(id) and (answer is none or answer?.owner == @user_id)
   })
 
   keeps_questions and keeps_answers
+}
+
+pub fn Change.keeps_labels(self) -> Bool {
+  @after.questions.all_changes(@before.questions, ((id, _), old_row, new_row) => {
+    (some(was), some(question)) = (old_row, new_row) else return true
+    if was.text != question.text { return true }  // `keeps_wordings` sees to these labels.
+    if was.labels == question.labels { return true }
+    interview = @before.interviews.get(id) else return false
+    (question.labels.classmate == was.labels.classmate or interview.labeler_id == @user_id)
+      and (question.labels.instructor == was.labels.instructor
+        or @is_by_instructor(interview.class_id))
+  })
+}
+
+// A question that's new or reworded has no labels.
+pub fn Change.keeps_wordings(self) -> Bool {
+  @after.questions.all_changes(@before.questions, (_, was, new_row) => {
+    question = new_row else return true
+    was?.text == question.text or question.labels == Labels {}
+  })
 }
 
 fn Change.is_by_interviewer(self, interview_id: Str) -> Bool {

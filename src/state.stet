@@ -6,6 +6,7 @@ import server/members
 import server/private_rows { Private }
 import server/saved_state
 import server/store
+import ../share/kinds { Labels }
 import ../share/pairs { AnswerText, QuestionText }
 import ./roles { Role }
 import ./rules
@@ -63,7 +64,7 @@ pub InterviewIndexes is store.Indexes<Text, Interview> {
 }
 
 // An interview's questions are in the order of their positions, which may have gaps.
-pub data Question { position: Int, text: QuestionText }
+pub data Question { position: Int, text: QuestionText, labels: Labels = Labels {} }
 
 pub type State {
   // By user id. Show these to others, and not email addresses.
@@ -154,6 +155,15 @@ pub State is saved_state.Stored {
     kept_transcripts =
       tx.keeps_rule("only the interviewer types questions and answers", change.keeps_transcripts())
     proved require kept_transcripts
+
+    kept_labels = tx.keeps_rule(
+      "only the labeler labels, and only the instructor overrules",
+      change.keeps_labels(),
+    )
+    proved require kept_labels
+
+    kept_wordings = tx.keeps_rule("a label never outlives its wording", change.keeps_wordings())
+    proved require kept_wordings
   }
 
   // These are about how the tables agree, so a new release also tests them on the rows it finds.

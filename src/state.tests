@@ -2,7 +2,7 @@
 // rule were weakened or removed.
 
 // Rivke teaches Ann, Bo and Cy, and Ann has held an interview with one question. Bo is its
-// labeler.
+// labeler, and has called that question open.
 fn sample() -> State {
   var db = State {}
   db.classes.insert("class", class_of("rivke"))
@@ -10,6 +10,7 @@ fn sample() -> State {
   db.interviews.insert("talk", interview_by("ann"))
   assign(edit db, "bo")
   add_question(edit db, "first")
+  edit_question(edit db, it => { it.labels.classmate = :open })
   db
 }
 
@@ -132,4 +133,22 @@ test "only the instructor assigns a labeler" {
 test "a labeler is a student of the same class" {
   expect not is_allowed("rivke", db => assign(edit db, each("di", "rivke")))
   expect not is_allowed("rivke", db => db.enrollments.remove(("class", "bo")))
+}
+
+test "only the labeler labels, and only the instructor overrules" {
+  user_id = each("ann", "bo", "cy", "rivke", "zalmen", "admin")
+  may_label =
+    is_allowed(user_id, db => edit_question(edit db, it => { it.labels.classmate = none }))
+  expect may_label == (user_id == "bo")
+  may_overrule =
+    is_allowed(user_id, db => edit_question(edit db, it => { it.labels.instructor = :leading }))
+  expect may_overrule == (user_id == "rivke")
+}
+
+test "a label never outlives its wording" {
+  expect not is_allowed("ann", db => edit_question(edit db, it => { it.text = "When?" }))
+  user_id = each("ann", "bo", "rivke")
+  reworded = Question { position: 1, text: "When?" }
+  expect is_allowed(user_id, db => db.questions.put(("talk", "first"), reworded))
+    == (user_id == "ann")
 }

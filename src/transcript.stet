@@ -2,17 +2,19 @@
 import calls { Edit, Seen }
 import server/backend { Tx, User }
 import server/private_rows { Private }
+import ../share/kinds { Labels }
 import ../share/pairs { max_questions, Pair }
 import ./access
 import ./state { Question, State }
 
-pub data Exchange { key id: Text, pair: Pair }
+pub data Exchange { key id: Text, pair: Pair, labels: Labels }
 
 pub fn exchanges_of(db: State, user: User, id: Str) -> List<Exchange> {
   _ = access.interview(db, user, id, :read)
   db.questions_in_order(id).map(((question_id, question)) => Exchange {
     id: question_id,
     pair: Pair { question: question.text, answer: access.answer(db, user, id, question_id) },
+    labels: question.labels,
   })
 }
 
@@ -57,7 +59,8 @@ export mutation correct(
   saved = db.question(id, question_id)
   pair =
     change.over(Pair { question: saved.text, answer: access.answer(db, user, id, question_id) })
-  db.questions.put((id, question_id), Question { ..saved, text: pair.question })
+  labels = if pair.question == saved.text { saved.labels } else { Labels {} }
+  db.questions.put((id, question_id), Question { ..saved, text: pair.question, labels })
   db.answers.put((id, question_id), Private(user.id, pair.answer))
   pair
 }

@@ -1,10 +1,14 @@
 // The class that most scenes begin with.
+import calls { ExportCall, Seen }
 import time
 import server/scenarios { TestClient }
+import ../share/kinds { Kind, Labels }
 import ../share/pairs { AnswerText, Pair, QuestionText }
+import ./assignments
 import ./classes
 import ./enrollment
 import ./interviews { Details }
+import ./labeling { AskedQuestion }
 import ./people { invited }
 import ./transcript
 
@@ -52,4 +56,23 @@ pub fn pair(question: QuestionText, answer: AnswerText) -> Pair { Pair { questio
 
 pub fn questions_of(class: Workshop, id: Str) -> List<Text> {
   class.ann.client.send(Server.transcript.exchanges(id)).map(it => Text(it.pair.question))
+}
+
+// Ann types up an interview, and Rivke has Bo label it. Returns its id and its questions.
+pub fn assigned_interview(class: Workshop, said: [Pair]) -> (Text, List<AskedQuestion>) {
+  id = new_interview(class, said)
+  class.rivke.client.send(Server.assignments.assign(id, class.bo.id))
+  (id, class.bo.client.send(Server.labeling.sheet(id)).questions)
+}
+
+pub fn label(id: Str, question: AskedQuestion, kind: Kind?) -> ExportCall<()> {
+  Server.labeling.label(question.id, id, Seen.of(question.text), kind)
+}
+
+pub fn overrule(id: Str, question: AskedQuestion, kind: Kind?) -> ExportCall<()> {
+  Server.labeling.overrule(question.id, id, Seen.of(question.text), kind)
+}
+
+pub fn labels_of(class: Workshop, id: Str) -> List<Labels> {
+  class.ann.client.send(Server.transcript.exchanges(id)).map(it => it.labels)
 }

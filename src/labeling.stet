@@ -1,0 +1,71 @@
+// Labeling an interview's questions. What a labeler is sent comes from here, and has nothing in it
+// but the questions and their labels.
+import calls { Seen }
+import server/backend { User }
+import ../share/kinds { Kind, Labels }
+import ./access
+import ./state { Question, State }
+
+pub data AskedQuestion { key id: Text, text: Text, labels: Labels }
+pub data Sheet { key id: Text, class_title: Text, questions: List<AskedQuestion> }
+
+export query assigned(user: User, db: State) -> List<Sheet> {
+  access.assigned_interview_ids(db, user).map(id => sheet_of(db, user, id))
+}
+
+export query sheet(user: User, db: State, id: Text) -> Sheet { sheet_of(db, user, id) }
+
+fn sheet_of(db: State, user: User, id: Str) -> Sheet {
+  class_id = access.interview(db, user, id, :label).class_id
+  questions = db.questions_in_order(id).map(((question_id, question)) => AskedQuestion {
+    id: question_id,
+    text: question.text,
+    labels: question.labels,
+  })
+
+  Sheet { id, class_title: db.class(class_id).title, questions }
+}
+
+// With no `kind`, this takes the classmate's label off.
+export mutation label(
+  user: User,
+  edit db: State,
+  question_id: Text,
+  id: Text,
+  wording: Seen<Text>,
+  kind: Kind?,
+) {
+  _ = access.interview(db, user, id, :label)
+  var question = as_seen(db, id, question_id, wording)
+  if question.labels.instructor is not none {
+    fail calls.invalid("The instructor has already decided this question's label.")
+  }
+
+  question.labels.classmate = kind
+  db.questions.put((id, question_id), question)
+}
+
+// With no `kind`, this lets the classmate's label count again.
+export mutation overrule(
+  user: User,
+  edit db: State,
+  question_id: Text,
+  id: Text,
+  wording: Seen<Text>,
+  kind: Kind?,
+) {
+  _ = access.interview(db, user, id, :overrule)
+  var question = as_seen(db, id, question_id, wording)
+  question.labels.instructor = kind
+  db.questions.put((id, question_id), question)
+}
+
+// A label is for the wording that was on the screen, so it's refused if that has changed since.
+fn as_seen(db: State, id: Str, question_id: Str, wording: Seen<Text>) -> Question {
+  question = db.question(id, question_id)
+  wording.check_unchanged(
+    question.text,
+    message: "That question has just been reworded. Read it again.",
+  )
+  question
+}
