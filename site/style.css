@@ -1,4 +1,5 @@
 @import "stet/look";
+@import "./labels.css";
 @import "./transcript.css";
 
 /* The red of an archive's cloth bindings, on warm paper. */

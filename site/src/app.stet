@@ -7,6 +7,7 @@ import ./account_screen
 import ./class_screen
 import ./home_screen
 import ./interview_screen
+import ./labeling_screen
 import ./people_screen
 import ./reset_screens
 import ./sign_in { SignInForm }

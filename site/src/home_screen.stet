@@ -3,8 +3,10 @@ import ../../src/account
 import ../../src/classes
 import ../../src/enrollment
 import ../../src/interviews
+import ../../src/labeling
 import ./home_classes { JoinedClasses, TaughtClasses }
 import ./home_interviews { MyInterviews }
+import ./home_labeling { ToLabel }
 import ./layout { Shell }
 
 view HomeScreen() at "/" in Shell {
@@ -13,11 +15,13 @@ view HomeScreen() at "/" in Shell {
   live taught = await Server.classes.taught()
   live joined = await Server.enrollment.mine()
   live mine = await Server.interviews.mine()
+  live sheets = await Server.labeling.assigned()
 
   <header><h1>"Sholem aleykhem, " <bdi>{@name}</bdi></h1></header>
   if @may_teach { <TaughtClasses taught={@taught}/> }
   if not @joined.is_empty() or not @mine.is_empty() {
     <MyInterviews mine={@mine} joined={@joined}/>
   }
+  if not @sheets.is_empty() { <ToLabel sheets={@sheets}/> }
   <JoinedClasses joined={@joined}/>
 }

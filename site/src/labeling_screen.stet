@@ -1,0 +1,128 @@
+// Where a classmate labels an interview's questions, without seeing its answers.
+import calls { Seen }
+import icons { Icon }
+import widgets/shortcuts { Command }
+import ../../share/kinds { Kind }
+import ../../src/labeling { AskedQuestion }
+import ./kind_views { color_class, KindGuide, KindMark, KindName }
+import ./layout { Shell }
+import ./speech { Speech }
+
+type Shortcut = choose(Kind) | next | previous
+
+const commands: List<Command<Shortcut>> = [
+  Command { id: Shortcut.choose(:open), label: "Open", keys: "1" },
+  Command { id: Shortcut.choose(:yes_or_no), label: "Yes-or-no", keys: "2" },
+  Command { id: Shortcut.choose(:leading), label: "Leading", keys: "3" },
+  Command { id: Shortcut.choose(:follow_up), label: "Follow-up", keys: "4" },
+  Command { id: Shortcut.next, label: "Next question", keys: "down" },
+  Command { id: Shortcut.previous, label: "Previous question", keys: "up" },
+]
+
+view LabelingScreen(id: Text) at "/label/{id}" in Shell {
+  live sheet = await Server.labeling.sheet(id)
+
+  // The keys act on this question. It's kept by id, since the interviewer may move it meanwhile.
+  var current_id = @sheet.questions.first_where(it => it.labels.kind() is none)?.id else ""
+  live current = @sheet.questions.find_where(it => it.id == @current_id) else 0
+  var listener = shortcuts.Listener()
+
+  fn go_to(index: Int) {
+    question = @sheet.questions.get(index) else return
+    Window.focus("question-{index}")
+    @current_id = question.id
+  }
+
+  fn run(shortcut: Shortcut) {
+    match shortcut {
+      :next => go_to(@current + 1)
+      :previous => go_to(@current - 1)
+      :choose(kind) => {
+        question = @sheet.questions.get(@current) else return
+        if question.labels.instructor is none { save_label(id, question, kind) }
+        go_to(@current + 1)
+      }
+    }
+  }
+
+  <div
+    class="labeling"
+    on.keydown={if @listener.press(event, commands) is some(shortcut) { run(shortcut) }}
+  >
+    <title>"Label the questions"</title>
+    <header>
+      <h1>"Label the questions"</h1>
+      <p class="muted">
+        "From a classmate's interview in " <bdi>{@sheet.class_title}</bdi>
+        ". The answers are hidden, so that each question is judged by how it was asked."
+      </p>
+    </header>
+    <div>
+      <LabelingProgress class="pinned" questions={@sheet.questions}/>
+      <ol class="to-label">
+        for index, question in @sheet.questions {
+          <li
+            id="question-{index}"
+            tabindex="-1"
+            aria-current={if index == @current { "step" }}
+            on.focusin={@current_id = question.id}
+          >
+            <span class="question-number">{index + 1}</span>
+            <Speech text={question.text}/>
+            <KindChoice interview_id={id} question={question} number={index + 1}/>
+          </li>
+        }
+      </ol>
+    </div>
+    <aside class="card stack" aria-label="The four kinds">
+      <KindGuide/>
+      <shortcuts.Sheet class="wide-only" commands={commands}/>
+    </aside>
+  </div>
+}
+
+// This isn't awaited, so the choice shows at once. It goes back if the server refuses it.
+fn save_label(interview_id: Str, question: AskedQuestion, kind: Kind?) {
+  Server.labeling.label(question.id, interview_id, Seen.of(question.text), kind)
+}
+
+view KindChoice(interview_id: Str, question: AskedQuestion, number: Int) {
+  live pending = Server.labeling.label.pending_for(question.id)
+  live chosen = if @pending is some(call) { call.kind } else { question.labels.classmate }
+
+  if question.labels.instructor is some(decided) {
+    <p class="decided">
+      <KindName kind={decided}/><span class="muted">"Decided by the instructor"</span>
+    </p>
+  } else {
+    <div class="kind-choice" role="group" aria-label="Kind of question {number}">
+      for kind in Kind.all {
+        <button
+          class="small {color_class(kind)}"
+          aria-label="Question {number}: {kind.title()}"
+          aria-pressed={@chosen == kind}
+          on.click={save_label(interview_id, question, if @chosen == kind { none } else { kind })}
+        >
+          <KindMark kind={kind}/>
+          {kind.title()}
+        </button>
+      }
+    </div>
+  }
+}
+
+pub view LabelingProgress(questions: [AskedQuestion], ...div) {
+  live done = questions.count(it => it.labels.kind() is not none)
+
+  <div class="labeling-progress" ...>
+    if questions.is_empty() {
+      <p class="muted">"No questions have been typed yet."</p>
+    } else {
+      <progress aria-label="Labeled" value={@done} max={questions.size}></progress>
+      <p role="status" class.success={@done == questions.size}>
+        if @done == questions.size { <Icon name={icons.circle_check}/> }
+        "{@done} of {questions.size} labeled"
+      </p>
+    }
+  </div>
+}

@@ -1,0 +1,86 @@
+// Labeling and overruling, through the page.
+import calls { Edit }
+import test_tabs { css }
+import server/scenarios { wait }
+import ../share/kinds { Labels }
+import ../share/pairs { Pair }
+import ./main { play }
+import ./transcript
+import ./workshop { assigned_interview, label, labels_of, overrule, pair, workshop }
+
+with scenarios, test_tabs
+
+fn said() -> List<Pair> {
+  [
+    pair("What was it like?", "Herring and rye."),
+    pair("Warm?", "Always."),
+    pair("Why?", "The oven."),
+  ]
+}
+
+test "a labeler labels by pointer, and their page is never sent more than the questions" {
+  play(() => {
+    class = workshop()
+    (id, _) = assigned_interview(class, said())
+    tab = class.bo.client.open_tab("/")
+    expect tab.texts(css(".sheet-card [role=status]")) == ["0 of 3 labeled"]
+    tab.click("A classmate's questions")
+    expect tab.texts(css(".to-label .speech")) == ["What was it like?", "Warm?", "Why?"]
+    tab.click("Question 1: Open")
+    tab.click("Question 3: Leading")
+    tab.click("Question 3: Follow-up")
+    expect tab.is_visible("2 of 3 labeled")
+    tab.click("Question 1: Open")
+    expect labels_of(class, id).map(it => it.classmate) == [none, none, some(:follow_up)]
+
+    received = tab.received_text()
+    expect received.contains("Warm?")
+    for secret in ["Herring", "Always", "The kitchen"] { expect not received.contains(secret) }
+  })
+}
+
+test "the keys start at the first unlabeled question, and pass over one that's decided" {
+  play(() => {
+    class = workshop()
+    (id, asked) = assigned_interview(class, said() + [pair("And then?", "Nothing.")])
+    class.bo.client.send(label(id, asked[0], :open))
+    class.rivke.client.send(overrule(id, asked[2], :open))
+    tab = class.bo.client.open_tab("/label/{id}")
+    for key in ["2", "3", "4"] { tab.press(key) }
+    expect tab.is_visible("4 of 4 labeled") and tab.is_visible("Decided by the instructor")
+    expect labels_of(class, id) == [
+      Labels { classmate: :open },
+      Labels { classmate: :yes_or_no },
+      Labels { instructor: :open },
+      Labels { classmate: :follow_up },
+    ]
+  })
+}
+
+test "a label shows at once, and goes back if it can't be saved" {
+  play(() => {
+    class = workshop()
+    tab = class.bo.client.open_tab("/label/{assigned_interview(class, said()).0}")
+    tab.set_network(:offline)
+    tab.click("Question 2: Leading")
+    expect tab.attribute("Question 2: Leading", "aria-pressed") == "true"
+    wait(1m)
+    expect tab.attribute("Question 2: Leading", "aria-pressed") == "false"
+    expect tab.has_text(css("body"), "The server can't be reached")
+  })
+}
+
+test "a label that's overtaken by a rewording is refused, and the labeler is told why" {
+  play(() => {
+    class = workshop()
+    (id, asked) = assigned_interview(class, said())
+    tab = class.bo.client.open_tab("/label/{id}")
+    tab.set_network(:late_request(2s))
+    tab.click("Question 2: Yes-or-no")
+    rewording = Edit.of(said()[1], pair("How warm was it?", "Always."))
+    _ = class.ann.client.send(Server.transcript.correct(id, asked[1].id, rewording))
+    wait(5s)
+    expect tab.is_visible("That question has just been reworded. Read it again.")
+    expect labels_of(class, id)[1] == Labels {}
+  })
+}
