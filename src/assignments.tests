@@ -16,7 +16,7 @@ test "a student hands an interview in, and the instructor picks its labeler" wit
 
     desk = class.rivke.client.open_tab("/classes/{class.id}")
     expect desk.texts(css("tbody td"))
-      == ["The kitchen", "ann", "Mar 1, 2027", "1", "Needs a labeler", "Choose a labeler"]
+      == ["The kitchen", "ann", "Mar 1, 2027", "1", "0", "Needs a labeler", "Choose a labeler"]
     desk.click("Labeler of The kitchen")
     expect desk.texts(css("[role=menu] bdi")) == ["bo", "cy"]
     expect desk.texts(css("[role=menu] small")) == ["0 assigned", "knows the answers"]

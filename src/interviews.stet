@@ -23,6 +23,7 @@ pub data Summary {
   is_handed_in: Bool,
   is_mine: Bool,
   question_count: Int,
+  labeled_count: Int,
 }
 
 // What someone had in mind when they chose to delete an interview.
@@ -47,6 +48,7 @@ pub fn summarize(db: State, user: User, id: Str) -> Summary {
     is_handed_in: interview.is_handed_in,
     is_mine: access.may(db, user, interview, :write),
     question_count: db.questions.count_under(id),
+    labeled_count: db.questions_in_order(id).count(row => row.1.labels.kind() is not none),
   }
 }
 

@@ -84,3 +84,41 @@ test "a label that's overtaken by a rewording is refused, and the labeler is tol
     expect labels_of(class, id)[1] == Labels {}
   })
 }
+
+test "the instructor overrules, confirms and withdraws, and the interviewer sees each" {
+  play(() => {
+    class = workshop()
+    (id, asked) = assigned_interview(class, said())
+    for at in 0..2 { class.bo.client.send(label(id, asked[at], :open)) }
+    desk = class.rivke.client.open_tab("/interviews/{id}")
+    expect desk.texts(css(".stage")) == ["Being labeled"]
+    for number, kind in ["Open", "Yes-or-no", "Follow-up"] {
+      desk.click("Label of question {number + 1}")
+      desk.click(css("[role=menu] .kind-name", text: kind))
+    }
+
+    tab = class.ann.client.open_tab("/interviews/{id}")
+    expect tab.texts(css(".exchange .kind-name")) == ["Open", "Yes-or-no", "Follow-up"]
+    expect tab.texts(css(".label-history"))
+      == ["Confirmed by the instructor", "Overruled, from Open", "Labeled by the instructor"]
+    expect tab.texts(css(".stage")) == ["Labeled"] and not tab.is_visible("Label of question 1")
+
+    desk.click("Label of question 2")
+    desk.click("Leave it to the labeler")
+    expect desk.texts(css(".exchange .kind-name")) == ["Open", "Open", "Follow-up"]
+  })
+}
+
+test "the interviewer is warned before a rewording removes a label" {
+  play(() => {
+    class = workshop()
+    (id, asked) = assigned_interview(class, said())
+    class.bo.client.send(label(id, asked[0], :open))
+    tab = class.ann.client.open_tab("/interviews/{id}")
+    tab.click("Correct question 1")
+    tab.type("Corrected answer", "Herring.")
+    expect tab.count(css(".pair-editor .warning")) == 0
+    tab.type("Corrected question", "Was it good?")
+    expect tab.has_text(css(".pair-editor .warning"), "removes its label")
+  })
+}

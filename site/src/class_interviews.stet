@@ -15,6 +15,7 @@ data Row {
   interviewer: Text,
   held_on: time.Date,
   questions: Int,
+  labeled: Int,
   stage: Stage,
   labeler: Text,
 }
@@ -28,6 +29,7 @@ fn Row.new(interview: Summary) -> Row {
     interviewer: interview.interviewer,
     held_on: interview.details.held_on,
     questions: interview.question_count,
+    labeled: interview.labeled_count,
     stage: stage_of(interview),
     labeler: interview.labeler else "",
   }
@@ -40,6 +42,7 @@ pub view ClassInterviews(interviews: [Summary], students: [Student]) {
     data_table.column("interviewer", "Interviewer"),
     data_table.column("held_on", "Date"),
     data_table.column("questions", "Questions"),
+    data_table.column("labeled", "Labeled"),
     data_table.column("stage", "Stage", options: @stages),
     data_table.column("labeler", "Labeler"),
   ]

@@ -50,6 +50,11 @@ pub view PairEditor(interview_id: Str, exchange: Exchange, on.close) {
       draft={edit @draft}
       has_focus
     />
+    if exchange.labels.kind() is not none and @draft.question.text() != exchange.pair.question {
+      <p class="alert warning">
+        "Rewording this question removes its label, so it will need labeling again."
+      </p>
+    }
     <FormButtons accept="Save" on.cancel={on.close()}/>
   </form>
 }

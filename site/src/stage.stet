@@ -5,9 +5,14 @@ pub table Stage   | title: Str        | tone: Literal {
   being_typed     | "Being typed"     | "neutral"
   needs_a_labeler | "Needs a labeler" | "warning"
   being_labeled   | "Being labeled"   | "primary"
+  labeled         | "Labeled"         | "success"
 }
 
 pub fn stage_of(interview: Summary) -> Stage {
+  if interview.question_count > 0 and interview.labeled_count == interview.question_count {
+    return :labeled
+  }
+
   if interview.labeler_id is not none { return :being_labeled }
   if interview.is_handed_in { :needs_a_labeler } else { :being_typed }
 }

@@ -5,6 +5,7 @@ import widgets/dialog
 import ../../share/words
 import ../../src/interviews { Summary }
 import ../../src/transcript { Exchange }
+import ./exchange_label { ExchangeLabel }
 import ./pair_forms { NewPairForm, PairEditor }
 import ./speech { Speech }
 import ./transcript_dialogs { PasteDialog, ReorderDialog }
@@ -89,6 +90,7 @@ view ExchangeBody(interview: Summary, exchange: Exchange, number: Int, on.edit) 
     <Speech class="answer" text={exchange.pair.answer}/>
   </div>
   <div class="margin">
+    <ExchangeLabel interview={interview} exchange={exchange} number={number}/>
     <span class="length muted">{speech.word_count(words.count(exchange.pair.answer))}</span>
     if interview.is_mine {
       <div class="tools">
