@@ -1,6 +1,7 @@
 @import "stet/look";
 @import "./labels.css";
 @import "./transcript.css";
+@import "./findings.css";
 
 /* The red of an archive's cloth bindings, on warm paper. */
 @palette { color: #8a2f3c; gray: warm }

@@ -4,17 +4,22 @@ import server/backend { Tx, User }
 import server/private_rows { Private }
 import ../share/kinds { Labels }
 import ../share/pairs { max_questions, Pair }
+import ../share/words
 import ./access
 import ./state { Question, State }
 
-pub data Exchange { key id: Text, pair: Pair, labels: Labels }
+pub data Exchange { key id: Text, pair: Pair, labels: Labels, words: Size }
 
 pub fn exchanges_of(db: State, user: User, id: Str) -> List<Exchange> {
   _ = access.interview(db, user, id, :read)
-  db.questions_in_order(id).map(((question_id, question)) => Exchange {
-    id: question_id,
-    pair: Pair { question: question.text, answer: access.answer(db, user, id, question_id) },
-    labels: question.labels,
+  db.questions_in_order(id).map(((question_id, question)) => {
+    answer = access.answer(db, user, id, question_id)
+    Exchange {
+      id: question_id,
+      words: words.count(answer),
+      pair: Pair { question: question.text, answer },
+      labels: question.labels,
+    }
   })
 }
 

@@ -76,3 +76,14 @@ pub fn overrule(id: Str, question: AskedQuestion, kind: Kind?) -> ExportCall<()>
 pub fn labels_of(class: Workshop, id: Str) -> List<Labels> {
   class.ann.client.send(Server.transcript.exchanges(id)).map(it => it.labels)
 }
+
+// Ann types up answers of these lengths, and Bo gives their questions these labels.
+pub fn labeled_interview(class: Workshop, rows: [(Kind?, Size)]) -> Text {
+  said = List.filled_by(rows.size, i => {
+    pair(QuestionText("Question {i + 1}?"), AnswerText("word ".repeat(rows[i].1).trim()))
+  })
+
+  (id, asked) = assigned_interview(class, said)
+  for i, question in asked { class.bo.client.send(label(id, question, rows[i].0)) }
+  id
+}

@@ -2,7 +2,6 @@
 import calls
 import icons { Icon }
 import widgets/dialog
-import ../../share/words
 import ../../src/interviews { Summary }
 import ../../src/transcript { Exchange }
 import ./exchange_label { ExchangeLabel }
@@ -91,7 +90,7 @@ view ExchangeBody(interview: Summary, exchange: Exchange, number: Int, on.edit) 
   </div>
   <div class="margin">
     <ExchangeLabel interview={interview} exchange={exchange} number={number}/>
-    <span class="length muted">{speech.word_count(words.count(exchange.pair.answer))}</span>
+    <span class="length muted">{speech.word_count(exchange.words)}</span>
     if interview.is_mine {
       <div class="tools">
         <button

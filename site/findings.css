@@ -1,0 +1,52 @@
+/* The chart of an interview, the comparison of the kinds, and the longest run. */
+:root { --run-stripes: repeating-linear-gradient(135deg, color-mix(in srgb, var(--foreground) 9%, transparent) 0 2px, color-mix(in srgb, var(--foreground) 3%, transparent) 2px 8px) }
+
+.findings { display: grid; grid-template-columns: repeat(2, minmax(0, 1fr)); align-items: start; gap: 1.25rem; print-color-adjust: exact }
+.findings > section { display: grid; grid-template-columns: minmax(0, 1fr); gap: 1rem; margin: 0; break-inside: avoid }
+.findings > .through { grid-column: 1 / -1 }
+.verdict { font-size: 1.05rem }
+.footnote { font-size: .85rem }
+
+.length-chart { --headroom: 1.25rem; --plot-height: 14rem; display: grid; grid-template-columns: 2.5rem minmax(0, 1fr); gap: .75rem .5rem; margin: 0 }
+.axis { position: relative; height: var(--plot-height); margin-top: var(--headroom); color: var(--muted-foreground); font-size: .75rem }
+.axis span { position: absolute; right: 0; translate: 0 50% }
+.plot-window { overflow-x: auto }
+.plot { position: relative; display: grid; grid-auto-flow: column; grid-auto-columns: minmax(1.5rem, 1fr); min-width: min-content }
+.backdrop { position: absolute; inset: var(--headroom) 0 auto; height: var(--plot-height) }
+.backdrop i { position: absolute; inset-inline: 0; border-top: 1px solid var(--border) }
+.run-band { position: absolute; top: calc(-1 * var(--headroom)); bottom: 0; border-top: 2px solid var(--muted-foreground); background: var(--run-stripes) }
+.run-swatch { width: 1.5rem; height: 1.1rem; border-top: 2px solid var(--muted-foreground); background: var(--run-stripes) }
+.column { position: relative; display: grid; grid-template-columns: 100%; justify-items: center; gap: .3rem; padding: var(--headroom) 0 .3rem; border-radius: .4rem; outline-offset: -2px }
+.column:hover, .column[aria-pressed=true] { background: color-mix(in srgb, var(--kind) 13%, transparent) }
+.column small { color: var(--muted-foreground); font-size: .75rem }
+.column[aria-pressed=true] small { color: var(--foreground); font-weight: 700 }
+.bar-room { display: flex; align-items: end; width: min(70%, 3rem); height: var(--plot-height) }
+.bar { position: relative; display: block; background: var(--kind); print-color-adjust: exact }
+.column .bar { flex: 1; min-height: 2px; border-radius: .25rem .25rem 0 0 }
+.column.kind-none .bar { background: color-mix(in srgb, var(--kind) 40%, var(--card)) }
+.bar b { position: absolute; bottom: 100%; left: 50%; translate: -50%; font-size: .72rem; font-weight: 600; white-space: nowrap }
+.length-chart figcaption { grid-column: 1 / -1; display: flex; flex-wrap: wrap; justify-content: center; gap: .4rem 1.25rem; font-size: .85rem }
+.length-chart figcaption .kind { font-weight: 400 }
+.chosen { display: grid; grid-template-columns: 11rem minmax(0, 1fr); gap: .5rem 1.25rem; padding-top: 1rem; border-top: 1px solid var(--border) }
+.chosen .said { max-height: 16rem; overflow-y: auto }
+
+.comparison { display: grid; gap: 1rem }
+.comparison ul, .longest-run ol { display: grid; gap: .75rem; margin: 0; padding: 0; list-style: none }
+.comparison li { display: grid; grid-template-columns: 7.25rem minmax(0, 1fr) 4rem; align-items: center; gap: 0 .75rem; margin: 0 }
+.track { height: 1.1rem; border-radius: .25rem; background: var(--muted) }
+.track .bar { min-width: 2px; height: 100%; border-radius: inherit }
+.figure { font-size: 1.3rem; font-variant-numeric: tabular-nums; line-height: 1.2; text-align: end }
+.spread { grid-column: 2 / -1 }
+.longest-run li { display: grid; grid-template-columns: 1.25rem auto minmax(0, 1fr) 4.25rem; align-items: baseline; gap: .6rem; margin: 0 }
+.longest-run li small { text-align: end }
+
+@media (max-width: 58rem) {
+  .findings, .chosen { grid-template-columns: minmax(0, 1fr) }
+  .chosen .margin { grid-column: auto }
+  .length-chart { --plot-height: 11rem; grid-template-columns: 1.75rem minmax(0, 1fr) }
+}
+
+@media print {
+  .plot { grid-auto-columns: minmax(0, 1fr); min-width: 0 }
+  .chosen .said { max-height: none }
+}

@@ -1,0 +1,99 @@
+// What one interview shows, for its interviewer and the instructor.
+import ../../share/findings { Measure, Run }
+import ../../src/transcript { Exchange }
+import ./kind_comparison { KindComparison }
+import ./kind_views { KindMark, KindName }
+import ./length_chart { LengthChart }
+import ./speech { Speech }
+
+pub view Findings(exchanges: [Exchange]) {
+  live measures = exchanges.map(it => Measure { kind: it.labels.kind(), words: it.words })
+  live run = findings.longest_run(@measures)
+
+  // Until a bar is chosen, the longest answer is shown.
+  var chosen_id = ""
+  live longest = @measures.map(it => it.words).max()
+  live chosen = exchanges.find_where(it => it.id == @chosen_id)
+    else (exchanges.find_where(it => it.words == @longest) else 0)
+
+  if exchanges.get(@chosen) is some(exchange) {
+    <div class="findings">
+      <section class="card through">
+        <hgroup>
+          <h2>"Words in each answer"</h2>
+          <p>"From the first question to the last. Choose a bar to read what was said."</p>
+        </hgroup>
+        <LengthChart
+          measures={@measures}
+          run={@run}
+          chosen={@chosen}
+          on.choose={@chosen_id = exchanges.get(value)?.id else ""}
+        />
+        <ChosenExchange
+          exchange={exchange}
+          number={@chosen + 1}
+          is_longest={exchange.words == @longest}
+        />
+      </section>
+      <section class="card">
+        <h2>"The kinds compared"</h2>
+        <KindComparison measures={@measures}/>
+      </section>
+      <section class="card longest-run">
+        <h2>"Longest run without a follow-up"</h2>
+        <RunReport exchanges={exchanges} run={@run}/>
+      </section>
+    </div>
+  } else {
+    <p class="empty">"The findings appear once the first question has been typed."</p>
+  }
+}
+
+view ChosenExchange(exchange: Exchange, number: Int, is_longest: Bool) {
+  <div class="chosen" aria-live="polite">
+    <div class="margin">
+      <span class="muted">"Question {number}"</span>
+      <KindName kind={exchange.labels.kind()}/>
+      <span class="length muted">
+        {speech.word_count(exchange.words)}
+        if is_longest { ", the longest" }
+      </span>
+    </div>
+    <div class="said">
+      <Speech class="question" text={exchange.pair.question}/>
+      <Speech class="answer" text={exchange.pair.answer}/>
+    </div>
+  </div>
+}
+
+view RunReport(exchanges: [Exchange], run: Run?) {
+  live unlabeled = exchanges.count(it => it.labels.kind() is none)
+
+  if run is some(found) {
+    <p class="verdict">{describe(found)}</p>
+    <ol>
+      for index, exchange in exchanges if found.has(index) {
+        <li>
+          <span class="question-number">{index + 1}</span>
+          <KindMark kind={exchange.labels.kind()}/>
+          <Speech text={exchange.pair.question}/>
+          <small class="muted">{speech.word_count(exchange.words)}</small>
+        </li>
+      }
+    </ol>
+  } else if @unlabeled == exchanges.size {
+    <p class="verdict">"This can be found once the questions are labeled."</p>
+  } else {
+    <p class="verdict">"There's none, since every labeled question is a follow-up."</p>
+  }
+  if 0 < @unlabeled < exchanges.size {
+    <p class="footnote muted">
+      "{@unlabeled.with_noun("question isn't", "questions aren't")} labeled yet, so there may be a longer run."
+    </p>
+  }
+}
+
+fn describe(run: Run) -> Text {
+  if run.size() == 1 { return "Just one question, number {run.end}." }
+  "{run.size()} questions in a row, from {run.start + 1} to {run.end}."
+}

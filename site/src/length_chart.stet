@@ -1,0 +1,86 @@
+// The chart of each answer's length through an interview.
+import ../../share/findings { Measure, Run }
+import ../../share/kinds { Kind }
+import ./kind_views
+import ./kind_views { color_class, KindMark, KindName }
+import ./speech
+
+// Returns the numbers on the axis: 0, and up to five round steps, of which the last reaches `most`.
+fn ticks_for(most: Int) -> List<Int> {
+  var power = 1
+  while 25 * power < most { power *= 10 }
+  step = [power, 2 * power].first_where(it => 5 * it >= most) else (5 * power)
+  List.filled_by(max(1, most.ceil_div(step)) + 1, i => i * step)
+}
+
+expect ticks_for(0) == [0, 1]
+expect ticks_for(25) == [0, 5, 10, 15, 20, 25]
+expect ticks_for(26) == [0, 10, 20, 30]
+expect ticks_for(61) == [0, 20, 40, 60, 80]
+
+pub fn percent(part: Int, whole: Int) -> F64 {
+  if whole == 0 { 0.0 } else { F64(1000 * part / whole) / 10.0 }
+}
+
+pub view LengthChart(measures: [Measure], run: Run?, chosen: Int, on.choose: Int) {
+  live ticks = ticks_for(measures.map(it => it.words).max() else 0)
+  live top = @ticks.last() else 1
+
+  <figure class="length-chart">
+    <div class="axis" aria-hidden="true">
+      for tick in @ticks {
+        <span style.bottom="{percent(tick, @top)}%">{tick.with_commas()}</span>
+      }
+    </div>
+    <div class="plot-window">
+      <div class="plot">
+        <div class="backdrop" aria-hidden="true">
+          if run is some(found) { <RunBand run={found} count={measures.size}/> }
+          for tick in @ticks { <i style.bottom="{percent(tick, @top)}%"></i> }
+        </div>
+        for index, measure in measures key index {
+          <Column
+            number={index + 1}
+            measure={measure}
+            top={@top}
+            aria-pressed={index == chosen}
+            on.click={on.choose(index)}
+          />
+        }
+      </div>
+    </div>
+    <figcaption>
+      for kind in Kind.all { <KindName kind={kind}/> }
+      if measures.any(it => it.kind is none) { <KindName kind={none}/> }
+      if run is not none {
+        <span class="kind"><i class="run-swatch"></i>"Longest run without a follow-up"</span>
+      }
+    </figcaption>
+  </figure>
+}
+
+view RunBand(run: Run, count: Int) {
+  <div
+    class="run-band"
+    style.left="{percent(run.start, count)}%"
+    style.width="{percent(run.size(), count)}%"
+  ></div>
+}
+
+view Column(number: Int, measure: Measure, top: Int, ...button) {
+  live description =
+    "Question {number}, {kind_views.title(measure.kind)}: {speech.word_count(measure.words)}"
+
+  <button
+    class="plain column {color_class(measure.kind)}"
+    aria-label={@description}
+    data-tip={@description}
+    ...
+  >
+    <span class="bar-room">
+      <span class="bar" style.height="{percent(measure.words, top)}%"><b>{measure.words}</b></span>
+    </span>
+    <KindMark kind={measure.kind}/>
+    <small>{number}</small>
+  </button>
+}

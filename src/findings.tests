@@ -1,0 +1,95 @@
+// These read back each chart and figure, and compare it with one that was worked out by hand.
+import test_tabs { css }
+import server/scenarios { becomes_true }
+import ./main { play }
+import ./workshop { labeled_interview, new_interview, overrule, workshop, Workshop }
+import ./labeling
+
+with scenarios, test_tabs
+
+// The open answers' median is 20, though their mean is 25. The yes-or-no ones' is halfway from 1 to
+// 4. The longest answer is unlabeled, and comes just before the longest run.
+fn sample(class: Workshop) -> Text {
+  labeled_interview(class, [
+    (:open, 45), (:follow_up, 30), (none, 80), (:yes_or_no, 4), (:open, 10), (:yes_or_no, 1),
+    (:follow_up, 12), (:open, 20),
+  ])
+}
+
+test "the chart has each answer's length and kind, to scale and in order" {
+  play(() => {
+    class = workshop()
+    tab = class.ann.client.open_tab("/interviews/{sample(class)}")
+    tab.click("Findings")
+    expect tab.texts(css(".column b")) == ["45", "30", "80", "4", "10", "1", "12", "20"]
+    expect tab.texts(css(".column .kind-mark")).join("") == "OF?YOYFO"
+    expect tab.texts(css(".axis span")) == ["0", "20", "40", "60", "80"]
+
+    bars = tab.bounding_boxes(css(".column .bar"))
+    full = tab.bounding_box(css(".axis")).height
+    for (at, share) in [(1, 0.375), (2, 1.0), (7, 0.25)] {
+      expect (bars[at].height - share * full).abs() < 1.0
+    }
+
+    band = tab.bounding_box(css(".run-band"))
+    expect bars.map(bar => bar.overlaps(band))
+      == [false, false, false, true, true, true, false, false]
+
+    expect tab.texts(css(".chosen .length")) == ["80 words, the longest"]
+    tab.click("Question 6, Yes-or-no: 1 word")
+    expect tab.texts(css(".chosen .speech")) == ["Question 6?", "word"]
+  })
+}
+
+test "the figures are medians, and leave the unlabeled question out" {
+  play(() => {
+    class = workshop()
+    tab = class.ann.client.open_tab("/interviews/{sample(class)}?tab=findings")
+    expect tab.texts(css(".comparison .figure")) == ["20", "2.5", "–", "21"]
+    expect tab.texts(css(".spread")) == [
+      "3 questions, 10 to 45 words",
+      "2 questions, 1 to 4 words",
+      "No questions",
+      "2 questions, 12 to 30 words",
+    ]
+    expect tab.has_text(css(".comparison"), "1 unlabeled question is left out.")
+    expect tab.texts(css(".verdict")) == [
+      "The longest answers came from follow-up questions, and the shortest from yes-or-no ones.",
+      "3 questions in a row, from 4 to 6.",
+    ]
+    expect tab.texts(css(".longest-run .speech")) == ["Question 4?", "Question 5?", "Question 6?"]
+    expect tab.is_visible("1 question isn't labeled yet, so there may be a longer run.")
+
+    bars = tab.bounding_boxes(css(".track .bar"))
+    expect (bars[1].width - bars[2].width * 2.5 / 21.0).abs() < 1.0
+  })
+}
+
+test "an overruling changes the figures and the run on a screen that's open" {
+  play(() => {
+    class = workshop()
+    id = sample(class)
+    tab = class.ann.client.open_tab("/interviews/{id}?tab=findings")
+    asked = class.bo.client.send(Server.labeling.sheet(id)).questions
+    class.rivke.client.send(overrule(id, asked[6], :leading))
+    expect becomes_true(15s, () => tab.is_visible("5 questions in a row, from 4 to 8."))
+    expect tab.texts(css(".comparison .figure")) == ["20", "2.5", "12", "30"]
+  })
+}
+
+test "with no questions or no labels, the findings say what they're waiting for" {
+  play(() => {
+    class = workshop()
+    tab = class.ann.client.open_tab("/interviews/{new_interview(class)}")
+    tab.type("Question 1", "Half typed")
+    tab.click("Findings")
+    expect tab.is_visible("The findings appear once the first question has been typed.")
+    tab.click("Transcript")
+    expect tab.value("Question 1") == "Half typed"
+
+    tab.visit("/interviews/{labeled_interview(class, [(none, 5), (none, 9)])}?tab=findings")
+    expect tab.texts(css(".comparison .figure")) == ["–", "–", "–", "–"]
+    expect tab.is_visible("This can be found once the questions are labeled.")
+    expect tab.count(css(".run-band")) == 0
+  })
+}
