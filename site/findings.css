@@ -30,6 +30,11 @@
 .chosen { display: grid; grid-template-columns: 11rem minmax(0, 1fr); gap: .5rem 1.25rem; padding-top: 1rem; border-top: 1px solid var(--border) }
 .chosen .said { max-height: 16rem; overflow-y: auto }
 
+.skyline { display: flex; align-items: end; gap: 2px; height: 3.5rem; margin-top: auto; border-bottom: 1px solid var(--border); overflow: hidden }
+.skyline .bar { flex: 0 1 1.25rem; min-height: 2px; border-radius: 2px 2px 0 0 }
+.skyline .kind-none { opacity: .35 }
+.cards .skyline + footer { margin-top: 0 }
+
 .comparison { display: grid; gap: 1rem }
 .comparison ul, .longest-run ol { display: grid; gap: .75rem; margin: 0; padding: 0; list-style: none }
 .comparison li { display: grid; grid-template-columns: 7.25rem minmax(0, 1fr) 4rem; align-items: center; gap: 0 .75rem; margin: 0 }

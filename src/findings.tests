@@ -93,3 +93,24 @@ test "with no questions or no labels, the findings say what they're waiting for"
     expect tab.count(css(".run-band")) == 0
   })
 }
+
+// The two interviews' own open figures are 20 and 3, so a median of medians would be 11.5.
+test "the answers of several interviews are pooled, for their interviewer and for the class" {
+  play(() => {
+    class = workshop()
+    _ = sample(class)
+    _ = labeled_interview(class, [(:open, 2), (:open, 4), (:follow_up, 21), (:leading, 7)])
+    tab = class.ann.client.open_tab("/")
+    expect tab.texts(css(".comparison .figure")) == ["10", "2.5", "7", "21"]
+    expect tab.texts(css(".interview-card footer span"))
+      == ["Labeled", "4 questions", "Being labeled", "8 questions"]
+    expect class.bo.client.open_tab("/").count(css(".comparison, .skyline")) == 0
+
+    desk = class.rivke.client.open_tab("/classes/{class.id}")
+    expect desk.texts(css("tbody tr:last-child td"))[3..5] == ["8", "7"]
+    desk.click("Findings")
+    expect desk.texts(css(".comparison .figure")) == ["10", "2.5", "7", "21"]
+    expect desk.texts(css(".run-size"))
+      == ["Longest run without a follow-up: 2", "Longest run without a follow-up: 3"]
+  })
+}

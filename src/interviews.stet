@@ -2,9 +2,11 @@
 import calls { Edit, Seen }
 import time
 import server/backend { Now, Tx, User }
+import ../share/findings { Measure }
 import ./access
 import ./account
 import ./state { Interview, State, Title }
+import ./transcript
 
 // What the interviewer fills in. `narrator_id` is the classmate who was interviewed, if it was one.
 pub data Details { title: Title, narrator_id: Text?, held_on: time.Date }
@@ -22,8 +24,7 @@ pub data Summary {
   labeler: Text?,
   is_handed_in: Bool,
   is_mine: Bool,
-  question_count: Int,
-  labeled_count: Int,
+  measures: List<Measure>,  // one for each question, in order
 }
 
 // What someone had in mind when they chose to delete an interview.
@@ -47,8 +48,8 @@ pub fn summarize(db: State, user: User, id: Str) -> Summary {
     labeler: interview.labeler_id.map(labeler_id => account.name_of(db, labeler_id)),
     is_handed_in: interview.is_handed_in,
     is_mine: access.may(db, user, interview, :write),
-    question_count: db.questions.count_under(id),
-    labeled_count: db.questions_in_order(id).count(row => row.1.labels.kind() is not none),
+    measures: transcript.exchanges_of(db, user, id)
+      .map(it => Measure { kind: it.labels.kind(), words: it.words }),
   }
 }
 

@@ -28,8 +28,8 @@ fn Row.new(interview: Summary) -> Row {
     title: interview.details.title,
     interviewer: interview.interviewer,
     held_on: interview.details.held_on,
-    questions: interview.question_count,
-    labeled: interview.labeled_count,
+    questions: interview.measures.size,
+    labeled: interview.measures.count(it => it.kind is not none),
     stage: stage_of(interview),
     labeler: interview.labeler else "",
   }

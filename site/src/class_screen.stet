@@ -2,12 +2,14 @@
 import widgets/tabs
 import ../../src/assignments
 import ../../src/classes
+import ./class_findings { ClassFindings }
 import ./class_interviews { ClassInterviews }
 import ./class_students { Students }
 import ./layout { Shell }
 
 pub table ClassTab | title: Str {
   interviews       | "Interviews"
+  findings         | "Findings"
   students         | "Students"
 }
 
@@ -41,6 +43,7 @@ view ClassScreen(id: Text, edit tab: ClassTab = :interviews) at "/classes/{id}" 
     <tabs.Panel id="class">
       match @tab {
         :interviews => <ClassInterviews interviews={@interviews} students={@class.students}/>
+        :findings => <ClassFindings interviews={@interviews}/>
         :students => <Students class_id={id} students={@class.students}/>
       }
     </tabs.Panel>

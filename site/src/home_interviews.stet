@@ -4,6 +4,8 @@ import locale
 import ../../src/enrollment { JoinedClass }
 import ../../src/interviews { Summary }
 import ./interview_forms { NewInterviewDialog }
+import ./kind_comparison { KindComparison }
+import ./length_chart { Skyline }
 import ./stage { StageBadge }
 
 pub view MyInterviews(mine: [Summary], joined: [JoinedClass]) {
@@ -33,6 +35,16 @@ pub view MyInterviews(mine: [Summary], joined: [JoinedClass]) {
   </section>
 }
 
+// With just one labeled interview, this would only repeat that interview's own findings.
+pub view MyFigures(mine: [Summary]) {
+  if mine.count(interview => interview.measures.any(it => it.kind is not none)) > 1 {
+    <section>
+      <h2>"Across your interviews"</h2>
+      <div class="card"><KindComparison measures={mine.flat_map(it => it.measures)}/></div>
+    </section>
+  }
+}
+
 view InterviewCard(interview: Summary) {
   <li class="card interview-card">
     <h3><a href="/interviews/{interview.id}"><bdi>{interview.details.title}</bdi></a></h3>
@@ -40,9 +52,10 @@ view InterviewCard(interview: Summary) {
       if interview.narrator is some(narrator) { "With " <bdi>{narrator}</bdi> " · " }
       {locale.date(interview.details.held_on)}
     </p>
+    <Skyline measures={interview.measures}/>
     <footer>
       <StageBadge interview={interview}/>
-      <span class="muted">{interview.question_count.with_noun("question", "questions")}</span>
+      <span class="muted">{interview.measures.size.with_noun("question", "questions")}</span>
     </footer>
   </li>
 }

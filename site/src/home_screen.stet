@@ -5,7 +5,7 @@ import ../../src/enrollment
 import ../../src/interviews
 import ../../src/labeling
 import ./home_classes { JoinedClasses, TaughtClasses }
-import ./home_interviews { MyInterviews }
+import ./home_interviews { MyFigures, MyInterviews }
 import ./home_labeling { ToLabel }
 import ./layout { Shell }
 
@@ -23,5 +23,6 @@ view HomeScreen() at "/" in Shell {
     <MyInterviews mine={@mine} joined={@joined}/>
   }
   if not @sheets.is_empty() { <ToLabel sheets={@sheets}/> }
+  <MyFigures mine={@mine}/>
   <JoinedClasses joined={@joined}/>
 }

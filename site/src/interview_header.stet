@@ -44,7 +44,7 @@ pub view InterviewHeader(interview: Summary) {
 view NextStep(interview: Summary) {
   if interview.labeler is some(labeler) {
     <span class="muted">"Labeler: " <bdi>{labeler}</bdi></span>
-  } else if not interview.is_handed_in and interview.question_count > 0 {
+  } else if not interview.is_handed_in and interview.measures.size > 0 {
     <button
       data-tip="Tells your instructor that it's ready to be labeled"
       on.click={await Server.assignments.hand_in(interview.id)}
@@ -67,7 +67,7 @@ view InterviewMenu(interview: Summary) {
   live decision = calls.deciding_on(Outline {
     id: interview.id,
     title: interview.details.title,
-    question_count: interview.question_count,
+    question_count: interview.measures.size,
   })
 
   var is_editing = false

@@ -84,3 +84,17 @@ view Column(number: Int, measure: Measure, top: Int, ...button) {
     <small>{number}</small>
   </button>
 }
+
+// A small picture of the same chart, for a card.
+pub view Skyline(measures: [Measure]) {
+  live top = measures.map(it => it.words).max() else 0
+
+  <div class="skyline" aria-hidden="true">
+    for index, measure in measures key index {
+      <span
+        class="bar {color_class(measure.kind)}"
+        style.height="{percent(measure.words, @top)}%"
+      ></span>
+    }
+  </div>
+}

@@ -9,7 +9,7 @@ pub table Stage   | title: Str        | tone: Literal {
 }
 
 pub fn stage_of(interview: Summary) -> Stage {
-  if interview.question_count > 0 and interview.labeled_count == interview.question_count {
+  if not interview.measures.is_empty() and interview.measures.all(it => it.kind is not none) {
     return :labeled
   }
 

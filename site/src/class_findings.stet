@@ -1,0 +1,34 @@
+// What a whole class's interviews show, for its instructor.
+import ../../share/findings
+import ../../src/interviews { Summary }
+import ./kind_comparison { KindComparison }
+import ./length_chart { Skyline }
+
+pub view ClassFindings(interviews: [Summary]) {
+  <div class="stack class-findings">
+    <section class="card stack">
+      <h2>"The kinds compared, across the class"</h2>
+      <KindComparison measures={interviews.flat_map(it => it.measures)}/>
+    </section>
+    <ul class="cards">
+      for interview in interviews if not interview.measures.is_empty() {
+        <li class="card">
+          <h3>
+            <a href="/interviews/{interview.id}?tab=findings">
+              <bdi>{interview.details.title}</bdi>
+            </a>
+          </h3>
+          <p class="muted"><bdi>{interview.interviewer}</bdi></p>
+          <Skyline measures={interview.measures}/>
+          <footer class="run-size muted">
+            if findings.longest_run(interview.measures) is some(run) {
+              "Longest run without a follow-up: {run.size()}"
+            } else {
+              "No run without a follow-up so far"
+            }
+          </footer>
+        </li>
+      }
+    </ul>
+  </div>
+}
