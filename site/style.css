@@ -41,3 +41,4 @@ fieldset[name=code] { display: contents }
 
 .join-code { display: grid; gap: .15rem; color: var(--muted-foreground); font-size: .85rem }
 .join-code code { padding: 0; border: 0; background: none; color: var(--foreground); font-size: 1.25rem; letter-spacing: .04em; user-select: all }
+.share-out { margin-bottom: 1.25rem; padding-block: .75rem }

@@ -31,3 +31,43 @@ export mutation assign(user: User, edit db: State, id: Text, labeler_id: Text?) 
 
   db.interviews.put(id, Interview { ..saved, labeler_id })
 }
+
+// Finds a labeler for each interview that's handed in and has none. Returns how many it found.
+export mutation share_out(user: User, edit db: State, class_id: Text) -> Int {
+  var found = 0
+  for id in access.class_interview_ids(db, user, class_id) {
+    saved = access.interview(db, user, id, :assign)
+    if not saved.is_handed_in or saved.labeler_id is not none { continue }
+    labeler_id = least_busy(workloads(db, class_id), saved) else continue
+    db.interviews.put(id, Interview { ..saved, labeler_id })
+    found += 1
+  }
+
+  found
+}
+
+data Workload { student_id: Text, assigned: Int }
+
+fn workloads(db: State, class_id: Str) -> List<Workload> {
+  db.enrollments.all().under(class_id).keys().map(key => Workload {
+    student_id: key.1,
+    assigned: db.interviews.count_by(it => it.labeler, key),
+  })
+}
+
+// Of those who are equally busy, this takes the next one after the interviewer. So when everyone
+// hands in one interview, they tend to be passed round in a circle.
+fn least_busy(students: [Workload], interview: Interview) -> Text? {
+  // Nobody who heard the answers is picked.
+  claim if result is some(id) {
+    id != interview.interviewer_id and id != interview.narrator_id
+  }
+
+  absent = students.filter(it => {
+    it.student_id != interview.interviewer_id and it.student_id != interview.narrator_id
+  })
+
+  absent.min_by(
+    it => (it.assigned, it.student_id < interview.interviewer_id, it.student_id[..])
+  )?.student_id
+}

@@ -2,8 +2,10 @@ import test_tabs { css }
 import server/scenarios { becomes_true }
 import ./account { signed_in }
 import ./classes
+import ./interviews
 import ./main { play }
-import ./workshop { new_interview, pair, workshop }
+import ./transcript
+import ./workshop { details, new_interview, pair, Person, workshop, Workshop }
 
 with scenarios
 
@@ -66,5 +68,47 @@ test "removing a student frees the interviews that they were labeling" {
     rivke.send(Server.classes.remove_student(class.id, class.bo.id))
     expect rivke.send(Server.assignments.in_class(class.id)).map(it => it.labeler else "")
       == ["cy", ""]
+  })
+}
+
+fn handed_in(class: Workshop, student: Person, narrator_id: Text? = none) -> Text {
+  id = student.client.send(Server.interviews.start(class.id, details(narrator_id)))
+  student.client.send(Server.transcript.add(id, pair("Who?", "Me.")))
+  student.client.send(Server.assignments.hand_in(id))
+  id
+}
+
+fn labelers(class: Workshop) -> List<Text> {
+  class.rivke.client.send(Server.assignments.in_class(class.id))
+    .reversed()
+    .map(it => it.labeler else "")
+}
+
+test "sharing out gives everyone one to label, and leaves a draft alone" with test_tabs {
+  play(() => {
+    class = workshop()
+    for student in [copy class.ann, copy class.bo, copy class.cy] { _ = handed_in(class, student) }
+    _ = new_interview(class)
+    desk = class.rivke.client.open_tab("/classes/{class.id}")
+    expect desk.is_visible("3 interviews need a labeler.")
+    desk.click("Share out")
+    expect desk.is_visible("3 interviews have been given a labeler.")
+      and not desk.is_visible("Share out")
+    expect labelers(class) == ["bo", "cy", "ann", ""]
+  })
+}
+
+test "sharing out keeps the instructor's choices, counts them, and never picks the narrator" {
+  play(() => {
+    class = workshop()
+    (rivke, share_out) = (copy class.rivke.client, Server.assignments.share_out(class.id))
+    rivke.send(Server.assignments.assign(handed_in(class, class.ann), class.bo.id))
+    _ = handed_in(class, class.ann)
+    _ = handed_in(class, class.ann, class.bo.id)
+    expect class.ann.client.send(share_out) fails e and e.kind is :not_found
+    expect rivke.send(share_out) == 2 and labelers(class) == ["bo", "cy", "cy"]
+
+    rivke.send(Server.classes.remove_student(class.id, class.cy.id))
+    expect rivke.send(share_out) == 1 and labelers(class) == ["bo", "bo", ""]
   })
 }

@@ -3,6 +3,8 @@ import fields
 import locale
 import time
 import extra/data_table { DataTable, FilterOption }
+import widgets/toasts
+import ../../src/assignments
 import ../../src/classes { Student }
 import ../../src/interviews { Summary }
 import ./labeler_menu { LabelerMenu }
@@ -35,7 +37,7 @@ fn Row.new(interview: Summary) -> Row {
   }
 }
 
-pub view ClassInterviews(interviews: [Summary], students: [Student]) {
+pub view ClassInterviews(class_id: Str, interviews: [Summary], students: [Student]) {
   live stages = Stage.all.map(it => FilterOption { value: it.name, label: it.title })
   live columns = [
     data_table.column("title", "Interview", cell_class: "wrap"),
@@ -49,6 +51,9 @@ pub view ClassInterviews(interviews: [Summary], students: [Student]) {
   live rows = interviews.map(it => Row(it))
   live table = data_table.table(@rows, row => row.id, @columns)
 
+  live waiting = @rows.count(row => row.stage is :needs_a_labeler)
+
+  if @waiting > 0 { <ShareOut class_id={class_id} waiting={@waiting}/> }
   <DataTable table={@table} label="Interviews" empty="Nobody has started an interview yet.">
     view cell(row, field) {
       interview = interviews.first_where(it => it.id == row.id) else return
@@ -61,4 +66,29 @@ pub view ClassInterviews(interviews: [Summary], students: [Student]) {
       }
     }
   </DataTable>
+}
+
+view ShareOut(class_id: Str, waiting: Int) {
+  fn share_out() {
+    found = await Server.assignments.share_out(class_id)
+    if found == 0 {
+      toasts.show(
+        "Everyone in the class took part in these, so choose a labeler yourself.",
+        kind: :warning,
+      )
+    } else {
+      toasts.show(
+        "{found.with_noun("interview has", "interviews have")} been given a labeler.",
+        kind: :success,
+      )
+    }
+  }
+
+  <div class="card row share-out">
+    <p>
+      <strong>"{waiting.with_noun("interview needs", "interviews need")} a labeler."</strong>
+      " Sharing out picks the least busy classmate who wasn't there."
+    </p>
+    <button class="primary end" on.click={await share_out()}>"Share out"</button>
+  </div>
 }

@@ -42,7 +42,11 @@ view ClassScreen(id: Text, edit tab: ClassTab = :interviews) at "/classes/{id}" 
     </tabs.Tabs>
     <tabs.Panel id="class">
       match @tab {
-        :interviews => <ClassInterviews interviews={@interviews} students={@class.students}/>
+        :interviews => <ClassInterviews
+          class_id={id}
+          interviews={@interviews}
+          students={@class.students}
+        />
         :findings => <ClassFindings interviews={@interviews}/>
         :students => <Students class_id={id} students={@class.students}/>
       }
