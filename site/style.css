@@ -42,3 +42,23 @@ fieldset[name=code] { display: contents }
 .join-code { display: grid; gap: .15rem; color: var(--muted-foreground); font-size: .85rem }
 .join-code code { padding: 0; border: 0; background: none; color: var(--foreground); font-size: 1.25rem; letter-spacing: .04em; user-select: all }
 .share-out { margin-bottom: 1.25rem; padding-block: .75rem }
+
+.welcome { display: grid; grid-template-columns: minmax(0, 1fr) 22rem; align-items: start; gap: 2rem 4rem; max-width: 72rem; margin-inline: auto; padding: clamp(1.5rem, 7vh, 5rem) 1.5rem }
+.welcome > header { display: grid; gap: .5rem; font-size: 1.1rem }
+.welcome h1 { font-size: clamp(2rem, 4.5vw, 3rem) }
+.welcome .yiddish-title { justify-self: start; color: var(--primary-text); font-family: var(--font-story); font-size: 1.6rem }
+.welcome .sign-in { grid-area: 1 / 2 / span 2 }
+.welcome > section { display: grid; gap: 1.25rem; margin: 0 }
+.welcome .length-chart { --plot-height: 10rem }
+.welcome .said { min-height: 9rem; padding-inline-start: 3rem }
+.refusal h1 { margin-top: 15vh; font-size: 1.6rem }
+
+.steps { display: grid; grid-template-columns: repeat(auto-fit, minmax(min(16rem, 100%), 1fr)); gap: 1.5rem 2.5rem; padding: 0; list-style: none; counter-reset: step }
+.steps li { display: grid; align-content: start; gap: .3rem; margin: 0; counter-increment: step }
+.steps h3::before { content: counter(step) ". "; color: var(--primary-text) }
+
+@media (max-width: 58rem) {
+  .welcome { grid-template-columns: minmax(0, 1fr) }
+  .welcome .sign-in { grid-area: auto }
+  .welcome .said { padding: 0 }
+}

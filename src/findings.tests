@@ -1,6 +1,7 @@
 // These read back each chart and figure, and compare it with one that was worked out by hand.
-import test_tabs { css }
+import test_tabs { css, open_tab }
 import server/scenarios { becomes_true }
+import ./account { joined }
 import ./main { play }
 import ./workshop { labeled_interview, new_interview, overrule, workshop, Workshop }
 import ./labeling
@@ -112,5 +113,17 @@ test "the answers of several interviews are pooled, for their interviewer and fo
     expect desk.texts(css(".comparison .figure")) == ["10", "2.5", "7", "21"]
     expect desk.texts(css(".run-size"))
       == ["Longest run without a follow-up: 2", "Longest run without a follow-up: 3"]
+  })
+}
+
+test "a visitor can try the example's chart, and the guide has its findings" {
+  play(() => {
+    visitor = open_tab("/", browser: "visitor")
+    visitor.click("Question 5, Leading: 3 words")
+    expect visitor.is_visible("I suppose so.")
+
+    tab = joined("di").open_tab("/")
+    tab.click("Guide")
+    expect tab.is_visible("5 questions in a row, from 3 to 7.")
   })
 }

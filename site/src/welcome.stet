@@ -1,0 +1,37 @@
+// What a visitor sees: the idea of the app, beside the form for signing in.
+import ../../share/findings
+import ./example
+import ./length_chart { LengthChart }
+import ./sign_in { SignInForm }
+import ./speech { Speech }
+
+pub view Welcome() {
+  live exchanges = example.exchanges()
+  live measures = example.measures()
+  var chosen = 1
+
+  <main class="welcome">
+    <header>
+      <p class="yiddish-title" lang="yi" dir="rtl">"פֿראַגעס וואָס עפֿענען מעשׂיות"</p>
+      <h1>"Questions That Open Stories"</h1>
+      <p class="muted">
+        "Type up a practice interview, and learn which kinds of question drew long answers and which ended the story."
+      </p>
+    </header>
+    <SignInForm/>
+    <section aria-label="An example">
+      <LengthChart
+        measures={@measures}
+        run={findings.longest_run(@measures)}
+        chosen={@chosen}
+        on.choose={@chosen = value}
+      />
+      if @exchanges.get(@chosen) is some(exchange) {
+        <div class="said">
+          <Speech class="question" text={exchange.pair.question}/>
+          <Speech text={exchange.pair.answer}/>
+        </div>
+      }
+    </section>
+  </main>
+}
