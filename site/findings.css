@@ -5,7 +5,7 @@
 .findings > section { display: grid; grid-template-columns: minmax(0, 1fr); gap: 1rem; margin: 0; break-inside: avoid }
 .findings > .through { grid-column: 1 / -1 }
 .verdict { font-size: 1.05rem }
-.footnote { font-size: .85rem }
+.footnote { max-width: none; font-size: .85rem }
 
 .length-chart { --headroom: 1.25rem; --plot-height: 14rem; display: grid; grid-template-columns: 2.5rem minmax(0, 1fr); gap: .75rem .5rem; margin: 0 }
 .axis { position: relative; height: var(--plot-height); margin-top: var(--headroom); color: var(--muted-foreground); font-size: .75rem }
@@ -28,12 +28,12 @@
 .length-chart figcaption { grid-column: 1 / -1; display: flex; flex-wrap: wrap; justify-content: center; gap: .4rem 1.25rem; font-size: .85rem }
 .length-chart figcaption .kind { font-weight: 400 }
 .chosen { display: grid; grid-template-columns: 11rem minmax(0, 1fr); gap: .5rem 1.25rem; padding-top: 1rem; border-top: 1px solid var(--border) }
-.chosen .said { max-height: 16rem; overflow-y: auto }
 
-.skyline { display: flex; align-items: end; gap: 2px; height: 3.5rem; margin-top: auto; border-bottom: 1px solid var(--border); overflow: hidden }
-.skyline .bar { flex: 0 1 1.25rem; min-height: 2px; border-radius: 2px 2px 0 0 }
+.skyline { display: flex; flex: none; align-items: end; height: 4rem; border-bottom: 1px solid var(--border); overflow: hidden }
+.skyline .bar { flex: 0 1 1.75rem; min-height: 2px; clip-path: inset(0 14% 0 0 round 2px 2px 0 0) }
 .skyline .kind-none { opacity: .35 }
-.cards .skyline + footer { margin-top: 0 }
+.cards > li > .skyline { margin-top: auto }
+.cards > li > .skyline + footer { margin-top: 0 }
 
 .comparison { display: grid; gap: 1rem }
 .comparison ul, .longest-run ol { display: grid; gap: .75rem; margin: 0; padding: 0; list-style: none }
@@ -53,5 +53,4 @@
 
 @media print {
   .plot { grid-auto-columns: minmax(0, 1fr); min-width: 0 }
-  .chosen .said { max-height: none }
 }

@@ -14,12 +14,13 @@
 .kind-guide > div { display: block }
 .kind-guide dt { color: inherit }
 .kind-guide dd { display: grid; gap: .15rem; margin: .2rem 0 0; font-size: .9rem }
-.kind-guide .speech { font-size: 1rem; text-align: left }
+.kind-guide dd .speech { font-size: 1rem; line-height: 1.35; text-align: left }
 
 .labeling { display: grid; grid-template-columns: minmax(0, 1fr) 21rem; align-items: start; gap: 1rem 2.5rem; outline: none }
 .labeling > header { grid-column: 1 / -1; display: grid; gap: .25rem }
 .labeling aside { position: sticky; top: 4.5rem; max-height: calc(100dvh - 5.5rem); overflow: auto }
-.labeling .shortcuts { padding-top: .75rem; border-top: 1px solid var(--border); font-size: .85rem }
+.labeling .shortcuts { display: grid; grid-template-columns: 1fr 1fr; gap: .3rem 2rem; margin: 0; padding-bottom: 1rem; border-bottom: 1px solid var(--border); font-size: .85rem }
+.labeling .shortcuts > * { padding: 0; border: 0 }
 .labeling-progress { display: flex; flex: 1; align-items: center; gap: 1rem }
 .labeling-progress progress { flex: 1; min-width: 0 }
 .labeling-progress p { display: flex; align-items: center; gap: .35rem; white-space: nowrap }
@@ -30,6 +31,7 @@
 .to-label > li[aria-current] { border-color: var(--input); background: var(--card) }
 .kind-choice, .decided { grid-column: 2; display: flex; flex-wrap: wrap; align-items: center; gap: .4rem }
 .decided { gap: .75rem }
+.kind-choice button { height: 2.1rem; padding-inline: .5rem .75rem }
 .kind-choice button[aria-pressed=true] { border-color: var(--kind); background: var(--kind); color: var(--card) }
 .kind-choice button[aria-pressed=true] .kind-mark { background: var(--card); color: var(--kind) }
 .kind-choice button[aria-pressed=false] .kind-mark { background: color-mix(in srgb, var(--kind) 14%, transparent); color: var(--kind) }

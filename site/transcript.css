@@ -2,15 +2,18 @@
 .speech { margin: 0; font-family: var(--font-story); font-size: 1.1rem; line-height: 1.55; white-space: pre-wrap; overflow-wrap: anywhere }
 .speech:dir(rtl) { font-size: 1.25rem }
 p.question { font-weight: 700 }
+.said p { max-width: none }
 .said { display: grid; align-content: start; gap: .35rem; min-width: 0 }
 
-.exchange { display: grid; grid-template-columns: 1.75rem minmax(0, 1fr) 11rem; gap: .5rem 1.25rem; width: 100%; padding-block: 1.1rem; border-bottom: 1px solid var(--border) }
+.exchange { display: grid; grid-template-columns: 1.75rem minmax(0, 1fr) 12rem; gap: .5rem 1.5rem; width: 100%; margin: 0; padding-block: 1.1rem; border-bottom: 1px solid var(--border) }
 .question-number { padding-top: .25rem; color: var(--muted-foreground); font-variant-numeric: tabular-nums; text-align: end }
 .margin { display: flex; flex-direction: column; align-items: start; gap: .3rem; padding-top: .2rem; font-size: .9rem }
 .tools { display: flex; margin-inline-start: -.4rem; color: var(--muted-foreground) }
 
 .pair-editor { grid-column: 2 / -1 }
 .pair-editor, .composer { max-width: none }
+.composer { margin-top: 1.5rem }
+.privacy { display: flex; align-items: center; gap: .4rem; margin-inline-end: auto; order: -1 }
 textarea.question { min-height: 2.6rem; resize: none }
 textarea.answer { min-height: 7rem; max-height: 60vh }
 .answer-hint { display: flex; flex-wrap: wrap; gap: 0 .75rem; margin-top: .35rem }

@@ -32,12 +32,20 @@ export mutation assign(user: User, edit db: State, id: Text, labeler_id: Text?) 
   db.interviews.put(id, Interview { ..saved, labeler_id })
 }
 
-// Finds a labeler for each interview that's handed in and has none. Returns how many it found.
+// One whose questions all have labels needs nobody, as when its labeler finished and then left.
+pub fn needs_labeler(db: State, user: User, id: Str) -> Bool {
+  saved = access.interview(db, user, id, :read)
+  saved.is_handed_in
+    and saved.labeler_id is none
+    and db.questions_in_order(id).any(row => row.1.labels.kind() is none)
+}
+
+// Finds a labeler for each interview that needs one. Returns how many it found.
 export mutation share_out(user: User, edit db: State, class_id: Text) -> Int {
   var found = 0
   for id in access.class_interview_ids(db, user, class_id) {
+    if not needs_labeler(db, user, id) { continue }
     saved = access.interview(db, user, id, :assign)
-    if not saved.is_handed_in or saved.labeler_id is not none { continue }
     labeler_id = least_busy(workloads(db, class_id), saved) else continue
     db.interviews.put(id, Interview { ..saved, labeler_id })
     found += 1

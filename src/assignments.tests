@@ -1,8 +1,10 @@
+import calls { Seen }
 import test_tabs { css }
 import server/scenarios { becomes_true }
 import ./account { signed_in }
 import ./classes
 import ./interviews
+import ./labeling
 import ./main { play }
 import ./transcript
 import ./workshop { details, new_interview, pair, Person, workshop, Workshop }
@@ -25,8 +27,11 @@ test "a student hands an interview in, and the instructor picks its labeler" wit
     desk.click(css("[role=menu] bdi", text: "bo"))
     expect becomes_true(15s, () => tab.has_text(css(".progress"), "Labeler: bo"))
     desk.click("Students")
-    expect desk.texts(css(".students small"))
-      == ["1 interview · 0 to label", "0 interviews · 1 to label", "0 interviews · 0 to label"]
+    expect desk.texts(css(".students small")) == [
+      "1 interview · 0 assigned to label",
+      "0 interviews · 1 assigned to label",
+      "0 interviews · 0 assigned to label",
+    ]
   })
 }
 
@@ -84,17 +89,25 @@ fn labelers(class: Workshop) -> List<Text> {
     .map(it => it.labeler else "")
 }
 
-test "sharing out gives everyone one to label, and leaves a draft alone" with test_tabs {
+test "sharing out gives everyone one to label, and leaves out a draft and a finished one"
+    with test_tabs {
   play(() => {
     class = workshop()
     for student in [copy class.ann, copy class.bo, copy class.cy] { _ = handed_in(class, student) }
     _ = new_interview(class)
-    desk = class.rivke.client.open_tab("/classes/{class.id}")
+    finished = handed_in(class, class.ann)
+    question = copy class.ann.client.send(Server.transcript.exchanges(finished))[0]
+    class.rivke.client.send(Server.labeling.overrule(question.id, finished, Seen.of("Who?"), :open))
+
+    desk = class.rivke.client.open_tab("/")
+    expect desk.texts(css(".class-card p, .class-card span"))
+      == ["3 students", "5 interviews", "3 need a labeler"]
+    desk.click("Spring workshop")
     expect desk.is_visible("3 interviews need a labeler.")
     desk.click("Share out")
     expect desk.is_visible("3 interviews have been given a labeler.")
       and not desk.is_visible("Share out")
-    expect labelers(class) == ["bo", "cy", "ann", ""]
+    expect labelers(class) == ["bo", "cy", "ann", "", ""]
   })
 }
 

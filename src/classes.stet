@@ -1,10 +1,18 @@
 // Classes, as their instructors run them.
 import server/backend { After, Tx, User }
 import ./access
+import ./assignments
 import ./join_codes
 import ./state { Class, Interview, State, Title }
 
-pub data ListedClass { key id: Text, title: Text, student_count: Int }
+pub data ListedClass {
+  key id: Text,
+  title: Text,
+  student_count: Int,
+  interview_count: Int,
+  waiting_count: Int,
+}
+
 pub data Student { key id: Text, name: Text, interview_count: Int, assigned_count: Int }
 pub data Overview { title: Title, join_code: Text, students: List<Student> }
 
@@ -13,6 +21,9 @@ export query taught(user: User, db: State) -> List<ListedClass> {
     id,
     title: class.title,
     student_count: db.enrollments.count_under(id),
+    interview_count: db.interviews.count_by(it => it.class, id),
+    waiting_count: access.class_interview_ids(db, user, id)
+      .count(it => assignments.needs_labeler(db, user, it)),
   })
 }
 

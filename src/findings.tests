@@ -55,7 +55,7 @@ test "the figures are medians, and leave the unlabeled question out" {
     ]
     expect tab.has_text(css(".comparison"), "1 unlabeled question is left out.")
     expect tab.texts(css(".verdict")) == [
-      "The longest answers came from follow-up questions, and the shortest from yes-or-no ones.",
+      "Answers were typically longest after follow-up questions, and shortest after yes-or-no ones.",
       "3 questions in a row, from 4 to 6.",
     ]
     expect tab.texts(css(".longest-run .speech")) == ["Question 4?", "Question 5?", "Question 6?"]

@@ -25,7 +25,7 @@ view StudentRow(class_id: Str, student: Student) {
     <div>
       <bdi>{student.name}</bdi>
       <small>
-        "{student.interview_count.with_noun("interview", "interviews")} · {student.assigned_count} to label"
+        "{student.interview_count.with_noun("interview", "interviews")} · {student.assigned_count} assigned to label"
       </small>
     </div>
     <button class="ghost" aria-label="Remove {student.name}" on.click={await remove()}>

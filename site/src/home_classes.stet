@@ -20,8 +20,16 @@ pub view TaughtClasses(taught: [ListedClass]) {
     <ul class="cards">
       for class in taught {
         <li class="card class-card">
-          <h3 dir="auto"><a href="/classes/{class.id}">{class.title}</a></h3>
+          <h3><a href="/classes/{class.id}"><bdi>{class.title}</bdi></a></h3>
           <p class="muted">{class.student_count.with_noun("student", "students")}</p>
+          <footer>
+            <span>{class.interview_count.with_noun("interview", "interviews")}</span>
+            if class.waiting_count > 0 {
+              <span class="badge warning">
+                "{class.waiting_count.with_noun("needs", "need")} a labeler"
+              </span>
+            }
+          </footer>
         </li>
       }
     </ul>
@@ -44,12 +52,20 @@ view NewClassDialog(on.close) {
   </dialog.Dialog>
 }
 
-pub view JoinedClasses(joined: [JoinedClass]) {
-  <section>
+pub view JoinedClasses(joined: [JoinedClass], may_teach: Bool) {
+  live is_next_step = joined.is_empty() and not may_teach
+
+  <section class="stack">
     <h2>
-      if joined.is_empty() { "Join a class" } else { "Classes you're in" }
+      if @is_next_step {
+        "Join a class"
+      } else if joined.is_empty() {
+        "Join one as a student"
+      } else {
+        "Classes you're in"
+      }
     </h2>
-    if joined.is_empty() {
+    if @is_next_step {
       <p class="muted">
         "Ask your instructor for the class's code. Then you can type up an interview."
       </p>
@@ -68,7 +84,7 @@ pub view JoinedClasses(joined: [JoinedClass]) {
       }
     </ul>
     <form
-      class="row short-form"
+      class="row"
       on.submit={
         await Server.enrollment.join(form)
         form.reset()
@@ -83,7 +99,7 @@ pub view JoinedClasses(joined: [JoinedClass]) {
           required
         />
       </div>
-      <button class.primary={joined.is_empty()}>"Join the class"</button>
+      <button class.primary={@is_next_step}>"Join the class"</button>
     </form>
   </section>
 }

@@ -18,11 +18,25 @@ view HomeScreen() at "/" in Shell {
   live sheets = await Server.labeling.assigned()
 
   <header><h1>"Sholem aleykhem, " <bdi>{@name}</bdi></h1></header>
-  if @may_teach { <TaughtClasses taught={@taught}/> }
-  if not @joined.is_empty() or not @mine.is_empty() {
-    <MyInterviews mine={@mine} joined={@joined}/>
+  if @may_teach or not @joined.is_empty() or not @mine.is_empty() {
+    <div class="home">
+      <div>
+        if @may_teach { <TaughtClasses taught={@taught}/> }
+        if not @joined.is_empty() or not @mine.is_empty() {
+          <MyInterviews mine={@mine} joined={@joined}/>
+        }
+        <MyFigures mine={@mine}/>
+      </div>
+      <div>
+        if not @sheets.is_empty() { <ToLabel sheets={@sheets}/> }
+        <JoinedClasses joined={@joined} may_teach={@may_teach}/>
+      </div>
+    </div>
+  } else {
+    <div class="card short-form"><JoinedClasses joined={@joined} may_teach={false}/></div>
+    <p class="muted">
+      "New to this? " <a href="/guide">"See how it works."</a>
+      " If you teach a class, ask the site's admin to make you an instructor."
+    </p>
   }
-  if not @sheets.is_empty() { <ToLabel sheets={@sheets}/> }
-  <MyFigures mine={@mine}/>
-  <JoinedClasses joined={@joined}/>
 }

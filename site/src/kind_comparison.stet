@@ -68,7 +68,7 @@ fn verdict(figures: [Figure]) -> Text {
     return "No kind of question drew longer answers than another."
   }
 
-  "The longest answers came from {kinds_at(figures, most)} questions, and the shortest from {kinds_at(figures, least)} ones."
+  "Answers were typically longest after {kinds_at(figures, most)} questions, and shortest after {kinds_at(figures, least)} ones."
 }
 
 // Names every kind that has this median, since they may tie.
@@ -83,5 +83,5 @@ test "a tie names each kind, or says that there's no difference" {
   shorter = Figure { kind: :leading, median: Median { low: 4, high: 5 } }
   expect verdict([figure, same]) == "No kind of question drew longer answers than another."
   expect verdict([figure, shorter, same])
-    == "The longest answers came from open and follow-up questions, and the shortest from leading ones."
+    == "Answers were typically longest after open and follow-up questions, and shortest after leading ones."
 }

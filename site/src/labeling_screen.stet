@@ -15,8 +15,8 @@ const commands: List<Command<Shortcut>> = [
   Command { id: Shortcut.choose(:yes_or_no), label: "Yes-or-no", keys: "2" },
   Command { id: Shortcut.choose(:leading), label: "Leading", keys: "3" },
   Command { id: Shortcut.choose(:follow_up), label: "Follow-up", keys: "4" },
-  Command { id: Shortcut.next, label: "Next question", keys: "down" },
-  Command { id: Shortcut.previous, label: "Previous question", keys: "up" },
+  Command { id: Shortcut.next, label: "Next", keys: "down" },
+  Command { id: Shortcut.previous, label: "Previous", keys: "up" },
 ]
 
 view LabelingScreen(id: Text) at "/label/{id}" in Shell {
@@ -26,6 +26,11 @@ view LabelingScreen(id: Text) at "/label/{id}" in Shell {
   var current_id = @sheet.questions.first_where(it => it.labels.kind() is none)?.id else ""
   live current = @sheet.questions.find_where(it => it.id == @current_id) else 0
   var listener = shortcuts.Listener()
+
+  // Someone who comes back to finish shouldn't have their keys act on a question out of sight.
+  task resume {
+    if @current > 0 { Window.focus("question-{@current}") }
+  }
 
   fn go_to(index: Int) {
     question = @sheet.questions.get(index) else return
@@ -75,8 +80,8 @@ view LabelingScreen(id: Text) at "/label/{id}" in Shell {
       </ol>
     </div>
     <aside class="card stack" aria-label="The four kinds">
-      <KindGuide/>
       <shortcuts.Sheet class="wide-only" commands={commands}/>
+      <KindGuide/>
     </aside>
   </div>
 }

@@ -19,7 +19,7 @@ expect ticks_for(26) == [0, 10, 20, 30]
 expect ticks_for(61) == [0, 20, 40, 60, 80]
 
 pub fn percent(part: Int, whole: Int) -> F64 {
-  if whole == 0 { 0.0 } else { F64(1000 * part / whole) / 10.0 }
+  if whole == 0 { 0.0 } else { 100.0 * F64(part) / F64(whole) }
 }
 
 pub view LengthChart(measures: [Measure], run: Run?, chosen: Int, on.choose: Int) {

@@ -1,5 +1,6 @@
 // The forms that add a question and its answer, and correct them.
 import editing { Draft }
+import icons { Icon }
 import ../../share/pairs { Pair }
 import ../../share/words
 import ../../src/transcript { Exchange }
@@ -27,7 +28,12 @@ pub view NewPairForm(interview_id: Str, number: Int) {
       answer_label="Answer"
       draft={edit @draft}
     />
-    <footer><button class="primary">"Add to the transcript"</button></footer>
+    <footer>
+      <button class="primary">"Add to the transcript"</button>
+      <small class="privacy muted">
+        <Icon name={icons.lock}/>"Only you and your instructor see the answers."
+      </small>
+    </footer>
   </form>
 }
 

@@ -4,7 +4,7 @@ import ../../src/interviews { Summary }
 pub table Stage   | title: Str        | tone: Literal {
   being_typed     | "Being typed"     | "neutral"
   needs_a_labeler | "Needs a labeler" | "warning"
-  being_labeled   | "Being labeled"   | "primary"
+  being_labeled   | "Being labeled"   | "info"
   labeled         | "Labeled"         | "success"
 }
 
@@ -14,7 +14,11 @@ pub fn stage_of(interview: Summary) -> Stage {
   }
 
   if interview.labeler_id is not none { return :being_labeled }
-  if interview.is_handed_in { :needs_a_labeler } else { :being_typed }
+  if interview.is_handed_in and not interview.measures.is_empty() {
+    :needs_a_labeler
+  } else {
+    :being_typed
+  }
 }
 
 pub view StageBadge(interview: Summary) {

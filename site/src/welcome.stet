@@ -20,6 +20,9 @@ pub view Welcome() {
     </header>
     <SignInForm/>
     <section aria-label="An example">
+      <p class="muted">
+        "The words in each answer of a made-up interview. Choose a bar to read it."
+      </p>
       <LengthChart
         measures={@measures}
         run={findings.longest_run(@measures)}
