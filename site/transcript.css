@@ -5,7 +5,7 @@ p.question { font-weight: 700 }
 .said p { max-width: none }
 .said { display: grid; align-content: start; gap: .35rem; min-width: 0 }
 
-.exchange { display: grid; grid-template-columns: 1.75rem minmax(0, 1fr) 12rem; gap: .5rem 1.5rem; width: 100%; margin: 0; padding-block: 1.1rem; border-bottom: 1px solid var(--border) }
+.exchange { display: grid; grid-template-columns: 1.75rem minmax(0, 1fr) 12rem; gap: .5rem 1.5rem; width: 100%; margin: 0; padding-block: 1.1rem; outline: none; border-bottom: 1px solid var(--border) }
 .question-number { padding-top: .25rem; color: var(--muted-foreground); font-variant-numeric: tabular-nums; text-align: end }
 .margin { display: flex; flex-direction: column; align-items: start; gap: .3rem; padding-top: .2rem; font-size: .9rem }
 .tools { display: flex; margin-inline-start: -.4rem; color: var(--muted-foreground) }

@@ -1,5 +1,5 @@
 // A question's label, beside its answer. For the instructor it's a menu that overrules it.
-import calls { Seen }
+import calls
 import icons { Icon }
 import widgets/menus
 import ../../share/kinds { Kind, Labels }
@@ -25,14 +25,10 @@ fn history(labels: Labels) -> Text? {
 
 view OverruleMenu(interview_id: Str, exchange: Exchange, number: Int) {
   live labels = exchange.labels
+  live decision = calls.deciding_on(Text(exchange.pair.question))
 
   fn overrule(kind: Kind?) {
-    await Server.labeling.overrule(
-      exchange.id,
-      interview_id,
-      Seen.of(Text(exchange.pair.question)),
-      kind,
-    )
+    await Server.labeling.overrule(exchange.id, interview_id, @decision.seen, kind)
   }
 
   <menus.Menu class="small" aria-label="Label of question {number}">

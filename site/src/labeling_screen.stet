@@ -44,7 +44,11 @@ view LabelingScreen(id: Text) at "/label/{id}" in Shell {
       :previous => go_to(@current - 1)
       :choose(kind) => {
         question = @sheet.questions.get(@current) else return
-        if question.labels.instructor is none { save_label(id, question, kind) }
+        if question.labels.instructor is none {
+          // allow(unchecked-edit): The keys move on to each question just before it's read.
+          Server.labeling.label(question.id, id, Seen.of(question.text), kind)
+        }
+
         go_to(@current + 1)
       }
     }
@@ -86,14 +90,21 @@ view LabelingScreen(id: Text) at "/label/{id}" in Shell {
   </div>
 }
 
-// This isn't awaited, so the choice shows at once. It goes back if the server refuses it.
-fn save_label(interview_id: Str, question: AskedQuestion, kind: Kind?) {
-  Server.labeling.label(question.id, interview_id, Seen.of(question.text), kind)
-}
-
+// A label isn't awaited, so the choice shows at once. It goes back if the server refuses it.
 view KindChoice(interview_id: Str, question: AskedQuestion, number: Int) {
   live pending = Server.labeling.label.pending_for(question.id)
   live chosen = if @pending is some(call) { call.kind } else { question.labels.classmate }
+  live decision = calls.deciding_on(question.text)
+
+  // Pressing the chosen kind again takes the label off.
+  fn choose(kind: Kind) {
+    Server.labeling.label(
+      question.id,
+      interview_id,
+      @decision.seen,
+      if @chosen == kind { none } else { kind },
+    )
+  }
 
   if question.labels.instructor is some(decided) {
     <p class="decided">
@@ -106,7 +117,7 @@ view KindChoice(interview_id: Str, question: AskedQuestion, number: Int) {
           class="small {color_class(kind)}"
           aria-label="Question {number}: {kind.title()}"
           aria-pressed={@chosen == kind}
-          on.click={save_label(interview_id, question, if @chosen == kind { none } else { kind })}
+          on.click={choose(kind)}
         >
           <KindMark kind={kind}/>
           {kind.title()}

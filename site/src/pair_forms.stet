@@ -19,7 +19,7 @@ pub view NewPairForm(interview_id: Str, number: Int) {
     on.submit={
       await Server.transcript.add(interview_id, form)
       form.reset()
-      Window.focus("new-question")
+      Window.focus("question-new")
     }
   >
     <PairFields
@@ -50,7 +50,7 @@ pub view PairEditor(interview_id: Str, exchange: Exchange, on.close) {
     }
   >
     <PairFields
-      id="edit"
+      id={exchange.id}
       question_label="Corrected question"
       answer_label="Corrected answer"
       draft={edit @draft}
@@ -66,7 +66,7 @@ pub view PairEditor(interview_id: Str, exchange: Exchange, on.close) {
 }
 
 view PairFields(
-  id: Literal,
+  id: Str,
   question_label: Str,
   answer_label: Str,
   edit draft: Draft<Pair>,
@@ -78,14 +78,14 @@ view PairFields(
     <label>
       {question_label}
       <textarea
-        id="{id}-question"
+        id="question-{id}"
         class="speech question"
         dir="auto"
         value={edit @draft.question}
         required
         autofocus={has_focus}
         on.focus={@last_field = "question"}
-        on.keydown.enter.prevent={Window.focus("{id}-answer")}
+        on.keydown.enter.prevent={Window.focus("answer-{id}")}
       ></textarea>
     </label>
   </div>
@@ -93,7 +93,7 @@ view PairFields(
     <label>
       {answer_label}
       <textarea
-        id="{id}-answer"
+        id="answer-{id}"
         class="speech answer"
         dir="auto"
         value={edit @draft.answer}
@@ -106,5 +106,5 @@ view PairFields(
       <span>"Notes in square brackets, such as [laughs], aren't counted."</span>
     </small>
   </div>
-  <YiddishKeys field_id="{id}-{@last_field}"/>
+  <YiddishKeys field_id="{@last_field}-{id}"/>
 }

@@ -10,8 +10,6 @@ import ./speech { Speech }
 import ./transcript_dialogs { PasteDialog, ReorderDialog }
 
 pub view Transcript(interview: Summary, exchanges: [Exchange]) {
-  var editing_id: Text? = none
-
   if interview.is_mine {
     <Toolbar interview_id={interview.id} exchanges={exchanges}/>
   }
@@ -20,23 +18,7 @@ pub view Transcript(interview: Summary, exchanges: [Exchange]) {
       <p class="empty">"Nothing has been typed up yet."</p>
     }
     for index, exchange in exchanges {
-      <article class="exchange" aria-label="Exchange {index + 1}">
-        <span class="question-number">{index + 1}</span>
-        if @editing_id == exchange.id {
-          <PairEditor
-            interview_id={interview.id}
-            exchange={exchange}
-            on.close={if @editing_id == exchange.id { @editing_id = none }}
-          />
-        } else {
-          <ExchangeBody
-            interview={interview}
-            exchange={exchange}
-            number={index + 1}
-            on.edit={@editing_id = exchange.id}
-          />
-        }
-      </article>
+      <ExchangeRow interview={interview} exchange={exchange} number={index + 1}/>
     }
   </div>
   if interview.is_mine {
@@ -68,6 +50,24 @@ view Toolbar(interview_id: Str, exchanges: [Exchange]) {
       on.close={@is_reordering = false}
     />
   }
+}
+
+view ExchangeRow(interview: Summary, exchange: Exchange, number: Int) {
+  var is_editing = false
+
+  <article class="exchange" aria-label="Exchange {number}" tabindex="-1">
+    <span class="question-number">{number}</span>
+    if @is_editing {
+      <PairEditor interview_id={interview.id} exchange={exchange} on.close={@is_editing = false}/>
+    } else {
+      <ExchangeBody
+        interview={interview}
+        exchange={exchange}
+        number={number}
+        on.edit={@is_editing = true}
+      />
+    }
+  </article>
 }
 
 view ExchangeBody(interview: Summary, exchange: Exchange, number: Int, on.edit) {
