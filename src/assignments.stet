@@ -20,6 +20,10 @@ export mutation hand_in(user: User, edit db: State, id: Text) {
 
 // With no `labeler_id`, this takes the interview away from whoever has it.
 export mutation assign(user: User, edit db: State, id: Text, labeler_id: Text?) {
+  set_labeler(edit db, user, id, labeler_id)
+}
+
+pub fn set_labeler(edit db: State, user: User, id: Str, labeler_id: Text?) {
   saved = access.interview(db, user, id, :assign)
   if labeler_id == saved.interviewer_id {
     fail calls.invalid("A student can't label their own interview.")
@@ -44,10 +48,15 @@ pub fn needs_labeler(db: State, user: User, id: Str) -> Bool {
 export mutation share_out(user: User, edit db: State, class_id: Text) -> Int {
   var found = 0
   for id in access.class_interview_ids(db, user, class_id) {
+    // This loop deletes no interview.
+    invariant every key: Text {
+      if (old db).interviews.row(key) is not none { db.interviews.row(key) is not none }
+    }
+
     if not needs_labeler(db, user, id) { continue }
     saved = access.interview(db, user, id, :assign)
     labeler_id = least_busy(workloads(db, class_id), saved) else continue
-    db.interviews.put(id, Interview { ..saved, labeler_id })
+    set_labeler(edit db, user, id, labeler_id)
     found += 1
   }
 

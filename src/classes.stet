@@ -3,7 +3,7 @@ import server/backend { After, Tx, User }
 import ./access
 import ./assignments
 import ./join_codes
-import ./state { Class, Interview, State, Title }
+import ./state { Class, State, Title }
 
 pub data ListedClass {
   key id: Text,
@@ -70,8 +70,16 @@ Removal is backend.Change {
     class = access.taught_class(db, user, @class_id)
     if not db.enrollments.has((@class_id, @student_id)) { return }
     for id in db.interviews.all_with_key(it => it.labeler, (@class_id, @student_id)).keys() {
-      interview = access.interview(db, user, id, :assign)
-      db.interviews.put(id, Interview { ..interview, labeler_id: none })
+      // This loop deletes no interview.
+      invariant every key: Text {
+        if (old db).interviews.row(key) is not none { db.interviews.row(key) is not none }
+      }
+
+      assignments.set_labeler(edit db, user, id, none)
+    }
+
+    if db.interviews.count_by(it => it.labeler, (@class_id, @student_id)) != 0 {
+      panic("the loop above has freed all of them")
     }
 
     db.enrollments.remove((@class_id, @student_id))

@@ -91,22 +91,27 @@ fn Change.is_by_instructor(self, class_id: Str) -> Bool {
   @rank >= Role.instructor.rank() and @before.classes.get(class_id)?.instructor_id == @user_id
 }
 
-// Questions and answers come and go together, and go when their interview does.
-pub fn has_no_strays(before: State, after: State) -> Bool {
-  after.questions.all_changes(before.questions, (key, _, question) => {
-    if question is none {
-      not after.answers.has(key)
-    } else {
-      after.answers.has(key) and after.interviews.has(key.0)
-    }
+// A question and its answer come and go together.
+pub fn questions_have_answers(before: State, after: State) -> Bool {
+  after.questions.all_changes(before.questions, (key, was, question) => {
+    (was is none) == (question is none) or after.answers.has(key) == (question is not none)
   })
-    and after.answers.all_changes(
-      before.answers,
-      (key, _, answer) => after.questions.has(key) == (answer is not none),
-    )
-    and after.interviews.all_changes(before.interviews, (id, _, interview) => {
-      interview is not none or after.questions.count_under(id) == 0
+    and after.answers.all_changes(before.answers, (key, _, answer) => {
+      after.questions.has(key) == (answer is not none)
     })
+}
+
+pub fn new_questions_have_interviews(before: State, after: State) -> Bool {
+  after.questions.all_changes(
+    before.questions,
+    ((id, _), was, _) => was is not none or after.interviews.has(id),
+  )
+}
+
+pub fn deleted_interviews_are_empty(before: State, after: State) -> Bool {
+  after.interviews.all_changes(before.interviews, (id, _, interview) => {
+    interview is not none or after.questions.count_under(id) == 0
+  })
 }
 
 // That a labeler isn't the interviewer is in the type of an Interview.

@@ -168,13 +168,20 @@ pub State is saved_state.Stored {
 
   // These are about how the tables agree, so a new release also tests them on the rows it finds.
   fn invariants(before: State, after: State, edit checks: saved_state.Checks) {
-    checks.guard_rule(
-      "a labeler is a student of the same class",
-      rules.labelers_are_classmates(before, after),
-    )
-    checks.guard_rule(
-      "every question has an answer and an interview",
-      rules.has_no_strays(before, after),
-    )
+    are_classmates = rules.labelers_are_classmates(before, after)
+    kept_classmates = checks.keeps_rule("a labeler is a student of the same class", are_classmates)
+    proved require kept_classmates
+
+    are_paired = rules.questions_have_answers(before, after)
+    kept_pairs = checks.keeps_rule("every question has an answer", are_paired)
+    proved require kept_pairs
+
+    are_housed = rules.new_questions_have_interviews(before, after)
+    kept_housed = checks.keeps_rule("a question is added to an interview", are_housed)
+    proved require kept_housed
+
+    are_empty = rules.deleted_interviews_are_empty(before, after)
+    kept_empty = checks.keeps_rule("a deleted interview leaves no questions behind", are_empty)
+    proved require kept_empty
   }
 }

@@ -42,8 +42,12 @@ fn append(edit db: State, edit tx: Tx, user: User, id: Str, said: [Pair]) {
   }
 
   last = db.questions.all().under(id).map(row => row.value().position).max() else 0
+
+  // Testing each id against this shows the prover that the loop touches no labeled question.
+  original = copy db.questions
   for index, pair in said {
     question_id = tx.new_id()
+    if original.has((id, question_id)) { panic("a new id is never in use") }
     db.questions.insert((id, question_id), Question {
       position: last + 1 + index,
       text: pair.question,

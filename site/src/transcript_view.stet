@@ -18,6 +18,7 @@ pub view Transcript(interview: Summary, exchanges: [Exchange]) {
       <p class="empty">"Nothing has been typed up yet."</p>
     }
     for index, exchange in exchanges {
+      // allow(old-index): The number is only shown. Every call goes by the exchange's id.
       <ExchangeRow interview={interview} exchange={exchange} number={index + 1}/>
     }
   </div>
