@@ -1,27 +1,40 @@
+import calls { Edit, Seen }
+import time
 import server/access_test { Customer }
+import server/request_search
 import server/scenarios { anonymous }
 import server/two_worlds
-import ../share/pairs { AnswerText, Pair, QuestionText }
+import ../share/pairs { AnswerText, QuestionText }
 import ./account { joined, signed_in }
-import ./interviews { Details }
+import ./assignments
+import ./classes
+import ./interviews { Details, Outline }
+import ./labeling
 import ./main { play }
 import ./people { invited }
-import ./workshop { details, instructor, student }
-import ./classes
+import ./state { Title }
 import ./transcript
+import ./workshop {
+  assigned_interview, details, instructor, label, overrule, pair, Person, student, workshop,
+}
 
 // This fails if one class can see or change what's another's, or use what's only for admins. It
 // finds each export by itself.
 test "each route keeps classes apart" with scenarios {
   set_time_limit(5m)
-  access_test.run(play, set_up_users, [
+  access_test.run(play, set_up_class, [
     :shared("/_calls/account/join"),
     :shared("/_calls/reset/*"),
     :shared_input("/_calls/enrollment/join", "code"),  // A code works for whoever has it.
   ])
 }
 
-// The test above lets a `:shared` route send anything. This one plays a scene twice, changing only
+test "no request breaks a rule or panics" (seed: request_search.Seed) with scenarios {
+  set_time_limit(10m)
+  request_search.run(play, seed, set_up_class)
+}
+
+// The first test lets a `:shared` route send anything. This one plays a scene twice, changing only
 // a secret, and fails if any route then sends an outsider something different.
 test "only an admin can tell what a member's email address is" with scenarios {
   set_time_limit(5m)
@@ -36,29 +49,95 @@ test "only an admin can tell what a member's email address is" with scenarios {
   })
 }
 
-// This is called for each of two classes, on one server. If the test can't make an export work, it
-// prints a line to add here, and a release waits for that.
-fn set_up_users(name: Str) -> Customer {
-  teacher = instructor("teacher-{name}")
-  class_id = teacher.client.send(Server.classes.start("Class of {name}"))
-  code = copy teacher.client.send(Server.classes.overview(class_id)).join_code
-  user = student(name, code)
-  about = Details { ..details(none), title: "Interview by {name}" }
-  id = user.client.send(Server.interviews.start(class_id, about))
-  said = Pair {
-    question: QuestionText("Question by {name}"),
-    answer: AnswerText("Answer for {name}"),
-  }
+// The labeler, the narrator, another instructor and an admin learn nothing of an answer, not even
+// its length.
+test "only the interviewer and the instructor can tell what was answered" with scenarios {
+  set_time_limit(5m)
+  two_worlds.run(play, worlds => {
+    class = workshop()
+    (ann, typed) = (copy class.ann.client, pair("Where?", "Somewhere."))
+    (id, asked) = assigned_interview(class, [typed])
+    (short, long) = (pair("Where?", "Vilne."), pair("Where?", "In Lodz, over my uncle's bakery."))
+    outsiders = [class.bo.client, class.cy.client, instructor("zalmen").client, signed_in("admin")]
+    _ = worlds.secretly_either(
+      owner: ann,
+      outsiders: outsiders,
+      () => ann.post_call(Server.transcript.correct(id, asked[0].id, Edit.of(typed, short))),
+      () => ann.post_call(Server.transcript.correct(id, asked[0].id, Edit.of(typed, long))),
+    )
 
-  user.client.send(Server.transcript.add(id, said))
+    // A right guess at an answer has to be refused in just the same way as a wrong one.
+    for outsider in outsiders {
+      _ = outsider.post_call(Server.transcript.correct(id, asked[0].id, Edit.of(short, typed)))
+      _ = outsider.post_call(Server.transcript.remove(id, asked[0].id, Seen.of(short)))
+    }
+  })
+}
+
+test "a labeler can't tell an interview's title, narrator or date" with scenarios {
+  set_time_limit(5m)
+  two_worlds.run(play, worlds => {
+    class = workshop()
+    (id, asked) = assigned_interview(class, [pair("Where?", "Vilne.")])
+    (ann, was) = (copy class.ann.client, details(class.cy.id))
+    other = Details {
+      title: "Her father's arrest",
+      narrator_id: none,
+      held_on: time.date(Moment.epoch()),
+    }
+
+    _ = worlds.secretly(
+      owner: ann,
+      outsiders: [class.bo.client],
+      () => ann.post_call(Server.interviews.update(id, Edit.of(was, other))),
+    )
+
+    guess = pair("Where?", "Vilne.")
+    _ = class.bo.client.post_call(Server.interviews.update(id, Edit.of(was, other)))
+    _ = class.bo.client.post_call(Server.transcript.correct(id, asked[0].id, Edit.of(guess, guess)))
+  })
+}
+
+// This is called for each of two classes, on one server. It makes the calls that the test couldn't
+// make up by itself.
+fn set_up_class(name: Str) -> Customer {
+  teacher = instructor("teacher-{name}")
+  class_id = teacher.client.send(Server.classes.start(Title("Class of {name}")))
+  code = copy teacher.client.send(Server.classes.overview(class_id)).join_code
+  (ann, bo, leaver) =
+    (student(name, code), student("bo-{name}", code), student("left-{name}", code))
+  ids = [0, 1, 2].map(_ => type_up(ann, class_id, bo.id, name))
+  ann.client.send(Server.assignments.hand_in(ids[2]))
+  _ = teacher.client.send(Server.assignments.share_out(class_id))
+  teacher.client.send(Server.assignments.assign(ids[0], bo.id))
+  teacher.client.send(Server.assignments.assign(ids[1], leaver.id))
+  question = copy bo.client.send(Server.labeling.sheet(ids[0])).questions[0]
+  bo.client.send(label(ids[0], question, :open))
+  teacher.client.send(overrule(ids[0], question, none))
+  ann.client.send(Server.interviews.delete(Seen.of(Outline {
+    id: ids[2],
+    title: "Interview by {name}",
+    question_count: 2,
+  })))
+
   (signed_out, admin) = (joined("old-{name}"), signed_in("admin"))
   expect signed_out.post("/_calls/sign_out", "").status() == 204
-  leaver = student("left-{name}", code)
   Customer {
-    people: [teacher.client, user.client],
+    people: [ann.client, teacher.client, bo.client],
     staff: [copy admin],
     staff_only: ["/_calls/people/*"],
     refused: [(signed_out, "/_calls/account/my_name")],
     leavers: [(leaver.client, admin.new_call(Server.people.set_disabled(leaver.id, true)))],
   }
+}
+
+fn type_up(interviewer: Person, class_id: Str, narrator_id: Str, name: Str) -> Text {
+  about = Details { ..details(narrator_id), title: Title("Interview by {name}") }
+  id = interviewer.client.send(Server.interviews.start(class_id, about))
+  said = pair(QuestionText("Question by {name}"), AnswerText("Answer for {name}"))
+  interviewer.client.send(Server.transcript.add_several(id, [said, said]))
+  typed = interviewer.client.send(Server.transcript.exchanges(id))
+  _ = interviewer.client.send(Server.transcript.correct(id, typed[0].id, Edit.of(said, said)))
+  interviewer.client.send(Server.transcript.move(id, typed[1].id, typed[0].id))
+  id
 }

@@ -3,7 +3,7 @@ import server/scenarios
 import ./account { joined, signed_in }
 import ./classes
 import ./main { play }
-import ./workshop { details, instructor, new_interview, workshop }
+import ./workshop { details, instructor, new_interview, pair, workshop }
 
 with scenarios
 
@@ -87,5 +87,17 @@ test "an interview can still be renamed after its narrator has left the class" w
     tab.type("Title", "Fridays")
     tab.click("Save")
     expect tab.texts(css("h1")) == ["Fridays"] and tab.has_text(css(".byline"), "interviewed cy")
+  })
+}
+
+test "a student who is removed keeps their own interviews, but starts no more" {
+  play(() => {
+    class = workshop()
+    (ann, id) = (copy class.ann.client, new_interview(class, [pair("Where?", "In Vilne.")]))
+    class.rivke.client.send(Server.classes.remove_student(class.id, class.ann.id))
+    expect ann.send(Server.interviews.mine()).map(it => it.id) == [id]
+    expect class.rivke.client.send(Server.interviews.one(id)).measures.size == 1
+    expect ann.send(Server.interviews.start(class.id, details(none))) fails e
+      and e.kind is :forbidden
   })
 }
