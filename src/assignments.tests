@@ -1,4 +1,5 @@
 import calls { Seen }
+import tasks
 import test_tabs { css }
 import server/scenarios { becomes_true }
 import ./account { signed_in }
@@ -123,5 +124,21 @@ test "sharing out keeps the instructor's choices, counts them, and never picks t
 
     rivke.send(Server.classes.remove_student(class.id, class.cy.id))
     expect rivke.send(share_out) == 1 and labelers(class) == ["bo", "bo", ""]
+  })
+}
+
+test "a student who is assigned and removed at the same moment doesn't end up a labeler" {
+  play(() => {
+    class = workshop()
+    id = handed_in(class, class.ann, class.cy.id)
+    simulate(only: [], () => {
+      _ = tasks.map_index(3, turn => match turn {
+        0 => class.rivke.client.post_call(Server.assignments.assign(id, class.bo.id))
+        1 => class.rivke.client.post_call(Server.classes.remove_student(class.id, class.bo.id))
+        else => class.rivke.client.post_call(Server.assignments.share_out(class.id))
+      })
+    })
+
+    expect labelers(class) == [""]
   })
 }

@@ -109,3 +109,15 @@ test "a paste that would go past 300 questions adds none of them" {
     expect questions_of(class, id).size == 300
   })
 }
+
+test "a paste is saved whole and once, even if the server crashes or its disk fails" {
+  play(() => {
+    class = workshop()
+    id = new_interview(class)
+    paste = Server.transcript.add_several(id, [pair("a", "1"), pair("b", "2")])
+    same_call = class.ann.client.with_header("idempotency-key", "paste")
+    _ = simulate(() => same_call.post_call(paste))
+    same_call.send(paste)
+    expect questions_of(class, id) == ["a", "b"]
+  })
+}

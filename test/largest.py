@@ -1,0 +1,99 @@
+#!/usr/bin/env python3
+"""Puts the largest interview that's allowed through the built server, and reads its figures back."""
+import json
+import os
+import re
+import subprocess
+import time
+import urllib.error
+import urllib.request
+
+URL = os.environ["URL"]
+PASSWORD = "a-long-password"
+QUESTIONS = 300
+WORDS = 4_000  # Each is four letters and a space, which makes the longest answer.
+
+
+class Person:
+    """Calls the server as the page would."""
+
+    cookie = ""
+
+    def call(self, export, **arguments):
+        body = json.dumps(arguments, ensure_ascii=False).encode()
+        headers = {"content-type": "application/json", "origin": URL, "cookie": self.cookie}
+        request = urllib.request.Request(f"{URL}/_calls/{export}", body, headers)
+        with urllib.request.urlopen(request, timeout=60) as reply:
+            self.cookie = reply.headers.get("set-cookie", self.cookie).split(";")[0]
+            return json.load(reply)
+
+
+def wait_for(find):
+    for _ in range(300):
+        try:
+            if found := find():
+                return found
+        except urllib.error.URLError:
+            pass
+        time.sleep(0.1)
+    raise TimeoutError
+
+
+def joined_student():
+    student = Person()
+    account = dict(name="Ann", email="ann@example.com", password=PASSWORD)
+    student.call("account/join", **account)
+    mail = wait_for(lambda: re.search(r"mail: +(\w{4}-\w{4}-\w{4})", printed()))
+    student.call("account/join", **account, code=mail[1])
+    return student
+
+
+def printed():
+    with open("server.log") as log:
+        return log.read()
+
+
+def type_up(student, class_id):
+    details = {"title": "The longest", "held_on": "2020-01-01"}
+    interview_id = student.call("interviews/start", class_id=class_id, details=details)
+    pair = {"question": "?" * 1_000, "answer": "באבע " * WORDS}
+    for _ in range(QUESTIONS // 30):
+        student.call("transcript/add_several", id=interview_id, said=[pair] * 30)
+    return interview_id
+
+
+def timed(person, export, **arguments):
+    start = time.monotonic()
+    result = person.call(export, **arguments)
+    print(f"{export} took {time.monotonic() - start:.2f} s")
+    return result
+
+
+def check():
+    wait_for(lambda: urllib.request.urlopen(f"{URL}/healthz"))
+    instructor = Person()
+    instructor.call("account/sign_in", email="admin@example.com", password=PASSWORD)
+    class_id = instructor.call("classes/start", title="Workshop")
+    student = joined_student()
+    student.call("enrollment/join", code=instructor.call("classes/overview", id=class_id)["join_code"])
+    interview_id = type_up(student, class_id)
+
+    exchanges = timed(student, "transcript/exchanges", id=interview_id)
+    assert [exchange["words"] for exchange in exchanges] == [WORDS] * QUESTIONS
+    timed(student, "transcript/move", id=interview_id, question_id=exchanges[0]["id"])
+    [summary] = timed(instructor, "assignments/in_class", class_id=class_id)
+    assert [measure["words"] for measure in summary["measures"]] == [WORDS] * QUESTIONS
+
+    seen = {"id": interview_id, "title": "The longest", "question_count": QUESTIONS}
+    timed(student, "interviews/delete", seen=seen)
+    assert student.call("interviews/mine") == []
+
+
+settings = {"ADMIN_EMAIL": "admin@example.com", "ADMIN_PASSWORD": PASSWORD, "SMTP": "log"}
+with open("server.log", "w") as output:
+    server = subprocess.Popen([os.environ["PROGRAM"]], env=os.environ | settings, stdout=output, stderr=output)
+try:
+    check()
+finally:
+    server.terminate()
+    server.wait()
