@@ -52,6 +52,7 @@ fieldset[name=code] { display: contents }
 
 .join-code { display: grid; gap: .15rem; color: var(--muted-foreground); font-size: .85rem }
 .join-code code { padding: 0; border: 0; background: none; color: var(--foreground); font-size: 1.25rem; letter-spacing: .04em; user-select: all }
+.class-counts button { margin-inline-start: .5rem; vertical-align: middle }
 .share-out { margin-bottom: 1.25rem; padding-block: .75rem }
 
 .welcome { display: grid; grid-template-columns: minmax(0, 1fr) 22rem; align-items: start; gap: 2rem 4rem; max-width: 72rem; margin-inline: auto; padding: clamp(1.5rem, 7vh, 5rem) 1.5rem }

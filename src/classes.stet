@@ -1,4 +1,5 @@
 // Classes, as their instructors run them.
+import calls { Edit }
 import server/backend { After, Tx, User }
 import ./access
 import ./assignments
@@ -56,6 +57,13 @@ NewClass is backend.Change {
     db.classes.insert(id, Class { title: @title, instructor_id: user.id, join_code: @join_code })
     id
   }
+}
+
+export mutation rename(user: User, edit db: State, id: Text, change: Edit<Title>) -> Title {
+  class = access.taught_class(db, user, id)
+  title = change.over(class.title)
+  db.classes.put(id, Class { ..class, title })
+  title
 }
 
 // The join code is replaced too, or else the student could come straight back.

@@ -49,8 +49,28 @@ test "a class is closed to its students, other instructors and admins" {
     class = workshop()
     for other in [copy class.ann.client, instructor("zalmen").client, signed_in("admin")] {
       expect other.send(Server.classes.overview(class.id)) fails e and e.kind is :not_found
+      renaming = Server.classes.rename(class.id, Edit.of("Spring workshop", "Mine"))
+      expect other.send(renaming) fails e and e.kind is :not_found
       expect other.send(Server.classes.remove_student(class.id, class.bo.id)) fails e
         and e.kind is :not_found
     }
+  })
+}
+
+test "an instructor corrects the class's name and their own, and students see both" with test_tabs {
+  play(() => {
+    class = workshop()
+    desk = class.rivke.client.open_tab("/classes/{class.id}")
+    desk.click("Rename")
+    desk.type("Name of the class", "Summer workshop")
+    desk.click("Save")
+    desk.visit("/account")
+    desk.type("Your name, as your class sees it", " ")
+    desk.click("Save name")
+    expect desk.is_visible("Enter a name of up to 100 characters.")
+    desk.type("Your name, as your class sees it", "רבֿקה")
+    desk.click("Save name")
+    expect class.ann.client.open_tab("/").texts(css(".joined-classes bdi"))
+      == ["Summer workshop", "רבֿקה"]
   })
 }

@@ -1,11 +1,14 @@
 // A class, as its instructor sees it.
+import editing { Draft }
+import icons { Icon }
+import widgets/dialog
 import widgets/tabs
 import ../../src/assignments
-import ../../src/classes
+import ../../src/classes { Overview }
 import ./class_findings { ClassFindings }
 import ./class_interviews { ClassInterviews }
 import ./class_students { Students }
-import ./layout { Shell }
+import ./layout { Field, FormButtons, Shell }
 
 pub table ClassTab | title: Str {
   interviews       | "Interviews"
@@ -16,18 +19,25 @@ pub table ClassTab | title: Str {
 view ClassScreen(id: Text, edit tab: ClassTab = :interviews) at "/classes/{id}" in Shell {
   live class = await Server.classes.overview(id)
   live interviews = await Server.assignments.in_class(id)
+  var is_renaming = false
 
   <title>{@class.title}</title>
   <header>
     <hgroup>
       <h1><bdi>{@class.title}</bdi></h1>
-      <p>
+      <p class="class-counts">
         "{@class.students.size.with_noun("student", "students")} · "
         {@interviews.size.with_noun("interview", "interviews")}
+        <button class="ghost small" on.click={@is_renaming = true}>
+          <Icon name={icons.pencil}/>"Rename"
+        </button>
       </p>
     </hgroup>
     <p class="join-code">"Students join with the code " <code>{@class.join_code}</code></p>
   </header>
+  if @is_renaming {
+    <RenameDialog class_id={id} overview={@class} on.close={@is_renaming = false}/>
+  }
   if @class.students.is_empty() and @interviews.is_empty() {
     <p class="empty">"Nobody has joined yet. Give your students the code above."</p>
   } else {
@@ -52,4 +62,23 @@ view ClassScreen(id: Text, edit tab: ClassTab = :interviews) at "/classes/{id}" 
       }
     </tabs.Panel>
   }
+}
+
+view RenameDialog(class_id: Str, overview: Overview, on.close) {
+  var draft = Draft.of(overview.title)
+
+  <dialog.Dialog aria-label="Rename the class" on.close={on.close()}>
+    <form
+      edits={edit @draft}
+      key={class_id}
+      on.submit={
+        await Server.classes.rename(class_id, form)
+        on.close()
+      }
+    >
+      <h2>"Rename the class"</h2>
+      <Field label="Name of the class" value={edit @draft} dir="auto" required autofocus/>
+      <FormButtons accept="Save" on.cancel={on.close()}/>
+    </form>
+  </dialog.Dialog>
 }

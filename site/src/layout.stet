@@ -64,7 +64,7 @@ view AccountMenu(name: Str) {
       <Avatar name={name}/>
       <bdi class="wide-only">{name}</bdi>
     }
-    <menus.MenuLink href="/account">"Change password"</menus.MenuLink>
+    <menus.MenuLink href="/account">"Name and password"</menus.MenuLink>
     <menus.MenuItem on.click={Server.sign_out("/")}>"Sign out"</menus.MenuItem>
   </menus.Menu>
 }
