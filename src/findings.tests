@@ -112,7 +112,7 @@ test "the answers of several interviews are pooled, for their interviewer and fo
     desk.click("Findings")
     expect desk.texts(css(".comparison .figure")) == ["10", "2.5", "7", "21"]
     expect desk.texts(css(".run-size"))
-      == ["Longest run without a follow-up: 2", "Longest run without a follow-up: 3"]
+      == ["Longest run without a follow-up: 2", "Longest run without a follow-up: 3 so far"]
   })
 }
 

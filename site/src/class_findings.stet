@@ -1,5 +1,5 @@
 // What a whole class's interviews show, for its instructor.
-import ../../share/findings
+import ../../share/findings { Measure }
 import ../../src/interviews { Summary }
 import ./kind_comparison { KindComparison }
 import ./length_chart { Skyline }
@@ -20,15 +20,16 @@ pub view ClassFindings(interviews: [Summary]) {
           </h3>
           <p class="muted"><bdi>{interview.interviewer}</bdi></p>
           <Skyline measures={interview.measures}/>
-          <footer class="run-size muted">
-            if findings.longest_run(interview.measures) is some(run) {
-              "Longest run without a follow-up: {run.size()}"
-            } else {
-              "No run without a follow-up so far"
-            }
-          </footer>
+          <footer class="run-size muted">{describe_run(interview.measures)}</footer>
         </li>
       }
     </ul>
   </div>
+}
+
+fn describe_run(measures: [Measure]) -> Text {
+  if measures.all(it => it.kind is none) { return "Not labeled yet" }
+  size = findings.longest_run(measures)?.size() else 0
+  so_far = if measures.any(it => it.kind is none) { " so far" } else { "" }
+  "Longest run without a follow-up: {size}{so_far}"
 }
