@@ -40,3 +40,7 @@ The figures:
 - A new labeler takes over the labels that are there. A labeler can't change a question that the instructor has labeled.
 - The median of an even number of answers is halfway between the middle two.
 - An interview can't be dated later than tomorrow in UTC. Its narrator is a classmate, or else someone outside the class.
+- Sharing out gives each interview that's handed in, has no labeler and has an unlabeled question to the classmate with the fewest assigned, leaving out its interviewer and narrator.
+- A disabled account stays in its classes, and can be assigned, until the instructor removes it.
+- The figures across several interviews pool all their labeled answers, and aren't a median of medians.
+- A pasted transcript is added whole or not at all.
