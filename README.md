@@ -15,7 +15,7 @@ That serves it at http://127.0.0.1:8081, and needs Node 22.15 or later. Sign in 
 ## What's proved
 Of every change that the server can make (src/rules.stet):
 - Only an instructor starts a class, and only its own instructor changes it, removes its students, assigns its labelers or overrules their labels. Students only join in their own name.
-- Only a student of the class starts an interview, and only they change its details, questions and answers, or delete it.
+- Only a student of the class starts an interview, and only its interviewer changes its details, questions and answers, or deletes it.
 - Only the assigned labeler changes the classmate's label, and a question that's new or reworded has no labels.
 - A labeler is a student of the same class. That they aren't the interviewer is checked on every save. So is that a removed student has nothing left to label.
 - Every question has an answer, and a deleted interview leaves neither behind.

@@ -68,7 +68,7 @@ spec fn is_unbeaten(best: Run?, measures: [Measure], count: Int) -> Bool {
     every end in 0..=count {
       if is_run(measures, start, end) {
         best is some(run)
-          and (end - start < run.size() or (end - start == run.size() and run.start <= start))
+          and (end - start < run.end - run.start or (end - start == run.end - run.start and run.start <= start))
       }
     }
   }
@@ -81,7 +81,7 @@ pub fn longest_run(measures: [Measure]) -> Run? {
 
   // Nobody is told that they missed a follow-up in a stretch where they asked one.
   claim every i in 0..measures.size {
-    if measures[i].kind == some(Kind.follow_up) and result is some(run) { not run.has(i) }
+    if measures[i].kind == some(Kind.follow_up) and result is some(run) { i < run.start or i >= run.end }
   }
 
   var longest: Run? = none, start: Size = 0

@@ -105,6 +105,9 @@ test "the answers of several interviews are pooled, for their interviewer and fo
     expect tab.texts(css(".comparison .figure")) == ["10", "2.5", "7", "21"]
     expect tab.texts(css(".interview-card footer span"))
       == ["Labeled", "4 questions", "Being labeled", "8 questions"]
+    skyline = tab.bounding_boxes(css(".interview-card:first-child .bar"))
+    expect skyline.map(bar => (21.0 * bar.height / skyline[2].height).round())
+      == [2.0, 4.0, 21.0, 7.0]
     expect class.bo.client.open_tab("/").count(css(".comparison, .skyline")) == 0
 
     desk = class.rivke.client.open_tab("/classes/{class.id}")
