@@ -6,12 +6,14 @@ The brief leaves these open. Each has the answer that the app gives today.
 - **Does an unlabeled question belong to a run without a follow-up?** It might turn out to be a follow-up, so it ends the run. The run that's pointed out can only grow as the rest are labeled. Of two equally long runs, the earlier is shown.
 - **What is a word?** Whatever stands between spaces or long dashes (—) and has a letter or a digit in it. So בית־מדרש, ס'איז and well-known are one word each. A transcriber's note in square brackets, such as [laughs], isn't counted.
 - **May the person who was interviewed label the questions?** They know the answers, so the instructor is warned, and sharing out never picks them. The instructor may still choose them, since a class of two has nobody else.
+- **May a pasted question take several lines?** No, the paste is refused. A second line can't be told from an answer whose mark wasn't understood, such as `Cy:` or `A.`, and the labeler would read it. An answer may take any number of lines.
 - **Who reads a class's answers when its instructor leaves?** Only each interviewer. A class can't be handed to another instructor.
 
 ## Rules that must always hold
 Who may see what:
 - An answer is seen only by its interviewer and by the instructor of that class. The same goes for its length, and for every chart and figure that's made from it. The person who was interviewed, other instructors and admins don't see it.
 - A labeler sees only the questions of the interviews that they're assigned, with the labels on them. They don't see the title, the date or who took part.
+- Pasting never adds an answer's lines to a question.
 - Only a class's instructor sees its join code, its list of interviews and its figures. Its students see each other's names.
 
 Who may do what:
@@ -43,4 +45,5 @@ The figures:
 - Sharing out gives each interview that's handed in, has no labeler and has an unlabeled question to the classmate with the fewest assigned, leaving out its interviewer and narrator.
 - A disabled account stays in its classes, and can be assigned, until the instructor removes it.
 - The figures across several interviews pool all their labeled answers, and aren't a median of medians.
-- A pasted transcript is added whole or not at all.
+- A pasted transcript is added whole or not at all. It's refused if an answer's mark stands inside a question, as in `Q: Where? A: In Vilne.`
+- One note may stand in a pasted mark, as in `A [sighs]:` or `A (sighs):`. It's kept, in square brackets, at the start of what was said.

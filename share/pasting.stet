@@ -1,37 +1,116 @@
 // Reading a transcript that was typed somewhere else. Each question starts a line with "Q:" and
-// each answer with "A:", or in Yiddish with "פֿ:" and "ע:". Any other line continues the one before.
+// each answer with "A:", or in Yiddish with "פֿ:" and "ע:". An answer runs on until the next mark.
+// A question doesn't, since an answer whose mark wasn't understood would then become part of it,
+// and the labeler would read it.
 import unicode
 import ./pairs { AnswerText, Pair, QuestionText }
+import ./words { without_notes }
 
 // What's wrong, for the person who pasted it.
 pub data Problem { message: Text }
 
 type Speaker = interviewer | narrator
 
+// A line that begins with a speaker's mark, and what follows the mark.
+data Marked { speaker: Speaker, said: Text }
+
 // What one speaker said before the other took over.
 data Turn { speaker: Speaker, line_number: Int, text: Text }
 
 pub fn read(text: Str) -> List<Pair> {
-  turns = read_turns(text)
+  // Each question is the text of a single line that was marked as a question, and no more.
+  claim if succeeds {
+    every pair in result {
+      any at in 0..text.lines().size {
+        asked_on(text.lines(), at) is some(asked) and pair.question == unicode.trim(asked)
+      }
+    }
+  }
+
+  turns = read_turns(text.lines())
   var found = List<Pair>()
   for at in 0..turns.size by 2 { found.push(pair_of(turns[at], turns.get(at + 1))) }
   found
 }
 
-fn read_turns(text: Str) -> List<Turn> {
+// A question follows its mark on the same line, or else on the next one that isn't blank.
+spec fn asked_on(lines: [Str], at: Int) -> Str? {
+  require 0 <= at < lines.size
+
+  if mark_of(lines[at]) is some(marked) {
+    return if marked.speaker is :interviewer { marked.said } else { none }
+  }
+
+  if any start in 0..at { awaits_question(lines, start, at) } { lines[at] } else { none }
+}
+
+// The line at `start` has only a question's mark, and those from there to `end` are blank.
+spec fn awaits_question(lines: [Str], start: Int, end: Int) -> Bool {
+  0 <= start < end <= lines.size
+    and mark_of(lines[start]) is some(marked)
+    and marked.speaker is :interviewer
+    and is_blank(marked.said)
+    and every at in start + 1..end { is_blank(lines[at]) }
+}
+
+fn read_turns(lines: [Str]) -> List<Turn> {
+  claim if succeeds {
+    every turn in result {
+      if turn.speaker is :interviewer {
+        any at in 0..lines.size { asked_on(lines, at) == turn.text }
+      }
+    }
+  }
+
   var turns = List<Turn>()
-  for index, line in text.lines() {
-    (prefix, rest) = line.cut(':')
-    if rest is some(said) and speaker_for(prefix) is some(speaker) {
-      turns.push(Turn { speaker, line_number: index + 1, text: said })
-    } else if not turns.is_empty() {
+  for index, line in lines {
+    invariant every turn in turns {
+      if turn.speaker is :interviewer {
+        any at in 0..index { asked_on(lines, at) == turn.text }
+      }
+    }
+
+    invariant if turns.last() is some(last)
+        and last.speaker is :interviewer
+        and is_blank(last.text) {
+      awaits_question(lines, last.line_number - 1, index)
+    }
+
+    if mark_of(line) is some(marked) {
+      turns.push(Turn { speaker: marked.speaker, line_number: index + 1, text: marked.said })
+    } else if turns.last()?.speaker == :narrator {
       turns[turns.size - 1].text.add("\n{line}")
-    } else if not unicode.trim(line).is_empty() {
+    } else if is_blank(line) {
+      continue
+    } else if turns.is_empty() {
       fail problem_at(index + 1, "should begin with Q: or פֿ:")
+    } else if is_blank(turns[turns.size - 1].text) {
+      turns[turns.size - 1].text = line
+    } else {
+      fail problem_at(index + 1, "should begin with A: or ע:, or be joined to its question's line")
     }
   }
 
   turns
+}
+
+fn is_blank(text: Str) -> Bool { unicode.trim(text).is_empty() }
+
+// A transcriber's note may stand in a mark, as in "A [sighs]:". It's kept with what was said.
+fn mark_of(line: Str) -> Marked? {
+  if line.cut(':') is (prefix, some(said)) and speaker_for(prefix) is some(speaker) {
+    return Marked { speaker, said }
+  }
+
+  mark_with_note(line, "[", "]") else return mark_with_note(line, "(", ")")
+}
+
+fn mark_with_note(line: Str, opening: Str, closing: Str) -> Marked? {
+  (before, some(opened)) = line.cut_text(opening) else return none
+  (note, some(closed)) = opened.cut_text(closing) else return none
+  (after, some(said)) = closed.cut(':') else return none
+  speaker = try speaker_for(before + after)
+  Marked { speaker, said: "[{note}] {unicode.trim(said)}" }
 }
 
 // Points and invisible marks are passed over, since each keyboard types them in its own way.
@@ -48,6 +127,28 @@ fn speaker_for(prefix: Str) -> Speaker? {
   }
 }
 
+// Lines are often run together when they're copied, as in "Where? A: In Vilne."
+fn has_answer_mark(question: Str) -> Bool {
+  var before_colon: Str? = none
+  for part in without_notes(question).split(':') {
+    if before_colon is some(before) and ends_in_answer_mark(before) { return true }
+    before_colon = part
+  }
+
+  false
+}
+
+// The plain word is let through, as in "I'd like an honest answer: why?"
+fn ends_in_answer_mark(text: Str) -> Bool {
+  word = unicode.words(text.replace("?", " ").replace(".", " ")).last() else return false
+  word != "answer" and speaker_for(word) == :narrator
+}
+
+// Word processors have line breaks of their own, which `lines` doesn't split at.
+fn has_line_break(text: Str) -> Bool {
+  ["\r", "\u{b}", "\u{c}", "\u{85}", "\u{2028}", "\u{2029}"].any(it => text.contains(it))
+}
+
 fn pair_of(asked: Turn, next: Turn?) -> Pair {
   if asked.speaker is :narrator {
     fail problem_at(asked.line_number, "has an answer with no question")
@@ -59,6 +160,10 @@ fn pair_of(asked: Turn, next: Turn?) -> Pair {
 
   question = QuestionText.of(unicode.trim(asked.text))
     else fail problem_at(asked.line_number, "needs a question of up to 1,000 characters")
+  if has_answer_mark(question) or has_line_break(question) {
+    fail problem_at(asked.line_number, "seems to have an answer in its question")
+  }
+
   answer = AnswerText.of(unicode.trim(answered.text)) else fail problem_at(
     answered.line_number,
     "needs an answer of up to 20,000 characters, or [silence]",

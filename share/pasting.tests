@@ -28,3 +28,61 @@ test "nothing is dropped silently" {
 }
 
 test "any text is read or refused" (text: Text) { _ = problem_with(text) }
+
+test "a note in a mark doesn't put the answer in the question" {
+  expect read("Q: Where?\nA [sighs]: In Vilne.\nQ [laughs]: When?\nA: In 1938.") == [
+    Pair { question: "Where?", answer: "[sighs] In Vilne." },
+    Pair { question: "[laughs] When?", answer: "In 1938." },
+  ]
+  expect read("[0:05] פֿ: ווען?\nע (לאַכט): נעכטן")
+    == [Pair { question: "[0:05] ווען?", answer: "[לאַכט] נעכטן" }]
+}
+
+test "a question may stand under its mark, and have a colon in it" {
+  expect read("Q:\n\nWhere?\n\nA:\nIn Vilne.") == [Pair { question: "Where?", answer: "In Vilne." }]
+  question = each("I'd like an honest answer: why?", "Tell me: was it 5:30?", "Was it plan A?")
+  expect read("Q: {question}\nA: Yes.")[0].question == question
+}
+
+test "an answer whose mark isn't understood is refused, and not added to the question" {
+  answer = each("Cy: In Vilne.", "A. In Vilne.", "A, sighing: In Vilne.", "In Vilne.")
+  expect problem_with("Q: Where?\n{answer}\nA: In 1938.")
+    == "Line 2 should begin with A: or ע:, or be joined to its question's line."
+}
+
+test "an answer on its question's own line is refused" {
+  gap = each(" A: ", "A: ", "\tA1: ", " A [sighs]: ", " ענטפֿער: ", "\u{b}", "\u{2028}", "\r")
+  expect problem_with("Q: Where?{gap}In Vilne. Q: When?\nA: In 1938.")
+    == "Line 1 seems to have an answer in its question."
+}
+
+// The ways that people mark who is speaking. `read` is meant to understand only some of them.
+table Style | asks: Str       | answers: Str  | is_understood: Bool {
+  plain     | "Q: "           | "A: "         | true
+  yiddish   | "\u{200f}פֿ: "   | "ע: "         | true
+  numbered  | "3. Question: " | "Answer 3: "  | true
+  noted     | "Q [laughs]: "  | "A [sighs]: " | true
+  timed     | "[1:05] Q: "    | "(1:09) A: "  | true
+  above     | "Q:\n"          | "A:\n\n"      | true
+  named     | "Ann: "         | "Cy: "        | false
+  dotted    | "Q. "           | "A. "         | false
+  twice     | "Q [a] [b]: "   | "A [a] [b]: " | false
+  unmarked  | ""              | ""            | false
+}
+
+type Styles = List<(Style, Style)> where 1 <= it.size <= 4
+
+test "however the speakers are marked, no answer ends up in a question" (styles: Styles) {
+  typed = styles.map(((asked, answered)) => "{asked.asks}Where?\n{answered.answers}In Vilne.\n")
+  is_understood = styles.all(pair => pair.0.is_understood and pair.1.is_understood)
+  found = read(typed.join("")) catch _ {
+    expect not is_understood
+    return
+  }
+
+  expect found.all(it => not it.question.contains("Vilne"))
+  if is_understood {
+    expect found.size == styles.size
+    expect found.all(it => it.question.ends_with("Where?") and it.answer.ends_with("In Vilne."))
+  }
+}

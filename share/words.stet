@@ -10,7 +10,7 @@ pub fn count(text: Str) -> Size {
 }
 
 // A bracket that's never closed is a slip, and mustn't hide the rest of a story.
-fn without_notes(text: Str) -> Text {
+pub fn without_notes(text: Str) -> Text {
   var spoken = "", is_first = true
   for part in text.split('[') {
     (before, after) = part.cut(']')

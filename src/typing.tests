@@ -2,7 +2,7 @@
 import test_tabs { css }
 import server/scenarios { wait }
 import ./main { play }
-import ./workshop { new_interview, pair, questions_of, workshop }
+import ./workshop { assigned_interview, new_interview, pair, questions_of, workshop }
 
 with scenarios, test_tabs
 
@@ -101,6 +101,20 @@ test "a pasted transcript is checked as it's typed, added at the end and reorder
     for key in ["space", "down", "space"] { tab.press(key) }
     tab.click("Done")
     expect tab.texts(css(".exchange .answer")) == ["In Vilne.", "Me.", "Before the war."]
+  })
+}
+
+test "a paste with notes in its marks gives the labeler only the questions" {
+  play(() => {
+    class = workshop()
+    (id, _) = assigned_interview(class, [])
+    tab = class.ann.client.open_tab("/interviews/{id}")
+    tab.click("Paste a transcript")
+    tab.type("Transcript", "Q: Where?\nA [sighs]: In Vilne.\nQ [laughs]: When?\nA: In 1938.")
+    tab.click("Add them")
+    expect tab.texts(css(".exchange .length")) == ["2 words", "2 words"]
+    expect class.bo.client.open_tab("/label/{id}").texts(css(".to-label .speech"))
+      == ["Where?", "[laughs] When?"]
   })
 }
 

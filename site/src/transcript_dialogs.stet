@@ -28,7 +28,8 @@ pub view PasteDialog(interview_id: Str, on.close) {
       <h2>"Paste a transcript"</h2>
       <p class="muted">
         "Begin each question with Q: and each answer with A:, or in Yiddish with "
-        <bdi>"פֿ:"</bdi> " and " <bdi>"ע:"</bdi> ". They're added after what's already typed."
+        <bdi>"פֿ:"</bdi> " and " <bdi>"ע:"</bdi> ". Keep each question on one line. "
+        "They're added after what's already typed."
       </p>
       <textarea
         class="speech pasted"
