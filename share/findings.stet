@@ -9,14 +9,27 @@ pub data Measure { kind: Kind?, words: Size }
 // The median is halfway between these two. They're the same answer if there's an odd number.
 pub data Median { low: Size, high: Size }
 
-pub fn Median.doubled(self) -> Int { @low + @high }
+// The bars are drawn to this, and the kinds are ranked by it.
+pub fn Median.doubled(self) -> Int {
+  claim result - 2 * @low == 2 * @high - result
+
+  @low + @high
+}
 
 pub fn Median.text(self) -> Text {
+  // What's shown is as far above the lower middle as it's below the upper one.
+  claim any whole: Size {
+    (result == decimal_with_commas(whole) and whole - @low == @high - whole)
+      or (result == decimal_with_commas(whole) + ".5" and whole - @low == @high - whole - 1)
+  }
+
   whole = (@doubled() / 2).with_commas()
   if @doubled() % 2 == 0 { whole } else { "{whole}.5" }
 }
 
 pub fn lengths_for(measures: [Measure], kind: Kind) -> List<Size> {
+  claim result == measures.filter(it => it.kind == some(kind)).map(it => it.words)
+
   measures.filter(it => it.kind == kind).map(it => it.words)
 }
 
@@ -25,6 +38,13 @@ pub fn figure_for(measures: [Measure], kind: Kind) -> Median? {
   claim (result is none) == not measures.any(it => it.kind == kind)
   claim if result is some(figure) {
     is_median(figure, measures.filter(it => it.kind == some(kind)).map(it => it.words))
+  }
+
+  // No kind is credited with a length that none of its own answers had.
+  claim if result is some(figure) {
+    figure.low <= figure.high
+      and (any it in measures { it.kind == some(kind) and it.words == figure.low })
+      and (any it in measures { it.kind == some(kind) and it.words == figure.high })
   }
 
   median(lengths_for(measures, kind))
@@ -42,6 +62,9 @@ spec fn is_median(figure: Median, lengths: [Size]) -> Bool {
 fn median(lengths: [Size]) -> Median? {
   claim (result is none) == lengths.is_empty()
   claim if result is some(figure) { is_median(figure, lengths) }
+  claim if result is some(figure) {
+    figure.low <= figure.high and lengths.has(figure.low) and lengths.has(figure.high)
+  }
 
   if lengths.is_empty() { return none }
   in_order = lengths.sorted()
@@ -68,7 +91,8 @@ spec fn is_unbeaten(best: Run?, measures: [Measure], count: Int) -> Bool {
     every end in 0..=count {
       if is_run(measures, start, end) {
         best is some(run)
-          and (end - start < run.end - run.start or (end - start == run.end - run.start and run.start <= start))
+          and (end - start < run.end - run.start
+            or (end - start == run.end - run.start and run.start <= start))
       }
     }
   }
@@ -81,7 +105,9 @@ pub fn longest_run(measures: [Measure]) -> Run? {
 
   // Nobody is told that they missed a follow-up in a stretch where they asked one.
   claim every i in 0..measures.size {
-    if measures[i].kind == some(Kind.follow_up) and result is some(run) { i < run.start or i >= run.end }
+    if measures[i].kind == some(Kind.follow_up) and result is some(run) {
+      i < run.start or i >= run.end
+    }
   }
 
   var longest: Run? = none, start: Size = 0
