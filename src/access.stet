@@ -118,6 +118,9 @@ pub fn answer(db: State, user: User, interview_id: Str, question_id: Str) -> Ans
           and user.role >= Role.instructor.rank()))
   }
 
+  // It's the answer that was saved for this very question.
+  claim if succeeds { db.saved_answer(interview_id, question_id) == result }
+
   owner_id = interview(db, user, interview_id, :read).interviewer_id
   stored = db.answers.get((interview_id, question_id)) else panic("every question has an answer")
   stored.read(private_rows.read_as(owner_id)) else panic("an answer is its interviewer's")

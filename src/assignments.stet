@@ -7,6 +7,10 @@ import ./state { Interview, State }
 
 // Gives every interview of a class, newest first.
 export query in_class(user: User, db: State, class_id: Text) -> List<Summary> {
+  claim if succeeds {
+    every summary in result { interviews.is_measured(db, summary) }
+  }
+
   access.class_interview_ids(db, user, class_id)
     .reversed()
     .map(id => interviews.summarize(db, user, id))

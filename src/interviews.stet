@@ -2,7 +2,9 @@
 import calls { Edit, Seen }
 import time
 import server/backend { Now, Tx, User }
+import ../share/exchanges { is_deciding, measures_of }
 import ../share/findings { Measure }
+import ../share/words
 import ./access
 import ./account
 import ./state { Interview, State, Title }
@@ -35,6 +37,8 @@ fn details_of(interview: Interview) -> Details {
 }
 
 pub fn summarize(db: State, user: User, id: Str) -> Summary {
+  claim if succeeds { result.id == id and is_measured(db, result) }
+
   interview = access.interview(db, user, id, :read)
   Summary {
     id,
@@ -48,17 +52,34 @@ pub fn summarize(db: State, user: User, id: Str) -> Summary {
     labeler: interview.labeler_id.map(labeler_id => account.name_of(db, labeler_id)),
     is_handed_in: interview.is_handed_in,
     is_mine: access.may(db, user, interview, :write),
-    measures: transcript.exchanges_of(db, user, id)
-      .map(it => Measure { kind: it.labels.kind(), words: it.words }),
+    measures: measures_of(transcript.exchanges_of(db, user, id)),
+  }
+}
+
+// It has each question once and in order, with the label that counts and its own answer's length.
+pub spec fn is_measured(db: State, summary: Summary) -> Bool {
+  rows = db.questions_in_order(summary.id)
+  summary.measures.size == rows.size and every i, row in rows {
+    is_deciding(summary.measures[i].kind, row.1.labels)
+      and db.saved_answer(summary.id, row.0) is some(answer)
+      and summary.measures[i].words == words.count(answer)
   }
 }
 
 // Gives the newest first.
 export query mine(user: User, db: State) -> List<Summary> {
+  claim if succeeds {
+    every summary in result { is_measured(db, summary) }
+  }
+
   access.own_interview_ids(db, user).reversed().map(id => summarize(db, user, id))
 }
 
-export query one(user: User, db: State, id: Text) -> Summary { summarize(db, user, id) }
+export query one(user: User, db: State, id: Text) -> Summary {
+  claim if succeeds { result.id == id and is_measured(db, result) }
+
+  summarize(db, user, id)
+}
 
 export mutation start(
   user: User,

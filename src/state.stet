@@ -102,8 +102,28 @@ pub fn State.question(self, interview_id: Str, id: Str) -> Question {
 
 // Returns each question with its id.
 pub fn State.questions_in_order(self, interview_id: Str) -> List<(Text, Question)> {
+  // It has the interview's own questions, all of them, each once and by their positions.
+  claim every (id, question) in result { @questions.row((interview_id, id)) == question }
+  claim every id: Text {
+    if @questions.row((interview_id, id)) is not none {
+      any row in result { row.0 == id }
+    }
+  }
+
+  claim every j in 0..result.size {
+    every i in 0..j {
+      result[i].0 != result[j].0 and result[i].1.position <= result[j].1.position
+    }
+  }
+
   rows = @questions.all().under(interview_id).to_list()
   rows.map(((key, question)) => (key.1, question)).sorted_by(row => row.1.position)
+}
+
+// This is for claims. Code has to ask `access.answer`.
+pub spec fn State.saved_answer(self, interview_id: Str, id: Str) -> AnswerText? {
+  stored = try @answers.row((interview_id, id))
+  stored.read(private_rows.read_as(stored.owner))
 }
 
 pub const database = saved_state.Database<State>.new()

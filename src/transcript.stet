@@ -2,15 +2,28 @@
 import calls { Edit, Seen }
 import server/backend { Tx, User }
 import server/private_rows { Private }
+import ../share/exchanges { Exchange }
 import ../share/kinds { Labels }
 import ../share/pairs { max_questions, Pair }
 import ../share/words
 import ./access
 import ./state { Question, State }
 
-pub data Exchange { key id: Text, pair: Pair, labels: Labels, words: Size }
+// It has each question once and in order, with its labels, its own answer and that one's length.
+spec fn is_transcript(db: State, id: Str, exchanges: [Exchange]) -> Bool {
+  rows = db.questions_in_order(id)
+  exchanges.size == rows.size and every i, exchange in exchanges {
+    exchange.id == rows[i].0
+      and exchange.pair.question == rows[i].1.text
+      and exchange.labels == rows[i].1.labels
+      and db.saved_answer(id, exchange.id) == exchange.pair.answer
+      and exchange.words == words.count(exchange.pair.answer)
+  }
+}
 
 pub fn exchanges_of(db: State, user: User, id: Str) -> List<Exchange> {
+  claim if succeeds { is_transcript(db, id, result) }
+
   _ = access.interview(db, user, id, :read)
   db.questions_in_order(id).map(((question_id, question)) => {
     answer = access.answer(db, user, id, question_id)
@@ -24,6 +37,8 @@ pub fn exchanges_of(db: State, user: User, id: Str) -> List<Exchange> {
 }
 
 export query exchanges(user: User, db: State, id: Text) -> List<Exchange> {
+  claim if succeeds { is_transcript(db, id, result) }
+
   exchanges_of(db, user, id)
 }
 

@@ -1,9 +1,8 @@
 // A made-up interview, which shows newcomers what the findings look like. It's never saved.
-import ../../share/findings { Measure }
 import ../../share/kinds { Kind, Labels }
 import ../../share/pairs { AnswerText, Pair, QuestionText }
 import ../../share/words
-import ../../src/transcript { Exchange }
+import ../../share/exchanges { Exchange }
 
 pub fn exchanges() -> List<Exchange> {
   [
@@ -42,10 +41,6 @@ pub fn exchanges() -> List<Exchange> {
       "The noodles, once a year, badly. I never got a recipe, because when I asked how much flour, she said as much as it takes.",
     ),
   ]
-}
-
-pub fn measures() -> List<Measure> {
-  exchanges().map(it => Measure { kind: it.labels.kind(), words: it.words })
 }
 
 fn said(kind: Kind, question: QuestionText, answer: AnswerText) -> Exchange {

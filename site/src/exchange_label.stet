@@ -5,7 +5,7 @@ import widgets/menus
 import ../../share/kinds { Kind, Labels }
 import ../../src/interviews { Summary }
 import ../../src/labeling
-import ../../src/transcript { Exchange }
+import ../../share/exchanges { Exchange }
 import ./kind_views { KindName }
 
 pub view ExchangeLabel(interview: Summary, exchange: Exchange, number: Int) {

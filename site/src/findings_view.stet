@@ -1,13 +1,13 @@
 // What one interview shows, for its interviewer and the instructor.
-import ../../share/findings { Measure, Run }
-import ../../src/transcript { Exchange }
+import ../../share/findings { Run }
+import ../../share/exchanges { Exchange, measures_of }
 import ./kind_comparison { KindComparison }
 import ./kind_views { KindMark, KindName }
 import ./length_chart { LengthChart }
 import ./speech { Speech }
 
 pub view Findings(exchanges: [Exchange]) {
-  live measures = exchanges.map(it => Measure { kind: it.labels.kind(), words: it.words })
+  live measures = measures_of(exchanges)
   live run = findings.longest_run(@measures)
 
   // Until a bar is chosen, the longest answer is shown.

@@ -3,10 +3,11 @@ import editing { Draft }
 import icons { Icon }
 import ../../share/pairs { Pair }
 import ../../share/words
-import ../../src/transcript { Exchange }
+import ../../share/exchanges { Exchange }
 import ./layout { FormButtons }
 import ./speech
 import ./yiddish_keys { YiddishKeys }
+import ../../src/transcript
 
 pub view NewPairForm(interview_id: Str, number: Int) {
   var draft = Draft<Pair>.blank()

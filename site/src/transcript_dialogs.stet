@@ -3,8 +3,9 @@ import extra/sortable { Sortable }
 import widgets/dialog
 import ../../share/pairs { Pair }
 import ../../share/pasting
-import ../../src/transcript { Exchange }
+import ../../share/exchanges { Exchange }
 import ./speech { Speech }
+import ../../src/transcript
 
 data Reading { found: List<Pair> = [], problem: Text? = none }
 

@@ -3,11 +3,12 @@ import calls
 import icons { Icon }
 import widgets/dialog
 import ../../src/interviews { Summary }
-import ../../src/transcript { Exchange }
+import ../../share/exchanges { Exchange }
 import ./exchange_label { ExchangeLabel }
 import ./pair_forms { NewPairForm, PairEditor }
 import ./speech { Speech }
 import ./transcript_dialogs { PasteDialog, ReorderDialog }
+import ../../src/transcript
 
 pub view Transcript(interview: Summary, exchanges: [Exchange]) {
   if interview.is_mine {

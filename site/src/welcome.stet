@@ -1,4 +1,5 @@
 // What a visitor sees: the idea of the app, beside the form for signing in.
+import ../../share/exchanges { measures_of }
 import ../../share/findings
 import ./example
 import ./length_chart { LengthChart }
@@ -7,7 +8,7 @@ import ./speech { Speech }
 
 pub view Welcome() {
   live exchanges = example.exchanges()
-  live measures = example.measures()
+  live measures = measures_of(@exchanges)
   var chosen = 1
 
   <main class="welcome">
