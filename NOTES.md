@@ -28,6 +28,9 @@ Who may do what:
 - A label never outlives the wording that it was given for.
 - Every question has an answer, and nothing is left behind when an interview is deleted.
 
+The order of the questions:
+- No two questions of an interview share a place.
+
 The figures:
 - Each kind's figure is the median number of words in its answers. Unlabeled questions are left out, and a kind with no questions has no figure.
 - The run that's pointed out has no follow-up in it, and no such run is longer.

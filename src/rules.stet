@@ -125,3 +125,30 @@ pub fn labelers_are_classmates(before: State, after: State) -> Bool {
       enrollment is not none or after.interviews.count_by(it => it.labeler, key) == 0
     })
 }
+
+// The run depends on the order of the questions, so a tie mustn't be left to decide it.
+pub fn new_places_are_free(before: State, after: State) -> Bool {
+  after.questions.all_changes(before.questions, (key, was, question) => {
+    was?.position == question?.position or is_alone(after, key)
+  })
+}
+
+fn is_alone(db: State, key: (Text, Text)) -> Bool {
+  claim result == has_own_place(db, key)
+
+  question = db.questions.get(key) else return true
+  db.questions.all_with_key(it => it.place, (key.0, question.position)).keys().all(it => it == key)
+}
+
+pub spec fn has_own_place(db: State, key: (Text, Text)) -> Bool {
+  question = db.questions.row(key) else return true
+  every other: (Text, Text) {
+    other == key or other.0 != key.0 or db.questions.row(other)?.position != question.position
+  }
+}
+
+pub spec fn has_distinct_places(db: State) -> Bool {
+  every key: (Text, Text) { has_own_place(db, key) }
+}
+
+pub proof fn starts_with_distinct_places() { claim has_distinct_places(State {}) }

@@ -66,6 +66,15 @@ pub InterviewIndexes is store.Indexes<Text, Interview> {
 // An interview's questions are in the order of their positions, which may have gaps.
 pub data Question { position: Int, text: QuestionText, labels: Labels = Labels {} }
 
+// by interview and position
+pub data QuestionIndexes { place: store.Index<(Text, Int)> }
+
+pub QuestionIndexes is store.Indexes<(Text, Text), Question> {
+  fn add_keys(edit self, key: (Text, Text), question: Question) {
+    @place.add((key.0, question.position))
+  }
+}
+
 pub type State {
   // By user id. Show these to others, and not email addresses.
   pub names: store.Table<Text, UserName> = store.Table(),
@@ -79,7 +88,8 @@ pub type State {
 
   // Both are by interview and question. The answers are kept apart, so that nothing which is done
   // for a labeler has any reason to touch them, and only `access.answer` can look inside one.
-  pub questions: store.Table<(Text, Text), Question> = store.Table(),
+  pub questions: store.Table<(Text, Text), Question, store.InMemory, QuestionIndexes> =
+    store.Table(),
   pub answers: store.Table<(Text, Text), Private<AnswerText>> = store.Table(),
 }
 
@@ -184,6 +194,11 @@ pub State is saved_state.Stored {
 
     kept_wordings = tx.keeps_rule("a label never outlives its wording", change.keeps_wordings())
     proved require kept_wordings
+
+    // The guard on places, below, reads only the rows that changed. This is about all of them.
+    if not tx.skips_proof {
+      proved require if rules.has_distinct_places(before) { rules.has_distinct_places(after) }
+    }
   }
 
   // These are about how the tables agree, so a new release also tests them on the rows it finds.
@@ -203,5 +218,9 @@ pub State is saved_state.Stored {
     are_empty = rules.deleted_interviews_are_empty(before, after)
     kept_empty = checks.keeps_rule("a deleted interview leaves no questions behind", are_empty)
     proved require kept_empty
+
+    are_apart = rules.new_places_are_free(before, after)
+    kept_apart = checks.keeps_rule("no two questions of an interview share a place", are_apart)
+    proved require kept_apart
   }
 }

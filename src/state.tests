@@ -9,7 +9,7 @@ fn sample() -> State {
   for id in ["ann", "bo", "cy"] { enroll(edit db, id) }
   db.interviews.insert("talk", interview_by("ann"))
   assign(edit db, "bo")
-  add_question(edit db, "first")
+  add_question(edit db, "first", position: 1)
   edit_question(edit db, it => { it.labels.classmate = :open })
   db
 }
@@ -18,8 +18,8 @@ fn assign(edit db: State, labeler_id: Text?) {
   _ = db.interviews.update("talk", it => { it.labeler_id = labeler_id })
 }
 
-fn add_question(edit db: State, id: Str, owner_id: Str = "ann") {
-  db.questions.put(("talk", id), Question { position: 1, text: "Where?" })
+fn add_question(edit db: State, id: Str, owner_id: Str = "ann", position: Int = 2) {
+  db.questions.put(("talk", id), Question { position, text: "Where?" })
   db.answers.put(("talk", id), Private<AnswerText>(owner_id, "In Vilne."))
 }
 
@@ -120,6 +120,15 @@ test "every question has an answer and an interview" {
   expect not is_allowed("ann", db => db.answers.remove(("talk", "first")))
   expect not is_allowed("ann", db => db.questions.remove(("talk", "first")))
   expect not is_allowed("ann", db => db.interviews.remove("talk"))
+}
+
+test "no two questions of an interview share a place" {
+  expect not is_allowed("ann", db => add_question(edit db, "second", position: 1))
+  position = each(2, 3)
+  expect is_allowed("ann", db => {
+    add_question(edit db, "second", position: 2)
+    edit_question(edit db, it => { it.position = position })
+  }) == (position == 3)
 }
 
 test "only the instructor assigns a labeler" {

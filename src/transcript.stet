@@ -7,6 +7,7 @@ import ../share/kinds { Labels }
 import ../share/pairs { max_questions, Pair }
 import ../share/words
 import ./access
+import ./rules
 import ./state { Question, State }
 
 // It has each question once and in order, with its labels, its own answer and that one's length.
@@ -56,11 +57,23 @@ fn append(edit db: State, edit tx: Tx, user: User, id: Str, said: [Pair]) {
     fail calls.invalid("An interview can have up to {max_questions} questions.")
   }
 
-  last = db.questions.all().under(id).map(row => row.value().position).max() else 0
+  last = last_position(db, id)
 
   // Testing each id against this shows the prover that the loop touches no labeled question.
   original = copy db.questions
   for index, pair in said {
+    invariant every other: Text {
+      if db.questions.row((id, other)) is some(question) { question.position <= last + index }
+    }
+
+    invariant every key: (Text, Text) {
+      if original.row(key) is not none or key.0 != id {
+        identical(db.questions.row(key), original.row(key))
+      } else {
+        rules.has_own_place(db, key)
+      }
+    }
+
     question_id = tx.new_id()
     if original.has((id, question_id)) { panic("a new id is never in use") }
     db.questions.insert((id, question_id), Question {
@@ -70,6 +83,14 @@ fn append(edit db: State, edit tx: Tx, user: User, id: Str, said: [Pair]) {
 
     db.answers.insert((id, question_id), Private(user.id, pair.answer))
   }
+}
+
+fn last_position(db: State, id: Str) -> Int {
+  claim every other: Text {
+    if db.questions.row((id, other)) is some(question) { question.position <= result }
+  }
+
+  db.questions_in_order(id).last()?.1.position else 0
 }
 
 export mutation correct(
@@ -109,7 +130,21 @@ export mutation move(user: User, edit db: State, id: Text, question_id: Text, be
     order.remove(order.find(question_id) else fail calls.invalid("That question has been removed."))
   place = if before_id is some(next) { order.find(next) } else { order.size }
   order.insert(place else fail calls.invalid("The questions have changed. Try again."), moved)
+  prove every j in 0..order.size {
+    every i in 0..j { order[i] != order[j] }
+  }
+
+  prove every other: Text {
+    (db.questions.row((id, other)) is not none) == order.has(other)
+  }
+
   for index, next_id in order {
+    invariant every i in 0..index { db.questions.row((id, order[i]))?.position == i + 1 }
+    invariant every key: (Text, Text) {
+      (db.questions.row(key) is none) == ((old db).questions.row(key) is none)
+        and (key.0 == id or identical(db.questions.row(key), (old db).questions.row(key)))
+    }
+
     _ = db.questions.update((id, next_id), question => { question.position = index + 1 })
   }
 }
