@@ -30,6 +30,7 @@ Who may do what:
 
 The order of the questions:
 - No two questions of an interview share a place.
+- New questions come last, in the order given. Adding, moving, correcting or removing one keeps the others in order.
 
 The figures:
 - Each kind's figure is the median number of words in its answers. Unlabeled questions are left out, and a kind with no questions has no figure.

@@ -7,6 +7,7 @@ import ../share/kinds { Labels }
 import ../share/pairs { max_questions, Pair }
 import ../share/words
 import ./access
+import ./order { is_appended }
 import ./rules
 import ./state { Question, State }
 
@@ -44,45 +45,57 @@ export query exchanges(user: User, db: State, id: Text) -> List<Exchange> {
 }
 
 export mutation add(user: User, edit db: State, edit tx: Tx, id: Text, pair: Pair) {
-  append(edit db, edit tx, user, id, [pair])
+  claim if succeeds {
+    any new_ids: List<Text> { is_appended(old db, db, id, [pair], new_ids) }
+  }
+
+  _ = append(edit db, edit tx, user, id, [pair])
 }
 
 export mutation add_several(user: User, edit db: State, edit tx: Tx, id: Text, said: List<Pair>) {
-  append(edit db, edit tx, user, id, said)
+  claim if succeeds {
+    any new_ids: List<Text> { is_appended(old db, db, id, said, new_ids) }
+  }
+
+  _ = append(edit db, edit tx, user, id, said)
 }
 
-fn append(edit db: State, edit tx: Tx, user: User, id: Str, said: [Pair]) {
+// Returns the new questions' ids.
+fn append(edit db: State, edit tx: Tx, user: User, id: Str, said: [Pair]) -> List<Text> {
+  claim if succeeds { is_appended(old db, db, id, said, result) }
+
   _ = access.interview(db, user, id, :write)
   if db.questions.count_under(id) + said.size > max_questions {
     fail calls.invalid("An interview can have up to {max_questions} questions.")
   }
 
   last = last_position(db, id)
-
-  // Testing each id against this shows the prover that the loop touches no labeled question.
-  original = copy db.questions
+  var new_ids = List<Text>()
   for index, pair in said {
-    invariant every other: Text {
-      if db.questions.row((id, other)) is some(question) { question.position <= last + index }
+    invariant new_ids.size == index
+    invariant every i, new_id in new_ids {
+      (old db).questions.row((id, new_id)) is none
+        and db.questions.row((id, new_id)) is some(added)
+        and added.position == last + 1 + i
+        and added.text == said[i].question
+        and db.saved_answer(id, new_id) == said[i].answer
     }
 
     invariant every key: (Text, Text) {
-      if original.row(key) is not none or key.0 != id {
-        identical(db.questions.row(key), original.row(key))
-      } else {
-        rules.has_own_place(db, key)
-      }
+      (key.0 == id and new_ids.has(key.1)) or order.is_untouched(old db, db, key)
     }
 
     question_id = tx.new_id()
-    if original.has((id, question_id)) { panic("a new id is never in use") }
     db.questions.insert((id, question_id), Question {
       position: last + 1 + index,
       text: pair.question,
     })
 
     db.answers.insert((id, question_id), Private(user.id, pair.answer))
+    new_ids.push(question_id)
   }
+
+  new_ids
 }
 
 fn last_position(db: State, id: Str) -> Int {
@@ -100,6 +113,10 @@ export mutation correct(
   question_id: Text,
   change: Edit<Pair>,
 ) -> Pair {
+  claim order.changes_only(old db, db, id, question_id)
+  claim db.questions.row((id, question_id))?.position
+    == (old db).questions.row((id, question_id))?.position
+
   _ = access.interview(db, user, id, :write)
   saved = db.question(id, question_id)
   pair =
@@ -111,6 +128,9 @@ export mutation correct(
 }
 
 export mutation remove(user: User, edit db: State, id: Text, question_id: Text, seen: Seen<Pair>) {
+  claim if succeeds { db.questions.row((id, question_id)) is none }
+  claim order.changes_only(old db, db, id, question_id)
+
   _ = access.interview(db, user, id, :write)
   saved = db.questions.get((id, question_id)) else return
   seen.check_unchanged(Pair {
@@ -124,26 +144,42 @@ export mutation remove(user: User, edit db: State, id: Text, question_id: Text, 
 
 // Puts a question just before another, or last if `before_id` is none.
 export mutation move(user: User, edit db: State, id: Text, question_id: Text, before_id: Text?) {
+  claim if succeeds { order.is_placed(db, id, question_id, before_id) }
+  claim if succeeds { order.keeps_others(old db, db, id, question_id) }
+  claim order.changes_only_places(old db, db, id)
+  claim if succeeds {
+    every other: Text { rules.has_own_place(db, (id, other)) }
+  }
+
   _ = access.interview(db, user, id, :write)
-  var order = db.questions_in_order(id).map(row => row.0)
-  moved =
-    order.remove(order.find(question_id) else fail calls.invalid("That question has been removed."))
-  place = if before_id is some(next) { order.find(next) } else { order.size }
-  order.insert(place else fail calls.invalid("The questions have changed. Try again."), moved)
-  prove every j in 0..order.size {
-    every i in 0..j { order[i] != order[j] }
+  ids = db.questions_in_order(id).map(row => row.0)
+  renumber(edit db, id, with_move(ids, question_id, before_id))
+}
+
+fn with_move(ids: [Text], moved: Text, before_id: Text?) -> List<Text> {
+  from = ids.find(moved) else fail calls.invalid("That question has been removed.")
+  var others: List<Text> = ids
+  others.remove(from)
+  place = if before_id is some(next) { others.find(next) } else { others.size }
+  others.insert(place else fail calls.invalid("The questions have changed. Try again."), moved)
+  others
+}
+
+fn renumber(edit db: State, id: Str, ids: [Text]) {
+  proved require every j in 0..ids.size {
+    every i in 0..j { ids[i] != ids[j] }
   }
 
-  prove every other: Text {
-    (db.questions.row((id, other)) is not none) == order.has(other)
+  proved require every other: Text {
+    (db.questions.row((id, other)) is not none) == ids.has(other)
   }
 
-  for index, next_id in order {
-    invariant every i in 0..index { db.questions.row((id, order[i]))?.position == i + 1 }
-    invariant every key: (Text, Text) {
-      (db.questions.row(key) is none) == ((old db).questions.row(key) is none)
-        and (key.0 == id or identical(db.questions.row(key), (old db).questions.row(key)))
-    }
+  claim every i, question_id in ids { db.questions.row((id, question_id))?.position == i + 1 }
+  claim order.changes_only_places(old db, db, id)
+
+  for index, next_id in ids {
+    invariant every i in 0..index { db.questions.row((id, ids[i]))?.position == i + 1 }
+    invariant order.changes_only_places(old db, db, id)
 
     _ = db.questions.update((id, next_id), question => { question.position = index + 1 })
   }

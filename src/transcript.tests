@@ -1,3 +1,4 @@
+import tasks
 import server/scenarios { kill, start }
 import ./account { signed_in }
 import ./classes
@@ -96,6 +97,24 @@ test "a question moves before another or to the end, and a new one still comes l
     ann.send(Server.transcript.add(id, pair("d", "4")))
     expect ann.send(Server.transcript.exchanges(id)).map(it => it.pair)
       == [pair("b", "2"), pair("a", "1"), pair("d", "4")]
+  })
+}
+
+test "a paste, a move and a removal at once each take effect, and keep the rest in order" {
+  play(() => {
+    class = workshop()
+    id = new_interview(class, [pair("a", "1"), pair("b", "2"), pair("c", "3"), pair("d", "4")])
+    ann = copy class.ann.client
+    ids = ann.send(Server.transcript.exchanges(id)).map(it => it.id)
+    simulate(only: [], () => {
+      _ = tasks.map_index(3, turn => match turn {
+        0 => ann.send(Server.transcript.add_several(id, [pair("e", "5"), pair("f", "6")]))
+        1 => ann.send(Server.transcript.move(id, ids[3], ids[0]))
+        else => ann.send(Server.transcript.remove(id, ids[1], Seen.of(pair("b", "2"))))
+      })
+    })
+
+    expect questions_of(class, id) == ["d", "a", "c", "e", "f"]
   })
 }
 
