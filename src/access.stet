@@ -4,6 +4,7 @@ import calls
 import server/backend { User }
 import server/private_rows
 import ../share/pairs { AnswerText }
+import ./rights { is_instructor, is_interviewer, is_labeler, may_read, teaches }
 import ./roles { Role }
 import ./state { Class, Interview, State }
 
@@ -18,11 +19,15 @@ pub fn check_may_teach(user: User) {
 }
 
 pub fn taught_classes(db: State, user: User) -> List<(Text, Class)> {
+  claim every (id, class) in result { teaches(db, user, id) and db.classes.row(id) == class }
+
   if not may_teach(user) { return [] }
   db.classes.all_with_key(it => it.instructor, user.id).to_list()
 }
 
 pub fn taught_class(db: State, user: User, id: Str) -> Class {
+  claim succeeds == teaches(db, user, id)
+
   if db.classes.get(id) is some(class) and may_teach(user) and class.instructor_id == user.id {
     return class
   }
@@ -85,6 +90,15 @@ pub fn may(db: State, user: User, interview: Interview, action: Action) -> Bool 
 
 // Returns the interview if `user` may do `action` to it. An outsider can't tell that it exists.
 pub fn interview(db: State, user: User, id: Str, action: Action) -> Interview {
+  // Everyone who may is let through, and nobody else. The rules keep an instructor from being a
+  // student of their own class, so the cases after each `and not` never arise.
+  claim succeeds == match action {
+    :read => may_read(db, user, id)
+    :write => is_interviewer(db, user, id)
+    :assign | :overrule => is_instructor(db, user, id) and not is_interviewer(db, user, id)
+    :label => is_labeler(db, user, id) and not is_instructor(db, user, id)
+  }
+
   missing = "That interview isn't here. It may have been deleted, or it may not be yours to see."
   found = db.interviews.get(id) else fail calls.not_found(missing)
   if part_in(db, user, found) is :outsider { fail calls.not_found(missing) }
@@ -92,16 +106,48 @@ pub fn interview(db: State, user: User, id: Str, action: Action) -> Interview {
   found
 }
 
+// An id that's listed twice would count its answers twice in the pooled figures.
+spec fn is_ascending(ids: [Text]) -> Bool {
+  every j in 0..ids.size {
+    every i in 0..j { ids[i] < ids[j] }
+  }
+}
+
 pub fn own_interview_ids(db: State, user: User) -> List<Text> {
+  claim every id: Text { result.has(id) == is_interviewer(db, user, id) }
+  claim is_ascending(result)
+
   db.interviews.all_with_key(it => it.interviewer, user.id).keys()
 }
 
 pub fn assigned_interview_ids(db: State, user: User) -> List<Text> {
   enrolled = db.enrollments.all_with_key(it => it.student, user.id).keys()
-  enrolled.flat_map(key => db.interviews.all_with_key(it => it.labeler, key).keys())
+  enrolled.flat_map(key => assigned_in_class(db, key.0, key.1))
+}
+
+pub fn assigned_in_class(db: State, class_id: Str, student_id: Str) -> List<Text> {
+  claim every id: Text {
+    result.has(id)
+      == (db.interviews.row(id) is some(held)
+        and held.class_id == class_id
+        and held.labeler_id == student_id)
+  }
+
+  claim is_ascending(result)
+
+  db.interviews.all_with_key(it => it.labeler, (class_id, student_id)).keys()
 }
 
 pub fn class_interview_ids(db: State, user: User, class_id: Str) -> List<Text> {
+  claim succeeds == teaches(db, user, class_id)
+  claim if succeeds {
+    every id: Text {
+      result.has(id) == (db.interviews.row(id)?.class_id == class_id)
+    }
+  }
+
+  claim if succeeds { is_ascending(result) }
+
   _ = taught_class(db, user, class_id)
   db.interviews.all_with_key(it => it.class, class_id).keys()
 }
@@ -117,6 +163,8 @@ pub fn answer(db: State, user: User, interview_id: Str, question_id: Str) -> Ans
         or (db.classes.row(held.class_id)?.instructor_id == user.id
           and user.role >= Role.instructor.rank()))
   }
+
+  claim if may_read(db, user, interview_id) { succeeds }
 
   // It's the answer that was saved for this very question.
   claim if succeeds { db.saved_answer(interview_id, question_id) == result }

@@ -3,10 +3,16 @@ import calls
 import server/backend { User }
 import ./access
 import ./interviews { Summary }
+import ./rights
 import ./state { Interview, State }
 
 // Gives every interview of a class, newest first.
 export query in_class(user: User, db: State, class_id: Text) -> List<Summary> {
+  claim succeeds == rights.teaches(db, user, class_id)
+  claim if succeeds {
+    result.map(it => it.id) == access.class_interview_ids(db, user, class_id).reversed()
+  }
+
   claim if succeeds {
     every summary in result { interviews.is_measured(db, summary) }
   }

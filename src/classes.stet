@@ -4,6 +4,7 @@ import server/backend { After, Tx, User }
 import ./access
 import ./assignments
 import ./join_codes
+import ./rights
 import ./state { Class, State, Title }
 
 pub data ListedClass {
@@ -29,6 +30,8 @@ export query taught(user: User, db: State) -> List<ListedClass> {
 }
 
 export query overview(user: User, db: State, id: Text) -> Overview {
+  claim succeeds == rights.teaches(db, user, id)
+
   class = access.taught_class(db, user, id)
   Overview { title: class.title, join_code: class.join_code, students: students_of(db, id) }
 }

@@ -7,6 +7,7 @@ import ../share/findings { Measure }
 import ../share/words
 import ./access
 import ./account
+import ./rights
 import ./state { Interview, State, Title }
 import ./transcript
 
@@ -37,6 +38,7 @@ fn details_of(interview: Interview) -> Details {
 }
 
 pub fn summarize(db: State, user: User, id: Str) -> Summary {
+  claim succeeds == rights.may_read(db, user, id)
   claim if succeeds { result.id == id and is_measured(db, result) }
 
   interview = access.interview(db, user, id, :read)
@@ -68,6 +70,7 @@ pub spec fn is_measured(db: State, summary: Summary) -> Bool {
 
 // Gives the newest first.
 export query mine(user: User, db: State) -> List<Summary> {
+  claim succeeds and result.map(it => it.id) == access.own_interview_ids(db, user).reversed()
   claim if succeeds {
     every summary in result { is_measured(db, summary) }
   }

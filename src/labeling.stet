@@ -4,18 +4,39 @@ import calls { Seen }
 import server/backend { User }
 import ../share/kinds { Kind, Labels }
 import ./access
+import ./rights
 import ./state { Question, State }
 
 pub data AskedQuestion { key id: Text, text: Text, labels: Labels }
 pub data Sheet { key id: Text, class_title: Text, questions: List<AskedQuestion> }
 
 export query assigned(user: User, db: State) -> List<Sheet> {
+  claim if succeeds {
+    every listed in result { is_own_sheet(db, user, listed) }
+  }
+
   access.assigned_interview_ids(db, user).map(id => sheet_of(db, user, id))
 }
 
-export query sheet(user: User, db: State, id: Text) -> Sheet { sheet_of(db, user, id) }
+export query sheet(user: User, db: State, id: Text) -> Sheet {
+  claim if succeeds { is_own_sheet(db, user, result) and result.id == id }
+
+  sheet_of(db, user, id)
+}
+
+// The interview is assigned to the user, and the sheet has each of its questions once and in order.
+spec fn is_own_sheet(db: State, user: User, sheet: Sheet) -> Bool {
+  rows = db.questions_in_order(sheet.id)
+  rights.is_labeler(db, user, sheet.id)
+    and sheet.questions.size == rows.size
+    and every i, asked in sheet.questions {
+      asked.id == rows[i].0 and asked.text == rows[i].1.text and asked.labels == rows[i].1.labels
+    }
+}
 
 fn sheet_of(db: State, user: User, id: Str) -> Sheet {
+  claim if succeeds { is_own_sheet(db, user, result) and result.id == id }
+
   class_id = access.interview(db, user, id, :label).class_id
   questions = db.questions_in_order(id).map(((question_id, question)) => AskedQuestion {
     id: question_id,

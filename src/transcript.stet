@@ -8,6 +8,7 @@ import ../share/pairs { max_questions, Pair }
 import ../share/words
 import ./access
 import ./order { is_appended }
+import ./rights
 import ./rules
 import ./state { Question, State }
 
@@ -24,6 +25,7 @@ spec fn is_transcript(db: State, id: Str, exchanges: [Exchange]) -> Bool {
 }
 
 pub fn exchanges_of(db: State, user: User, id: Str) -> List<Exchange> {
+  claim succeeds == rights.may_read(db, user, id)
   claim if succeeds { is_transcript(db, id, result) }
 
   _ = access.interview(db, user, id, :read)
