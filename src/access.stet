@@ -18,11 +18,12 @@ pub fn check_may_teach(user: User) {
   }
 }
 
-pub fn taught_classes(db: State, user: User) -> List<(Text, Class)> {
-  claim every (id, class) in result { teaches(db, user, id) and db.classes.row(id) == class }
+pub fn taught_class_ids(db: State, user: User) -> List<Text> {
+  claim every id: Text { result.has(id) == teaches(db, user, id) }
+  claim is_ascending(result)
 
   if not may_teach(user) { return [] }
-  db.classes.all_with_key(it => it.instructor, user.id).to_list()
+  db.classes.all_with_key(it => it.instructor, user.id).keys()
 }
 
 pub fn taught_class(db: State, user: User, id: Str) -> Class {
@@ -107,7 +108,7 @@ pub fn interview(db: State, user: User, id: Str, action: Action) -> Interview {
 }
 
 // An id that's listed twice would count its answers twice in the pooled figures.
-spec fn is_ascending(ids: [Text]) -> Bool {
+pub spec fn is_ascending(ids: [Text]) -> Bool {
   every j in 0..ids.size {
     every i in 0..j { ids[i] < ids[j] }
   }
@@ -121,8 +122,33 @@ pub fn own_interview_ids(db: State, user: User) -> List<Text> {
 }
 
 pub fn assigned_interview_ids(db: State, user: User) -> List<Text> {
+  claim every id: Text {
+    result.has(id)
+      == (is_labeler(db, user, id)
+        and db.interviews.row(id) is some(held)
+        and db.enrollments.row((held.class_id, user.id)) is not none)
+  }
+
   enrolled = db.enrollments.all_with_key(it => it.student, user.id).keys()
-  enrolled.flat_map(key => assigned_in_class(db, key.0, key.1))
+  by_class = enrolled.map(key => assigned_in_class(db, key.0, key.1))
+  prove every key in enrolled { key.1 == user.id and db.enrollments.row(key) is not none }
+  prove every ids in by_class {
+    every id in ids { is_labeler(db, user, id) }
+  }
+
+  prove every id in by_class.flat_map(list => list) {
+    any ids in by_class { ids.has(id) }
+  }
+
+  prove every ids in by_class {
+    every id in ids { by_class.flat_map(list => list).has(id) }
+  }
+
+  prove every class_id: Text {
+    if db.enrollments.row((class_id, user.id)) is not none { enrolled.has((class_id, user.id)) }
+  }
+
+  by_class.flatten()
 }
 
 pub fn assigned_in_class(db: State, class_id: Str, student_id: Str) -> List<Text> {

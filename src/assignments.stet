@@ -1,6 +1,7 @@
 // Getting an interview labeled: its interviewer hands it in, and the instructor picks a classmate.
 import calls
 import server/backend { User }
+import ../share/kinds { Labels }
 import ./access
 import ./interviews { Summary }
 import ./rights
@@ -48,10 +49,19 @@ pub fn set_labeler(edit db: State, user: User, id: Str, labeler_id: Text?) {
 
 // One whose questions all have labels needs nobody, as when its labeler finished and then left.
 pub fn needs_labeler(db: State, user: User, id: Str) -> Bool {
+  claim if succeeds { result == is_waiting(db, id) }
+
   saved = access.interview(db, user, id, :read)
   saved.is_handed_in
     and saved.labeler_id is none
     and db.questions_in_order(id).any(row => row.1.labels.kind() is none)
+}
+
+pub spec fn is_waiting(db: State, id: Str) -> Bool {
+  db.interviews.row(id) is some(held)
+    and held.is_handed_in
+    and held.labeler_id is none
+    and any question_id: Text { db.questions.row((id, question_id))?.labels == Labels {} }
 }
 
 // Finds a labeler for each interview that needs one. Returns how many it found.

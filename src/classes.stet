@@ -19,25 +19,35 @@ pub data Student { key id: Text, name: Text, interview_count: Int, assigned_coun
 pub data Overview { title: Title, join_code: Text, students: List<Student> }
 
 export query taught(user: User, db: State) -> List<ListedClass> {
-  access.taught_classes(db, user).map(((id, class)) => ListedClass {
+  access.taught_class_ids(db, user).map(id => ListedClass {
     id,
-    title: class.title,
+    title: db.class(id).title,
     student_count: db.enrollments.count_under(id),
     interview_count: db.interviews.count_by(it => it.class, id),
-    waiting_count: access.class_interview_ids(db, user, id)
-      .count(it => assignments.needs_labeler(db, user, it)),
+    waiting_count: waiting_count(db, user, id),
   })
+}
+
+pub fn waiting_count(db: State, user: User, class_id: Str) -> Int {
+  claim if succeeds {
+    result
+      == access.class_interview_ids(db, user, class_id).count(id => assignments.is_waiting(db, id))
+  }
+
+  access.class_interview_ids(db, user, class_id)
+    .count(id => assignments.needs_labeler(db, user, id))
 }
 
 export query overview(user: User, db: State, id: Text) -> Overview {
   claim succeeds == rights.teaches(db, user, id)
 
   class = access.taught_class(db, user, id)
-  Overview { title: class.title, join_code: class.join_code, students: students_of(db, id) }
+  Overview { title: class.title, join_code: class.join_code, students: students_of(db, user, id) }
 }
 
-fn students_of(db: State, class_id: Str) -> List<Student> {
-  held = db.interviews.all_with_key(it => it.class, class_id).values()
+fn students_of(db: State, user: User, class_id: Str) -> List<Student> {
+  held =
+    access.class_interview_ids(db, user, class_id).map(id => access.interview(db, user, id, :read))
   db.roster(class_id).map(((id, name)) => Student {
     id,
     name,

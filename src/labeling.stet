@@ -15,13 +15,14 @@ export query assigned(user: User, db: State) -> List<Sheet> {
     every listed in result { is_own_sheet(db, user, listed) }
   }
 
-  access.assigned_interview_ids(db, user).map(id => sheet_of(db, user, id))
+  access.assigned_interview_ids(db, user).map(id => sheet_of(db, id))
 }
 
 export query sheet(user: User, db: State, id: Text) -> Sheet {
   claim if succeeds { is_own_sheet(db, user, result) and result.id == id }
 
-  sheet_of(db, user, id)
+  _ = access.interview(db, user, id, :label)
+  sheet_of(db, id)
 }
 
 // The interview is assigned to the user, and the sheet has each of its questions once and in order.
@@ -34,10 +35,8 @@ spec fn is_own_sheet(db: State, user: User, sheet: Sheet) -> Bool {
     }
 }
 
-fn sheet_of(db: State, user: User, id: Str) -> Sheet {
-  claim if succeeds { is_own_sheet(db, user, result) and result.id == id }
-
-  class_id = access.interview(db, user, id, :label).class_id
+fn sheet_of(db: State, id: Str) -> Sheet {
+  class_id = db.interviews.get(id)?.class_id else panic("access.stet has just found it")
   questions = db.questions_in_order(id).map(((question_id, question)) => AskedQuestion {
     id: question_id,
     text: question.text,

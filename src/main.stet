@@ -13,13 +13,26 @@ import server/http
 import server/private_rows
 import server/saved_state
 import ./access
+import ./assignments
+import ./interviews
 import ./people
 import ./routes
 import ./secrecy
 import ./state { database }
+import ./transcript
 
 // Only access.answer can look inside a saved answer.
 claim never uses private_rows.read_as except [access.answer]
+
+// Only these exports read an answer. Before you list another, give it a case in secrecy.stet.
+claim never uses access.answer except [
+  assignments.in_class,
+  interviews.mine,
+  interviews.one,
+  transcript.correct,
+  transcript.exchanges,
+  transcript.remove,
+]
 
 fn main() {
   system.private_file_modes()  // so that this machine's other users can't read what it saves
