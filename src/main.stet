@@ -20,11 +20,13 @@ import ./routes
 import ./secrecy
 import ./state { database }
 import ./transcript
+import ./write_secrecy
 
 // Only access.answer can look inside a saved answer.
 claim never uses private_rows.read_as except [access.answer]
 
-// Only these exports read an answer. Before you list another, give it a case in secrecy.stet.
+// Only these exports read an answer. Before you list another, give it a case in secrecy.stet or
+// write_secrecy.stet.
 claim never uses access.answer except [
   assignments.in_class,
   interviews.mine,
@@ -32,6 +34,13 @@ claim never uses access.answer except [
   transcript.correct,
   transcript.exchanges,
   transcript.remove,
+]
+
+// Saved answers can be compared, so code that could make one could also test a guess at another.
+claim never uses private_rows.Private.new except [
+  transcript.add,
+  transcript.add_several,
+  transcript.correct,
 ]
 
 fn main() {

@@ -17,10 +17,10 @@ import ./rights { may_read, teaches }
 import ./state { Class, Interview, State }
 import ./transcript
 
-type Outcome<T, E> = replied(T) | refused(E)
+pub type Outcome<T, E> = replied(T) | refused(E)
 
 // A refusal could give something away too, so it's compared like any other reply.
-fn outcome<T, E>(ask: fn() -> T fails E) -> Outcome<T, E> {
+pub fn outcome<T, E>(ask: fn() -> T fails E) -> Outcome<T, E> {
   :replied(ask() catch failure { return :refused(failure) })
 }
 

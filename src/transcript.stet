@@ -115,6 +115,11 @@ export mutation correct(
   question_id: Text,
   change: Edit<Pair>,
 ) -> Pair {
+  claim if succeeds {
+    db.questions.row((id, question_id))?.text == result.question
+      and db.saved_answer(id, question_id) == result.answer
+  }
+
   claim order.changes_only(old db, db, id, question_id)
   claim db.questions.row((id, question_id))?.position
     == (old db).questions.row((id, question_id))?.position

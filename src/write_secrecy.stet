@@ -1,0 +1,141 @@
+// Proofs like those in secrecy.stet, for the mutations. A refusal mustn't tell a right guess at a
+// secret from a wrong one, and a change mustn't copy a secret to where its caller can read it.
+import calls { Edit, Seen }
+import server/backend { Now, Tx, User }
+import ../share/kinds { Kind }
+import ../share/pairs { Pair }
+import ./account
+import ./assignments
+import ./classes
+import ./enrollment
+import ./interviews { Details, Outline }
+import ./labeling
+import ./rights
+import ./secrecy { look_alike, outcome }
+import ./state { State, Title }
+import ./transcript
+
+// The replies are the same, and the states still look alike if the change is saved.
+fn same_effect<T, E>(
+  edit a: State,
+  edit b: State,
+  user: User,
+  change: fn(edit State) -> T fails E,
+) -> ProofOnly<Bool> {
+  first = outcome(() => change(edit a))
+  second = outcome(() => change(edit b))
+  proof_only(identical(first, second) and (first is :refused(_) or look_alike(a, b, user)))
+}
+
+// Each case has the call's arguments, apart from the ids. Add one for each new mutation.
+pub type Mutation =
+  | rename_self(Edit<Text>)
+  | rename_class(Edit<Title>)
+  | update(Edit<Details>)
+  | delete(Seen<Outline>)
+  | hand_in
+  | assign(Text?)
+  | label(Seen<Text>, Kind?)
+  | overrule(Seen<Text>, Kind?)
+  | correct(Edit<Pair>)
+  | remove(Seen<Pair>)
+  | join(Text)
+  | share_out
+
+pub fn mutation_keeps_secrets(
+  edit a: State,
+  edit b: State,
+  user: User,
+  now: Now,
+  mutation: Mutation,
+  id: Text,
+  question_id: Text,
+) -> ProofOnly<Bool> fails nothing {
+  proved require look_alike(a, b, user)
+
+  // Joining is meant to tell whether a code is right.
+  proved require mutation is not :join(_) or identical(a.classes, b.classes)
+
+  // The prover can't compare two runs of the loop that shares out, so that's left to tests.
+  proved require mutation is not :share_out or not rights.teaches(a, user, id)
+  claim result
+
+  match mutation {
+    :rename_self(change) =>
+      same_effect(edit a, edit b, user, db => account.rename(user, edit db, change))
+    :rename_class(change) =>
+      same_effect(edit a, edit b, user, db => classes.rename(user, edit db, id, change))
+    :update(change) =>
+      same_effect(edit a, edit b, user, db => interviews.update(user, now, edit db, id, change))
+    :delete(seen) => same_effect(edit a, edit b, user, db => interviews.delete(user, edit db, seen))
+    :hand_in => same_effect(edit a, edit b, user, db => assignments.hand_in(user, edit db, id))
+    :assign(labeler_id) =>
+      same_effect(edit a, edit b, user, db => assignments.assign(user, edit db, id, labeler_id))
+    :label(seen, kind) => same_effect(
+      edit a,
+      edit b,
+      user,
+      db => labeling.label(user, edit db, question_id, id, seen, kind),
+    )
+    :overrule(seen, kind) => same_effect(
+      edit a,
+      edit b,
+      user,
+      db => labeling.overrule(user, edit db, question_id, id, seen, kind),
+    )
+    :correct(change) => same_effect(
+      edit a,
+      edit b,
+      user,
+      db => transcript.correct(user, edit db, id, question_id, change),
+    )
+    :remove(seen) => same_effect(
+      edit a,
+      edit b,
+      user,
+      db => transcript.remove(user, edit db, id, question_id, seen),
+    )
+    :join(code) =>
+      same_effect(edit a, edit b, user, db => enrollment.join(user, now, edit db, code))
+    :share_out => same_effect(edit a, edit b, user, db => assignments.share_out(user, edit db, id))
+  }
+}
+
+// These make new ids or loop over rows, so only their replies are compared. transcript.stet claims
+// what the last three save.
+pub type Typing = start(Details) | add(Pair) | add_several(List<Pair>) | move(Text, Text?)
+
+pub fn typing_keeps_secrets(
+  edit a: State,
+  edit b: State,
+  edit tx_a: Tx,
+  edit tx_b: Tx,
+  user: User,
+  now: Now,
+  typing: Typing,
+  id: Text,
+) -> ProofOnly<Bool> fails nothing {
+  proved require look_alike(a, b, user) and identical(tx_a, tx_b)
+  claim result
+
+  match typing {
+    :start(details) => same_outcome(
+      outcome(() => interviews.start(user, now, edit a, edit tx_a, id, details)),
+      outcome(() => interviews.start(user, now, edit b, edit tx_b, id, details)),
+    )
+    :add(pair) => same_outcome(
+      outcome(() => transcript.add(user, edit a, edit tx_a, id, pair)),
+      outcome(() => transcript.add(user, edit b, edit tx_b, id, pair)),
+    )
+    :add_several(said) => same_outcome(
+      outcome(() => transcript.add_several(user, edit a, edit tx_a, id, said)),
+      outcome(() => transcript.add_several(user, edit b, edit tx_b, id, said)),
+    )
+    :move(question_id, before_id) => same_outcome(
+      outcome(() => transcript.move(user, edit a, id, question_id, before_id)),
+      outcome(() => transcript.move(user, edit b, id, question_id, before_id)),
+    )
+  }
+}
+
+fn same_outcome<T>(first: T, second: T) -> ProofOnly<Bool> { proof_only(identical(first, second)) }
