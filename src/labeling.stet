@@ -4,6 +4,7 @@ import calls { Seen }
 import server/backend { User }
 import ../share/kinds { Kind, Labels }
 import ./access
+import ./order
 import ./rights
 import ./state { Question, State }
 
@@ -55,6 +56,14 @@ export mutation label(
   wording: Seen<Text>,
   kind: Kind?,
 ) {
+  claim if succeeds {
+    is_labeled(old db, db, id, question_id, wording.value, Labels { classmate: kind })
+  }
+
+  claim if succeeds {
+    (old db).questions.row((id, question_id))?.labels.instructor is none
+  }
+
   _ = access.interview(db, user, id, :label)
   var question = as_seen(db, id, question_id, wording)
   if question.labels.instructor is not none {
@@ -74,10 +83,33 @@ export mutation overrule(
   wording: Seen<Text>,
   kind: Kind?,
 ) {
+  claim if succeeds {
+    (old db).questions.row((id, question_id)) is some(was)
+      and is_labeled(old db, db, id, question_id, wording.value, Labels {
+        ..was.labels,
+        instructor: kind,
+      })
+  }
+
   _ = access.interview(db, user, id, :overrule)
   var question = as_seen(db, id, question_id, wording)
   question.labels.instructor = kind
   db.questions.put((id, question_id), question)
+}
+
+// The question has the wording that was seen, and now has these labels. No other has changed.
+spec fn is_labeled(
+  before: State,
+  after: State,
+  id: Str,
+  question_id: Str,
+  wording: Str,
+  labels: Labels,
+) -> Bool {
+  after.questions.row((id, question_id)) is some(question)
+    and question.text == wording
+    and question.labels == labels
+    and order.changes_only(before, after, id, question_id)
 }
 
 // A label is for the wording that was on the screen, so it's refused if that has changed since.

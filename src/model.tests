@@ -1,0 +1,170 @@
+// Generated steps are taken both on the server and on a plain list that follows NOTES.md, and the
+// two are compared after each. This shows that what's allowed works, which no rule can.
+import calls { Edit, ExportCall, Seen }
+import server/scenarios { kill, start, TestClient }
+import ../share/kinds { Kind, Labels }
+import ../share/pairs { AnswerText, Pair, QuestionText }
+import ./assignments
+import ./labeling
+import ./main { play }
+import ./transcript
+import ./workshop { assigned_interview, pair, Person, workshop, Workshop }
+
+type Who = ann | bo | cy | rivke
+type Place = Int where 0 <= it <= 4
+type Length = Int where 0 <= it <= 9
+
+type Action =
+  | paste(Length, Length)
+  | move(Place, Place?)
+  | remove(Place)
+  | reword(Place)
+  | answer_again(Place, Length)
+  | label(Place, Kind?)
+  | overrule(Place, Kind?)
+  | swap_labeler
+  | restart
+
+// With no `by`, it's taken by whoever may.
+data Step { action: Action, by: Who? }
+type Steps = List<Step> where it.size <= 12
+
+data Row {
+  id: Text,
+  question: Text,
+  words: Size,
+  classmate: Kind? = none,
+  instructor: Kind? = none,
+}
+
+data Model { rows: List<Row>, labeler: Who }
+
+test "an interview agrees with a plain list, whoever does what to it" (steps: Steps)
+    with scenarios {
+  set_time_limit(5m)
+  play(() => {
+    class = workshop()
+    var model = Model { rows: [new_row("a", 3), new_row("b", 0), new_row("c", 7)], labeler: :bo }
+    (id, _) = assigned_interview(class, model.rows.map(pair_of))
+    compare(class, id, edit model)
+    for number, step in steps {
+      take_step(class, id, edit model, step, "Question {number}")
+      compare(class, id, edit model)
+    }
+  })
+}
+
+// `wording` is a question that hasn't been used yet.
+fn take_step(class: Workshop, id: Str, edit model: Model, step: Step, wording: Str) {
+  entitled: Who = match step.action {
+    :label(_, _) => model.labeler
+    :overrule(_, _) | :swap_labeler => :rivke
+    else => :ann
+  }
+
+  who = step.by else entitled
+  (client, may) = (copy person(class, who).client, who == entitled)
+  match step.action {
+    :paste(first, second) => {
+      added = [new_row(wording, first), new_row("{wording} again", second)]
+      sent = Server.transcript.add_several(id, added.map(pair_of))
+      if is_accepted(client, sent, may) { model.rows.extend(added) }
+    }
+    :move(from, to) => {
+      row = copy model.rows.get(from) else return
+      next_id: Text? = if to is some(at) { model.rows.get(at)?.id } else { none }
+      sent = Server.transcript.move(id, row.id, next_id)
+      if is_accepted(client, sent, may and next_id != row.id) {
+        model.rows.remove(from)
+        model.rows.insert(model.rows.find_where(it => it.id == next_id) else model.rows.size, row)
+      }
+    }
+    :remove(at) => {
+      row = copy model.rows.get(at) else return
+      sent = Server.transcript.remove(id, row.id, Seen.of(pair_of(row)))
+      if is_accepted(client, sent, may) { model.rows.remove(at) }
+    }
+    :reword(at) => {
+      row = copy model.rows.get(at) else return
+      reworded = Row { id: row.id, question: wording, words: row.words }
+      if is_accepted(client, correction(id, row, reworded), may) { model.rows[at] = reworded }
+    }
+    :answer_again(at, words) => {
+      row = copy model.rows.get(at) else return
+      if is_accepted(client, correction(id, row, Row { ..row, words }), may) {
+        model.rows[at].words = words
+      }
+    }
+    :label(at, kind) => {
+      row = copy model.rows.get(at) else return
+      sent = Server.labeling.label(row.id, id, Seen.of(row.question), kind)
+      if is_accepted(client, sent, may and row.instructor is none) {
+        model.rows[at].classmate = kind
+      }
+    }
+    :overrule(at, kind) => {
+      row = copy model.rows.get(at) else return
+      sent = Server.labeling.overrule(row.id, id, Seen.of(row.question), kind)
+      if is_accepted(client, sent, may) { model.rows[at].instructor = kind }
+    }
+    :swap_labeler => {
+      other: Who = if model.labeler is :bo { :cy } else { :bo }
+      sent = Server.assignments.assign(id, person(class, other).id)
+      if is_accepted(client, sent, may) { model.labeler = other }
+    }
+    :restart => {
+      kill()
+      start([])
+    }
+  }
+}
+
+fn is_accepted<T: Owned>(client: TestClient, call: ExportCall<T>, is_allowed: Bool) -> Bool {
+  status = client.post_call(call).status()
+  expect if is_allowed { status == 200 } else { 400 <= status < 500 }
+  is_allowed
+}
+
+// Compares what each of the four is sent, and gives the model's new rows their ids.
+fn compare(class: Workshop, id: Str, edit model: Model) {
+  exchanges = class.ann.client.send(Server.transcript.exchanges(id))
+  expect exchanges.map(it => it.pair) == model.rows.map(pair_of)
+  for at, exchange in exchanges {
+    if model.rows[at].id.is_empty() { model.rows[at].id = exchange.id }
+  }
+
+  asked = model.rows.map(
+    row => (row.id, row.question, Labels { classmate: row.classmate, instructor: row.instructor })
+  )
+  expect exchanges.map(it => (it.id, Text(it.pair.question), it.labels)) == asked
+  for who in [Who.bo, :cy] {
+    sheets = person(class, who).client.send(Server.labeling.assigned())
+    seen = sheets.map(sheet => sheet.questions.map(it => (it.id, it.text, it.labels)))
+    expect if who == model.labeler { seen == [asked] } else { seen.is_empty() }
+  }
+
+  measures = model.rows.map(
+    row => (if row.instructor is none { row.classmate } else { row.instructor }, row.words)
+  )
+  summary = copy class.rivke.client.send(Server.assignments.in_class(class.id))[0]
+  expect summary.measures.map(it => (it.kind, it.words)) == measures
+}
+
+fn new_row(question: Str, words: Size) -> Row { Row { id: "", question, words } }
+
+fn pair_of(row: Row) -> Pair {
+  pair(QuestionText(row.question), AnswerText("[to {row.question}]{" word".repeat(row.words)}"))
+}
+
+fn correction(id: Str, was: Row, now: Row) -> ExportCall<Pair> {
+  Server.transcript.correct(id, was.id, Edit.of(pair_of(was), pair_of(now)))
+}
+
+fn person(class: Workshop, who: Who) -> Person {
+  match who {
+    :ann => class.ann
+    :bo => class.bo
+    :cy => class.cy
+    :rivke => class.rivke
+  }
+}
