@@ -17,6 +17,7 @@ import ./transcript
 import ./workshop {
   assigned_interview, details, instructor, label, overrule, pair, Person, student, workshop,
 }
+import ./enrollment
 
 // This fails if one class can see or change what's another's, or use what's only for admins. It
 // finds each export by itself.
@@ -95,6 +96,39 @@ test "a labeler can't tell an interview's title, narrator or date" with scenario
     guess = pair("Where?", "Vilne.")
     _ = class.bo.client.post_call(Server.interviews.update(id, Edit.of(was, other)))
     _ = class.bo.client.post_call(Server.transcript.correct(id, asked[0].id, Edit.of(guess, guess)))
+  })
+}
+
+// The proofs leave out sharing out and removing a student, so here another instructor does both.
+// Her class has Ann and Bo in it too.
+test "running one class tells its instructor nothing of an interview in another" with scenarios {
+  set_time_limit(5m)
+  two_worlds.run(play, worlds => {
+    class = workshop()
+    (ann, was, typed) = (copy class.ann.client, details(class.cy.id), pair("Where?", "Vilne."))
+    (id, asked) = assigned_interview(class, [typed])
+
+    dvoyre = instructor("dvoyre").client
+    other_class = dvoyre.send(Server.classes.start("Summer workshop"))
+    code = copy dvoyre.send(Server.classes.overview(other_class)).join_code
+    for member in [copy ann, copy class.bo.client] { member.send(Server.enrollment.join(code)) }
+    waiting = ann.send(Server.interviews.start(other_class, details(none)))
+    ann.send(Server.transcript.add(waiting, pair("When?", "In 1938.")))
+    ann.send(Server.assignments.hand_in(waiting))
+
+    other = Details { ..was, title: "Her father's arrest", narrator_id: class.bo.id }
+    longer = pair("Where?", "In Lodz, over my uncle's bakery.")
+    _ = worlds.secretly(owner: ann, outsiders: [dvoyre, class.bo.client, class.cy.client], () => {
+      _ = ann.send(Server.interviews.update(id, Edit.of(was, other)))
+      ann.send(Server.assignments.hand_in(id))
+      ann.post_call(Server.transcript.correct(id, asked[0].id, Edit.of(typed, longer)))
+    })
+
+    class.bo.client.send(label(id, asked[0], :open))
+    expect dvoyre.send(overrule(id, asked[0], :leading)) fails e and e.kind is :not_found
+    expect dvoyre.send(Server.assignments.share_out(other_class)) == 1
+    dvoyre.send(Server.classes.remove_student(other_class, class.bo.id))
+    expect class.bo.client.send(Server.labeling.assigned()).map(it => it.id) == [id]
   })
 }
 
