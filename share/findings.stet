@@ -114,7 +114,11 @@ pub fn longest_run(measures: [Measure]) -> Run? {
   for index, measure in measures {
     invariant start <= index and (start == index or is_run(measures, start, index))
     invariant start == 0 or measures[start - 1].kind is none | some(:follow_up)
+
+    // What's been found is a run,
     invariant if longest is some(run) { is_run(measures, run.start, run.end) and run.end <= index }
+
+    // and none so far is better.
     invariant is_unbeaten(longest, measures, index)
 
     if measure.kind is none | some(:follow_up) {

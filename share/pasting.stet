@@ -64,6 +64,7 @@ fn read_turns(lines: [Str]) -> List<Turn> {
 
   var turns = List<Turn>()
   for index, line in lines {
+    // Each question so far came from one line. Only an answer's text is ever added to.
     invariant every turn in turns {
       if turn.speaker is :interviewer {
         any at in 0..index { asked_on(lines, at) == turn.text }

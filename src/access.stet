@@ -131,6 +131,8 @@ pub fn assigned_interview_ids(db: State, user: User) -> List<Text> {
 
   enrolled = db.enrollments.all_with_key(it => it.student, user.id).keys()
   by_class = enrolled.map(key => assigned_in_class(db, key.0, key.1))
+
+  // The joined list has just the ids of its parts, and there's a part for each class they're in.
   prove every key in enrolled { key.1 == user.id and db.enrollments.row(key) is not none }
   prove every ids in by_class {
     every id in ids { is_labeler(db, user, id) }

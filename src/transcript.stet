@@ -185,9 +185,6 @@ fn renumber(edit db: State, id: Str, ids: [Text]) {
   claim order.changes_only_places(old db, db, id)
 
   for index, next_id in ids {
-    invariant every i in 0..index { db.questions.row((id, ids[i]))?.position == i + 1 }
-    invariant order.changes_only_places(old db, db, id)
-
     _ = db.questions.update((id, next_id), question => { question.position = index + 1 })
   }
 }

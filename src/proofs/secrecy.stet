@@ -16,8 +16,6 @@ proof fn summaries_agree(a: State, b: State, user: User) {
     if interviews.summarize(a, user, id) returns x and interviews.summarize(b, user, id) returns y {
       identical(x, y)
     }
-  } by {
-    exchanges_agree(a, b, user, id)
   }
 }
 
@@ -25,8 +23,6 @@ proof fn same_ids(x: [Text], y: [Text]) {
   require access.is_ascending(x) and access.is_ascending(y)
   require every id: Text { x.has(id) == y.has(id) }
   claim identical(x, y)
-
-  same_members_sorted(x, y, (first, second) => first < second)
 }
 
 proof fn class_lists_agree(a: State, b: State, user: User, class_id: Str) {
