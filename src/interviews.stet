@@ -79,6 +79,7 @@ export query mine(user: User, db: State) -> List<Summary> {
 }
 
 export query one(user: User, db: State, id: Text) -> Summary {
+  claim succeeds == rights.may_read(db, user, id)
   claim if succeeds { result.id == id and is_measured(db, result) }
 
   summarize(db, user, id)

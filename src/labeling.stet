@@ -12,6 +12,7 @@ pub data AskedQuestion { key id: Text, text: Text, labels: Labels }
 pub data Sheet { key id: Text, class_title: Text, questions: List<AskedQuestion> }
 
 export query assigned(user: User, db: State) -> List<Sheet> {
+  claim succeeds and result.map(it => it.id) == access.assigned_interview_ids(db, user)
   claim if succeeds {
     every listed in result { is_own_sheet(db, user, listed) }
   }
@@ -20,6 +21,7 @@ export query assigned(user: User, db: State) -> List<Sheet> {
 }
 
 export query sheet(user: User, db: State, id: Text) -> Sheet {
+  claim if rights.is_labeler(db, user, id) and not rights.is_instructor(db, user, id) { succeeds }
   claim if succeeds { is_own_sheet(db, user, result) and result.id == id }
 
   _ = access.interview(db, user, id, :label)

@@ -86,7 +86,7 @@ fn same_reply<T, E>(a: State, b: State, ask: fn(State) -> T fails E) -> ProofOnl
 
 // ## Queries
 
-// Every query that reads the saved rows. Add a case for each new one.
+// Every query that takes the State. Add a case for each new one.
 pub type Query =
   | my_name
   | in_class

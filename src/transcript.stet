@@ -41,6 +41,7 @@ pub fn exchanges_of(db: State, user: User, id: Str) -> List<Exchange> {
 }
 
 export query exchanges(user: User, db: State, id: Text) -> List<Exchange> {
+  claim succeeds == rights.may_read(db, user, id)
   claim if succeeds { is_transcript(db, id, result) }
 
   exchanges_of(db, user, id)
@@ -115,6 +116,11 @@ export mutation correct(
   question_id: Text,
   change: Edit<Pair>,
 ) -> Pair {
+  // What's saved is what was typed.
+  claim if succeeds {
+    any was: Pair { change.over(was) returns typed and typed == result }
+  }
+
   claim if succeeds {
     db.questions.row((id, question_id))?.text == result.question
       and db.saved_answer(id, question_id) == result.answer
