@@ -13,7 +13,7 @@ The brief leaves these open. Each has the answer that the app gives today.
 Who may see what:
 - An answer is seen only by its interviewer and by the instructor of that class. The same goes for its length, and for every chart and figure that's made from it. The person who was interviewed, other instructors and admins don't see it.
 - A labeler sees only the questions of the interviews that they're assigned, with the labels on them. They don't see the title, the date or who took part.
-- Pasting never adds an answer's lines to a question.
+- A pasted question holds only the one line that was marked as that question.
 - Only a class's instructor sees its join code, its list of interviews and its figures. Its students see each other's names.
 
 Who may do what:
@@ -33,6 +33,7 @@ The order of the questions:
 - New questions come last, in the order given. Adding, moving, correcting or removing one keeps the others in order.
 
 The figures:
+- They count each question once and in order, with its own answer's length and the label that counts.
 - Each kind's figure is the median number of words in its answers. Unlabeled questions are left out, and a kind with no questions has no figure.
 - The run that's pointed out has no follow-up in it, and no such run is longer.
 

@@ -13,24 +13,46 @@ That serves it at http://127.0.0.1:8081, and needs Node 22.15 or later. Sign in 
     stet accept                        # records the saved types, after they change
 
 ## What's proved
-Of every change that the server can make (src/rules.stet):
+The proofs take Stet's store and sign-in as given, and say nothing of a call that panics.
+
+Of every change that the server can make (src/rules.stet). These are also checked on every save, and no change can skip them:
 - Only an instructor starts a class, and only its own instructor changes it, removes its students, assigns its labelers or overrules their labels. Students only join in their own name.
 - Only a student of the class starts an interview, and only its interviewer changes its details, questions and answers, or deletes it.
 - Only the assigned labeler changes the classmate's label, and a question that's new or reworded has no labels.
-- A labeler is a student of the same class. That they aren't the interviewer is checked on every save. So is that a removed student has nothing left to label.
+- A labeler is a student of the same class.
 - Every question has an answer, and a deleted interview leaves neither behind.
+- No two questions of an interview share a place.
 
-Of the answers:
-- A saved answer can only be read through one function, which refuses any user but the interviewer and the class's instructor (src/access.stet). That each query passes it the real caller is only tested.
-- The two queries that give a labeler their questions reply the same whatever the answers are (src/secrecy.stet).
+Of secrets (src/secrecy.stet and src/write_secrecy.stet). An interview's answers, title, date, narrator and interviewer are secret from all but its interviewer and its instructor. A class's join code is secret from all but its instructor.
+- No reply or refusal of the exports that are listed there depends on what's secret from its caller, so none gives away an answer's length either. That's all the queries and mutations about classes, interviews and labels, apart from starting a class, removing a student, and sharing out by the class's own instructor. Joining does tell whether a code is right.
+- Those mutations copy no secret to where their caller may look. For starting an interview, and for adding and moving questions, that proof compares only the replies.
+- Only six exports can read a saved answer, and each is in those lists. The compiler refuses a seventh (src/main.stet), so no other reads one, including the three above and those for accounts.
+- The proofs stop at what an export returns. They don't cover timing, the log, or a new export that gives away a title or a code, which is left to src/access.tests.
 
-Of the figures (share/findings.stet):
-- Given each question's kind and its answer's length, the two middle lengths that are found for a kind are the right ones, and no other kind or unlabeled question counts. Taking the number halfway between them is only tested.
+Of who gets a reply (src/access.stet and the queries):
+- An interview's interviewer and its instructor can read it, and nobody else can. A class's instructor, and nobody else, gets its code and its list of interviews.
+- A labeler is sent the questions of just the interviews that they're assigned, each once and in order.
+
+Of the questions (src/transcript.stet and src/labeling.stet), whenever the change is accepted:
+- New questions come last, in the order given, each with its own answer. A moved one lands where it was put. Adding, moving, correcting or removing one keeps the others as they were, and in order.
+- A label or an overruling is saved as it was given, on the wording that was seen, and an overruling keeps the classmate's label.
+
+Of pasting (share/pasting.stet): each question is the text of one line that's marked as a question, or that stands under such a mark, and no other line is added to it. Recognizing a mark is only tested, and so is refusing an answer that's on its question's own line. An answer that's typed there with no mark can't be noticed.
+
+Of the figures (src/interviews.stet, share/exchanges.stet and share/findings.stet):
+- The list that they're worked out from has each saved question once and in order, with the length of its own answer and the label that counts, which is the instructor's if there is one. The server and the page build it with the same function. Counting the words is only tested.
+- A student's or a class's list of interviews has each of them once. Joining their lists, for the pooled figures, is on the page and is only tested.
+- A kind's figure, down to the text that's shown, is the median of its answers' lengths. No other kind or unlabeled question counts, and a kind with no questions has no figure.
 - The run that's found has no follow-up or unlabeled question in it, and it's the earliest of the longest.
-- Where a question has both labels, the one that's picked to count is the instructor's.
+
+## What's checked as it runs
+- On every save: that a labeler isn't the interviewer, that a removed student has nothing left to label, that only an admin sets someone else's name, and the lengths of texts.
+- At a start, on rows that another release saved: that labelers are classmates, that each question has an answer and an interview, and that no two share a place.
 
 ## What's only tested
-Counting words, reading a pasted transcript, the order of the questions, sharing out, accounts, and everything on the page, including the charts. So is that people can do what they're allowed to, and that titles, names and join codes stay hidden. The tests read back each figure, and try stale screens, races, lost replies, crashes and direct calls by outsiders. test/largest.py puts the largest interview through the built server. The Yiddish examples haven't been read by a native speaker.
+Counting words, the limit of 300 questions, accounts, and everything on the page, including the charts and which kinds are named as longest and shortest. So is sharing out, though it's proved that the choice of a labeler passes over the interviewer and the narrator. So is that a change which is allowed is accepted, for which src/model.tests compares the server with a plain list on generated steps.
+
+src/access.tests plays scenes twice with a secret changed, and tries every route as an outsider. Other tests read back each figure, and try stale screens, races, lost replies and crashes. test/largest.py puts the largest interview through the built server. The Yiddish examples haven't been read by a native speaker.
 
 Whoever runs the server can read its files, which aren't encrypted. Any admin can demote or disable another.
 
