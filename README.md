@@ -26,7 +26,7 @@ Of every change that the server can make (src/rules.stet). These are also checke
 Of secrets (src/secrecy.stet and src/write_secrecy.stet). An interview's answers, title, date, narrator and interviewer are secret from all but its interviewer and its instructor. A class's join code is secret from all but its instructor.
 - No reply or refusal of the exports that are listed there depends on what's secret from its caller, so none gives away an answer's length either. That's all the queries and mutations about classes, interviews and labels, apart from starting a class, removing a student, and sharing out by the class's own instructor. Joining does tell whether a code is right.
 - Those mutations copy no secret to where their caller may look. For starting an interview, and for adding and moving questions, that proof compares only the replies.
-- Only six exports can read a saved answer, and each is in those lists. The compiler refuses a seventh (src/main.stet), so no other reads one, including the three above and those for accounts.
+- Only six exports can read a saved answer, and each is in those lists. The compiler refuses any way to an answer that doesn't go through one of them (src/main.stet), and the three above and those for accounts don't call them.
 - The proofs stop at what an export returns. They don't cover timing, the log, or a new export that gives away a title or a code, which is left to src/access.tests.
 
 Of who gets a reply (src/access.stet and the queries):
