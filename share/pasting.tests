@@ -86,3 +86,17 @@ test "however the speakers are marked, no answer ends up in a question" (styles:
     expect found.all(it => it.question.ends_with("Where?") and it.answer.ends_with("In Vilne."))
   }
 }
+
+test "an answer inside a question is refused, whichever form its mark takes" {
+  line = each(
+    "Where? A (sighs): In Vilne.",
+    "Where? Answer 3: In Vilne.",
+    "Where? [A]: In Vilne.",
+    "Where? answer: In Vilne.",
+    "Tell me!A: In Vilne.",
+    "You lived—A: In Vilne.",
+    "You hid [A: In Vilne] until when?",
+    "Where? Cy: In Vilne. Q: When?",
+  )
+  expect problem_with("Q: {line}\nA: In 1938.") == "Line 1 seems to have an answer in its question."
+}
