@@ -100,3 +100,47 @@ test "an answer inside a question is refused, whichever form its mark takes" {
   )
   expect problem_with("Q: {line}\nA: In 1938.") == "Line 1 seems to have an answer in its question."
 }
+
+// ## Marks that are built from their parts
+
+type Word = letter | small_letter | spelled | small_spelled | yiddish_letter | yiddish_spelled
+type Trimming = bare | number | number_first | note | note_first | aside | bracketed | direction
+
+data Mark { word: Word, trimming: Trimming }
+
+table spellings(word: Word) -> (Str, Str) {
+  :letter          => ("Q", "A")
+  :small_letter    => ("q", "a")
+  :spelled         => ("Question", "Answer")
+  :small_spelled   => ("question", "answer")
+  :yiddish_letter  => ("פֿ", "ע")
+  :yiddish_spelled => ("פֿראַגע", "ענטפֿער")
+}
+
+fn Mark.asks(self) -> Text { @around(spellings(@word).0) }
+fn Mark.answers(self) -> Text { @around(spellings(@word).1) }
+
+fn Mark.around(self, word: Str) -> Text {
+  match @trimming {
+    :bare => "{word}: "
+    :number => "{word} 3: "
+    :number_first => "3. {word}: "
+    :note => "{word} [sighs]: "
+    :note_first => "[sighs] {word}: "
+    :aside => "{word} (sighs): "
+    :bracketed => "[{word}]: "
+    :direction => "\u{200f}{word}\u{200e} : "
+  }
+}
+
+test "a mark that's understood at the start of a line is noticed inside a question" (mark: Mark) {
+  expect read("Q: Where?\n{mark.answers()}In Vilne.")[0].answer.ends_with("In Vilne.")
+
+  question = each("Where?", "Where? ", "Tell me!", "You lived—", "And…\t", "\"Home?\"", "וווּ? ")
+  expect problem_with("Q: {question}{mark.answers()}In Vilne.\nA: In 1938.")
+    == "Line 1 seems to have an answer in its question."
+
+  // The next question's mark gives away an answer that has no mark of its own.
+  expect problem_with("Q: Where? In Vilne. {mark.asks()}When?\nA: In 1938.")
+    == "Line 1 seems to have an answer in its question."
+}
