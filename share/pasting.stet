@@ -114,36 +114,60 @@ fn mark_with_note(line: Str, opening: Str, closing: Str) -> Marked? {
   Marked { speaker, said: "[{note}] {unicode.trim(said)}" }
 }
 
-// Points and invisible marks are passed over, since each keyboard types them in its own way.
 fn speaker_for(prefix: Str) -> Speaker? {
-  var letters = ""
-  for c in unicode.nfd(prefix).chars {
-    if unicode.is_letter(c) { letters.push_char(unicode.lower_char(c)) }
-  }
-
-  match letters {
+  match unicode.lower(letters_of(prefix)) {
     "q" | "question" | "פ" | "פראגע" => :interviewer
     "a" | "answer" | "ע" | "ענטפער" => :narrator
     else => none
   }
 }
 
-// Lines are often run together when they're copied, as in "Where? A: In Vilne."
-fn has_answer_mark(question: Str) -> Bool {
-  var before_colon: Str? = none
-  for part in without_notes(question).split(':') {
-    if before_colon is some(before) and ends_in_answer_mark(before) { return true }
-    before_colon = part
+// Points and invisible marks are passed over, since each keyboard types them in its own way.
+fn letters_of(text: Str) -> Text {
+  var letters = ""
+  for c in unicode.nfd(text).chars {
+    if unicode.is_letter(c) { letters.push_char(c) }
   }
 
-  false
+  letters
 }
 
-// The plain word is let through, as in "I'd like an honest answer: why?"
-fn ends_in_answer_mark(text: Str) -> Bool {
-  word = unicode.words(text.replace("?", " ").replace(".", " ")).last() else return false
-  word != "answer" and speaker_for(word) == :narrator
+// Lines are often run together when they're copied, as in "Where? A: In Vilne." This returns whose
+// marks stand anywhere in a text. A mark may be inside a note, or have a note inside it.
+fn marks_in(text: Str) -> List<Speaker> {
+  spoken = without_notes(text.replace("(", "[").replace(")", "]"))
+  marks_at_colons(text) + marks_at_colons(spoken)
 }
+
+fn marks_at_colons(text: Str) -> List<Speaker> {
+  var found = List<Speaker>(), start = 0
+  for at, byte in text.bytes {
+    if byte != ':' or is_in_time(text, at) { continue }
+    if mark_at_end(text[start..at]) is some(speaker) { found.push(speaker) }
+    start = at + 1
+  }
+
+  found
+}
+
+// Whether the colon at `at` is that of a time, such as 0:05.
+fn is_in_time(text: Str, at: Int) -> Bool {
+  (_, hours) = unicode.split_suffix_where(text[..at], unicode.is_digit)
+  (minutes, _) = unicode.split_prefix_where(text[at + 1..], unicode.is_digit)
+  not hours.is_empty() and minutes.size == 2
+}
+
+fn mark_at_end(text: Str) -> Speaker? {
+  (trimmed, _) = unicode.split_suffix_where(text, c => not unicode.is_letter(c))
+  (before, word) = unicode.split_suffix_where(trimmed, is_in_word)
+
+  // A plain word is let through in mid-sentence, as in "I'd like an honest answer: why?"
+  (_, previous) = unicode.split_suffix_where(unicode.trim(before), c => is_in_word(c) or c == ',')
+  if letters_of(word) is "answer" | "question" | "פראגע" and not previous.is_empty() { return none }
+  speaker_for(word)
+}
+
+fn is_in_word(c: Char) -> Bool { unicode.is_letter(c) or unicode.mark_category(c) is not none }
 
 // Word processors have line breaks of their own, which `lines` doesn't split at.
 fn has_line_break(text: Str) -> Bool {
@@ -161,7 +185,7 @@ fn pair_of(asked: Turn, next: Turn?) -> Pair {
 
   question = QuestionText.of(unicode.trim(asked.text))
     else fail problem_at(asked.line_number, "needs a question of up to 1,000 characters")
-  if has_answer_mark(question) or has_line_break(question) {
+  if not marks_in(question).is_empty() or has_line_break(question) {
     fail problem_at(asked.line_number, "seems to have an answer in its question")
   }
 

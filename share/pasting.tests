@@ -40,7 +40,14 @@ test "a note in a mark doesn't put the answer in the question" {
 
 test "a question may stand under its mark, and have a colon in it" {
   expect read("Q:\n\nWhere?\n\nA:\nIn Vilne.") == [Pair { question: "Where?", answer: "In Vilne." }]
-  question = each("I'd like an honest answer: why?", "Tell me: was it 5:30?", "Was it plan A?")
+  question = each(
+    "I'd like an honest answer: why?",
+    "One more question: why?",
+    "נאָך אַ פֿראַגע: פֿאַר וואָס?",
+    "Tell me: was it 5:30?",
+    "Was it a 10:30 train?",
+    "Was it plan A?",
+  )
   expect read("Q: {question}\nA: Yes.")[0].question == question
 }
 
