@@ -151,3 +151,8 @@ test "a mark that's understood at the start of a line is noticed inside a questi
   expect problem_with("Q: Where? In Vilne. {mark.asks()}When?\nA: In 1938.")
     == "Line 1 seems to have an answer in its question."
 }
+
+test "a time after a mark is kept as a note, and isn't counted as a word" {
+  expect read("Q [0:05]: Where?\nA (00:01:09): Here.")
+    == [Pair { question: "[0:05] Where?", answer: "[00:01:09] Here." }]
+}
