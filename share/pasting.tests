@@ -111,7 +111,19 @@ test "an answer inside a question is refused, whichever form its mark takes" {
 // ## Marks that are built from their parts
 
 type Word = letter | small_letter | spelled | small_spelled | yiddish_letter | yiddish_spelled
-type Trimming = bare | number | number_first | note | note_first | aside | bracketed | direction
+
+type Trimming =
+  | bare
+  | number
+  | number_first
+  | note
+  | note_first
+  | aside
+  | time
+  | time_first
+  | long_time
+  | bracketed
+  | direction
 
 data Mark { word: Word, trimming: Trimming }
 
@@ -135,6 +147,9 @@ fn Mark.around(self, word: Str) -> Text {
     :note => "{word} [sighs]: "
     :note_first => "[sighs] {word}: "
     :aside => "{word} (sighs): "
+    :time => "{word} [0:09]: "
+    :time_first => "(0:09) {word}: "
+    :long_time => "{word} (01:02:03): "
     :bracketed => "[{word}]: "
     :direction => "\u{200f}{word}\u{200e} : "
   }
@@ -155,4 +170,26 @@ test "a mark that's understood at the start of a line is noticed inside a questi
 test "a time after a mark is kept as a note, and isn't counted as a word" {
   expect read("Q [0:05]: Where?\nA (00:01:09): Here.")
     == [Pair { question: "[0:05] Where?", answer: "[00:01:09] Here." }]
+}
+
+table Story | text: Str {
+  place     | "In Vilne."
+  year      | "1938, I think."
+  hour      | "At 10:30: no later."
+  quoted    | "She said: stay."
+  yiddish   | "אין ווילנע [לאַכט] אַוודאי"
+}
+
+// What was spoken, without the notes.
+fn spoken(text: Str) -> Text { unicode.words(without_notes(text)).join(" ") }
+
+test "no part of a mark is left in what was said, and nothing that was said is lost" (
+  turns: List<(Mark, Mark, Story)>,
+) {
+  typed = turns.map(((asked, answered, story)) => {
+    "{asked.asks()}Where?\n{answered.answers()}{story.text}\n"
+  })
+
+  expect read(typed.join("")).map(it => (spoken(it.question), spoken(it.answer)))
+    == turns.map(turn => (Text("Where?"), spoken(turn.2.text)))
 }
