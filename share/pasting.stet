@@ -99,7 +99,7 @@ fn is_blank(text: Str) -> Bool { unicode.trim(text).is_empty() }
 
 // A transcriber's note may stand in a mark, as in "A [sighs]:". It's kept with what was said.
 fn mark_of(line: Str) -> Marked? {
-  if line.cut(':') is (prefix, some(said)) and speaker_for(prefix) is some(speaker) {
+  if cut_at_mark(line) is some((prefix, said)) and speaker_for(prefix) is some(speaker) {
     return Marked { speaker, said }
   }
 
@@ -109,9 +109,22 @@ fn mark_of(line: Str) -> Marked? {
 fn mark_with_note(line: Str, opening: Str, closing: Str) -> Marked? {
   (before, some(opened)) = line.cut_text(opening) else return none
   (note, some(closed)) = opened.cut_text(closing) else return none
-  (after, some(said)) = closed.cut(':') else return none
+  (after, said) = try cut_at_mark(closed)
   speaker = try speaker_for(before + after)
   Marked { speaker, said: "[{note}] {unicode.trim(said)}" }
+}
+
+// Cuts a text at its first colon, unless that one is in a time.
+fn cut_at_mark(text: Str) -> (Str, Str)? {
+  at = try text.find(':')
+  if is_in_time(text, at) { none } else { (text[..at], text[at + 1..]) }
+}
+
+// Whether the colon at `at` is that of a time, such as 0:05.
+fn is_in_time(text: Str, at: Int) -> Bool {
+  (_, hours) = unicode.split_suffix_where(text[..at], unicode.is_digit)
+  (minutes, _) = unicode.split_prefix_where(text[at + 1..], unicode.is_digit)
+  not hours.is_empty() and minutes.size == 2
 }
 
 fn speaker_for(prefix: Str) -> Speaker? {
@@ -148,13 +161,6 @@ fn marks_at_colons(text: Str) -> List<Speaker> {
   }
 
   found
-}
-
-// Whether the colon at `at` is that of a time, such as 0:05.
-fn is_in_time(text: Str, at: Int) -> Bool {
-  (_, hours) = unicode.split_suffix_where(text[..at], unicode.is_digit)
-  (minutes, _) = unicode.split_prefix_where(text[at + 1..], unicode.is_digit)
-  not hours.is_empty() and minutes.size == 2
 }
 
 fn mark_at_end(text: Str) -> Speaker? {
