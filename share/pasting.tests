@@ -193,3 +193,13 @@ test "no part of a mark is left in what was said, and nothing that was said is l
   expect read(typed.join("")).map(it => (spoken(it.question), spoken(it.answer)))
     == turns.map(turn => (Text("Where?"), spoken(turn.2.text)))
 }
+
+test "a question and its answer aren't counted as part of the answer before them" {
+  rest = each(
+    " Q: When? A: In 1938.",
+    "\u{2028}Q: When?\u{2028}A: In 1938.",
+    "\n[0:05] Q [laughs]: When?\n[0:09] A [sighs]: In 1938.",
+  )
+  expect problem_with("Q: Where?\nA: In Vilne.{rest}")
+    == "Line 2 seems to have another question in its answer."
+}
