@@ -203,3 +203,31 @@ test "a question and its answer aren't counted as part of the answer before them
   expect problem_with("Q: Where?\nA: In Vilne.{rest}")
     == "Line 2 seems to have another question in its answer."
 }
+
+table Break      | text: Str {
+  line           | "\n"
+  paragraph      | "\r\n\r\n"
+  space          | " "
+  tab            | "\t"
+  word_processor | "\u{b}"
+  separator      | "\u{2028}"
+}
+
+data Exchanged { asked: Mark, after_question: Break, answered: Mark, after_answer: Break }
+type Exchanges = List<Exchanged> where it.size <= 3
+
+test "however its lines are broken, a transcript is read exactly or refused" (turns: Exchanges) {
+  typed = turns.map(it => {
+    "{it.asked.asks()}Where?{it.after_question.text}{it.answered.answers()}Here.{it.after_answer.text}"
+  })
+
+  found = read(typed.join("")) catch _ {
+    expect turns.any(
+      it => not (it.after_question.text.has('\n') and it.after_answer.text.has('\n'))
+    )
+    return
+  }
+
+  expect found.map(it => (spoken(it.question), spoken(it.answer)))
+    == turns.map(_ => (Text("Where?"), Text("Here.")))
+}
