@@ -199,6 +199,13 @@ fn pair_of(asked: Turn, next: Turn?) -> Pair {
     answered.line_number,
     "needs an answer of up to 20,000 characters, or [silence]",
   )
+
+  // It takes both marks, since a narrator may well say something that looks like one.
+  marks = marks_in(answer)
+  if marks.has(:interviewer) and marks.has(:narrator) {
+    fail problem_at(answered.line_number, "seems to have another question in its answer")
+  }
+
   Pair { question, answer }
 }
 

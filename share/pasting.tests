@@ -176,6 +176,7 @@ table Story | text: Str {
   place     | "In Vilne."
   year      | "1938, I think."
   hour      | "At 10:30: no later."
+  listed    | "Plan A: stay. Plan B: leave."
   quoted    | "She said: stay."
   yiddish   | "אין ווילנע [לאַכט] אַוודאי"
 }
