@@ -232,3 +232,7 @@ test "however its lines are broken, a transcript is read exactly or refused" (tu
   expect found.map(it => (spoken(it.question), spoken(it.answer)))
     == turns.map(_ => (Text("Where?"), Text("Here.")))
 }
+
+test "an answer with only an invisible mark in it is blank" {
+  expect problem_with("פֿ: ווען?\nע: \u{200f}").starts_with("Line 2 needs an answer")
+}
