@@ -236,3 +236,21 @@ test "however its lines are broken, a transcript is read exactly or refused" (tu
 test "an answer with only an invisible mark in it is blank" {
   expect problem_with("פֿ: ווען?\nע: \u{200f}").starts_with("Line 2 needs an answer")
 }
+
+type Line = asks | answers | bare_question_mark | bare_answer_mark | unmarked | blank
+type Lines = List<Line> where it.size <= 6
+
+table typed_as(line: Line) -> Str {
+  :asks               => "פֿ: ווען?"
+  :answers            => "ע: נעכטן"
+  :bare_question_mark => "פֿ: "
+  :bare_answer_mark   => "ע:"
+  :unmarked           => "און דערנאָך"
+  :blank              => ""
+}
+
+test "what can't be seen doesn't decide whether a paste is accepted" (lines: Lines) {
+  unseen = each("\u{200f}", "\u{feff}", "\u{202b} \u{202c}")
+  expect problem_with(lines.map(it => "{unseen}{typed_as(it)}{unseen}").join("\n"))
+    == problem_with(lines.map(it => "{typed_as(it)}").join("\n"))
+}
