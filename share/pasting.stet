@@ -95,7 +95,14 @@ fn read_turns(lines: [Str]) -> List<Turn> {
   turns
 }
 
-fn is_blank(text: Str) -> Bool { unicode.trim(text).is_empty() }
+// Yiddish that's copied from a word processor has invisible direction marks, even on empty lines.
+fn is_blank(text: Str) -> Bool {
+  unicode.words(text).all(word => unicode.trim_where(word, unicode.is_default_ignorable).is_empty())
+}
+
+fn trimmed(text: Str) -> Str {
+  if is_blank(text) { "" } else { unicode.trim(text) }
+}
 
 // A transcriber's note may stand in a mark, as in "A [sighs]:". It's kept with what was said.
 fn mark_of(line: Str) -> Marked? {
@@ -164,8 +171,8 @@ fn marks_at_colons(text: Str) -> List<Speaker> {
 }
 
 fn mark_at_end(text: Str) -> Speaker? {
-  (trimmed, _) = unicode.split_suffix_where(text, c => not unicode.is_letter(c))
-  (before, word) = unicode.split_suffix_where(trimmed, is_in_word)
+  (up_to_letter, _) = unicode.split_suffix_where(text, c => not unicode.is_letter(c))
+  (before, word) = unicode.split_suffix_where(up_to_letter, is_in_word)
 
   // A plain word is let through in mid-sentence, as in "I'd like an honest answer: why?"
   (_, previous) = unicode.split_suffix_where(unicode.trim(before), c => is_in_word(c) or c == ',')
@@ -189,13 +196,13 @@ fn pair_of(asked: Turn, next: Turn?) -> Pair {
     fail problem_at(asked.line_number, "has a question with no answer")
   }
 
-  question = QuestionText.of(unicode.trim(asked.text))
+  question = QuestionText.of(trimmed(asked.text))
     else fail problem_at(asked.line_number, "needs a question of up to 1,000 characters")
   if not marks_in(question).is_empty() or has_line_break(question) {
     fail problem_at(asked.line_number, "seems to have an answer in its question")
   }
 
-  answer = AnswerText.of(unicode.trim(answered.text)) else fail problem_at(
+  answer = AnswerText.of(trimmed(answered.text)) else fail problem_at(
     answered.line_number,
     "needs an answer of up to 20,000 characters, or [silence]",
   )
