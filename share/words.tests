@@ -24,6 +24,10 @@ test "a transcriber's notes aren't counted" {
   expect count("a stray] bracket") == 3
 }
 
+test "a note inside a note doesn't make the outer one count" {
+  expect count("[speaks Polish [unclear] for a while] Yes") == 1
+}
+
 type Word = english | yiddish | hyphenated | number
 type Gap = space | line | dash | note | comma
 
