@@ -31,16 +31,17 @@ test "a note inside a note doesn't make the outer one count" {
 type Word = english | yiddish | hyphenated | number
 type Gap = space | line | dash | note | comma
 
+table spelling(word: Word) -> Str {
+  :english    => "bread"
+  :yiddish    => "פֿײַער"
+  :hyphenated => "בית־דין"
+  :number     => "1948"
+}
+
 test "words are counted once each, whatever stands between them" (parts: List<(Word, Gap)>) {
   var text = ""
   for (word, gap) in parts {
-    text.add(match word {
-      :english => "bread"
-      :yiddish => "פֿײַער"
-      :hyphenated => "בית־דין"
-      :number => "1948"
-    })
-
+    text.add(spelling(word))
     text.add(match gap {
       :space => " "
       :line => "\r\n"
@@ -51,6 +52,24 @@ test "words are counted once each, whatever stands between them" (parts: List<(W
   }
 
   expect count(text) == parts.size
+}
+
+type Piece = said(Word) | noted(List<Piece>)
+
+fn typed(pieces: [Piece]) -> Text {
+  pieces
+    .map(piece => match piece {
+      :said(word) => Text(spelling(word))
+      :noted(inside) => "[{typed(inside)}]"
+    })
+    .join(" ")
+}
+
+test "only the words outside every note count, even after a bracket that's never closed" (
+  pieces: List<Piece>,
+) {
+  slip = each("", "[")
+  expect count(slip + typed(pieces)) == pieces.count(piece => piece is :said(_))
 }
 
 test "a text's language goes by most of its letters" {
