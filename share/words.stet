@@ -9,14 +9,19 @@ pub fn count(text: Str) -> Size {
   pieces.count(has_letter_or_digit)
 }
 
-// A bracket that's never closed is a slip, and mustn't hide the rest of a story.
+// Each note, with any notes inside it, becomes a space. A bracket that's never closed is a slip,
+// and mustn't hide the rest of a story.
 pub fn without_notes(text: Str) -> Text {
-  var spoken = "", is_first = true
-  for part in text.split('[') {
-    (before, after) = part.cut(']')
-    spoken.add(if is_first { part } else { after else before })
-    spoken.add(" ")
-    is_first = false
+  var spoken = "", note_starts = List<Size>()
+  for c in text.chars {
+    if c == '[' {
+      spoken.push(' ')
+      note_starts.push(spoken.size)
+    } else if c == ']' and note_starts.pop() is some(start) {
+      spoken.truncate(start)
+    } else {
+      spoken.push_char(c)
+    }
   }
 
   spoken
