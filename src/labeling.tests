@@ -52,6 +52,16 @@ test "a labeler is refused the answers and the details" {
   })
 }
 
+test "a question's id doesn't tell a labeler when it was typed" {
+  play(() => {
+    class = workshop()
+    (id, asked) = assigned_interview(class, [pair("Was it hard?", "Yes.")])
+
+    // The store's ids begin with the time, and these two rows were made in the same second.
+    expect asked[0].id.first_bytes(8) != id.first_bytes(8)
+  })
+}
+
 test "a labeler who is replaced or removed loses the questions, and their labels stay" {
   play(() => {
     class = workshop()
