@@ -2,7 +2,7 @@ import calls { Edit, Seen }
 import time
 import server/access_test { Customer }
 import server/request_search
-import server/scenarios { anonymous }
+import server/scenarios { anonymous, Reply, TestClient, wait }
 import server/two_worlds
 import ../share/pairs { AnswerText, QuestionText }
 import ./account { joined, signed_in }
@@ -15,7 +15,8 @@ import ./people { invited }
 import ./state { Title }
 import ./transcript
 import ./workshop {
-  assigned_interview, details, instructor, label, overrule, pair, Person, student, workshop,
+  assigned_interview, details, instructor, label, new_interview, overrule, pair, Person, student,
+  workshop,
 }
 import ./enrollment
 
@@ -73,6 +74,33 @@ test "only the interviewer and the instructor can tell what was answered" with s
       _ = outsider.post_call(Server.transcript.remove(id, asked[0].id, Seen.of(short)))
     }
   })
+}
+
+// How long an answer took to type is a good guess at its length.
+test "a labeler can't tell afterward which answer took longer to type" with scenarios {
+  set_time_limit(5m)
+  two_worlds.run(play, worlds => {
+    class = workshop()
+    (ann, id) = (copy class.ann.client, new_interview(class))
+    _ = worlds.secretly_either(
+      owner: ann,
+      outsiders: [class.bo.client],
+      () => type_slowly(ann, id, [10m, 5s]),
+      () => type_slowly(ann, id, [5s, 10m]),
+    )
+
+    class.rivke.client.send(Server.assignments.assign(id, class.bo.id))
+    expect class.bo.client.send(Server.labeling.sheet(id)).questions.size == 2
+  })
+}
+
+fn type_slowly(interviewer: TestClient, id: Str, times: [Duration]) -> Reply {
+  for typing in times {
+    wait(typing)
+    interviewer.send(Server.transcript.add(id, pair("Where?", "Vilne.")))
+  }
+
+  interviewer.post_call(Server.assignments.hand_in(id))
 }
 
 test "a labeler can't tell an interview's title, narrator or date" with scenarios {
