@@ -85,8 +85,8 @@ test "a labeler can't tell afterward which answer took longer to type" with scen
     _ = worlds.secretly_either(
       owner: ann,
       outsiders: [class.bo.client],
-      () => type_slowly(ann, id, [10m, 5s]),
-      () => type_slowly(ann, id, [5s, 10m]),
+      () => type_slowly(ann, id, [200, 1]),
+      () => type_slowly(ann, id, [1, 200]),
     )
 
     class.rivke.client.send(Server.assignments.assign(id, class.bo.id))
@@ -94,10 +94,10 @@ test "a labeler can't tell afterward which answer took longer to type" with scen
   })
 }
 
-fn type_slowly(interviewer: TestClient, id: Str, times: [Duration]) -> Reply {
-  for typing in times {
-    wait(typing)
-    interviewer.send(Server.transcript.add(id, pair("Where?", "Vilne.")))
+fn type_slowly(interviewer: TestClient, id: Str, lengths: [Size]) -> Reply {
+  for length in lengths {
+    wait(3s * length)
+    interviewer.send(Server.transcript.add(id, pair("Where?", AnswerText("word ".repeat(length)))))
   }
 
   interviewer.post_call(Server.assignments.hand_in(id))

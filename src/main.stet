@@ -38,8 +38,7 @@ claim never uses access.answer except [
 
 // Saved answers can be compared, so code that could make one could also test a guess at another.
 claim never uses private_rows.Private.new except [
-  transcript.add,
-  transcript.add_several,
+  transcript.Addition.save,
   transcript.correct,
 ]
 

@@ -1,6 +1,7 @@
 // An interview's questions and answers, which its interviewer types.
 import calls { Edit, Seen }
-import server/backend { Tx, User }
+import codec
+import server/backend { After, Tx, User }
 import server/private_rows { Private }
 import ../share/exchanges { Exchange }
 import ../share/kinds { Labels }
@@ -47,58 +48,62 @@ export query exchanges(user: User, db: State, id: Text) -> List<Exchange> {
   exchanges_of(db, user, id)
 }
 
-export mutation add(user: User, edit db: State, edit tx: Tx, id: Text, pair: Pair) {
+export mutation add(_user: User, id: Text, pair: Pair) -> After<Addition, ()> {
   claim if succeeds {
-    any new_ids: List<Text> { is_appended(old db, db, id, [pair], new_ids) }
+    result.value.interview_id == id and result.value.said == [pair]
   }
 
-  _ = append(edit db, edit tx, user, id, [pair])
+  After(Addition { interview_id: id, said: [pair], new_ids: random_ids(1) })
 }
 
-export mutation add_several(user: User, edit db: State, edit tx: Tx, id: Text, said: List<Pair>) {
+export mutation add_several(_user: User, id: Text, said: List<Pair>) -> After<Addition, ()> {
   claim if succeeds {
-    any new_ids: List<Text> { is_appended(old db, db, id, said, new_ids) }
+    result.value.interview_id == id and result.value.said == said
   }
 
-  _ = append(edit db, edit tx, user, id, said)
+  After(Addition { interview_id: id, said, new_ids: random_ids(said.size) })
 }
 
-// Returns the new questions' ids.
-fn append(edit db: State, edit tx: Tx, user: User, id: Str, said: [Pair]) -> List<Text> {
-  claim if succeeds { is_appended(old db, db, id, said, result) }
+// A labeler is sent these ids. The store's own show when they were made, so the gaps between them
+// would tell how long each answer took to type.
+fn random_ids(count: Size) -> List<Text> { List.filled_by(count, _ => codec.hex(Random.bytes(16))) }
 
-  _ = access.interview(db, user, id, :write)
-  if db.questions.count_under(id) + said.size > max_questions {
-    fail calls.invalid("An interview can have up to {max_questions} questions.")
-  }
+pub data Addition { interview_id: Text, said: List<Pair>, new_ids: List<Text> }
+  where new_ids.size == said.size
 
-  last = last_position(db, id)
-  var new_ids = List<Text>()
-  for index, pair in said {
-    invariant new_ids.size == index
-    invariant every i, new_id in new_ids {
-      (old db).questions.row((id, new_id)) is none
-        and db.questions.row((id, new_id)) is some(added)
-        and added.position == last + 1 + i
-        and added.text == said[i].question
-        and db.saved_answer(id, new_id) == said[i].answer
+pub Addition is backend.Change {
+  fn save(self, user: User, edit db: State, edit _tx: Tx) {
+    claim if succeeds { is_appended(old db, db, @interview_id, @said, @new_ids) }
+
+    id = @interview_id
+    _ = access.interview(db, user, id, :write)
+    if db.questions.count_under(id) + @said.size > max_questions {
+      fail calls.invalid("An interview can have up to {max_questions} questions.")
     }
 
-    invariant every key: (Text, Text) {
-      (key.0 == id and new_ids.has(key.1)) or order.is_untouched(old db, db, key)
+    last = last_position(db, id)
+    for index, pair in @said {
+      invariant every i in 0..index {
+        (old db).questions.row((id, @new_ids[i])) is none
+          and db.questions.row((id, @new_ids[i])) is some(added)
+          and added.position == last + 1 + i
+          and added.text == @said[i].question
+          and db.saved_answer(id, @new_ids[i]) == @said[i].answer
+      }
+
+      invariant every key: (Text, Text) {
+        (key.0 == id and any i in 0..index { @new_ids[i] == key.1 })
+          or order.is_untouched(old db, db, key)
+      }
+
+      db.questions.insert((id, @new_ids[index]), Question {
+        position: last + 1 + index,
+        text: pair.question,
+      })
+
+      db.answers.insert((id, @new_ids[index]), Private(user.id, pair.answer))
     }
-
-    question_id = tx.new_id()
-    db.questions.insert((id, question_id), Question {
-      position: last + 1 + index,
-      text: pair.question,
-    })
-
-    db.answers.insert((id, question_id), Private(user.id, pair.answer))
-    new_ids.push(question_id)
   }
-
-  new_ids
 }
 
 fn last_position(db: State, id: Str) -> Int {

@@ -13,7 +13,7 @@ import ./labeling
 import ./rights
 import ./secrecy { look_alike, outcome }
 import ./state { State, Title }
-import ./transcript
+import ./transcript { Addition }
 
 // The replies are the same, and the states still look alike if the change is saved.
 fn same_effect<T, E>(
@@ -102,8 +102,8 @@ pub fn mutation_keeps_secrets(
 }
 
 // These make new ids or loop over rows, so only their replies are compared. transcript.stet claims
-// what the last three save.
-pub type Typing = start(Details) | add(Pair) | add_several(List<Pair>) | move(Text, Text?)
+// what the last two save.
+pub type Typing = start(Details) | add(Addition) | move(Text, Text?)
 
 pub fn typing_keeps_secrets(
   edit a: State,
@@ -123,13 +123,9 @@ pub fn typing_keeps_secrets(
       outcome(() => interviews.start(user, now, edit a, edit tx_a, id, details)),
       outcome(() => interviews.start(user, now, edit b, edit tx_b, id, details)),
     )
-    :add(pair) => same_outcome(
-      outcome(() => transcript.add(user, edit a, edit tx_a, id, pair)),
-      outcome(() => transcript.add(user, edit b, edit tx_b, id, pair)),
-    )
-    :add_several(said) => same_outcome(
-      outcome(() => transcript.add_several(user, edit a, edit tx_a, id, said)),
-      outcome(() => transcript.add_several(user, edit b, edit tx_b, id, said)),
+    :add(addition) => same_outcome(
+      outcome(() => addition.save(user, edit a, edit tx_a)),
+      outcome(() => addition.save(user, edit b, edit tx_b)),
     )
     :move(question_id, before_id) => same_outcome(
       outcome(() => transcript.move(user, edit a, id, question_id, before_id)),
