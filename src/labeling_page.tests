@@ -1,7 +1,7 @@
 // Labeling and overruling, through the page.
-import calls { Edit }
+import calls { Edit, Seen }
 import test_tabs { css }
-import server/scenarios { wait }
+import server/scenarios { becomes_true, wait }
 import ../share/kinds { Labels }
 import ../share/pairs { Pair }
 import ./main { play }
@@ -120,5 +120,37 @@ test "the interviewer is warned before a rewording removes a label" {
     expect tab.count(css(".pair-editor .warning")) == 0
     tab.type("Corrected question", "Was it good?")
     expect tab.has_text(css(".pair-editor .warning"), "removes its label")
+  })
+}
+
+test "a key doesn't relabel the first question when the one that it was meant for is removed" {
+  play(() => {
+    class = workshop()
+    (id, asked) = assigned_interview(class, said())
+    tab = class.bo.client.open_tab("/label/{id}")
+    tab.press("1")
+    class.ann.client.send(Server.transcript.remove(id, asked[1].id, Seen.of(said()[1])))
+    expect becomes_true(15s, () => not tab.is_visible("Warm?"))
+    tab.press("2")
+    expect labels_of(class, id) == [Labels { classmate: :open }, Labels {}]
+    expect tab.is_visible("That question has been removed.")
+    tab.press("4")
+    expect labels_of(class, id) == [Labels { classmate: :open }, Labels { classmate: :follow_up }]
+  })
+}
+
+test "a key is stopped once if its question was just reworded, as a button is" {
+  play(() => {
+    class = workshop()
+    (id, asked) = assigned_interview(class, said())
+    tab = class.bo.client.open_tab("/label/{id}")
+    rewording = Edit.of(said()[0], pair("Was it good?", "Herring and rye."))
+    _ = class.ann.client.send(Server.transcript.correct(id, asked[0].id, rewording))
+    expect becomes_true(15s, () => tab.is_visible("Was it good?"))
+    tab.press("1")
+    expect labels_of(class, id)[0] == Labels {}
+    expect tab.is_visible("That question has just been reworded. Read it again.")
+    tab.press("2")
+    expect labels_of(class, id) == [Labels { classmate: :yes_or_no }, Labels {}, Labels {}]
   })
 }
