@@ -4,9 +4,10 @@ import test_tabs { css }
 import server/scenarios { becomes_true, wait }
 import ../share/kinds { Labels }
 import ../share/pairs { Pair }
+import ./labeling
 import ./main { play }
 import ./transcript
-import ./workshop { assigned_interview, label, labels_of, overrule, pair, workshop }
+import ./workshop { assigned_interview, label, labels_of, overrule, pair, questions_of, workshop }
 
 with scenarios, test_tabs
 
@@ -152,5 +153,39 @@ test "a key is stopped once if its question was just reworded, as a button is" {
     expect tab.is_visible("That question has just been reworded. Read it again.")
     tab.press("2")
     expect labels_of(class, id) == [Labels { classmate: :yes_or_no }, Labels {}, Labels {}]
+  })
+}
+
+type Meddling = remove | reword | move_last | answer_again
+
+test "whatever the interviewer does meanwhile, a key labels only the wording that it was on" {
+  (meddling, changed, aimed) = (each(Meddling.all), each(0..3), each(0, 1))
+  set_time_limit(2m)
+  play(() => {
+    class = workshop()
+    (id, asked) = assigned_interview(class, said())
+    tab = class.bo.client.open_tab("/label/{id}")
+    for _ in 0..aimed { tab.press("down") }
+
+    (ann, question_id, was) = (copy class.ann.client, copy asked[changed].id, copy said()[changed])
+    _ = match meddling {
+      :remove => ann.post_call(Server.transcript.remove(id, question_id, Seen.of(was)))
+      :reword => ann.post_call(Server.transcript.correct(id, question_id, Edit.of(was, Pair {
+        ..was,
+        question: "Else?",
+      })))
+      :move_last => ann.post_call(Server.transcript.move(id, question_id, none))
+      :answer_again => ann.post_call(Server.transcript.correct(id, question_id, Edit.of(was, Pair {
+        ..was,
+        answer: "Else.",
+      })))
+    }
+
+    now_asked = questions_of(class, id)
+    expect becomes_true(15s, () => tab.texts(css(".to-label .speech")) == now_asked)
+    tab.press("3")
+    labeled =
+      class.bo.client.send(Server.labeling.sheet(id)).questions.filter(it => it.labels != Labels {})
+    expect labeled.map(it => it.text) == now_asked.filter(it => it == asked[aimed].text)
   })
 }
