@@ -2,6 +2,7 @@
 import calls { Seen }
 import icons { Icon }
 import widgets/shortcuts { Command }
+import widgets/toasts
 import ../../share/kinds { Kind }
 import ../../src/labeling { AskedQuestion }
 import ./kind_views { color_class, KindGuide, KindMark, KindName }
@@ -22,36 +23,51 @@ const commands: List<Command<Shortcut>> = [
 view LabelingScreen(id: Text) at "/label/{id}" in Shell {
   live sheet = await Server.labeling.sheet(id)
 
-  // The keys act on this question. It's kept by id, since the interviewer may move it meanwhile.
-  var current_id = @sheet.questions.first_where(it => it.labels.kind() is none)?.id else ""
-  live current = @sheet.questions.find_where(it => it.id == @current_id) else 0
+  // The keys act on this question. It's kept as it was when they came to it, since the interviewer
+  // may move, reword or remove it meanwhile.
+  var aimed_at: AskedQuestion? = @sheet.questions.get(first_to_label(@sheet.questions))
+  live current = @sheet.questions.find_where(it => it.id == @aimed_at?.id)
   var listener = shortcuts.Listener()
 
   // Someone who comes back to finish shouldn't have their keys act on a question out of sight.
   task resume {
-    if @current > 0 { Window.focus("question-{@current}") }
+    if @current is some(index) and index > 0 { Window.focus("question-{index}") }
   }
 
   fn go_to(index: Int) {
     question = @sheet.questions.get(index) else return
     Window.focus("question-{index}")
-    @current_id = question.id
+    @aimed_at = question
   }
 
   fn run(shortcut: Shortcut) {
-    match shortcut {
-      :next => go_to(@current + 1)
-      :previous => go_to(@current - 1)
-      :choose(kind) => {
-        question = @sheet.questions.get(@current) else return
-        if question.labels.instructor is none {
-          // allow(unchecked-edit): The keys move on to each question just before it's read.
-          Server.labeling.label(question.id, id, Seen.of(question.text), kind)
-        }
-
-        go_to(@current + 1)
-      }
+    index = @current else {
+      if @aimed_at is not none { toasts.show("That question has been removed.") }
+      go_to(first_to_label(@sheet.questions))
+      return
     }
+
+    match shortcut {
+      :next => go_to(index + 1)
+      :previous => go_to(index - 1)
+      :choose(kind) => choose(index, kind)
+    }
+  }
+
+  fn choose(index: Int, kind: Kind) {
+    question = copy @sheet.questions[index]
+    if question.text != @aimed_at?.text {
+      toasts.show("That question has just been reworded. Read it again.")
+      go_to(index)
+      return
+    }
+
+    if question.labels.instructor is none {
+      // allow(unchecked-edit): The test above stops a key once, as `deciding_on` does a button.
+      Server.labeling.label(question.id, id, Seen.of(question.text), kind)
+    }
+
+    go_to(index + 1)
   }
 
   <div
@@ -74,7 +90,7 @@ view LabelingScreen(id: Text) at "/label/{id}" in Shell {
             id="question-{index}"
             tabindex="-1"
             aria-current={if index == @current { "step" }}
-            on.focusin={@current_id = question.id}
+            on.focusin={@aimed_at = question}
           >
             <span class="question-number">{index + 1}</span>
             <Speech text={question.text}/>
@@ -88,6 +104,10 @@ view LabelingScreen(id: Text) at "/label/{id}" in Shell {
       <KindGuide/>
     </aside>
   </div>
+}
+
+fn first_to_label(questions: [AskedQuestion]) -> Int {
+  questions.find_where(it => it.labels.kind() is none) else 0
 }
 
 // A label isn't awaited, so the choice shows at once. It goes back if the server refuses it.
