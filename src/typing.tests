@@ -131,3 +131,29 @@ test "the Yiddish letters are typed at the caret, in the field that was used las
     expect tab.texts(css(".exchange .speech")) == ["נו", "יאָ"]
   })
 }
+
+test "a half-typed question and answer are still in their fields after a reload" {
+  play(() => {
+    class = workshop()
+    tab = class.ann.client.open_tab("/interviews/{new_interview(class)}")
+    tab.type("Question 1", "Where?")
+    tab.type("Answer", "In Vilne, at")
+    tab.reload()
+    expect tab.value("Question 1") == "Where?" and tab.value("Answer") == "In Vilne, at"
+  })
+}
+
+test "someone with only a keyboard can type a Yiddish letter into the question" {
+  play(() => {
+    class = workshop()
+    tab = class.ann.client.open_tab("/interviews/{new_interview(class)}")
+    tab.click("Yiddish letters")
+    tab.focus("Question 1")
+    for _ in 0..3 {
+      if tab.count(css(".keys button:focus")) == 0 { tab.press("tab") }
+    }
+
+    tab.press("enter")
+    expect tab.value("Question 1") == "א" and tab.value("Answer") == ""
+  })
+}
