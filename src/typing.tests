@@ -132,28 +132,37 @@ test "the Yiddish letters are typed at the caret, in the field that was used las
   })
 }
 
-test "a half-typed question and answer are still in their fields after a reload" {
+test "a half-typed question and answer are still in their fields on coming back" {
   play(() => {
     class = workshop()
     tab = class.ann.client.open_tab("/interviews/{new_interview(class)}")
-    tab.type("Question 1", "Where?")
-    tab.type("Answer", "In Vilne, at")
-    tab.reload()
-    expect tab.value("Question 1") == "Where?" and tab.value("Answer") == "In Vilne, at"
+    typed = [("Question 1", "Where?"), ("Answer", "In Vilne, at")]
+    for at in each([0, 1], [1, 0]) { tab.type(typed[at].0, typed[at].1) }
+    if each(true, false) {
+      tab.reload()
+    } else {
+      tab.click("Home")
+      tab.back()
+    }
+
+    expect typed.all(((field, text)) => tab.value(field) == text)
   })
 }
 
-test "someone with only a keyboard can type a Yiddish letter into the question" {
+test "someone with only a keyboard can type a Yiddish letter into each field" {
+  fields = ["Question 2", "Answer", "Corrected question", "Corrected answer"]
+  field = each(fields)
   play(() => {
     class = workshop()
-    tab = class.ann.client.open_tab("/interviews/{new_interview(class)}")
+    tab = class.ann.client.open_tab("/interviews/{new_interview(class, [pair("Who?", "Me.")])}")
     tab.click("Yiddish letters")
-    tab.focus("Question 1")
+    tab.click("Correct question 1")
+    tab.focus(field)
     for _ in 0..3 {
       if tab.count(css(".keys button:focus")) == 0 { tab.press("tab") }
     }
 
     tab.press("enter")
-    expect tab.value("Question 1") == "א" and tab.value("Answer") == ""
+    expect fields.filter(it => tab.value(it).contains("א")) == [field]
   })
 }
