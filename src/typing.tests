@@ -118,15 +118,15 @@ test "a paste with notes in its marks gives the labeler only the questions" {
   })
 }
 
-test "the Yiddish letters are typed at the caret, in the field that was used last" {
+test "the Yiddish letters are typed at the caret, in the field that they stand under" {
   play(() => {
     class = workshop()
     id = new_interview(class)
     tab = class.ann.client.open_tab("/interviews/{id}")
     tab.click("Yiddish letters")
-    for letter in ["נ", "ו"] { tab.click(letter) }
+    for letter in ["נ", "ו"] { tab.click(css("label + .keys button", text: letter)) }
     tab.type("Answer", "י")
-    tab.click("אָ")
+    tab.click(css(".answer-hint + .keys button", text: "אָ"))
     tab.click("Add to the transcript")
     expect tab.texts(css(".exchange .speech")) == ["נו", "יאָ"]
   })

@@ -6,7 +6,7 @@ import ../../share/words
 import ../../share/exchanges { Exchange }
 import ./layout { FormButtons }
 import ./speech
-import ./yiddish_keys { YiddishKeys }
+import ./yiddish_keys { YiddishKeys, YiddishKeysButton }
 import ../../src/transcript
 
 pub view NewPairForm(interview_id: Str, number: Int) {
@@ -73,8 +73,6 @@ view PairFields(
   edit draft: Draft<Pair>,
   has_focus: Bool = false,
 ) {
-  var last_field = "question"
-
   <div>
     <label>
       {question_label}
@@ -85,10 +83,10 @@ view PairFields(
         value={edit @draft.question}
         required
         autofocus={has_focus}
-        on.focus={@last_field = "question"}
         on.keydown.enter.prevent={Window.focus("answer-{id}")}
       ></textarea>
     </label>
+    <YiddishKeys field_id="question-{id}" field_label={question_label}/>
   </div>
   <div>
     <label>
@@ -98,7 +96,6 @@ view PairFields(
         class="speech answer"
         dir="auto"
         value={edit @draft.answer}
-        on.focus={@last_field = "answer"}
         required
       ></textarea>
     </label>
@@ -106,6 +103,7 @@ view PairFields(
       <output>{speech.word_count(words.count(@draft.answer.text()))}</output>
       <span>"Notes in square brackets, such as [laughs], aren't counted."</span>
     </small>
+    <YiddishKeys field_id="answer-{id}" field_label={answer_label}/>
   </div>
-  <YiddishKeys field_id="{@last_field}-{id}"/>
+  <YiddishKeysButton/>
 }

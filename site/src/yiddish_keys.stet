@@ -10,9 +10,8 @@ const letters: List<Text> = [
 // This is shared, so that the keys stay open from one form to the next.
 var is_open = false
 
-// `field_id` is the field that the letters are typed into.
-pub view YiddishKeys(field_id: Str) {
-  <div class="yiddish-keys">
+pub view YiddishKeysButton() {
+  <div>
     <button
       type="button"
       class="ghost small"
@@ -22,16 +21,20 @@ pub view YiddishKeys(field_id: Str) {
       <Icon name={icons.keyboard}/>
       "Yiddish letters"
     </button>
-    if @is_open {
-      <div class="keys" role="group" aria-label="Alef-beys" lang="yi" dir="rtl">
-        for letter in letters {
-          <button type="button" on.mousedown.prevent={} on.click={type_into(field_id, letter)}>
-            {letter}
-          </button>
-        }
-      </div>
-    }
   </div>
+}
+
+// Each field has its own keys just after it, so that Tab reaches them without passing another.
+pub view YiddishKeys(field_id: Str, field_label: Str) {
+  if @is_open {
+    <div class="keys" role="group" aria-label="Alef-beys for {field_label}" lang="yi" dir="rtl">
+      for letter in letters {
+        <button type="button" on.mousedown.prevent={} on.click={type_into(field_id, letter)}>
+          {letter}
+        </button>
+      }
+    </div>
+  }
 }
 
 // The browser's own command puts the letter at the caret, and lets Undo take it out again.
