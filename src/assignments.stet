@@ -31,6 +31,15 @@ export mutation hand_in(user: User, edit db: State, id: Text) {
 
 // With no `labeler_id`, this takes the interview away from whoever has it.
 export mutation assign(user: User, edit db: State, id: Text, labeler_id: Text?) {
+  // The questions go to the classmate who was chosen, and no other interview changes hands.
+  claim if succeeds {
+    db.interviews.row(id) is some(held) and held.labeler_id == labeler_id
+  }
+
+  claim every other: Text {
+    other == id or identical(db.interviews.row(other), (old db).interviews.row(other))
+  }
+
   set_labeler(edit db, user, id, labeler_id)
 }
 
@@ -66,12 +75,11 @@ pub spec fn is_waiting(db: State, id: Str) -> Bool {
 
 // Finds a labeler for each interview that needs one. Returns how many it found.
 export mutation share_out(user: User, edit db: State, class_id: Text) -> Int {
+  claim every id: Text { is_shared_safely(old db, db, id) }
+
   var found = 0
   for id in access.class_interview_ids(db, user, class_id) {
-    // This loop deletes no interview.
-    invariant every key: Text {
-      if (old db).interviews.row(key) is not none { db.interviews.row(key) is not none }
-    }
+    invariant every key: Text { is_shared_safely(old db, db, key) }
 
     if not needs_labeler(db, user, id) { continue }
     saved = access.interview(db, user, id, :assign)
@@ -81,6 +89,18 @@ export mutation share_out(user: User, edit db: State, class_id: Text) -> Int {
   }
 
   found
+}
+
+// The instructor's own choice stands, and nobody who heard the answers has been picked.
+spec fn is_shared_safely(before: State, after: State, id: Str) -> Bool {
+  was = before.interviews.row(id) else return true
+  after.interviews.row(id) is some(held)
+    and held.interviewer_id == was.interviewer_id
+    and held.narrator_id == was.narrator_id
+    and (held.labeler_id == was.labeler_id
+      or (was.labeler_id is none
+        and held.labeler_id != was.interviewer_id
+        and held.labeler_id != was.narrator_id))
 }
 
 data Workload { student_id: Text, assigned: Int }

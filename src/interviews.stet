@@ -7,6 +7,7 @@ import ../share/findings { Measure }
 import ../share/words
 import ./access
 import ./account
+import ./order
 import ./rights
 import ./state { Interview, State, Title }
 import ./transcript
@@ -122,6 +123,17 @@ export mutation update(
 }
 
 export mutation delete(user: User, edit db: State, seen: Seen<Outline>) {
+  claim if succeeds { db.interviews.row(seen.value.id) is none }
+
+  // No other interview loses anything.
+  claim every other: Text {
+    other == seen.value.id or identical(db.interviews.row(other), (old db).interviews.row(other))
+  }
+
+  claim every key: (Text, Text) {
+    key.0 == seen.value.id or order.is_untouched(old db, db, key)
+  }
+
   id = seen.value.id
   title = access.interview(db, user, id, :write).title
   seen.check_unchanged(Outline { id, title, question_count: db.questions.count_under(id) })
