@@ -4,15 +4,20 @@
 The brief leaves these open. Each has the answer that the app gives today.
 
 - **Does an unlabeled question belong to a run without a follow-up?** It might turn out to be a follow-up, so it ends the run. The run that's pointed out can only grow as the rest are labeled. Of two equally long runs, the earlier is shown.
-- **What is a word?** Whatever stands between spaces or long dashes (—) and has a letter or a digit in it. So בית־מדרש, ס'איז and well-known are one word each. A transcriber's note in square brackets, such as [laughs], isn't counted.
-- **May the person who was interviewed label the questions?** They know the answers, so the instructor is warned, and sharing out never picks them. The instructor may still choose them, since a class of two has nobody else.
+- **What is a word?** Whatever stands between spaces or long dashes (—) and has a letter or a digit in it. So בית־מדרש, ס'איז and well-known are one word each. A transcriber's note in square brackets, such as [laughs], isn't counted, and stands for a space. So grand[m]other is two words, while no--never and no...never are one.
+- **May the person who was interviewed label the questions?** They know the answers, so the instructor is warned, and sharing out never picks them. The instructor may still choose them, since a class of two has nobody else. Nobody is warned if the interviewer later names the labeler as the narrator, and a new interview's form suggests the first classmate, who may be the wrong one.
 - **May a pasted question take several lines?** No, the paste is refused. A second line can't be told from an answer whose mark wasn't understood, such as `Cy:` or `A.`, and the labeler would read it. An answer may take any number of lines.
+- **Should a paste be shown as pairs before it's added?** Only the number of questions is shown, and a mark that isn't understood goes unnoticed in two places. `Q: Where? Cy: In Vilne.` is one question, which the labeler reads, if an `A:` line follows. Lines marked `Q.` and `A.` after an answer are counted as part of it.
+- **Should handing in lock an interview?** It locks nothing, and the instructor may assign a labeler earlier. So the interviewer can remove the instructor's label without a trace, by rewording a question and wording it back. A labeler who watches the questions arrive can also guess which answers were long.
+- **May a labeler know when an interview was started?** Its id shows that, and it's often the day of the interview. A question that an earlier release saved also shows in its id when it was typed. Hiding either means converting the saved data.
+- **Should a student's interviews be limited, or may an instructor delete one?** Neither is so today. The class's screen counts every answer each time it's drawn, so one student can slow it for good, by about a second for every twenty of the largest interviews, and can fill the server's memory. Removing them doesn't help, since they keep their interviews and can add to them.
+- **Should sharing out pass over a disabled account?** It doesn't. The account stays in its classes until the instructor removes it, nothing tells them that it's disabled, and its interviews wait as "Being labeled".
 - **Who reads a class's answers when its instructor leaves?** Only each interviewer. A class can't be handed to another instructor.
 
 ## Rules that must always hold
 Who may see what:
 - An answer is seen only by its interviewer and by the instructor of that class. The same goes for its length, and for every chart and figure that's made from it. The person who was interviewed, other instructors and admins don't see it.
-- A labeler sees only the questions of the interviews that they're assigned, with the labels on them. They don't see the title, the date or who took part.
+- A labeler sees only the questions of the interviews that they're assigned, with the labels on them. They don't see the title, the date or who took part, and a new question's id doesn't show when it was typed.
 - A pasted question holds only the one line that was marked as that question.
 - Only a class's instructor sees its join code, its list of interviews and its figures. Its students see each other's names.
 
@@ -42,13 +47,13 @@ The figures:
 - An instructor who is made a student again loses their classes, and the answers in them, until they get the role back.
 - Removing a student ends their labeling in that class and replaces its join code. They keep their own interviews, and the instructor still sees those.
 - An interview has at most 300 questions. A question has up to 1,000 characters and an answer up to 20,000. An answer can't be blank, so a silence is typed as [silence], which is 0 words.
-- Handing in tells the instructor that an interview is ready. It locks nothing, and the instructor may assign a labeler earlier.
+- Handing in tells the instructor that an interview is ready.
 - Rewording a question removes both of its labels. Changing its answer or its place keeps them.
+- A labeler's key or button is stopped once if its question has just been reworded, and a key if it has been removed.
 - A new labeler takes over the labels that are there. A labeler can't change a question that the instructor has labeled.
 - The median of an even number of answers is halfway between the middle two.
 - An interview can't be dated later than tomorrow in UTC. Its narrator is a classmate, or else someone outside the class.
 - Sharing out gives each interview that's handed in, has no labeler and has an unlabeled question to the classmate with the fewest assigned, leaving out its interviewer and narrator.
-- A disabled account stays in its classes, and can be assigned, until the instructor removes it.
 - The figures across several interviews pool all their labeled answers, and aren't a median of medians.
-- A pasted transcript is added whole or not at all. It's refused if an answer's mark stands inside a question, as in `Q: Where? A: In Vilne.`
-- One note may stand in a pasted mark, as in `A [sighs]:` or `A (sighs):`. It's kept, in square brackets, at the start of what was said.
+- A pasted transcript is added whole or not at all. It's refused if it's over 2 MB, if either mark stands inside a question, as in `Q: Where? A: In Vilne.`, or if both stand inside an answer. In mid-sentence, the words answer, question and פֿראַגע aren't marks.
+- One note may stand in a pasted mark, as in `A [sighs]:`, `A (sighs):` or `A [0:09]:`. It's kept, in square brackets, at the start of what was said.

@@ -25,9 +25,9 @@ Of every change that the server can make (src/rules.stet). These are also checke
 
 Of secrets (src/secrecy.stet and src/write_secrecy.stet). An interview's answers, title, date, narrator and interviewer are secret from all but its interviewer and its instructor. A class's join code is secret from all but its instructor.
 - No reply or refusal of the exports that are listed there depends on what's secret from its caller, so none gives away an answer's length either. That's all the queries and mutations about classes, interviews and labels, apart from starting a class, removing a student, and sharing out by the class's own instructor. Joining does tell whether a code is right.
-- Those mutations copy no secret to where their caller may look. For starting an interview, and for adding and moving questions, that proof compares only the replies.
+- Those mutations copy no secret to where their caller may look. For starting an interview, and for adding and moving questions, that proof compares only the replies. It doesn't cover an interviewer's own change copying a secret to where a labeler may look, though a question is proved to be saved as it was given.
 - Only six exports can read a saved answer, and each is in those lists. The compiler refuses any way to an answer that doesn't go through one of them (src/main.stet), and the three above and those for accounts don't call them.
-- The proofs stop at what an export returns. They don't cover timing, the log, or a new export that gives away a title or a code, which is left to src/access.tests.
+- The proofs stop at what an export returns, and take the questions and all ids as known to everyone. That a new question's id doesn't show when it was typed is only tested. They don't cover timing, the log, or a new export that gives away a title or a code, which is left to src/access.tests.
 
 Of who gets a reply (src/access.stet and the queries):
 - An interview's interviewer and its instructor can read it, and nobody else can. A class's instructor, and nobody else, gets its code and its list of interviews.
@@ -35,9 +35,13 @@ Of who gets a reply (src/access.stet and the queries):
 
 Of the questions (src/transcript.stet and src/labeling.stet), whenever the change is accepted:
 - New questions come last, in the order given, each with its own answer. A moved one lands where it was put. Adding, moving, correcting or removing one keeps the others as they were, and in order.
-- A label or an overruling is saved as it was given, on the wording that was seen, and an overruling keeps the classmate's label.
+- A label or an overruling is saved as it was given, on the wording that was seen, and an overruling keeps the classmate's label. Which wording the page says was seen is only tested.
 
-Of pasting (share/pasting.stet): each question is the text of one line that's marked as a question, or that stands under such a mark, and no other line is added to it. Recognizing a mark is only tested, and so is refusing an answer that's on its question's own line. An answer that's typed there with no mark can't be noticed.
+Of whole interviews (src/assignments.stet and src/interviews.stet):
+- An assignment saves the labeler who was chosen, and changes no other interview. Deleting an interview leaves every other as it was.
+- Sharing out never picks an interview's interviewer or narrator, and never replaces a labeler.
+
+Of pasting (share/pasting.stet): each question is the text of one line that's marked as a question, or that stands under such a mark, and no other line is added to it. Recognizing a mark is only tested, and so is refusing lines that were run together. An answer on its question's line with no mark, or with one that isn't understood, may go unnoticed. Nothing is proved of a pasted answer.
 
 Of the figures (src/interviews.stet, share/exchanges.stet and share/findings.stet):
 - The list that they're worked out from has each saved question once and in order, with the length of its own answer and the label that counts, which is the instructor's if there is one. The server and the page build it with the same function. Counting the words is only tested.
@@ -50,7 +54,7 @@ Of the figures (src/interviews.stet, share/exchanges.stet and share/findings.ste
 - At a start, on rows that another release saved: that labelers are classmates, that each question has an answer and an interview, and that no two share a place.
 
 ## What's only tested
-Counting words, the limit of 300 questions, accounts, and everything on the page, including the charts and which kinds are named as longest and shortest. So is sharing out, though it's proved that the choice of a labeler passes over the interviewer and the narrator. So is that a change which is allowed is accepted, for which src/model.tests compares the server with a plain list on generated steps.
+Counting words, the limit of 300 questions, accounts, and everything on the page, including the charts and which kinds are named as longest and shortest. So is that sharing out finds a labeler, and picks the least busy. So is that a change which is allowed is accepted, for which src/model.tests compares the server with a plain list on generated steps.
 
 src/access.tests plays scenes twice with a secret changed, and tries every route as an outsider. Other tests read back each figure, and try stale screens, races, lost replies and crashes. test/largest.py puts the largest interview through the built server. The Yiddish examples haven't been read by a native speaker.
 
