@@ -7,7 +7,6 @@ The brief leaves these open. Each has the answer that the app gives today.
 - **What is a word?** Whatever stands between spaces or long dashes (—) and has a letter or a digit in it. So בית־מדרש, ס'איז and well-known are one word each. A transcriber's note in square brackets, such as [laughs], isn't counted, and stands for a space. So grand[m]other is two words, while no--never and no...never are one.
 - **May the person who was interviewed label the questions?** They know the answers, so the instructor is warned, and sharing out never picks them. The instructor may still choose them, since a class of two has nobody else. Nobody is warned if the interviewer later names the labeler as the narrator, and a new interview's form suggests the first classmate, who may be the wrong one.
 - **May a pasted question take several lines?** No, the paste is refused. A second line can't be told from an answer whose mark wasn't understood, such as `Cy:` or `A.`, and the labeler would read it. An answer may take any number of lines.
-- **Should a paste be shown as pairs before it's added?** Only the number of questions is shown, and a mark that isn't understood goes unnoticed in two places. `Q: Where? Cy: In Vilne.` is one question, which the labeler reads, if an `A:` line follows. Lines marked `Q.` and `A.` after an answer are counted as part of it.
 - **Should handing in lock an interview?** It locks nothing, and the instructor may assign a labeler earlier. So the interviewer can remove the instructor's label without a trace, by rewording a question and wording it back. A labeler who watches the questions arrive can also guess which answers were long.
 - **May a labeler know when an interview was started?** Its id shows that, and it's often the day of the interview. A question that an earlier release saved also shows in its id when it was typed. Hiding either means converting the saved data.
 - **Should a student's interviews be limited, or may an instructor delete one?** Neither is so today. The class's screen counts every answer each time it's drawn, so one student can slow it for good, by about a second for every twenty of the largest interviews, and can fill the server's memory. Removing them doesn't help, since they keep their interviews and can add to them.
@@ -19,6 +18,7 @@ Who may see what:
 - An answer is seen only by its interviewer and by the instructor of that class. The same goes for its length, and for every chart and figure that's made from it. The person who was interviewed, other instructors and admins don't see it.
 - A labeler sees only the questions of the interviews that they're assigned, with the labels on them. They don't see the title, the date or who took part, and a new question's id doesn't show when it was typed.
 - A pasted question holds only the one line that was marked as that question.
+- What a paste adds is exactly what its preview showed.
 - Only a class's instructor sees its join code, its list of interviews and its figures. Its students see each other's names.
 
 Who may do what:
@@ -55,5 +55,6 @@ The figures:
 - An interview can't be dated later than tomorrow in UTC. Its narrator is a classmate, or else someone outside the class.
 - Sharing out gives each interview that's handed in, has no labeler and has an unlabeled question to the classmate with the fewest assigned, leaving out its interviewer and narrator.
 - The figures across several interviews pool all their labeled answers, and aren't a median of medians.
-- A pasted transcript is added whole or not at all. It's refused if it's over 2 MB, if either mark stands inside a question, as in `Q: Where? A: In Vilne.`, or if both stand inside an answer. In mid-sentence, the words answer, question and פֿראַגע aren't marks.
+- A paste is previewed as its pairs, numbered as they will be, with each answer's word count. One that's refused shows its problem and no pairs.
+- A pasted transcript is added whole or not at all. It's refused if either mark stands inside a question, as in `Q: Where? A: In Vilne.`, or if both stand inside an answer. In mid-sentence, the words answer, question and פֿראַגע aren't marks.
 - One note may stand in a pasted mark, as in `A [sighs]:`, `A (sighs):` or `A [0:09]:`. It's kept, in square brackets, at the start of what was said.

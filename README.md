@@ -12,6 +12,10 @@ That serves it at http://127.0.0.1:8081, and needs Node 22.15 or later. Sign in 
     stet test --thorough --scripts     # runs every test, and needs Chromium and Python 3
     stet accept                        # records the saved types, after they change
 
+## Limits
+- A paste can't tell a mark that it doesn't know from speech. `Q: Where? Cy: In Vilne.` is one question, which the labeler will read, and lines marked `Q.` and `A.` after an answer are part of it. The preview shows both, and it's up to the student to notice.
+- A paste may be up to 2 MB, and may bring its interview up to 300 questions.
+
 ## What's proved
 The proofs take Stet's store and sign-in as given, and say nothing of a call that panics.
 
@@ -41,7 +45,7 @@ Of whole interviews (src/assignments.stet and src/interviews.stet):
 - An assignment saves the labeler who was chosen, and changes no other interview. Deleting an interview leaves every other as it was.
 - Sharing out never picks an interview's interviewer or narrator, and never replaces a labeler.
 
-Of pasting (share/pasting.stet): each question is the text of one line that's marked as a question, or that stands under such a mark, and no other line is added to it. Recognizing a mark is only tested, and so is refusing lines that were run together. An answer on its question's line with no mark, or with one that isn't understood, may go unnoticed. Nothing is proved of a pasted answer.
+Of pasting (share/pasting.stet): each question is the text of one line that's marked as a question, or that stands under such a mark, and no other line is added to it. Recognizing a mark is only tested, and so is refusing lines that were run together. Nothing is proved of a pasted answer, and that the page sends just what its preview showed is only tested.
 
 Of the figures (src/interviews.stet, share/exchanges.stet and share/findings.stet):
 - The list that they're worked out from has each saved question once and in order, with the length of its own answer and the label that counts, which is the instructor's if there is one. The server and the page build it with the same function. Counting the words is only tested.

@@ -22,14 +22,24 @@ textarea.answer { min-height: 7rem; max-height: 60vh }
 .keys button { width: 2.4rem; height: 2.4rem; padding: 0; font-family: var(--font-story); font-size: 1.3rem; font-weight: 400 }
 
 dialog.roomy { width: 44rem }
-dialog.roomy form { max-width: none }
-textarea.pasted { min-height: 14rem; max-height: 45vh; unicode-bidi: plaintext }
 .reordered { flex: 1 }
+
+/* The text and its preview each scroll by themselves, so that the buttons stay in reach. */
+dialog.paste { width: 64rem }
+dialog.paste form { display: grid; grid-template: auto minmax(0, 1fr) auto / repeat(2, minmax(0, 1fr)); gap: 1rem 2rem; height: clamp(26rem, 100dvh - 8rem, 44rem); max-width: none }
+dialog.paste form > :not(.stack) { grid-column: 1 / -1 }
+dialog.paste .stack { display: flex; flex-direction: column; gap: .5rem; min-height: 0 }
+dialog.paste [role=status] { font-weight: 600 }
+textarea.pasted { flex: 1; min-height: 0; max-height: none; field-sizing: fixed; resize: none; unicode-bidi: plaintext }
+.preview { flex: 1; min-height: 0; margin: 0; padding: 0; overflow-y: auto; list-style: none }
+.preview li[dir] { display: grid; grid-template-columns: 1.75rem minmax(0, 1fr); gap: .75rem; margin: 0; padding: .6rem .25rem; border-top: 1px solid var(--border) }
 
 @media (max-width: 44rem) {
   .exchange { grid-template-columns: 1.25rem minmax(0, 1fr); column-gap: .75rem }
   .margin { grid-column: 2; flex-flow: row wrap; align-items: center; gap: .3rem .75rem }
   .tools { margin-inline-start: auto }
+  dialog.paste form { grid-template: auto minmax(0, 2fr) minmax(0, 3fr) auto / minmax(0, 1fr); gap: .75rem; height: max(36rem, 100dvh - 6rem) }
+  dialog.paste .muted { font-size: .85rem }
 }
 
 @media print { .composer, .tools, .transcript-toolbar { display: none } }
