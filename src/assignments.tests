@@ -1,4 +1,4 @@
-import calls { Seen }
+import calls { Edit, Seen }
 import tasks
 import test_tabs { css }
 import server/scenarios { becomes_true }
@@ -8,7 +8,7 @@ import ./interviews
 import ./labeling
 import ./main { play }
 import ./transcript
-import ./workshop { details, new_interview, pair, Person, workshop, Workshop }
+import ./workshop { add_di, details, new_interview, pair, Person, workshop, Workshop }
 
 with scenarios
 
@@ -140,5 +140,21 @@ test "a student who is assigned and removed at the same moment doesn't end up a 
     })
 
     expect labelers(class) == [""]
+  })
+}
+
+test "the instructor is warned when the labeler is later named as the narrator" with test_tabs {
+  play(() => {
+    class = workshop()
+    (di, id) = (add_di(class), new_interview(class))
+    class.rivke.client.send(Server.assignments.assign(id, di.id))
+    renaming = Edit.of(details(class.cy.id), details(di.id))
+    _ = class.ann.client.send(Server.interviews.update(id, renaming))
+
+    desk = class.rivke.client.open_tab(each("/classes/{class.id}", "/interviews/{id}"))
+    expect labelers(class) == ["di"] and desk.is_visible("knows the answers")
+    desk.click("Labeler of The kitchen")
+    desk.click(css("[role=menu] bdi", text: "bo"))
+    expect labelers(class) == ["bo"] and not desk.is_visible("knows the answers")
   })
 }

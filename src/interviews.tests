@@ -32,6 +32,22 @@ test "a student starts an interview, corrects its details and deletes it" with t
   })
 }
 
+test "a new interview isn't started until its narrator has been chosen" with test_tabs {
+  play(() => {
+    ann = workshop().ann.client
+    tab = ann.open_tab("/")
+    tab.click("New interview")
+    tab.type("Title", "The kitchen")
+    tab.click("Start typing")
+    expect ann.send(Server.interviews.mine()).is_empty()
+    expect tab.is_visible("Choose who you interviewed.")
+
+    tab.type("Who did you interview?", "Someone outside the class")
+    tab.click("Start typing")
+    expect tab.has_text(css(".byline"), "ann interviewed someone outside the class")
+  })
+}
+
 test "an interview can't be dated in the future, and what was typed stays" with test_tabs {
   play(() => {
     tab = workshop().ann.client.open_tab("/")

@@ -41,6 +41,11 @@ pub fn student(name: Str, join_code: Str) -> Person {
   Person { client, id }
 }
 
+// For a scene that needs a fourth student.
+pub fn add_di(class: Workshop) -> Person {
+  student("di", class.rivke.client.send(Server.classes.overview(class.id)).join_code)
+}
+
 pub fn details(narrator_id: Text?) -> Details {
   Details { title: "The kitchen", narrator_id, held_on: time.date(Clock.now()) }
 }
