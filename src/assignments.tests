@@ -158,3 +158,22 @@ test "the instructor is warned when the labeler is later named as the narrator" 
     expect labelers(class) == ["bo"] and not desk.is_visible("knows the answers")
   })
 }
+
+test "the warning shows just when the labeler is the narrator, whichever was chosen last"
+    with test_tabs {
+  (narrator, labeler, is_narrator_last) = (each(0..3), each(0..3), each(true, false))
+  play(() => {
+    class = workshop()
+    (id, choices) = (new_interview(class), [none, some(class.bo.id), some(class.cy.id)])
+    assign = Server.assignments.assign(id, choices[labeler])
+    if is_narrator_last { class.rivke.client.send(assign) }
+    renaming = Edit.of(details(class.cy.id), details(choices[narrator]))
+    _ = class.ann.client.send(Server.interviews.update(id, renaming))
+    if not is_narrator_last { class.rivke.client.send(assign) }
+
+    for address in ["/classes/{class.id}", "/interviews/{id}"] {
+      expect class.rivke.client.open_tab(address).is_visible("knows the answers")
+        == (narrator == labeler and choices[labeler] is not none)
+    }
+  })
+}

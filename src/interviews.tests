@@ -1,7 +1,8 @@
 import test_tabs { css }
-import server/scenarios
+import server/scenarios { wait }
 import ./account { joined, signed_in }
 import ./classes
+import ./enrollment
 import ./main { play }
 import ./workshop { details, instructor, new_interview, pair, workshop }
 
@@ -45,6 +46,40 @@ test "a new interview isn't started until its narrator has been chosen" with tes
     tab.type("Who did you interview?", "Someone outside the class")
     tab.click("Start typing")
     expect tab.has_text(css(".byline"), "ann interviewed someone outside the class")
+  })
+}
+
+type Meanwhile = nothing | other_class | bo_leaves
+
+test "whatever happens to the form, the narrator that's saved is one that the student chose"
+    with test_tabs {
+  meanwhile = each(Meanwhile.all)
+  chosen = each("", "bo", "cy", "Someone outside the class")
+  play(() => {
+    class = workshop()
+    (ann, rivke) = (copy class.ann.client, copy class.rivke.client)
+    other = rivke.send(Server.classes.start("Summer workshop"))
+    code = copy rivke.send(Server.classes.overview(other)).join_code
+    for member in [copy ann, copy class.bo.client] { member.send(Server.enrollment.join(code)) }
+
+    tab = ann.open_tab("/")
+    tab.click("New interview")
+    tab.type("Title", "The kitchen")
+    tab.type("Class", "Spring workshop")
+    if chosen != "" { tab.type("Who did you interview?", chosen) }
+    match meanwhile {
+      :nothing => {}
+      :other_class => tab.type("Class", "Summer workshop")
+      :bo_leaves => rivke.send(Server.classes.remove_student(class.id, class.bo.id))
+    }
+
+    wait(15s)
+    tab.click("Start typing")
+    is_void =
+      chosen == "" or meanwhile is :other_class or (meanwhile is :bo_leaves and chosen == "bo")
+    saved =
+      ann.send(Server.interviews.mine()).map(it => it.narrator else "Someone outside the class")
+    expect if is_void { saved.is_empty() } else { saved == [chosen] }
   })
 }
 
