@@ -5,7 +5,6 @@ The brief leaves these open. Each has the answer that the app gives today.
 
 - **Does an unlabeled question belong to a run without a follow-up?** It might turn out to be a follow-up, so it ends the run. The run that's pointed out can only grow as the rest are labeled. Of two equally long runs, the earlier is shown.
 - **What is a word?** Whatever stands between spaces or long dashes (—) and has a letter or a digit in it. So בית־מדרש, ס'איז and well-known are one word each. A transcriber's note in square brackets, such as [laughs], isn't counted, and stands for a space. So grand[m]other is two words, while no--never and no...never are one.
-- **May the person who was interviewed label the questions?** They know the answers, so the instructor is warned, and sharing out never picks them. The instructor may still choose them, since a class of two has nobody else. Nobody is warned if the interviewer later names the labeler as the narrator, and a new interview's form suggests the first classmate, who may be the wrong one.
 - **May a pasted question take several lines?** No, the paste is refused. A second line can't be told from an answer whose mark wasn't understood, such as `Cy:` or `A.`, and the labeler would read it. An answer may take any number of lines.
 - **Should handing in lock an interview?** It locks nothing, and the instructor may assign a labeler earlier. So the interviewer can remove the instructor's label without a trace, by rewording a question and wording it back. A labeler who watches the questions arrive can also guess which answers were long.
 - **May a labeler know when an interview was started?** Its id shows that, and it's often the day of the interview. A question that an earlier release saved also shows in its id when it was typed. Hiding either means converting the saved data.
@@ -52,7 +51,8 @@ The figures:
 - A labeler's key or button is stopped once if its question has just been reworded, and a key if it has been removed.
 - A new labeler takes over the labels that are there. A labeler can't change a question that the instructor has labeled.
 - The median of an even number of answers is halfway between the middle two.
-- An interview can't be dated later than tomorrow in UTC. Its narrator is a classmate, or else someone outside the class.
+- An interview can't be dated later than tomorrow in UTC. Its narrator is a classmate, or else someone outside the class, and a new interview's form starts with neither chosen.
+- The instructor may choose the narrator as labeler, since a class of two has nobody else. Whenever the labeler is the narrator, the instructor sees "knows the answers" beside them, in the class's table and on the interview.
 - Sharing out gives each interview that's handed in, has no labeler and has an unlabeled question to the classmate with the fewest assigned, leaving out its interviewer and narrator.
 - The figures across several interviews pool all their labeled answers, and aren't a median of medians.
 - A paste is previewed as its pairs, numbered as they will be, with each answer's word count. One that's refused shows its problem and no pairs.

@@ -88,6 +88,7 @@ test "an interview can't be dated in the future, and what was typed stays" with 
     tab = workshop().ann.client.open_tab("/")
     tab.click("New interview")
     tab.type("Title", "The kitchen")
+    tab.type("Who did you interview?", "cy")
     tab.type("Date", "2027-03-03")
     tab.click("Start typing")
     expect tab.is_visible("That day hasn't come yet.") and tab.value("Title") == "The kitchen"

@@ -31,4 +31,7 @@ pub view LabelerMenu(interview: Summary, students: [Student]) {
       "Nobody"
     </menus.RadioItem>
   </menus.Menu>
+  if interview.labeler_id is not none and interview.labeler_id == interview.details.narrator_id {
+    <span class="badge warning">"knows the answers"</span>
+  }
 }
