@@ -64,7 +64,15 @@ pub InterviewIndexes is store.Indexes<Text, Interview> {
 }
 
 // An interview's questions are in the order of their positions, which may have gaps.
-pub data Question { position: Int, text: QuestionText, labels: Labels = Labels {} }
+pub data Question {
+  position: Int,
+  text: QuestionText,
+  labels: Labels = Labels {},
+
+  // It was reworded since the instructor labeled it. This isn't in `labels`, which a labeler is
+  // sent.
+  lost_instructor_label: Bool = false,
+} where not lost_instructor_label or labels.instructor is none
 
 // by interview and position
 pub data QuestionIndexes { place: store.Index<(Text, Int)> }
@@ -194,6 +202,12 @@ pub State is saved_state.Stored {
 
     kept_wordings = tx.keeps_rule("a label never outlives its wording", change.keeps_wordings())
     proved require kept_wordings
+
+    kept_marks = tx.keeps_rule(
+      "a question that loses the instructor's label is marked until it has one again",
+      change.keeps_marks(),
+    )
+    proved require kept_marks
 
     // The guard on places, below, reads only the rows that changed. This is about all of them.
     if not tx.skips_proof {

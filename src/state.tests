@@ -46,14 +46,18 @@ fn class_of(instructor_id: Str) -> Class {
 }
 
 // Rivke and Zalmen are instructors, unless `is_demoted`.
-fn is_allowed(user_id: Str, is_demoted: Bool = false, make_edit: fn(edit State)) -> Bool {
+fn is_allowed(
+  user_id: Str,
+  is_demoted: Bool = false,
+  before: State = sample(),
+  make_edit: fn(edit State),
+) -> Bool {
   role: Role = match user_id {
     "admin" => :admin
     "rivke" | "zalmen" if not is_demoted => :instructor
     else => :student
   }
 
-  before = sample()
   var after = copy before, tx = saved_state.fake_tx(user_id, Moment.epoch(), role.rank())
   make_edit(edit after)
   saved_state.run_rules(before, after, edit tx)
@@ -160,4 +164,23 @@ test "a label never outlives its wording" {
   reworded = Question { position: 1, text: "When?" }
   expect is_allowed(user_id, db => db.questions.put(("talk", "first"), reworded))
     == (user_id == "ann")
+}
+
+test "a question that loses the instructor's label is marked until it has one again" {
+  is_marked = each(true, false)
+  reworded = Question { position: 1, text: "When?", lost_instructor_label: is_marked }
+  expect is_allowed("ann", db => db.questions.put(("talk", "first"), reworded)) == not is_marked
+
+  var before = sample()
+  edit_question(edit before, it => { it.labels.instructor = :leading })
+  expect is_allowed("ann", before: before, db => db.questions.put(("talk", "first"), reworded))
+    == is_marked
+
+  before.questions.put(("talk", "first"), Question { ..reworded, lost_instructor_label: true })
+  user_id = each("ann", "bo", "rivke")
+  expect is_allowed(user_id, before: before, db => db.questions.put(("talk", "first"), reworded))
+    == is_marked
+  labeled = Question { position: 1, text: "When?", labels: Labels { instructor: :open } }
+  expect is_allowed(user_id, before: before, db => db.questions.put(("talk", "first"), labeled))
+    == (user_id == "rivke")
 }
