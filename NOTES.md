@@ -6,7 +6,7 @@ The brief leaves these open. Each has the answer that the app gives today.
 - **Does an unlabeled question belong to a run without a follow-up?** It might turn out to be a follow-up, so it ends the run. The run that's pointed out can only grow as the rest are labeled. Of two equally long runs, the earlier is shown.
 - **What is a word?** Whatever stands between spaces or long dashes (—) and has a letter or a digit in it. So בית־מדרש, ס'איז and well-known are one word each. A transcriber's note in square brackets, such as [laughs], isn't counted, and stands for a space. So grand[m]other is two words, while no--never and no...never are one.
 - **May a pasted question take several lines?** No, the paste is refused. A second line can't be told from an answer whose mark wasn't understood, such as `Cy:` or `A.`, and the labeler would read it. An answer may take any number of lines.
-- **Should handing in lock an interview?** It locks nothing, and the instructor may assign a labeler earlier. So the interviewer can remove the instructor's label without a trace, by rewording a question and wording it back. A labeler who watches the questions arrive can also guess which answers were long.
+- **Should handing in lock an interview?** It locks nothing, and the instructor may assign a labeler earlier. A labeler who watches the questions arrive can guess which answers were long.
 - **May a labeler know when an interview was started?** Its id shows that, and it's often the day of the interview. A question that an earlier release saved also shows in its id when it was typed. Hiding either means converting the saved data.
 - **Should a student's interviews be limited, or may an instructor delete one?** Neither is so today. The class's screen counts every answer each time it's drawn, so one student can slow it for good, by about a second for every twenty of the largest interviews, and can fill the server's memory. Removing them doesn't help, since they keep their interviews and can add to them.
 - **Should sharing out pass over a disabled account?** It doesn't. The account stays in its classes until the instructor removes it, nothing tells them that it's disabled, and its interviews wait as "Being labeled".
@@ -30,6 +30,7 @@ Who may do what:
 - Only the assigned labeler labels a question, and only the class's instructor overrules a label.
 - The instructor's label wins, and the classmate's is kept beside it.
 - A label never outlives the wording that it was given for.
+- A question that loses the instructor's label by rewording stays marked until the instructor labels it again.
 - Every question has an answer, and nothing is left behind when an interview is deleted.
 
 The order of the questions:
@@ -48,6 +49,7 @@ The figures:
 - An interview has at most 300 questions. A question has up to 1,000 characters and an answer up to 20,000. An answer can't be blank, so a silence is typed as [silence], which is 0 words.
 - Handing in tells the instructor that an interview is ready.
 - Rewording a question removes both of its labels. Changing its answer or its place keeps them.
+- A marked question says "Reworded since the instructor labeled it" to its interviewer and instructor, and not to the labeler. The class's table counts them for each interview. The mark changes no figure, and removing a question leaves no trace.
 - A labeler's key or button is stopped once if its question has just been reworded, and a key if it has been removed.
 - A new labeler takes over the labels that are there. A labeler can't change a question that the instructor has labeled.
 - The median of an even number of answers is halfway between the middle two.

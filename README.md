@@ -23,6 +23,7 @@ Of every change that the server can make (src/rules.stet). These are also checke
 - Only an instructor starts a class, and only its own instructor changes it, removes its students, assigns its labelers or overrules their labels. Students only join in their own name.
 - Only a student of the class starts an interview, and only its interviewer changes its details, questions and answers, or deletes it.
 - Only the assigned labeler changes the classmate's label, and a question that's new or reworded has no labels.
+- A question that loses the instructor's label by rewording is marked, and stays so until the instructor labels it again. No other question is marked. Showing the mark, and counting it for the class's table, is only tested.
 - A labeler is a student of the same class.
 - Every question has an answer, and a deleted interview leaves neither behind.
 - No two questions of an interview share a place.

@@ -29,6 +29,7 @@ pub data Summary {
   is_handed_in: Bool,
   is_mine: Bool,
   measures: List<Measure>,  // one for each question, in order
+  reworded_count: Int,  // how many questions have lost the instructor's label
 }
 
 // What someone had in mind when they chose to delete an interview.
@@ -43,6 +44,7 @@ pub fn summarize(db: State, user: User, id: Str) -> Summary {
   claim if succeeds { result.id == id and is_measured(db, result) }
 
   interview = access.interview(db, user, id, :read)
+  typed = transcript.exchanges_of(db, user, id)
   Summary {
     id,
     details: details_of(interview),
@@ -55,7 +57,8 @@ pub fn summarize(db: State, user: User, id: Str) -> Summary {
     labeler: interview.labeler_id.map(labeler_id => account.name_of(db, labeler_id)),
     is_handed_in: interview.is_handed_in,
     is_mine: access.may(db, user, interview, :write),
-    measures: measures_of(transcript.exchanges_of(db, user, id)),
+    measures: measures_of(typed),
+    reworded_count: typed.count(it => it.lost_instructor_label),
   }
 }
 

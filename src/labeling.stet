@@ -95,6 +95,7 @@ export mutation overrule(
 
   _ = access.interview(db, user, id, :overrule)
   var question = as_seen(db, id, question_id, wording)
+  if kind is not none { question.lost_instructor_label = false }
   question.labels.instructor = kind
   db.questions.put((id, question_id), question)
 }

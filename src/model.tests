@@ -35,6 +35,7 @@ data Row {
   words: Size,
   classmate: Kind? = none,
   instructor: Kind? = none,
+  is_marked: Bool = false,
 }
 
 data Model { rows: List<Row>, labeler: Who }
@@ -86,7 +87,8 @@ fn take_step(class: Workshop, id: Str, edit model: Model, step: Step, wording: S
     }
     :reword(at) => {
       row = copy model.rows.get(at) else return
-      reworded = Row { id: row.id, question: wording, words: row.words }
+      is_marked = row.is_marked or row.instructor is not none
+      reworded = Row { id: row.id, question: wording, words: row.words, is_marked }
       if is_accepted(client, correction(id, row, reworded), may) { model.rows[at] = reworded }
     }
     :answer_again(at, words) => {
@@ -105,7 +107,9 @@ fn take_step(class: Workshop, id: Str, edit model: Model, step: Step, wording: S
     :overrule(at, kind) => {
       row = copy model.rows.get(at) else return
       sent = Server.labeling.overrule(row.id, id, Seen.of(row.question), kind)
-      if is_accepted(client, sent, may) { model.rows[at].instructor = kind }
+      if is_accepted(client, sent, may) {
+        model.rows[at] = Row { ..row, instructor: kind, is_marked: row.is_marked and kind is none }
+      }
     }
     :swap_labeler => {
       other: Who = if model.labeler is :bo { :cy } else { :bo }
@@ -137,6 +141,7 @@ fn compare(class: Workshop, id: Str, edit model: Model) {
     row => (row.id, row.question, Labels { classmate: row.classmate, instructor: row.instructor })
   )
   expect exchanges.map(it => (it.id, Text(it.pair.question), it.labels)) == asked
+  expect exchanges.map(it => it.lost_instructor_label) == model.rows.map(row => row.is_marked)
   for who in [Who.bo, :cy] {
     sheets = person(class, who).client.send(Server.labeling.assigned())
     seen = sheets.map(sheet => sheet.questions.map(it => (it.id, it.text, it.labels)))
@@ -148,6 +153,7 @@ fn compare(class: Workshop, id: Str, edit model: Model) {
   )
   summary = copy class.rivke.client.send(Server.assignments.in_class(class.id))[0]
   expect summary.measures.map(it => (it.kind, it.words)) == measures
+  expect summary.reworded_count == model.rows.count(row => row.is_marked)
 }
 
 fn new_row(question: Str, words: Size) -> Row { Row { id: "", question, words } }

@@ -20,6 +20,7 @@ spec fn is_transcript(db: State, id: Str, exchanges: [Exchange]) -> Bool {
     exchange.id == rows[i].0
       and exchange.pair.question == rows[i].1.text
       and exchange.labels == rows[i].1.labels
+      and exchange.lost_instructor_label == rows[i].1.lost_instructor_label
       and db.saved_answer(id, exchange.id) == exchange.pair.answer
       and exchange.words == words.count(exchange.pair.answer)
   }
@@ -37,6 +38,7 @@ pub fn exchanges_of(db: State, user: User, id: Str) -> List<Exchange> {
       words: words.count(answer),
       pair: Pair { question: question.text, answer },
       labels: question.labels,
+      lost_instructor_label: question.lost_instructor_label,
     }
   })
 }
@@ -139,8 +141,15 @@ export mutation correct(
   saved = db.question(id, question_id)
   pair =
     change.over(Pair { question: saved.text, answer: access.answer(db, user, id, question_id) })
-  labels = if pair.question == saved.text { saved.labels } else { Labels {} }
-  db.questions.put((id, question_id), Question { ..saved, text: pair.question, labels })
+  if pair.question != saved.text {
+    db.questions.put((id, question_id), Question {
+      ..saved,
+      text: pair.question,
+      labels: Labels {},
+      lost_instructor_label: saved.lost_instructor_label or saved.labels.instructor is not none,
+    })
+  }
+
   db.answers.put((id, question_id), Private(user.id, pair.answer))
   pair
 }

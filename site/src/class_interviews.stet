@@ -58,7 +58,7 @@ pub view ClassInterviews(class_id: Str, interviews: [Summary], students: [Studen
     view cell(row, field) {
       interview = interviews.first_where(it => it.id == row.id) else return
       match field {
-        "title" => <a href="/interviews/{row.id}"><bdi>{row.title}</bdi></a>
+        "title" => <TitleCell interview={interview}/>
         "held_on" => "{locale.date(row.held_on)}"
         "stage" => <StageBadge interview={interview}/>
         "labeler" => <LabelerMenu interview={interview} students={students}/>
@@ -66,6 +66,16 @@ pub view ClassInterviews(class_id: Str, interviews: [Summary], students: [Studen
       }
     }
   </DataTable>
+}
+
+view TitleCell(interview: Summary) {
+  <a href="/interviews/{interview.id}"><bdi>{interview.details.title}</bdi></a>
+  if interview.reworded_count > 0 {
+    <small class="reworded warning">
+      "{interview.reworded_count.with_noun("question", "questions")} reworded since you labeled"
+      if interview.reworded_count == 1 { " it" } else { " them" }
+    </small>
+  }
 }
 
 view ShareOut(class_id: Str, waiting: Int) {

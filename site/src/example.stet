@@ -49,5 +49,6 @@ fn said(kind: Kind, question: QuestionText, answer: AnswerText) -> Exchange {
     words: words.count(answer),
     pair: Pair { question, answer },
     labels: Labels { classmate: kind },
+    lost_instructor_label: false,
   }
 }

@@ -15,6 +15,9 @@ pub view ExchangeLabel(interview: Summary, exchange: Exchange, number: Int) {
     <OverruleMenu interview_id={interview.id} exchange={exchange} number={number}/>
   }
   if history(exchange.labels) is some(note) { <small class="label-history muted">{note}</small> }
+  if exchange.lost_instructor_label {
+    <small class="reworded warning">"Reworded since the instructor labeled it"</small>
+  }
 }
 
 fn history(labels: Labels) -> Text? {
