@@ -8,7 +8,7 @@ import ./interviews
 import ./labeling
 import ./main { play }
 import ./transcript
-import ./workshop { add_di, details, new_interview, pair, Person, workshop, Workshop }
+import ./workshop { add_di, details, handed_in, labelers, new_interview, pair, workshop }
 
 with scenarios
 
@@ -75,19 +75,6 @@ test "removing a student frees the interviews that they were labeling" {
     expect rivke.send(Server.assignments.in_class(class.id)).map(it => it.labeler else "")
       == ["cy", ""]
   })
-}
-
-fn handed_in(class: Workshop, student: Person, narrator_id: Text? = none) -> Text {
-  id = student.client.send(Server.interviews.start(class.id, details(narrator_id)))
-  student.client.send(Server.transcript.add(id, pair("Who?", "Me.")))
-  student.client.send(Server.assignments.hand_in(id))
-  id
-}
-
-fn labelers(class: Workshop) -> List<Text> {
-  class.rivke.client.send(Server.assignments.in_class(class.id))
-    .reversed()
-    .map(it => it.labeler else "")
 }
 
 test "sharing out gives everyone one to label, and leaves out a draft and a finished one"

@@ -92,3 +92,17 @@ pub fn labeled_interview(class: Workshop, rows: [(Kind?, Size)]) -> Text {
   for i, question in asked { class.bo.client.send(label(id, question, rows[i].0)) }
   id
 }
+
+pub fn handed_in(class: Workshop, interviewer: Person, narrator_id: Text? = none) -> Text {
+  id = interviewer.client.send(Server.interviews.start(class.id, details(narrator_id)))
+  interviewer.client.send(Server.transcript.add(id, pair("Who?", "Me.")))
+  interviewer.client.send(Server.assignments.hand_in(id))
+  id
+}
+
+// Gives the oldest interview's first.
+pub fn labelers(class: Workshop) -> List<Text> {
+  class.rivke.client.send(Server.assignments.in_class(class.id))
+    .reversed()
+    .map(it => it.labeler else "")
+}
