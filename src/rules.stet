@@ -1,5 +1,6 @@
 // Who may make which change to the saved rows. `State.rules` asks these of every change, so they
 // don't share any code with access.stet, whose mistakes they're there to stop.
+import server/members { Members }
 import ../share/kinds { Labels }
 import ./roles { Role }
 import ./state { Interview, State }
@@ -49,6 +50,15 @@ pub fn Change.keeps_labelers(self) -> Bool {
     interview = new_row else return true
     interview.labeler_id == old_row?.labeler_id or @is_by_instructor(interview.class_id)
   })
+}
+
+// A labeler who is disabled later keeps what they have.
+pub fn Change.assigns_enabled_accounts(self, accounts: Members) -> Bool {
+  @after.interviews.all_new_values(
+    @before.interviews,
+    interview => interview.labeler_id,
+    labeler_id => labeler_id is not some(id) or accounts.get(id)?.disabled != true,
+  )
 }
 
 pub fn Change.keeps_transcripts(self) -> Bool {

@@ -190,6 +190,10 @@ pub State is saved_state.Stored {
     kept_labelers = tx.keeps_rule("only the instructor assigns a labeler", change.keeps_labelers())
     proved require kept_labelers
 
+    are_enabled = change.assigns_enabled_accounts(tx.members)
+    kept_enabled = tx.keeps_rule("a disabled account isn't made a labeler", are_enabled)
+    proved require kept_enabled
+
     kept_transcripts =
       tx.keeps_rule("only the interviewer types questions and answers", change.keeps_transcripts())
     proved require kept_transcripts

@@ -143,6 +143,21 @@ test "only the instructor assigns a labeler" {
   expect not is_allowed("ann", db => db.interviews.put("new", chosen))
 }
 
+test "a disabled account isn't made a labeler" {
+  is_disabled = each(true, false)
+  var before = sample(), tx = saved_state.fake_tx("rivke", Moment.epoch(), Role.instructor.rank())
+  id = members.add_account(edit tx, "di@example.com", members.no_password(), database).id
+  if is_disabled {
+    members.disable(edit tx, id, members.allowed_by_app(), database)
+  }
+
+  enroll(edit before, id)
+  var after = copy before
+  assign(edit after, id)
+  saved_state.run_rules(before, after, edit tx)
+  expect (tx.broken_rule is none) == not is_disabled
+}
+
 test "a labeler is a student of the same class" {
   expect not is_allowed("rivke", db => assign(edit db, each("di", "rivke")))
   expect not is_allowed("rivke", db => db.enrollments.remove(("class", "bo")))
