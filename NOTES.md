@@ -9,7 +9,6 @@ The brief leaves these open. Each has the answer that the app gives today.
 - **Should handing in lock an interview?** It locks nothing, and the instructor may assign a labeler earlier. A labeler who watches the questions arrive can guess which answers were long.
 - **May a labeler know when an interview was started?** Its id shows that, and it's often the day of the interview. A question that an earlier release saved also shows in its id when it was typed. Hiding either means converting the saved data.
 - **Should a student's interviews be limited, or may an instructor delete one?** Neither is so today. The class's screen counts every answer each time it's drawn, so one student can slow it for good, by about a second for every twenty of the largest interviews, and can fill the server's memory. Removing them doesn't help, since they keep their interviews and can add to them.
-- **Should sharing out pass over a disabled account?** It doesn't. The account stays in its classes until the instructor removes it, nothing tells them that it's disabled, and its interviews wait as "Being labeled".
 - **Who reads a class's answers when its instructor leaves?** Only each interviewer. A class can't be handed to another instructor.
 
 ## Rules that must always hold
@@ -18,7 +17,7 @@ Who may see what:
 - A labeler sees only the questions of the interviews that they're assigned, with the labels on them. They don't see the title, the date or who took part, and a new question's id doesn't show when it was typed.
 - A pasted question holds only the one line that was marked as that question.
 - What a paste adds is exactly what its preview showed.
-- Only a class's instructor sees its join code, its list of interviews and its figures. Its students see each other's names.
+- Only a class's instructor sees its join code, its list of interviews and its figures. Its students see each other's names, and aren't told who is disabled.
 
 Who may do what:
 - Only an instructor starts a class, and only its own instructor changes it.
@@ -27,6 +26,7 @@ Who may do what:
 - Only the interviewer types, changes, reorders or deletes an interview's questions and answers.
 - Only the class's instructor assigns a labeler.
 - A labeler is always a student of the same class, and never the interviewer.
+- A disabled account is never made a labeler, by hand or by sharing out.
 - Only the assigned labeler labels a question, and only the class's instructor overrules a label.
 - The instructor's label wins, and the classmate's is kept beside it.
 - A label never outlives the wording that it was given for.
@@ -55,7 +55,8 @@ The figures:
 - The median of an even number of answers is halfway between the middle two.
 - An interview can't be dated later than tomorrow in UTC. Its narrator is a classmate, or else someone outside the class, and a new interview's form starts with neither chosen.
 - The instructor may choose the narrator as labeler, since a class of two has nobody else. Whenever the labeler is the narrator, the instructor sees "knows the answers" beside them, in the class's table and on the interview.
-- Sharing out gives each interview that's handed in, has no labeler and has an unlabeled question to the classmate with the fewest assigned, leaving out its interviewer and narrator.
+- Sharing out gives each interview that's handed in, has no labeler and has an unlabeled question to the classmate with the fewest assigned, leaving out its interviewer, its narrator and anyone who is disabled.
+- The instructor sees "disabled" beside such a student in the list of students, and wherever they're shown or offered as a labeler. What they were already assigned stays theirs until the instructor changes it.
 - The figures across several interviews pool all their labeled answers, and aren't a median of medians.
 - A paste is previewed as its pairs, numbered as they will be, with each answer's word count. One that's refused shows its problem and no pairs.
 - A pasted transcript is added whole or not at all. It's refused if either mark stands inside a question, as in `Q: Where? A: In Vilne.`, or if both stand inside an answer. In mid-sentence, the words answer, question and פֿראַגע aren't marks.

@@ -24,12 +24,12 @@ Of every change that the server can make (src/rules.stet). These are also checke
 - Only a student of the class starts an interview, and only its interviewer changes its details, questions and answers, or deletes it.
 - Only the assigned labeler changes the classmate's label, and a question that's new or reworded has no labels.
 - A question that loses the instructor's label by rewording is marked, and stays so until the instructor labels it again. No other question is marked. Showing the mark, and counting it for the class's table, is only tested.
-- A labeler is a student of the same class.
+- A labeler is a student of the same class, and an account that's disabled is never made one.
 - Every question has an answer, and a deleted interview leaves neither behind.
 - No two questions of an interview share a place.
 
 Of secrets (src/secrecy.stet and src/write_secrecy.stet). An interview's answers, title, date, narrator and interviewer are secret from all but its interviewer and its instructor. A class's join code is secret from all but its instructor.
-- No reply or refusal of the exports that are listed there depends on what's secret from its caller, so none gives away an answer's length either. That's all the queries and mutations about classes, interviews and labels, apart from starting a class, removing a student, and sharing out by the class's own instructor. Joining does tell whether a code is right.
+- No reply or refusal of the exports that are listed there depends on what's secret from its caller, so none gives away an answer's length either. That's all the queries and mutations about classes, interviews and labels, apart from starting a class, removing a student, and sharing out by the class's own instructor. For a class's overview, here and below, the proof is of the function whose result the query sends on. Joining does tell whether a code is right.
 - Those mutations copy no secret to where their caller may look. For starting an interview, and for adding and moving questions, that proof compares only the replies. It doesn't cover an interviewer's own change copying a secret to where a labeler may look, though a question is proved to be saved as it was given.
 - Only six exports can read a saved answer, and each is in those lists. The compiler refuses any way to an answer that doesn't go through one of them (src/main.stet), and the three above and those for accounts don't call them.
 - The proofs stop at what an export returns, and take the questions and all ids as known to everyone. That a new question's id doesn't show when it was typed is only tested. They don't cover timing, the log, or a new export that gives away a title or a code, which is left to src/access.tests.
@@ -59,7 +59,7 @@ Of the figures (src/interviews.stet, share/exchanges.stet and share/findings.ste
 - At a start, on rows that another release saved: that labelers are classmates, that each question has an answer and an interview, and that no two share a place.
 
 ## What's only tested
-Counting words, the limit of 300 questions, accounts, and everything on the page, including the charts and which kinds are named as longest and shortest. So is that sharing out finds a labeler, and picks the least busy. So is that a change which is allowed is accepted, for which src/model.tests compares the server with a plain list on generated steps.
+Counting words, the limit of 300 questions, accounts, and everything on the page, including the charts and which kinds are named as longest and shortest. So is that sharing out finds a labeler and picks the least busy, and that students aren't told who is disabled. So is that a change which is allowed is accepted, for which src/model.tests compares the server with a plain list on generated steps.
 
 src/access.tests plays scenes twice with a secret changed, and tries every route as an outsider. Other tests read back each figure, and try stale screens, races, lost replies and crashes. test/largest.py puts the largest interview through the built server. The Yiddish examples haven't been read by a native speaker.
 

@@ -127,6 +127,24 @@ test "a labeler can't tell an interview's title, narrator or date" with scenario
   })
 }
 
+// Signing in does tell whoever has that account's password.
+test "a student can't tell that a classmate has been disabled" with scenarios {
+  set_time_limit(5m)
+  two_worlds.run(play, except: ["POST /_calls/account/sign_in"], worlds => {
+    class = workshop()
+    (admin, ann) = (signed_in("admin"), copy class.ann.client)
+    (id, _) = assigned_interview(class, [pair("Where?", "Vilne.")])
+    _ = worlds.secretly(
+      owner: admin,
+      outsiders: [ann, class.cy.client],
+      () => admin.post_call(Server.people.set_disabled(class.bo.id, true)),
+    )
+
+    _ = ann.post_call(Server.assignments.assign(id, class.bo.id))
+    _ = ann.post_call(Server.interviews.start(class.id, details(class.bo.id)))
+  })
+}
+
 // The proofs leave out sharing out and removing a student, so here another instructor does both.
 // Her class has Ann and Bo in it too.
 test "running one class tells its instructor nothing of an interview in another" with scenarios {

@@ -1,8 +1,10 @@
 // Getting an interview labeled: its interviewer hands it in, and the instructor picks a classmate.
 import calls
-import server/backend { User }
+import server/backend { Tx, User }
+import server/members { Members }
 import ../share/kinds { Labels }
 import ./access
+import ./account
 import ./interviews { Summary }
 import ./rights
 import ./state { Interview, State }
@@ -30,7 +32,7 @@ export mutation hand_in(user: User, edit db: State, id: Text) {
 }
 
 // With no `labeler_id`, this takes the interview away from whoever has it.
-export mutation assign(user: User, edit db: State, id: Text, labeler_id: Text?) {
+export mutation assign(user: User, edit db: State, edit tx: Tx, id: Text, labeler_id: Text?) {
   // The questions go to the classmate who was chosen, and no other interview changes hands.
   claim if succeeds {
     db.interviews.row(id) is some(held) and held.labeler_id == labeler_id
@@ -40,10 +42,10 @@ export mutation assign(user: User, edit db: State, id: Text, labeler_id: Text?) 
     other == id or identical(db.interviews.row(other), (old db).interviews.row(other))
   }
 
-  set_labeler(edit db, user, id, labeler_id)
+  set_labeler(edit db, tx.members, user, id, labeler_id)
 }
 
-pub fn set_labeler(edit db: State, user: User, id: Str, labeler_id: Text?) {
+pub fn set_labeler(edit db: State, accounts: Members, user: User, id: Str, labeler_id: Text?) {
   saved = access.interview(db, user, id, :assign)
   if labeler_id == saved.interviewer_id {
     fail calls.invalid("A student can't label their own interview.")
@@ -51,6 +53,10 @@ pub fn set_labeler(edit db: State, user: User, id: Str, labeler_id: Text?) {
 
   if labeler_id is some(chosen) and not db.enrollments.has((saved.class_id, chosen)) {
     fail calls.invalid("That student isn't in this class.")
+  }
+
+  if labeler_id is some(chosen) and account.is_disabled(accounts, chosen) {
+    fail calls.invalid("That student's account is disabled.")
   }
 
   db.interviews.put(id, Interview { ..saved, labeler_id })
@@ -74,7 +80,7 @@ pub spec fn is_waiting(db: State, id: Str) -> Bool {
 }
 
 // Finds a labeler for each interview that needs one. Returns how many it found.
-export mutation share_out(user: User, edit db: State, class_id: Text) -> Int {
+export mutation share_out(user: User, edit db: State, edit tx: Tx, class_id: Text) -> Int {
   claim every id: Text { is_shared_safely(old db, db, id) }
 
   var found = 0
@@ -83,8 +89,8 @@ export mutation share_out(user: User, edit db: State, class_id: Text) -> Int {
 
     if not needs_labeler(db, user, id) { continue }
     saved = access.interview(db, user, id, :assign)
-    labeler_id = least_busy(workloads(db, class_id), saved) else continue
-    set_labeler(edit db, user, id, labeler_id)
+    labeler_id = least_busy(workloads(db, tx.members, class_id), saved) else continue
+    set_labeler(edit db, tx.members, user, id, labeler_id)
     found += 1
   }
 
@@ -105,8 +111,10 @@ spec fn is_shared_safely(before: State, after: State, id: Str) -> Bool {
 
 data Workload { student_id: Text, assigned: Int }
 
-fn workloads(db: State, class_id: Str) -> List<Workload> {
-  db.enrollments.all().under(class_id).keys().map(key => Workload {
+// This leaves out the students who are disabled.
+fn workloads(db: State, accounts: Members, class_id: Str) -> List<Workload> {
+  enrolled = db.enrollments.all().under(class_id).keys()
+  enrolled.filter(key => not account.is_disabled(accounts, key.1)).map(key => Workload {
     student_id: key.1,
     assigned: db.interviews.count_by(it => it.labeler, key),
   })

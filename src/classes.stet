@@ -1,11 +1,13 @@
 // Classes, as their instructors run them.
 import calls { Edit }
-import server/backend { After, Tx, User }
+import server/backend { After, Request, Tx, User }
+import server/members { Members }
 import ./access
+import ./account
 import ./assignments
 import ./join_codes
 import ./rights
-import ./state { Class, State, Title }
+import ./state { Class, database, State, Title }
 
 pub data ListedClass {
   key id: Text,
@@ -15,7 +17,14 @@ pub data ListedClass {
   waiting_count: Int,
 }
 
-pub data Student { key id: Text, name: Text, interview_count: Int, assigned_count: Int }
+pub data Student {
+  key id: Text,
+  name: Text,
+  is_disabled: Bool,
+  interview_count: Int,
+  assigned_count: Int,
+}
+
 pub data Overview { title: Title, join_code: Text, students: List<Student> }
 
 export query taught(user: User, db: State) -> List<ListedClass> {
@@ -38,19 +47,30 @@ pub fn waiting_count(db: State, user: User, class_id: Str) -> Int {
     .count(id => assignments.needs_labeler(db, user, id))
 }
 
-export query overview(user: User, db: State, id: Text) -> Overview {
+// The accounts aren't part of the State, and a query that takes `db` can't read them.
+export query overview(user: User, request: Request, id: Text) -> Overview {
+  accounts = database.members()
+  database.read(request, db => overview_of(db, accounts, user, id))
+}
+
+pub fn overview_of(db: State, accounts: Members, user: User, id: Str) -> Overview {
   claim succeeds == rights.teaches(db, user, id)
 
   class = access.taught_class(db, user, id)
-  Overview { title: class.title, join_code: class.join_code, students: students_of(db, user, id) }
+  Overview {
+    title: class.title,
+    join_code: class.join_code,
+    students: students_of(db, accounts, user, id),
+  }
 }
 
-fn students_of(db: State, user: User, class_id: Str) -> List<Student> {
+fn students_of(db: State, accounts: Members, user: User, class_id: Str) -> List<Student> {
   held =
     access.class_interview_ids(db, user, class_id).map(id => access.interview(db, user, id, :read))
   db.roster(class_id).map(((id, name)) => Student {
     id,
     name,
+    is_disabled: account.is_disabled(accounts, id),
     interview_count: held.count(interview => interview.interviewer_id == id),
     assigned_count: held.count(interview => interview.labeler_id == id),
   })
@@ -87,7 +107,7 @@ export mutation remove_student(_user: User, id: Text, student_id: Text) -> After
 data Removal { class_id: Text, student_id: Text, join_code: Text }
 
 Removal is backend.Change {
-  fn save(self, user: User, edit db: State, edit _tx: Tx) {
+  fn save(self, user: User, edit db: State, edit tx: Tx) {
     class = access.taught_class(db, user, @class_id)
     if not db.enrollments.has((@class_id, @student_id)) { return }
     for id in db.interviews.all_with_key(it => it.labeler, (@class_id, @student_id)).keys() {
@@ -96,7 +116,7 @@ Removal is backend.Change {
         if (old db).interviews.row(key) is not none { db.interviews.row(key) is not none }
       }
 
-      assignments.set_labeler(edit db, user, id, none)
+      assignments.set_labeler(edit db, tx.members, user, id, none)
     }
 
     if db.interviews.count_by(it => it.labeler, (@class_id, @student_id)) != 0 {

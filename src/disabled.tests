@@ -1,4 +1,5 @@
 // Students whose accounts an admin has disabled.
+import tasks
 import test_tabs { css }
 import server/scenarios { becomes_true }
 import ./account { signed_in }
@@ -56,5 +57,21 @@ test "the instructor sees who is disabled, wherever they're listed, shown or off
 
     desk = class.rivke.client.open_tab("/classes/{class.id}?tab=students")
     expect desk.texts(css(".students li:has(.disabled) bdi")) == ["bo", "cy"]
+  })
+}
+
+test "a student who is disabled while the instructor assigns keeps only what was accepted" {
+  play(() => {
+    class = workshop()
+    (admin, id) = (signed_in("admin"), handed_in(class, class.ann, class.cy.id))
+    replies = simulate(only: [], () => {
+      tasks.map_index(2, turn => match turn {
+        0 => class.rivke.client.post_call(Server.assignments.assign(id, class.bo.id))
+        else => admin.post_call(Server.people.set_disabled(class.bo.id, true))
+      })
+    })
+
+    expect replies[0].status() < 500 and replies[1].status() == 200
+    expect labelers(class) == [if replies[0].status() == 200 { "bo" } else { "" }]
   })
 }

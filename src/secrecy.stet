@@ -4,6 +4,7 @@
 part proofs/secrecy
 
 import server/backend { User }
+import server/members { Members }
 import server/private_rows { Private }
 import ../share/pairs { AnswerText }
 import ./access
@@ -102,6 +103,7 @@ pub type Query =
 pub fn query_keeps_secrets(
   a: State,
   b: State,
+  accounts: Members,
   user: User,
   query: Query,
   id: Text,
@@ -137,7 +139,7 @@ pub fn query_keeps_secrets(
     }
     :overview => {
       proof class_lists_agree(a, b, user, id)
-      same_reply(a, b, db => classes.overview(user, db, id))
+      same_reply(a, b, db => classes.overview_of(db, accounts, user, id))
     }
     :taught => {
       proof taught_lists_agree(a, b, user)

@@ -45,6 +45,7 @@ pub type Mutation =
 pub fn mutation_keeps_secrets(
   edit a: State,
   edit b: State,
+  edit tx: Tx,
   user: User,
   now: Now,
   mutation: Mutation,
@@ -70,7 +71,7 @@ pub fn mutation_keeps_secrets(
     :delete(seen) => same_effect(edit a, edit b, user, db => interviews.delete(user, edit db, seen))
     :hand_in => same_effect(edit a, edit b, user, db => assignments.hand_in(user, edit db, id))
     :assign(labeler_id) =>
-      same_effect(edit a, edit b, user, db => assignments.assign(user, edit db, id, labeler_id))
+      same_effect(edit a, edit b, user, db => assignments.assign(user, edit db, edit tx, id, labeler_id))
     :label(seen, kind) => same_effect(
       edit a,
       edit b,
@@ -97,7 +98,7 @@ pub fn mutation_keeps_secrets(
     )
     :join(code) =>
       same_effect(edit a, edit b, user, db => enrollment.join(user, now, edit db, code))
-    :share_out => same_effect(edit a, edit b, user, db => assignments.share_out(user, edit db, id))
+    :share_out => same_effect(edit a, edit b, user, db => assignments.share_out(user, edit db, edit tx, id))
   }
 }
 

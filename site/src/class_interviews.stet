@@ -61,7 +61,7 @@ pub view ClassInterviews(class_id: Str, interviews: [Summary], students: [Studen
         "title" => <TitleCell interview={interview}/>
         "held_on" => "{locale.date(row.held_on)}"
         "stage" => <StageBadge interview={interview}/>
-        "labeler" => <LabelerMenu interview={interview} students={students}/>
+        "labeler" => <div class="row"><LabelerMenu interview={interview} students={students}/></div>
         else => "{@table.cell_text(row, field)}"
       }
     }
@@ -83,7 +83,7 @@ view ShareOut(class_id: Str, waiting: Int) {
     found = await Server.assignments.share_out(class_id)
     if found == 0 {
       toasts.show(
-        "Everyone in the class took part in these, so choose a labeler yourself.",
+        "Nobody who wasn't there is available, so choose a labeler yourself.",
         kind: :warning,
       )
     } else {
@@ -97,7 +97,7 @@ view ShareOut(class_id: Str, waiting: Int) {
   <div class="card row share-out">
     <p>
       <strong>"{waiting.with_noun("interview needs", "interviews need")} a labeler."</strong>
-      " Sharing out picks the least busy classmate who wasn't there."
+      " Sharing out picks the least busy classmate who wasn't there, and passes over disabled accounts."
     </p>
     <button class="primary end" on.click={await share_out()}>"Share out"</button>
   </div>

@@ -9,6 +9,8 @@ pub view Students(class_id: Str, students: [Student]) {
   </ul>
 }
 
+pub view DisabledBadge() { <span class="badge danger disabled">"disabled"</span> }
+
 view StudentRow(class_id: Str, student: Student) {
   fn remove() {
     is_sure = await dialog.confirm(
@@ -23,7 +25,7 @@ view StudentRow(class_id: Str, student: Student) {
   <li>
     <Avatar name={student.name}/>
     <div>
-      <bdi>{student.name}</bdi>
+      <span><bdi>{student.name}</bdi> if student.is_disabled { " " <DisabledBadge/> }</span>
       <small>
         "{student.interview_count.with_noun("interview", "interviews")} · {student.assigned_count} assigned to label"
       </small>

@@ -4,6 +4,7 @@ import widgets/menus
 import ../../src/assignments
 import ../../src/classes { Student }
 import ../../src/interviews { Summary }
+import ./class_students { DisabledBadge }
 
 pub view LabelerMenu(interview: Summary, students: [Student]) {
   <menus.Menu class="small labeler-menu" aria-label="Labeler of {interview.details.title}">
@@ -17,6 +18,7 @@ pub view LabelerMenu(interview: Summary, students: [Student]) {
         on.click={await Server.assignments.assign(interview.id, student.id)}
       >
         <bdi>{student.name}</bdi>
+        if student.is_disabled { <DisabledBadge/> }
         if student.id == interview.details.narrator_id {
           <small class="end warning">"knows the answers"</small>
         } else {
@@ -31,6 +33,7 @@ pub view LabelerMenu(interview: Summary, students: [Student]) {
       "Nobody"
     </menus.RadioItem>
   </menus.Menu>
+  if students.any(it => it.id == interview.labeler_id and it.is_disabled) { <DisabledBadge/> }
   if interview.labeler_id is not none and interview.labeler_id == interview.details.narrator_id {
     <span class="badge warning">"knows the answers"</span>
   }
