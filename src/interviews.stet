@@ -29,7 +29,7 @@ pub data Summary {
   is_handed_in: Bool,
   is_mine: Bool,
   measures: List<Measure>,  // one for each question, in order
-  reworded_count: Int,  // how many questions have lost the instructor's label
+  reworded_count: Int,      // how many questions have lost the instructor's label
 }
 
 // What someone had in mind when they chose to delete an interview.

@@ -1,3 +1,4 @@
+import tasks
 import test_tabs { css }
 import server/scenarios { wait }
 import ./account { joined, signed_in }
@@ -151,5 +152,27 @@ test "a student who is removed keeps their own interviews, but starts no more" {
     expect class.rivke.client.send(Server.interviews.one(id)).measures.size == 1
     expect ann.send(Server.interviews.start(class.id, details(none))) fails e
       and e.kind is :forbidden
+  })
+}
+
+test "a student has up to 20 interviews in a class, even if two are started at once" {
+  play(() => {
+    class = workshop()
+    (ann, rivke) = (copy class.ann.client, copy class.rivke.client)
+    start = Server.interviews.start(class.id, details(none))
+    ids = List.filled_by(19, _ => ann.send(start))
+    replies = simulate(only: [], () => tasks.map_index(2, _ => ann.post_call(start)))
+    expect replies.count(it => it.status() == 200) == 1
+    expect ann.send(start) fails e and e.message == "You can have up to 20 interviews in a class."
+    _ = class.bo.client.send(start)
+
+    other = rivke.send(Server.classes.start("Summer workshop"))
+    ann.send(Server.enrollment.join(rivke.send(Server.classes.overview(other)).join_code))
+    _ = ann.send(Server.interviews.start(other, details(none)))
+
+    first = Outline { id: ids[0], title: "The kitchen", question_count: 0 }
+    ann.send(Server.interviews.delete(Seen.of(first)))
+    _ = ann.send(start)
+    expect ann.send(Server.interviews.mine()).count(it => it.class_id == class.id) == 20
   })
 }
