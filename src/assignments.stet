@@ -99,7 +99,7 @@ export mutation share_out(user: User, edit db: State, edit tx: Tx, class_id: Tex
 
 // The instructor's own choice stands, and nobody who heard the answers has been picked.
 spec fn is_shared_safely(before: State, after: State, id: Str) -> Bool {
-  was = before.interviews.row(id) else return true
+  was = before.interviews.row(id) else return after.interviews.row(id) is none
   after.interviews.row(id) is some(held)
     and held.interviewer_id == was.interviewer_id
     and held.narrator_id == was.narrator_id

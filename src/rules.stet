@@ -45,6 +45,15 @@ fn is_same_but_for_labeler(a: Interview, b: Interview) -> Bool {
     == (b.title, b.narrator_id, b.held_on, b.is_handed_in)
 }
 
+// This is only asked of a new interview, so a student who already has more keeps them.
+pub fn Change.keeps_limit(self) -> Bool {
+  @after.interviews.all_changes(@before.interviews, (_, old_row, new_row) => {
+    (none, some(added)) = (old_row, new_row) else return true
+    key = (added.class_id, added.interviewer_id)
+    @after.interviews.count_by(it => it.class_and_interviewer, key) <= 20
+  })
+}
+
 pub fn Change.keeps_labelers(self) -> Bool {
   @after.interviews.all_changes(@before.interviews, (_, old_row, new_row) => {
     interview = new_row else return true

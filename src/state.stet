@@ -52,6 +52,7 @@ pub data Interview {
 pub data InterviewIndexes {
   class: store.Index<Text>,
   interviewer: store.Index<Text>,
+  class_and_interviewer: store.Index<(Text, Text)>,
   labeler: store.Index<(Text, Text)>,
 }
 
@@ -59,6 +60,7 @@ pub InterviewIndexes is store.Indexes<Text, Interview> {
   fn add_keys(edit self, _id: Text, interview: Interview) {
     @class.add(interview.class_id)
     @interviewer.add(interview.interviewer_id)
+    @class_and_interviewer.add((interview.class_id, interview.interviewer_id))
     if interview.labeler_id is some(id) { @labeler.add((interview.class_id, id)) }
   }
 }
@@ -186,6 +188,10 @@ pub State is saved_state.Stored {
       change.keeps_interviews(),
     )
     proved require kept_interviews
+
+    kept_limit =
+      tx.keeps_rule("a student starts no more than 20 interviews in a class", change.keeps_limit())
+    proved require kept_limit
 
     kept_labelers = tx.keeps_rule("only the instructor assigns a labeler", change.keeps_labelers())
     proved require kept_labelers

@@ -109,6 +109,20 @@ test "only its interviewer starts, changes or deletes an interview" {
   }) == (user_id == "ann")
 }
 
+test "a student starts no more than 20 interviews in a class, and keeps any more that they have" {
+  count = each(19, 20, 61)
+  var before = sample()
+  for number in 1..count {
+    before.interviews.insert("talk {number}", interview_by("ann"))
+  }
+
+  expect is_allowed("ann", before: before, db => db.interviews.put("new", interview_by("ann")))
+    == (count < 20)
+  expect is_allowed("bo", before: before, db => db.interviews.put("new", interview_by("bo")))
+  expect is_allowed("rivke", before: before, db => assign(edit db, "cy"))
+  expect is_allowed("ann", before: before, db => db.interviews.remove("talk 1"))
+}
+
 test "only the interviewer types questions and answers" {
   user_id = each("ann", "bo", "rivke")
   is_ann = user_id == "ann"
