@@ -4,7 +4,13 @@ import ./findings { Measure }
 import ./kinds { Kind, Labels }
 import ./pairs { Pair }
 
-pub data Exchange { key id: Text, pair: Pair, labels: Labels, lost_instructor_label: Bool, words: Size }
+pub data Exchange {
+  key id: Text,
+  pair: Pair,
+  labels: Labels,
+  lost_instructor_label: Bool,
+  words: Size,
+}
 
 // The server and the page both use this, so that their figures can't differ.
 pub fn measures_of(exchanges: [Exchange]) -> List<Measure> {

@@ -4,7 +4,6 @@ import test_tabs { css }
 import server/scenarios { kill, start }
 import ../share/kinds { Labels }
 import ../share/pairs { Pair }
-import ./labeling
 import ./main { play }
 import ./transcript
 import ./workshop { assigned_interview, label, labels_of, overrule, pair, workshop, Workshop }

@@ -107,8 +107,8 @@ pub fn Change.keeps_marks(self) -> Bool {
   @after.questions.all_changes(@before.questions, (_, old_row, new_row) => {
     question = new_row else return true
     was = old_row else return not question.lost_instructor_label
-    is_lost = was.lost_instructor_label
-      or (was.text != question.text and was.labels.instructor is not none)
+    is_lost =
+      was.lost_instructor_label or (was.text != question.text and was.labels.instructor is not none)
     question.lost_instructor_label == (is_lost and question.labels.instructor is none)
   })
 }

@@ -25,7 +25,9 @@ view StudentRow(class_id: Str, student: Student) {
   <li>
     <Avatar name={student.name}/>
     <div>
-      <span><bdi>{student.name}</bdi> if student.is_disabled { " " <DisabledBadge/> }</span>
+      <span>
+        <bdi>{student.name}</bdi> if student.is_disabled { " " <DisabledBadge/> }
+      </span>
       <small>
         "{student.interview_count.with_noun("interview", "interviews")} · {student.assigned_count} assigned to label"
       </small>

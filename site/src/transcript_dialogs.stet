@@ -81,12 +81,20 @@ pub view PasteDialog(interview_id: Str, saved_count: Int, on.close) {
 // A mark that isn't understood can't be told from speech, so only the student can catch one.
 view Preview(said: [Pair], first_number: Int, edit scrolled: ScrollEvent) {
   // A text is often refused halfway through an edit, and the student mustn't lose their place.
-  task resume { Window.scroll_to_row("preview", @scrolled.top_row_key, @scrolled.top_row_offset) }
+  task resume {
+    Window.scroll_to_row("preview", @scrolled.top_row_key, @scrolled.top_row_offset)
+  }
 
   <p class="muted">
     "The labeler will read the questions, which are in bold, so check that none has an answer in it."
   </p>
-  <ol id="preview" class="preview" aria-label="What will be added" tabindex="0" on.scroll={@scrolled = event}>
+  <ol
+    id="preview"
+    class="preview"
+    aria-label="What will be added"
+    tabindex="0"
+    on.scroll={@scrolled = event}
+  >
     for index, pair in said key index row_height 110 {
       <PreviewedPair pair={pair} number={first_number + index}/>
     }

@@ -43,7 +43,11 @@ view Toolbar(interview_id: Str, exchanges: [Exchange]) {
     }
   </div>
   if @is_pasting {
-    <PasteDialog interview_id={interview_id} saved_count={exchanges.size} on.close={@is_pasting = false}/>
+    <PasteDialog
+      interview_id={interview_id}
+      saved_count={exchanges.size}
+      on.close={@is_pasting = false}
+    />
   }
   if @is_reordering {
     <ReorderDialog
