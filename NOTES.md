@@ -8,7 +8,6 @@ The brief leaves these open. Each has the answer that the app gives today.
 - **May a pasted question take several lines?** No, the paste is refused. A second line can't be told from an answer whose mark wasn't understood, such as `Cy:` or `A.`, and the labeler would read it. An answer may take any number of lines.
 - **Should handing in lock an interview?** It locks nothing, and the instructor may assign a labeler earlier. A labeler who watches the questions arrive can guess which answers were long.
 - **May a labeler know when an interview was started?** Its id shows that, and it's often the day of the interview. A question that an earlier release saved also shows in its id when it was typed. Hiding either means converting the saved data.
-- **Should a student's interviews be limited, or may an instructor delete one?** Neither is so today. The class's screen counts every answer each time it's drawn, so one student can slow it for good, by about a second for every twenty of the largest interviews, and can fill the server's memory. Removing them doesn't help, since they keep their interviews and can add to them.
 - **Who reads a class's answers when its instructor leaves?** Only each interviewer. A class can't be handed to another instructor.
 
 ## Rules that must always hold
@@ -23,7 +22,8 @@ Who may do what:
 - Only an instructor starts a class, and only its own instructor changes it.
 - Students join a class themselves, and only its instructor removes them.
 - Only a student of a class starts an interview in it, and only in their own name.
-- Only the interviewer types, changes, reorders or deletes an interview's questions and answers.
+- A student who has 20 interviews in a class starts no more there. Anyone who already has more keeps them.
+- Only the interviewer types, changes, reorders or deletes an interview's questions and answers. An instructor can't delete an interview.
 - Only the class's instructor assigns a labeler.
 - A labeler is always a student of the same class, and never the interviewer.
 - A disabled account is never made a labeler, by hand or by sharing out.

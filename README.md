@@ -22,6 +22,7 @@ The proofs take Stet's store and sign-in as given, and say nothing of a call tha
 Of every change that the server can make (src/rules.stet). These are also checked on every save, and no change can skip them:
 - Only an instructor starts a class, and only its own instructor changes it, removes its students, assigns its labelers or overrules their labels. Students only join in their own name.
 - Only a student of the class starts an interview, and only its interviewer changes its details, questions and answers, or deletes it.
+- Starting an interview never leaves its student with more than 20 in that class.
 - Only the assigned labeler changes the classmate's label, and a question that's new or reworded has no labels.
 - A question that loses the instructor's label by rewording is marked, and stays so until the instructor labels it again. No other question is marked. Showing the mark, and counting it for the class's table, is only tested.
 - A labeler is a student of the same class, and an account that's disabled is never made one.

@@ -12,6 +12,9 @@ import ./rights
 import ./state { Interview, State, Title }
 import ./transcript
 
+// The class's screen counts every answer, so without this one student could slow it without end.
+const max_interviews = 20
+
 // What the interviewer fills in. `narrator_id` is the classmate who was interviewed, if it was one.
 pub data Details { title: Title, narrator_id: Text?, held_on: time.Date }
 
@@ -98,6 +101,10 @@ export mutation start(
   details: Details,
 ) -> Text {
   access.check_is_student(db, user, class_id)
+  if db.interviews.count_by(it => it.class_and_interviewer, (class_id, user.id)) >= max_interviews {
+    fail calls.invalid("You can have up to {max_interviews} interviews in a class.")
+  }
+
   Details { title, narrator_id, held_on } = details
   interview = Interview { class_id, interviewer_id: user.id, title, narrator_id, held_on }
   check_narrator(db, interview)

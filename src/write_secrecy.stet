@@ -70,8 +70,12 @@ pub fn mutation_keeps_secrets(
       same_effect(edit a, edit b, user, db => interviews.update(user, now, edit db, id, change))
     :delete(seen) => same_effect(edit a, edit b, user, db => interviews.delete(user, edit db, seen))
     :hand_in => same_effect(edit a, edit b, user, db => assignments.hand_in(user, edit db, id))
-    :assign(labeler_id) =>
-      same_effect(edit a, edit b, user, db => assignments.assign(user, edit db, edit tx, id, labeler_id))
+    :assign(labeler_id) => same_effect(
+      edit a,
+      edit b,
+      user,
+      db => assignments.assign(user, edit db, edit tx, id, labeler_id),
+    )
     :label(seen, kind) => same_effect(
       edit a,
       edit b,
@@ -98,7 +102,8 @@ pub fn mutation_keeps_secrets(
     )
     :join(code) =>
       same_effect(edit a, edit b, user, db => enrollment.join(user, now, edit db, code))
-    :share_out => same_effect(edit a, edit b, user, db => assignments.share_out(user, edit db, edit tx, id))
+    :share_out =>
+      same_effect(edit a, edit b, user, db => assignments.share_out(user, edit db, edit tx, id))
   }
 }
 
@@ -120,10 +125,13 @@ pub fn typing_keeps_secrets(
   claim result
 
   match typing {
-    :start(details) => same_outcome(
-      outcome(() => interviews.start(user, now, edit a, edit tx_a, id, details)),
-      outcome(() => interviews.start(user, now, edit b, edit tx_b, id, details)),
-    )
+    :start(details) => {
+      proof secrecy.own_counts_agree(a, b, user, id)
+      same_outcome(
+        outcome(() => interviews.start(user, now, edit a, edit tx_a, id, details)),
+        outcome(() => interviews.start(user, now, edit b, edit tx_b, id, details)),
+      )
+    }
     :add(addition) => same_outcome(
       outcome(() => addition.save(user, edit a, edit tx_a)),
       outcome(() => addition.save(user, edit b, edit tx_b)),

@@ -62,6 +62,18 @@ proof fn own_lists_agree(a: State, b: State, user: User) {
   }
 }
 
+pub proof fn own_counts_agree(a: State, b: State, user: User, class_id: Text) {
+  require look_alike(a, b, user)
+  claim a.interviews.count_by(it => it.class_and_interviewer, (class_id, user.id))
+    == b.interviews.count_by(it => it.class_and_interviewer, (class_id, user.id))
+
+  x = a.interviews.rows_with(it => it.class_and_interviewer, (class_id, user.id))
+  y = b.interviews.rows_with(it => it.class_and_interviewer, (class_id, user.id))
+  prove every id: Text { identical(x.get(id), y.get(id)) }
+  prove x == y
+  prove x.size() == y.size()
+}
+
 proof fn assigned_in_class_agree(a: State, b: State, user: User, class_id: Str, student_id: Str) {
   require look_alike(a, b, user)
   claim if access.assigned_in_class(a, class_id, student_id) returns x
