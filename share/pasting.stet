@@ -3,7 +3,7 @@
 // A question doesn't, since an answer whose mark wasn't understood would then become part of it,
 // and the labeler would read it.
 import unicode
-import ./pairs { AnswerText, Pair, QuestionText }
+import ./pairs { AnswerText, is_blank, Pair, QuestionText }
 import ./words { without_notes }
 
 // What's wrong, for the person who pasted it.
@@ -93,11 +93,6 @@ fn read_turns(lines: [Str]) -> List<Turn> {
   }
 
   turns
-}
-
-// Yiddish that's copied from a word processor has invisible direction marks, even on empty lines.
-fn is_blank(text: Str) -> Bool {
-  unicode.words(text).all(word => unicode.trim_where(word, unicode.is_default_ignorable).is_empty())
 }
 
 fn trimmed(text: Str) -> Str {

@@ -5,7 +5,7 @@ import server/backend { After, Tx, User }
 import server/private_rows { Private }
 import ../share/exchanges { Exchange }
 import ../share/kinds { Labels }
-import ../share/pairs { max_questions, Pair }
+import ../share/pairs { is_blank, max_questions, Pair }
 import ../share/words
 import ./access
 import ./order { is_appended }
@@ -76,6 +76,7 @@ pub data Addition { interview_id: Text, said: List<Pair>, new_ids: List<Text> }
 pub Addition is backend.Change {
   fn save(self, user: User, edit db: State, edit _tx: Tx) {
     claim if succeeds { is_appended(old db, db, @interview_id, @said, @new_ids) }
+    claim if succeeds { every pair in @said { can_be_seen(pair) } }
 
     id = @interview_id
     _ = access.interview(db, user, id, :write)
@@ -108,6 +109,8 @@ pub Addition is backend.Change {
   }
 }
 
+spec fn can_be_seen(pair: Pair) -> Bool { not is_blank(pair.question) and not is_blank(pair.answer) }
+
 fn last_position(db: State, id: Str) -> Int {
   claim every other: Text {
     if db.questions.row((id, other)) is some(question) { question.position <= result }
@@ -133,6 +136,7 @@ export mutation correct(
       and db.saved_answer(id, question_id) == result.answer
   }
 
+  claim if succeeds { can_be_seen(result) }
   claim order.changes_only(old db, db, id, question_id)
   claim db.questions.row((id, question_id))?.position
     == (old db).questions.row((id, question_id))?.position
