@@ -46,7 +46,8 @@ The figures:
 - Anyone may create an account, and starts as a student. Only an admin lists, invites or disables accounts, or makes someone an instructor.
 - An instructor who is made a student again loses their classes, and the answers in them, until they get the role back.
 - Removing a student ends their labeling in that class and replaces its join code. They keep their own interviews, and the instructor still sees those.
-- An interview has at most 300 questions. A question has up to 1,000 characters and an answer up to 20,000. An answer can't be blank, so a silence is typed as [silence], which is 0 words.
+- An interview has at most 300 questions. A question has up to 1,000 characters and an answer up to 20,000. Neither can be blank, so a silence is typed as [silence], which is 0 words.
+- A text with only spaces and invisible marks in it is blank. One that's already saved still loads, and has to be filled in when its pair is next corrected.
 - Handing in tells the instructor that an interview is ready.
 - Rewording a question removes both of its labels. Changing its answer or its place keeps them.
 - A marked question says "Reworded since the instructor labeled it" to its interviewer and instructor, and not to the labeler. The class's table counts them for each interview. The mark changes no figure, and removing a question leaves no trace.

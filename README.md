@@ -41,6 +41,7 @@ Of who gets a reply (src/access.stet and the queries):
 
 Of the questions (src/transcript.stet and src/labeling.stet), whenever the change is accepted:
 - New questions come last, in the order given, each with its own answer. A moved one lands where it was put. Adding, moving, correcting or removing one keeps the others as they were, and in order.
+- No question or answer is added or corrected to a blank. Which characters can't be seen is only tested.
 - A label or an overruling is saved as it was given, on the wording that was seen, and an overruling keeps the classmate's label. Which wording the page says was seen is only tested.
 
 Of whole interviews (src/assignments.stet and src/interviews.stet):

@@ -84,6 +84,7 @@ pub Addition is backend.Change {
       fail calls.invalid("An interview can have up to {max_questions} questions.")
     }
 
+    check_not_blank(@said)
     last = last_position(db, id)
     for index, pair in @said {
       invariant every i in 0..index {
@@ -110,6 +111,20 @@ pub Addition is backend.Change {
 }
 
 spec fn can_be_seen(pair: Pair) -> Bool { not is_blank(pair.question) and not is_blank(pair.answer) }
+
+// The messages are those that a form gives for an empty field.
+fn check_not_blank(said: [Pair]) {
+  if said.any(pair => is_blank(pair.question)) {
+    fail calls.invalid("Enter a question of up to 1,000 characters.", field: "question")
+  }
+
+  if said.any(pair => is_blank(pair.answer)) {
+    fail calls.invalid(
+      "Enter an answer of up to 20,000 characters. If there was none, type [silence].",
+      field: "answer",
+    )
+  }
+}
 
 fn last_position(db: State, id: Str) -> Int {
   claim every other: Text {
@@ -145,6 +160,7 @@ export mutation correct(
   saved = db.question(id, question_id)
   pair =
     change.over(Pair { question: saved.text, answer: access.answer(db, user, id, question_id) })
+  check_not_blank([pair])
   if pair.question != saved.text {
     db.questions.put((id, question_id), Question {
       ..saved,
