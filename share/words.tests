@@ -12,6 +12,12 @@ test "Yiddish words, with their points, hyphens and apostrophes" {
   expect count("יאָ ־ ניין") == 2
 }
 
+test "two or more hyphens part words, and one doesn't" {
+  expect count("We left--all of us--in May") == 7
+  expect count(each("no---never", "yes -- no")) == 2
+  expect count(each("well-known", "no...never", "בית־מדרש")) == 1
+}
+
 test "the invisible characters that come with pasted text aren't words" {
   expect count("\u{200f} יאָ \u{200e}") == 1
   expect count("ten\u{a0}years") == 2
