@@ -60,6 +60,25 @@ test "words are counted once each, whatever stands between them" (parts: List<(W
   expect count(text) == parts.size
 }
 
+table Hyphen   | text: Str {
+  keyboard     | "-"
+  maqaf        | "־"
+  typeset      | "\u{2010}"
+  non_breaking | "\u{2011}"
+}
+
+test "any run of hyphens but a single one counts as a long dash does" (
+  parts: List<(Word, List<Hyphen>)>,
+) {
+  var text = "", expected = 1
+  for (word, hyphens) in parts {
+    text.add(spelling(word) + hyphens.map(it => it.text).join(""))
+    if hyphens.size >= 2 { expected += 1 }
+  }
+
+  expect count("{text}end") == expected
+}
+
 type Piece = said(Word) | noted(List<Piece>)
 
 fn typed(pieces: [Piece]) -> Text {
