@@ -4,7 +4,6 @@
 The brief leaves these open. Each has the answer that the app gives today.
 
 - **Does an unlabeled question belong to a run without a follow-up?** It might turn out to be a follow-up, so it ends the run. The run that's pointed out can only grow as the rest are labeled. Of two equally long runs, the earlier is shown.
-- **What is a word?** Whatever stands between spaces or long dashes (—) and has a letter or a digit in it. So בית־מדרש, ס'איז and well-known are one word each. A transcriber's note in square brackets, such as [laughs], isn't counted, and stands for a space. So grand[m]other is two words, while no--never and no...never are one.
 - **May a pasted question take several lines?** No, the paste is refused. A second line can't be told from an answer whose mark wasn't understood, such as `Cy:` or `A.`, and the labeler would read it. An answer may take any number of lines.
 - **Should handing in lock an interview?** It locks nothing, and the instructor may assign a labeler earlier. A labeler who watches the questions arrive can guess which answers were long.
 - **May a labeler know when an interview was started?** Its id shows that, and it's often the day of the interview. A question that an earlier release saved also shows in its id when it was typed. Hiding either means converting the saved data.
@@ -48,6 +47,8 @@ The figures:
 - Removing a student ends their labeling in that class and replaces its join code. They keep their own interviews, and the instructor still sees those.
 - An interview has at most 300 questions. A question has up to 1,000 characters and an answer up to 20,000. Neither can be blank, so a silence is typed as [silence], which is 0 words.
 - A text with only spaces and invisible marks in it is blank. One that's already saved still loads, and has to be filled in when its pair is next corrected.
+- A word is whatever stands between spaces, long dashes (—) or runs of two or more hyphens (- or ־), and has a letter or a digit in it. So בית־מדרש, ס'איז, well-known and no...never are one word each, and no--never is two. Saved answers are counted in the same way.
+- A transcriber's note in square brackets, such as [laughs], isn't counted, and stands for a space. So grand[m]other is two words.
 - Handing in tells the instructor that an interview is ready.
 - Rewording a question removes both of its labels. Changing its answer or its place keeps them.
 - A marked question says "Reworded since the instructor labeled it" to its interviewer and instructor, and not to the labeler. The class's table counts them for each interview. The mark changes no figure, and removing a question leaves no trace.

@@ -2,11 +2,18 @@
 // server counts for the figures, so both use this.
 import unicode
 
-// A word stands between spaces or long dashes, and has a letter or a digit in it. A transcriber's
-// note in square brackets wasn't spoken, so it isn't counted.
+// A word stands between spaces or long dashes, and has a letter or a digit in it. Two or more
+// hyphens are a long dash. A transcriber's note in square brackets wasn't spoken, so it isn't
+// counted.
 pub fn count(text: Str) -> Size {
-  pieces = unicode.words(without_notes(text).replace("—", " "))
+  pieces = unicode.words(without_dashes(without_notes(text)))
   pieces.count(has_letter_or_digit)
+}
+
+// The Yiddish hyphen and the typesetter's two are taken for the keyboard's.
+fn without_dashes(text: Str) -> Text {
+  plain = text.replace("־", "-").replace("\u{2010}", "-").replace("\u{2011}", "-")
+  plain.replace("--", " ").replace("—", " ")
 }
 
 // Each note, with any notes inside it, becomes a space. A bracket that's never closed is a slip,
