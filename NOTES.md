@@ -41,6 +41,9 @@ The figures:
 - Each kind's figure is the median number of words in its answers. Unlabeled questions are left out, and a kind with no questions has no figure.
 - The run that's pointed out has no follow-up in it, and no such run is longer.
 
+Across releases:
+- Data that an earlier release saved still opens, with nothing lost.
+
 ## Other rules
 - Anyone may create an account, and starts as a student. Only an admin lists, invites or disables accounts, or makes someone an instructor.
 - An instructor who is made a student again loses their classes, and the answers in them, until they get the role back.

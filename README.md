@@ -63,7 +63,7 @@ Of the figures (src/interviews.stet, share/exchanges.stet and share/findings.ste
 ## What's only tested
 Counting words, the limit of 300 questions, accounts, and everything on the page, including the charts and which kinds are named as longest and shortest. So is that sharing out finds a labeler and picks the least busy, and that students aren't told who is disabled. So is that a change which is allowed is accepted, for which src/model.tests compares the server with a plain list on generated steps.
 
-src/access.tests plays scenes twice with a secret changed, and tries every route as an outsider. Other tests read back each figure, and try stale screens, races, lost replies and crashes. test/largest.py puts the largest interview through the built server. The Yiddish examples haven't been read by a native speaker.
+src/access.tests plays scenes twice with a secret changed, and tries every route as an outsider. Other tests read back each figure, and try stale screens, races, lost replies and crashes. test/largest.py puts the largest interview through the built server, and test/old_data.py starts it on data that an earlier release saved. The Yiddish examples haven't been read by a native speaker.
 
 Whoever runs the server can read its files, which aren't encrypted. Any admin can demote or disable another.
 

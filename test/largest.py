@@ -1,42 +1,12 @@
 #!/usr/bin/env python3
 """Puts the largest interview that's allowed through the built server, and reads its figures back."""
-import json
-import os
 import re
-import subprocess
 import time
-import urllib.error
-import urllib.request
 
-URL = os.environ["URL"]
-PASSWORD = "a-long-password"
+from built_server import PASSWORD, Person, running, signed_in, wait_for
+
 QUESTIONS = 300
 WORDS = 4_000  # Each is four letters and a space, which makes the longest answer.
-
-
-class Person:
-    """Calls the server as the page would."""
-
-    cookie = ""
-
-    def call(self, export, **arguments):
-        body = json.dumps(arguments, ensure_ascii=False).encode()
-        headers = {"content-type": "application/json", "origin": URL, "cookie": self.cookie}
-        request = urllib.request.Request(f"{URL}/_calls/{export}", body, headers)
-        with urllib.request.urlopen(request, timeout=60) as reply:
-            self.cookie = reply.headers.get("set-cookie", self.cookie).split(";")[0]
-            return json.load(reply)
-
-
-def wait_for(find):
-    for _ in range(300):
-        try:
-            if found := find():
-                return found
-        except urllib.error.URLError:
-            pass
-        time.sleep(0.1)
-    raise TimeoutError
 
 
 def joined_student():
@@ -70,9 +40,7 @@ def timed(person, export, **arguments):
 
 
 def check():
-    wait_for(lambda: urllib.request.urlopen(f"{URL}/healthz"))
-    instructor = Person()
-    instructor.call("account/sign_in", email="admin@example.com", password=PASSWORD)
+    instructor = signed_in("admin")
     class_id = instructor.call("classes/start", title="Workshop")
     student = joined_student()
     student.call("enrollment/join", code=instructor.call("classes/overview", id=class_id)["join_code"])
@@ -89,11 +57,5 @@ def check():
     assert student.call("interviews/mine") == []
 
 
-settings = {"ADMIN_EMAIL": "admin@example.com", "ADMIN_PASSWORD": PASSWORD, "SMTP": "log"}
-with open("server.log", "w") as output:
-    server = subprocess.Popen([os.environ["PROGRAM"]], env=os.environ | settings, stdout=output, stderr=output)
-try:
+with running():
     check()
-finally:
-    server.terminate()
-    server.wait()
