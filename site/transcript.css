@@ -31,14 +31,14 @@ dialog.paste form > :not(.stack) { grid-column: 1 / -1 }
 dialog.paste .stack { display: flex; flex-direction: column; gap: .5rem; min-height: 0 }
 dialog.paste [role=status] { font-weight: 600 }
 textarea.pasted { flex: 1; min-height: 0; max-height: none; field-sizing: fixed; resize: none; unicode-bidi: plaintext }
-.preview { flex: 1; min-height: 0; margin: 0; padding: 0; overflow-y: auto; list-style: none }
-.preview li[dir] { display: grid; grid-template-columns: 1.75rem minmax(0, 1fr); gap: .75rem; margin: 0; padding: .6rem .25rem; border-top: 1px solid var(--border) }
+.preview { flex: 1; min-height: 0; margin: 0; padding: 0; overflow-y: auto; border-top: 1px solid var(--border); list-style: none }
+.preview li[dir] { display: grid; grid-template-columns: 1.75rem minmax(0, 1fr); gap: .75rem; margin: 0; padding: .6rem .25rem; border-bottom: 1px solid var(--border) }
 
 @media (max-width: 44rem) {
   .exchange { grid-template-columns: 1.25rem minmax(0, 1fr); column-gap: .75rem }
   .margin { grid-column: 2; flex-flow: row wrap; align-items: center; gap: .3rem .75rem }
   .tools { margin-inline-start: auto }
-  dialog.paste form { grid-template: auto minmax(0, 2fr) minmax(0, 3fr) auto / minmax(0, 1fr); gap: .75rem; height: max(36rem, 100dvh - 6rem) }
+  dialog.paste form { grid-template: auto minmax(0, 2fr) minmax(0, 3fr) auto / minmax(0, 1fr); gap: .75rem; height: max(32rem, 100dvh - 6rem) }
   dialog.paste .muted { font-size: .85rem }
 }
 
