@@ -1,13 +1,7 @@
 # Notes
 
 ## Open questions
-The brief leaves these open. Each has the answer that the app gives today.
-
-- **Does an unlabeled question belong to a run without a follow-up?** It might turn out to be a follow-up, so it ends the run. The run that's pointed out can only grow as the rest are labeled. Of two equally long runs, the earlier is shown.
-- **May a pasted question take several lines?** No, the paste is refused. A second line can't be told from an answer whose mark wasn't understood, such as `Cy:` or `A.`, and the labeler would read it. An answer may take any number of lines.
-- **Should handing in lock an interview?** It locks nothing, and the instructor may assign a labeler earlier. A labeler who watches the questions arrive can guess which answers were long.
-- **May a labeler know when an interview was started?** Its id shows that, and it's often the day of the interview. A question that an earlier release saved also shows in its id when it was typed. Hiding either means converting the saved data.
-- **Who reads a class's answers when its instructor leaves?** Only each interviewer. A class can't be handed to another instructor.
+- **Should a title or a name with nothing visible in it be refused too?** One of only a direction mark is accepted, since the rule on blanks names only questions and answers.
 
 ## Rules that must always hold
 Who may see what:
@@ -47,16 +41,18 @@ Across releases:
 ## Other rules
 - Anyone may create an account, and starts as a student. Only an admin lists, invites or disables accounts, or makes someone an instructor.
 - An instructor who is made a student again loses their classes, and the answers in them, until they get the role back.
+- A class isn't handed on to another instructor. When its own leaves, only each interviewer reads the answers.
 - Removing a student ends their labeling in that class and replaces its join code. They keep their own interviews, and the instructor still sees those.
 - An interview has at most 300 questions. A question has up to 1,000 characters and an answer up to 20,000. Neither can be blank, so a silence is typed as [silence], which is 0 words.
 - A text with only spaces and invisible marks in it is blank. One that's already saved still loads, and has to be filled in when its pair is next corrected.
 - A word is whatever stands between spaces, long dashes (—) or runs of two or more hyphens (- or ־), and has a letter or a digit in it. So בית־מדרש, ס'איז, well-known and no...never are one word each, and no--never is two. Saved answers are counted in the same way.
 - A transcriber's note in square brackets, such as [laughs], isn't counted, and stands for a space. So grand[m]other is two words.
-- Handing in tells the instructor that an interview is ready.
+- Handing in tells the instructor that an interview is ready. It locks nothing, and a labeler may be assigned earlier.
 - Rewording a question removes both of its labels. Changing its answer or its place keeps them.
 - A marked question says "Reworded since the instructor labeled it" to its interviewer and instructor, and not to the labeler. The class's table counts them for each interview. The mark changes no figure, and removing a question leaves no trace.
 - A labeler's key or button is stopped once if its question has just been reworded, and a key if it has been removed.
 - A new labeler takes over the labels that are there. A labeler can't change a question that the instructor has labeled.
+- An unlabeled question ends a run, since it might turn out to be a follow-up. Of two equally long runs, the earlier is shown.
 - The median of an even number of answers is halfway between the middle two.
 - An interview can't be dated later than tomorrow in UTC. Its narrator is a classmate, or else someone outside the class, and a new interview's form starts with neither chosen.
 - The instructor may choose the narrator as labeler, since a class of two has nobody else. Whenever the labeler is the narrator, the instructor sees "knows the answers" beside them, in the class's table and on the interview.
@@ -65,4 +61,5 @@ Across releases:
 - The figures across several interviews pool all their labeled answers, and aren't a median of medians.
 - A paste is previewed as its pairs, numbered as they will be, with each answer's word count. One that's refused shows its problem and no pairs.
 - A pasted transcript is added whole or not at all. It's refused if either mark stands inside a question, as in `Q: Where? A: In Vilne.`, or if both stand inside an answer. In mid-sentence, the words answer, question and פֿראַגע aren't marks.
+- A pasted question takes one line, and a second gets the paste refused, since it can't be told from an answer whose mark wasn't understood. An answer may take any number.
 - One note may stand in a pasted mark, as in `A [sighs]:`, `A (sighs):` or `A [0:09]:`. It's kept, in square brackets, at the start of what was said.

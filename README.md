@@ -1,6 +1,6 @@
 # Questions That Open Stories
 
-Oral history students type up practice interviews in Yiddish or English. A classmate labels each question as open, yes-or-no, leading or a follow-up without seeing the answers, and the instructor can overrule them. The app then charts the length of the answers, compares the kinds by their median, and points out the longest run without a follow-up. NOTES.md has its rules, and the open questions.
+Oral history students type up practice interviews in Yiddish or English. A classmate labels each question as open, yes-or-no, leading or a follow-up without seeing the answers, and the instructor can overrule them. The app then charts the length of the answers, compares the kinds by their median, and points out the longest run without a follow-up. NOTES.md has its rules, and any open questions.
 
 ## Starting it
 
@@ -15,6 +15,9 @@ That serves it at http://127.0.0.1:8081, and needs Node 22.15 or later. Sign in 
 ## Limits
 - A paste can't tell a mark that it doesn't know from speech. `Q: Where? Cy: In Vilne.` is one question, which the labeler will read, and lines marked `Q.` and `A.` after an answer are part of it. The preview shows both, and it's up to the student to notice.
 - A paste may be up to 2 MB, and may bring its interview up to 300 questions.
+- A labeler who is assigned early can watch the questions arrive, and guess which answers were long.
+- An interview's id shows its labeler when it was started. Old ids and pastes aren't converted, so a question from an earlier release may show in its id when it was typed, or hold an answer.
+- The class's screen counts every answer each time it's drawn. One student's 20 interviews, all of the largest size, add about 0.7 s.
 
 ## What's proved
 The proofs take Stet's store and sign-in as given, and say nothing of a call that panics.
@@ -61,7 +64,7 @@ Of the figures (src/interviews.stet, share/exchanges.stet and share/findings.ste
 - At a start, on rows that another release saved: that labelers are classmates, that each question has an answer and an interview, and that no two share a place.
 
 ## What's only tested
-Counting words, the limit of 300 questions, accounts, and everything on the page, including the charts and which kinds are named as longest and shortest. So is that sharing out finds a labeler and picks the least busy, and that students aren't told who is disabled. So is that a change which is allowed is accepted, for which src/model.tests compares the server with a plain list on generated steps.
+Counting words, the limit of 300 questions, that a student with fewer than 20 interviews can start another, accounts, and everything on the page, including the charts and which kinds are named as longest and shortest. So is that sharing out finds a labeler and picks the least busy, and that students aren't told who is disabled. So is that a change which is allowed is accepted, for which src/model.tests compares the server with a plain list on generated steps.
 
 src/access.tests plays scenes twice with a secret changed, and tries every route as an outsider. Other tests read back each figure, and try stale screens, races, lost replies and crashes. test/largest.py puts the largest interview through the built server, and test/old_data.py starts it on data that an earlier release saved. The Yiddish examples haven't been read by a native speaker.
 
