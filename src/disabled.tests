@@ -30,7 +30,7 @@ test "a disabled student is given nothing to label, and keeps what they had" wit
     _ = handed_in(class, class.ann, class.cy.id)
     desk.reload()
     desk.click("Share out")
-    expect desk.is_visible("Nobody who wasn't there is available, so choose a labeler yourself.")
+    expect desk.is_visible("Sharing out found nobody, so choose a labeler yourself.")
     expect desk.texts(css(".stage")) == ["Needs a labeler", "Being labeled"]
 
     set_disabled(class.bo, false)

@@ -76,7 +76,9 @@ pub data Addition { interview_id: Text, said: List<Pair>, new_ids: List<Text> }
 pub Addition is backend.Change {
   fn save(self, user: User, edit db: State, edit _tx: Tx) {
     claim if succeeds { is_appended(old db, db, @interview_id, @said, @new_ids) }
-    claim if succeeds { every pair in @said { can_be_seen(pair) } }
+    claim if succeeds {
+      every pair in @said { can_be_seen(pair) }
+    }
 
     id = @interview_id
     _ = access.interview(db, user, id, :write)
@@ -110,7 +112,9 @@ pub Addition is backend.Change {
   }
 }
 
-spec fn can_be_seen(pair: Pair) -> Bool { not is_blank(pair.question) and not is_blank(pair.answer) }
+spec fn can_be_seen(pair: Pair) -> Bool {
+  not is_blank(pair.question) and not is_blank(pair.answer)
+}
 
 // The messages are those that a form gives for an empty field.
 fn check_not_blank(said: [Pair]) {

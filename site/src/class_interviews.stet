@@ -83,7 +83,7 @@ view ShareOut(class_id: Str, waiting: Int) {
     found = await Server.assignments.share_out(class_id)
     if found == 0 {
       toasts.show(
-        "Nobody who wasn't there is available, so choose a labeler yourself.",
+        "Sharing out found nobody, so choose a labeler yourself.",
         kind: :warning,
       )
     } else {
