@@ -33,7 +33,7 @@ Of every change that the server can make (src/rules.stet). These are also checke
 - No two questions of an interview share a place.
 
 Of secrets (src/secrecy.stet and src/write_secrecy.stet). An interview's answers, title, date, narrator and interviewer are secret from all but its interviewer and its instructor. A class's join code is secret from all but its instructor.
-- No reply or refusal of the exports that are listed there depends on what's secret from its caller, so none gives away an answer's length either. That's all the queries and mutations about classes, interviews and labels, apart from starting a class, removing a student, and sharing out by the class's own instructor. For a class's overview, here and below, the proof is of the function whose result the query sends on. Joining does tell whether a code is right.
+- No reply or refusal of the exports that are listed there depends on what's secret from its caller, so none gives away an answer's length either. That's all the queries and mutations about classes, interviews and labels, apart from starting a class, removing a student, and sharing out by the class's own instructor. A class's overview also reads the accounts, so its proofs, here and below, are of a function whose result it's proved to send on unchanged. Joining does tell whether a code is right.
 - Those mutations copy no secret to where their caller may look. For starting an interview, and for adding and moving questions, that proof compares only the replies. It doesn't cover an interviewer's own change copying a secret to where a labeler may look, though a question is proved to be saved as it was given.
 - Only six exports can read a saved answer, and each is in those lists. The compiler refuses any way to an answer that doesn't go through one of them (src/main.stet), and the three above and those for accounts don't call them.
 - The proofs stop at what an export returns, and take the questions and all ids as known to everyone. That a new question's id doesn't show when it was typed is only tested. They don't cover timing, the log, or a new export that gives away a title or a code, which is left to src/access.tests.

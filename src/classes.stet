@@ -49,6 +49,8 @@ pub fn waiting_count(db: State, user: User, class_id: Str) -> Int {
 
 // The accounts aren't part of the State, and a query that takes `db` can't read them.
 export query overview(user: User, request: Request, id: Text) -> Overview {
+  claim if succeeds { overview_of(_, _, user, id) returned result }
+
   accounts = database.members()
   database.read(request, db => overview_of(db, accounts, user, id))
 }

@@ -82,10 +82,7 @@ view ShareOut(class_id: Str, waiting: Int) {
   fn share_out() {
     found = await Server.assignments.share_out(class_id)
     if found == 0 {
-      toasts.show(
-        "Sharing out found nobody, so choose a labeler yourself.",
-        kind: :warning,
-      )
+      toasts.show("Sharing out found nobody, so choose a labeler yourself.", kind: :warning)
     } else {
       toasts.show(
         "{found.with_noun("interview has", "interviews have")} been given a labeler.",
