@@ -1,9 +1,11 @@
 // Students whose accounts an admin has disabled.
+import calls { Seen }
 import tasks
 import test_tabs { css }
 import server/scenarios { becomes_true }
 import ./account { signed_in }
 import ./assignments
+import ./interviews { Outline }
 import ./main { play }
 import ./people
 import ./workshop { add_di, handed_in, labelers, Person, workshop }
@@ -73,5 +75,16 @@ test "a student who is disabled while the instructor assigns keeps only what was
 
     expect replies[0].status() < 500 and replies[1].status() == 200
     expect labelers(class) == [if replies[0].status() == 200 { "bo" } else { "" }]
+  })
+}
+
+test "a disabled student's own interview stays, and they can't delete it" {
+  play(() => {
+    class = workshop()
+    outline = Outline { id: handed_in(class, class.bo), title: "The kitchen", question_count: 1 }
+    set_disabled(class.bo, true)
+    expect class.bo.client.send(Server.interviews.delete(Seen.of(outline))) fails e
+      and e.kind is :signed_out
+    expect class.rivke.client.send(Server.interviews.one(outline.id)).interviewer == "bo"
   })
 }
