@@ -1,18 +1,19 @@
 # Notes
 
 ## Open questions
-- **Should a title or a name with nothing visible in it be refused too?** One of only a direction mark is accepted, since the rule on blanks names only questions and answers.
+- **Which unlabeled questions should the line under the tallies count?** It counts those asked after a story, since no other would be in a tally once it's labeled.
 
 ## Rules that must always hold
 Who may see what:
 - An answer is seen only by its interviewer and by the instructor of that class. The same goes for its length, and for every chart and figure that's made from it. The person who was interviewed, other instructors and admins don't see it.
 - A labeler sees only the questions of the interviews that they're assigned, with the labels on them. They don't see the title, the date or who took part, and a new question's id doesn't show when it was typed.
+- Endings, rulings and comments are seen only by the interviewer and the instructor, and nothing that a labeler is sent depends on them.
 - A pasted question holds only the one line that was marked as that question.
 - What a paste adds is exactly what its preview showed.
 - Only a class's instructor sees its join code, its list of interviews and its figures. Its students see each other's names, and aren't told who is disabled.
 
 Who may do what:
-- Only an instructor starts a class, and only its own instructor changes it.
+- Only an instructor starts a class, and only its own instructor changes it or its story length.
 - Students join a class themselves, and only its instructor removes them.
 - Only a student of a class starts an interview in it, and only in their own name.
 - A student who has 20 interviews in a class starts no more there. Anyone who already has more keeps them.
@@ -24,7 +25,9 @@ Who may do what:
 - The instructor's label wins, and the classmate's is kept beside it.
 - A label never outlives the wording that it was given for.
 - A question that loses the instructor's label by rewording stays marked until the instructor labels it again.
-- Every question has an answer, and nothing is left behind when an interview is deleted.
+- Only the class's instructor makes, changes or withdraws a ruling.
+- A ruling never counts for any words or neighbor but those that the instructor saw. It lapses when its own pair or the one before it changes, or when that one is no longer just before it, even if that's undone. One that was begun before such a change is refused.
+- Every question has an answer, and nothing is left behind when a question is removed or an interview is deleted.
 
 The order of the questions:
 - No two questions of an interview share a place.
@@ -34,6 +37,7 @@ The figures:
 - They count each question once and in order, with its own answer's length and the label that counts.
 - Each kind's figure is the median number of words in its answers. Unlabeled questions are left out, and a kind with no questions has no figure.
 - The run that's pointed out has no follow-up in it, and no such run is longer.
+- Every ending and tally follows from two neighboring answers of one interview, or from a ruling that hasn't lapsed. An interview's first question is never after a story.
 
 Across releases:
 - Data that an earlier release saved still opens, with nothing lost.
@@ -45,6 +49,7 @@ Across releases:
 - Removing a student ends their labeling in that class and replaces its join code. They keep their own interviews, and the instructor still sees those.
 - An interview has at most 300 questions. A question has up to 1,000 characters and an answer up to 20,000. Neither can be blank, so a silence is typed as [silence], which is 0 words.
 - A text with only spaces and invisible marks in it is blank. One that's already saved still loads, and has to be filled in when its pair is next corrected.
+- A title or a name can't be blank either. One that's already saved still loads, and has to be filled in when its form is next saved.
 - A word is whatever stands between spaces, long dashes (—) or runs of two or more hyphens (- or ־), and has a letter or a digit in it. So בית־מדרש, ס'איז, well-known and no...never are one word each, and no--never is two. Saved answers are counted in the same way.
 - A transcriber's note in square brackets, such as [laughs], isn't counted, and stands for a space. So grand[m]other is two words.
 - Handing in tells the instructor that an interview is ready. It locks nothing, and a labeler may be assigned earlier.
@@ -59,6 +64,13 @@ Across releases:
 - Sharing out gives each interview that's handed in, has no labeler and has an unlabeled question to the classmate with the fewest assigned, leaving out its interviewer, its narrator and anyone who is disabled.
 - The instructor sees "disabled" beside such a student in the list of students, and wherever they're shown or offered as a labeler. What they were already assigned stays theirs until the instructor changes it.
 - The figures across several interviews pool all their labeled answers, and aren't a median of medians.
+- A story is an answer with at least the class's story length in words, which starts at 40 and is a whole number from 10 to 500. The next question ended it if its own answer isn't a story and has at most a quarter as many words. Labels play no part in that.
+- The instructor can rule that any question but the first did or didn't end a story, with a comment of up to 500 characters. A ruling wins, and its question counts as asked after a story, whatever the lengths. So an interview that has one is never said to lack stories.
+- Once a ruling lapses, counting decides again. Its comment stays, under "Changed since the instructor ruled on it", until the instructor rules again or withdraws it, and the class's table counts those for each interview. One whose question has become the first can only be withdrawn.
+- When a ruling is refused because its pairs have changed, its form stays open with the comment and shows them as they now are. It can then be sent again.
+- A ruling is shown with the verdict that it overturned, which is what counting gives at the class's story length today.
+- A kind's tally is how many of its questions ended a story, out of those asked after one, by the label that counts. A kind with none has no tally, and unlabeled questions are left out. Pooled tallies judge each interview by its own class's story length.
+- A chart that's too long for the screen has an overview of the whole interview above it, with its endings, and scrolls to the chosen bar. A chosen answer of over 500 characters or 5 lines is folded until it's asked for.
 - A paste is previewed as its pairs, numbered as they will be, with each answer's word count. One that's refused shows its problem and no pairs.
 - A pasted transcript is added whole or not at all. It's refused if either mark stands inside a question, as in `Q: Where? A: In Vilne.`, or if both stand inside an answer. In mid-sentence, the words answer, question and פֿראַגע aren't marks.
 - A pasted question takes one line, and a second gets the paste refused, since it can't be told from an answer whose mark wasn't understood. An answer may take any number.
