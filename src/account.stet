@@ -5,6 +5,7 @@ import server/members { Members }
 import ../share/joining { anyone_may_join }
 import ./access
 import ./account_mail
+import ./blanks
 import ./roles { Role }
 import ./state { database, State }
 
@@ -21,6 +22,7 @@ export query my_name(user: User, db: State) -> Text { name_of(db, user.id) }
 export mutation rename(user: User, edit db: State, change: Edit<Text>) -> Text {
   name = UserName.of(change.over(name_of(db, user.id)))
     else fail calls.invalid("Enter a name of up to 100 characters.")
+  blanks.check_name(name)
   db.names.put(user.id, name)
   name
 }
@@ -42,6 +44,7 @@ export mutation join(
   safe to repeat
 
   if not anyone_may_join { fail calls.forbidden("You need an invitation to join.") }
+  blanks.check_name(name, field: "name")
   account_mail.check_can_send()
   backend.sign_up_with_code(edit session, email, password, code, database, (draft, user) => {
     draft.state.names.insert(user.id, name)

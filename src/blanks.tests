@@ -1,11 +1,15 @@
-// Questions and answers in which nothing can be seen.
+// Questions, answers, titles and names in which nothing can be seen.
 import calls { Edit }
 import test_tabs { css }
-import server/scenarios
+import server/scenarios { anonymous }
 import ../share/pairs { AnswerText, QuestionText }
+import ./account { signed_in }
+import ./classes
+import ./interviews { Details }
 import ./main { play }
+import ./people
 import ./transcript
-import ./workshop { new_interview, pair, questions_of, workshop }
+import ./workshop { details, new_interview, pair, questions_of, workshop }
 
 with scenarios
 
@@ -68,5 +72,57 @@ test "however a text is saved, it's accepted just if some of it can be seen" (pi
         saved == [good]
       }
     }
+  })
+}
+
+test "however a title or a name is saved, it's refused if none of it can be seen" {
+  play(() => {
+    class = workshop()
+    (ann, rivke) = (copy class.ann.client, copy class.rivke.client)
+    (id, was) = (new_interview(class), details(class.cy.id))
+    blank = Details { ..was, title: "\u{200f}" }
+    no_title = "Enter a title of up to 120 characters."
+    expect ann.send(Server.interviews.start(class.id, blank)) fails e and e.message == no_title
+    expect ann.send(Server.interviews.update(id, Edit.of(was, blank))) fails e
+      and e.message == no_title
+    expect rivke.send(Server.classes.start("\u{200f}")) fails e and e.message == no_title
+    renaming = Server.classes.rename(class.id, Edit.of("Spring workshop", "\u{200f} \u{200b}"))
+    expect rivke.send(renaming) fails e and e.message == no_title
+
+    no_name = "Enter a name of up to 100 characters."
+    expect ann.send(Server.account.rename(Edit.of("ann", "\u{200f}"))) fails e
+      and e.message == no_name
+    joining = Server.account.join("\u{200f}", "di@example.com", "a-long-password", none)
+    expect anonymous().send(joining) fails e and e.message == no_name
+    inviting = Server.people.invite("\u{200f}", "di@example.com", :student)
+    expect signed_in("admin").send(inviting) fails e and e.message == no_name
+
+    expect ann.send(Server.account.rename(Edit.of("ann", "\u{200f}חנה"))) == "\u{200f}חנה"
+  })
+}
+
+test "a form says why its blank title or name was refused" with test_tabs {
+  play(() => {
+    class = workshop()
+    tab = class.ann.client.open_tab("/")
+    tab.click("New interview")
+    tab.type("Title", "\u{200f}")
+    tab.type("Who did you interview?", "cy")
+    tab.click("Start typing")
+    expect tab.texts(css(".field-error")) == ["Enter a title of up to 120 characters."]
+    tab.type("Title", "\u{200f}די קיך")
+    tab.click("Start typing")
+    expect tab.texts(css(".byline")).size == 1
+
+    tab.visit("/account")
+    tab.type("Your name, as your class sees it", "\u{200f}")
+    tab.click("Save name")
+    expect tab.is_visible("Enter a name of up to 100 characters.")
+
+    desk = class.rivke.client.open_tab("/classes/{class.id}")
+    desk.click("Rename")
+    desk.type("Name of the class", "\u{200f}")
+    desk.click("Save")
+    expect desk.is_visible("Enter a title of up to 120 characters.")
   })
 }

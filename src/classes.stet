@@ -5,6 +5,7 @@ import server/members { Members }
 import ./access
 import ./account
 import ./assignments
+import ./blanks
 import ./join_codes
 import ./rights
 import ./state { Class, database, State, Title }
@@ -88,6 +89,7 @@ data NewClass { title: Title, join_code: Text }
 NewClass is backend.Change {
   fn save(self, user: User, edit db: State, edit tx: Tx) -> Text {
     access.check_may_teach(user)
+    blanks.check_title(@title, field: "title")
     id = tx.new_id()
     db.classes.insert(id, Class { title: @title, instructor_id: user.id, join_code: @join_code })
     id
@@ -97,6 +99,7 @@ NewClass is backend.Change {
 export mutation rename(user: User, edit db: State, id: Text, change: Edit<Title>) -> Title {
   class = access.taught_class(db, user, id)
   title = change.over(class.title)
+  blanks.check_title(title)
   db.classes.put(id, Class { ..class, title })
   title
 }

@@ -7,6 +7,7 @@ import ../share/findings { Measure }
 import ../share/words
 import ./access
 import ./account
+import ./blanks
 import ./order
 import ./rights
 import ./state { Interview, State, Title }
@@ -107,6 +108,7 @@ export mutation start(
 
   Details { title, narrator_id, held_on } = details
   interview = Interview { class_id, interviewer_id: user.id, title, narrator_id, held_on }
+  blanks.check_title(title, field: "title")
   check_narrator(db, interview)
   check_date(held_on, now)
   id = tx.new_id()
@@ -124,6 +126,7 @@ export mutation update(
   saved = access.interview(db, user, id, :write)
   Details { title, narrator_id, held_on } = change.over(details_of(saved))
   edited = Interview { ..saved, title, narrator_id, held_on }
+  blanks.check_title(title, field: "title")
 
   // The narrator may have left the class since, which mustn't stop a change of title.
   if narrator_id != saved.narrator_id { check_narrator(db, edited) }

@@ -2,6 +2,7 @@
 // don't share any code with access.stet, whose mistakes they're there to stop.
 import server/members { Members }
 import ../share/kinds { Labels }
+import ../share/pairs { is_blank }
 import ./roles { Role }
 import ./state { Interview, State }
 
@@ -68,6 +69,13 @@ pub fn Change.assigns_enabled_accounts(self, accounts: Members) -> Bool {
     interview => interview.labeler_id,
     labeler_id => labeler_id is not some(id) or accounts.get(id)?.disabled != true,
   )
+}
+
+// One that an earlier release saved may stay as it is.
+pub fn Change.saves_visible_titles_and_names(self) -> Bool {
+  @after.names.all_new_values(@before.names, name => name, name => not is_blank(name))
+    and @after.classes.all_new_values(@before.classes, it => it.title, title => not is_blank(title))
+    and @after.interviews.all_new_values(@before.interviews, it => it.title, title => not is_blank(title))
 }
 
 pub fn Change.keeps_transcripts(self) -> Bool {

@@ -174,6 +174,8 @@ pub State is saved_state.Stored {
       only_own_name or tx.role >= Role.admin.rank(),
     )
 
+    tx.guard_rule("no title or name is made blank", change.saves_visible_titles_and_names())
+
     kept_classes = tx.keeps_rule("only its instructor changes a class", change.keeps_classes())
     proved require kept_classes
 

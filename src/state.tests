@@ -70,6 +70,18 @@ test "only an admin can set someone else's name" {
   expect is_allowed("admin", db => db.names.put("ann", "Ann"))
 }
 
+test "no title or name is made blank, though one that's already saved may stay" {
+  expect not is_allowed("ann", db => db.names.put("ann", "\u{200f}"))
+  blank_class = Class { ..class_of("rivke"), title: "\u{200f}" }
+  expect not is_allowed("rivke", db => db.classes.put("class", blank_class))
+  blank_interview = Interview { ..interview_by("ann"), title: "\u{200f}" }
+  expect not is_allowed("ann", db => db.interviews.put("new", blank_interview))
+
+  var before = sample()
+  before.interviews.put("talk", blank_interview)
+  expect is_allowed("rivke", before: before, db => assign(edit db, "cy"))
+}
+
 test "only its instructor changes a class" {
   expect is_allowed("zalmen", db => db.classes.put("new", class_of("zalmen")))
   expect not is_allowed("ann", db => db.classes.put("new", class_of("ann")))
