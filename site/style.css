@@ -25,8 +25,8 @@ h3 { font-size: 1.2rem }
 .flow > section { padding-top: 1.5rem; border-top: 1px solid var(--border) }
 .badge.info { background: light-dark(#e6ecfa, #26304d); color: light-dark(#2f4a92, #b3c5f5) }
 
-/* These space what's in them by a gap, so it needs no margins of its own. */
-:is(.cards > li, .findings > section, .comparison, .steps li, .kind-guide dd, .labeling > header, .welcome > header, .welcome > section, .home section) > * { margin-block: 0 }
+/* These space what's in them by a gap, so it needs no margins of its own. A dialog is centered by its margins. */
+:is(.cards > li, .findings > section, .comparison, .steps li, .kind-guide dd, .labeling > header, .welcome > header, .welcome > section, .home section) > :where(:not(dialog)) { margin-block: 0 }
 
 .home { display: grid; grid-template-columns: minmax(0, 1fr) 21rem; gap: 2.5rem }
 .home > div { display: grid; align-content: start; gap: 2.5rem; grid-template-columns: minmax(0, 1fr) }

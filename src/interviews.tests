@@ -176,3 +176,18 @@ test "a student has up to 20 interviews in a class, even if two are started at o
     expect ann.send(Server.interviews.mine()).count(it => it.class_id == class.id) == 20
   })
 }
+
+test "the first screen's dialogs open in the middle of the window" with test_tabs {
+  play(() => {
+    class = workshop()
+    for (person, button) in [(class.ann, "New interview"), (class.rivke, "Start a class")] {
+      tab = person.client.open_tab("/")
+      tab.resize(1280, 800)
+      tab.click(button)
+      wait(1s)
+      box = tab.bounding_box(css("dialog[open]"))
+      expect (box.y + box.height / 2.0 - 400.0).abs() < 2.0
+      expect (box.x + box.width / 2.0 - 640.0).abs() < 10.0
+    }
+  })
+}
