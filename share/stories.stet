@@ -1,0 +1,86 @@
+// Which questions ended a story, and how often each kind did.
+import ./findings { Measure }
+import ./kinds { Kind }
+
+// The fewest words that make an answer a story. Each class has its own.
+pub type StoryLength = Int where 10 <= it <= 500, "Enter a whole number from 10 to 500."
+
+pub const usual_story_length: StoryLength = 40
+
+// What a question did to the story that it was asked after.
+pub type Verdict = ended | not_ended
+
+// One question's kind, if it's labeled, and its verdict, if it was asked after a story.
+pub data Judgment { kind: Kind?, verdict: Verdict? }
+
+// ## One interview's endings
+
+// Goes by the lengths of the answer before a question and of its own.
+pub fn counted_verdict(before: Size, own: Size, story_length: StoryLength) -> Verdict? {
+  claim (result is not none) == (before >= story_length)
+  claim (result == some(Verdict.ended))
+    == (before >= story_length and own < story_length and 4 * own <= before)
+
+  if before < story_length { return none }
+  if own < story_length and own <= before / 4 { :ended } else { :not_ended }
+}
+
+// `measures` has to be a single interview's, or one's last answer would lead into the next.
+pub fn judge(measures: [Measure], story_length: StoryLength) -> List<Judgment> {
+  claim result.size == measures.size
+  claim every i, judged in result {
+    judged.kind == measures[i].kind
+      and (judged.verdict is not none) == is_after_story(measures, i, story_length)
+      and (judged.verdict == some(Verdict.ended)) == is_ending(measures, i, story_length)
+  }
+
+  // Nobody is blamed for their first question, or for one that drew a story or a longer answer.
+  claim every i, judged in result {
+    if judged.verdict == some(Verdict.ended) {
+      i > 0 and measures[i].words < story_length and measures[i].words < measures[i - 1].words
+    }
+  }
+
+  List.filled_by(measures.size, i => Judgment {
+    kind: measures[i].kind,
+    verdict: if i == 0 {
+      none
+    } else {
+      counted_verdict(measures[i - 1].words, measures[i].words, story_length)
+    },
+  })
+}
+
+spec fn is_after_story(measures: [Measure], i: Int, story_length: Int) -> Bool {
+  0 < i < measures.size and measures[i - 1].words >= story_length
+}
+
+spec fn is_ending(measures: [Measure], i: Int, story_length: Int) -> Bool {
+  is_after_story(measures, i, story_length)
+    and measures[i].words < story_length
+    and 4 * measures[i].words <= measures[i - 1].words
+}
+
+pub fn Judgment.is_ending(self) -> Bool { @verdict is some(:ended) }
+
+// ## Each kind's tally
+
+// Of the questions that were asked after a story, how many ended it.
+pub data Tally { ended: Size, asked: Size }
+
+// Returns none if no question of this kind was asked after a story.
+pub fn tally_for(judgments: [Judgment], kind: Kind) -> Tally? {
+  claim (result is none)
+    == not judgments.any(it => it.kind == some(kind) and it.verdict is not none)
+  claim if result is some(tally) {
+    tally.asked == judgments.count(it => it.kind == some(kind) and it.verdict is not none)
+      and tally.ended == judgments.count(it => it.kind == some(kind) and it.verdict is some(:ended))
+  }
+
+  // Nobody is shown "ended 0 of 0" or "ended 3 of 2".
+  claim if result is some(tally) { 0 < tally.asked and tally.ended <= tally.asked }
+
+  asked = judgments.count(it => it.kind == kind and it.verdict is not none)
+  if asked == 0 { return none }
+  Tally { ended: judgments.count(it => it.kind == kind and it.is_ending()), asked }
+}
