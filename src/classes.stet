@@ -2,6 +2,7 @@
 import calls { Edit }
 import server/backend { After, Request, Tx, User }
 import server/members { Members }
+import ../share/stories { StoryLength }
 import ./access
 import ./account
 import ./assignments
@@ -26,7 +27,12 @@ pub data Student {
   assigned_count: Int,
 }
 
-pub data Overview { title: Title, join_code: Text, students: List<Student> }
+pub data Overview {
+  title: Title,
+  join_code: Text,
+  story_length: StoryLength,
+  students: List<Student>,
+}
 
 export query taught(user: User, db: State) -> List<ListedClass> {
   access.taught_class_ids(db, user).map(id => ListedClass {
@@ -63,6 +69,7 @@ pub fn overview_of(db: State, accounts: Members, user: User, id: Str) -> Overvie
   Overview {
     title: class.title,
     join_code: class.join_code,
+    story_length: class.story_length,
     students: students_of(db, accounts, user, id),
   }
 }
@@ -102,6 +109,18 @@ export mutation rename(user: User, edit db: State, id: Text, change: Edit<Title>
   blanks.check_title(title)
   db.classes.put(id, Class { ..class, title })
   title
+}
+
+export mutation set_story_length(
+  user: User,
+  edit db: State,
+  id: Text,
+  change: Edit<StoryLength>,
+) -> StoryLength {
+  class = access.taught_class(db, user, id)
+  story_length = change.over(class.story_length)
+  db.classes.put(id, Class { ..class, story_length })
+  story_length
 }
 
 // The join code is replaced too, or else the student could come straight back.

@@ -1,10 +1,11 @@
 import test_tabs { css }
-import server/scenarios
+import server/scenarios { kill, start }
 import ./account { joined, signed_in }
 import ./main { play }
 import ./people { invited }
-import ./workshop { instructor, workshop }
+import ./workshop { instructor, new_interview, workshop }
 import ./enrollment
+import ./interviews
 
 with scenarios
 
@@ -72,5 +73,48 @@ test "an instructor corrects the class's name and their own, and students see bo
     desk.click("Save name")
     expect class.ann.client.open_tab("/").texts(css(".joined-classes bdi"))
       == ["Summer workshop", "רבֿקה"]
+  })
+}
+
+test "the story length starts at 40, and the instructor sets it to a whole number from 10 to 500"
+    with test_tabs {
+  play(() => {
+    class = workshop()
+    id = new_interview(class)
+    desk = class.rivke.client.open_tab("/classes/{class.id}")
+    for allowed in ["10", "500"] {
+      shown = desk.texts(css(".story-length"))
+      desk.click("Change the story length")
+      for refused in ["9", "501", "40.5", ""] {
+        desk.type("Words, from 10 to 500", refused)
+        desk.click("Save")
+        expect desk.attribute("Words, from 10 to 500", "aria-invalid") == "true"
+        expect desk.texts(css(".story-length")) == shown
+      }
+
+      desk.type("Words, from 10 to 500", allowed)
+      desk.click("Save")
+      expect desk.texts(css(".story-length")) == ["A story is {allowed} words or more"]
+    }
+
+    kill()
+    start([])
+    expect class.ann.client.send(Server.interviews.one(id)).story_length == 500
+  })
+}
+
+test "the server takes a story length only from the class's instructor, and only one in range" {
+  play(() => {
+    class = workshop()
+    for other in [copy class.ann.client, instructor("zalmen").client, signed_in("admin")] {
+      expect other.send(Server.classes.set_story_length(class.id, Edit.of(40, 30))) fails e
+        and e.kind is :not_found
+    }
+
+    expect class.rivke.client.send(Server.classes.overview(class.id)).story_length == 40
+    for (length, status) in [("9", 400), ("501", 400), ("40.5", 400), ("30", 200)] {
+      body = "\{\"id\":\"{class.id}\",\"change\":\{\"was\":40,\"now\":{length}}}"
+      expect class.rivke.client.post("/_calls/classes/set_story_length", body).status() == status
+    }
   })
 }

@@ -4,6 +4,7 @@ import time
 import server/backend { Now, Tx, User }
 import ../share/exchanges { is_deciding, measures_of }
 import ../share/findings { Measure }
+import ../share/stories { StoryLength }
 import ../share/words
 import ./access
 import ./account
@@ -25,6 +26,7 @@ pub data Summary {
   details: Details,
   class_id: Text,
   class_title: Text,
+  story_length: StoryLength,
   interviewer_id: Text,
   interviewer: Text,
   narrator: Text?,
@@ -48,12 +50,14 @@ pub fn summarize(db: State, user: User, id: Str) -> Summary {
   claim if succeeds { result.id == id and is_measured(db, result) }
 
   interview = access.interview(db, user, id, :read)
+  class = db.class(interview.class_id)
   typed = transcript.exchanges_of(db, user, id)
   Summary {
     id,
     details: details_of(interview),
     class_id: interview.class_id,
-    class_title: db.class(interview.class_id).title,
+    class_title: class.title,
+    story_length: class.story_length,
     interviewer_id: interview.interviewer_id,
     interviewer: account.name_of(db, interview.interviewer_id),
     narrator: interview.narrator_id.map(narrator_id => account.name_of(db, narrator_id)),
@@ -67,9 +71,12 @@ pub fn summarize(db: State, user: User, id: Str) -> Summary {
 }
 
 // It has each question once and in order, with the label that counts and its own answer's length.
+// The story length is its own class's.
 pub spec fn is_measured(db: State, summary: Summary) -> Bool {
   rows = db.questions_in_order(summary.id)
-  summary.measures.size == rows.size and every i, row in rows {
+  db.interviews.row(summary.id) is some(held)
+    and db.classes.row(held.class_id)?.story_length == summary.story_length
+    and summary.measures.size == rows.size and every i, row in rows {
     is_deciding(summary.measures[i].kind, row.1.labels)
       and db.saved_answer(summary.id, row.0) is some(answer)
       and summary.measures[i].words == words.count(answer)

@@ -8,6 +8,7 @@ import server/saved_state
 import server/store
 import ../share/kinds { Labels }
 import ../share/pairs { AnswerText, QuestionText }
+import ../share/stories { StoryLength, usual_story_length }
 import ./roles { Role }
 import ./rules
 
@@ -18,7 +19,12 @@ pub type UserName = Text
 pub type Title = Text
   where not it.is_blank() and it.char_count() <= 120, "Enter a title of up to 120 characters."
 
-pub data Class { title: Title, instructor_id: Text, join_code: Text }
+pub data Class {
+  title: Title,
+  instructor_id: Text,
+  join_code: Text,
+  story_length: StoryLength = usual_story_length,
+}
 
 pub data ClassIndexes { instructor: store.Index<Text>, join_code: store.Index<Text> }
 

@@ -4,6 +4,7 @@ import calls { Edit, Seen }
 import server/backend { Now, Tx, User }
 import ../share/kinds { Kind }
 import ../share/pairs { Pair }
+import ../share/stories { StoryLength }
 import ./account
 import ./assignments
 import ./classes
@@ -31,6 +32,7 @@ fn same_effect<T, E>(
 pub type Mutation =
   | rename_self(Edit<Text>)
   | rename_class(Edit<Title>)
+  | set_story_length(Edit<StoryLength>)
   | update(Edit<Details>)
   | delete(Seen<Outline>)
   | hand_in
@@ -66,6 +68,8 @@ pub fn mutation_keeps_secrets(
       same_effect(edit a, edit b, user, db => account.rename(user, edit db, change))
     :rename_class(change) =>
       same_effect(edit a, edit b, user, db => classes.rename(user, edit db, id, change))
+    :set_story_length(change) =>
+      same_effect(edit a, edit b, user, db => classes.set_story_length(user, edit db, id, change))
     :update(change) =>
       same_effect(edit a, edit b, user, db => interviews.update(user, now, edit db, id, change))
     :delete(seen) => same_effect(edit a, edit b, user, db => interviews.delete(user, edit db, seen))
