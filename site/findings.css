@@ -1,13 +1,13 @@
-/* The chart of an interview, the comparison of the kinds, and the longest run. */
+/* The chart of an interview, where its stories ended, the comparison of the kinds, and the longest run. */
 :root { --run-stripes: repeating-linear-gradient(135deg, color-mix(in srgb, var(--foreground) 9%, transparent) 0 2px, color-mix(in srgb, var(--foreground) 3%, transparent) 2px 8px) }
 
 .findings { display: grid; grid-template-columns: repeat(2, minmax(0, 1fr)); align-items: start; gap: 1.25rem; print-color-adjust: exact }
 .findings > section { display: grid; grid-template-columns: minmax(0, 1fr); gap: 1rem; margin: 0; break-inside: avoid }
 .findings > .through { grid-column: 1 / -1 }
-.verdict { font-size: 1.05rem }
+.verdict, .ending-summary { font-size: 1.05rem }
 .footnote { max-width: none; font-size: .85rem }
 
-.length-chart { --headroom: 1.25rem; --plot-height: 14rem; display: grid; grid-template-columns: 2.5rem minmax(0, 1fr); gap: .75rem .5rem; margin: 0 }
+.length-chart { --headroom: 2rem; --plot-height: 14rem; display: grid; grid-template-columns: 2.5rem minmax(0, 1fr); gap: .75rem .5rem; margin: 0 }
 .axis { position: relative; height: var(--plot-height); margin-top: var(--headroom); color: var(--muted-foreground); font-size: .75rem }
 .axis span { position: absolute; right: 0; translate: 0 50% }
 .plot-window { overflow-x: auto }
@@ -27,7 +27,28 @@
 .bar b { position: absolute; bottom: 100%; left: 50%; translate: -50%; font-size: .72rem; font-weight: 600; white-space: nowrap }
 .length-chart figcaption { grid-column: 1 / -1; display: flex; flex-wrap: wrap; justify-content: center; gap: .4rem 1.25rem; font-size: .85rem }
 .length-chart figcaption .kind { font-weight: 400 }
+.chosen-pairs { display: grid; grid-template-columns: minmax(0, 1fr); gap: 1rem }
 .chosen { display: grid; grid-template-columns: 11rem minmax(0, 1fr); gap: .5rem 1.25rem; padding-top: 1rem; border-top: 1px solid var(--border) }
+
+.ending-mark { color: var(--foreground); font-size: .85rem; line-height: 1 }
+.ending .ending-mark { width: 1.25rem; text-align: center }
+.bar .ending-mark { position: absolute; bottom: calc(100% + 1.05rem); left: 50%; translate: -50% }
+.findings > .endings { grid-column: 1 / -1; grid-template-columns: minmax(0, 1fr) 19rem; align-items: start; column-gap: 3rem }
+.endings > hgroup { grid-column: 1 / -1 }
+.ending-list, .tallies { display: grid; grid-template-columns: minmax(0, 1fr); gap: .6rem }
+.ending-list > *, .tallies > * { margin: 0 }
+.ending-list ol, .tallies ul { padding: 0; list-style: none }
+.ending-list ol:empty, .tallies ul:empty { display: none }
+.ending-list li, .tallies li { margin: 0; border-top: 1px solid var(--border) }
+.ending-list button { display: grid; grid-template-columns: 1.75rem auto minmax(0, 1fr); align-items: center; gap: .15rem .75rem; width: 100%; padding: .55rem .4rem; text-align: start }
+.ending-list button:hover { background: var(--muted) }
+.ending-list .question-number { padding: 0 }
+.ending-list .lengths { text-align: end }
+.ending-list .speech { grid-column: 2 / -1; max-width: none }
+.tallies { max-width: 24rem }
+.tallies h3 { font-size: 1.05rem }
+.tallies li { display: flex; justify-content: space-between; gap: 1rem; padding-block: .55rem }
+.tally { font-variant-numeric: tabular-nums }
 
 .skyline { display: flex; flex: none; align-items: end; height: 4rem; border-bottom: 1px solid var(--border); overflow: hidden }
 .skyline .bar { flex: 0 1 1.75rem; min-height: 2px; clip-path: inset(0 14% 0 0 round 2px 2px 0 0) }
@@ -46,7 +67,7 @@
 .longest-run li small { text-align: end }
 
 @media (max-width: 58rem) {
-  .findings, .chosen { grid-template-columns: minmax(0, 1fr) }
+  .findings, .findings > .endings, .chosen { grid-template-columns: minmax(0, 1fr) }
   .chosen .margin { grid-column: auto }
   .length-chart { --plot-height: 11rem; grid-template-columns: 1.75rem minmax(0, 1fr) }
 }

@@ -1,9 +1,10 @@
 // The class that most scenes begin with.
-import calls { ExportCall, Seen }
+import calls { Edit, ExportCall, Seen }
 import time
 import server/scenarios { TestClient }
 import ../share/kinds { Kind, Labels }
 import ../share/pairs { AnswerText, Pair, QuestionText }
+import ../share/stories { StoryLength }
 import ./assignments
 import ./classes
 import ./enrollment
@@ -91,6 +92,19 @@ pub fn labeled_interview(class: Workshop, rows: [(Kind?, Size)]) -> Text {
   (id, asked) = assigned_interview(class, said)
   for i, question in asked { class.bo.client.send(label(id, question, rows[i].0)) }
   id
+}
+
+// Its endings are questions 2, 6 and 8.
+pub fn kitchen(class: Workshop) -> Text {
+  labeled_interview(class, [
+    (:open, 80), (:yes_or_no, 2), (:leading, 3), (:follow_up, 60), (:follow_up, 120), (:leading, 30),
+    (:open, 45), (none, 4), (:open, 50), (:yes_or_no, 13),
+  ])
+}
+
+pub fn set_story_length(class: Workshop, length: StoryLength) {
+  was = class.rivke.client.send(Server.classes.overview(class.id)).story_length
+  _ = class.rivke.client.send(Server.classes.set_story_length(class.id, Edit.of(was, length)))
 }
 
 pub fn handed_in(class: Workshop, interviewer: Person, narrator_id: Text? = none) -> Text {

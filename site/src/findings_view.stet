@@ -1,13 +1,17 @@
 // What one interview shows, for its interviewer and the instructor.
 import ../../share/findings { Run }
 import ../../share/exchanges { Exchange, measures_of }
+import ../../share/stories { StoryLength }
+import ./endings_report { EndingsReport }
 import ./kind_comparison { KindComparison }
 import ./kind_views { KindMark, KindName }
 import ./length_chart { LengthChart }
 import ./speech { Speech }
+import ./story_views { EndingName }
 
-pub view Findings(exchanges: [Exchange]) {
+pub view Findings(exchanges: [Exchange], story_length: StoryLength) {
   live measures = measures_of(exchanges)
+  live judgments = stories.judge(@measures, story_length)
   live run = findings.longest_run(@measures)
 
   // Until a bar is chosen, the longest answer is shown.
@@ -16,7 +20,7 @@ pub view Findings(exchanges: [Exchange]) {
   live chosen = exchanges.find_where(it => it.id == @chosen_id)
     else (exchanges.find_where(it => it.words == @longest) else 0)
 
-  if exchanges.get(@chosen) is some(exchange) {
+  if not exchanges.is_empty() {
     <div class="findings">
       <section class="card through">
         <hgroup>
@@ -25,14 +29,30 @@ pub view Findings(exchanges: [Exchange]) {
         </hgroup>
         <LengthChart
           measures={@measures}
+          judgments={@judgments}
           run={@run}
           chosen={@chosen}
           on.choose={@chosen_id = exchanges.get(value)?.id else ""}
         />
-        <ChosenExchange
-          exchange={exchange}
-          number={@chosen + 1}
-          is_longest={exchange.words == @longest}
+        // An ending is read together with the story that it ended.
+        first = if @judgments[@chosen].is_ending() { @chosen - 1 } else { @chosen }
+        <div class="chosen-pairs" aria-live="polite">
+          for index, exchange in exchanges if first <= index <= @chosen {
+            <ChosenExchange
+              exchange={exchange}
+              number={index + 1}
+              is_longest={exchange.words == @longest}
+              is_ending={@judgments[index].is_ending()}
+            />
+          }
+        </div>
+      </section>
+      <section class="card endings">
+        <EndingsReport
+          exchanges={exchanges}
+          judgments={@judgments}
+          story_length={story_length}
+          on.choose={@chosen_id = value}
         />
       </section>
       <section class="card">
@@ -49,8 +69,8 @@ pub view Findings(exchanges: [Exchange]) {
   }
 }
 
-view ChosenExchange(exchange: Exchange, number: Int, is_longest: Bool) {
-  <div class="chosen" aria-live="polite">
+view ChosenExchange(exchange: Exchange, number: Int, is_longest: Bool, is_ending: Bool) {
+  <div class="chosen">
     <div class="margin">
       <span class="muted">"Question {number}"</span>
       <KindName kind={exchange.labels.kind()}/>
@@ -58,6 +78,7 @@ view ChosenExchange(exchange: Exchange, number: Int, is_longest: Bool) {
         {speech.word_count(exchange.words)}
         if is_longest { ", the longest" }
       </span>
+      if is_ending { <EndingName/> }
     </div>
     <div class="said">
       <Speech class="question" text={exchange.pair.question}/>

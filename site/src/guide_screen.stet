@@ -1,4 +1,5 @@
 // What the four kinds are, who sees what, and the findings of an example.
+import ../../share/stories { usual_story_length }
 import ./example
 import ./findings_view { Findings }
 import ./kind_views { KindGuide }
@@ -33,6 +34,6 @@ view GuideScreen() at "/guide" in Shell {
   </section>
   <section>
     <h2>"The findings of a made-up interview"</h2>
-    <Findings exchanges={example.exchanges()}/>
+    <Findings exchanges={example.exchanges()} story_length={usual_story_length}/>
   </section>
 }

@@ -1,9 +1,11 @@
 // The chart of each answer's length through an interview.
 import ../../share/findings { Measure, Run }
 import ../../share/kinds { Kind }
+import ../../share/stories { Judgment }
 import ./kind_views
 import ./kind_views { color_class, KindMark, KindName }
 import ./speech
+import ./story_views { EndingMark, EndingName }
 
 // Returns the numbers on the axis: 0, and up to five round steps, of which the last reaches `most`.
 fn ticks_for(most: Int) -> List<Int> {
@@ -22,7 +24,7 @@ pub fn percent(part: Int, whole: Int) -> F64 {
   if whole == 0 { 0.0 } else { 100.0 * F64(part) / F64(whole) }
 }
 
-pub view LengthChart(measures: [Measure], run: Run?, chosen: Int, on.choose: Int) {
+pub view LengthChart(measures: [Measure], judgments: [Judgment], run: Run?, chosen: Int, on.choose: Int) {
   live ticks = ticks_for(measures.map(it => it.words).max() else 0)
   live top = @ticks.last() else 1
 
@@ -42,6 +44,7 @@ pub view LengthChart(measures: [Measure], run: Run?, chosen: Int, on.choose: Int
           <Column
             number={index + 1}
             measure={measure}
+            is_ending={judgments[index].is_ending()}
             top={@top}
             aria-pressed={index == chosen}
             on.click={on.choose(index)}
@@ -52,6 +55,7 @@ pub view LengthChart(measures: [Measure], run: Run?, chosen: Int, on.choose: Int
     <figcaption>
       for kind in Kind.all { <KindName kind={kind}/> }
       if measures.any(it => it.kind is none) { <KindName kind={none}/> }
+      if judgments.any(it => it.is_ending()) { <EndingName/> }
       if run is not none {
         <span class="kind"><i class="run-swatch"></i>"Longest run without a follow-up"</span>
       }
@@ -67,9 +71,10 @@ view RunBand(run: Run, count: Int) {
   ></div>
 }
 
-view Column(number: Int, measure: Measure, top: Int, ...button) {
+view Column(number: Int, measure: Measure, is_ending: Bool, top: Int, ...button) {
+  live ending = if is_ending { ", ended the story" } else { "" }
   live description =
-    "Question {number}, {kind_views.title(measure.kind)}: {speech.word_count(measure.words)}"
+    "Question {number}, {kind_views.title(measure.kind)}: {speech.word_count(measure.words)}{@ending}"
 
   <button
     class="plain column {color_class(measure.kind)}"
@@ -78,7 +83,10 @@ view Column(number: Int, measure: Measure, top: Int, ...button) {
     ...
   >
     <span class="bar-room">
-      <span class="bar" style.height="{percent(measure.words, top)}%"><b>{measure.words}</b></span>
+      <span class="bar" style.height="{percent(measure.words, top)}%">
+        if is_ending { <EndingMark/> }
+        <b>{measure.words}</b>
+      </span>
     </span>
     <KindMark kind={measure.kind}/>
     <small>{number}</small>

@@ -3,14 +3,18 @@ import calls
 import icons { Icon }
 import widgets/dialog
 import ../../src/interviews { Summary }
-import ../../share/exchanges { Exchange }
+import ../../share/exchanges { Exchange, measures_of }
+import ../../share/stories
 import ./exchange_label { ExchangeLabel }
 import ./pair_forms { NewPairForm, PairEditor }
 import ./speech { Speech }
+import ./story_views { EndingName }
 import ./transcript_dialogs { PasteDialog, ReorderDialog }
 import ../../src/transcript
 
 pub view Transcript(interview: Summary, exchanges: [Exchange]) {
+  live judgments = stories.judge(measures_of(exchanges), interview.story_length)
+
   if interview.is_mine {
     <Toolbar interview_id={interview.id} exchanges={exchanges}/>
   }
@@ -20,7 +24,7 @@ pub view Transcript(interview: Summary, exchanges: [Exchange]) {
     }
     for index, exchange in exchanges {
       // allow(old-index): The number is only shown. Every call goes by the exchange's id.
-      <ExchangeRow interview={interview} exchange={exchange} number={index + 1}/>
+      <ExchangeRow interview={interview} exchange={exchange} number={index + 1} is_ending={@judgments[index].is_ending()}/>
     }
   </div>
   if interview.is_mine {
@@ -58,7 +62,7 @@ view Toolbar(interview_id: Str, exchanges: [Exchange]) {
   }
 }
 
-view ExchangeRow(interview: Summary, exchange: Exchange, number: Int) {
+view ExchangeRow(interview: Summary, exchange: Exchange, number: Int, is_ending: Bool) {
   var is_editing = false
 
   <article class="exchange" aria-label="Exchange {number}" tabindex="-1">
@@ -70,13 +74,14 @@ view ExchangeRow(interview: Summary, exchange: Exchange, number: Int) {
         interview={interview}
         exchange={exchange}
         number={number}
+        is_ending={is_ending}
         on.edit={@is_editing = true}
       />
     }
   </article>
 }
 
-view ExchangeBody(interview: Summary, exchange: Exchange, number: Int, on.edit) {
+view ExchangeBody(interview: Summary, exchange: Exchange, number: Int, is_ending: Bool, on.edit) {
   live decision = calls.deciding_on(exchange.pair)
 
   fn remove() {
@@ -97,6 +102,7 @@ view ExchangeBody(interview: Summary, exchange: Exchange, number: Int, on.edit) 
   <div class="margin">
     <ExchangeLabel interview={interview} exchange={exchange} number={number}/>
     <span class="length muted">{speech.word_count(exchange.words)}</span>
+    if is_ending { <EndingName/> }
     if interview.is_mine {
       <div class="tools">
         <button

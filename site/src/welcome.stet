@@ -1,6 +1,7 @@
 // What a visitor sees: the idea of the app, beside the form for signing in.
 import ../../share/exchanges { measures_of }
 import ../../share/findings
+import ../../share/stories { usual_story_length }
 import ./example
 import ./length_chart { LengthChart }
 import ./sign_in { SignInForm }
@@ -26,6 +27,7 @@ pub view Welcome() {
       </p>
       <LengthChart
         measures={@measures}
+        judgments={stories.judge(@measures, usual_story_length)}
         run={findings.longest_run(@measures)}
         chosen={@chosen}
         on.choose={@chosen = value}

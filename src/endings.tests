@@ -1,0 +1,111 @@
+// These read back the endings and the tallies, wherever they're shown.
+import test_tabs { BrowserTab, css }
+import server/scenarios { becomes_true }
+import ./labeling
+import ./main { play }
+import ./workshop {
+  kitchen, labeled_interview, new_interview, overrule, pair, set_story_length, workshop,
+}
+import ../share/pairs { AnswerText }
+
+with scenarios, test_tabs
+
+// Returns the numbers in the list, which the chart and the transcript have to agree with.
+pub fn endings(tab: BrowserTab) -> List<Text> {
+  tab.click("Transcript")
+  marked = tab.texts(css(".exchange:has(.ending) > .question-number"))
+  tab.click("Findings")
+  expect tab.texts(css(".column:has(.ending-mark) small")) == marked
+  expect tab.texts(css(".ending-list .question-number")) == marked
+  marked
+}
+
+pub fn tallies(tab: BrowserTab) -> List<Text> {
+  tab.texts(css(".tallies li :is(.kind-name, .tally)")).chunks(2).list().map(row => row.join(" "))
+}
+
+test "the findings list each ending, tally each kind, and follow an overruling" {
+  play(() => {
+    class = workshop()
+    id = kitchen(class)
+    tab = class.ann.client.open_tab("/interviews/{id}")
+    expect endings(tab) == ["2", "6", "8"]
+    expect tab.texts(css(".ending-list .kind-name")) == ["Yes-or-no", "Leading", "Unlabeled"]
+    expect tab.texts(css(".ending-list .speech")) == ["Question 2?", "Question 6?", "Question 8?"]
+    expect tab.texts(css(".ending-list .lengths"))
+      == ["80 words, then 2", "120 words, then 30", "45 words, then 4"]
+    expect tab.is_visible("Question 2, Yes-or-no: 2 words, ended the story")
+    expect tallies(tab)
+      == ["Yes-or-no ended 1 of 2", "Leading ended 1 of 1", "Follow-up ended 0 of 1"]
+    expect tab.is_visible("1 unlabeled question that follows a story is left out.")
+
+    tab.click(css(".ending-list li:last-child button"))
+    expect tab.texts(css(".chosen .question")) == ["Question 7?", "Question 8?"]
+    expect tab.texts(css(".chosen .length")) == ["45 words", "4 words"]
+
+    asked = class.bo.client.send(Server.labeling.sheet(id)).questions
+    class.rivke.client.send(overrule(id, asked[1], :leading))
+    overruled: List<Text> = [
+      "Yes-or-no ended 0 of 1",
+      "Leading ended 2 of 2",
+      "Follow-up ended 0 of 1",
+    ]
+    expect becomes_true(15s, () => tallies(tab) == overruled)
+    expect endings(tab) == ["2", "6", "8"]
+  })
+}
+
+test "the findings follow the class's story length, and the medians and the run don't" {
+  play(() => {
+    class = workshop()
+    tab = class.ann.client.open_tab("/interviews/{kitchen(class)}?tab=findings")
+    others = tab.texts(css(".figure, .verdict"))
+    expect tab.has_text(css(".story-rule"), "at least 40 words")
+
+    set_story_length(class, 30)
+    expect becomes_true(15s, () => tab.has_text(css(".story-rule"), "at least 30 words"))
+    expect endings(tab) == ["2", "8"]
+    expect tallies(tab) == [
+      "Open ended 0 of 1",
+      "Yes-or-no ended 1 of 2",
+      "Leading ended 0 of 1",
+      "Follow-up ended 0 of 1",
+    ]
+
+    set_story_length(class, 100)
+    tab.reload()
+    expect endings(tab) == ["6"] and tallies(tab) == ["Leading ended 1 of 1"]
+    expect tab.count(css(".tallies .footnote")) == 0
+    expect tab.texts(css(".figure, .verdict")) == others
+  })
+}
+
+test "with no ending, the findings say whether that's for lack of stories" {
+  play(() => {
+    class = workshop()
+    tab = class.ann.client.open_tab(
+      "/interviews/{labeled_interview(class, [(:open, 39), (:open, 1)])}"
+    )
+    expect endings(tab).is_empty() and tallies(tab).is_empty()
+    expect tab.is_visible("No answer reached 40 words, so there was no story to end.")
+
+    for (first, second) in [(Size(3), Size(100)), (40, 11)] {
+      tab.visit("/interviews/{labeled_interview(class, [(:open, first), (:open, second)])}")
+      expect endings(tab).is_empty()
+      expect tab.is_visible("There was at least one story, and no question ended one.")
+    }
+  })
+}
+
+test "a silence ends a story, though nobody has labeled its question" {
+  play(() => {
+    class = workshop()
+    said = [
+      pair("And then?", AnswerText("word ".repeat(100))),
+      pair("Were you afraid?", "[silence]"),
+    ]
+    tab = class.rivke.client.open_tab("/interviews/{new_interview(class, said)}")
+    expect endings(tab) == ["2"] and tallies(tab).is_empty()
+    expect tab.texts(css(".ending-list .lengths")) == ["100 words, then 0"]
+  })
+}
