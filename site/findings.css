@@ -32,6 +32,7 @@
 
 .ending-mark { color: var(--foreground); font-size: .85rem; line-height: 1 }
 .ending .ending-mark { width: 1.25rem; text-align: center }
+.ending-count { display: flex; align-items: center; gap: .4rem }
 .bar .ending-mark { position: absolute; bottom: calc(100% + 1.05rem); left: 50%; translate: -50% }
 .findings > .endings { grid-column: 1 / -1; grid-template-columns: minmax(0, 1fr) 19rem; align-items: start; column-gap: 3rem }
 .endings > hgroup { grid-column: 1 / -1 }

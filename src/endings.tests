@@ -1,10 +1,12 @@
 // These read back the endings and the tallies, wherever they're shown.
 import test_tabs { BrowserTab, css }
 import server/scenarios { becomes_true }
+import ./classes
+import ./enrollment
 import ./labeling
 import ./main { play }
 import ./workshop {
-  kitchen, labeled_interview, new_interview, overrule, pair, set_story_length, workshop,
+  kitchen, labeled_interview, new_interview, overrule, pair, set_story_length, workshop, Workshop,
 }
 import ../share/pairs { AnswerText }
 
@@ -107,5 +109,37 @@ test "a silence ends a story, though nobody has labeled its question" {
     tab = class.rivke.client.open_tab("/interviews/{new_interview(class, said)}")
     expect endings(tab) == ["2"] and tallies(tab).is_empty()
     expect tab.texts(css(".ending-list .lengths")) == ["100 words, then 0"]
+  })
+}
+
+// If the interviews were joined end to end, a first question would follow a story of 70 or 90
+// words.
+test "tallies are pooled, with each interview judged alone and by its own class's story length" {
+  play(() => {
+    class = workshop()
+    _ = labeled_interview(class, [(:yes_or_no, 3), (:open, 90), (:yes_or_no, 4), (:open, 90)])
+    other = Workshop {
+      ..class,
+      id: class.rivke.client.send(Server.classes.start("Summer workshop")),
+    }
+
+    code = copy class.rivke.client.send(Server.classes.overview(other.id)).join_code
+    for member in [class.ann, class.bo, class.cy] {
+      member.client.send(Server.enrollment.join(code))
+    }
+
+    set_story_length(other, 20)
+    for held_in in [class, other] {
+      _ = labeled_interview(held_in, [(:yes_or_no, 2), (:open, 24), (:yes_or_no, 6), (:open, 70)])
+    }
+
+    desk = class.rivke.client.open_tab("/classes/{class.id}?tab=findings")
+    expect tallies(desk) == ["Yes-or-no ended 1 of 1"]
+    expect desk.texts(css(".ending-count span:last-child")) == ["0 endings", "1 ending"]
+
+    tab = class.ann.client.open_tab("/")
+    expect tallies(tab) == ["Yes-or-no ended 2 of 2"]
+    expect tab.texts(css(".ending-count span:last-child")) == ["1 ending", "0 endings", "1 ending"]
+    expect class.bo.client.open_tab("/").count(css(".tallies, .ending-count")) == 0
   })
 }

@@ -3,12 +3,17 @@ import ../../share/findings { Measure }
 import ../../src/interviews { Summary }
 import ./kind_comparison { KindComparison }
 import ./length_chart { Skyline }
+import ./story_views { EndingCount, PooledTallies }
 
 pub view ClassFindings(interviews: [Summary]) {
   <div class="stack class-findings">
     <section class="card stack">
       <h2>"The kinds compared, across the class"</h2>
       <KindComparison measures={interviews.flat_map(it => it.measures)}/>
+    </section>
+    <section class="card stack">
+      <h2>"Where stories ended, across the class"</h2>
+      <PooledTallies interviews={interviews}/>
     </section>
     <ul class="cards">
       for interview in interviews if not interview.measures.is_empty() {
@@ -19,6 +24,7 @@ pub view ClassFindings(interviews: [Summary]) {
             </a>
           </h3>
           <p class="muted"><bdi>{interview.interviewer}</bdi></p>
+          <EndingCount interview={interview}/>
           <Skyline measures={interview.measures}/>
           <footer class="run-size muted">{describe_run(interview.measures)}</footer>
         </li>

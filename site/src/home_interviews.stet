@@ -7,6 +7,7 @@ import ./interview_forms { NewInterviewDialog }
 import ./kind_comparison { KindComparison }
 import ./length_chart { Skyline }
 import ./stage { StageBadge }
+import ./story_views { EndingCount, PooledTallies }
 
 pub view MyInterviews(mine: [Summary], joined: [JoinedClass]) {
   var is_starting = false
@@ -41,6 +42,7 @@ pub view MyFigures(mine: [Summary]) {
     <section>
       <h2>"Across your interviews"</h2>
       <div class="card"><KindComparison measures={mine.flat_map(it => it.measures)}/></div>
+      <div class="card"><PooledTallies interviews={mine}/></div>
     </section>
   }
 }
@@ -52,6 +54,7 @@ view InterviewCard(interview: Summary) {
       if interview.narrator is some(narrator) { "With " <bdi>{narrator}</bdi> " · " }
       {locale.date(interview.details.held_on)}
     </p>
+    <EndingCount interview={interview}/>
     <Skyline measures={interview.measures}/>
     <footer>
       <StageBadge interview={interview}/>

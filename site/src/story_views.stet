@@ -1,6 +1,7 @@
 // How the questions that ended a story are marked and tallied.
 import ../../share/kinds { Kind }
 import ../../share/stories { Judgment }
+import ../../src/interviews { Summary }
 import ./kind_views { KindName }
 
 // It's a shape, so that nobody has to go by color.
@@ -8,7 +9,21 @@ pub view EndingMark(...span) { <span class="ending-mark" aria-hidden="true" ...>
 
 pub view EndingName() { <span class="kind ending"><EndingMark/><span>"Ended the story"</span></span> }
 
-// This is for one interview, or for several that were each judged by themselves.
+pub view EndingCount(interview: Summary) {
+  live count = judgments_of(interview).count(it => it.is_ending())
+
+  <p class="ending-count"><EndingMark/><span>{@count.with_noun("ending", "endings")}</span></p>
+}
+
+// Each interview is judged by itself, and by its own class's story length.
+pub view PooledTallies(interviews: [Summary]) {
+  <Tallies judgments={interviews.flat_map(judgments_of)}/>
+}
+
+fn judgments_of(interview: Summary) -> List<Judgment> {
+  stories.judge(interview.measures, interview.story_length)
+}
+
 pub view Tallies(judgments: [Judgment]) {
   live asked = judgments.filter(it => it.verdict is not none)
   live unlabeled = @asked.count(it => it.kind is none)
