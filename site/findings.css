@@ -11,7 +11,8 @@
 .axis { position: relative; height: var(--plot-height); margin-top: var(--headroom); color: var(--muted-foreground); font-size: .75rem }
 .axis span { position: absolute; right: 0; translate: 0 50% }
 .plot-window { overflow-x: auto }
-.plot { position: relative; display: grid; grid-auto-flow: column; grid-auto-columns: minmax(1.5rem, 1fr); min-width: min-content }
+.plot { position: relative; display: grid; grid-auto-flow: column; grid-auto-columns: minmax(0, 1fr) }
+.long .plot { grid-auto-columns: minmax(1.5rem, 1fr); min-width: min-content }
 .backdrop { position: absolute; inset: var(--headroom) 0 auto; height: var(--plot-height) }
 .backdrop i { position: absolute; inset-inline: 0; border-top: 1px solid var(--border) }
 .run-band { position: absolute; top: calc(-1 * var(--headroom)); bottom: 0; border-top: 2px solid var(--muted-foreground); background: var(--run-stripes) }
@@ -27,6 +28,18 @@
 .bar b { position: absolute; bottom: 100%; left: 50%; translate: -50%; font-size: .72rem; font-weight: 600; white-space: nowrap }
 .length-chart figcaption { grid-column: 1 / -1; display: flex; flex-wrap: wrap; justify-content: center; gap: .4rem 1.25rem; font-size: .85rem }
 .length-chart figcaption .kind { font-weight: 400 }
+.overview { grid-column: 1 / -1; color: var(--muted-foreground); font-size: .85rem }
+.overview p { max-width: none; margin: .35rem 0 0 }
+.whole { position: relative; height: 4.25rem; border-bottom: 1px solid var(--border) }
+.whole > *, .whole .bar { position: absolute }
+.whole .bars { inset: 1rem 0 0 }
+.whole .bar { bottom: 0; min-width: 1.5px; min-height: 2px }
+.whole .ending-mark { top: .1rem; translate: -50% }
+.in-view { inset-block: 0; border: 1px solid var(--muted-foreground); border-radius: .25rem; background: var(--muted) }
+.whole input { inset: 0; width: 100%; height: 100%; margin: 0; padding: 0; opacity: 0; cursor: pointer; appearance: none; touch-action: pan-y }
+.whole input::-webkit-slider-thumb { width: 1px; height: 4.25rem; border: 0; appearance: none }
+.whole input::-moz-range-thumb { width: 1px; height: 4.25rem; border: 0 }
+.whole:has(:focus-visible) { outline: 2px solid var(--primary-text); outline-offset: 2px }
 .chosen-pairs { display: grid; grid-template-columns: minmax(0, 1fr); gap: 1rem }
 .chosen { display: grid; grid-template-columns: 11rem minmax(0, 1fr); gap: .5rem 1.25rem; padding-top: 1rem; border-top: 1px solid var(--border) }
 
@@ -74,5 +87,6 @@
 }
 
 @media print {
-  .plot { grid-auto-columns: minmax(0, 1fr); min-width: 0 }
+  .long .plot { grid-auto-columns: minmax(0, 1fr); min-width: 0 }
+  .overview { display: none }
 }

@@ -5,7 +5,7 @@ import ./kind_views { KindName }
 import ./speech { Speech }
 import ./story_views { Tallies }
 
-pub view EndingsReport(exchanges: [Exchange], judgments: [Judgment], story_length: Int, on.choose: Text) {
+pub view EndingsReport(exchanges: [Exchange], judgments: [Judgment], story_length: Int, on.choose: Int) {
   live count = judgments.count(it => it.is_ending())
 
   <hgroup>
@@ -27,7 +27,7 @@ pub view EndingsReport(exchanges: [Exchange], judgments: [Judgment], story_lengt
     <ol>
       for index, exchange in exchanges if judgments[index].is_ending() {
         <li>
-          <button class="plain" on.click={on.choose(exchange.id)}>
+          <button class="plain" on.click={on.choose(index)}>
             <span class="question-number">{index + 1}</span>
             <KindName kind={exchange.labels.kind()}/>
             <small class="lengths muted">

@@ -20,6 +20,12 @@ pub view Findings(exchanges: [Exchange], story_length: StoryLength) {
   live chosen = exchanges.find_where(it => it.id == @chosen_id)
     else (exchanges.find_where(it => it.words == @longest) else 0)
 
+  fn show_ending(index: Int) {
+    @chosen_id = exchanges.get(index)?.id else ""
+    Window.scroll_to("length-chart")
+    Window.focus("bar-{index}")
+  }
+
   if not exchanges.is_empty() {
     <div class="findings">
       <section class="card through">
@@ -52,7 +58,7 @@ pub view Findings(exchanges: [Exchange], story_length: StoryLength) {
           exchanges={exchanges}
           judgments={@judgments}
           story_length={story_length}
-          on.choose={@chosen_id = value}
+          on.choose={show_ending(value)}
         />
       </section>
       <section class="card">

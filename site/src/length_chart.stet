@@ -2,10 +2,14 @@
 import ../../share/findings { Measure, Run }
 import ../../share/kinds { Kind }
 import ../../share/stories { Judgment }
+import ./chart_overview { ChartOverview }
 import ./kind_views
 import ./kind_views { color_class, KindMark, KindName }
 import ./speech
 import ./story_views { EndingMark, EndingName }
+
+// This many bars are fitted to any screen. More keep their width, and may have to scroll.
+const most_fitted_bars = 10
 
 // Returns the numbers on the axis: 0, and up to five round steps, of which the last reaches `most`.
 fn ticks_for(most: Int) -> List<Int> {
@@ -28,13 +32,16 @@ pub view LengthChart(measures: [Measure], judgments: [Judgment], run: Run?, chos
   live ticks = ticks_for(measures.map(it => it.words).max() else 0)
   live top = @ticks.last() else 1
 
-  <figure class="length-chart">
+  <figure id="length-chart" class="length-chart" class.long={measures.size > most_fitted_bars}>
+    if measures.size > most_fitted_bars {
+      <ChartOverview measures={measures} judgments={judgments} chosen={chosen} on.choose={on.choose(value)}/>
+    }
     <div class="axis" aria-hidden="true">
       for tick in @ticks {
         <span style.bottom="{percent(tick, @top)}%">{tick.with_commas()}</span>
       }
     </div>
-    <div class="plot-window">
+    <div id="plot-window" class="plot-window">
       <div class="plot">
         <div class="backdrop" aria-hidden="true">
           if run is some(found) { <RunBand run={found} count={measures.size}/> }
@@ -42,6 +49,7 @@ pub view LengthChart(measures: [Measure], judgments: [Judgment], run: Run?, chos
         </div>
         for index, measure in measures key index {
           <Column
+            id="bar-{index}"
             number={index + 1}
             measure={measure}
             is_ending={judgments[index].is_ending()}
