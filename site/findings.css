@@ -10,7 +10,7 @@
 .length-chart { --headroom: 2rem; --plot-height: 14rem; display: grid; grid-template-columns: 2.5rem minmax(0, 1fr); gap: .75rem .5rem; margin: 0 }
 .axis { position: relative; height: var(--plot-height); margin-top: var(--headroom); color: var(--muted-foreground); font-size: .75rem }
 .axis span { position: absolute; right: 0; translate: 0 50% }
-.plot-window { overflow-x: auto }
+.plot-window { overflow-x: auto; scroll-margin-top: 3.4rem }
 .plot { position: relative; display: grid; grid-auto-flow: column; grid-auto-columns: minmax(0, 1fr) }
 .long .plot { grid-auto-columns: minmax(1.5rem, 1fr); min-width: min-content }
 .backdrop { position: absolute; inset: var(--headroom) 0 auto; height: var(--plot-height) }
@@ -85,6 +85,9 @@
   .chosen .margin { grid-column: auto }
   .length-chart { --plot-height: 11rem; grid-template-columns: 1.75rem minmax(0, 1fr) }
 }
+
+/* This leaves room on a phone for an ending's two pairs, under their bars. */
+@media (max-width: 44rem) { .length-chart.long { --plot-height: 8.5rem } }
 
 @media print {
   .long .plot { grid-auto-columns: minmax(0, 1fr); min-width: 0 }

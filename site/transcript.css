@@ -4,6 +4,8 @@
 p.question { font-weight: 700 }
 .said p { max-width: none }
 .said { display: grid; align-content: start; gap: .35rem; min-width: 0 }
+.unfold { justify-self: start; font-size: .9rem }
+@media screen { .folded { display: -webkit-box; -webkit-box-orient: vertical; -webkit-line-clamp: 3; overflow: hidden } }
 
 .exchange { display: grid; grid-template-columns: 1.75rem minmax(0, 1fr) 12rem; gap: .5rem 1.5rem; width: 100%; margin: 0; padding-block: 1.1rem; outline: none; border-bottom: 1px solid var(--border) }
 .question-number { padding-top: .25rem; color: var(--muted-foreground); font-variant-numeric: tabular-nums; text-align: end }
@@ -42,4 +44,4 @@ textarea.pasted { flex: 1; min-height: 0; max-height: none; field-sizing: fixed;
   dialog.paste .muted { font-size: .85rem }
 }
 
-@media print { .composer, .tools, .transcript-toolbar { display: none } }
+@media print { .composer, .tools, .transcript-toolbar, .unfold { display: none } }

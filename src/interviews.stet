@@ -76,11 +76,12 @@ pub spec fn is_measured(db: State, summary: Summary) -> Bool {
   rows = db.questions_in_order(summary.id)
   db.interviews.row(summary.id) is some(held)
     and db.classes.row(held.class_id)?.story_length == summary.story_length
-    and summary.measures.size == rows.size and every i, row in rows {
-    is_deciding(summary.measures[i].kind, row.1.labels)
-      and db.saved_answer(summary.id, row.0) is some(answer)
-      and summary.measures[i].words == words.count(answer)
-  }
+    and summary.measures.size == rows.size
+    and every i, row in rows {
+      is_deciding(summary.measures[i].kind, row.1.labels)
+        and db.saved_answer(summary.id, row.0) is some(answer)
+        and summary.measures[i].words == words.count(answer)
+    }
 }
 
 // Gives the newest first.

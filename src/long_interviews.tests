@@ -63,6 +63,12 @@ test "a phone shows all 300 answers and the ending, and choosing that brings its
     expect shows_chosen_bar(tab) and is_on_screen(tab, ".column[aria-pressed=true]")
     expect tab.texts(css(".column[aria-pressed=true] small")) == ["290"]
     expect tab.texts(css(".chosen .question")) == ["Question 289?", "Question 290?"]
+
+    expect is_on_screen(tab, ".chosen-pairs") and tab.count(css(".unfold")) == 1
+    tab.click("Show all of answer 289")
+    expect tab.bounding_box(css(".chosen:first-child .answer")).height > 1_000.0
+    tab.click("Fold answer 289")
+    expect tab.bounding_box(css(".chosen:first-child .answer")).height < 100.0
   })
 }
 
@@ -78,5 +84,20 @@ test "the overview is only shown while the chart is too long, and the chosen bar
     tab.pointer_down()
     tab.pointer_up()
     expect shows_chosen_bar(tab) and tab.texts(css(".chosen .question")) == ["Question 1?"]
+  })
+}
+
+test "an answer of many characters or many lines is folded each time that it's chosen" {
+  play(() => {
+    class = workshop()
+    answers: List<Text> = ["ש".repeat(501), "ש".repeat(500), "a\nb\nc\nd\ne\nf"]
+    id = new_interview(class, answers.map(it => pair("Nu?", AnswerText(it))))
+    tab = class.ann.client.open_tab("/interviews/{id}?tab=findings")
+    tab.click("Show all of answer 3")
+    expect tab.count(css(".folded")) == 0
+    for (index, folded) in [(0, 1), (1, 0), (2, 1)] {
+      tab.click(css("#bar-{index}"))
+      expect tab.count(css(".folded")) == folded and tab.count(css(".unfold")) == folded
+    }
   })
 }

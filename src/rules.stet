@@ -75,7 +75,11 @@ pub fn Change.assigns_enabled_accounts(self, accounts: Members) -> Bool {
 pub fn Change.saves_visible_titles_and_names(self) -> Bool {
   @after.names.all_new_values(@before.names, name => name, name => not is_blank(name))
     and @after.classes.all_new_values(@before.classes, it => it.title, title => not is_blank(title))
-    and @after.interviews.all_new_values(@before.interviews, it => it.title, title => not is_blank(title))
+    and @after.interviews.all_new_values(
+      @before.interviews,
+      it => it.title,
+      title => not is_blank(title),
+    )
 }
 
 pub fn Change.keeps_transcripts(self) -> Bool {

@@ -41,7 +41,9 @@ pub spec fn look_alike(a: State, b: State, user: User) -> Bool {
 spec fn class_looks_alike(a: State, b: State, user: User, id: Str) -> Bool {
   (x, y) = (a.classes.row(id), b.classes.row(id))
   if teaches(a, user, id) { return identical(x, y) }
-  x?.title == y?.title and x?.instructor_id == y?.instructor_id and x?.story_length == y?.story_length
+  x?.title == y?.title
+    and x?.instructor_id == y?.instructor_id
+    and x?.story_length == y?.story_length
 }
 
 // Its title, date, narrator and interviewer are secret from all but those who may read it.

@@ -97,8 +97,8 @@ pub fn labeled_interview(class: Workshop, rows: [(Kind?, Size)]) -> Text {
 // Its endings are questions 2, 6 and 8.
 pub fn kitchen(class: Workshop) -> Text {
   labeled_interview(class, [
-    (:open, 80), (:yes_or_no, 2), (:leading, 3), (:follow_up, 60), (:follow_up, 120), (:leading, 30),
-    (:open, 45), (none, 4), (:open, 50), (:yes_or_no, 13),
+    (:open, 80), (:yes_or_no, 2), (:leading, 3), (:follow_up, 60), (:follow_up, 120),
+    (:leading, 30), (:open, 45), (none, 4), (:open, 50), (:yes_or_no, 13),
   ])
 }
 

@@ -47,7 +47,9 @@ pub view ChartOverview(measures: [Measure], judgments: [Judgment], chosen: Int, 
         }
       </div>
       for index, judged in judgments key index {
-        if judged.is_ending() { <EndingMark style.left="{percent(2 * index + 1, 2 * @count)}%"/> }
+        if judged.is_ending() {
+          <EndingMark style.left="{percent(2 * index + 1, 2 * @count)}%"/>
+        }
       }
       <input
         type="range"

@@ -35,7 +35,11 @@ view ClassScreen(id: Text, edit tab: ClassTab = :interviews) at "/classes/{id}" 
       </p>
       <p class="class-counts">
         <span class="story-length">"A story is {@class.story_length} words or more"</span>
-        <button class="ghost small" aria-label="Change the story length" on.click={@is_setting_length = true}>
+        <button
+          class="ghost small"
+          aria-label="Change the story length"
+          on.click={@is_setting_length = true}
+        >
           <Icon name={icons.pencil}/>"Change"
         </button>
       </p>
@@ -109,7 +113,13 @@ view StoryLengthDialog(class_id: Str, overview: Overview, on.close) {
       <p class="muted">
         "An answer with at least this many words is a story. The findings of all this class's interviews follow it."
       </p>
-      <Field label="Words, from 10 to 500" value={edit @draft} inputmode="numeric" required autofocus/>
+      <Field
+        label="Words, from 10 to 500"
+        value={edit @draft}
+        inputmode="numeric"
+        required
+        autofocus
+      />
       <FormButtons accept="Save" on.cancel={on.close()}/>
     </form>
   </dialog.Dialog>

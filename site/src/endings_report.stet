@@ -5,7 +5,12 @@ import ./kind_views { KindName }
 import ./speech { Speech }
 import ./story_views { Tallies }
 
-pub view EndingsReport(exchanges: [Exchange], judgments: [Judgment], story_length: Int, on.choose: Int) {
+pub view EndingsReport(
+  exchanges: [Exchange],
+  judgments: [Judgment],
+  story_length: Int,
+  on.choose: Int,
+) {
   live count = judgments.count(it => it.is_ending())
 
   <hgroup>

@@ -6,7 +6,7 @@ import ./endings_report { EndingsReport }
 import ./kind_comparison { KindComparison }
 import ./kind_views { KindMark, KindName }
 import ./length_chart { LengthChart }
-import ./speech { Speech }
+import ./speech { FoldedAnswer, Speech }
 import ./story_views { EndingName }
 
 pub view Findings(exchanges: [Exchange], story_length: StoryLength) {
@@ -22,7 +22,7 @@ pub view Findings(exchanges: [Exchange], story_length: StoryLength) {
 
   fn show_ending(index: Int) {
     @chosen_id = exchanges.get(index)?.id else ""
-    Window.scroll_to("length-chart")
+    Window.scroll_to("plot-window")
     Window.focus("bar-{index}")
   }
 
@@ -88,7 +88,7 @@ view ChosenExchange(exchange: Exchange, number: Int, is_longest: Bool, is_ending
     </div>
     <div class="said">
       <Speech class="question" text={exchange.pair.question}/>
-      <Speech class="answer" text={exchange.pair.answer}/>
+      <FoldedAnswer text={exchange.pair.answer} number={number}/>
     </div>
   </div>
 }

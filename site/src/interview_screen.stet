@@ -36,6 +36,8 @@ view InterviewScreen(
     <div hidden={@tab is not :transcript}>
       <Transcript interview={@interview} exchanges={@exchanges}/>
     </div>
-    if @tab is :findings { <Findings exchanges={@exchanges} story_length={@interview.story_length}/> }
+    if @tab is :findings {
+      <Findings exchanges={@exchanges} story_length={@interview.story_length}/>
+    }
   </tabs.Panel>
 }

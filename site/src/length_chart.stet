@@ -28,13 +28,24 @@ pub fn percent(part: Int, whole: Int) -> F64 {
   if whole == 0 { 0.0 } else { 100.0 * F64(part) / F64(whole) }
 }
 
-pub view LengthChart(measures: [Measure], judgments: [Judgment], run: Run?, chosen: Int, on.choose: Int) {
+pub view LengthChart(
+  measures: [Measure],
+  judgments: [Judgment],
+  run: Run?,
+  chosen: Int,
+  on.choose: Int,
+) {
   live ticks = ticks_for(measures.map(it => it.words).max() else 0)
   live top = @ticks.last() else 1
 
-  <figure id="length-chart" class="length-chart" class.long={measures.size > most_fitted_bars}>
+  <figure class="length-chart" class.long={measures.size > most_fitted_bars}>
     if measures.size > most_fitted_bars {
-      <ChartOverview measures={measures} judgments={judgments} chosen={chosen} on.choose={on.choose(value)}/>
+      <ChartOverview
+        measures={measures}
+        judgments={judgments}
+        chosen={chosen}
+        on.choose={on.choose(value)}
+      />
     }
     <div class="axis" aria-hidden="true">
       for tick in @ticks {
@@ -81,8 +92,7 @@ view RunBand(run: Run, count: Int) {
 
 view Column(number: Int, measure: Measure, is_ending: Bool, top: Int, ...button) {
   live ending = if is_ending { ", ended the story" } else { "" }
-  live description =
-    "Question {number}, {kind_views.title(measure.kind)}: {speech.word_count(measure.words)}{@ending}"
+  live description = "Question {number}, {kind_views.title(measure.kind)}: {speech.word_count(measure.words)}{@ending}"
 
   <button
     class="plain column {color_class(measure.kind)}"

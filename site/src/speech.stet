@@ -14,4 +14,23 @@ pub view Speech(text: Str, ...p) {
   </p>
 }
 
+// A long answer shows only its first lines until it's asked for.
+pub view FoldedAnswer(text: Str, number: Int) {
+  var is_open = false
+  live is_long = text.char_count() > 500 or text.lines().size > 5
+  live action = if @is_open { "Fold" } else { "Show all of" }
+
+  <Speech class="answer" class.folded={@is_long and not @is_open} text={text}/>
+  if @is_long {
+    <button
+      type="button"
+      class="link unfold"
+      aria-expanded={@is_open}
+      on.click={@is_open = not @is_open}
+    >
+      "{@action} answer {number}"
+    </button>
+  }
+}
+
 pub fn word_count(count: Int) -> Text { count.with_noun("word", "words") }

@@ -5,9 +5,11 @@ import ../../src/interviews { Summary }
 import ./kind_views { KindName }
 
 // It's a shape, so that nobody has to go by color.
-pub view EndingMark(...span) { <span class="ending-mark" aria-hidden="true" ...>"▼"</span> }
+pub view EndingMark(...span) {<span class="ending-mark" aria-hidden="true" ...>"▼"</span>}
 
-pub view EndingName() { <span class="kind ending"><EndingMark/><span>"Ended the story"</span></span> }
+pub view EndingName() {
+  <span class="kind ending"><EndingMark/><span>"Ended the story"</span></span>
+}
 
 pub view EndingCount(interview: Summary) {
   live count = judgments_of(interview).count(it => it.is_ending())
@@ -36,7 +38,9 @@ pub view Tallies(judgments: [Judgment]) {
         tally = stories.tally_for(judgments, kind) else continue
         <li>
           <KindName kind={kind}/>
-          <span class="tally">"ended {tally.ended.with_commas()} of {tally.asked.with_commas()}"</span>
+          <span class="tally">
+            "ended {tally.ended.with_commas()} of {tally.asked.with_commas()}"
+          </span>
         </li>
       }
     </ul>

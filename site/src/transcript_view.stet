@@ -24,7 +24,12 @@ pub view Transcript(interview: Summary, exchanges: [Exchange]) {
     }
     for index, exchange in exchanges {
       // allow(old-index): The number is only shown. Every call goes by the exchange's id.
-      <ExchangeRow interview={interview} exchange={exchange} number={index + 1} is_ending={@judgments[index].is_ending()}/>
+      <ExchangeRow
+        interview={interview}
+        exchange={exchange}
+        number={index + 1}
+        is_ending={@judgments[index].is_ending()}
+      />
     }
   </div>
   if interview.is_mine {
