@@ -10,6 +10,7 @@ pub data Exchange {
   labels: Labels,
   lost_instructor_label: Bool,
   words: Size,
+  revision: Int = 0,  // It goes up when this pair or the one before changes, or they're parted.
 }
 
 // The server and the page both use this, so that their figures can't differ.

@@ -160,6 +160,7 @@ export mutation delete(user: User, edit db: State, seen: Seen<Outline>) {
   seen.check_unchanged(Outline { id, title, question_count: db.questions.count_under(id) })
   _ = db.questions.remove_range(:under(id))
   _ = db.answers.remove_range(:under(id))
+  _ = db.revisions.remove_range(:under(id))
   db.interviews.remove(id)
 }
 

@@ -49,8 +49,14 @@ test "an interview agrees with a plain list, whoever does what to it" (steps: St
     (id, _) = assigned_interview(class, model.rows.map(pair_of))
     compare(class, id, edit model)
     for number, step in steps {
+      (was, revisions) = (copy model, revisions_of(class, id))
       take_step(class, id, edit model, step, "Question {number}")
       compare(class, id, edit model)
+      for question_id, revision in revisions_of(class, id) {
+        old_revision = revisions.get(question_id) else continue
+        is_same = two_pairs(was, question_id) == two_pairs(model, question_id)
+        expect if is_same { revision == old_revision } else { revision > old_revision }
+      }
     }
   })
 }
@@ -154,6 +160,16 @@ fn compare(class: Workshop, id: Str, edit model: Model) {
   summary = copy class.rivke.client.send(Server.assignments.in_class(class.id))[0]
   expect summary.measures.map(it => (it.kind, it.words)) == measures
   expect summary.reworded_count == model.rows.count(row => row.is_marked)
+}
+
+// What a ruling on this question would be about: its pair, and the one just before.
+fn two_pairs(model: Model, question_id: Str) -> List<(Text, Pair)> {
+  at = model.rows.find_where(it => it.id == question_id) else return []
+  model.rows[max(0, at - 1)..at + 1].map(row => (row.id, pair_of(row)))
+}
+
+fn revisions_of(class: Workshop, id: Str) -> Map<Text, Int> {
+  Map.of(class.ann.client.send(Server.transcript.exchanges(id)), it => (it.id, it.revision))
 }
 
 fn new_row(question: Str, words: Size) -> Row { Row { id: "", question, words } }

@@ -125,6 +125,16 @@ pub fn Change.keeps_marks(self) -> Bool {
   })
 }
 
+// Only the interviewer raises one, and it's removed with its question and no sooner.
+pub fn Change.keeps_revisions(self) -> Bool {
+  @after.revisions.all_changes(@before.revisions, (key, was, revision) => {
+    @is_by_interviewer(key.0) and match revision {
+      some(raised) => raised > (was else 0) and @after.questions.has(key)
+      none => not @after.questions.has(key)
+    }
+  })
+}
+
 fn Change.is_by_interviewer(self, interview_id: Str) -> Bool {
   @before.interviews.get(interview_id)?.interviewer_id == @user_id
 }

@@ -107,6 +107,10 @@ pub type State {
   pub questions: store.Table<(Text, Text), Question, store.InMemory, QuestionIndexes> =
     store.Table(),
   pub answers: store.Table<(Text, Text), Private<AnswerText>> = store.Table(),
+
+  // By interview and question, as revisions.stet explains. A question with no row is at 0. This
+  // isn't in a Question, since it tells when an answer was changed.
+  pub revisions: store.Table<(Text, Text), Int> = store.Table(),
 }
 
 pub State is store.Tables
@@ -171,7 +175,16 @@ pub State is saved_state.Stored {
   // This runs after every change. If a rule is broken, nothing is saved.
   fn rules(before: State, after: State, edit tx: saved_state.Tx) {
     // A new table won't compile until it's listed here, as a reminder to give it rules.
-    State { names, classes: _, enrollments: _, interviews: _, questions: _, answers: _ } = after
+    State {
+      names,
+      classes: _,
+      enrollments: _,
+      interviews: _,
+      questions: _,
+      answers: _,
+      revisions: _,
+    } = after
+
     change = rules.Change { before, after, user_id: tx.user_id, rank: tx.role }
 
     only_own_name = names.all_changes(before.names, (member_id, _, _) => member_id == tx.user_id)
@@ -226,6 +239,9 @@ pub State is saved_state.Stored {
       change.keeps_marks(),
     )
     proved require kept_marks
+
+    kept_revisions = tx.keeps_rule("a question's revision only goes up", change.keeps_revisions())
+    proved require kept_revisions
 
     // The guard on places, below, reads only the rows that changed. This is about all of them.
     if not tx.skips_proof {

@@ -225,3 +225,14 @@ test "a question that loses the instructor's label is marked until it has one ag
   expect is_allowed(user_id, before: before, db => db.questions.put(("talk", "first"), labeled))
     == (user_id == "rivke")
 }
+
+test "a question's revision only goes up" {
+  var before = sample()
+  before.revisions.put(("talk", "first"), 2)
+  user_id = each("ann", "bo", "rivke")
+  revision = each(1, 3)
+  expect is_allowed(user_id, before: before, db => db.revisions.put(("talk", "first"), revision))
+    == (user_id == "ann" and revision == 3)
+  expect not is_allowed(user_id, before: before, db => db.revisions.remove(("talk", "first")))
+  expect not is_allowed(user_id, db => db.revisions.put(("talk", "missing"), 1))
+}

@@ -9,6 +9,7 @@ import ../share/pairs { is_blank, max_questions, Pair }
 import ../share/words
 import ./access
 import ./order { is_appended }
+import ./revisions
 import ./rights
 import ./rules
 import ./state { Question, State }
@@ -23,6 +24,7 @@ spec fn is_transcript(db: State, id: Str, exchanges: [Exchange]) -> Bool {
       and exchange.lost_instructor_label == rows[i].1.lost_instructor_label
       and db.saved_answer(id, exchange.id) == exchange.pair.answer
       and exchange.words == words.count(exchange.pair.answer)
+      and exchange.revision == (db.revisions.row((id, exchange.id)) else 0)
   }
 }
 
@@ -39,6 +41,7 @@ pub fn exchanges_of(db: State, user: User, id: Str) -> List<Exchange> {
       pair: Pair { question: question.text, answer },
       labels: question.labels,
       lost_instructor_label: question.lost_instructor_label,
+      revision: revisions.current(db, id, question_id),
     }
   })
 }
@@ -162,9 +165,15 @@ export mutation correct(
 
   _ = access.interview(db, user, id, :write)
   saved = db.question(id, question_id)
-  pair =
-    change.over(Pair { question: saved.text, answer: access.answer(db, user, id, question_id) })
+  saved_pair = Pair { question: saved.text, answer: access.answer(db, user, id, question_id) }
+  pair = change.over(saved_pair)
   check_not_blank([pair])
+  if pair != saved_pair {
+    next_id = revisions.next_id(db, id, question_id)
+    revisions.raise(edit db, id, question_id)
+    revisions.raise(edit db, id, next_id)
+  }
+
   if pair.question != saved.text {
     db.questions.put((id, question_id), Question {
       ..saved,
@@ -189,6 +198,8 @@ export mutation remove(user: User, edit db: State, id: Text, question_id: Text, 
     answer: access.answer(db, user, id, question_id),
   })
 
+  revisions.raise(edit db, id, revisions.next_id(db, id, question_id))
+  db.revisions.remove((id, question_id))
   db.questions.remove((id, question_id))
   db.answers.remove((id, question_id))
 }
@@ -204,7 +215,15 @@ export mutation move(user: User, edit db: State, id: Text, question_id: Text, be
 
   _ = access.interview(db, user, id, :write)
   ids = db.questions_in_order(id).map(row => row.0)
+  old_next_id = revisions.next_id(db, id, question_id)
   renumber(edit db, id, with_move(ids, question_id, before_id))
+
+  // Just these three now follow something else, unless it was put back where it stood.
+  if before_id != old_next_id {
+    revisions.raise(edit db, id, question_id)
+    revisions.raise(edit db, id, old_next_id)
+    revisions.raise(edit db, id, before_id)
+  }
 }
 
 fn with_move(ids: [Text], moved: Text, before_id: Text?) -> List<Text> {
