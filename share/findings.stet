@@ -1,8 +1,10 @@
 // What an interview shows: how the kinds of question compare, and where follow-ups were missing.
 import ./kinds { Kind }
+import ./verdicts { Verdict }
 
-// One question's kind, if it's labeled, and the number of words in its answer.
-pub data Measure { kind: Kind?, words: Size }
+// One question's kind, if it's labeled, and the number of words in its answer. `ruled` is the
+// verdict of a ruling that hasn't lapsed.
+pub data Measure { kind: Kind?, words: Size, ruled: Verdict? = none }
 
 // ## Each kind's figure
 

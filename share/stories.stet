@@ -1,14 +1,12 @@
 // Which questions ended a story, and how often each kind did.
 import ./findings { Measure }
 import ./kinds { Kind }
+import ./verdicts { Verdict }
 
 // The fewest words that make an answer a story. Each class has its own.
 pub type StoryLength = Int where 10 <= it <= 500, "Enter a whole number from 10 to 500."
 
 pub const usual_story_length: StoryLength = 40
-
-// What a question did to the story that it was asked after.
-pub type Verdict = ended | not_ended
 
 // One question's kind, if it's labeled, and its verdict, if it was asked after a story.
 pub data Judgment { kind: Kind?, verdict: Verdict? }
@@ -34,10 +32,16 @@ pub fn judge(measures: [Measure], story_length: StoryLength) -> List<Judgment> {
       and (judged.verdict == some(Verdict.ended)) == is_ending(measures, i, story_length)
   }
 
-  // Nobody is blamed for their first question, or for one that drew a story or a longer answer.
+  // Nobody is blamed for their first question, or for one that the instructor has cleared. Only the
+  // instructor can blame them for one that drew a story or a longer answer.
   claim every i, judged in result {
     if judged.verdict == some(Verdict.ended) {
-      i > 0 and measures[i].words < story_length and measures[i].words < measures[i - 1].words
+      i > 0
+        and if measures[i].ruled is some(ruled) {
+          ruled is :ended
+        } else {
+          measures[i].words < story_length and measures[i].words < measures[i - 1].words
+        }
     }
   }
 
@@ -45,6 +49,8 @@ pub fn judge(measures: [Measure], story_length: StoryLength) -> List<Judgment> {
     kind: measures[i].kind,
     verdict: if i == 0 {
       none
+    } else if measures[i].ruled is some(ruled) {
+      ruled
     } else {
       counted_verdict(measures[i - 1].words, measures[i].words, story_length)
     },
@@ -52,13 +58,16 @@ pub fn judge(measures: [Measure], story_length: StoryLength) -> List<Judgment> {
 }
 
 spec fn is_after_story(measures: [Measure], i: Int, story_length: Int) -> Bool {
-  0 < i < measures.size and measures[i - 1].words >= story_length
+  0 < i < measures.size and (measures[i].ruled is not none or measures[i - 1].words >= story_length)
 }
 
 spec fn is_ending(measures: [Measure], i: Int, story_length: Int) -> Bool {
   is_after_story(measures, i, story_length)
-    and measures[i].words < story_length
-    and 4 * measures[i].words <= measures[i - 1].words
+    and if measures[i].ruled is some(ruled) {
+      ruled is :ended
+    } else {
+      measures[i].words < story_length and 4 * measures[i].words <= measures[i - 1].words
+    }
 }
 
 pub fn Judgment.is_ending(self) -> Bool { @verdict is some(:ended) }

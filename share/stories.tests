@@ -41,3 +41,9 @@ test "the endings and the tallies follow the story length" {
   expect endings(kitchen, 100) == [6]
   expect tallies(kitchen, 100) == ["-", "-", "1 of 1", "-"]
 }
+
+test "a ruling wins whatever the lengths, but the first question is never after a story" {
+  verdict = each(Verdict.all)
+  measures = interview("O3 O100 O1 O2").map(it => Measure { ..it, ruled: verdict })
+  expect judge(measures, 40).map(it => it.verdict) == [none, verdict, verdict, verdict]
+}

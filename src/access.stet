@@ -4,6 +4,8 @@ import calls
 import server/backend { User }
 import server/private_rows
 import ../share/pairs { AnswerText }
+import ../share/verdicts { Ruling }
+import ./revisions
 import ./rights { is_instructor, is_interviewer, is_labeler, may_read, teaches }
 import ./roles { Role }
 import ./state { Class, Interview, State }
@@ -67,11 +69,12 @@ pub table Action | refusal: Str {
   assign         | "Only the instructor can assign a labeler."
   label          | "Only the classmate who was assigned can label these questions."
   overrule       | "Only the instructor can overrule a label."
+  rule | "Only the instructor can rule on whether a story ended."
 }
 
 table allows(part: Part, action: Action) -> Bool {
   :interviewer | :read or :write               => true
-  :instructor  | :read or :assign or :overrule => true
+  :instructor  | :read or :assign or :overrule or :rule => true
   :labeler     | :label                        => true
   _            | _                             => false
 }
@@ -96,7 +99,7 @@ pub fn interview(db: State, user: User, id: Str, action: Action) -> Interview {
   claim succeeds == match action {
     :read => may_read(db, user, id)
     :write => is_interviewer(db, user, id)
-    :assign | :overrule => is_instructor(db, user, id) and not is_interviewer(db, user, id)
+    :assign | :overrule | :rule => is_instructor(db, user, id) and not is_interviewer(db, user, id)
     :label => is_labeler(db, user, id) and not is_instructor(db, user, id)
   }
 
@@ -180,7 +183,7 @@ pub fn class_interview_ids(db: State, user: User, class_id: Str) -> List<Text> {
   db.interviews.all_with_key(it => it.class, class_id).keys()
 }
 
-// ## Answers
+// ## Answers and rulings
 
 // This is the only way to look inside a saved answer, as main.stet claims.
 pub fn answer(db: State, user: User, interview_id: Str, question_id: Str) -> AnswerText {
@@ -200,4 +203,18 @@ pub fn answer(db: State, user: User, interview_id: Str, question_id: Str) -> Ans
   owner_id = interview(db, user, interview_id, :read).interviewer_id
   stored = db.answers.get((interview_id, question_id)) else panic("every question has an answer")
   stored.read(private_rows.read_as(owner_id)) else panic("an answer is its interviewer's")
+}
+
+// This is the only way to look inside a saved ruling. Returns none if the question has none.
+pub fn ruling(db: State, user: User, interview_id: Str, question_id: Str) -> Ruling? {
+  claim succeeds == may_read(db, user, interview_id)
+  claim if succeeds { db.saved_ruling(interview_id, question_id) == result }
+
+  owner_id = interview(db, user, interview_id, :read).interviewer_id
+  stored = try db.rulings.get((interview_id, question_id))
+  Ruling {
+    decision: stored.decision.read(private_rows.read_as(owner_id))
+      else panic("a ruling is its interviewer's"),
+    has_lapsed: stored.revision != revisions.current(db, interview_id, question_id),
+  }
 }

@@ -2,7 +2,7 @@
 import calls { Edit, Seen }
 import time
 import server/backend { Now, Tx, User }
-import ../share/exchanges { is_deciding, measures_of }
+import ../share/exchanges { is_deciding, is_standing, measures_of }
 import ../share/findings { Measure }
 import ../share/stories { StoryLength }
 import ../share/words
@@ -36,6 +36,7 @@ pub data Summary {
   is_mine: Bool,
   measures: List<Measure>,  // one for each question, in order
   reworded_count: Int,      // how many questions have lost the instructor's label
+  lapsed_count: Int,        // how many rulings have lapsed
 }
 
 // What someone had in mind when they chose to delete an interview.
@@ -67,11 +68,12 @@ pub fn summarize(db: State, user: User, id: Str) -> Summary {
     is_mine: access.may(db, user, interview, :write),
     measures: measures_of(typed),
     reworded_count: typed.count(it => it.lost_instructor_label),
+    lapsed_count: typed.count(it => it.ruling?.has_lapsed == true),
   }
 }
 
-// It has each question once and in order, with the label that counts and its own answer's length.
-// The story length is its own class's.
+// It has each question once and in order, with the label and the ruling that count, and its own
+// answer's length. The story length is its own class's.
 pub spec fn is_measured(db: State, summary: Summary) -> Bool {
   rows = db.questions_in_order(summary.id)
   db.interviews.row(summary.id) is some(held)
@@ -79,6 +81,7 @@ pub spec fn is_measured(db: State, summary: Summary) -> Bool {
     and summary.measures.size == rows.size
     and every i, row in rows {
       is_deciding(summary.measures[i].kind, row.1.labels)
+        and is_standing(summary.measures[i].ruled, db.saved_ruling(summary.id, row.0))
         and db.saved_answer(summary.id, row.0) is some(answer)
         and summary.measures[i].words == words.count(answer)
     }
@@ -161,6 +164,7 @@ export mutation delete(user: User, edit db: State, seen: Seen<Outline>) {
   _ = db.questions.remove_range(:under(id))
   _ = db.answers.remove_range(:under(id))
   _ = db.revisions.remove_range(:under(id))
+  _ = db.rulings.remove_range(:under(id))
   db.interviews.remove(id)
 }
 

@@ -17,13 +17,14 @@ import ./assignments
 import ./interviews
 import ./people
 import ./routes
+import ./rulings
 import ./secrecy
 import ./state { database }
 import ./transcript
 import ./write_secrecy
 
-// Only access.answer can look inside a saved answer.
-claim never uses private_rows.read_as except [access.answer]
+// Only these two can look inside a saved answer or ruling, and each is proved to give just its own.
+claim never uses private_rows.read_as except [access.answer, access.ruling]
 
 // Only these exports read an answer. Before you list another, give it a case in secrecy.stet or
 // write_secrecy.stet.
@@ -36,8 +37,18 @@ claim never uses access.answer except [
   transcript.remove,
 ]
 
+// The same goes for a ruling.
+claim never uses access.ruling except [
+  assignments.in_class,
+  interviews.mine,
+  interviews.one,
+  rulings.rule,
+  rulings.withdraw,
+  transcript.exchanges,
+]
+
 // Saved answers can be compared, so code that could make one could also test a guess at another.
-claim never uses private_rows.Private.new except [transcript.Addition.save, transcript.correct]
+claim never uses private_rows.Private.new except [rulings.rule, transcript.Addition.save, transcript.correct]
 
 fn main() {
   system.private_file_modes()  // so that this machine's other users can't read what it saves

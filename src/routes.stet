@@ -10,6 +10,7 @@ import ./interviews
 import ./labeling
 import ./people
 import ./reset
+import ./rulings
 import ./state { database }
 import ./transcript
 
@@ -30,6 +31,7 @@ pub fn add(edit router: backend.Router) {
   labeling.add_routes(edit router)
   people.add_routes(edit router)
   reset.add_routes(edit router)
+  rulings.add_routes(edit router)
   transcript.add_routes(edit router)
   backend.add_sign_out(edit router, database)
   router.background(() => account_mail.send_codes(database))

@@ -135,6 +135,17 @@ pub fn Change.keeps_revisions(self) -> Bool {
   })
 }
 
+// The interviewer can only be rid of one by removing its question.
+pub fn Change.keeps_rulings(self) -> Bool {
+  @after.rulings.all_changes(@before.rulings, (key, _, new_row) => {
+    interview = @before.interviews.get(key.0) else return false
+    ruling = new_row else return @is_by_instructor(interview.class_id) or not @after.questions.has(key)
+    @is_by_instructor(interview.class_id)
+      and ruling.revision == (@after.revisions.get(key) else 0)
+      and ruling.decision.owner == interview.interviewer_id
+  })
+}
+
 fn Change.is_by_interviewer(self, interview_id: Str) -> Bool {
   @before.interviews.get(interview_id)?.interviewer_id == @user_id
 }
@@ -164,6 +175,16 @@ pub fn deleted_interviews_are_empty(before: State, after: State) -> Bool {
   after.interviews.all_changes(before.interviews, (id, _, interview) => {
     interview is not none or after.questions.count_under(id) == 0
   })
+}
+
+// Nor is a question's revision left behind.
+pub fn rulings_have_questions(before: State, after: State) -> Bool {
+  after.rulings.all_changes(before.rulings, (key, _, ruling) => {
+    ruling is none or after.questions.has(key)
+  })
+    and after.questions.all_changes(before.questions, (key, _, question) => {
+      question is not none or not (after.rulings.has(key) or after.revisions.has(key))
+    })
 }
 
 // That a labeler isn't the interviewer is in the type of an Interview.

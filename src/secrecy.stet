@@ -15,7 +15,7 @@ import ./enrollment
 import ./interviews
 import ./labeling
 import ./rights { may_read, teaches }
-import ./state { Class, Interview, State }
+import ./state { Class, Interview, SavedRuling, State }
 import ./transcript
 
 pub type Outcome<T, E> = replied(T) | refused(E)
@@ -33,7 +33,11 @@ pub spec fn look_alike(a: State, b: State, user: User) -> Bool {
     and (every id: Text { class_looks_alike(a, b, user, id) })
     and (every id: Text { interview_looks_alike(a, b, user, id) })
     and every key: (Text, Text) {
-      if may_read(a, user, key.0) { identical(a.answers.row(key), b.answers.row(key)) }
+      if may_read(a, user, key.0) {
+        identical(a.answers.row(key), b.answers.row(key))
+          and identical(a.revisions.row(key), b.revisions.row(key))
+          and identical(a.rulings.row(key), b.rulings.row(key))
+      }
     }
 }
 
@@ -61,6 +65,8 @@ pub fn secrets_can_differ(
   id: Text,
   question_id: Text,
   other_answer: AnswerText,
+  other_ruling: SavedRuling,
+  other_revision: Int,
   other: Interview,
   other_code: Text,
 ) -> ProofOnly<Bool> fails nothing {
@@ -76,6 +82,8 @@ pub fn secrets_can_differ(
   }
 
   db.answers.put((id, question_id), Private(held.interviewer_id, other_answer))
+  db.rulings.put((id, question_id), other_ruling)
+  db.revisions.put((id, question_id), other_revision)
   db.interviews.put(id, other)
   db.classes.put(held.class_id, Class { ..class, join_code: other_code })
   proof_only(look_alike(old db, db, user))
@@ -151,13 +159,13 @@ pub fn query_keeps_secrets(
   }
 }
 
-// What a labeler is sent doesn't depend on any answer, not even one from their own interviews.
+// What a labeler is sent doesn't depend on any answer or ruling, even in their own interviews.
 pub fn sheet_hides_answers(user: User, edit db: State, other: State, id: Text) -> ProofOnly<Bool>
     fails nothing {
   claim result
 
   before = outcome(() => labeling.sheet(user, db, id))
-  db.answers = copy other.answers
+  swap_secrets(edit db, other)
   after = outcome(() => labeling.sheet(user, db, id))
   proof_only(identical(before, after))
 }
@@ -167,7 +175,13 @@ pub fn list_hides_answers(user: User, edit db: State, other: State) -> ProofOnly
   claim result
 
   before = outcome(() => labeling.assigned(user, db))
-  db.answers = copy other.answers
+  swap_secrets(edit db, other)
   after = outcome(() => labeling.assigned(user, db))
   proof_only(identical(before, after))
+}
+
+fn swap_secrets(edit db: State, other: State) {
+  db.answers = copy other.answers
+  db.revisions = copy other.revisions
+  db.rulings = copy other.rulings
 }

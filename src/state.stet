@@ -9,6 +9,7 @@ import server/store
 import ../share/kinds { Labels }
 import ../share/pairs { AnswerText, QuestionText }
 import ../share/stories { StoryLength, usual_story_length }
+import ../share/verdicts { Decision, Ruling }
 import ./roles { Role }
 import ./rules
 
@@ -91,6 +92,10 @@ pub QuestionIndexes is store.Indexes<(Text, Text), Question> {
   }
 }
 
+// It counts for as long as its question is at this revision. Only `access.ruling` can look inside
+// the decision, whose owner is the interviewer.
+pub data SavedRuling { revision: Int, decision: Private<Decision> }
+
 pub type State {
   // By user id. Show these to others, and not email addresses.
   pub names: store.Table<Text, UserName> = store.Table(),
@@ -111,6 +116,9 @@ pub type State {
   // By interview and question, as revisions.stet explains. A question with no row is at 0. This
   // isn't in a Question, since it tells when an answer was changed.
   pub revisions: store.Table<(Text, Text), Int> = store.Table(),
+
+  // By interview and question.
+  pub rulings: store.Table<(Text, Text), SavedRuling> = store.Table(),
 }
 
 pub State is store.Tables
@@ -156,6 +164,15 @@ pub spec fn State.saved_answer(self, interview_id: Str, id: Str) -> AnswerText? 
   stored.read(private_rows.read_as(stored.owner))
 }
 
+// This is for claims too. Code has to ask `access.ruling`.
+pub spec fn State.saved_ruling(self, interview_id: Str, id: Str) -> Ruling? {
+  stored = try @rulings.row((interview_id, id))
+  Ruling {
+    decision: try stored.decision.read(private_rows.read_as(stored.decision.owner)),
+    has_lapsed: stored.revision != (@revisions.row((interview_id, id)) else 0),
+  }
+}
+
 pub const database = saved_state.Database<State>.new()
 
 // Users sign in with an email address that they've shown is theirs. Their session is in a cookie.
@@ -183,6 +200,7 @@ pub State is saved_state.Stored {
       questions: _,
       answers: _,
       revisions: _,
+      rulings: _,
     } = after
 
     change = rules.Change { before, after, user_id: tx.user_id, rank: tx.role }
@@ -243,6 +261,12 @@ pub State is saved_state.Stored {
     kept_revisions = tx.keeps_rule("a question's revision only goes up", change.keeps_revisions())
     proved require kept_revisions
 
+    kept_rulings = tx.keeps_rule(
+      "only the instructor rules, and only on a question as it now is",
+      change.keeps_rulings(),
+    )
+    proved require kept_rulings
+
     // The guard on places, below, reads only the rows that changed. This is about all of them.
     if not tx.skips_proof {
       proved require if rules.has_distinct_places(before) { rules.has_distinct_places(after) }
@@ -266,6 +290,10 @@ pub State is saved_state.Stored {
     are_empty = rules.deleted_interviews_are_empty(before, after)
     kept_empty = checks.keeps_rule("a deleted interview leaves no questions behind", are_empty)
     proved require kept_empty
+
+    are_attached = rules.rulings_have_questions(before, after)
+    kept_attached = checks.keeps_rule("a removed question leaves no ruling behind", are_attached)
+    proved require kept_attached
 
     are_apart = rules.new_places_are_free(before, after)
     kept_apart = checks.keeps_rule("no two questions of an interview share a place", are_apart)

@@ -236,3 +236,35 @@ test "a question's revision only goes up" {
   expect not is_allowed(user_id, before: before, db => db.revisions.remove(("talk", "first")))
   expect not is_allowed(user_id, db => db.revisions.put(("talk", "missing"), 1))
 }
+
+fn add_ruling(edit db: State, id: Str = "first", revision: Int = 0, owner_id: Str = "ann") {
+  decision = Private(owner_id, Decision { verdict: :ended })
+  db.rulings.put(("talk", id), SavedRuling { revision, decision })
+}
+
+test "only the instructor rules, and only on a question as it now is" {
+  user_id = each("ann", "bo", "rivke", "zalmen", "admin")
+  expect is_allowed(user_id, db => add_ruling(edit db)) == (user_id == "rivke")
+  expect not is_allowed(user_id, is_demoted: true, db => add_ruling(edit db))
+  expect not is_allowed(user_id, db => add_ruling(edit db, revision: 1))
+  expect not is_allowed(user_id, db => add_ruling(edit db, owner_id: "bo"))
+
+  var before = sample()
+  add_ruling(edit before)
+  expect is_allowed(user_id, before: before, db => db.rulings.remove(("talk", "first")))
+    == (user_id == "rivke")
+}
+
+test "a removed question leaves no ruling behind" {
+  expect not is_allowed("rivke", db => add_ruling(edit db, id: "missing"))
+
+  var before = sample()
+  before.revisions.put(("talk", "first"), 1)
+  add_ruling(edit before)
+  (removes_ruling, removes_revision) = (each(true, false), each(true, false))
+  expect is_allowed("ann", before: before, db => {
+    remove_question(edit db)
+    if removes_ruling { db.rulings.remove(("talk", "first")) }
+    if removes_revision { db.revisions.remove(("talk", "first")) }
+  }) == (removes_ruling and removes_revision)
+}

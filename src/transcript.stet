@@ -14,7 +14,8 @@ import ./rights
 import ./rules
 import ./state { Question, State }
 
-// It has each question once and in order, with its labels, its own answer and that one's length.
+// It has each question once and in order, with its labels, its ruling, its own answer and that
+// one's length.
 spec fn is_transcript(db: State, id: Str, exchanges: [Exchange]) -> Bool {
   rows = db.questions_in_order(id)
   exchanges.size == rows.size and every i, exchange in exchanges {
@@ -25,6 +26,7 @@ spec fn is_transcript(db: State, id: Str, exchanges: [Exchange]) -> Bool {
       and db.saved_answer(id, exchange.id) == exchange.pair.answer
       and exchange.words == words.count(exchange.pair.answer)
       and exchange.revision == (db.revisions.row((id, exchange.id)) else 0)
+      and exchange.ruling == db.saved_ruling(id, exchange.id)
   }
 }
 
@@ -42,6 +44,7 @@ pub fn exchanges_of(db: State, user: User, id: Str) -> List<Exchange> {
       labels: question.labels,
       lost_instructor_label: question.lost_instructor_label,
       revision: revisions.current(db, id, question_id),
+      ruling: access.ruling(db, user, id, question_id),
     }
   })
 }
@@ -199,6 +202,7 @@ export mutation remove(user: User, edit db: State, id: Text, question_id: Text, 
   })
 
   revisions.raise(edit db, id, revisions.next_id(db, id, question_id))
+  db.rulings.remove((id, question_id))
   db.revisions.remove((id, question_id))
   db.questions.remove((id, question_id))
   db.answers.remove((id, question_id))

@@ -2,15 +2,18 @@
 import calls { Edit, ExportCall, Seen }
 import time
 import server/scenarios { TestClient }
+import ../share/exchanges { Exchange }
 import ../share/kinds { Kind, Labels }
 import ../share/pairs { AnswerText, Pair, QuestionText }
 import ../share/stories { StoryLength }
+import ../share/verdicts { Comment, Decision, Verdict }
 import ./assignments
 import ./classes
 import ./enrollment
 import ./interviews { Details }
 import ./labeling { AskedQuestion }
 import ./people { invited }
+import ./rulings
 import ./transcript
 
 pub data Person { client: TestClient, id: Text }
@@ -105,6 +108,22 @@ pub fn kitchen(class: Workshop) -> Text {
 pub fn set_story_length(class: Workshop, length: StoryLength) {
   was = class.rivke.client.send(Server.classes.overview(class.id)).story_length
   _ = class.rivke.client.send(Server.classes.set_story_length(class.id, Edit.of(was, length)))
+}
+
+pub fn typed_in(class: Workshop, id: Str) -> List<Exchange> {
+  class.ann.client.send(Server.transcript.exchanges(id))
+}
+
+pub fn rule(id: Str, seen: Exchange, verdict: Verdict, comment: Comment = "") -> ExportCall<Decision?> {
+  change = Edit<Decision?>.of(seen.ruling?.decision, Decision { verdict, comment })
+  Server.rulings.rule(id, seen.id, Seen.of(seen.revision), change)
+}
+
+// Ann changes a question or its answer, in a way that leaves its length as it was.
+pub fn fix_typo(id: Str, seen: Exchange, in_question: Bool = false) -> ExportCall<Pair> {
+  Pair { question, answer } = seen.pair
+  fixed = if in_question { pair(QuestionText("{question}?"), answer) } else { pair(question, AnswerText("{answer}.")) }
+  Server.transcript.correct(id, seen.id, Edit.of(seen.pair, fixed))
 }
 
 pub fn handed_in(class: Workshop, interviewer: Person, narrator_id: Text? = none) -> Text {

@@ -5,6 +5,7 @@ import server/backend { Now, Tx, User }
 import ../share/kinds { Kind }
 import ../share/pairs { Pair }
 import ../share/stories { StoryLength }
+import ../share/verdicts { Decision }
 import ./account
 import ./assignments
 import ./classes
@@ -12,6 +13,7 @@ import ./enrollment
 import ./interviews { Details, Outline }
 import ./labeling
 import ./rights
+import ./rulings
 import ./secrecy { look_alike, outcome }
 import ./state { State, Title }
 import ./transcript { Addition }
@@ -39,6 +41,8 @@ pub type Mutation =
   | assign(Text?)
   | label(Seen<Text>, Kind?)
   | overrule(Seen<Text>, Kind?)
+  | rule(Seen<Int>, Edit<Decision?>)
+  | withdraw(Seen<Decision>)
   | correct(Edit<Pair>)
   | remove(Seen<Pair>)
   | join(Text)
@@ -92,6 +96,14 @@ pub fn mutation_keeps_secrets(
       user,
       db => labeling.overrule(user, edit db, question_id, id, seen, kind),
     )
+    :rule(seen, change) => same_effect(
+      edit a,
+      edit b,
+      user,
+      db => rulings.rule(user, edit db, id, question_id, seen, change),
+    )
+    :withdraw(seen) =>
+      same_effect(edit a, edit b, user, db => rulings.withdraw(user, edit db, id, question_id, seen))
     :correct(change) => same_effect(
       edit a,
       edit b,
