@@ -8,13 +8,14 @@ pub type StoryLength = Int where 10 <= it <= 500, "Enter a whole number from 10 
 
 pub const usual_story_length: StoryLength = 40
 
-// One question's kind, if it's labeled, and its verdict, if it was asked after a story.
-pub data Judgment { kind: Kind?, verdict: Verdict? }
+// One question's kind, if it's labeled, and its verdict, if it was asked after a story. `counted`
+// is what the verdict would be with no ruling.
+pub data Judgment { kind: Kind?, verdict: Verdict?, counted: Verdict? }
 
 // ## One interview's endings
 
 // Goes by the lengths of the answer before a question and of its own.
-pub fn counted_verdict(before: Size, own: Size, story_length: StoryLength) -> Verdict? {
+fn counted_verdict(before: Size, own: Size, story_length: StoryLength) -> Verdict? {
   claim (result is not none) == (before >= story_length)
   claim (result == some(Verdict.ended))
     == (before >= story_length and own < story_length and 4 * own <= before)
@@ -45,15 +46,11 @@ pub fn judge(measures: [Measure], story_length: StoryLength) -> List<Judgment> {
     }
   }
 
-  List.filled_by(measures.size, i => Judgment {
-    kind: measures[i].kind,
-    verdict: if i == 0 {
-      none
-    } else if measures[i].ruled is some(ruled) {
-      ruled
-    } else {
-      counted_verdict(measures[i - 1].words, measures[i].words, story_length)
-    },
+  List.filled_by(measures.size, i => {
+    Measure { kind, words, ruled } = measures[i]
+    if i == 0 { return Judgment { kind, verdict: none, counted: none } }
+    counted = counted_verdict(measures[i - 1].words, words, story_length)
+    Judgment { kind, verdict: if ruled is none { counted } else { ruled }, counted }
   })
 }
 

@@ -58,7 +58,8 @@
 .ending-list button:hover { background: var(--muted) }
 .ending-list .question-number { padding: 0 }
 .ending-list .lengths { text-align: end }
-.ending-list .speech { grid-column: 2 / -1; max-width: none }
+.ending-list button .speech { grid-column: 2 / -1; max-width: none }
+.ending-list .ruling { margin: 0 .4rem .6rem 2.9rem }
 .tallies { max-width: 24rem }
 .tallies h3 { font-size: 1.05rem }
 .tallies li { display: flex; justify-content: space-between; gap: 1rem; padding-block: .55rem }

@@ -10,7 +10,7 @@
 .kind-mark.kind-none { border: 1px dashed; background: none; color: var(--kind) }
 .kind:has(.kind-none) { color: var(--muted-foreground); font-weight: 400 }
 
-.reworded { display: block; font-weight: 400 }
+.reworded, .lapsed-count { display: block; font-weight: 400 }
 
 .kind-guide { display: grid; grid-template-columns: repeat(auto-fit, minmax(min(14rem, 100%), 1fr)); gap: 1.1rem 2rem; margin: 0 }
 .kind-guide > div { display: block }

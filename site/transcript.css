@@ -12,6 +12,12 @@ p.question { font-weight: 700 }
 .margin { display: flex; flex-direction: column; align-items: start; gap: .3rem; padding-top: .2rem; font-size: .9rem }
 .tools { display: flex; margin-inline-start: -.4rem; color: var(--muted-foreground) }
 
+.ruling { display: grid; gap: .15rem; margin-top: .35rem; padding: .5rem .75rem; border-inline-start: 3px solid var(--primary-text); background: var(--muted); font-size: .9rem }
+.ruling.lapsed { border-inline-start: 3px dashed var(--muted-foreground) }
+.ruling p { max-width: none; margin: 0 }
+.ruling-form { max-width: none }
+.ruling-form .said { padding-bottom: .75rem; border-bottom: 1px solid var(--border) }
+
 .pair-editor { grid-column: 2 / -1 }
 .pair-editor, .composer { max-width: none }
 .composer { margin-top: 1.5rem }

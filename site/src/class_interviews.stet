@@ -76,6 +76,12 @@ view TitleCell(interview: Summary) {
       if interview.reworded_count == 1 { " it" } else { " them" }
     </small>
   }
+  if interview.lapsed_count > 0 {
+    <small class="lapsed-count warning">
+      "{interview.lapsed_count.with_noun("question", "questions")} changed since you ruled on"
+      if interview.lapsed_count == 1 { " it" } else { " them" }
+    </small>
+  }
 }
 
 view ShareOut(class_id: Str, waiting: Int) {

@@ -2,6 +2,7 @@
 import ../../share/exchanges { Exchange }
 import ../../share/stories { Judgment }
 import ./kind_views { KindName }
+import ./ruling_note { RulingNote }
 import ./speech { Speech }
 import ./story_views { Tallies }
 
@@ -16,14 +17,14 @@ pub view EndingsReport(
   <hgroup>
     <h2>"Where stories ended"</h2>
     <p class="story-rule">
-      "A story is an answer of at least {story_length} words. The next question ended it if its own answer isn't a story, and has at most a quarter as many words."
+      "A story is an answer of at least {story_length} words. The next question ended it if its own answer isn't a story, and has at most a quarter as many words. The instructor can rule otherwise."
     </p>
   </hgroup>
   <div class="ending-list">
     <p class="ending-summary">
       if @count > 0 {
         "{@count.with_noun("question", "questions")} ended a story. Choose one to read both answers."
-      } else if exchanges.any(it => it.words >= story_length) {
+      } else if exchanges.any(it => it.words >= story_length) or judgments.any(it => it.verdict is not none) {
         "There was at least one story, and no question ended one."
       } else {
         "No answer reached {story_length} words, so there was no story to end."
@@ -40,6 +41,7 @@ pub view EndingsReport(
             </small>
             <Speech text={exchange.pair.question}/>
           </button>
+          <RulingNote ruling={exchange.ruling} counted={judgments[index].counted}/>
         </li>
       }
     </ol>

@@ -1,15 +1,17 @@
 // What one interview shows, for its interviewer and the instructor.
 import ../../share/findings { Run }
 import ../../share/exchanges { Exchange, measures_of }
-import ../../share/stories { StoryLength }
+import ../../share/stories { Judgment, StoryLength }
 import ./endings_report { EndingsReport }
 import ./kind_comparison { KindComparison }
 import ./kind_views { KindMark, KindName }
 import ./length_chart { LengthChart }
+import ./ruling_dialog { RuleButton }
+import ./ruling_note { RulingNote }
 import ./speech { FoldedAnswer, Speech }
 import ./story_views { EndingName }
 
-pub view Findings(exchanges: [Exchange], story_length: StoryLength) {
+pub view Findings(exchanges: [Exchange], story_length: StoryLength, may_rule: Bool = false, on.rule: Text) {
   live measures = measures_of(exchanges)
   live judgments = stories.judge(@measures, story_length)
   live run = findings.longest_run(@measures)
@@ -40,16 +42,19 @@ pub view Findings(exchanges: [Exchange], story_length: StoryLength) {
           chosen={@chosen}
           on.choose={@chosen_id = exchanges.get(value)?.id else ""}
         />
-        // An ending is read together with the story that it ended.
-        first = if @judgments[@chosen].is_ending() { @chosen - 1 } else { @chosen }
+        // An ending or a ruling is read together with the pair before it.
+        has_two = @judgments[@chosen].is_ending() or @measures[@chosen].ruled is not none
+        first = if has_two { @chosen - 1 } else { @chosen }
         <div class="chosen-pairs" aria-live="polite">
           for index, exchange in exchanges if first <= index <= @chosen {
             <ChosenExchange
               exchange={exchange}
               number={index + 1}
               is_longest={exchange.words == @longest}
-              is_ending={@judgments[index].is_ending()}
-            />
+              judgment={@judgments[index]}
+            >
+              if may_rule and index == @chosen { <RuleButton exchange={exchange} number={index + 1} on.rule={on.rule(value)}/> }
+            </ChosenExchange>
           }
         </div>
       </section>
@@ -75,7 +80,7 @@ pub view Findings(exchanges: [Exchange], story_length: StoryLength) {
   }
 }
 
-view ChosenExchange(exchange: Exchange, number: Int, is_longest: Bool, is_ending: Bool) {
+view ChosenExchange(exchange: Exchange, number: Int, is_longest: Bool, judgment: Judgment, children: view()) {
   <div class="chosen">
     <div class="margin">
       <span class="muted">"Question {number}"</span>
@@ -84,11 +89,13 @@ view ChosenExchange(exchange: Exchange, number: Int, is_longest: Bool, is_ending
         {speech.word_count(exchange.words)}
         if is_longest { ", the longest" }
       </span>
-      if is_ending { <EndingName/> }
+      if judgment.is_ending() { <EndingName/> }
+      children()
     </div>
     <div class="said">
       <Speech class="question" text={exchange.pair.question}/>
       <FoldedAnswer text={exchange.pair.answer} number={number}/>
+      <RulingNote ruling={exchange.ruling} counted={judgment.counted}/>
     </div>
   </div>
 }

@@ -5,6 +5,7 @@ import ../../src/transcript
 import ./findings_view { Findings }
 import ./interview_header { InterviewHeader }
 import ./layout { Shell }
+import ./ruling_dialog { RulingDialog }
 import ./transcript_view { Transcript }
 
 pub table InterviewTab | title: Str {
@@ -18,6 +19,7 @@ view InterviewScreen(
 ) at "/interviews/{id}" in Shell {
   live interview = await Server.interviews.one(id)
   live exchanges = await Server.transcript.exchanges(id)
+  var ruling_on: Text? = none
 
   <title>{@interview.details.title}</title>
   <InterviewHeader interview={@interview}/>
@@ -34,10 +36,13 @@ view InterviewScreen(
     // The transcript is only hidden, so that a look at the findings loses nothing that's half
     // typed.
     <div hidden={@tab is not :transcript}>
-      <Transcript interview={@interview} exchanges={@exchanges}/>
+      <Transcript interview={@interview} exchanges={@exchanges} on.rule={@ruling_on = value}/>
     </div>
     if @tab is :findings {
-      <Findings exchanges={@exchanges} story_length={@interview.story_length}/>
+      <Findings exchanges={@exchanges} story_length={@interview.story_length} may_rule={not @interview.is_mine} on.rule={@ruling_on = value}/>
     }
   </tabs.Panel>
+  if @ruling_on is some(question_id) {
+    <RulingDialog interview_id={id} exchanges={@exchanges} question_id={question_id} on.close={@ruling_on = none}/>
+  }
 }

@@ -4,15 +4,17 @@ import icons { Icon }
 import widgets/dialog
 import ../../src/interviews { Summary }
 import ../../share/exchanges { Exchange, measures_of }
-import ../../share/stories
+import ../../share/stories { Judgment }
 import ./exchange_label { ExchangeLabel }
 import ./pair_forms { NewPairForm, PairEditor }
+import ./ruling_dialog { RuleButton }
+import ./ruling_note { RulingNote }
 import ./speech { Speech }
 import ./story_views { EndingName }
 import ./transcript_dialogs { PasteDialog, ReorderDialog }
 import ../../src/transcript
 
-pub view Transcript(interview: Summary, exchanges: [Exchange]) {
+pub view Transcript(interview: Summary, exchanges: [Exchange], on.rule: Text) {
   live judgments = stories.judge(measures_of(exchanges), interview.story_length)
 
   if interview.is_mine {
@@ -28,7 +30,8 @@ pub view Transcript(interview: Summary, exchanges: [Exchange]) {
         interview={interview}
         exchange={exchange}
         number={index + 1}
-        is_ending={@judgments[index].is_ending()}
+        judgment={@judgments[index]}
+        on.rule={on.rule(value)}
       />
     }
   </div>
@@ -67,7 +70,7 @@ view Toolbar(interview_id: Str, exchanges: [Exchange]) {
   }
 }
 
-view ExchangeRow(interview: Summary, exchange: Exchange, number: Int, is_ending: Bool) {
+view ExchangeRow(interview: Summary, exchange: Exchange, number: Int, judgment: Judgment, on.rule: Text) {
   var is_editing = false
 
   <article class="exchange" aria-label="Exchange {number}" tabindex="-1">
@@ -79,14 +82,15 @@ view ExchangeRow(interview: Summary, exchange: Exchange, number: Int, is_ending:
         interview={interview}
         exchange={exchange}
         number={number}
-        is_ending={is_ending}
+        judgment={judgment}
+        on.rule={on.rule(value)}
         on.edit={@is_editing = true}
       />
     }
   </article>
 }
 
-view ExchangeBody(interview: Summary, exchange: Exchange, number: Int, is_ending: Bool, on.edit) {
+view ExchangeBody(interview: Summary, exchange: Exchange, number: Int, judgment: Judgment, on.rule: Text, on.edit) {
   live decision = calls.deciding_on(exchange.pair)
 
   fn remove() {
@@ -103,11 +107,12 @@ view ExchangeBody(interview: Summary, exchange: Exchange, number: Int, is_ending
   <div class="said">
     <Speech class="question" text={exchange.pair.question}/>
     <Speech class="answer" text={exchange.pair.answer}/>
+    <RulingNote ruling={exchange.ruling} counted={judgment.counted}/>
   </div>
   <div class="margin">
     <ExchangeLabel interview={interview} exchange={exchange} number={number}/>
     <span class="length muted">{speech.word_count(exchange.words)}</span>
-    if is_ending { <EndingName/> }
+    if judgment.is_ending() { <EndingName/> }
     if interview.is_mine {
       <div class="tools">
         <button
@@ -127,6 +132,8 @@ view ExchangeBody(interview: Summary, exchange: Exchange, number: Int, is_ending
           <Icon name={icons.trash_2}/>
         </button>
       </div>
+    } else {
+      <RuleButton exchange={exchange} number={number} on.rule={on.rule(value)}/>
     }
   </div>
 }
