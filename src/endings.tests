@@ -1,6 +1,7 @@
 // These read back the endings and the tallies, wherever they're shown.
 import test_tabs { BrowserTab, css }
 import server/scenarios { becomes_true }
+import ./account { joined }
 import ./classes
 import ./enrollment
 import ./labeling
@@ -141,5 +142,17 @@ test "tallies are pooled, with each interview judged alone and by its own class'
     expect tallies(tab) == ["Yes-or-no ended 2 of 2"]
     expect tab.texts(css(".ending-count span:last-child")) == ["1 ending", "0 endings", "1 ending"]
     expect class.bo.client.open_tab("/").count(css(".tallies, .ending-count")) == 0
+  })
+}
+
+test "the guide explains endings, and its example has one" {
+  play(() => {
+    tab = joined("di").open_tab("/guide")
+    expect tab.has_text(css(".story-guide"), "A story is an answer of at least 40 words")
+    expect tab.texts(css(".ending-list .question-number")) == ["9"]
+    expect tallies(tab) == ["Leading ended 1 of 1", "Follow-up ended 0 of 1"]
+    tab.click(css(".ending-list button"))
+    expect tab.texts(css(".chosen .question"))
+      == ["What did he bring?", "Those were happy times, weren't they?"]
   })
 }

@@ -4,6 +4,7 @@ import ./example
 import ./findings_view { Findings }
 import ./kind_views { KindGuide }
 import ./layout { Shell }
+import ./story_views { EndingMark }
 
 view GuideScreen() at "/guide" in Shell {
   <title>"Guide"</title>
@@ -31,6 +32,20 @@ view GuideScreen() at "/guide" in Shell {
   <section>
     <h2>"The four kinds of question"</h2>
     <KindGuide/>
+  </section>
+  <section class="story-guide">
+    <h2>"Where stories end"</h2>
+    <p>
+      "A story is an answer of at least {usual_story_length} words, unless your instructor sets another length. The next question ended it if its own answer isn't a story, and has at most a quarter as many words. Each ending is marked "
+      <EndingMark/>
+      " on the chart and in the transcript."
+    </p>
+    <p>
+      "Each kind has a tally. “Ended 2 of 3” means that you asked three such questions right after a story, and two of them ended it."
+    </p>
+    <p>
+      "Counting can't tell a quick “What year?” from an interruption, so your instructor can rule that a question did or didn't end a story, and add a comment. Only the two of you see those. A ruling lapses if you change that question or the one before, or either answer, or move them apart. Counting then decides again, and the comment stays."
+    </p>
   </section>
   <section>
     <h2>"The findings of a made-up interview"</h2>
