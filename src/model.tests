@@ -4,15 +4,20 @@ import calls { Edit, ExportCall, Seen }
 import server/scenarios { kill, start, TestClient }
 import ../share/kinds { Kind, Labels }
 import ../share/pairs { AnswerText, Pair, QuestionText }
+import ../share/stories { StoryLength }
+import ../share/verdicts { Comment, Decision, Ruling, Verdict }
 import ./assignments
+import ./classes
 import ./labeling
 import ./main { play }
+import ./rulings
 import ./transcript
 import ./workshop { assigned_interview, pair, Person, workshop, Workshop }
 
 type Who = ann | bo | cy | rivke
 type Place = Int where 0 <= it <= 4
-type Length = Int where 0 <= it <= 9
+type Length = Int where 0 <= it <= 60
+type Threshold = Int where 10 <= it <= 50
 
 type Action =
   | paste(Length, Length)
@@ -22,6 +27,9 @@ type Action =
   | answer_again(Place, Length)
   | label(Place, Kind?)
   | overrule(Place, Kind?)
+  | rule(Place, Verdict)
+  | withdraw(Place)
+  | set_story_length(Threshold)
   | swap_labeler
   | restart
 
@@ -36,21 +44,31 @@ data Row {
   classmate: Kind? = none,
   instructor: Kind? = none,
   is_marked: Bool = false,
+  ruling: Ruling? = none,
 }
 
-data Model { rows: List<Row>, labeler: Who }
+data Model { rows: List<Row>, labeler: Who, story_length: StoryLength = 40 }
 
 test "an interview agrees with a plain list, whoever does what to it" (steps: Steps)
     with scenarios {
   set_time_limit(5m)
   play(() => {
     class = workshop()
-    var model = Model { rows: [new_row("a", 3), new_row("b", 0), new_row("c", 7)], labeler: :bo }
+    var model = Model { rows: [new_row("a", 43), new_row("b", 0), new_row("c", 7)], labeler: :bo }
     (id, _) = assigned_interview(class, model.rows.map(pair_of))
     compare(class, id, edit model)
+
+    // This gives every later step a ruling that it might make lapse.
+    take_step(class, id, edit model, Step { action: :rule(2, :ended), by: none }, "At first")
     for number, step in steps {
       (was, revisions) = (copy model, revisions_of(class, id))
       take_step(class, id, edit model, step, "Question {number}")
+      for at, row in copy model.rows {
+        if row.ruling is some(ruling) and two_pairs(was, row.id) != two_pairs(model, row.id) {
+          model.rows[at].ruling = Ruling { ..ruling, has_lapsed: true }
+        }
+      }
+
       compare(class, id, edit model)
       for question_id, revision in revisions_of(class, id) {
         old_revision = revisions.get(question_id) else continue
@@ -65,7 +83,7 @@ test "an interview agrees with a plain list, whoever does what to it" (steps: St
 fn take_step(class: Workshop, id: Str, edit model: Model, step: Step, wording: Str) {
   entitled: Who = match step.action {
     :label(_, _) => model.labeler
-    :overrule(_, _) | :swap_labeler => :rivke
+    :overrule(_, _) | :rule(_, _) | :withdraw(_) | :set_story_length(_) | :swap_labeler => :rivke
     else => :ann
   }
 
@@ -94,7 +112,14 @@ fn take_step(class: Workshop, id: Str, edit model: Model, step: Step, wording: S
     :reword(at) => {
       row = copy model.rows.get(at) else return
       is_marked = row.is_marked or row.instructor is not none
-      reworded = Row { id: row.id, question: wording, words: row.words, is_marked }
+      reworded = Row {
+        id: row.id,
+        question: wording,
+        words: row.words,
+        is_marked,
+        ruling: row.ruling,
+      }
+
       if is_accepted(client, correction(id, row, reworded), may) { model.rows[at] = reworded }
     }
     :answer_again(at, words) => {
@@ -116,6 +141,24 @@ fn take_step(class: Workshop, id: Str, edit model: Model, step: Step, wording: S
       if is_accepted(client, sent, may) {
         model.rows[at] = Row { ..row, instructor: kind, is_marked: row.is_marked and kind is none }
       }
+    }
+    :rule(at, verdict) => {
+      seen = copy workshop.typed_in(class, id).get(at) else return
+      decision = Decision { verdict, comment: Comment(wording) }
+      if is_accepted(client, workshop.rule(id, seen, verdict, decision.comment), may and at > 0) {
+        model.rows[at].ruling = Ruling { decision, has_lapsed: false }
+      }
+    }
+    :withdraw(at) => {
+      row = copy model.rows.get(at) else return
+      seen = row.ruling?.decision else Decision { verdict: :ended }
+      if is_accepted(client, Server.rulings.withdraw(id, row.id, Seen.of(seen)), may) {
+        model.rows[at].ruling = none
+      }
+    }
+    :set_story_length(length) => {
+      sent = Server.classes.set_story_length(class.id, Edit.of(model.story_length, length))
+      if is_accepted(client, sent, may) { model.story_length = length }
     }
     :swap_labeler => {
       other: Who = if model.labeler is :bo { :cy } else { :bo }
@@ -160,6 +203,25 @@ fn compare(class: Workshop, id: Str, edit model: Model) {
   summary = copy class.rivke.client.send(Server.assignments.in_class(class.id))[0]
   expect summary.measures.map(it => (it.kind, it.words)) == measures
   expect summary.reworded_count == model.rows.count(row => row.is_marked)
+
+  expect exchanges.map(it => it.ruling) == model.rows.map(row => row.ruling)
+  expect summary.lapsed_count == model.rows.count(row => row.ruling?.has_lapsed == true)
+  expect stories.judge(summary.measures, summary.story_length).map(it => it.verdict)
+    == List.filled_by(model.rows.size, at => verdict_at(model, at))
+}
+
+fn verdict_at(model: Model, at: Int) -> Verdict? {
+  if model.rows[at].ruling is some(ruling) and not ruling.has_lapsed {
+    return ruling.decision.verdict
+  }
+
+  if at == 0 or model.rows[at - 1].words < model.story_length { return none }
+  is_story = model.rows[at].words >= model.story_length
+  if is_story or F64(model.rows[at].words) > F64(model.rows[at - 1].words) / 4.0 {
+    :not_ended
+  } else {
+    :ended
+  }
 }
 
 // What a ruling on this question would be about: its pair, and the one just before.
