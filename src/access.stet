@@ -69,14 +69,14 @@ pub table Action | refusal: Str {
   assign         | "Only the instructor can assign a labeler."
   label          | "Only the classmate who was assigned can label these questions."
   overrule       | "Only the instructor can overrule a label."
-  rule | "Only the instructor can rule on whether a story ended."
+  rule           | "Only the instructor can rule on whether a story ended."
 }
 
 table allows(part: Part, action: Action) -> Bool {
-  :interviewer | :read or :write               => true
+  :interviewer | :read or :write                        => true
   :instructor  | :read or :assign or :overrule or :rule => true
-  :labeler     | :label                        => true
-  _            | _                             => false
+  :labeler     | :label                                 => true
+  _            | _                                      => false
 }
 
 fn part_in(db: State, user: User, interview: Interview) -> Part {

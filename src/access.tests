@@ -5,6 +5,7 @@ import server/request_search
 import server/scenarios { anonymous, Reply, TestClient, wait }
 import server/two_worlds
 import ../share/pairs { AnswerText, QuestionText }
+import ../share/verdicts { Comment, Decision }
 import ./account { joined, signed_in }
 import ./assignments
 import ./classes
@@ -12,11 +13,12 @@ import ./interviews { Details, Outline }
 import ./labeling
 import ./main { play }
 import ./people { invited }
+import ./rulings
 import ./state { Title }
 import ./transcript
 import ./workshop {
-  assigned_interview, details, instructor, label, new_interview, overrule, pair, Person, student,
-  workshop,
+  assigned_interview, details, fix_typo, instructor, label, new_interview, overrule, pair, Person,
+  rule, student, typed_in, workshop,
 }
 import ./enrollment
 
@@ -72,6 +74,29 @@ test "only the interviewer and the instructor can tell what was answered" with s
     for outsider in outsiders {
       _ = outsider.post_call(Server.transcript.correct(id, asked[0].id, Edit.of(short, typed)))
       _ = outsider.post_call(Server.transcript.remove(id, asked[0].id, Seen.of(short)))
+    }
+  })
+}
+
+test "only the interviewer and the instructor can tell that there's a ruling, lapsed or not"
+    with scenarios {
+  set_time_limit(5m)
+  is_lapsed = each(false, true)
+  two_worlds.run(play, worlds => {
+    class = workshop()
+    (id, _) = assigned_interview(class, [pair("Where?", "In Vilne."), pair("What year?", "1938.")])
+    (rivke, typed) = (copy class.rivke.client, typed_in(class, id))
+    decision = Decision { verdict: :not_ended, comment: "Only checking a date" }
+    outsiders = [class.bo.client, class.cy.client, instructor("zalmen").client, signed_in("admin")]
+    _ = worlds.secretly(owner: rivke, outsiders: outsiders, () => {
+      reply = rivke.post_call(rule(id, typed[1], decision.verdict, decision.comment))
+      if is_lapsed { _ = class.ann.client.send(fix_typo(id, typed[0])) }
+      reply
+    })
+
+    for outsider in outsiders {
+      _ = outsider.post_call(rule(id, typed[1], :ended))
+      _ = outsider.post_call(Server.rulings.withdraw(id, typed[1].id, Seen.of(decision)))
     }
   })
 }
@@ -172,6 +197,7 @@ test "running one class tells its instructor nothing of an interview in another"
 
     class.bo.client.send(label(id, asked[0], :open))
     expect dvoyre.send(overrule(id, asked[0], :leading)) fails e and e.kind is :not_found
+    expect dvoyre.send(rule(id, typed_in(class, id)[0], :ended)) fails e and e.kind is :not_found
     expect dvoyre.send(Server.assignments.share_out(other_class)) == 1
     dvoyre.send(Server.classes.remove_student(other_class, class.bo.id))
     expect class.bo.client.send(Server.labeling.assigned()).map(it => it.id) == [id]
@@ -194,6 +220,16 @@ fn set_up_class(name: Str) -> Customer {
   question = copy bo.client.send(Server.labeling.sheet(ids[0])).questions[0]
   bo.client.send(label(ids[0], question, :open))
   teacher.client.send(overrule(ids[0], question, none))
+  _ = teacher.client.send(Server.classes.set_story_length(class_id, Edit.of(40, 30)))
+  decision = Decision { verdict: :ended, comment: Comment("Comment for {name}") }
+  for id in ids {
+    second = copy ann.client.send(Server.transcript.exchanges(id))[1]
+    _ = teacher.client.send(rule(id, second, decision.verdict, decision.comment))
+    if id == ids[2] {
+      teacher.client.send(Server.rulings.withdraw(id, second.id, Seen.of(decision)))
+    }
+  }
+
   ann.client.send(Server.interviews.delete(Seen.of(Outline {
     id: ids[2],
     title: "Interview by {name}",

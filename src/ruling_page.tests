@@ -222,3 +222,18 @@ test "a ruling counts as a story having been told, so the findings don't say tha
     expect tab.is_visible("There was at least one story, and no question ended one.")
   })
 }
+
+test "a labeler's open screen is sent nothing when a ruling is made or lapses" {
+  play(() => {
+    class = workshop()
+    id = kitchen(class)
+    tab = class.bo.client.open_tab("/label/{id}")
+    wait(2s)
+    (received, typed) = (tab.received_text(), typed_in(class, id))
+    _ = class.rivke.client.send(rule(id, typed[1], :not_ended, "Only checking a date"))
+    wait(2s)
+    _ = class.ann.client.send(fix_typo(id, typed[0]))
+    wait(2s)
+    expect tab.received_text() == received
+  })
+}

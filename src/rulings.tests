@@ -6,6 +6,7 @@ import ./assignments
 import ./interviews { Outline }
 import ./labeling
 import ./main { play }
+import ./people
 import ./transcript
 import ./workshop { fix_typo, instructor, kitchen, overrule, pair, typed_in, workshop, Workshop }
 
@@ -58,6 +59,23 @@ test "only the class's instructor rules or withdraws, and nobody rules on the fi
     expect rulings_in(class, id) == [Ruling { decision: checking, has_lapsed: false }]
 
     class.rivke.client.send(Server.rulings.withdraw(id, typed[1].id, Seen.of(checking)))
+    expect rulings_in(class, id).is_empty()
+  })
+}
+
+test "an instructor who is disabled or made a student again can't rule" {
+  is_disabled = each(true, false)
+  play(() => {
+    class = workshop()
+    (id, admin) = (kitchen(class), signed_in("admin"))
+    admin.send(
+      if is_disabled {
+        Server.people.set_disabled(class.rivke.id, true)
+      } else {
+        Server.people.set_role(class.rivke.id, :student)
+      }
+    )
+    expect class.rivke.client.send(workshop.rule(id, typed_in(class, id)[1], :ended)) fails _
     expect rulings_in(class, id).is_empty()
   })
 }
