@@ -2,6 +2,7 @@
 import contextlib
 import json
 import os
+import pathlib
 import subprocess
 import time
 import urllib.error
@@ -23,6 +24,18 @@ class Person:
         with urllib.request.urlopen(request, timeout=60) as reply:
             self.cookie = reply.headers.get("set-cookie", self.cookie).split(";")[0]
             return json.load(reply)
+
+
+def refusal(person, export, **arguments):
+    try:
+        person.call(export, **arguments)
+    except urllib.error.HTTPError as error:
+        return error.read().decode()
+    raise AssertionError(f"{export} was accepted")
+
+
+def unpack(archive):
+    subprocess.run(["tar", "--no-same-owner", "-xzf", pathlib.Path(__file__).with_name(archive)], check=True)
 
 
 def wait_for(find):

@@ -46,11 +46,24 @@ def check():
     student.call("enrollment/join", code=instructor.call("classes/overview", id=class_id)["join_code"])
     interview_id = type_up(student, class_id)
 
+    decision = {"verdict": "ended", "comment": "ש" * 500}
+    for exchange in student.call("transcript/exchanges", id=interview_id)[1:]:
+        ruled = dict(id=interview_id, question_id=exchange["id"], revision=0)
+        instructor.call("rulings/rule", **ruled, change={"was": None, "now": decision})
+    timed(instructor, "rulings/rule", **ruled, change={"was": decision, "now": decision})
+
     exchanges = timed(student, "transcript/exchanges", id=interview_id)
     assert [exchange["words"] for exchange in exchanges] == [WORDS] * QUESTIONS
     timed(student, "transcript/move", id=interview_id, question_id=exchanges[0]["id"])
+    change = {"was": exchanges[9]["pair"], "now": exchanges[9]["pair"] | {"question": "!" * 1_000}}
+    timed(student, "transcript/correct", id=interview_id, question_id=exchanges[9]["id"], change=change)
     [summary] = timed(instructor, "assignments/in_class", class_id=class_id)
     assert [measure["words"] for measure in summary["measures"]] == [WORDS] * QUESTIONS
+
+    # The move parted the first two questions, and the correction touched two rulings.
+    assert summary["lapsed_count"] == 3
+    assert sum("ruled" in measure for measure in summary["measures"]) == QUESTIONS - 1 - 3
+    timed(instructor, "rulings/withdraw", id=interview_id, question_id=ruled["question_id"], seen=decision)
 
     seen = {"id": interview_id, "title": "The longest", "question_count": QUESTIONS}
     timed(student, "interviews/delete", seen=seen)

@@ -4,11 +4,7 @@
 The release whose last saved types are saved/0002 wrote old_data.tar.gz. The admin teaches Ann, Bo
 and Cy. Ann has 21 interviews with Cy, and Bo labeled the last before he was disabled.
 """
-import pathlib
-import subprocess
-import urllib.error
-
-from built_server import running, signed_in
+from built_server import refusal, running, signed_in, unpack
 
 SAID = [
     {"question": "Where?", "answer": "\u200f"},
@@ -16,14 +12,6 @@ SAID = [
     {"question": "ווען?", "answer": "נעכטן"},
 ]
 LABELS = [{"classmate": "open"}, {}, {"classmate": "open", "instructor": "leading"}]
-
-
-def refusal(person, export, **arguments):
-    try:
-        person.call(export, **arguments)
-    except urllib.error.HTTPError as error:
-        return error.read().decode()
-    raise AssertionError(f"{export} was accepted")
 
 
 def check_nothing_is_lost(ann, instructor):
@@ -61,7 +49,7 @@ def check_the_changes(ann):
     ]
 
 
-subprocess.run(["tar", "--no-same-owner", "-xzf", pathlib.Path(__file__).with_name("old_data.tar.gz")], check=True)
+unpack("old_data.tar.gz")
 with running():
     check_nothing_is_lost(signed_in("ann"), signed_in("admin"))
     change_it(signed_in("ann"))
