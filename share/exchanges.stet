@@ -21,14 +21,19 @@ pub fn measures_of(exchanges: [Exchange]) -> List<Measure> {
   // ruling that count.
   claim result.size == exchanges.size
   claim every i, exchange in exchanges {
-    result[i].words == exchange.words and is_deciding(result[i].kind, exchange.labels)
+    result[i].words == exchange.words
+      and is_deciding(result[i].kind, exchange.labels)
       and is_standing(result[i].ruled, exchange.ruling)
   }
 
   exchanges.map(it => Measure {
     kind: it.labels.kind(),
     words: it.words,
-    ruled: if it.ruling is some(ruling) and not ruling.has_lapsed { ruling.decision.verdict } else { none },
+    ruled: if it.ruling is some(ruling) and not ruling.has_lapsed {
+      ruling.decision.verdict
+    } else {
+      none
+    },
   })
 }
 

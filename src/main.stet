@@ -48,7 +48,11 @@ claim never uses access.ruling except [
 ]
 
 // Saved answers can be compared, so code that could make one could also test a guess at another.
-claim never uses private_rows.Private.new except [rulings.rule, transcript.Addition.save, transcript.correct]
+claim never uses private_rows.Private.new except [
+  rulings.rule,
+  transcript.Addition.save,
+  transcript.correct,
+]
 
 fn main() {
   system.private_file_modes()  // so that this machine's other users can't read what it saves

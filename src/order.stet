@@ -72,3 +72,28 @@ pub spec fn changes_only_places(before: State, after: State, id: Str) -> Bool {
       and (key.0 == id or identical(after.questions.row(key), before.questions.row(key)))
   }
 }
+
+// What a ruling on this question is about hasn't changed. It has the same words, and comes just
+// after the same question, which has the same words too.
+pub spec fn has_same_two_pairs(before: State, after: State, id: Str, question_id: Str) -> Bool {
+  has_same_pair(before, after, id, question_id) and every other: Text {
+    was_before = is_placed(before, id, other, question_id)
+    is_placed(after, id, other, question_id) == was_before
+      and (not was_before or has_same_pair(before, after, id, other))
+  }
+}
+
+spec fn has_same_pair(before: State, after: State, id: Str, question_id: Str) -> Bool {
+  after.questions.row((id, question_id))?.text == before.questions.row((id, question_id))?.text
+    and after.saved_answer(id, question_id) == before.saved_answer(id, question_id)
+}
+
+// Each question that's still there keeps its revision if it keeps its two pairs, and only then.
+pub spec fn keeps_track(before: State, after: State) -> Bool {
+  every key: (Text, Text) {
+    if before.questions.row(key) is not none and after.questions.row(key) is not none {
+      ((after.revisions.row(key) else 0) == (before.revisions.row(key) else 0))
+        == has_same_two_pairs(before, after, key.0, key.1)
+    }
+  }
+}

@@ -139,7 +139,8 @@ pub fn Change.keeps_revisions(self) -> Bool {
 pub fn Change.keeps_rulings(self) -> Bool {
   @after.rulings.all_changes(@before.rulings, (key, _, new_row) => {
     interview = @before.interviews.get(key.0) else return false
-    ruling = new_row else return @is_by_instructor(interview.class_id) or not @after.questions.has(key)
+    ruling =
+      new_row else return @is_by_instructor(interview.class_id) or not @after.questions.has(key)
     @is_by_instructor(interview.class_id)
       and ruling.revision == (@after.revisions.get(key) else 0)
       and ruling.decision.owner == interview.interviewer_id

@@ -82,6 +82,7 @@ pub data Addition { interview_id: Text, said: List<Pair>, new_ids: List<Text> }
 pub Addition is backend.Change {
   fn save(self, user: User, edit db: State, edit _tx: Tx) {
     claim if succeeds { is_appended(old db, db, @interview_id, @said, @new_ids) }
+    claim if succeeds and rules.has_distinct_places(old db) { order.keeps_track(old db, db) }
     claim if succeeds {
       every pair in @said { can_be_seen(pair) }
     }
@@ -162,6 +163,7 @@ export mutation correct(
   }
 
   claim if succeeds { can_be_seen(result) }
+  claim if succeeds and rules.has_distinct_places(old db) { order.keeps_track(old db, db) }
   claim order.changes_only(old db, db, id, question_id)
   claim db.questions.row((id, question_id))?.position
     == (old db).questions.row((id, question_id))?.position
@@ -192,6 +194,7 @@ export mutation correct(
 
 export mutation remove(user: User, edit db: State, id: Text, question_id: Text, seen: Seen<Pair>) {
   claim if succeeds { db.questions.row((id, question_id)) is none }
+  claim if succeeds and rules.has_distinct_places(old db) { order.keeps_track(old db, db) }
   claim order.changes_only(old db, db, id, question_id)
 
   _ = access.interview(db, user, id, :write)
@@ -201,17 +204,24 @@ export mutation remove(user: User, edit db: State, id: Text, question_id: Text, 
     answer: access.answer(db, user, id, question_id),
   })
 
-  revisions.raise(edit db, id, revisions.next_id(db, id, question_id))
+  next_id = revisions.next_id(db, id, question_id)
+  revisions.raise(edit db, id, next_id)
   db.rulings.remove((id, question_id))
   db.revisions.remove((id, question_id))
   db.questions.remove((id, question_id))
   db.answers.remove((id, question_id))
+  prove if rules.has_distinct_places(old db) { order.keeps_track(old db, db) } by {
+    if rules.has_distinct_places(old db) {
+      revisions.removal_is_tracked(old db, db, id, question_id, next_id)
+    }
+  }
 }
 
 // Puts a question just before another, or last if `before_id` is none.
 export mutation move(user: User, edit db: State, id: Text, question_id: Text, before_id: Text?) {
   claim if succeeds { order.is_placed(db, id, question_id, before_id) }
   claim if succeeds { order.keeps_others(old db, db, id, question_id) }
+  claim if succeeds and rules.has_distinct_places(old db) { order.keeps_track(old db, db) }
   claim order.changes_only_places(old db, db, id)
   claim if succeeds {
     every other: Text { rules.has_own_place(db, (id, other)) }
@@ -227,6 +237,16 @@ export mutation move(user: User, edit db: State, id: Text, question_id: Text, be
     revisions.raise(edit db, id, question_id)
     revisions.raise(edit db, id, old_next_id)
     revisions.raise(edit db, id, before_id)
+  }
+
+  prove order.is_placed(db, id, question_id, before_id)
+  prove order.keeps_others(old db, db, id, question_id)
+  prove every other: Text { rules.has_own_place(db, (id, other)) }
+  prove order.changes_only_places(old db, db, id)
+  prove if rules.has_distinct_places(old db) { order.keeps_track(old db, db) } by {
+    if rules.has_distinct_places(old db) {
+      revisions.move_is_tracked(old db, db, id, question_id, old_next_id, before_id)
+    }
   }
 }
 

@@ -114,7 +114,12 @@ pub fn typed_in(class: Workshop, id: Str) -> List<Exchange> {
   class.ann.client.send(Server.transcript.exchanges(id))
 }
 
-pub fn rule(id: Str, seen: Exchange, verdict: Verdict, comment: Comment = "") -> ExportCall<Decision?> {
+pub fn rule(
+  id: Str,
+  seen: Exchange,
+  verdict: Verdict,
+  comment: Comment = "",
+) -> ExportCall<Decision?> {
   change = Edit<Decision?>.of(seen.ruling?.decision, Decision { verdict, comment })
   Server.rulings.rule(id, seen.id, Seen.of(seen.revision), change)
 }
@@ -122,7 +127,12 @@ pub fn rule(id: Str, seen: Exchange, verdict: Verdict, comment: Comment = "") ->
 // Ann changes a question or its answer, in a way that leaves its length as it was.
 pub fn fix_typo(id: Str, seen: Exchange, in_question: Bool = false) -> ExportCall<Pair> {
   Pair { question, answer } = seen.pair
-  fixed = if in_question { pair(QuestionText("{question}?"), answer) } else { pair(question, AnswerText("{answer}.")) }
+  fixed = if in_question {
+    pair(QuestionText("{question}?"), answer)
+  } else {
+    pair(question, AnswerText("{answer}."))
+  }
+
   Server.transcript.correct(id, seen.id, Edit.of(seen.pair, fixed))
 }
 

@@ -12,6 +12,7 @@ import ./classes
 import ./enrollment
 import ./interviews { Details, Outline }
 import ./labeling
+import ./revisions
 import ./rights
 import ./rulings
 import ./secrecy { look_alike, outcome }
@@ -102,14 +103,13 @@ pub fn mutation_keeps_secrets(
       user,
       db => rulings.rule(user, edit db, id, question_id, seen, change),
     )
-    :withdraw(seen) =>
-      same_effect(edit a, edit b, user, db => rulings.withdraw(user, edit db, id, question_id, seen))
-    :correct(change) => same_effect(
+    :withdraw(seen) => same_effect(
       edit a,
       edit b,
       user,
-      db => transcript.correct(user, edit db, id, question_id, change),
+      db => rulings.withdraw(user, edit db, id, question_id, seen),
     )
+    :correct(change) => correction_keeps_secrets(edit a, edit b, user, id, question_id, change)
     :remove(seen) => same_effect(
       edit a,
       edit b,
@@ -121,6 +121,30 @@ pub fn mutation_keeps_secrets(
     :share_out =>
       same_effect(edit a, edit b, user, db => assignments.share_out(user, edit db, edit tx, id))
   }
+}
+
+// This case needs a longer search than it gets among the others.
+fn correction_keeps_secrets(
+  edit a: State,
+  edit b: State,
+  user: User,
+  id: Text,
+  question_id: Text,
+  change: Edit<Pair>,
+) -> ProofOnly<Bool> fails nothing {
+  proved require look_alike(a, b, user)
+  claim result
+
+  prove identical(revisions.next_id(a, id, question_id), revisions.next_id(b, id, question_id))
+  first = outcome(() => transcript.correct(user, edit a, id, question_id, change))
+  second = outcome(() => transcript.correct(user, edit b, id, question_id, change))
+  prove identical(first, second)
+  prove first is :refused(_) or identical(a.questions, b.questions)
+  prove first is :refused(_) or every key: (Text, Text) {
+    if rights.may_read(a, user, key.0) { identical(a.revisions.row(key), b.revisions.row(key)) }
+  }
+
+  proof_only(identical(first, second) and (first is :refused(_) or look_alike(a, b, user)))
 }
 
 // These make new ids or loop over rows, so only their replies are compared. transcript.stet claims

@@ -24,7 +24,8 @@ pub view EndingsReport(
     <p class="ending-summary">
       if @count > 0 {
         "{@count.with_noun("question", "questions")} ended a story. Choose one to read both answers."
-      } else if exchanges.any(it => it.words >= story_length) or judgments.any(it => it.verdict is not none) {
+      } else if exchanges.any(it => it.words >= story_length)
+          or judgments.any(it => it.verdict is not none) {
         "There was at least one story, and no question ended one."
       } else {
         "No answer reached {story_length} words, so there was no story to end."

@@ -11,7 +11,12 @@ import ./ruling_note { RulingNote }
 import ./speech { FoldedAnswer, Speech }
 import ./story_views { EndingName }
 
-pub view Findings(exchanges: [Exchange], story_length: StoryLength, may_rule: Bool = false, on.rule: Text) {
+pub view Findings(
+  exchanges: [Exchange],
+  story_length: StoryLength,
+  may_rule: Bool = false,
+  on.rule: Text,
+) {
   live measures = measures_of(exchanges)
   live judgments = stories.judge(@measures, story_length)
   live run = findings.longest_run(@measures)
@@ -53,7 +58,9 @@ pub view Findings(exchanges: [Exchange], story_length: StoryLength, may_rule: Bo
               is_longest={exchange.words == @longest}
               judgment={@judgments[index]}
             >
-              if may_rule and index == @chosen { <RuleButton exchange={exchange} number={index + 1} on.rule={on.rule(value)}/> }
+              if may_rule and index == @chosen {
+                <RuleButton exchange={exchange} number={index + 1} on.rule={on.rule(value)}/>
+              }
             </ChosenExchange>
           }
         </div>
@@ -80,7 +87,13 @@ pub view Findings(exchanges: [Exchange], story_length: StoryLength, may_rule: Bo
   }
 }
 
-view ChosenExchange(exchange: Exchange, number: Int, is_longest: Bool, judgment: Judgment, children: view()) {
+view ChosenExchange(
+  exchange: Exchange,
+  number: Int,
+  is_longest: Bool,
+  judgment: Judgment,
+  children: view(),
+) {
   <div class="chosen">
     <div class="margin">
       <span class="muted">"Question {number}"</span>

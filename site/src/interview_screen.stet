@@ -39,10 +39,20 @@ view InterviewScreen(
       <Transcript interview={@interview} exchanges={@exchanges} on.rule={@ruling_on = value}/>
     </div>
     if @tab is :findings {
-      <Findings exchanges={@exchanges} story_length={@interview.story_length} may_rule={not @interview.is_mine} on.rule={@ruling_on = value}/>
+      <Findings
+        exchanges={@exchanges}
+        story_length={@interview.story_length}
+        may_rule={not @interview.is_mine}
+        on.rule={@ruling_on = value}
+      />
     }
   </tabs.Panel>
   if @ruling_on is some(question_id) {
-    <RulingDialog interview_id={id} exchanges={@exchanges} question_id={question_id} on.close={@ruling_on = none}/>
+    <RulingDialog
+      interview_id={id}
+      exchanges={@exchanges}
+      question_id={question_id}
+      on.close={@ruling_on = none}
+    />
   }
 }

@@ -47,7 +47,9 @@ pub view RulingDialog(interview_id: Str, exchanges: [Exchange], question_id: Str
     >
       <h2>"Did it end a story?"</h2>
       if @at is some(last) {
-        for index, shown in exchanges if last - 1 <= index <= last { <RuledPair exchange={shown} number={index + 1}/> }
+        for index, shown in exchanges if last - 1 <= index <= last {
+          <RuledPair exchange={shown} number={index + 1}/>
+        }
         if last == 0 {
           <p class="alert warning">"This is now the first question, so it can't be ruled on."</p>
         }
@@ -56,8 +58,13 @@ pub view RulingDialog(interview_id: Str, exchanges: [Exchange], question_id: Str
       }
       <fieldset>
         <legend>"Your ruling"</legend>
-        <label><input type="radio" value="ended" checked={edit @draft.verdict}/>"It ended a story"</label>
-        <label><input type="radio" value="not_ended" checked={edit @draft.verdict}/>"It didn't end a story"</label>
+        <label>
+          <input type="radio" value="ended" checked={edit @draft.verdict}/>"It ended a story"
+        </label>
+        <label>
+          <input type="radio" value="not_ended" checked={edit @draft.verdict}/>
+          "It didn't end a story"
+        </label>
       </fieldset>
       <div>
         <label>
@@ -72,7 +79,12 @@ pub view RulingDialog(interview_id: Str, exchanges: [Exchange], question_id: Str
         <button class="primary" disabled={@at is none | some(0)}>"Save"</button>
         <button type="button" on.click={on.close()}>"Cancel"</button>
         if @saved is some(decision) {
-          <WithdrawButton interview_id={interview_id} question_id={question_id} decision={decision} on.done={on.close()}/>
+          <WithdrawButton
+            interview_id={interview_id}
+            question_id={question_id}
+            decision={decision}
+            on.done={on.close()}
+          />
         }
       </footer>
     </form>

@@ -18,6 +18,7 @@ table overturned(ruled: Verdict, counted: Verdict?) -> Str {
 pub view RulingNote(ruling: Ruling?, counted: Verdict?) {
   shown = ruling else return
   verdict = shown.decision.verdict
+
   <div class="ruling" class.lapsed={shown.has_lapsed}>
     if shown.has_lapsed {
       <strong class="warning">"Changed since the instructor ruled on it"</strong>
@@ -25,6 +26,8 @@ pub view RulingNote(ruling: Ruling?, counted: Verdict?) {
     } else {
       <p>"The instructor ruled that this {did(verdict)}.{overturned(verdict, counted)}"</p>
     }
-    if not is_blank(shown.decision.comment) { <Speech class="comment" text={shown.decision.comment}/> }
+    if not is_blank(shown.decision.comment) {
+      <Speech class="comment" text={shown.decision.comment}/>
+    }
   </div>
 }

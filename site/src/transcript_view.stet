@@ -70,7 +70,13 @@ view Toolbar(interview_id: Str, exchanges: [Exchange]) {
   }
 }
 
-view ExchangeRow(interview: Summary, exchange: Exchange, number: Int, judgment: Judgment, on.rule: Text) {
+view ExchangeRow(
+  interview: Summary,
+  exchange: Exchange,
+  number: Int,
+  judgment: Judgment,
+  on.rule: Text,
+) {
   var is_editing = false
 
   <article class="exchange" aria-label="Exchange {number}" tabindex="-1">
@@ -90,7 +96,14 @@ view ExchangeRow(interview: Summary, exchange: Exchange, number: Int, judgment: 
   </article>
 }
 
-view ExchangeBody(interview: Summary, exchange: Exchange, number: Int, judgment: Judgment, on.rule: Text, on.edit) {
+view ExchangeBody(
+  interview: Summary,
+  exchange: Exchange,
+  number: Int,
+  judgment: Judgment,
+  on.rule: Text,
+  on.edit,
+) {
   live decision = calls.deciding_on(exchange.pair)
 
   fn remove() {
