@@ -33,6 +33,13 @@ pub fn judge(measures: [Measure], story_length: StoryLength) -> List<Judgment> {
       and (judged.verdict == some(Verdict.ended)) == is_ending(measures, i, story_length)
   }
 
+  // What a ruling is shown to have overturned is the count's own verdict.
+  claim every i, judged in result {
+    if i > 0 {
+      judged.counted == counted_verdict(measures[i - 1].words, measures[i].words, story_length)
+    }
+  }
+
   // Nobody is blamed for their first question, or for one that the instructor has cleared. Only the
   // instructor can blame them for one that drew a story or a longer answer.
   claim every i, judged in result {

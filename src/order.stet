@@ -1,4 +1,4 @@
-// What it means to keep an interview's questions in order. These are for transcript.stet's claims.
+// What it means to keep an interview's questions in order. These are only for claims.
 import ../share/pairs { Pair }
 import ./state { State }
 

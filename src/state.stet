@@ -10,6 +10,7 @@ import ../share/kinds { Labels }
 import ../share/pairs { AnswerText, QuestionText }
 import ../share/stories { StoryLength, usual_story_length }
 import ../share/verdicts { Decision, Ruling }
+import ./order
 import ./roles { Role }
 import ./rules
 
@@ -270,6 +271,9 @@ pub State is saved_state.Stored {
     // The guard on places, below, reads only the rows that changed. This is about all of them.
     if not tx.skips_proof {
       proved require if rules.has_distinct_places(before) { rules.has_distinct_places(after) }
+
+      // A ruling never counts for any words or neighbor but those that the instructor saw.
+      proved require if rules.has_distinct_places(before) { order.keeps_track(before, after) }
     }
   }
 
