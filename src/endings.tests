@@ -1,13 +1,16 @@
 // These read back the endings and the tallies, wherever they're shown.
+import calls { Seen }
 import test_tabs { BrowserTab, css }
-import server/scenarios { becomes_true }
+import server/scenarios { becomes_true, wait }
 import ./account { joined }
 import ./classes
 import ./enrollment
 import ./labeling
 import ./main { play }
+import ./transcript
 import ./workshop {
-  kitchen, labeled_interview, new_interview, overrule, pair, set_story_length, workshop, Workshop,
+  kitchen, labeled_interview, new_interview, overrule, pair, set_story_length, typed_in, workshop,
+  Workshop,
 }
 import ../share/pairs { AnswerText }
 
@@ -154,5 +157,24 @@ test "the guide explains endings, and its example has one" {
     tab.click(css(".ending-list button"))
     expect tab.texts(css(".chosen .question"))
       == ["What did he bring?", "Those were happy times, weren't they?"]
+  })
+}
+
+test "findings that are open follow the questions as they're removed, down to none" {
+  play(() => {
+    class = workshop()
+    id = kitchen(class)
+    typed = typed_in(class, id)
+    desk = class.rivke.client.open_tab("/interviews/{id}?tab=findings")
+    desk.click(css(".ending-list li:first-child button"))
+    for (at, left) in [
+      (0, "5 7"), (7, "5"), (5, ""), (4, ""), (3, ""), (2, ""), (1, ""), (9, ""), (8, ""), (6, ""),
+    ] {
+      class.ann.client.send(Server.transcript.remove(id, typed[at].id, Seen.of(typed[at].pair)))
+      wait(15s)
+      expect endings(desk).join(" ") == left
+    }
+
+    expect desk.is_visible("The findings appear once the first question has been typed.")
   })
 }
