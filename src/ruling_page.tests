@@ -127,7 +127,7 @@ test "a lapsed ruling keeps its comment under a notice, until the instructor rul
       "The ruling was that it didn't end a story, and no longer counts.",
       "Only checking a date",
     ]
-    expect lapses_in_table(class) == ["1 question changed since you ruled on it"]
+    expect lapses_in_table(class) == ["1 ruling lapsed when the transcript changed"]
 
     wait(15s)
     desk.click("Change the ruling on question 2")

@@ -78,8 +78,7 @@ view TitleCell(interview: Summary) {
   }
   if interview.lapsed_count > 0 {
     <small class="lapsed-count warning">
-      "{interview.lapsed_count.with_noun("question", "questions")} changed since you ruled on"
-      if interview.lapsed_count == 1 { " it" } else { " them" }
+      "{interview.lapsed_count.with_noun("ruling", "rulings")} lapsed when the transcript changed"
     </small>
   }
 }
