@@ -64,11 +64,14 @@ pub spec fn is_placed(db: State, id: Str, moved: Str, next: Text?) -> Bool {
   }
 }
 
-// No question is added, lost, reworded or relabeled, and only this interview's change places.
+// No question is added, lost, reworded, relabeled or marked, and only this interview's change
+// places.
 pub spec fn changes_only_places(before: State, after: State, id: Str) -> Bool {
   identical(after.answers, before.answers) and every key: (Text, Text) {
     after.questions.row(key)?.text == before.questions.row(key)?.text
       and after.questions.row(key)?.labels == before.questions.row(key)?.labels
+      and after.questions.row(key)?.lost_instructor_label
+        == before.questions.row(key)?.lost_instructor_label
       and (key.0 == id or identical(after.questions.row(key), before.questions.row(key)))
   }
 }

@@ -223,6 +223,15 @@ export mutation move(user: User, edit db: State, id: Text, question_id: Text, be
   claim if succeeds { order.keeps_others(old db, db, id, question_id) }
   claim if succeeds and rules.has_distinct_places(old db) { order.keeps_track(old db, db) }
   claim order.changes_only_places(old db, db, id)
+  claim identical(db.rulings, (old db).rulings)
+  claim every key: (Text, Text) {
+    identical(db.revisions.row(key), (old db).revisions.row(key))
+      or (key.0 == id
+        and db.questions.row(key) is not none
+        and db.revisions.row(key) is some(raised)
+        and raised > ((old db).revisions.row(key) else 0))
+  }
+
   claim if succeeds {
     every other: Text { rules.has_own_place(db, (id, other)) }
   }
