@@ -1,7 +1,10 @@
 # Notes
 
 ## Open questions
-- **Which unlabeled questions should the line under the tallies count?** It counts those asked after a story, since no other would be in a tally once it's labeled.
+In each of these, a move as the ticket gives it would break a rule that must always hold, so the rule is kept.
+- **What if the labeler isn't a student of the new class?** Labeling can't carry on with them. The interview moves with its labels and no labeler, and the form says so first.
+- **May a student move an interview to a class where they already have 20?** It's refused, or moving would get round the limit. So someone who has more than 20 in a class can't move one back there.
+- **May an interview move to a class that its narrator teaches?** It's refused, since the person who was interviewed doesn't see the answers.
 
 ## Rules that must always hold
 Who may see what:
@@ -16,7 +19,9 @@ Who may do what:
 - Only an instructor starts a class, and only its own instructor changes it or its story length.
 - Students join a class themselves, and only its instructor removes them.
 - Only a student of a class starts an interview in it, and only in their own name.
-- A student who has 20 interviews in a class starts no more there. Anyone who already has more keeps them.
+- Only its interviewer moves an interview, and only into a class that they're a student of.
+- A move to another class loses or changes no question, answer, label or ruling, and touches no other interview.
+- A student who has 20 interviews in a class starts no more there, and moves no more there. Anyone who already has more keeps them.
 - Only the interviewer types, changes, reorders or deletes an interview's questions and answers. An instructor can't delete an interview.
 - Only the class's instructor assigns a labeler.
 - A labeler is always a student of the same class, and never the interviewer.
@@ -47,6 +52,10 @@ Across releases:
 - An instructor who is made a student again loses their classes, and the answers in them, until they get the role back.
 - A class isn't handed on to another instructor. When its own leaves, only each interviewer reads the answers.
 - Removing a student ends their labeling in that class and replaces its join code. They keep their own interviews, and the instructor still sees those.
+- "Move to another class" offers the interviewer's other classes, each with its instructor and none chosen, and says who will be able to read the answers. With no other class it isn't offered. A student who was removed from a class can still move their interviews out of it.
+- A moved interview keeps its address, details, handing in, labels, marks, rulings and comments, and its narrator even if they aren't in the new class. It keeps its labeler if they're a student there, even a disabled one.
+- It then counts only in the new class, and is judged by that one's story length. That class's instructor takes it over, with the earlier labels and rulings, and the old class keeps nothing of it. It can be moved again, or back.
+- Moving an interview to the class that it's in changes nothing, and is never refused to its interviewer. A move that's refused says why, and changes nothing.
 - An interview has at most 300 questions. A question has up to 1,000 characters and an answer up to 20,000. Neither can be blank, so a silence is typed as [silence], which is 0 words.
 - A text with only spaces and invisible marks in it is blank. One that's already saved still loads, and has to be filled in when its pair is next corrected.
 - A title or a name can't be blank either. One that's already saved still loads, and has to be filled in when its form is next saved.
@@ -69,8 +78,8 @@ Across releases:
 - Once a ruling lapses, counting decides again. Its comment stays, under "Changed since the instructor ruled on it", until the instructor rules again or withdraws it, and the class's table counts those for each interview. One whose question has become the first can only be withdrawn.
 - When a ruling is refused because its pairs have changed, its form stays open with the comment and shows them as they now are. It can then be sent again.
 - A ruling is shown with the verdict that it overturned, which is what counting gives at the class's story length today.
-- A kind's tally is how many of its questions ended a story, out of those asked after one, by the label that counts. A kind with none has no tally, and unlabeled questions are left out. Pooled tallies judge each interview by its own class's story length.
-- A chart that's too long for the screen has an overview of the whole interview above it, with its endings, and scrolls to the chosen bar. A chosen answer of over 500 characters or 5 lines is folded until it's asked for.
+- A kind's tally is how many of its questions ended a story, out of those asked after one, by the label that counts. A kind with none has no tally, and unlabeled questions are left out. The line under the tallies counts only the unlabeled questions that follow a story. Pooled tallies judge each interview by its own class's story length.
+- A chart that's too long for the screen has an overview of the whole interview above it, with its endings, and scrolls to the chosen bar. A chosen answer of over 500 characters or 5 lines is folded until it's asked for. Where two pairs are shown together, in the ruling's form or the findings, the earlier answer is folded to its end, and any other to its opening.
 - A paste is previewed as its pairs, numbered as they will be, with each answer's word count. One that's refused shows its problem and no pairs.
 - A pasted transcript is added whole or not at all. It's refused if either mark stands inside a question, as in `Q: Where? A: In Vilne.`, or if both stand inside an answer. In mid-sentence, the words answer, question and פֿראַגע aren't marks.
 - A pasted question takes one line, and a second gets the paste refused, since it can't be told from an answer whose mark wasn't understood. An answer may take any number.
