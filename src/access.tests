@@ -17,8 +17,8 @@ import ./rulings
 import ./state { Title }
 import ./transcript
 import ./workshop {
-  assigned_interview, details, fix_typo, instructor, label, new_interview, overrule, pair, Person,
-  rule, student, typed_in, workshop,
+  another_class, assigned_interview, details, fix_typo, instructor, label, new_interview, overrule,
+  pair, Person, rule, student, typed_in, workshop,
 }
 import ./enrollment
 
@@ -204,6 +204,26 @@ test "running one class tells its instructor nothing of an interview in another"
   })
 }
 
+test "the old instructor can't tell what becomes of an interview that has moved" with scenarios {
+  set_time_limit(5m)
+  two_worlds.run(play, worlds => {
+    class = workshop()
+    fall = another_class(class, instructor("moyshe"), "Fall workshop", [class.ann, class.bo])
+    (ann, typed) = (copy class.ann.client, pair("Where?", "Vilne."))
+    (id, asked) = assigned_interview(class, [typed])
+    ann.send(Server.interviews.move(id, fall.id))
+    longer = pair("Where?", "In Lodz, over my uncle's bakery.")
+    outsiders = [class.rivke.client, class.bo.client, class.cy.client]
+    _ = worlds.secretly(
+      owner: ann,
+      outsiders: outsiders,
+      () => ann.post_call(Server.transcript.correct(id, asked[0].id, Edit.of(typed, longer))),
+    )
+
+    for outsider in outsiders { _ = outsider.post_call(Server.interviews.move(id, class.id)) }
+  })
+}
+
 // This is called for each of two classes, on one server. It makes the calls that the test couldn't
 // make up by itself.
 fn set_up_class(name: Str) -> Customer {
@@ -235,6 +255,8 @@ fn set_up_class(name: Str) -> Customer {
     title: "Interview by {name}",
     question_count: 2,
   })))
+
+  ann.client.send(Server.interviews.move(ids[0], class_id))
 
   (signed_out, admin) = (joined("old-{name}"), signed_in("admin"))
   expect signed_out.post("/_calls/sign_out", "").status() == 204

@@ -113,10 +113,7 @@ export mutation start(
   details: Details,
 ) -> Text {
   access.check_is_student(db, user, class_id)
-  if db.interviews.count_by(it => it.class_and_interviewer, (class_id, user.id)) >= max_interviews {
-    fail calls.invalid("You can have up to {max_interviews} interviews in a class.")
-  }
-
+  check_has_room(db, class_id, user.id)
   Details { title, narrator_id, held_on } = details
   interview = Interview { class_id, interviewer_id: user.id, title, narrator_id, held_on }
   blanks.check_title(title, field: "title")
@@ -146,6 +143,26 @@ export mutation update(
   details_of(edited)
 }
 
+// Everything else is saved under the interview's id, so only its own row has to change.
+export mutation move(user: User, edit db: State, id: Text, class_id: Text) {
+  var moved = access.interview(db, user, id, :write)
+  if moved.class_id == class_id { return }
+  access.check_is_student(db, user, class_id)
+  check_has_room(db, class_id, user.id)
+  if moved.narrator_id == db.class(class_id).instructor_id {
+    fail calls.invalid(
+      "The person you interviewed teaches that class, and isn't allowed to read the answers."
+    )
+  }
+
+  moved.class_id = class_id
+  if moved.labeler_id is some(labeler_id) and not db.enrollments.has((class_id, labeler_id)) {
+    moved.labeler_id = none
+  }
+
+  db.interviews.put(id, moved)
+}
+
 export mutation delete(user: User, edit db: State, seen: Seen<Outline>) {
   claim if succeeds { db.interviews.row(seen.value.id) is none }
 
@@ -166,6 +183,13 @@ export mutation delete(user: User, edit db: State, seen: Seen<Outline>) {
   _ = db.revisions.remove_range(:under(id))
   _ = db.rulings.remove_range(:under(id))
   db.interviews.remove(id)
+}
+
+fn check_has_room(db: State, class_id: Str, student_id: Str) {
+  count = db.interviews.count_by(it => it.class_and_interviewer, (class_id, student_id))
+  if count >= max_interviews {
+    fail calls.invalid("You can have up to {max_interviews} interviews in a class.")
+  }
 }
 
 fn check_narrator(db: State, interview: Interview) {

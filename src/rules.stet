@@ -33,23 +33,36 @@ pub fn Change.keeps_interviews(self) -> Bool {
       (none, some(added)) =>
         added.interviewer_id == @user_id and @before.enrollments.has((added.class_id, @user_id))
       (some(was), some(edited)) => edited.interviewer_id == was.interviewer_id
-        and edited.class_id == was.class_id
-        and (was.interviewer_id == @user_id or is_same_but_for_labeler(was, edited))
+        and (was.interviewer_id == @user_id or is_same_but_for_class_and_labeler(was, edited))
       (some(removed), none) => removed.interviewer_id == @user_id
       (none, none) => true
     },
   )
 }
 
-fn is_same_but_for_labeler(a: Interview, b: Interview) -> Bool {
+// The labeler comes along if they're a student of the new class, and otherwise there's none.
+pub fn Change.keeps_moves(self) -> Bool {
+  @after.interviews.all_changes(@before.interviews, (_, old_row, new_row) => {
+    (some(was), some(moved)) = (old_row, new_row) else return true
+    if moved.class_id == was.class_id { return true }
+    is_labeler_there = was.labeler_id is some(id) and @before.enrollments.has((moved.class_id, id))
+    was.interviewer_id == @user_id
+      and @before.enrollments.has((moved.class_id, @user_id))
+      and is_same_but_for_class_and_labeler(was, moved)
+      and if is_labeler_there { moved.labeler_id == was.labeler_id } else { moved.labeler_id is none }
+  })
+}
+
+fn is_same_but_for_class_and_labeler(a: Interview, b: Interview) -> Bool {
   (a.title, a.narrator_id, a.held_on, a.is_handed_in)
     == (b.title, b.narrator_id, b.held_on, b.is_handed_in)
 }
 
-// This is only asked of a new interview, so a student who already has more keeps them.
+// This is only asked of one that's new to its class, so a student who already has more keeps them.
 pub fn Change.keeps_limit(self) -> Bool {
   @after.interviews.all_changes(@before.interviews, (_, old_row, new_row) => {
-    (none, some(added)) = (old_row, new_row) else return true
+    added = new_row else return true
+    if old_row?.class_id == added.class_id { return true }
     key = (added.class_id, added.interviewer_id)
     @after.interviews.count_by(it => it.class_and_interviewer, key) <= 20
   })
@@ -58,6 +71,9 @@ pub fn Change.keeps_limit(self) -> Bool {
 pub fn Change.keeps_labelers(self) -> Bool {
   @after.interviews.all_changes(@before.interviews, (_, old_row, new_row) => {
     interview = new_row else return true
+
+    // `keeps_moves` sees to this labeler.
+    if old_row is some(was) and was.class_id != interview.class_id { return true }
     interview.labeler_id == old_row?.labeler_id or @is_by_instructor(interview.class_id)
   })
 }

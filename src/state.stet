@@ -229,8 +229,14 @@ pub State is saved_state.Stored {
     )
     proved require kept_interviews
 
+    kept_moves = tx.keeps_rule(
+      "only its interviewer moves an interview, and only into a class that they're a student of",
+      change.keeps_moves(),
+    )
+    proved require kept_moves
+
     kept_limit =
-      tx.keeps_rule("a student starts no more than 20 interviews in a class", change.keeps_limit())
+      tx.keeps_rule("a student with 20 interviews in a class adds no more", change.keeps_limit())
     proved require kept_limit
 
     kept_labelers = tx.keeps_rule("only the instructor assigns a labeler", change.keeps_labelers())

@@ -37,8 +37,8 @@ fn interview_by(interviewer_id: Str) -> Interview {
   Interview { class_id: "class", interviewer_id, title: "Talk", narrator_id: none, held_on }
 }
 
-fn enroll(edit db: State, student_id: Str) {
-  db.enrollments.put(("class", student_id), Enrollment { joined_at: Moment.epoch() })
+fn enroll(edit db: State, student_id: Str, class_id: Str = "class") {
+  db.enrollments.put((class_id, student_id), Enrollment { joined_at: Moment.epoch() })
 }
 
 fn class_of(instructor_id: Str) -> Class {
@@ -133,6 +133,50 @@ test "a student starts no more than 20 interviews in a class, and keeps any more
   expect is_allowed("bo", before: before, db => db.interviews.put("new", interview_by("bo")))
   expect is_allowed("rivke", before: before, db => assign(edit db, "cy"))
   expect is_allowed("ann", before: before, db => db.interviews.remove("talk 1"))
+}
+
+// Zalmen teaches these students in another class.
+fn with_other_class(student_ids: [Str]) -> State {
+  var db = sample()
+  db.classes.insert("other", class_of("zalmen"))
+  for id in student_ids { enroll(edit db, id, "other") }
+  db
+}
+
+fn move(edit db: State, labeler_id: Text? = "bo") {
+  db.interviews.put("talk", Interview { ..interview_by("ann"), class_id: "other", labeler_id })
+}
+
+test "only its interviewer moves an interview, and only into a class that they're a student of" {
+  before = with_other_class(["ann", "bo", "cy"])
+  user_id = each("ann", "bo", "cy", "rivke", "zalmen", "admin")
+  expect is_allowed(user_id, before: before, db => move(edit db)) == (user_id == "ann")
+  expect not is_allowed(user_id, before: with_other_class(["bo", "cy"]), db => move(edit db))
+  expect not is_allowed(user_id, before: before, db => {
+    move(edit db)
+    _ = db.interviews.update("talk", it => { it.is_handed_in = true })
+  })
+}
+
+test "a move keeps a labeler who is in the new class, drops any other, and picks nobody" {
+  labeler_id: Text? = each(none, "bo", "cy")
+  (with_bo, without_bo) = (with_other_class(["ann", "bo", "cy"]), with_other_class(["ann", "cy"]))
+  expect is_allowed("ann", before: with_bo, db => move(edit db, labeler_id)) == (labeler_id == "bo")
+  expect is_allowed("ann", before: without_bo, db => move(edit db, labeler_id))
+    == (labeler_id is none)
+}
+
+test "a student who has 20 interviews in a class moves no more there" {
+  count = each(19, 20)
+  var before = with_other_class(["ann", "bo"])
+  for number in 0..count {
+    before.interviews.insert("talk {number}", Interview {
+      ..interview_by("ann"),
+      class_id: "other",
+    })
+  }
+
+  expect is_allowed("ann", before: before, db => move(edit db)) == (count < 20)
 }
 
 test "only the interviewer types questions and answers" {

@@ -14,6 +14,7 @@ import ./interviews { Details }
 import ./labeling { AskedQuestion }
 import ./people { invited }
 import ./rulings
+import ./state { Title }
 import ./transcript
 
 pub data Person { client: TestClient, id: Text }
@@ -48,6 +49,14 @@ pub fn student(name: Str, join_code: Str) -> Person {
 // For a scene that needs a fourth student.
 pub fn add_di(class: Workshop) -> Person {
   student("di", class.rivke.client.send(Server.classes.overview(class.id)).join_code)
+}
+
+// Starts a class that these students join too. Its `rivke` is whoever teaches it.
+pub fn another_class(class: Workshop, teacher: Person, title: Title, students: [Person]) -> Workshop {
+  id = teacher.client.send(Server.classes.start(title))
+  code = copy teacher.client.send(Server.classes.overview(id)).join_code
+  for member in students { member.client.send(Server.enrollment.join(code)) }
+  Workshop { ..class, id, rivke: teacher }
 }
 
 pub fn details(narrator_id: Text?) -> Details {
