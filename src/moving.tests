@@ -22,9 +22,9 @@ with scenarios, test_tabs
 
 // Rivke teaches Spring and Summer, and Moyshe teaches Fall. Ann, Bo and Cy are in all three. `id`
 // is the kitchen's, which is handed in to Spring.
-data Year { spring: Workshop, summer: Workshop, fall: Workshop, id: Text }
+pub data Year { spring: Workshop, summer: Workshop, fall: Workshop, id: Text }
 
-fn year() -> Year {
+pub fn year() -> Year {
   spring = workshop()
   students = [spring.ann, spring.bo, spring.cy]
   summer = another_class(spring, spring.rivke, "Summer workshop", students)
@@ -36,13 +36,13 @@ fn year() -> Year {
   Year { spring, summer, fall, id }
 }
 
-fn move_to(class: Workshop, id: Str) { class.ann.client.send(Server.interviews.move(id, class.id)) }
+pub fn move_to(class: Workshop, id: Str) { class.ann.client.send(Server.interviews.move(id, class.id)) }
 
-fn listed(class: Workshop) -> List<Summary> {
+pub fn listed(class: Workshop) -> List<Summary> {
   class.rivke.client.send(Server.assignments.in_class(class.id))
 }
 
-fn remove(class: Workshop, student_id: Str) {
+pub fn remove(class: Workshop, student_id: Str) {
   class.rivke.client.send(Server.classes.remove_student(class.id, student_id))
 }
 

@@ -11,6 +11,7 @@ import ../../src/enrollment
 import ../../src/interviews { Outline, Summary }
 import ./interview_forms { DetailsDialog }
 import ./labeler_menu { LabelerMenu }
+import ./move_dialog { MoveDialog }
 import ./stage { StageBadge }
 
 pub view InterviewHeader(interview: Summary) {
@@ -64,6 +65,7 @@ view Assignment(interview: Summary) {
 
 view InterviewMenu(interview: Summary) {
   live joined = Server.enrollment.mine()
+  live others = (@joined else []).filter(class => class.id != interview.class_id)
   live decision = calls.deciding_on(Outline {
     id: interview.id,
     title: interview.details.title,
@@ -71,6 +73,7 @@ view InterviewMenu(interview: Summary) {
   })
 
   var is_editing = false
+  var is_moving = false
 
   fn delete() {
     is_sure = await dialog.confirm(
@@ -87,9 +90,15 @@ view InterviewMenu(interview: Summary) {
   <menus.Menu class="icon" aria-label="More for this interview">
     view label() { <Icon name={icons.ellipsis}/> }
     <menus.MenuItem on.click={@is_editing = true}>"Edit details"</menus.MenuItem>
+    if not @others.is_empty() {
+      <menus.MenuItem on.click={@is_moving = true}>"Move to another class"</menus.MenuItem>
+    }
     <menus.MenuItem on.click={await delete()}>"Delete interview"</menus.MenuItem>
   </menus.Menu>
   if @is_editing and @joined is some(classes) {
     <DetailsDialog interview={interview} joined={classes} on.close={@is_editing = false}/>
+  }
+  if @is_moving {
+    <MoveDialog interview={interview} others={@others} on.close={@is_moving = false}/>
   }
 }
