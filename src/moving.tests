@@ -1,5 +1,4 @@
 // Moving an interview to another class.
-import calls { Seen }
 import tasks
 import test_tabs { css }
 import server/scenarios { becomes_true, kill, start, wait }
@@ -36,7 +35,9 @@ pub fn year() -> Year {
   Year { spring, summer, fall, id }
 }
 
-pub fn move_to(class: Workshop, id: Str) { class.ann.client.send(Server.interviews.move(id, class.id)) }
+pub fn move_to(class: Workshop, id: Str) {
+  class.ann.client.send(Server.interviews.move(id, class.id))
+}
 
 pub fn listed(class: Workshop) -> List<Summary> {
   class.rivke.client.send(Server.assignments.in_class(class.id))
@@ -181,6 +182,18 @@ test "labels, rulings and lapses outlast a move and a restart, and the new instr
     expect endings(desk) == ["6"]
     moyshe.send(overrule(id, asked[1], none))
     expect typed_in(fall, id)[1].labels.kind() == :yes_or_no
+  })
+}
+
+test "a mark moves too, and the table doesn't say that the new instructor gave the lost label" {
+  play(() => {
+    Year { spring, fall, id, .. } = year()
+    asked = spring.bo.client.send(Server.labeling.sheet(id)).questions
+    spring.rivke.client.send(overrule(id, asked[1], :leading))
+    _ = spring.ann.client.send(fix_typo(id, typed_in(spring, id)[1], in_question: true))
+    move_to(fall, id)
+    expect fall.rivke.client.open_tab("/classes/{fall.id}").texts(css("td .reworded"))
+      == ["1 question reworded since an instructor labeled it"]
   })
 }
 

@@ -46,7 +46,7 @@ test "a question that loses the instructor's label is marked until the instructo
     correct(class, id, asked[1].id, second, pair("What year?", "In 1938."))
     expect labels_of(class, id) == [Labels {}, Labels {}]
     expect marked(class, id) == ["Where?"]
-      and marks_in_table(class) == ["1 question reworded since you labeled it"]
+      and marks_in_table(class) == ["1 question reworded since an instructor labeled it"]
 
     class.bo.client.send(label(id, asked[0], :open))
     class.ann.client.send(Server.transcript.move(id, asked[0].id, none))

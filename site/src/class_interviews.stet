@@ -72,7 +72,7 @@ view TitleCell(interview: Summary) {
   <a href="/interviews/{interview.id}"><bdi>{interview.details.title}</bdi></a>
   if interview.reworded_count > 0 {
     <small class="reworded warning">
-      "{interview.reworded_count.with_noun("question", "questions")} reworded since you labeled"
+      "{interview.reworded_count.with_noun("question", "questions")} reworded since an instructor labeled"
       if interview.reworded_count == 1 { " it" } else { " them" }
     </small>
   }
