@@ -8,13 +8,17 @@ import ../share/stories { StoryLength }
 import ../share/verdicts { Comment, Decision, Ruling, Verdict }
 import ./assignments
 import ./classes
+import ./interviews
 import ./labeling
 import ./main { play }
 import ./rulings
 import ./transcript
-import ./workshop { assigned_interview, pair, Person, workshop, Workshop }
+import ./workshop {
+  another_class, assigned_interview, instructor, pair, Person, workshop, Workshop,
+}
 
-type Who = ann | bo | cy | rivke
+type Who = ann | bo | cy | rivke | moyshe
+type Term = spring | fall
 type Place = Int where 0 <= it <= 4
 type Length = Int where 0 <= it <= 60
 type Threshold = Int where 10 <= it <= 50
@@ -31,6 +35,7 @@ type Action =
   | withdraw(Place)
   | set_story_length(Threshold)
   | swap_labeler
+  | move_to(Term)
   | restart
 
 // With no `by`, it's taken by whoever may.
@@ -47,29 +52,46 @@ data Row {
   ruling: Ruling? = none,
 }
 
-data Model { rows: List<Row>, labeler: Who, story_length: StoryLength = 40 }
+data Model {
+  rows: List<Row>,
+  labeler: Who?,
+  term: Term = :spring,
+  story_length: StoryLength = 40,
+  other_story_length: StoryLength = 20,  // of the class that it isn't in
+}
+
+// Rivke teaches all three students in Spring, and Moyshe teaches Ann and Bo in Fall.
+data Classes { spring: Workshop, fall: Workshop }
+
+// Returns the class that the interview should be in, and then the other.
+fn Classes.as_of(self, model: Model) -> (Workshop, Workshop) {
+  if model.term is :spring { (@spring, @fall) } else { (@fall, @spring) }
+}
 
 test "an interview agrees with a plain list, whoever does what to it" (steps: Steps)
     with scenarios {
   set_time_limit(5m)
   play(() => {
     class = workshop()
+    fall = another_class(class, instructor("moyshe"), "Fall workshop", [class.ann, class.bo])
+    workshop.set_story_length(fall, 20)
+    both = Classes { spring: class, fall }
     var model = Model { rows: [new_row("a", 43), new_row("b", 0), new_row("c", 7)], labeler: :bo }
     (id, _) = assigned_interview(class, model.rows.map(pair_of))
-    compare(class, id, edit model)
+    compare(both, id, edit model)
 
     // This gives every later step a ruling that it might make lapse.
-    take_step(class, id, edit model, Step { action: :rule(2, :ended), by: none }, "At first")
+    take_step(both, id, edit model, Step { action: :rule(2, :ended), by: none }, "At first")
     for number, step in steps {
       (was, revisions) = (copy model, revisions_of(class, id))
-      take_step(class, id, edit model, step, "Question {number}")
+      take_step(both, id, edit model, step, "Question {number}")
       for at, row in copy model.rows {
         if row.ruling is some(ruling) and two_pairs(was, row.id) != two_pairs(model, row.id) {
           model.rows[at].ruling = Ruling { ..ruling, has_lapsed: true }
         }
       }
 
-      compare(class, id, edit model)
+      compare(both, id, edit model)
       for question_id, revision in revisions_of(class, id) {
         old_revision = revisions.get(question_id) else continue
         is_same = two_pairs(was, question_id) == two_pairs(model, question_id)
@@ -80,15 +102,17 @@ test "an interview agrees with a plain list, whoever does what to it" (steps: St
 }
 
 // `wording` is a question that hasn't been used yet.
-fn take_step(class: Workshop, id: Str, edit model: Model, step: Step, wording: Str) {
+fn take_step(both: Classes, id: Str, edit model: Model, step: Step, wording: Str) {
+  (class, _) = both.as_of(model)
+  teacher: Who = if model.term is :spring { :rivke } else { :moyshe }
   entitled: Who = match step.action {
-    :label(_, _) => model.labeler
-    :overrule(_, _) | :rule(_, _) | :withdraw(_) | :set_story_length(_) | :swap_labeler => :rivke
+    :label(_, _) => model.labeler else :cy
+    :overrule(_, _) | :rule(_, _) | :withdraw(_) | :set_story_length(_) | :swap_labeler => teacher
     else => :ann
   }
 
   who = step.by else entitled
-  (client, may) = (copy person(class, who).client, who == entitled)
+  (client, may) = (copy person(both, who).client, who == entitled)
   match step.action {
     :paste(first, second) => {
       added = [new_row(wording, first), new_row("{wording} again", second)]
@@ -131,7 +155,7 @@ fn take_step(class: Workshop, id: Str, edit model: Model, step: Step, wording: S
     :label(at, kind) => {
       row = copy model.rows.get(at) else return
       sent = Server.labeling.label(row.id, id, Seen.of(row.question), kind)
-      if is_accepted(client, sent, may and row.instructor is none) {
+      if is_accepted(client, sent, who == model.labeler and row.instructor is none) {
         model.rows[at].classmate = kind
       }
     }
@@ -161,9 +185,22 @@ fn take_step(class: Workshop, id: Str, edit model: Model, step: Step, wording: S
       if is_accepted(client, sent, may) { model.story_length = length }
     }
     :swap_labeler => {
-      other: Who = if model.labeler is :bo { :cy } else { :bo }
-      sent = Server.assignments.assign(id, person(class, other).id)
-      if is_accepted(client, sent, may) { model.labeler = other }
+      other: Who = if model.labeler is some(:bo) { :cy } else { :bo }
+      sent = Server.assignments.assign(id, person(both, other).id)
+      is_classmate = other is :bo or model.term is :spring
+      if is_accepted(client, sent, may and is_classmate) { model.labeler = other }
+    }
+    :move_to(term) => {
+      sent = Server.interviews.move(id, if term is :spring { both.spring.id } else { both.fall.id })
+      if is_accepted(client, sent, may) and term != model.term {
+        model = Model {
+          rows: model.rows,
+          labeler: if model.labeler is some(:cy) { none } else { model.labeler },
+          term,
+          story_length: model.other_story_length,
+          other_story_length: model.story_length,
+        }
+      }
     }
     :restart => {
       kill()
@@ -178,8 +215,12 @@ fn is_accepted<T: Owned>(client: TestClient, call: ExportCall<T>, is_allowed: Bo
   is_allowed
 }
 
-// Compares what each of the four is sent, and gives the model's new rows their ids.
-fn compare(class: Workshop, id: Str, edit model: Model) {
+// Compares what each of the five is sent, and gives the model's new rows their ids.
+fn compare(both: Classes, id: Str, edit model: Model) {
+  (class, other) = both.as_of(model)
+  expect other.rivke.client.send(Server.assignments.in_class(other.id)).is_empty()
+  expect other.rivke.client.send(Server.transcript.exchanges(id)) fails e and e.kind is :not_found
+
   exchanges = class.ann.client.send(Server.transcript.exchanges(id))
   expect exchanges.map(it => it.pair) == model.rows.map(pair_of)
   for at, exchange in exchanges {
@@ -192,7 +233,7 @@ fn compare(class: Workshop, id: Str, edit model: Model) {
   expect exchanges.map(it => (it.id, Text(it.pair.question), it.labels)) == asked
   expect exchanges.map(it => it.lost_instructor_label) == model.rows.map(row => row.is_marked)
   for who in [Who.bo, :cy] {
-    sheets = person(class, who).client.send(Server.labeling.assigned())
+    sheets = person(both, who).client.send(Server.labeling.assigned())
     seen = sheets.map(sheet => sheet.questions.map(it => (it.id, it.text, it.labels)))
     expect if who == model.labeler { seen == [asked] } else { seen.is_empty() }
   }
@@ -244,11 +285,12 @@ fn correction(id: Str, was: Row, now: Row) -> ExportCall<Pair> {
   Server.transcript.correct(id, was.id, Edit.of(pair_of(was), pair_of(now)))
 }
 
-fn person(class: Workshop, who: Who) -> Person {
+fn person(both: Classes, who: Who) -> Person {
   match who {
-    :ann => class.ann
-    :bo => class.bo
-    :cy => class.cy
-    :rivke => class.rivke
+    :ann => both.spring.ann
+    :bo => both.spring.bo
+    :cy => both.spring.cy
+    :rivke => both.spring.rivke
+    :moyshe => both.fall.rivke
   }
 }
