@@ -5,7 +5,12 @@ p.question { font-weight: 700 }
 .said p { max-width: none }
 .said { display: grid; align-content: start; gap: .35rem; min-width: 0 }
 .unfold { justify-self: start; font-size: .9rem }
-@media screen { .folded { display: -webkit-box; -webkit-box-orient: vertical; -webkit-line-clamp: 3; overflow: hidden } }
+@media screen {
+  .folded { display: -webkit-box; -webkit-box-orient: vertical; -webkit-line-clamp: 3; overflow: hidden }
+
+  /* The text overflows at the top, where it fades to show that there's more. */
+  .folded-to-end { display: flex; flex-direction: column; justify-content: flex-end; max-height: 5.1rem; overflow: hidden; mask-image: linear-gradient(transparent, black 1.5rem) }
+}
 
 .exchange { display: grid; grid-template-columns: 1.75rem minmax(0, 1fr) 12rem; gap: .5rem 1.5rem; width: 100%; margin: 0; padding-block: 1.1rem; outline: none; border-bottom: 1px solid var(--border) }
 .question-number { padding-top: .25rem; color: var(--muted-foreground); font-variant-numeric: tabular-nums; text-align: end }

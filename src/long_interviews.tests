@@ -1,9 +1,11 @@
 // The findings of an interview that's too long for the screen.
+import calls { Edit }
 import test_tabs { BoundingBox, BrowserTab, css }
 import server/scenarios { wait }
 import ../share/pairs { AnswerText, QuestionText }
 import ./main { play }
-import ./workshop { new_interview, pair, workshop }
+import ./transcript
+import ./workshop { kitchen, new_interview, pair, typed_in, workshop }
 
 with scenarios, test_tabs
 
@@ -99,5 +101,51 @@ test "an answer of many characters or many lines is folded each time that it's c
       tab.click(css("#bar-{index}"))
       expect tab.count(css(".folded")) == folded and tab.count(css(".unfold")) == folded
     }
+  })
+}
+
+// Rivke has the kitchen's findings on her phone, with this as its answer 5.
+fn kitchen_with(story: Str) -> BrowserTab {
+  class = workshop()
+  id = kitchen(class)
+  fifth = copy typed_in(class, id)[4]
+  change = Edit.of(fifth.pair, pair(fifth.pair.question, AnswerText(story)))
+  _ = class.ann.client.send(Server.transcript.correct(id, fifth.id, change))
+  desk = class.rivke.client.open_tab("/")
+  desk.resize(390, 800)
+  desk.visit("/interviews/{id}?tab=findings")
+  desk
+}
+
+// The text ends with these words, and is cut off at its top and not at its bottom.
+fn shows_last_words(tab: BrowserTab, within: Str, words: Str) -> Bool {
+  wait(1s)
+  selector = "{within} .folded-to-end"
+  (window, whole) = (tab.bounding_box(css(selector)), tab.bounding_box(css("{selector} p")))
+  tab.texts(css(selector))[0].ends_with(words)
+    and is_on_screen(tab, selector)
+    and is_across(whole, window)
+    and whole.y < window.y - 100.0
+    and (whole.y + whole.height - window.y - window.height).abs() < 1.0
+}
+
+test "the earlier of two answers is folded to its last words, and one by itself to its opening" {
+  set_time_limit(2m)
+  (word, last_words) = each(("word ", "and then the door opened"), ("באבע ", "און דעמאָלט"))
+  blank_lines = each("", "\n\n\u{200f}\n \n\n")
+  play(() => {
+    desk = kitchen_with("{word.repeat(120)}{last_words}{blank_lines}")
+    desk.click(css(".ending-list li:nth-child(2) button"))
+    expect shows_last_words(desk, ".chosen:first-child", last_words)
+
+    desk.click(css(".chosen .tools button"))
+    expect desk.texts(css("dialog .question")) == ["Question 5?", "Question 6?"]
+    expect shows_last_words(desk, "dialog", last_words)
+    desk.click("Cancel")
+
+    desk.click(css("#bar-4"))
+    expect desk.count(css(".chosen .folded")) == 1 and desk.count(css(".folded-to-end")) == 0
+    desk.click(css(".chosen .tools button"))
+    expect desk.count(css("dialog .folded")) == 1 and desk.count(css(".folded-to-end")) == 0
   })
 }

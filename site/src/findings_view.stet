@@ -55,6 +55,7 @@ pub view Findings(
             <ChosenExchange
               exchange={exchange}
               number={index + 1}
+              is_earlier={index < @chosen}
               is_longest={exchange.words == @longest}
               judgment={@judgments[index]}
             >
@@ -90,6 +91,7 @@ pub view Findings(
 view ChosenExchange(
   exchange: Exchange,
   number: Int,
+  is_earlier: Bool,
   is_longest: Bool,
   judgment: Judgment,
   children: view(),
@@ -107,7 +109,7 @@ view ChosenExchange(
     </div>
     <div class="said">
       <Speech class="question" text={exchange.pair.question}/>
-      <FoldedAnswer text={exchange.pair.answer} number={number}/>
+      <FoldedAnswer text={exchange.pair.answer} number={number} shows_end={is_earlier}/>
       <RulingNote ruling={exchange.ruling} counted={judgment.counted}/>
     </div>
   </div>

@@ -48,7 +48,7 @@ pub view RulingDialog(interview_id: Str, exchanges: [Exchange], question_id: Str
       <h2>"Did it end a story?"</h2>
       if @at is some(last) {
         for index, shown in exchanges if last - 1 <= index <= last {
-          <RuledPair exchange={shown} number={index + 1}/>
+          <RuledPair exchange={shown} number={index + 1} is_earlier={index < last}/>
         }
         if last == 0 {
           <p class="alert warning">"This is now the first question, so it can't be ruled on."</p>
@@ -91,11 +91,11 @@ pub view RulingDialog(interview_id: Str, exchanges: [Exchange], question_id: Str
   </dialog.AlertDialog>
 }
 
-view RuledPair(exchange: Exchange, number: Int) {
+view RuledPair(exchange: Exchange, number: Int, is_earlier: Bool) {
   <div class="said">
     <small class="muted">"Question {number} · {speech.word_count(exchange.words)}"</small>
     <Speech class="question" text={exchange.pair.question}/>
-    <FoldedAnswer text={exchange.pair.answer} number={number}/>
+    <FoldedAnswer text={exchange.pair.answer} number={number} shows_end={is_earlier}/>
   </div>
 }
 
