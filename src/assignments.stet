@@ -101,6 +101,7 @@ export mutation share_out(user: User, edit db: State, edit tx: Tx, class_id: Tex
 spec fn is_shared_safely(before: State, after: State, id: Str) -> Bool {
   was = before.interviews.row(id) else return after.interviews.row(id) is none
   after.interviews.row(id) is some(held)
+    and held.class_id == was.class_id
     and held.interviewer_id == was.interviewer_id
     and held.narrator_id == was.narrator_id
     and (held.labeler_id == was.labeler_id

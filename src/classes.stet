@@ -135,9 +135,9 @@ Removal is backend.Change {
     class = access.taught_class(db, user, @class_id)
     if not db.enrollments.has((@class_id, @student_id)) { return }
     for id in db.interviews.all_with_key(it => it.labeler, (@class_id, @student_id)).keys() {
-      // This loop adds and deletes no interview.
+      // This loop adds, moves and deletes no interview.
       invariant every key: Text {
-        ((old db).interviews.row(key) is none) == (db.interviews.row(key) is none)
+        (old db).interviews.row(key)?.class_id == db.interviews.row(key)?.class_id
       }
 
       assignments.set_labeler(edit db, tx.members, user, id, none)

@@ -145,6 +145,25 @@ export mutation update(
 
 // Everything else is saved under the interview's id, so only its own row has to change.
 export mutation move(user: User, edit db: State, id: Text, class_id: Text) {
+  claim succeeds == may_move(old db, user, id, class_id)
+  claim if succeeds { db.interviews.row(id)?.class_id == class_id }
+
+  // It changes nothing but this interview's row, and not even that if it's refused or there
+  // already.
+  claim identical(db, State { ..old db, interviews: db.interviews })
+  claim db.interviews.differs_only_at((old db).interviews, id)
+  claim if fails or (old db).interviews.row(id)?.class_id == class_id {
+    identical(db.interviews.row(id), (old db).interviews.row(id))
+  }
+
+  // Nobody is left able to read the answers but the student and the new class's instructor.
+  claim if succeeds {
+    every reader: User {
+      rights.may_read(db, reader, id)
+        == (reader.id == user.id or rights.teaches(db, reader, class_id))
+    }
+  }
+
   var moved = access.interview(db, user, id, :write)
   if moved.class_id == class_id { return }
   access.check_is_student(db, user, class_id)
@@ -161,6 +180,14 @@ export mutation move(user: User, edit db: State, id: Text, class_id: Text) {
   }
 
   db.interviews.put(id, moved)
+}
+
+spec fn may_move(db: State, user: User, id: Str, class_id: Text) -> Bool {
+  held = db.interviews.row(id) else return false
+  can_take_it = db.enrollments.row((class_id, user.id)) is not none
+    and db.interviews.count_by(it => it.class_and_interviewer, (class_id, user.id)) < 20
+    and db.classes.row(class_id)?.instructor_id != held.narrator_id
+  held.interviewer_id == user.id and (held.class_id == class_id or can_take_it)
 }
 
 export mutation delete(user: User, edit db: State, seen: Seen<Outline>) {

@@ -49,7 +49,11 @@ pub fn Change.keeps_moves(self) -> Bool {
     was.interviewer_id == @user_id
       and @before.enrollments.has((moved.class_id, @user_id))
       and is_same_but_for_class_and_labeler(was, moved)
-      and if is_labeler_there { moved.labeler_id == was.labeler_id } else { moved.labeler_id is none }
+      and if is_labeler_there {
+        moved.labeler_id == was.labeler_id
+      } else {
+        moved.labeler_id is none
+      }
   })
 }
 

@@ -52,7 +52,12 @@ pub fn add_di(class: Workshop) -> Person {
 }
 
 // Starts a class that these students join too. Its `rivke` is whoever teaches it.
-pub fn another_class(class: Workshop, teacher: Person, title: Title, students: [Person]) -> Workshop {
+pub fn another_class(
+  class: Workshop,
+  teacher: Person,
+  title: Title,
+  students: [Person],
+) -> Workshop {
   id = teacher.client.send(Server.classes.start(title))
   code = copy teacher.client.send(Server.classes.overview(id)).join_code
   for member in students { member.client.send(Server.enrollment.join(code)) }

@@ -37,6 +37,7 @@ pub type Mutation =
   | rename_class(Edit<Title>)
   | set_story_length(Edit<StoryLength>)
   | update(Edit<Details>)
+  | move_to(Text)
   | delete(Seen<Outline>)
   | hand_in
   | assign(Text?)
@@ -77,6 +78,7 @@ pub fn mutation_keeps_secrets(
       same_effect(edit a, edit b, user, db => classes.set_story_length(user, edit db, id, change))
     :update(change) =>
       same_effect(edit a, edit b, user, db => interviews.update(user, now, edit db, id, change))
+    :move_to(class_id) => move_keeps_secrets(edit a, edit b, user, id, class_id)
     :delete(seen) => same_effect(edit a, edit b, user, db => interviews.delete(user, edit db, seen))
     :hand_in => same_effect(edit a, edit b, user, db => assignments.hand_in(user, edit db, id))
     :assign(labeler_id) => same_effect(
@@ -145,6 +147,21 @@ fn correction_keeps_secrets(
   }
 
   proof_only(identical(first, second) and (first is :refused(_) or look_alike(a, b, user)))
+}
+
+// So does this one.
+fn move_keeps_secrets(
+  edit a: State,
+  edit b: State,
+  user: User,
+  id: Text,
+  class_id: Text,
+) -> ProofOnly<Bool> fails nothing {
+  proved require look_alike(a, b, user)
+  claim result
+
+  proof secrecy.own_counts_agree(a, b, user, class_id)
+  same_effect(edit a, edit b, user, db => interviews.move(user, edit db, id, class_id))
 }
 
 // These make new ids or loop over rows, so only their replies are compared. transcript.stet claims

@@ -25,7 +25,13 @@ pub view MoveDialog(interview: Summary, others: [JoinedClass], on.close) {
         <legend>"Move it to"</legend>
         for class in @offered {
           <label>
-            <input type="radio" name="class_id" value={class.id} checked={@class_id == class.id} on.change={@class_id = class.id}/>
+            <input
+              type="radio"
+              name="class_id"
+              value={class.id}
+              checked={@class_id == class.id}
+              on.change={@class_id = class.id}
+            />
             <span><bdi>{class.title}</bdi> ", taught by " <bdi>{class.instructor}</bdi></span>
           </label>
         }
@@ -36,7 +42,7 @@ pub view MoveDialog(interview: Summary, others: [JoinedClass], on.close) {
   </dialog.Dialog>
 }
 
-view Consequences(interview: Summary, chosen: JoinedClass?) {
+view Consequences(interview: Summary, chosen: read JoinedClass?) {
   <div class="stack consequences" aria-live="polite">
     <p>
       "Only you and " <bdi>{chosen?.instructor else "the new class's instructor"}</bdi>
