@@ -55,6 +55,12 @@ def signed_in(name):
     return person
 
 
+def joined_class(instructor, student):
+    class_id = instructor.call("classes/start", title="Workshop")
+    student.call("enrollment/join", code=instructor.call("classes/overview", id=class_id)["join_code"])
+    return class_id
+
+
 @contextlib.contextmanager
 def running():
     settings = {"ADMIN_EMAIL": "admin@example.com", "ADMIN_PASSWORD": PASSWORD, "SMTP": "log"}

@@ -3,7 +3,7 @@
 import re
 import time
 
-from built_server import PASSWORD, Person, running, signed_in, wait_for
+from built_server import PASSWORD, Person, joined_class, running, signed_in, wait_for
 
 QUESTIONS = 300
 WORDS = 4_000  # Each is four letters and a space, which makes the longest answer.
@@ -41,9 +41,8 @@ def timed(person, export, **arguments):
 
 def check():
     instructor = signed_in("admin")
-    class_id = instructor.call("classes/start", title="Workshop")
     student = joined_student()
-    student.call("enrollment/join", code=instructor.call("classes/overview", id=class_id)["join_code"])
+    class_id = joined_class(instructor, student)
     interview_id = type_up(student, class_id)
 
     decision = {"verdict": "ended", "comment": "ש" * 500}
@@ -64,6 +63,11 @@ def check():
     assert summary["lapsed_count"] == 3
     assert sum("ruled" in measure for measure in summary["measures"]) == QUESTIONS - 1 - 3
     timed(instructor, "rulings/withdraw", id=interview_id, question_id=ruled["question_id"], seen=decision)
+
+    exchanges = student.call("transcript/exchanges", id=interview_id)
+    timed(student, "interviews/move", id=interview_id, class_id=joined_class(instructor, student))
+    assert instructor.call("assignments/in_class", class_id=class_id) == []
+    assert instructor.call("transcript/exchanges", id=interview_id) == exchanges
 
     seen = {"id": interview_id, "title": "The longest", "question_count": QUESTIONS}
     timed(student, "interviews/delete", seen=seen)

@@ -4,7 +4,7 @@
 The release whose last saved types are saved/0002 wrote old_data.tar.gz. The admin teaches Ann, Bo
 and Cy. Ann has 21 interviews with Cy, and Bo labeled the last before he was disabled.
 """
-from built_server import refusal, running, signed_in, unpack
+from built_server import joined_class, refusal, running, signed_in, unpack
 
 SAID = [
     {"question": "Where?", "answer": "\u200f"},
@@ -49,9 +49,19 @@ def check_the_changes(ann):
     ]
 
 
+def move_one(ann, instructor):
+    last = ann.call("interviews/mine")[0]
+    other = joined_class(instructor, ann)
+    ann.call("interviews/move", id=last["id"], class_id=other)
+    [moved] = instructor.call("assignments/in_class", class_id=other)
+    assert (moved["details"], moved["measures"]) == (last["details"], last["measures"])
+    assert "up to 20" in refusal(ann, "interviews/move", id=last["id"], class_id=last["class_id"])
+
+
 unpack("old_data.tar.gz")
 with running():
     check_nothing_is_lost(signed_in("ann"), signed_in("admin"))
     change_it(signed_in("ann"))
 with running():
     check_the_changes(signed_in("ann"))
+    move_one(signed_in("ann"), signed_in("admin"))
