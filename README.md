@@ -1,6 +1,6 @@
 # Questions That Open Stories
 
-Oral history students type up practice interviews in Yiddish or English. A classmate labels each question as open, yes-or-no, leading or a follow-up without seeing the answers, and the instructor can overrule them. The app then charts the length of the answers, compares the kinds by their median, and points out the longest run without a follow-up. It also shows which questions ended a story, and the instructor can rule on each. NOTES.md has its rules, and any open questions.
+Oral history students type up practice interviews in Yiddish or English. A classmate labels each question as open, yes-or-no, leading or a follow-up without seeing the answers, and the instructor can overrule them. The app then charts the length of the answers, compares the kinds by their median, and points out the longest run without a follow-up. It also shows which questions ended a story, and the instructor can rule on each. A student can move an interview to another of their classes. NOTES.md has its rules, and any open questions.
 
 ## Starting it
 
@@ -18,6 +18,8 @@ That serves it at http://127.0.0.1:8081, and needs Node 22.15 or later. Sign in 
 - A paste can't tell a mark that it doesn't know from speech. `Q: Where? Cy: In Vilne.` is one question, which the labeler will read, and lines marked `Q.` and `A.` after an answer are part of it. The preview shows both, and it's up to the student to notice.
 - A paste may be up to 2 MB, and may bring its interview up to 300 questions.
 - A labeler who is assigned early can watch the questions arrive, and guess which answers were long.
+- A labeler sees a moved interview's new class, and may guess whose it is from who is in both.
+- A student can take an interview away from its instructor by moving it, even once it's handed in or ruled on. The old class isn't told, and the new instructor reads the old one's comments.
 - An interview's id shows its labeler when it was started. Old ids and pastes aren't converted, so a question from an earlier release may show in its id when it was typed, or hold an answer.
 - The class's screen counts every answer each time it's drawn. One student's 20 interviews, all of the largest size, add about 0.7 s.
 
@@ -27,7 +29,8 @@ The proofs take Stet's store and sign-in as given, and say nothing of a call tha
 Of every change that the server can make (src/rules.stet). These are also checked on every save, and no change can skip them:
 - Only an instructor starts a class, and only its own instructor changes it or its story length, removes its students, assigns its labelers or overrules their labels. Students only join in their own name.
 - Only a student of the class starts an interview, and only its interviewer changes its details, questions and answers, or deletes it.
-- Starting an interview never leaves its student with more than 20 in that class.
+- Only its interviewer moves an interview, and only into a class that they're a student of. It keeps its details and whether it's handed in. It keeps its labeler if they're a student there, and otherwise has none.
+- Starting an interview, or moving one in, never leaves its student with more than 20 in that class.
 - Only the assigned labeler changes the classmate's label, and a question that's new or reworded has no labels.
 - A question that loses the instructor's label by rewording is marked, and stays so until the instructor labels it again. No other question is marked. Showing the mark, and counting it for the class's table, is only tested.
 - A labeler is a student of the same class, and an account that's disabled is never made one.
@@ -57,6 +60,8 @@ Of rulings (src/rulings.stet), whenever one is accepted: it's saved as it was gi
 
 Of whole interviews (src/assignments.stet and src/interviews.stet):
 - An assignment saves the labeler who was chosen, and changes no other interview. Deleting an interview leaves every other as it was.
+- A move is accepted just if it's the interviewer's, and either the interview is already in that class, or they're a student of it with fewer than 20 there and its instructor isn't the narrator. The interview is then in that class, and just they and that class's instructor can read it.
+- A move changes no question, answer, label, mark, ruling, class or other interview. One that's refused, or is to the same class, changes nothing. What its form offers and says is only tested.
 - Sharing out never picks an interview's interviewer or narrator, and never replaces a labeler.
 
 Of pasting (share/pasting.stet): each question is the text of one line that's marked as a question, or that stands under such a mark, and no other line is added to it. Recognizing a mark is only tested, and so is refusing lines that were run together. Nothing is proved of a pasted answer, and that the page sends just what its preview showed is only tested.
