@@ -24,55 +24,63 @@ That serves it at http://127.0.0.1:8081, and needs Node 22.15 or later. Sign in 
 - The class's screen counts every answer each time it's drawn. One student's 20 interviews, all of the largest size, add about 0.7 s.
 
 ## What's proved
-The proofs take Stet's store and sign-in as given, and say nothing of a call that panics.
+The proofs take Stet's store and sign-in as given, and say nothing of a call that panics. They cover the server and the functions that it shares with the page. What the page sends and shows is only tested, such as which wording it says that someone saw.
 
-Of every change that the server can make (src/rules.stet). These are also checked on every save, and no change can skip them:
-- Only an instructor starts a class, and only its own instructor changes it or its story length, removes its students, assigns its labelers or overrules their labels. Students only join in their own name.
-- Only a student of the class starts an interview, and only its interviewer changes its details, questions and answers, or deletes it.
+**Who may change what** (src/rules.stet). These hold for every change that the server can make, and are also checked on every save:
+- Only an instructor starts a class. Only its own instructor changes it or its story length, removes its students, assigns its labelers, overrules labels, or makes, changes or withdraws a ruling.
+- Students join a class only in their own name.
+- Only a student of the class starts an interview. Only its interviewer changes its details, questions and answers, or deletes it.
 - Only its interviewer moves an interview, and only into a class that they're a student of. It keeps its details and whether it's handed in. It keeps its labeler if they're a student there, and otherwise has none.
 - Starting an interview, or moving one in, never leaves its student with more than 20 in that class.
+- A labeler is a student of the same class, and a disabled account is never made one. That a removed student has nothing left to label is only checked as it runs.
 - Only the assigned labeler changes the classmate's label, and a question that's new or reworded has no labels.
-- A question that loses the instructor's label by rewording is marked, and stays so until the instructor labels it again. No other question is marked. Showing the mark, and counting it for the class's table, is only tested.
-- A labeler is a student of the same class, and an account that's disabled is never made one.
-- Only the class's instructor makes, changes or withdraws a ruling, and it's saved for its question's current revision. A revision only goes up.
-- Every question has an answer, and a deleted interview leaves neither behind. A removed question leaves no ruling.
-- No two questions of an interview share a place.
+- A question that loses the instructor's label by rewording is marked until the instructor labels it again, and no other is marked. Counting those for the class's table is only tested.
+- Every question has an answer and a place of its own in the order. A deleted interview leaves no question or answer behind, and a removed question leaves no ruling.
 
-One more rule is proved of every change, but isn't checked on a save (`keeps_track` in src/order.stet). A question's revision changes just when its own words do, or those of the pair before it, or which pair that is. A ruling counts only at the revision that it was made for, so it lapses at any such change and at no other, and undoing the change doesn't bring it back.
+**When a ruling lapses** (`keeps_track` in src/order.stet). It lapses when its own question or answer changes, when the pair before it does, or when that pair is no longer just before it. Nothing else makes it lapse, and undoing the change doesn't bring it back. This holds for every change too, but isn't checked on a save.
 
-Of secrets (src/secrecy.stet and src/write_secrecy.stet). An interview's answers, rulings, comments, revisions, title, date, narrator and interviewer are secret from all but its interviewer and its instructor. A class's join code is secret from all but its instructor.
-- No reply or refusal of the exports that are listed there depends on what's secret from its caller, so none gives away an answer's length or an ending either. That's all the queries and mutations about classes, interviews, labels and rulings, apart from starting a class, removing a student, and sharing out by the class's own instructor. A class's overview also reads the accounts, so its proofs, here and below, are of a function whose result it's proved to send on unchanged. Joining does tell whether a code is right.
-- Those mutations copy no secret to where their caller may look. For starting an interview, and for adding and moving questions, that proof compares only the replies. It doesn't cover an interviewer's own change copying a secret to where a labeler may look, though a question is proved to be saved as it was given.
-- Only six exports can read a saved answer, and six a saved ruling, and each is in those lists. The compiler refuses any other way to look inside either (src/main.stet), and the three above and those for accounts don't call them.
-- What a labeler is sent of their assignments stays the same whatever the answers, rulings and revisions are.
-- The proofs stop at what an export returns, and take the questions, the story lengths and all ids as known to everyone. That a new question's id doesn't show when it was typed is only tested. They don't cover timing, the log, or a new export that gives away a title, a code, a revision or that there is a ruling, which is left to src/access.tests.
+**Who may read what** (src/access.stet and the queries):
+- An interview's interviewer and its instructor can open it, and nobody else can.
+- A class's instructor, and nobody else, gets its code and its list of interviews.
+- A labeler's sheets have the questions of just the interviews that they're assigned, each once and in order.
 
-Of who gets a reply (src/access.stet and the queries):
-- An interview's interviewer and its instructor can read it, and nobody else can. A class's instructor, and nobody else, gets its code and its list of interviews.
-- A labeler is sent the questions of just the interviews that they're assigned, each once and in order.
+**Secrets** (src/secrecy.stet and src/write_secrecy.stet). Only its interviewer and its instructor may know an interview's answers, rulings, comments, title and date, who took part, or whether an answer was changed. Only its instructor may know a class's join code.
+- No reply or refusal depends on what's secret from its caller, so none gives away an answer's length or an ending either. That's proved of every call about classes, interviews, labels and rulings, with the exceptions below.
+- What a labeler is sent of their assignments stays the same whatever the answers and rulings are.
+- No change copies a secret to where its own caller could read it. That isn't proved of starting an interview, or of adding or reordering questions.
+- Only six calls can read a saved answer, and six a saved ruling, and all of them are covered above. The compiler refuses any other way to look inside either (src/main.stet).
 
-Of the questions (src/transcript.stet and src/labeling.stet), whenever the change is accepted:
-- New questions come last, in the order given, each with its own answer. A moved one lands where it was put. Adding, moving, correcting or removing one keeps the others as they were, and in order.
-- No question or answer is added or corrected to a blank. Which characters can't be seen is only tested.
-- A label or an overruling is saved as it was given, on the wording that was seen, and an overruling keeps the classmate's label. Which wording the page says was seen is only tested.
+The proofs about secrets leave these to tests, mostly in src/access.tests:
+- Starting a class, removing a student, and an instructor's sharing out. Joining a class is proved to keep every secret but the codes, since it has to tell whether one is right.
+- Questions, labels, story lengths and ids, which those proofs treat as known to everyone. So it isn't proved that no other call gives away a question, or that a new question's id doesn't show when it was typed.
+- A change by the interviewer or the instructor that copies a secret to where someone else could read it. A question is proved to be saved as it was typed, though.
+- A call that's added later, and gives away a title, a code, or that there's a ruling or a correction.
 
-Of rulings (src/rulings.stet), whenever one is accepted: it's saved as it was given, on the revision that was seen and never on a first question, and making or withdrawing one changes no other. Which revision the page says was seen is only tested.
+Nor do they cover the log, or how long a call takes.
 
-Of whole interviews (src/assignments.stet and src/interviews.stet):
-- An assignment saves the labeler who was chosen, and changes no other interview. Deleting an interview leaves every other as it was.
-- A move is accepted just if it's the interviewer's, and either the interview is already in that class, or they're a student of it with fewer than 20 there and its instructor isn't the narrator. The interview is then in that class, and just they and that class's instructor can read it.
-- A move changes no question, answer, label, mark, ruling, class or other interview. One that's refused, or is to the same class, changes nothing. What its form offers and says is only tested.
+**What an accepted change saves** (src/transcript.stet, labeling.stet, rulings.stet, assignments.stet and interviews.stet):
+- New questions come last, in the order given, each with its own answer. A reordered one lands where it was put. Adding, reordering, correcting or removing one keeps the other questions and answers as they were, and in order.
+- No question or answer is added or corrected to a blank. Which characters count as invisible is only tested.
+- A label or an overruling is saved as it was given, and only on the wording that was seen. An overruling keeps the classmate's label.
+- A ruling is saved as it was given, only on the two pairs as they were seen, and never on a first question. Making or withdrawing one changes no other.
+- Assigning saves the labeler who was chosen, and changes no other interview's labeler or details.
 - Sharing out never picks an interview's interviewer or narrator, and never replaces a labeler.
+- Deleting an interview leaves the others' details, questions, answers and labels as they were.
 
-Of pasting (share/pasting.stet): each question is the text of one line that's marked as a question, or that stands under such a mark, and no other line is added to it. Recognizing a mark is only tested, and so is refusing lines that were run together. Nothing is proved of a pasted answer, and that the page sends just what its preview showed is only tested.
+**Moving an interview** (src/interviews.stet):
+- The interviewer's move to another class is accepted just when they're a student of it, they have fewer than 20 interviews there, and its instructor isn't the narrator. The interview is then in that class, and only they and that class's instructor can read it.
+- A move changes no question, answer, label, mark, ruling, class or other interview.
+- A move that's refused changes nothing. Nor does one to the class that it's in, which is never refused to its interviewer.
 
-Of the figures (src/interviews.stet, share/exchanges.stet, share/findings.stet and share/stories.stet):
-- The list that they're worked out from has each saved question once and in order, with the length of its own answer and the label that counts, which is the instructor's if there is one. It has the verdict of each ruling that hasn't lapsed, and of no other, and comes with its own class's story length. The server and the page build it with the same function. Counting the words is only tested.
-- A student's or a class's list of interviews has each of them once. Joining their lists, for the pooled figures, is on the page and is only tested.
-- A kind's figure, down to the text that's shown, is the median of its answers' lengths. No other kind or unlabeled question counts, and a kind with no questions has no figure.
+**Pasting** (share/pasting.stet). Each question comes from a single line, which is marked as a question or stands under such a mark. Nothing else about a paste is proved. It's only tested that every question is found, once and in order, with its own answer, that marks and their notes are read correctly, and that lines which were run together are refused.
+
+**The figures** (src/interviews.stet, share/exchanges.stet, share/findings.stet and share/stories.stet):
+- They're worked out from each saved question once and in order, with its own answer's length and its own class's story length. The instructor's label counts if there is one, and otherwise the classmate's. A ruling counts until it lapses. Counting the words is only tested.
+- A kind's figure, as it's written out, is the median of its answers' lengths. No other kind or unlabeled question counts, and a kind with no questions has no figure.
 - The run that's found has no follow-up or unlabeled question in it, and it's the earliest of the longest.
-- A question is an ending just if that list has a ruling which says so, or has none and the two answers' lengths fit the rule. It's after a story just if it has a ruling or the answer before it is long enough, and the first question is neither.
-- A kind's tally counts just its own questions that are after a story, and those of them that are endings. A kind with none has no tally. That the page judges each interview by itself, with the story length that came with it, is only tested.
+- A question is after a story just when the answer before it is long enough, or a ruling on it counts. The ruling then says whether it's an ending, and with no ruling the two answers' lengths do. The first question is never after a story.
+- A kind's tally counts just its own questions that are after a story, and those of them that are endings. A kind with none has no tally.
+- A student's or a class's list has each of its interviews once. Pooling their figures is done on the page, so it's only tested, as is judging each by itself and by its own story length.
 
 ## What's checked as it runs
 - On every save: that a labeler isn't the interviewer, that a removed student has nothing left to label, that only an admin sets someone else's name, that no title or name is made blank, the lengths of texts, and that a story length is from 10 to 500.
