@@ -62,6 +62,20 @@ test "a save that ends in the middle of the next answer leaves the caret there" 
   })
 }
 
+test "a question that was finished during a save doesn't follow the caret into Answer" {
+  play(() => {
+    class = workshop()
+    tab = first_pair(class, new_interview(class))
+    tab.set_network(:late_reply(800ms))
+    tab.click(add)
+    keys(tab, "Why?\n")
+    wait(1s)
+    keys(tab, "Because we were afraid.")
+    expect tab.value("Question 2") == "" and tab.value("Answer") == "Because we were afraid."
+    expect notices(tab).contains("didn't take what you typed: “Why?”")
+  })
+}
+
 test "a pair that can't be saved stays in its fields, and what was typed since is quoted" {
   play(() => {
     class = workshop()
@@ -121,5 +135,90 @@ test "a pair that's refused for its blank answer leaves the caret in Answer" {
     tab.type("Answer", blank)
     tab.click(add)
     expect tab.is_focused("Answer")
+  })
+}
+
+// ## Whatever is typed, whenever the save ends
+
+table Field | selector: Str   | keys_selector: Str {
+  question  | "#question-new" | "label + .keys"
+  answer    | "#answer-new"   | ".answer-hint + .keys"
+}
+
+// A word is typed at the caret, for the field that the student last went to.
+type Step = word | finish_question | click(Field) | paste(Field) | yiddish_key(Field)
+type Steps = List<Step> where it.size <= 4
+
+// After each press of Add she goes on to the next question, whether or not the form took it.
+data Round { press: Press, steps: Steps }
+type Rounds = List<Round> where 1 <= it.size <= 2
+
+type Trouble = late_request | late_reply | lost_reply | outage
+
+// What the student has typed, and for which field. Each word is a letter of its own, to trace it
+// by.
+data Typist { field: Field = :question, typed: List<(Field, Text)> = [] }
+
+const letters = ["ג", "ד", "ה", "ז", "ח", "ט", "ל", "מ", "נ", "ס", "ע", "צ", "ק"]
+
+fn Typist.follow(edit self, tab: BrowserTab, step: Step) {
+  wait(10ms)  // The page tells what came after a press by the clock, which a step doesn't move.
+  letter = letters[@typed.size]
+  if step is :click(field) | :paste(field) | :yiddish_key(field) { @field = field }
+  match step {
+    :word => {
+      keys(tab, "{letter} ")
+      @typed.push((@field, letter))
+    }
+    :finish_question => if @field is :question {
+      tab.press("enter")
+      @field = :answer
+    }
+    :click(field) => tab.click(css(field.selector))
+    :paste(field) => {
+      tab.paste(css(field.selector), letter)
+      @typed.push((field, letter))
+    }
+    :yiddish_key(field) => {
+      tab.click(css("{field.keys_selector} button", text: letter))
+      @typed.push((field, letter))
+    }
+  }
+}
+
+test "whatever is typed lands in the field that it was typed for, or is quoted back" (
+  during: Rounds,
+  trouble: Trouble,
+  after: Steps,
+) {
+  set_time_limit(2m)
+  play(() => {
+    class = workshop()
+    id = new_interview(class)
+    tab = first_pair(class, id)
+    tab.click("Yiddish letters")
+    tab.set_network(match trouble {
+      :late_request => :late_request(1900ms)
+      :late_reply => :late_reply(1900ms)
+      :lost_reply => :lost_reply(1)
+      :outage => :offline
+    })
+
+    var typist = Typist {}
+    for round in during {
+      press_add(tab, round.press)
+      typist.field = :question
+      for step in round.steps { typist.follow(tab, step) }
+    }
+
+    wait(40s)
+    for step in after + [Step.word] { typist.follow(tab, step) }
+
+    for (meant, letter) in typist.typed {
+      holding = Field.all.filter(it => tab.value(css(it.selector)).contains(letter))
+      expect holding == [meant] or (holding.is_empty() and notices(tab).contains(letter))
+    }
+
+    expect questions_of(class, id) == if trouble is :outage { [] } else { ["Where?"] }
   })
 }
