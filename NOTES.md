@@ -11,6 +11,7 @@ Who may see what:
 - An answer is seen only by its interviewer and by the instructor of that class. The same goes for its length, and for every chart and figure that's made from it. The person who was interviewed, other instructors and admins don't see it.
 - A labeler sees only the questions of the interviews that they're assigned, with the labels on them. They don't see the title, the date or who took part, and a new question's id doesn't show when it was typed.
 - Endings, rulings and comments are seen only by the interviewer and the instructor, and nothing that a labeler is sent depends on them.
+- Words that are typed as an answer never land in a question, however slow the connection.
 - A pasted question holds only the one line that was marked as that question.
 - What a paste adds is exactly what its preview showed.
 - Only a class's instructor sees its join code, its list of interviews and its figures. Its students see each other's names, and aren't told who is disabled.
@@ -57,6 +58,7 @@ Across releases:
 - It then counts only in the new class, and is judged by that one's story length. That class's instructor takes it over, with the earlier labels and rulings, and the old class keeps nothing of it. It can be moved again, or back.
 - Moving an interview to the class that it's in changes nothing, and is never refused to its interviewer. A move that's refused says why, and changes nothing.
 - An interview has at most 300 questions. A question has up to 1,000 characters and an answer up to 20,000. Neither can be blank, so a silence is typed as [silence], which is 0 words.
+- The caret goes to the next question as "Add to the transcript" is pressed, and not when the save ends, so someone who has clicked in Answer meanwhile stays there. What's typed during a save, with the Yiddish letters too, lands in the field that it was typed for or is quoted back. A pair that can't be saved stays in its fields.
 - A text with only spaces and invisible marks in it is blank. One that's already saved still loads, and has to be filled in when its pair is next corrected.
 - A title or a name can't be blank either. One that's already saved still loads, and has to be filled in when its form is next saved.
 - A word is whatever stands between spaces, long dashes (—) or runs of two or more hyphens (- or ־), and has a letter or a digit in it. So בית־מדרש, ס'איז, well-known and no...never are one word each, and no--never is two. Saved answers are counted in the same way.

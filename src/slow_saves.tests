@@ -127,6 +127,18 @@ test "when nothing is typed during a save, the caret is in the next question" {
   })
 }
 
+test "the next question is still in sight once a long answer has been added above it" {
+  play(() => {
+    class = workshop()
+    tab = first_pair(class, new_interview(class))
+    tab.resize(1_280, 1_600)
+    tab.paste("Answer", "We hid.\n".repeat(60))
+    tab.click(add)
+    field = tab.bounding_box("Question 2")
+    expect 0.0 <= field.y < 1_600.0 - field.height / 2.0
+  })
+}
+
 test "a pair that's refused for its blank answer leaves the caret in Answer" {
   blank = each(" ", "\u{200f}")  // The page refuses the first, and the server the second.
   play(() => {

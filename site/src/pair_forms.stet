@@ -4,6 +4,7 @@ import icons { Icon }
 import ../../share/pairs { Pair }
 import ../../share/words
 import ../../share/exchanges { Exchange }
+import ./busy_forms { BusyButton, is_busy }
 import ./layout { FormButtons }
 import ./speech
 import ./yiddish_keys { YiddishKeys, YiddishKeysButton }
@@ -12,15 +13,28 @@ import ../../src/transcript
 pub view NewPairForm(interview_id: Str, number: Int) {
   var draft = Draft<Pair>.blank()
 
+  // The caret moves at the press, since by the end of a slow save it may be in the next answer.
+  fn add(pair: Pair) {
+    Window.focus("question-new")
+    await Server.transcript.add(interview_id, pair)
+  }
+
+  // The new pair pushes the form down.
+  fn keep_caret_in_sight() {
+    for (id, has_focus) in Window.find(".composer textarea", "id") {
+      if has_focus { Window.scroll_into_view(id) }
+    }
+  }
+
   <form
     class="card composer"
     aria-label="Add question {number}"
     edits={edit @draft}
     key={interview_id}
     on.submit={
-      await Server.transcript.add(interview_id, form)
+      await add(form)
       form.reset()
-      Window.focus("question-new")
+      keep_caret_in_sight()
     }
   >
     <PairFields
@@ -30,7 +44,13 @@ pub view NewPairForm(interview_id: Str, number: Int) {
       draft={edit @draft}
     />
     <footer>
-      <button class="primary">"Add to the transcript"</button>
+      <BusyButton
+        class="primary"
+        field_id="question-new"
+        on.dropped_press={Window.focus("question-new")}
+      >
+        "Add to the transcript"
+      </BusyButton>
       <small class="privacy muted">
         <Icon name={icons.lock}/>"Only you and your instructor see the answers."
       </small>
@@ -73,6 +93,14 @@ view PairFields(
   edit draft: Draft<Pair>,
   has_focus: Bool = false,
 ) {
+  fn go_to_answer(enter: KeyEvent) {
+    // A busy form has to get the Enter, or the keys that it holds would follow the caret to Answer.
+    if enter.repeat or not is_busy("question-{id}") { enter.prevent_default() }
+
+    // An Enter that repeats is still down from sending the last pair.
+    if not enter.repeat { Window.focus("answer-{id}") }
+  }
+
   <div>
     <label>
       {question_label}
@@ -83,7 +111,7 @@ view PairFields(
         value={edit @draft.question}
         required
         autofocus={has_focus}
-        on.keydown.enter.prevent={Window.focus("answer-{id}")}
+        on.keydown.enter={go_to_answer(event)}
       ></textarea>
     </label>
     <YiddishKeys field_id="question-{id}" field_label={question_label}/>

@@ -1,6 +1,7 @@
 // The alef-beys on screen, for students whose keyboard lacks it or its pointed letters.
 import browser
 import icons { Icon }
+import ./busy_forms { BusyButton }
 
 const letters: List<Text> = [
   "א", "אַ", "אָ", "ב", "בֿ", "ג", "ד", "ה", "ו", "וּ", "ז", "ח", "ט", "י", "יִ", "ײַ", "כּ", "כ", "ך",
@@ -29,9 +30,15 @@ pub view YiddishKeys(field_id: Str, field_label: Str) {
   if @is_open {
     <div class="keys" role="group" aria-label="Alef-beys for {field_label}" lang="yi" dir="rtl">
       for letter in letters {
-        <button type="button" on.mousedown.prevent={} on.click={type_into(field_id, letter)}>
+        <BusyButton
+          type="button"
+          field_id={field_id}
+          on.mousedown.prevent={}
+          on.click={type_into(field_id, letter)}
+          on.dropped_press={type_into(field_id, letter)}
+        >
           {letter}
-        </button>
+        </BusyButton>
       }
     </div>
   }
