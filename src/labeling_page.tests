@@ -1,8 +1,8 @@
 // Labeling and overruling, through the page.
 import calls { Edit, Seen }
-import test_tabs { css }
+import test_tabs { BrowserTab, css }
 import server/scenarios { becomes_true, wait }
-import ../share/kinds { Labels }
+import ../share/kinds { Kind, Labels }
 import ../share/pairs { Pair }
 import ./labeling
 import ./main { play }
@@ -187,5 +187,38 @@ test "whatever the interviewer does meanwhile, a key labels only the wording tha
     labeled =
       class.bo.client.send(Server.labeling.sheet(id)).questions.filter(it => it.labels != Labels {})
     expect labeled.map(it => it.text) == now_asked.filter(it => it == asked[aimed].text)
+  })
+}
+
+fn hold(tab: BrowserTab, key: Str, repeats: Int) {
+  tab.key_down(key)
+  for _ in 0..repeats { tab.key_repeat(key) }
+  tab.key_up(key)
+}
+
+fn aimed_number(tab: BrowserTab) -> List<Text> {
+  tab.texts(css(".to-label [aria-current] .question-number"))
+}
+
+test "a labeling key that's held down labels one question, and an arrow still repeats" {
+  play(() => {
+    class = workshop()
+    (id, asked) = assigned_interview(class, said() + [pair("And then?", "Nothing.")])
+    for at, kind in [Kind.open, :leading, :follow_up, :open] {
+      class.bo.client.send(label(id, asked[at], kind))
+    }
+
+    tab = class.bo.client.open_tab("/label/{id}")
+    hold(tab, "2", 7)
+    expect labels_of(class, id).filter_map(it => it.classmate)
+      == [:yes_or_no, :leading, :follow_up, :open]
+    expect aimed_number(tab) == ["2"]
+
+    for _ in 0..2 { tab.press("2") }
+    expect labels_of(class, id).filter_map(it => it.classmate)
+      == [:yes_or_no, :yes_or_no, :yes_or_no, :open]
+    expect aimed_number(tab) == ["4"]
+    hold(tab, "up", 2)
+    expect aimed_number(tab) == ["1"]
   })
 }
