@@ -222,3 +222,62 @@ test "a labeling key that's held down labels one question, and an arrow still re
     expect aimed_number(tab) == ["1"]
   })
 }
+
+table Key | pressed: Str {
+  one     | "1"
+  two     | "2"
+  three   | "3"
+  four    | "4"
+  up      | "up"
+  down    | "down"
+  tab     | "tab"
+  enter   | "enter"
+  space   | "space"
+}
+
+type Repeats = Int where 0 <= it <= 4
+type Presses = List<(Key, Repeats)> where 1 <= it.size <= 6
+
+test "one press of any key changes at most one label, however long it's held" (
+  is_instructor: Bool,
+  presses: Presses,
+) {
+  set_time_limit(2m)
+  play(() => {
+    class = workshop()
+    (id, asked) = assigned_interview(class, said() + said())
+    for at in 2..asked.size { class.bo.client.send(label(id, asked[at], Kind.all[at % 4])) }
+    tab = if is_instructor {
+      class.rivke.client.open_tab("/interviews/{id}")
+    } else {
+      class.bo.client.open_tab("/label/{id}")
+    }
+
+    tab.focus(if is_instructor { "Label of question 1" } else { "Question 1: Open" })
+    for (key, repeats) in presses {
+      was = labels_of(class, id)
+      hold(tab, key.pressed, repeats)
+      now = labels_of(class, id)
+      expect List.filled_by(was.size, at => now[at] != was[at]).count(it => it) <= 1
+    }
+  })
+}
+
+test "a held key that's stopped by a change doesn't go on to label a question" {
+  is_removed = each(true, false)
+  play(() => {
+    class = workshop()
+    (id, asked) = assigned_interview(class, said())
+    tab = class.bo.client.open_tab("/label/{id}")
+    if is_removed {
+      class.ann.client.send(Server.transcript.remove(id, asked[0].id, Seen.of(said()[0])))
+    } else {
+      rewording = Edit.of(said()[0], pair("Was it good?", "Herring and rye."))
+      _ = class.ann.client.send(Server.transcript.correct(id, asked[0].id, rewording))
+    }
+
+    expect becomes_true(15s, () => not tab.is_visible("What was it like?"))
+    hold(tab, "2", 1)
+    expect labels_of(class, id).all(it => it == Labels {})
+  })
+}
