@@ -28,6 +28,7 @@ Who may do what:
 - A labeler is always a student of the same class, and never the interviewer.
 - A disabled account is never made a labeler, by hand or by sharing out.
 - Only the assigned labeler labels a question, and only the class's instructor overrules a label.
+- One press of a key changes at most one label, however long it's held. The arrow keys repeat.
 - The instructor's label wins, and the classmate's is kept beside it.
 - A label never outlives the wording that it was given for.
 - A question that loses the instructor's label by rewording stays marked until the instructor labels it again.

@@ -72,7 +72,13 @@ view LabelingScreen(id: Text) at "/label/{id}" in Shell {
 
   <div
     class="labeling"
-    on.keydown={if @listener.press(event, commands) is some(shortcut) { run(shortcut) }}
+    on.keydown={
+      shortcut = @listener.press(event, commands) else return
+
+      // A label's key moves on to the next question, so each repeat would label another.
+      if event.repeat and shortcut is :choose(_) { return }
+      run(shortcut)
+    }
   >
     <title>"Label the questions"</title>
     <header>
