@@ -254,3 +254,19 @@ test "what can't be seen doesn't decide whether a paste is accepted" (lines: Lin
   expect problem_with(lines.map(it => "{unseen}{typed_as(it)}{unseen}").join("\n"))
     == problem_with(lines.map(it => "{typed_as(it)}").join("\n"))
 }
+
+// ## Numbers in a mark
+
+const not_numbering =
+  "has a number in its mark that isn't from 1 to 300. If it was spoken, start a new line after it."
+
+test "a year that stands before a mark gets the paste refused, and numbering is dropped" {
+  born = "Q: When were you born?\nA: In the winter of\n"
+  expect problem_with("{born}{each(1932, 301)}. Q: Where?\nA: In Vilne.")
+    == "Line 3 {not_numbering}"
+  expect read("{born}1932.\nQ: Where?\nA: In Vilne.").map(it => words.count(it.answer)) == [5, 2]
+  expect read("Q1: When?\nA1: Then.\n300. Q: Where?\nA: In Vilne.") == [
+    Pair { question: "When?", answer: "Then." },
+    Pair { question: "Where?", answer: "In Vilne." },
+  ]
+}
