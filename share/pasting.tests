@@ -270,3 +270,53 @@ test "a year that stands before a mark gets the paste refused, and numbering is 
     Pair { question: "Where?", answer: "In Vilne." },
   ]
 }
+
+// Only the first three write a whole number.
+type Numeral = digits | padded | arabic_digits | thousands | decimal | range | and_a_half
+
+fn Numeral.is_whole(self) -> Bool { self is :digits | :padded | :arabic_digits }
+
+fn Numeral.of(self, number: Int) -> Text {
+  match self {
+    :digits => "{number}"
+    :padded => number.zero_pad(4)
+    :arabic_digits => "{number}".bytes.map(it => "{Char(0x660 + Int(it - '0'))}").join("")
+    :thousands => "{number},200"
+    :decimal => "{number}.05"
+    :range => "{number}–12"
+    :and_a_half => "{number}½"
+  }
+}
+
+// Each is a mark, with W for its word and N for its number.
+table Numbered   | pattern: Str {
+  before         | "N. W:"
+  in_parenthesis | "N) W:"
+  after          | "W N:"
+  attached       | "WN:"
+  second         | "7. W #N:"
+  beside_note    | "N W [sighs]:"
+  bracketed      | "[W N]:"
+}
+
+test "a number in a mark is dropped if it's from 1 to 300, and any other gets the paste refused" (
+  drawn: Size,
+  numeral: Numeral,
+  numbered: Numbered,
+  word: Word,
+) {
+  number = each(drawn, 0, 1, 300, 301)
+  pattern = numbered.pattern.replace("N", numeral.of(number))
+  (asks, answers) = spellings(word)
+  (text, line_number) = each(
+    ("Q: When?\nA: In\n{pattern.replace("W", asks)} Where?\nA: Here.", 3),
+    ("Q: When?\nA: In\nQ: Where?\n{pattern.replace("W", answers)} Here.", 4),
+  )
+
+  if numeral.is_whole() and 1 <= number <= 300 {
+    expect read(text).map(it => "{spoken(it.question)} {spoken(it.answer)}")
+      == ["When? In", "Where? Here."]
+  } else {
+    expect problem_with(text) == "Line {line_number} {not_numbering}"
+  }
+}
