@@ -86,4 +86,5 @@ Across releases:
 - A paste is previewed as its pairs, numbered as they will be, with each answer's word count. One that's refused shows its problem and no pairs.
 - A pasted transcript is added whole or not at all. It's refused if either mark stands inside a question, as in `Q: Where? A: In Vilne.`, or if both stand inside an answer. In mid-sentence, the words answer, question and פֿראַגע aren't marks.
 - A pasted question takes one line, and a second gets the paste refused, since it can't be told from an answer whose mark wasn't understood. An answer may take any number.
+- Outside its notes, each number in a pasted mark has to be a whole number from 1 to 300, which is numbering and is dropped. Digits that are joined by punctuation, as in 1,200 or 12.05, are one number, so they get the paste refused.
 - One note may stand in a pasted mark, as in `A [sighs]:`, `A (sighs):` or `A [0:09]:`. It's kept, in square brackets, at the start of what was said.

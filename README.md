@@ -16,6 +16,7 @@ That serves it at http://127.0.0.1:8081, and needs Node 22.15 or later. Sign in 
 - An ending is found by counting words, which can't tell a quick "What year?" from an interruption. It's up to the instructor to rule on those.
 - Any change to a ruling's two pairs makes it lapse, even a fixed typo. So a student can stop a ruling from counting, though its comment stays and the class's table shows the lapse. Removing the question leaves no trace.
 - A paste can't tell a mark that it doesn't know from speech. `Q: Where? Cy: In Vilne.` is one question, which the labeler will read, and lines marked `Q.` and `A.` after an answer are part of it. The preview shows both, and it's up to the student to notice.
+- A paste can't tell a spoken number from numbering. A number from 1 to 300 in a mark, outside a note, is dropped, so an answer that wraps onto the line `12. Q: Where?` loses its 12. Any other, as in `1932. Q: Where?`, gets the paste refused, with its line named.
 - A paste may be up to 2 MB, and may bring its interview up to 300 questions.
 - A labeler who is assigned early can watch the questions arrive, and guess which answers were long.
 - A labeler sees a moved interview's new class, and may guess whose it is from who is in both.

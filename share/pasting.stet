@@ -3,7 +3,7 @@
 // A question doesn't, since an answer whose mark wasn't understood would then become part of it,
 // and the labeler would read it.
 import unicode
-import ./pairs { AnswerText, is_blank, Pair, QuestionText }
+import ./pairs { AnswerText, is_blank, max_questions, Pair, QuestionText }
 import ./words { without_notes }
 
 // What's wrong, for the person who pasted it.
@@ -12,10 +12,13 @@ pub data Problem { message: Text }
 type Speaker = interviewer | narrator
 
 // A line that begins with a speaker's mark, and what follows the mark.
-data Marked { speaker: Speaker, said: Text }
+data Marked { speaker: Speaker, said: Text, has_stray_number: Bool }
 
 // What one speaker said before the other took over.
 data Turn { speaker: Speaker, line_number: Int, text: Text }
+
+const stray_number = "has a number in its mark that isn't from 1 to {max_questions}. "
+  + "If it was spoken, start a new line after it"
 
 pub fn read(text: Str) -> List<Pair> {
   // Each question is the text of a single line that was marked as a question, and no more.
@@ -78,6 +81,7 @@ fn read_turns(lines: [Str]) -> List<Turn> {
     }
 
     if mark_of(line) is some(marked) {
+      if marked.has_stray_number { fail problem_at(index + 1, stray_number) }
       turns.push(Turn { speaker: marked.speaker, line_number: index + 1, text: marked.said })
     } else if turns.last()?.speaker == :narrator {
       turns[turns.size - 1].text.add("\n{line}")
@@ -102,7 +106,7 @@ fn trimmed(text: Str) -> Str {
 // A transcriber's note may stand in a mark, as in "A [sighs]:". It's kept with what was said.
 fn mark_of(line: Str) -> Marked? {
   if cut_at_mark(line) is some((prefix, said)) and speaker_for(prefix) is some(speaker) {
-    return Marked { speaker, said }
+    return Marked { speaker, said, has_stray_number: has_stray_number(prefix) }
   }
 
   mark_with_note(line, "[", "]") else return mark_with_note(line, "(", ")")
@@ -113,7 +117,11 @@ fn mark_with_note(line: Str, opening: Str, closing: Str) -> Marked? {
   (note, some(closed)) = opened.cut_text(closing) else return none
   (after, said) = try cut_at_mark(closed)
   speaker = try speaker_for(before + after)
-  Marked { speaker, said: "[{note}] {unicode.trim(said)}" }
+  Marked {
+    speaker,
+    said: "[{note}] {unicode.trim(said)}",
+    has_stray_number: has_stray_number("{before} {after}"),
+  }
 }
 
 // Cuts a text at its first colon, unless that one is in a time.
@@ -127,6 +135,27 @@ fn is_in_time(text: Str, at: Int) -> Bool {
   (_, hours) = unicode.split_suffix_where(text[..at], unicode.is_digit)
   (minutes, _) = unicode.split_prefix_where(text[at + 1..], unicode.is_digit)
   not hours.is_empty() and minutes.size == 2
+}
+
+// A mark's numbering is dropped, so a number that can't be a question's may have been spoken.
+// Digits that are joined by punctuation, as in 1,200, are one number.
+fn has_stray_number(mark: Str) -> Bool {
+  plain = unicode.nfkd(mark)  // This spells ² and ½ with digits.
+  unicode.split_where(plain, c => unicode.is_letter(c) or c.is_space()).any(part => {
+    number = unicode.trim_where(part, c => not unicode.is_digit(c))
+    not number.is_empty() and not is_numbering(number)
+  })
+}
+
+fn is_numbering(number: Str) -> Bool {
+  var value = 0
+  for c in number.chars {
+    digit = unicode.digit_value(c) else return false
+    value = value * 10 + digit
+    if value > max_questions { return false }
+  }
+
+  value >= 1
 }
 
 fn speaker_for(prefix: Str) -> Speaker? {
