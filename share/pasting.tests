@@ -320,3 +320,18 @@ test "a number in a mark is dropped if it's from 1 to 300, and any other gets th
     expect problem_with(text) == "Line {line_number} {not_numbering}"
   }
 }
+
+// ## Notes in a mark
+
+test "a mark's notes are kept at the start of the answer, and aren't counted" {
+  (line, saved) = each(
+    ("[00:01:25] A (sighs): So.", "[00:01:25] [sighs] So."),
+    ("A [?]: Me.", "[?] Me."),
+    ("A [12.05]: So.", "[12.05] So."),
+    ("A [0:9]: So.", "[0:9] So."),
+    ("A [0:09]: So.", "[0:09] So."),
+    ("A [speaks Polish [unclear]]: Yes.", "[speaks Polish [unclear]] Yes."),
+  )
+  expect read("Q: Who?\n{line}").map(it => Text(it.answer)) == [saved]
+  expect words.count(saved) == 1
+}
