@@ -335,3 +335,55 @@ test "a mark's notes are kept at the start of the answer, and aren't counted" {
   expect read("Q: Who?\n{line}").map(it => Text(it.answer)) == [saved]
   expect words.count(saved) == 1
 }
+
+// What a note may have in it. A colon may follow anything, so that it looks like the end of a mark.
+table Remark | text: Str {
+  word       | "sighs"
+  yiddish    | "לאַכט"
+  query      | "?"
+  number     | "7"
+  year       | "1932"
+  time       | "00:01:25"
+  short_time | "0:9"
+  decimal    | "12.05"
+  colon      | "tape:"
+  nested     | "[unclear]"
+  aside      | "(?)"
+}
+
+data Note { remarks: List<Remark>, is_round: Bool } where 1 <= remarks.size <= 3
+type Notes = List<Note> where it.size <= 2
+
+fn Note.text(self) -> Text { @remarks.map(it => it.text).join(" ") }
+
+fn Note.typed(self) -> Text {
+  if @is_round { "({@text()})" } else { "[{@text()}]" }
+}
+
+data NotedMark { before: Notes, word: Word, is_bracketed: Bool, is_numbered: Bool, after: Notes }
+
+fn NotedMark.around(self, word: Str) -> Text {
+  numbered = if @is_numbered { "{word} 3" } else { "{word}" }
+  speaker = if @is_bracketed { "[{numbered}]" } else { numbered }
+  "{(@before.map(it => it.typed()) + [speaker] + @after.map(it => it.typed())).join(" ")}: "
+}
+
+fn NotedMark.asks(self) -> Text { @around(spellings(@word).0) }
+fn NotedMark.answers(self) -> Text { @around(spellings(@word).1) }
+fn NotedMark.kept(self) -> Text { (@before + @after).map(it => "[{it.text()}] ").join("") }
+
+test "every note in a mark is kept whole and in order, in square brackets, before what was said" (
+  asked: NotedMark,
+  answered: NotedMark,
+  story: Story,
+) {
+  found = read("{asked.asks()}Where?\n{answered.answers()}{story.text}")
+  expect found.map(it => (Text(it.question), Text(it.answer)))
+    == [("{asked.kept()}Where?", "{answered.kept()}{story.text}")]
+  expect words.count(found[0].answer) == words.count(story.text)
+}
+
+test "an answer's mark is noticed inside a question, whatever notes it has" (mark: NotedMark) {
+  expect problem_with("Q: Where? {mark.answers()}In Vilne.\nA: In 1938.")
+    == "Line 1 seems to have an answer in its question."
+}
