@@ -387,3 +387,17 @@ test "an answer's mark is noticed inside a question, whatever notes it has" (mar
   expect problem_with("Q: Where? {mark.answers()}In Vilne.\nA: In 1938.")
     == "Line 1 seems to have an answer in its question."
 }
+
+// ## Marks in a note
+
+test "a note that begins like a mark starts no question or answer" {
+  expect problem_with("Q: Where?\n[A: no answer, she is crying]").starts_with("Line 2 should begin")
+
+  found = read("Q: Where?\nA: In Vilne.\n[A: she is crying]")
+  expect found == [Pair { question: "Where?", answer: "In Vilne.\n[A: she is crying]" }]
+  expect words.count(found[0].answer) == 2
+
+  expect problem_with("Q: Where?\nA: In Vilne.\n[Q: inaudible]\nA: Yes.")
+    == "Line 4 has an answer with no question."
+  expect read("[Q]: Where?\n[A]: Yes.") == [Pair { question: "Where?", answer: "Yes." }]
+}
