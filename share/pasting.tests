@@ -401,3 +401,95 @@ test "a note that begins like a mark starts no question or answer" {
     == "Line 4 has an answer with no question."
   expect read("[Q]: Where?\n[A]: Yes.") == [Pair { question: "Where?", answer: "Yes." }]
 }
+
+// A note in square brackets with a mark in it. It may be wrapped before the mark or after it.
+data Aside { opening: Opening, mark: Mark, is_question: Bool, is_wrapped: Bool }
+type Asides = List<Aside> where it.size <= 3
+
+table Opening | text: Str {
+  at_once     | "["
+  numbered    | "3. ["
+  timed       | "[0:05] ["
+  nested      | "[[?] "
+  line_before | "[on the tape\n"
+}
+
+fn Aside.text(self) -> Text {
+  mark = if @is_question { @mark.asks() } else { @mark.answers() }
+  "{@opening.text}{mark}she is{if @is_wrapped { "\n" } else { " " }}crying]"
+}
+
+test "a line that's a note goes on with the answer above it, whatever mark is in the note" (
+  turns: List<(Mark, Mark, Asides)>,
+) {
+  answers = turns.map(turn => "In Vilne.{turn.2.map(it => "\n{it.text()}").join("")}")
+  typed = List.filled_by(turns.size, at => {
+    "{turns[at].0.asks()}Where?\n{turns[at].1.answers()}{answers[at]}\n"
+  })
+
+  found = read(typed.join(""))
+  expect found.size == turns.size
+  for at, pair in found {
+    expect spoken(pair.question) == "Where?" and pair.answer.ends_with(answers[at])
+    expect words.count(pair.answer) == 2 + turns[at].2.count(it => it.opening is :numbered)
+  }
+}
+
+test "a line that's a note is never taken for a question or its answer" (aside: Aside) {
+  expect problem_with("{aside.text()}\nA: Yes.").starts_with("Line 1 should begin")
+  expect problem_with("Q: Where?\n{aside.text()}").starts_with("Line 2 should begin")
+  expect problem_with("Q:\n{aside.text()}\nA: Yes.") != "none"
+}
+
+// ## Nothing is lost
+
+// These are put together in any order, so that brackets are often unpaired, crossed or wrapped.
+table Scrap    | text: Str {
+  word         | "so"
+  year         | "1932"
+  numbering    | "7"
+  query        | "?"
+  colon        | ":"
+  line_break   | "\n"
+  open_square  | "["
+  close_square | "]"
+  open_round   | "("
+  close_round  | ")"
+  note         | "[ 12 ]"
+}
+
+type Scraps = List<Scrap> where it.size <= 3
+data Scrawl { before: Scraps, after: Scraps, said: Scraps }
+type Scrawls = List<(Scrawl, Scrawl)> where 1 <= it.size <= 2
+
+fn Scrawl.around(self, speaker: Str) -> Text {
+  parts = [@before, @after, @said].map(scraps => scraps.map(it => it.text).join(" "))
+  "{parts[0]} {speaker} {parts[1]} : so {parts[2]}\n"
+}
+
+// Each word, year and closed note among these tokens. A speaker in brackets may be just a mark.
+fn worth_keeping(tokens: [Str]) -> List<Text> {
+  var found = List<Text>(), opened = List<Int>()
+  for at, token in tokens {
+    if token is "so" | "1932" { found.push(token) }
+    if token == "[" { opened.push(at) }
+    if token == "]" and opened.pop() is some(start) {
+      note = tokens[start + 1..at]
+      if note.has(":") or not note.any(it => it is "Q" | "A") { found.push("[{note.join("")}]") }
+    }
+  }
+
+  found
+}
+
+test "a paste that's accepted loses no word, no number but its numbering, and no note" (
+  turns: Scrawls,
+) {
+  typed = turns.map(((asked, answered)) => asked.around("Q") + answered.around("A")).join("")
+  found = read(typed) catch _ { return }
+  saved = unicode.words(found.map(it => "{it.question} {it.answer}").join(" ")).join("")
+  kept = worth_keeping(unicode.words(typed))
+  for part in kept {
+    expect saved.split_text(part).list().size > kept.count(it => it == part)
+  }
+}
