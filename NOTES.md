@@ -13,6 +13,7 @@ Who may see what:
 - Endings, rulings and comments are seen only by the interviewer and the instructor, and nothing that a labeler is sent depends on them.
 - Words that are typed as an answer never land in a question, however slow the connection.
 - A pasted question holds only the one line that was marked as that question.
+- A paste that's accepted loses no word, number or note, apart from its marks and their numbering.
 - What a paste adds is exactly what its preview showed.
 - Only a class's instructor sees its join code, its list of interviews and its figures. Its students see each other's names, and aren't told who is disabled.
 
@@ -87,4 +88,4 @@ Across releases:
 - A pasted transcript is added whole or not at all. It's refused if either mark stands inside a question, as in `Q: Where? A: In Vilne.`, or if both stand inside an answer. In mid-sentence, the words answer, question and פֿראַגע aren't marks.
 - A pasted question takes one line, and a second gets the paste refused, since it can't be told from an answer whose mark wasn't understood. An answer may take any number.
 - Outside its notes, each number in a pasted mark has to be a whole number from 1 to 300, which is numbering and is dropped. Digits that are joined by punctuation, as in 1,200 or 12.05, are one number, so they get the paste refused.
-- One note may stand in a pasted mark, as in `A [sighs]:`, `A (sighs):` or `A [0:09]:`. It's kept, in square brackets, at the start of what was said.
+- Any number of notes may stand in a pasted mark, in square or round brackets, as in `[00:01:25] A (sighs):` or `A [?]:`. Each is kept whole and in order, in square brackets, at the start of what was said, even one that's only a number, as in `(1) Q:`. A question whose mark has a note has to be on that mark's line.

@@ -3,6 +3,7 @@
 // A question doesn't, since an answer whose mark wasn't understood would then become part of it,
 // and the labeler would read it.
 import unicode
+import ./brackets { Piece, pieces_of }
 import ./pairs { AnswerText, is_blank, max_questions, Pair, QuestionText }
 import ./words { without_notes }
 
@@ -103,31 +104,59 @@ fn trimmed(text: Str) -> Str {
   if is_blank(text) { "" } else { unicode.trim(text) }
 }
 
-// A transcriber's note may stand in a mark, as in "A [sighs]:". It's kept with what was said.
+// Round brackets make a note in a mark, but they don't hide one, so "(A: So.)" is an answer.
 fn mark_of(line: Str) -> Marked? {
-  if cut_at_mark(line) is some((prefix, said)) and speaker_for(prefix) is some(speaker) {
-    return Marked { speaker, said, has_stray_number: has_stray_number(prefix) }
-  }
-
-  mark_with_note(line, "[", "]") else return mark_with_note(line, "(", ")")
+  if read_mark(line) is some(marked) { return marked }
+  (before, some(after)) = line.cut('(') else return none
+  if letters_of(before).is_empty() { read_mark("{before} {after}") } else { none }
 }
 
-fn mark_with_note(line: Str, opening: Str, closing: Str) -> Marked? {
-  (before, some(opened)) = line.cut_text(opening) else return none
-  (note, some(closed)) = opened.cut_text(closing) else return none
-  (after, said) = try cut_at_mark(closed)
-  speaker = try speaker_for(before + after)
+// A transcriber's notes may stand in a mark, as in "A [sighs]:". They're kept with what was said.
+fn read_mark(line: Str) -> Marked? {
+  (mark, said) = try cut_at_mark(line)
+  pieces = with_speaker_bared(pieces_of(mark))
+  speaker = try speaker_among(pieces)
+  notes = pieces.filter(it => it.is_note).map(it => "[{it.inside()}] ").join("")
   Marked {
     speaker,
-    said: "[{note}] {unicode.trim(said)}",
-    has_stray_number: has_stray_number("{before} {after}"),
+    said: if notes.is_empty() { said } else { notes + unicode.trim(said) },
+    has_stray_number: has_stray_number(outside_notes(pieces)),
   }
 }
 
-// Cuts a text at its first colon, unless that one is in a time.
-fn cut_at_mark(text: Str) -> (Str, Str)? {
-  at = try text.find(':')
-  if is_in_time(text, at) { none } else { (text[..at], text[at + 1..]) }
+// Cuts a line at its first colon that isn't in a note, unless that one is in a time.
+fn cut_at_mark(line: Str) -> (Str, Str)? {
+  var start = 0
+  for piece in pieces_of(line) {
+    if not piece.is_note and piece.text.find(':') is some(offset) {
+      at = start + offset
+      return if is_in_time(line, at) { none } else { (line[..at], line[at + 1..]) }
+    }
+
+    start += piece.text.size
+  }
+
+  none
+}
+
+// The speaker may be in brackets too, as in "[Q]:", and those don't make a note.
+fn with_speaker_bared(mark: [Piece]) -> List<Piece> {
+  if not letters_of(outside_notes(mark)).is_empty() { return mark }
+  at = mark.find_last_where(is_bracketed_speaker) else return mark
+  mark[..at] + pieces_of(mark[at].inside()) + mark[at + 1..]
+}
+
+fn is_bracketed_speaker(piece: Piece) -> Bool {
+  piece.is_note and speaker_among(pieces_of(piece.inside())) is not none
+}
+
+fn speaker_among(pieces: [Piece]) -> Speaker? {
+  bare = outside_notes(pieces)
+  if bare.has(':') { none } else { speaker_for(bare) }
+}
+
+fn outside_notes(pieces: [Piece]) -> Text {
+  pieces.filter(it => not it.is_note).map(it => it.text).join(" ")
 }
 
 // Whether the colon at `at` is that of a time, such as 0:05.
@@ -179,7 +208,9 @@ fn letters_of(text: Str) -> Text {
 // Lines are often run together when they're copied, as in "Where? A: In Vilne." This returns whose
 // marks stand anywhere in a text. A mark may be inside a note, or have a note inside it.
 fn marks_in(text: Str) -> List<Speaker> {
-  spoken = without_notes(text.replace("(", "[").replace(")", "]"))
+  bared = pieces_of(text)
+    .map(it => if is_bracketed_speaker(it) { " {it.inside()} " } else { "{it.text}" })
+  spoken = without_notes(bared.join("").replace("(", "[").replace(")", "]"))
   marks_at_colons(text) + marks_at_colons(spoken)
 }
 

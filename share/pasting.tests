@@ -73,7 +73,7 @@ table Style | asks: Str       | answers: Str  | is_understood: Bool {
   above     | "Q:\n"          | "A:\n\n"      | true
   named     | "Ann: "         | "Cy: "        | false
   dotted    | "Q. "           | "A. "         | false
-  twice     | "Q [a] [b]: "   | "A [a] [b]: " | false
+  twice     | "Q [a] [b]: "   | "A [a] [b]: " | true
   unmarked  | ""              | ""            | false
 }
 
@@ -199,7 +199,7 @@ test "a question and its answer aren't counted as part of the answer before them
   rest = each(
     " Q: When? A: In 1938.",
     "\u{2028}Q: When?\u{2028}A: In 1938.",
-    "\n[0:05] Q [laughs]: When?\n[0:09] A [sighs]: In 1938.",
+    "\n0:05 Q [laughs]: When?\n0:09 A [sighs]: In 1938.",
   )
   expect problem_with("Q: Where?\nA: In Vilne.{rest}")
     == "Line 2 seems to have another question in its answer."
@@ -334,6 +334,16 @@ test "a mark's notes are kept at the start of the answer, and aren't counted" {
   )
   expect read("Q: Who?\n{line}").map(it => Text(it.answer)) == [saved]
   expect words.count(saved) == 1
+}
+
+test "a mark with a time and a note begins a new pair" {
+  expect read("Q: Where?\nA: Here.\n[0:05] Q [laughs]: When?\n[0:09] A [sighs]: In 1938.")[1]
+    == Pair { question: "[0:05] [laughs] When?", answer: "[0:09] [sighs] In 1938." }
+}
+
+test "round brackets, or a square one that's never closed, don't hide a mark" {
+  (line, saved) = each(("(A: So.)", "So.)"), ("[A: So.", "So."), ("1) A: So (yes).", "So (yes)."))
+  expect read("Q: Who?\n{line}").map(it => Text(it.answer)) == [saved]
 }
 
 // What a note may have in it. A colon may follow anything, so that it looks like the end of a mark.
