@@ -89,3 +89,5 @@ Across releases:
 - A pasted question takes one line, and a second gets the paste refused, since it can't be told from an answer whose mark wasn't understood. An answer may take any number.
 - Outside its notes, each number in a pasted mark has to be a whole number from 1 to 300, which is numbering and is dropped. Digits that are joined by punctuation, as in 1,200 or 12.05, are one number, so they get the paste refused.
 - Any number of notes may stand in a pasted mark, in square or round brackets, as in `[00:01:25] A (sighs):` or `A [?]:`. Each is kept whole and in order, in square brackets, at the start of what was said, even one that's only a number, as in `(1) Q:`. A question whose mark has a note has to be on that mark's line.
+- A mark that's inside square brackets, colon and all, is part of that note, even if the note is wrapped over several lines. It starts no question or answer, so its line is like any other with no mark, and so is a line that begins inside a wrapped note. `[Q]:` is still a mark, and a bracket that's never closed hides nothing.
+- In a question, a mark in a note still gets the paste refused. In an answer it doesn't, unless one wrapped note has both marks, since two stray brackets would then swallow whole pairs.

@@ -39,3 +39,26 @@ fn outer_notes(text: Str) -> List<(Int, Int)> {
 
   notes
 }
+
+// A note in square brackets may be wrapped over several lines. This gives the part of each line
+// that comes before any such note, which is empty if the line begins inside one.
+pub fn before_wrapped_notes(lines: [Str]) -> List<Str> {
+  var opened = List<(Int, Int)>(), wrapped = List<(Int, Int)?>.filled(lines.size, none)
+  for index, line in lines {
+    for at, byte in line.bytes {
+      if byte == '[' { opened.push((index, at)) }
+      if byte == ']' and opened.pop() is some((first_line, start)) and first_line < index {
+        wrapped[first_line] = (start, index)
+      }
+    }
+  }
+
+  var parts = List<Str>(), inside_until = -1
+  for index, line in lines {
+    (start, last_line) = wrapped[index] else (line.size, -1)
+    parts.push(if index <= inside_until { "" } else { line[..start] })
+    inside_until = max(inside_until, last_line)
+  }
+
+  parts
+}

@@ -3,7 +3,7 @@
 // A question doesn't, since an answer whose mark wasn't understood would then become part of it,
 // and the labeler would read it.
 import unicode
-import ./brackets { Piece, pieces_of }
+import ./brackets { before_wrapped_notes, Piece, pieces_of }
 import ./pairs { AnswerText, is_blank, max_questions, Pair, QuestionText }
 import ./words { without_notes }
 
@@ -66,6 +66,7 @@ fn read_turns(lines: [Str]) -> List<Turn> {
     }
   }
 
+  openings = before_wrapped_notes(lines)
   var turns = List<Turn>()
   for index, line in lines {
     // Each question so far came from one line. Only an answer's text is ever added to.
@@ -81,7 +82,9 @@ fn read_turns(lines: [Str]) -> List<Turn> {
       awaits_question(lines, last.line_number - 1, index)
     }
 
-    if mark_of(line) is some(marked) {
+    // A mark that's inside a wrapped note isn't one, though its line alone doesn't show that.
+    mark = mark_of(line)
+    if mark is some(marked) and mark_of(openings[index]) is not none {
       if marked.has_stray_number { fail problem_at(index + 1, stray_number) }
       turns.push(Turn { speaker: marked.speaker, line_number: index + 1, text: marked.said })
     } else if turns.last()?.speaker == :narrator {
@@ -90,7 +93,7 @@ fn read_turns(lines: [Str]) -> List<Turn> {
       continue
     } else if turns.is_empty() {
       fail problem_at(index + 1, "should begin with Q: or פֿ:")
-    } else if is_blank(turns[turns.size - 1].text) {
+    } else if is_blank(turns[turns.size - 1].text) and mark is none {
       turns[turns.size - 1].text = line
     } else {
       fail problem_at(index + 1, "should begin with A: or ע:, or be joined to its question's line")
@@ -208,6 +211,7 @@ fn letters_of(text: Str) -> Text {
 // Lines are often run together when they're copied, as in "Where? A: In Vilne." This returns whose
 // marks stand anywhere in a text. A mark may be inside a note, or have a note inside it.
 fn marks_in(text: Str) -> List<Speaker> {
+  if not text.has(':') { return [] }
   bared = pieces_of(text)
     .map(it => if is_bracketed_speaker(it) { " {it.inside()} " } else { "{it.text}" })
   spoken = without_notes(bared.join("").replace("(", "[").replace(")", "]"))
@@ -237,6 +241,29 @@ fn mark_at_end(text: Str) -> Speaker? {
 
 fn is_in_word(c: Char) -> Bool { unicode.is_letter(c) or unicode.mark_category(c) is not none }
 
+// The labeler reads a question's notes too, so a mark in one of those counts.
+fn has_mark_in(question: Str) -> Bool {
+  notes = pieces_of(question).filter(it => it.is_note)
+  not marks_in(question).is_empty() or notes.any(it => not marks_in(it.inside()).is_empty())
+}
+
+// A mark that's in square brackets, colon and all, is part of that note. But a wrapped note with
+// both marks is likelier to be two stray brackets, which would swallow the pairs between them.
+fn has_pair_in(answer: Str) -> Bool {
+  counted = pieces_of(answer).filter(piece => {
+    hides_marks = piece.is_note and piece.text.starts_with("[") and piece.text.has(':')
+    not hides_marks or (piece.text.has('\n') and has_both_marks(piece.text))
+  })
+
+  has_both_marks(counted.map(it => it.text).join(""))
+}
+
+// It takes both, since a narrator may well say something that looks like one.
+fn has_both_marks(text: Str) -> Bool {
+  marks = marks_in(text)
+  marks.has(:interviewer) and marks.has(:narrator)
+}
+
 // Word processors have line breaks of their own, which `lines` doesn't split at.
 fn has_line_break(text: Str) -> Bool {
   ["\r", "\u{b}", "\u{c}", "\u{85}", "\u{2028}", "\u{2029}"].any(it => text.contains(it))
@@ -253,7 +280,7 @@ fn pair_of(asked: Turn, next: Turn?) -> Pair {
 
   question = QuestionText.of(trimmed(asked.text))
     else fail problem_at(asked.line_number, "needs a question of up to 1,000 characters")
-  if not marks_in(question).is_empty() or has_line_break(question) {
+  if has_mark_in(question) or has_line_break(question) {
     fail problem_at(asked.line_number, "seems to have an answer in its question")
   }
 
@@ -262,9 +289,7 @@ fn pair_of(asked: Turn, next: Turn?) -> Pair {
     "needs an answer of up to 20,000 characters, or [silence]",
   )
 
-  // It takes both marks, since a narrator may well say something that looks like one.
-  marks = marks_in(answer)
-  if marks.has(:interviewer) and marks.has(:narrator) {
+  if has_pair_in(answer) {
     fail problem_at(answered.line_number, "seems to have another question in its answer")
   }
 

@@ -451,6 +451,12 @@ test "a line that's a note is never taken for a question or its answer" (aside: 
   expect problem_with("Q:\n{aside.text()}\nA: Yes.") != "none"
 }
 
+test "stray brackets don't swallow the pairs after them" {
+  expect read("Q: Where?\nA: In [Vilne.\nQ: When?\nA: In 1938 [laughs].").size == 2
+  expect problem_with("Q: Where?\nA: In [Vilne.\nQ: When?\nA: In 1938].")
+    == "Line 2 seems to have another question in its answer."
+}
+
 // ## Nothing is lost
 
 // These are put together in any order, so that brackets are often unpaired, crossed or wrapped.
