@@ -4,7 +4,9 @@
 // A note with its square or round brackets, or else what stands between notes.
 pub data Piece { text: Str, is_note: Bool }
 
-pub fn Piece.inside(self) -> Str { if @is_note { @text[1..@text.size - 1] } else { @text } }
+pub fn Piece.inside(self) -> Str {
+  if @is_note { @text[1..@text.size - 1] } else { @text }
+}
 
 // The pieces make up the whole text. A note inside another stays part of that one.
 pub fn pieces_of(text: Str) -> List<Piece> {
@@ -24,8 +26,14 @@ fn outer_notes(text: Str) -> List<(Int, Int)> {
   var notes = List<(Int, Int)>(), squares = List<Int>(), rounds = List<Int>()
   for at, byte in text.bytes {
     opened = match byte {
-      '[' => { squares.push(at); continue }
-      '(' => { rounds.push(at); continue }
+      '[' => {
+        squares.push(at)
+        continue
+      }
+      '(' => {
+        rounds.push(at)
+        continue
+      }
       ']' => squares.pop()
       ')' if rounds.last() is some(round) and round > (squares.last() else -1) => rounds.pop()
       else => continue

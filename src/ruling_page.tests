@@ -4,6 +4,7 @@ import test_tabs { BrowserTab, css }
 import server/scenarios { kill, start, wait }
 import ./endings { endings, tallies }
 import ./main { play }
+import ./moving { move_to, Year, year }
 import ./transcript
 import ./workshop {
   fix_typo, kitchen, labeled_interview, rule, set_story_length, typed_in, workshop, Workshop,
@@ -235,5 +236,38 @@ test "a labeler's open screen is sent nothing when a ruling is made or lapses" {
     _ = class.ann.client.send(fix_typo(id, typed[0]))
     wait(2s)
     expect tab.received_text() == received
+  })
+}
+
+test "the form says who will read a comment if the interview is moved, and just they do" {
+  play(() => {
+    Year { spring, fall, id, .. } = year()
+    desk = begin_ruling(spring, id)
+    expect desk.texts(css(".ruling-form label + small")) == [
+      "Up to 500 characters. The interviewer sees it, and the labeler doesn't. "
+        + "If the interview is moved to another class, the comment goes with it to that class's instructor.",
+    ]
+    desk.type(comment_field, "Let her finish")
+    desk.click("Save")
+
+    move_to(fall, id)
+    readers = [spring.ann, spring.bo, spring.cy, spring.rivke, fall.rivke].filter(person => {
+      tab = person.client.open_tab("/")
+      for screen in ["interviews", "label"] { tab.visit("/{screen}/{id}") }
+      tab.received_text().contains("Let her finish")
+    })
+
+    expect readers.map(it => it.id) == [spring.ann.id, fall.rivke.id]
+    expect fall.rivke.client.open_tab("/interviews/{id}").has_text(css(".ruling"), "Let her finish")
+  })
+}
+
+test "the guide says that rulings and comments go with an interview that's moved" {
+  play(() => {
+    tab = workshop().ann.client.open_tab("/guide")
+    expect tab.has_text(
+      css("main"),
+      "if you move the interview to another class, its instructor does",
+    )
   })
 }
