@@ -80,6 +80,7 @@ Across releases:
 - A story is an answer with at least the class's story length in words, which starts at 40 and is a whole number from 10 to 500. The next question ended it if its own answer isn't a story and has at most a quarter as many words. Labels play no part in that.
 - The instructor can rule that any question but the first did or didn't end a story, with a comment of up to 500 characters. A ruling wins, and its question counts as asked after a story, whatever the lengths. So an interview that has one is never said to lack stories.
 - Once a ruling lapses, counting decides again. Its comment stays, under "Changed since the instructor ruled on it", until the instructor rules again or withdraws it, and the class's table counts those for each interview. One whose question has become the first can only be withdrawn.
+- The ruling's form says that its comment goes with a moved interview to the other class's instructor.
 - When a ruling is refused because its pairs have changed, its form stays open with the comment and shows them as they now are. It can then be sent again.
 - A ruling is shown with the verdict that it overturned, which is what counting gives at the class's story length today.
 - A kind's tally is how many of its questions ended a story, out of those asked after one, by the label that counts. A kind with none has no tally, and unlabeled questions are left out. The line under the tallies counts only the unlabeled questions that follow a story. Pooled tallies judge each interview by its own class's story length.

@@ -252,7 +252,7 @@ test "the form says who will read a comment if the interview is moved, and just 
 
     move_to(fall, id)
     readers = [spring.ann, spring.bo, spring.cy, spring.rivke, fall.rivke].filter(person => {
-      tab = person.client.open_tab("/")
+      tab = person.client.open_tab("/", browser: person.id)  // This one has been sent nothing yet.
       for screen in ["interviews", "label"] { tab.visit("/{screen}/{id}") }
       tab.received_text().contains("Let her finish")
     })

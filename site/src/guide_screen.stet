@@ -44,7 +44,7 @@ view GuideScreen() at "/guide" in Shell {
       "Each kind has a tally. “Ended 2 of 3” means that you asked three such questions right after a story, and two of them ended it."
     </p>
     <p>
-      "Counting can't tell a quick “What year?” from an interruption, so your instructor can rule that a question did or didn't end a story, and add a comment. Only the two of you see those. A ruling lapses if you change that question or the one before, or either answer, or move them apart. Counting then decides again, and the comment stays."
+      "Counting can't tell a quick “What year?” from an interruption, so your instructor can rule that a question did or didn't end a story, and add a comment. Your labeler never sees those, but if you move the interview to another class, its instructor does. A ruling lapses if you change that question or the one before, or either answer, or move them apart. Counting then decides again, and the comment stays."
     </p>
   </section>
   <section>

@@ -71,7 +71,10 @@ pub view RulingDialog(interview_id: Str, exchanges: [Exchange], question_id: Str
           "Comment (optional)"
           <textarea id="comment" class="speech" dir="auto" value={edit @draft.comment}></textarea>
         </label>
-        <small class="muted">"Up to 500 characters. Only you and the interviewer see it."</small>
+        <small class="muted">
+          "Up to 500 characters. The interviewer sees it, and the labeler doesn't. "
+          "If the interview is moved to another class, the comment goes with it to that class's instructor."
+        </small>
         <YiddishKeys field_id="comment" field_label="Comment"/>
       </div>
       <YiddishKeysButton/>
