@@ -1,10 +1,8 @@
 # Notes
 
 ## Open questions
-In each of these, a move as the ticket gives it would break a rule that must always hold, so the rule is kept.
-- **What if the labeler isn't a student of the new class?** Labeling can't carry on with them. The interview moves with its labels and no labeler, and the form says so first.
-- **May a student move an interview to a class where they already have 20?** It's refused, or moving would get round the limit. So someone who has more than 20 in a class can't move one back there.
-- **May an interview move to a class that its narrator teaches?** It's refused, since the person who was interviewed doesn't see the answers.
+- **Where should the caret be if a student clicks in Answer during a save, and hasn't typed by its end?** It stays in Answer. Moving it would put the words that she's about to type in a question.
+- **Should round brackets hide a pasted mark, as square ones do?** They don't, so the line `(A: no answer)` is the answer `no answer)`, of 2 words. The preview shows that.
 
 ## Rules that must always hold
 Who may see what:
@@ -56,8 +54,9 @@ Across releases:
 - A class isn't handed on to another instructor. When its own leaves, only each interviewer reads the answers.
 - Removing a student ends their labeling in that class and replaces its join code. They keep their own interviews, and the instructor still sees those.
 - "Move to another class" offers the interviewer's other classes, each with its instructor and none chosen, and says who will be able to read the answers. With no other class it isn't offered. A student who was removed from a class can still move their interviews out of it.
-- A moved interview keeps its address, details, handing in, labels, marks, rulings and comments, and its narrator even if they aren't in the new class. It keeps its labeler if they're a student there, even a disabled one.
+- A moved interview keeps its address, details, handing in, labels, marks, rulings and comments, and its narrator even if they aren't in the new class. It keeps its labeler if they're a student there, even a disabled one. Otherwise it has none, and the form says so first.
 - It then counts only in the new class, and is judged by that one's story length. That class's instructor takes it over, with the earlier labels and rulings, and the old class keeps nothing of it. It can be moved again, or back.
+- An interview can't move to a class that its narrator teaches. Someone who has more than 20 in a class can't move one back there.
 - Moving an interview to the class that it's in changes nothing, and is never refused to its interviewer. A move that's refused says why, and changes nothing.
 - An interview has at most 300 questions. A question has up to 1,000 characters and an answer up to 20,000. Neither can be blank, so a silence is typed as [silence], which is 0 words.
 - The caret goes to the next question as "Add to the transcript" is pressed, and not when the save ends, so someone who has clicked in Answer meanwhile stays there. What's typed during a save, with the Yiddish letters too, lands in the field that it was typed for or is quoted back. A pair that can't be saved stays in its fields.

@@ -17,6 +17,7 @@ That serves it at http://127.0.0.1:8081, and needs Node 22.15 or later. Sign in 
 - Any change to a ruling's two pairs makes it lapse, even a fixed typo. So a student can stop a ruling from counting, though its comment stays and the class's table shows the lapse. Removing the question leaves no trace.
 - A paste can't tell a mark that it doesn't know from speech. `Q: Where? Cy: In Vilne.` is one question, which the labeler will read, and lines marked `Q.` and `A.` after an answer are part of it. The preview shows both, and it's up to the student to notice.
 - A paste can't tell a spoken number from numbering. A number from 1 to 300 in a mark, outside a note, is dropped, so an answer that wraps onto the line `12. Q: Where?` loses its 12. Any other, as in `1932. Q: Where?`, gets the paste refused, with its line named.
+- A form takes one field's typing while it's saving. A student who types a whole question and goes on to its answer before the last pair is saved has that question quoted back, to enter again.
 - A paste may be up to 2 MB, and may bring its interview up to 300 questions.
 - A labeler who is assigned early can watch the questions arrive, and guess which answers were long.
 - A labeler sees a moved interview's new class, and may guess whose it is from who is in both.
@@ -73,7 +74,7 @@ Nor do they cover the log, or how long a call takes.
 - A move changes no question, answer, label, mark, ruling, class or other interview.
 - A move that's refused changes nothing. Nor does one to the class that it's in, which is never refused to its interviewer.
 
-**Pasting** (share/pasting.stet). Each question comes from a single line, which is marked as a question or stands under such a mark. Nothing else about a paste is proved. It's only tested that every question is found, once and in order, with its own answer, that marks and their notes are read correctly, and that lines which were run together are refused.
+**Pasting** (share/pasting.stet). Each question comes from a single line, which is marked as a question or stands under such a mark. Nothing else about a paste is proved. It's only tested that every question is found, once and in order, with its own answer, that no word, note or number other than numbering is lost, that a mark inside a note starts nothing, and that lines which were run together are refused.
 
 **The figures** (src/interviews.stet, share/exchanges.stet, share/findings.stet and share/stories.stet):
 - They're worked out from each saved question once and in order, with its own answer's length and its own class's story length. The instructor's label counts if there is one, and otherwise the classmate's. A ruling counts until it lapses. Counting the words is only tested.
@@ -90,7 +91,7 @@ Nor do they cover the log, or how long a call takes.
 ## What's only tested
 Counting words, the limit of 300 questions, that a student with fewer than 20 interviews can start another, accounts, and everything on the page, including the charts, the list of endings, the notices of lapsed rulings and which kinds are named as longest and shortest. So is that sharing out finds a labeler and picks the least busy, and that students aren't told who is disabled. So is that a change which is allowed is accepted, for which src/model.tests compares the server with a plain list on generated steps.
 
-src/access.tests plays scenes twice with a secret changed, and tries every route as an outsider. Other tests read back each figure, and try stale screens, races, lost replies and crashes. test/largest.py puts the largest interview through the built server, and test/old_data.py and test/before_rulings.py start it on data that earlier releases saved. The Yiddish examples haven't been read by a native speaker.
+src/access.tests plays scenes twice with a secret changed, and tries every route as an outsider. Other tests read back each figure, and try stale screens, races, lost replies and crashes. Generated steps test that what's typed during a slow save lands in its own field or is quoted back, and that one press of a key changes at most one label. test/largest.py puts the largest interview through the built server, and test/old_data.py and test/before_rulings.py start it on data that earlier releases saved. The Yiddish examples haven't been read by a native speaker.
 
 Whoever runs the server can read its files, which aren't encrypted. Any admin can demote or disable another.
 
