@@ -85,7 +85,7 @@ test "only the interviewer and the instructor can tell that there's a ruling, la
   two_worlds.run(play, worlds => {
     class = workshop()
     (id, _) = assigned_interview(class, [pair("Where?", "In Vilne."), pair("What year?", "1938.")])
-    (rivke, typed) = (copy class.rivke.client, typed_in(class, id))
+    (rivke, typed) = (copy class.instructor.client, typed_in(class, id))
     decision = Decision { verdict: :not_ended, comment: "Only checking a date" }
     outsiders = [class.bo.client, class.cy.client, instructor("zalmen").client, signed_in("admin")]
     _ = worlds.secretly(owner: rivke, outsiders: outsiders, () => {
@@ -114,7 +114,7 @@ test "a labeler can't tell afterward which answer took longer to type" with scen
       () => type_slowly(ann, id, [1, 200]),
     )
 
-    class.rivke.client.send(Server.assignments.assign(id, class.bo.id))
+    class.instructor.client.send(Server.assignments.assign(id, class.bo.id))
     expect class.bo.client.send(Server.labeling.sheet(id)).questions.size == 2
   })
 }
@@ -213,7 +213,7 @@ test "the old instructor can't tell what becomes of an interview that has moved"
     (id, asked) = assigned_interview(class, [typed])
     ann.send(Server.interviews.move(id, fall.id))
     longer = pair("Where?", "In Lodz, over my uncle's bakery.")
-    outsiders = [class.rivke.client, class.bo.client, class.cy.client]
+    outsiders = [class.instructor.client, class.bo.client, class.cy.client]
     _ = worlds.secretly(
       owner: ann,
       outsiders: outsiders,

@@ -19,7 +19,7 @@ test "a student hands an interview in, and the instructor picks its labeler" wit
     expect tab.texts(css(".stage")) == ["Being typed"]
     tab.click("Hand in")
 
-    desk = class.rivke.client.open_tab("/classes/{class.id}")
+    desk = class.instructor.client.open_tab("/classes/{class.id}")
     expect desk.texts(css("tbody td"))
       == ["The kitchen", "ann", "Mar 1, 2027", "1", "0", "Needs a labeler", "Choose a labeler"]
     desk.click("Labeler of The kitchen")
@@ -42,7 +42,8 @@ test "an empty interview can't be handed in, and nobody hands in another's" {
     expect class.ann.client.send(Server.assignments.hand_in(new_interview(class))) fails e
       and e.message == "Type at least one question first."
     id = new_interview(class, [pair("Who?", "Me.")])
-    expect class.rivke.client.send(Server.assignments.hand_in(id)) fails e and e.kind is :forbidden
+    expect class.instructor.client.send(Server.assignments.hand_in(id)) fails e
+      and e.kind is :forbidden
   })
 }
 
@@ -58,9 +59,9 @@ test "only the instructor assigns, and only to a classmate of the interviewer" {
       expect other.send(Server.assignments.in_class(class.id)) fails e and e.kind is :not_found
     }
 
-    expect class.rivke.client.send(Server.assignments.assign(id, class.ann.id)) fails e
+    expect class.instructor.client.send(Server.assignments.assign(id, class.ann.id)) fails e
       and e.message == "A student can't label their own interview."
-    expect class.rivke.client.send(Server.assignments.assign(id, class.rivke.id)) fails e
+    expect class.instructor.client.send(Server.assignments.assign(id, class.instructor.id)) fails e
       and e.message == "That student isn't in this class."
   })
 }
@@ -68,7 +69,8 @@ test "only the instructor assigns, and only to a classmate of the interviewer" {
 test "removing a student frees the interviews that they were labeling" {
   play(() => {
     class = workshop()
-    (rivke, first, second) = (copy class.rivke.client, new_interview(class), new_interview(class))
+    (rivke, first, second) =
+      (copy class.instructor.client, new_interview(class), new_interview(class))
     rivke.send(Server.assignments.assign(first, class.bo.id))
     rivke.send(Server.assignments.assign(second, class.cy.id))
     rivke.send(Server.classes.remove_student(class.id, class.bo.id))
@@ -85,9 +87,11 @@ test "sharing out gives everyone one to label, and leaves out a draft and a fini
     _ = new_interview(class)
     finished = handed_in(class, class.ann)
     question = copy class.ann.client.send(Server.transcript.exchanges(finished))[0]
-    class.rivke.client.send(Server.labeling.overrule(question.id, finished, Seen.of("Who?"), :open))
+    class.instructor.client.send(
+      Server.labeling.overrule(question.id, finished, Seen.of("Who?"), :open)
+    )
 
-    desk = class.rivke.client.open_tab("/")
+    desk = class.instructor.client.open_tab("/")
     expect desk.texts(css(".class-card p, .class-card span"))
       == ["3 students", "5 interviews", "3 need a labeler"]
     desk.click("Spring workshop")
@@ -102,7 +106,7 @@ test "sharing out gives everyone one to label, and leaves out a draft and a fini
 test "sharing out keeps the instructor's choices, counts them, and never picks the narrator" {
   play(() => {
     class = workshop()
-    (rivke, share_out) = (copy class.rivke.client, Server.assignments.share_out(class.id))
+    (rivke, share_out) = (copy class.instructor.client, Server.assignments.share_out(class.id))
     rivke.send(Server.assignments.assign(handed_in(class, class.ann), class.bo.id))
     _ = handed_in(class, class.ann)
     _ = handed_in(class, class.ann, class.bo.id)
@@ -120,9 +124,9 @@ test "a student who is assigned and removed at the same moment doesn't end up a 
     id = handed_in(class, class.ann, class.cy.id)
     simulate(only: [], () => {
       _ = tasks.map_index(3, turn => match turn {
-        0 => class.rivke.client.post_call(Server.assignments.assign(id, class.bo.id))
-        1 => class.rivke.client.post_call(Server.classes.remove_student(class.id, class.bo.id))
-        else => class.rivke.client.post_call(Server.assignments.share_out(class.id))
+        0 => class.instructor.client.post_call(Server.assignments.assign(id, class.bo.id))
+        1 => class.instructor.client.post_call(Server.classes.remove_student(class.id, class.bo.id))
+        else => class.instructor.client.post_call(Server.assignments.share_out(class.id))
       })
     })
 
@@ -134,11 +138,11 @@ test "the instructor is warned when the labeler is later named as the narrator" 
   play(() => {
     class = workshop()
     (di, id) = (add_di(class), new_interview(class))
-    class.rivke.client.send(Server.assignments.assign(id, di.id))
+    class.instructor.client.send(Server.assignments.assign(id, di.id))
     renaming = Edit.of(details(class.cy.id), details(di.id))
     _ = class.ann.client.send(Server.interviews.update(id, renaming))
 
-    desk = class.rivke.client.open_tab(each("/classes/{class.id}", "/interviews/{id}"))
+    desk = class.instructor.client.open_tab(each("/classes/{class.id}", "/interviews/{id}"))
     expect labelers(class) == ["di"] and desk.is_visible("knows the answers")
     desk.click("Labeler of The kitchen")
     desk.click(css("[role=menu] bdi", text: "bo"))
@@ -153,13 +157,13 @@ test "the warning shows just when the labeler is the narrator, whichever was cho
     class = workshop()
     (id, choices) = (new_interview(class), [none, some(class.bo.id), some(class.cy.id)])
     assign = Server.assignments.assign(id, choices[labeler])
-    if is_narrator_last { class.rivke.client.send(assign) }
+    if is_narrator_last { class.instructor.client.send(assign) }
     renaming = Edit.of(details(class.cy.id), details(choices[narrator]))
     _ = class.ann.client.send(Server.interviews.update(id, renaming))
-    if not is_narrator_last { class.rivke.client.send(assign) }
+    if not is_narrator_last { class.instructor.client.send(assign) }
 
     for address in ["/classes/{class.id}", "/interviews/{id}"] {
-      expect class.rivke.client.open_tab(address).is_visible("knows the answers")
+      expect class.instructor.client.open_tab(address).is_visible("knows the answers")
         == (narrator == labeler and choices[labeler] is not none)
     }
   })

@@ -78,7 +78,7 @@ test "however a text is saved, it's accepted just if some of it can be seen" (pi
 test "however a title or a name is saved, it's refused if none of it can be seen" {
   play(() => {
     class = workshop()
-    (ann, rivke) = (copy class.ann.client, copy class.rivke.client)
+    (ann, rivke) = (copy class.ann.client, copy class.instructor.client)
     (id, was) = (new_interview(class), details(class.cy.id))
     blank = Details { ..was, title: "\u{200f}" }
     no_title = "Enter a title of up to 120 characters."
@@ -119,7 +119,7 @@ test "a form says why its blank title or name was refused" with test_tabs {
     tab.click("Save name")
     expect tab.is_visible("Enter a name of up to 100 characters.")
 
-    desk = class.rivke.client.open_tab("/classes/{class.id}")
+    desk = class.instructor.client.open_tab("/classes/{class.id}")
     desk.click("Rename")
     desk.type("Name of the class", "\u{200f}")
     desk.click("Save")

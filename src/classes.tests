@@ -34,7 +34,7 @@ test "a student can't start a class" with test_tabs {
 test "a student who is removed can't come back with the old code" with test_tabs {
   play(() => {
     class = workshop()
-    desk = class.rivke.client.open_tab("/classes/{class.id}?tab=students")
+    desk = class.instructor.client.open_tab("/classes/{class.id}?tab=students")
     old_code = copy desk.texts(css(".join-code code"))[0]
     desk.click("Remove bo")
     desk.click(css("dialog button", text: "Remove"))
@@ -61,7 +61,7 @@ test "a class is closed to its students, other instructors and admins" {
 test "an instructor corrects the class's name and their own, and students see both" with test_tabs {
   play(() => {
     class = workshop()
-    desk = class.rivke.client.open_tab("/classes/{class.id}")
+    desk = class.instructor.client.open_tab("/classes/{class.id}")
     desk.click("Rename")
     desk.type("Name of the class", "Summer workshop")
     desk.click("Save")
@@ -81,7 +81,7 @@ test "the story length starts at 40, and the instructor sets it to a whole numbe
   play(() => {
     class = workshop()
     id = new_interview(class)
-    desk = class.rivke.client.open_tab("/classes/{class.id}")
+    desk = class.instructor.client.open_tab("/classes/{class.id}")
     for allowed in ["10", "500"] {
       shown = desk.texts(css(".story-length"))
       desk.click("Change the story length")
@@ -111,10 +111,11 @@ test "the server takes a story length only from the class's instructor, and only
         and e.kind is :not_found
     }
 
-    expect class.rivke.client.send(Server.classes.overview(class.id)).story_length == 40
+    expect class.instructor.client.send(Server.classes.overview(class.id)).story_length == 40
     for (length, status) in [("9", 400), ("501", 400), ("40.5", 400), ("30", 200)] {
       body = "\{\"id\":\"{class.id}\",\"change\":\{\"was\":40,\"now\":{length}}}"
-      expect class.rivke.client.post("/_calls/classes/set_story_length", body).status() == status
+      expect class.instructor.client.post("/_calls/classes/set_story_length", body).status()
+        == status
     }
   })
 }

@@ -21,9 +21,9 @@ test "a disabled student is given nothing to label, and keeps what they had" wit
     class = workshop()
     (di, first) = (add_di(class), handed_in(class, class.ann, class.cy.id))
     set_disabled(class.bo, true)
-    expect class.rivke.client.send(Server.assignments.assign(first, class.bo.id)) fails e
+    expect class.instructor.client.send(Server.assignments.assign(first, class.bo.id)) fails e
       and e.message == "That student's account is disabled."
-    desk = class.rivke.client.open_tab("/classes/{class.id}")
+    desk = class.instructor.client.open_tab("/classes/{class.id}")
     desk.click("Share out")
     expect labelers(class) == ["di"] and not desk.is_visible("disabled")
 
@@ -46,10 +46,10 @@ test "the instructor sees who is disabled, wherever they're listed, shown or off
   play(() => {
     class = workshop()
     (_, id) = (add_di(class), handed_in(class, class.ann, class.cy.id))
-    class.rivke.client.send(Server.assignments.assign(id, class.cy.id))
+    class.instructor.client.send(Server.assignments.assign(id, class.cy.id))
     for student in [copy class.bo, copy class.cy] { set_disabled(student, true) }
     for address in ["/classes/{class.id}", "/interviews/{id}"] {
-      tab = class.rivke.client.open_tab(address)
+      tab = class.instructor.client.open_tab(address)
       expect tab.is_visible("disabled") and tab.is_visible("knows the answers")
       tab.click("Labeler of The kitchen")
       expect tab.texts(css("[role=menuitemradio]:has(.disabled) bdi")) == ["bo", "cy"]
@@ -57,7 +57,7 @@ test "the instructor sees who is disabled, wherever they're listed, shown or off
       expect tab.is_visible("That student's account is disabled.") and labelers(class) == ["cy"]
     }
 
-    desk = class.rivke.client.open_tab("/classes/{class.id}?tab=students")
+    desk = class.instructor.client.open_tab("/classes/{class.id}?tab=students")
     expect desk.texts(css(".students li:has(.disabled) bdi")) == ["bo", "cy"]
   })
 }
@@ -68,7 +68,7 @@ test "a student who is disabled while the instructor assigns keeps only what was
     (admin, id) = (signed_in("admin"), handed_in(class, class.ann, class.cy.id))
     replies = simulate(only: [], () => {
       tasks.map_index(2, turn => match turn {
-        0 => class.rivke.client.post_call(Server.assignments.assign(id, class.bo.id))
+        0 => class.instructor.client.post_call(Server.assignments.assign(id, class.bo.id))
         else => admin.post_call(Server.people.set_disabled(class.bo.id, true))
       })
     })
@@ -85,6 +85,6 @@ test "a disabled student's own interview stays, and they can't delete it" {
     set_disabled(class.bo, true)
     expect class.bo.client.send(Server.interviews.delete(Seen.of(outline))) fails e
       and e.kind is :signed_out
-    expect class.rivke.client.send(Server.interviews.one(outline.id)).interviewer == "bo"
+    expect class.instructor.client.send(Server.interviews.one(outline.id)).interviewer == "bo"
   })
 }

@@ -50,7 +50,7 @@ test "the findings list each ending, tally each kind, and follow an overruling" 
     expect tab.texts(css(".chosen .length")) == ["45 words", "4 words"]
 
     asked = class.bo.client.send(Server.labeling.sheet(id)).questions
-    class.rivke.client.send(overrule(id, asked[1], :leading))
+    class.instructor.client.send(overrule(id, asked[1], :leading))
     overruled: List<Text> = [
       "Yes-or-no ended 0 of 1",
       "Leading ended 2 of 2",
@@ -110,7 +110,7 @@ test "a silence ends a story, though nobody has labeled its question" {
       pair("And then?", AnswerText("word ".repeat(100))),
       pair("Were you afraid?", "[silence]"),
     ]
-    tab = class.rivke.client.open_tab("/interviews/{new_interview(class, said)}")
+    tab = class.instructor.client.open_tab("/interviews/{new_interview(class, said)}")
     expect endings(tab) == ["2"] and tallies(tab).is_empty()
     expect tab.texts(css(".ending-list .lengths")) == ["100 words, then 0"]
   })
@@ -124,10 +124,10 @@ test "tallies are pooled, with each interview judged alone and by its own class'
     _ = labeled_interview(class, [(:yes_or_no, 3), (:open, 90), (:yes_or_no, 4), (:open, 90)])
     other = Workshop {
       ..class,
-      id: class.rivke.client.send(Server.classes.start("Summer workshop")),
+      id: class.instructor.client.send(Server.classes.start("Summer workshop")),
     }
 
-    code = copy class.rivke.client.send(Server.classes.overview(other.id)).join_code
+    code = copy class.instructor.client.send(Server.classes.overview(other.id)).join_code
     for member in [class.ann, class.bo, class.cy] {
       member.client.send(Server.enrollment.join(code))
     }
@@ -137,7 +137,7 @@ test "tallies are pooled, with each interview judged alone and by its own class'
       _ = labeled_interview(held_in, [(:yes_or_no, 2), (:open, 24), (:yes_or_no, 6), (:open, 70)])
     }
 
-    desk = class.rivke.client.open_tab("/classes/{class.id}?tab=findings")
+    desk = class.instructor.client.open_tab("/classes/{class.id}?tab=findings")
     expect tallies(desk) == ["Yes-or-no ended 1 of 1"]
     expect desk.texts(css(".ending-count span:last-child")) == ["0 endings", "1 ending"]
 
@@ -165,7 +165,7 @@ test "findings that are open follow the questions as they're removed, down to no
     class = workshop()
     id = kitchen(class)
     typed = typed_in(class, id)
-    desk = class.rivke.client.open_tab("/interviews/{id}?tab=findings")
+    desk = class.instructor.client.open_tab("/interviews/{id}?tab=findings")
     desk.click(css(".ending-list li:first-child button"))
     for (at, left) in [
       (0, "5 7"), (7, "5"), (5, ""), (4, ""), (3, ""), (2, ""), (1, ""), (9, ""), (8, ""), (6, ""),

@@ -10,8 +10,10 @@ with scenarios
 test "a student joins with the code on the instructor's screen" with test_tabs {
   play(() => {
     class = workshop()
-    (desk, tab) =
-      (class.rivke.client.open_tab("/classes/{class.id}?tab=students"), joined("di").open_tab("/"))
+    (desk, tab) = (
+      class.instructor.client.open_tab("/classes/{class.id}?tab=students"),
+      joined("di").open_tab("/"),
+    )
     tab.type("Class code", "AAAA-BBBB-CCCC")
     tab.click("Join the class")
     expect tab.is_visible("No class has that code. Check it with your instructor.")
@@ -26,10 +28,11 @@ test "a student joins with the code on the instructor's screen" with test_tabs {
 test "nobody joins twice, or joins the class that they teach" {
   play(() => {
     class = workshop()
-    join =
-      Server.enrollment.join(class.rivke.client.send(Server.classes.overview(class.id)).join_code)
+    join = Server.enrollment.join(
+      class.instructor.client.send(Server.classes.overview(class.id)).join_code
+    )
     expect class.ann.client.send(join) fails e and e.message == "You're already in that class."
-    expect class.rivke.client.send(join) fails e and e.message == "You teach that class."
+    expect class.instructor.client.send(join) fails e and e.message == "You teach that class."
   })
 }
 

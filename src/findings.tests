@@ -72,7 +72,7 @@ test "an overruling changes the figures and the run on a screen that's open" {
     id = sample(class)
     tab = class.ann.client.open_tab("/interviews/{id}?tab=findings")
     asked = class.bo.client.send(Server.labeling.sheet(id)).questions
-    class.rivke.client.send(overrule(id, asked[6], :leading))
+    class.instructor.client.send(overrule(id, asked[6], :leading))
     expect becomes_true(15s, () => tab.is_visible("5 questions in a row, from 4 to 8."))
     expect tab.texts(css(".comparison .figure")) == ["20", "2.5", "12", "30"]
   })
@@ -110,7 +110,7 @@ test "the answers of several interviews are pooled, for their interviewer and fo
       == [2.0, 4.0, 21.0, 7.0]
     expect class.bo.client.open_tab("/").count(css(".comparison, .skyline")) == 0
 
-    desk = class.rivke.client.open_tab("/classes/{class.id}")
+    desk = class.instructor.client.open_tab("/classes/{class.id}")
     expect desk.texts(css("tbody tr:last-child td"))[3..5] == ["8", "7"]
     desk.click("Findings")
     expect desk.texts(css(".comparison .figure")) == ["10", "2.5", "7", "21"]

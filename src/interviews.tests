@@ -58,7 +58,7 @@ test "whatever happens to the form, the narrator that's saved is one that the st
   chosen = each("", "bo", "cy", "Someone outside the class")
   play(() => {
     class = workshop()
-    (ann, rivke) = (copy class.ann.client, copy class.rivke.client)
+    (ann, rivke) = (copy class.ann.client, copy class.instructor.client)
     other = rivke.send(Server.classes.start("Summer workshop"))
     code = copy rivke.send(Server.classes.overview(other)).join_code
     for member in [copy ann, copy class.bo.client] { member.send(Server.enrollment.join(code)) }
@@ -99,12 +99,12 @@ test "an interview can't be dated in the future, and what was typed stays" with 
 test "only a student of the class starts an interview, and not with themselves or a stranger" {
   play(() => {
     class = workshop()
-    for outsider in [joined("di"), copy class.rivke.client] {
+    for outsider in [joined("di"), copy class.instructor.client] {
       expect outsider.send(Server.interviews.start(class.id, details(none))) fails e
         and e.message == "You aren't a student in that class."
     }
 
-    for narrator_id in [copy class.ann.id, copy class.rivke.id] {
+    for narrator_id in [copy class.ann.id, copy class.instructor.id] {
       expect class.ann.client.send(Server.interviews.start(class.id, details(narrator_id))) fails e
         and e.message == "Choose a classmate who is in this class."
     }
@@ -115,12 +115,12 @@ test "the instructor reads an interview but can't change it, and nobody else fin
   play(() => {
     class = workshop()
     id = new_interview(class)
-    seen = class.rivke.client.send(Server.interviews.one(id))
+    seen = class.instructor.client.send(Server.interviews.one(id))
     change = Server.interviews.update(id, Edit.of(seen.details, details(none)))
     delete =
       Server.interviews.delete(Seen.of(Outline { id, title: "The kitchen", question_count: 0 }))
-    expect class.rivke.client.send(change) fails e and e.kind is :forbidden
-    expect class.rivke.client.send(delete) fails e and e.kind is :forbidden
+    expect class.instructor.client.send(change) fails e and e.kind is :forbidden
+    expect class.instructor.client.send(delete) fails e and e.kind is :forbidden
     for other in [copy class.cy.client, instructor("zalmen").client, signed_in("admin")] {
       expect other.send(Server.interviews.one(id)) fails e and e.kind is :not_found
       expect other.send(change) fails e and e.kind is :not_found
@@ -133,7 +133,7 @@ test "an interview can still be renamed after its narrator has left the class" w
   play(() => {
     class = workshop()
     tab = class.ann.client.open_tab("/interviews/{new_interview(class)}")
-    class.rivke.client.send(Server.classes.remove_student(class.id, class.cy.id))
+    class.instructor.client.send(Server.classes.remove_student(class.id, class.cy.id))
     tab.reload()
     tab.click("More for this interview")
     tab.click("Edit details")
@@ -147,9 +147,9 @@ test "a student who is removed keeps their own interviews, but starts no more" {
   play(() => {
     class = workshop()
     (ann, id) = (copy class.ann.client, new_interview(class, [pair("Where?", "In Vilne.")]))
-    class.rivke.client.send(Server.classes.remove_student(class.id, class.ann.id))
+    class.instructor.client.send(Server.classes.remove_student(class.id, class.ann.id))
     expect ann.send(Server.interviews.mine()).map(it => it.id) == [id]
-    expect class.rivke.client.send(Server.interviews.one(id)).measures.size == 1
+    expect class.instructor.client.send(Server.interviews.one(id)).measures.size == 1
     expect ann.send(Server.interviews.start(class.id, details(none))) fails e
       and e.kind is :forbidden
   })
@@ -158,7 +158,7 @@ test "a student who is removed keeps their own interviews, but starts no more" {
 test "a student has up to 20 interviews in a class, even if two are started at once" {
   play(() => {
     class = workshop()
-    (ann, rivke) = (copy class.ann.client, copy class.rivke.client)
+    (ann, rivke) = (copy class.ann.client, copy class.instructor.client)
     start = Server.interviews.start(class.id, details(none))
     ids = List.filled_by(19, _ => ann.send(start))
     replies = simulate(only: [], () => tasks.map_index(2, _ => ann.post_call(start)))
@@ -180,7 +180,7 @@ test "a student has up to 20 interviews in a class, even if two are started at o
 test "the first screen's dialogs open in the middle of the window" with test_tabs {
   play(() => {
     class = workshop()
-    for (person, button) in [(class.ann, "New interview"), (class.rivke, "Start a class")] {
+    for (person, button) in [(class.ann, "New interview"), (class.instructor, "Start a class")] {
       tab = person.client.open_tab("/")
       tab.resize(1280, 800)
       tab.click(button)

@@ -16,11 +16,11 @@ test "the instructor's label is kept beside the classmate's, until it's withdraw
     class = workshop()
     (id, asked) = assigned_interview(class, [pair("Was it hard?", "Yes.")])
     class.bo.client.send(label(id, asked[0], :open))
-    class.rivke.client.send(overrule(id, asked[0], :leading))
+    class.instructor.client.send(overrule(id, asked[0], :leading))
     expect class.bo.client.send(label(id, asked[0], :yes_or_no)) fails e
       and e.message == "The instructor has already decided this question's label."
     expect labels_of(class, id) == [Labels { classmate: :open, instructor: :leading }]
-    class.rivke.client.send(overrule(id, asked[0], none))
+    class.instructor.client.send(overrule(id, asked[0], none))
     expect labels_of(class, id) == [Labels { classmate: :open }]
   })
 }
@@ -30,7 +30,7 @@ test "only the labeler labels, and only the instructor overrules" {
     class = workshop()
     (id, asked) = assigned_interview(class, [pair("Was it hard?", "Yes.")])
     others = [copy class.ann.client, copy class.cy.client, signed_in("admin")]
-    for other in others[..] + [copy class.rivke.client] {
+    for other in others[..] + [copy class.instructor.client] {
       expect other.send(label(id, asked[0], :open)) fails _
     }
 
@@ -68,9 +68,9 @@ test "a labeler who is replaced or removed loses the questions, and their labels
     (id, asked) = assigned_interview(class, [pair("Was it hard?", "Yes.")])
     class.bo.client.send(label(id, asked[0], :open))
     if each(true, false) {
-      class.rivke.client.send(Server.assignments.assign(id, class.cy.id))
+      class.instructor.client.send(Server.assignments.assign(id, class.cy.id))
     } else {
-      class.rivke.client.send(Server.classes.remove_student(class.id, class.bo.id))
+      class.instructor.client.send(Server.classes.remove_student(class.id, class.bo.id))
     }
 
     expect class.bo.client.send(Server.labeling.assigned()).is_empty()
@@ -87,7 +87,7 @@ test "rewording a question takes off its labels, but correcting its answer doesn
       (pair("Hard?", "Yes."), pair("Hard?", "Yes, very."), pair("How was it?", "Yes, very."))
     (id, asked) = assigned_interview(class, [first])
     class.bo.client.send(label(id, asked[0], :yes_or_no))
-    class.rivke.client.send(overrule(id, asked[0], :leading))
+    class.instructor.client.send(overrule(id, asked[0], :leading))
     _ = class.ann.client.send(Server.transcript.correct(id, asked[0].id, Edit.of(first, second)))
     expect labels_of(class, id) == [Labels { classmate: :yes_or_no, instructor: :leading }]
     _ = class.ann.client.send(Server.transcript.correct(id, asked[0].id, Edit.of(second, third)))
@@ -108,7 +108,7 @@ test "when all three act on one question at once, no label lands on the new word
         1 => class.ann.client.post_call(
           Server.transcript.correct(id, asked[0].id, Edit.of(first, second))
         )
-        else => class.rivke.client.post_call(overrule(id, asked[0], :leading))
+        else => class.instructor.client.post_call(overrule(id, asked[0], :leading))
       })
     })
 

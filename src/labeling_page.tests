@@ -45,7 +45,7 @@ test "the keys start at the first unlabeled question, and pass over one that's d
     class = workshop()
     (id, asked) = assigned_interview(class, said() + [pair("And then?", "Nothing.")])
     class.bo.client.send(label(id, asked[0], :open))
-    class.rivke.client.send(overrule(id, asked[2], :open))
+    class.instructor.client.send(overrule(id, asked[2], :open))
     tab = class.bo.client.open_tab("/label/{id}")
     for key in ["2", "3", "4"] { tab.press(key) }
     expect tab.is_visible("4 of 4 labeled") and tab.is_visible("Decided by the instructor")
@@ -91,7 +91,7 @@ test "the instructor overrules, confirms and withdraws, and the interviewer sees
     class = workshop()
     (id, asked) = assigned_interview(class, said())
     for at in 0..2 { class.bo.client.send(label(id, asked[at], :open)) }
-    desk = class.rivke.client.open_tab("/interviews/{id}")
+    desk = class.instructor.client.open_tab("/interviews/{id}")
     expect desk.texts(css(".stage")) == ["Being labeled"]
     for number, kind in ["Open", "Yes-or-no", "Follow-up"] {
       desk.click("Label of question {number + 1}")
@@ -248,7 +248,7 @@ test "one press of any key changes at most one label, however long it's held" (
     (id, asked) = assigned_interview(class, said() + said())
     for at in 2..asked.size { class.bo.client.send(label(id, asked[at], Kind.all[at % 4])) }
     tab = if is_instructor {
-      class.rivke.client.open_tab("/interviews/{id}")
+      class.instructor.client.open_tab("/interviews/{id}")
     } else {
       class.bo.client.open_tab("/label/{id}")
     }

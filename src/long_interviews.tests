@@ -111,7 +111,7 @@ fn kitchen_with(story: Str) -> BrowserTab {
   fifth = copy typed_in(class, id)[4]
   change = Edit.of(fifth.pair, pair(fifth.pair.question, AnswerText(story)))
   _ = class.ann.client.send(Server.transcript.correct(id, fifth.id, change))
-  desk = class.rivke.client.open_tab("/")
+  desk = class.instructor.client.open_tab("/")
   desk.resize(390, 800)
   desk.visit("/interviews/{id}?tab=findings")
   desk

@@ -218,8 +218,9 @@ fn is_accepted<T: Owned>(client: TestClient, call: ExportCall<T>, is_allowed: Bo
 // Compares what each of the five is sent, and gives the model's new rows their ids.
 fn compare(both: Classes, id: Str, edit model: Model) {
   (class, other) = both.as_of(model)
-  expect other.rivke.client.send(Server.assignments.in_class(other.id)).is_empty()
-  expect other.rivke.client.send(Server.transcript.exchanges(id)) fails e and e.kind is :not_found
+  expect other.instructor.client.send(Server.assignments.in_class(other.id)).is_empty()
+  expect other.instructor.client.send(Server.transcript.exchanges(id)) fails e
+    and e.kind is :not_found
 
   exchanges = class.ann.client.send(Server.transcript.exchanges(id))
   expect exchanges.map(it => it.pair) == model.rows.map(pair_of)
@@ -241,7 +242,7 @@ fn compare(both: Classes, id: Str, edit model: Model) {
   measures = model.rows.map(
     row => (if row.instructor is none { row.classmate } else { row.instructor }, row.words)
   )
-  summary = copy class.rivke.client.send(Server.assignments.in_class(class.id))[0]
+  summary = copy class.instructor.client.send(Server.assignments.in_class(class.id))[0]
   expect summary.measures.map(it => (it.kind, it.words)) == measures
   expect summary.reworded_count == model.rows.count(row => row.is_marked)
 
@@ -290,7 +291,7 @@ fn person(both: Classes, who: Who) -> Person {
     :ann => both.spring.ann
     :bo => both.spring.bo
     :cy => both.spring.cy
-    :rivke => both.spring.rivke
-    :moyshe => both.fall.rivke
+    :rivke => both.spring.instructor
+    :moyshe => both.fall.instructor
   }
 }

@@ -26,7 +26,7 @@ pub data Year { spring: Workshop, summer: Workshop, fall: Workshop, id: Text }
 pub fn year() -> Year {
   spring = workshop()
   students = [spring.ann, spring.bo, spring.cy]
-  summer = another_class(spring, spring.rivke, "Summer workshop", students)
+  summer = another_class(spring, spring.instructor, "Summer workshop", students)
   fall = another_class(spring, instructor("moyshe"), "Fall workshop", students)
   set_story_length(summer, 30)
   set_story_length(fall, 100)
@@ -40,23 +40,23 @@ pub fn move_to(class: Workshop, id: Str) {
 }
 
 pub fn listed(class: Workshop) -> List<Summary> {
-  class.rivke.client.send(Server.assignments.in_class(class.id))
+  class.instructor.client.send(Server.assignments.in_class(class.id))
 }
 
 pub fn remove(class: Workshop, student_id: Str) {
-  class.rivke.client.send(Server.classes.remove_student(class.id, student_id))
+  class.instructor.client.send(Server.classes.remove_student(class.id, student_id))
 }
 
 // Returns how many interviews the class lists, which its counts have to agree with, and its tally
 // for yes-or-no.
 fn figures(class: Workshop) -> (Int, Text?) {
-  desk = class.rivke.client.open_tab("/")
+  desk = class.instructor.client.open_tab("/")
   card = ".class-card:has(a[href='/classes/{class.id}'])"
   counted = desk.texts(css("{card} footer > :first-child"))
   desk.click(css("{card} a"))
   count = desk.count(css("td .stage"))
   expect counted == [count.with_noun("interview", "interviews")]
-  students = class.rivke.client.send(Server.classes.overview(class.id)).students
+  students = class.instructor.client.send(Server.classes.overview(class.id)).students
   expect students.sum(it => it.interview_count) == count
   expect students.sum(it => it.assigned_count) == count
   desk.click("Findings")
@@ -70,7 +70,7 @@ test "an interview counts only in its new class, and moving it back leaves both 
     other = cy.send(Server.interviews.start(spring.id, details(none)))
     said = [pair("And then?", AnswerText("word ".repeat(90))), pair("Was it?", "Yes, it was so.")]
     cy.send(Server.transcript.add_several(other, said))
-    spring.rivke.client.send(Server.assignments.assign(other, spring.bo.id))
+    spring.instructor.client.send(Server.assignments.assign(other, spring.bo.id))
     asked = spring.bo.client.send(Server.labeling.sheet(other)).questions
     spring.bo.client.send(label(other, asked[0], :open))
     spring.bo.client.send(label(other, asked[1], :yes_or_no))
@@ -114,7 +114,7 @@ test "a labeler who isn't in the new class loses the interview, and their labels
     expect bo.send(Server.labeling.assigned()).is_empty()
     expect bo.send(Server.labeling.sheet(id)) fails e and e.kind is :not_found
     expect bo.send(label(id, asked[7], :open)) fails e and e.kind is :not_found
-    expect fall.rivke.client.open_tab("/").is_visible("1 needs a labeler")
+    expect fall.instructor.client.open_tab("/").is_visible("1 needs a labeler")
   })
 }
 
@@ -134,7 +134,7 @@ test "a disabled labeler keeps the interview, and only leaving the new class tak
 test "the old instructor can do nothing more with it, not even save a ruling that she had begun" {
   play(() => {
     Year { spring, fall, id, .. } = year()
-    (rivke, moyshe) = (copy spring.rivke.client, copy fall.rivke.client)
+    (rivke, moyshe) = (copy spring.instructor.client, copy fall.instructor.client)
     (typed, asked) =
       (typed_in(spring, id), spring.bo.client.send(Server.labeling.sheet(id)).questions)
     desk = rivke.open_tab("/interviews/{id}")
@@ -160,7 +160,7 @@ test "the old instructor can do nothing more with it, not even save a ruling tha
 test "labels, rulings and lapses outlast a move and a restart, and the new instructor changes them" {
   play(() => {
     Year { spring, fall, id, .. } = year()
-    (rivke, moyshe) = (copy spring.rivke.client, copy fall.rivke.client)
+    (rivke, moyshe) = (copy spring.instructor.client, copy fall.instructor.client)
     (typed, asked) =
       (typed_in(spring, id), spring.bo.client.send(Server.labeling.sheet(id)).questions)
     rivke.send(overrule(id, asked[1], :leading))
@@ -189,10 +189,10 @@ test "a mark moves too, and the table doesn't say that the new instructor gave t
   play(() => {
     Year { spring, fall, id, .. } = year()
     asked = spring.bo.client.send(Server.labeling.sheet(id)).questions
-    spring.rivke.client.send(overrule(id, asked[1], :leading))
+    spring.instructor.client.send(overrule(id, asked[1], :leading))
     _ = spring.ann.client.send(fix_typo(id, typed_in(spring, id)[1], in_question: true))
     move_to(fall, id)
-    expect fall.rivke.client.open_tab("/classes/{fall.id}").texts(css("td .reworded"))
+    expect fall.instructor.client.open_tab("/classes/{fall.id}").texts(css("td .reworded"))
       == ["1 question reworded since an instructor labeled it"]
   })
 }
@@ -200,13 +200,13 @@ test "a mark moves too, and the table doesn't say that the new instructor gave t
 test "only the interviewer moves it, only into a class of hers, and only once" {
   play(() => {
     Year { spring, fall, id, .. } = year()
-    winter = another_class(spring, spring.rivke, "Winter workshop", [spring.bo])
+    winter = another_class(spring, spring.instructor, "Winter workshop", [spring.bo])
     at_first = listed(spring)
     others = [
       spring.bo.client,
       spring.cy.client,
-      spring.rivke.client,
-      fall.rivke.client,
+      spring.instructor.client,
+      fall.instructor.client,
       signed_in("admin"),
     ]
     for other in others {
@@ -270,8 +270,8 @@ test "a labeler who is assigned or removed during a move is never left outside i
     replies = simulate(only: [], () => {
       tasks.map_index(3, turn => match turn {
         0 => spring.ann.client.post_call(Server.interviews.move(id, fall.id))
-        1 => fall.rivke.client.post_call(Server.classes.remove_student(fall.id, spring.bo.id))
-        else => spring.rivke.client.post_call(Server.assignments.assign(id, di.id))
+        1 => fall.instructor.client.post_call(Server.classes.remove_student(fall.id, spring.bo.id))
+        else => spring.instructor.client.post_call(Server.assignments.assign(id, di.id))
       })
     })
 

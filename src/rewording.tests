@@ -18,7 +18,7 @@ fn correct(class: Workshop, id: Str, question_id: Str, was: Pair, now: Pair) {
 
 // Returns the marked questions, which Ann and Rivke have to agree on.
 fn marked(class: Workshop, id: Str) -> List<Text> {
-  shown = [copy class.ann, copy class.rivke].map(reader => {
+  shown = [copy class.ann, copy class.instructor].map(reader => {
     tab = reader.client.open_tab("/interviews/{id}")
     expect tab.texts(css(".reworded")).all(it => it == mark)
     tab.texts(css(".exchange:has(.reworded) .question"))
@@ -29,7 +29,7 @@ fn marked(class: Workshop, id: Str) -> List<Text> {
 }
 
 fn marks_in_table(class: Workshop) -> List<Text> {
-  class.rivke.client.open_tab("/classes/{class.id}").texts(css("td .reworded"))
+  class.instructor.client.open_tab("/classes/{class.id}").texts(css("td .reworded"))
 }
 
 test "a question that loses the instructor's label is marked until the instructor labels it" {
@@ -38,7 +38,7 @@ test "a question that loses the instructor's label is marked until the instructo
     (first, second) = (pair("Where?", "In Vilne."), pair("When?", "In 1938."))
     (id, asked) = assigned_interview(class, [first, second])
     for question in asked { class.bo.client.send(label(id, question, :open)) }
-    class.rivke.client.send(overrule(id, asked[0], :leading))
+    class.instructor.client.send(overrule(id, asked[0], :leading))
     expect marks_in_table(class).is_empty()
 
     correct(class, id, asked[0].id, first, pair("Where ?", "In Vilne."))
@@ -54,7 +54,7 @@ test "a question that loses the instructor's label is marked until the instructo
     start([])
     expect marked(class, id) == ["Where?"]
     expect not class.bo.client.open_tab("/label/{id}").has_text(css("body"), mark)
-    desk = class.rivke.client.open_tab("/interviews/{id}")
+    desk = class.instructor.client.open_tab("/interviews/{id}")
     expect desk.texts(css(".exchange .kind-name")) == ["Unlabeled", "Open"]
 
     desk.click("Label of question 2")

@@ -21,12 +21,12 @@ fn notes(tab: BrowserTab) -> List<Text> {
 }
 
 fn lapses_in_table(class: Workshop) -> List<Text> {
-  class.rivke.client.open_tab("/classes/{class.id}").texts(css("td .lapsed-count"))
+  class.instructor.client.open_tab("/classes/{class.id}").texts(css("td .lapsed-count"))
 }
 
 // Rivke has filled in a ruling that question 2 didn't end a story, and hasn't saved it.
 fn begin_ruling(class: Workshop, id: Str) -> BrowserTab {
-  desk = class.rivke.client.open_tab("/interviews/{id}")
+  desk = class.instructor.client.open_tab("/interviews/{id}")
   desk.click("Rule on question 2")
   desk.click("It didn't end a story")
   desk.type(comment_field, "Only checking a date")
@@ -81,7 +81,7 @@ test "rulings win over the count, outlast a restart, and show with what they ove
 test "a ruling needs a verdict and a comment that fits, and can be changed or withdrawn" {
   play(() => {
     class = workshop()
-    desk = class.rivke.client.open_tab("/interviews/{kitchen(class)}")
+    desk = class.instructor.client.open_tab("/interviews/{kitchen(class)}")
     desk.click("Rule on question 10")
     desk.click("Save")
     expect desk.is_visible("Choose whether it ended a story.")
@@ -177,10 +177,10 @@ test "a typed comment outlasts the removal of either question" {
     id = kitchen(class)
     typed = typed_in(class, id)
     if was_ruled {
-      _ = class.rivke.client.send(rule(id, typed[1], :ended, "Cut in"))
+      _ = class.instructor.client.send(rule(id, typed[1], :ended, "Cut in"))
     }
 
-    desk = class.rivke.client.open_tab("/interviews/{id}")
+    desk = class.instructor.client.open_tab("/interviews/{id}")
     desk.click(css(".exchange:nth-child(2) .tools button"))
     desk.type(comment_field, "Only checking a date")
     class.ann.client.send(
@@ -203,9 +203,9 @@ test "a lapsed ruling on what is now the first question can be withdrawn" {
     class = workshop()
     id = kitchen(class)
     typed = typed_in(class, id)
-    _ = class.rivke.client.send(rule(id, typed[1], :ended))
+    _ = class.instructor.client.send(rule(id, typed[1], :ended))
     class.ann.client.send(Server.transcript.remove(id, typed[0].id, Seen.of(typed[0].pair)))
-    desk = class.rivke.client.open_tab("/interviews/{id}")
+    desk = class.instructor.client.open_tab("/interviews/{id}")
     expect endings(desk) == ["5", "7"] and notes(desk).has(notice)
     desk.click("Change the ruling on question 1")
     desk.click("Withdraw")
@@ -217,7 +217,7 @@ test "a ruling counts as a story having been told, so the findings don't say tha
   play(() => {
     class = workshop()
     id = labeled_interview(class, [(:open, 39), (:leading, 1)])
-    _ = class.rivke.client.send(rule(id, typed_in(class, id)[1], :not_ended))
+    _ = class.instructor.client.send(rule(id, typed_in(class, id)[1], :not_ended))
     tab = class.ann.client.open_tab("/interviews/{id}")
     expect endings(tab).is_empty() and tallies(tab) == ["Leading ended 0 of 1"]
     expect tab.is_visible("There was at least one story, and no question ended one.")
@@ -231,7 +231,7 @@ test "a labeler's open screen is sent nothing when a ruling is made or lapses" {
     tab = class.bo.client.open_tab("/label/{id}")
     wait(2s)
     (received, typed) = (tab.received_text(), typed_in(class, id))
-    _ = class.rivke.client.send(rule(id, typed[1], :not_ended, "Only checking a date"))
+    _ = class.instructor.client.send(rule(id, typed[1], :not_ended, "Only checking a date"))
     wait(2s)
     _ = class.ann.client.send(fix_typo(id, typed[0]))
     wait(2s)
@@ -251,14 +251,18 @@ test "the form says who will read a comment if the interview is moved, and just 
     desk.click("Save")
 
     move_to(fall, id)
-    readers = [spring.ann, spring.bo, spring.cy, spring.rivke, fall.rivke].filter(person => {
-      tab = person.client.open_tab("/", browser: person.id)  // This one has been sent nothing yet.
-      for screen in ["interviews", "label"] { tab.visit("/{screen}/{id}") }
-      tab.received_text().contains("Let her finish")
-    })
+    readers = [spring.ann, spring.bo, spring.cy, spring.instructor, fall.instructor].filter(
+      person => {
+        // This one has been sent nothing yet.
+        tab = person.client.open_tab("/", browser: person.id)
+        for screen in ["interviews", "label"] { tab.visit("/{screen}/{id}") }
+        tab.received_text().contains("Let her finish")
+      }
+    )
 
-    expect readers.map(it => it.id) == [spring.ann.id, fall.rivke.id]
-    expect fall.rivke.client.open_tab("/interviews/{id}").has_text(css(".ruling"), "Let her finish")
+    expect readers.map(it => it.id) == [spring.ann.id, fall.instructor.id]
+    expect fall.instructor.client.open_tab("/interviews/{id}")
+      .has_text(css(".ruling"), "Let her finish")
   })
 }
 

@@ -17,7 +17,7 @@ const checking = Decision { verdict: :not_ended, comment: "Only checking a date"
 // Rivke rules that the kitchen's question 2 didn't end a story.
 fn ruled_kitchen(class: Workshop) -> Text {
   id = kitchen(class)
-  _ = class.rivke.client.send(
+  _ = class.instructor.client.send(
     workshop.rule(id, typed_in(class, id)[1], :not_ended, checking.comment)
   )
   id
@@ -29,7 +29,7 @@ fn rulings_in(class: Workshop, id: Str) -> List<Ruling> {
 
 // These are what the class's figures are worked out from.
 fn counting_verdicts(class: Workshop) -> List<Verdict> {
-  summaries = class.rivke.client.send(Server.assignments.in_class(class.id))
+  summaries = class.instructor.client.send(Server.assignments.in_class(class.id))
   summaries.flat_map(it => it.measures).filter_map(it => it.ruled)
 }
 
@@ -52,13 +52,13 @@ test "only the class's instructor rules or withdraws, and nobody rules on the fi
         and e.kind is :forbidden | :not_found
     }
 
-    expect class.rivke.client.send(workshop.rule(id, typed[0], :ended)) fails e
+    expect class.instructor.client.send(workshop.rule(id, typed[0], :ended)) fails e
       and e.message == "The first question isn't after a story, so it can't be ruled on."
     kill()
     start([])
     expect rulings_in(class, id) == [Ruling { decision: checking, has_lapsed: false }]
 
-    class.rivke.client.send(Server.rulings.withdraw(id, typed[1].id, Seen.of(checking)))
+    class.instructor.client.send(Server.rulings.withdraw(id, typed[1].id, Seen.of(checking)))
     expect rulings_in(class, id).is_empty()
   })
 }
@@ -70,12 +70,12 @@ test "an instructor who is disabled or made a student again can't rule" {
     (id, admin) = (kitchen(class), signed_in("admin"))
     admin.send(
       if is_disabled {
-        Server.people.set_disabled(class.rivke.id, true)
+        Server.people.set_disabled(class.instructor.id, true)
       } else {
-        Server.people.set_role(class.rivke.id, :student)
+        Server.people.set_role(class.instructor.id, :student)
       }
     )
-    expect class.rivke.client.send(workshop.rule(id, typed_in(class, id)[1], :ended)) fails _
+    expect class.instructor.client.send(workshop.rule(id, typed_in(class, id)[1], :ended)) fails _
     expect rulings_in(class, id).is_empty()
   })
 }
@@ -93,7 +93,7 @@ test "a comment has up to 500 characters, in either alphabet" {
       change = `{"was":null,"now":{"verdict":"ended","comment":"` + comment + `"}}`
       body =
         "\{\"id\":\"{id}\",\"question_id\":\"{question_id}\",\"revision\":0,\"change\":{change}}"
-      expect class.rivke.client.post("/_calls/rulings/rule", body).status() == status
+      expect class.instructor.client.post("/_calls/rulings/rule", body).status() == status
     }
   })
 }
@@ -137,7 +137,7 @@ fn happen(class: Workshop, id: Str, meanwhile: Meanwhile) {
     :remove_1 => ann.send(Server.transcript.remove(id, typed[0].id, Seen.of(typed[0].pair)))
     :relabel_2 => {
       asked = class.bo.client.send(Server.labeling.sheet(id)).questions
-      class.rivke.client.send(overrule(id, asked[1], :leading))
+      class.instructor.client.send(overrule(id, asked[1], :leading))
     }
     :save_2_unchanged => _ =
       ann.send(Server.transcript.correct(id, typed[1].id, Edit.of(typed[1].pair, typed[1].pair)))
@@ -160,7 +160,7 @@ test "a ruling lapses, and one that was begun is refused, just if its two pairs 
     expect rulings_in(class, id) == [Ruling { decision: checking, has_lapsed: meanwhile.lapses }]
     expect counting_verdicts(class).is_empty() == meanwhile.lapses
 
-    expect (class.rivke.client.post_call(begun).status() == 200) == not meanwhile.lapses
+    expect (class.instructor.client.post_call(begun).status() == 200) == not meanwhile.lapses
     expect counting_verdicts(class) == if meanwhile.lapses { [] } else { [:ended] }
   })
 }
@@ -172,7 +172,7 @@ test "a ruling and a correction at once never leave the ruling counting for the 
     typed = typed_in(class, id)
     simulate(only: [], () => {
       _ = tasks.map_index(2, turn => match turn {
-        0 => class.rivke.client.post_call(workshop.rule(id, typed[1], :not_ended)).status()
+        0 => class.instructor.client.post_call(workshop.rule(id, typed[1], :not_ended)).status()
         else => class.ann.client.post_call(fix_typo(id, typed[0])).status()
       })
     })
@@ -184,7 +184,7 @@ test "a ruling and a correction at once never leave the ruling counting for the 
 test "a screen that's out of date neither replaces nor withdraws a newer ruling" {
   play(() => {
     class = workshop()
-    (id, rivke) = (ruled_kitchen(class), copy class.rivke.client)
+    (id, rivke) = (ruled_kitchen(class), copy class.instructor.client)
     seen = copy typed_in(class, id)[1]
     _ = rivke.send(workshop.rule(id, seen, :not_ended, "She went on at once"))
     expect rivke.send(workshop.rule(id, seen, :ended, "Cut in")) fails _
@@ -199,7 +199,7 @@ test "a question or an interview that has been ruled on can be removed" {
     class = workshop()
     (id, ann) = (ruled_kitchen(class), copy class.ann.client)
     typed = typed_in(class, id)
-    _ = class.rivke.client.send(workshop.rule(id, typed[2], :ended))
+    _ = class.instructor.client.send(workshop.rule(id, typed[2], :ended))
     ann.send(Server.transcript.remove(id, typed[1].id, Seen.of(typed[1].pair)))
     expect rulings_in(class, id)
       == [Ruling { decision: Decision { verdict: :ended }, has_lapsed: true }]

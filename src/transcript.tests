@@ -13,7 +13,7 @@ test "answers are for the interviewer and the instructor, and not even the narra
   play(() => {
     class = workshop()
     id = new_interview(class, [pair("Where?", "In Vilne.")])
-    for reader in [copy class.ann.client, copy class.rivke.client] {
+    for reader in [copy class.ann.client, copy class.instructor.client] {
       expect reader.send(Server.transcript.exchanges(id))[0].pair.answer == "In Vilne."
     }
 
@@ -27,9 +27,10 @@ test "an instructor who is made a student again can't read the answers any more"
   play(() => {
     class = workshop()
     id = new_interview(class, [pair("Where?", "In Vilne.")])
-    signed_in("admin").send(Server.people.set_role(class.rivke.id, :student))
-    expect class.rivke.client.send(Server.transcript.exchanges(id)) fails e and e.kind is :not_found
-    expect class.rivke.client.send(Server.classes.taught()).is_empty()
+    signed_in("admin").send(Server.people.set_role(class.instructor.id, :student))
+    expect class.instructor.client.send(Server.transcript.exchanges(id)) fails e
+      and e.kind is :not_found
+    expect class.instructor.client.send(Server.classes.taught()).is_empty()
   })
 }
 
@@ -39,7 +40,7 @@ test "nobody but the interviewer adds, corrects, moves or removes a question" {
     (first, second) = (pair("Where?", "In Vilne."), pair("When?", "In 1938."))
     id = new_interview(class, [first])
     question_id = copy class.ann.client.send(Server.transcript.exchanges(id))[0].id
-    for other in [copy class.rivke.client, copy class.cy.client] {
+    for other in [copy class.instructor.client, copy class.cy.client] {
       expect other.send(Server.transcript.add(id, second)) fails _
       expect other.send(Server.transcript.add_several(id, [second])) fails _
       expect other.send(Server.transcript.move(id, question_id, none)) fails _

@@ -48,7 +48,7 @@ test "the instructor reads the transcript, and is offered no way to change it" {
   play(() => {
     class = workshop()
     id = new_interview(class, [pair("Where?", "In Vilne.")])
-    desk = class.rivke.client.open_tab("/interviews/{id}")
+    desk = class.instructor.client.open_tab("/interviews/{id}")
     expect desk.texts(css(".exchange .speech")) == ["Where?", "In Vilne."]
     expect desk.count(css(".composer, .tools")) == 0
   })

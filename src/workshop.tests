@@ -19,16 +19,16 @@ import ./transcript
 
 pub data Person { client: TestClient, id: Text }
 
-// Rivke teaches Ann, Bo and Cy.
-pub data Workshop { id: Text, rivke: Person, ann: Person, bo: Person, cy: Person }
+pub data Workshop { id: Text, instructor: Person, ann: Person, bo: Person, cy: Person }
 
+// Rivke teaches Ann, Bo and Cy.
 pub fn workshop() -> Workshop {
   rivke = instructor("rivke")
   id = rivke.client.send(Server.classes.start("Spring workshop"))
   code = copy rivke.client.send(Server.classes.overview(id)).join_code
   Workshop {
     id,
-    rivke,
+    instructor: rivke,
     ann: student("ann", code),
     bo: student("bo", code),
     cy: student("cy", code),
@@ -48,10 +48,10 @@ pub fn student(name: Str, join_code: Str) -> Person {
 
 // For a scene that needs a fourth student.
 pub fn add_di(class: Workshop) -> Person {
-  student("di", class.rivke.client.send(Server.classes.overview(class.id)).join_code)
+  student("di", class.instructor.client.send(Server.classes.overview(class.id)).join_code)
 }
 
-// Starts a class that these students join too. Its `rivke` is whoever teaches it.
+// Starts a class that these students join too.
 pub fn another_class(
   class: Workshop,
   teacher: Person,
@@ -61,7 +61,7 @@ pub fn another_class(
   id = teacher.client.send(Server.classes.start(title))
   code = copy teacher.client.send(Server.classes.overview(id)).join_code
   for member in students { member.client.send(Server.enrollment.join(code)) }
-  Workshop { ..class, id, rivke: teacher }
+  Workshop { ..class, id, instructor: teacher }
 }
 
 pub fn details(narrator_id: Text?) -> Details {
@@ -81,10 +81,10 @@ pub fn questions_of(class: Workshop, id: Str) -> List<Text> {
   class.ann.client.send(Server.transcript.exchanges(id)).map(it => Text(it.pair.question))
 }
 
-// Ann types up an interview, and Rivke has Bo label it. Returns its id and its questions.
+// Ann types up an interview, and the instructor has Bo label it. Returns its id and its questions.
 pub fn assigned_interview(class: Workshop, said: [Pair]) -> (Text, List<AskedQuestion>) {
   id = new_interview(class, said)
-  class.rivke.client.send(Server.assignments.assign(id, class.bo.id))
+  class.instructor.client.send(Server.assignments.assign(id, class.bo.id))
   (id, class.bo.client.send(Server.labeling.sheet(id)).questions)
 }
 
@@ -120,8 +120,8 @@ pub fn kitchen(class: Workshop) -> Text {
 }
 
 pub fn set_story_length(class: Workshop, length: StoryLength) {
-  was = class.rivke.client.send(Server.classes.overview(class.id)).story_length
-  _ = class.rivke.client.send(Server.classes.set_story_length(class.id, Edit.of(was, length)))
+  was = class.instructor.client.send(Server.classes.overview(class.id)).story_length
+  _ = class.instructor.client.send(Server.classes.set_story_length(class.id, Edit.of(was, length)))
 }
 
 pub fn typed_in(class: Workshop, id: Str) -> List<Exchange> {
@@ -159,7 +159,7 @@ pub fn handed_in(class: Workshop, interviewer: Person, narrator_id: Text? = none
 
 // Gives the oldest interview's first.
 pub fn labelers(class: Workshop) -> List<Text> {
-  class.rivke.client.send(Server.assignments.in_class(class.id))
+  class.instructor.client.send(Server.assignments.in_class(class.id))
     .reversed()
     .map(it => it.labeler else "")
 }
