@@ -17,10 +17,9 @@ import ./rulings
 import ./state { Title }
 import ./transcript
 import ./workshop {
-  another_class, assigned_interview, details, fix_typo, instructor, label, new_interview, overrule,
-  pair, Person, rule, student, typed_in, workshop,
+  another_class, assigned_interview, details, fix_typo, handed_in, instructor, label, new_interview,
+  overrule, pair, Person, remove_student, rule, student, typed_in, workshop,
 }
-import ./enrollment
 
 // This fails if one class can see or change what's another's, or use what's only for admins. It
 // finds each export by itself.
@@ -179,13 +178,9 @@ test "running one class tells its instructor nothing of an interview in another"
     (ann, was, typed) = (copy class.ann.client, details(class.cy.id), pair("Where?", "Vilne."))
     (id, asked) = assigned_interview(class, [typed])
 
-    dvoyre = instructor("dvoyre").client
-    other_class = dvoyre.send(Server.classes.start("Summer workshop"))
-    code = copy dvoyre.send(Server.classes.overview(other_class)).join_code
-    for member in [copy ann, copy class.bo.client] { member.send(Server.enrollment.join(code)) }
-    waiting = ann.send(Server.interviews.start(other_class, details(none)))
-    ann.send(Server.transcript.add(waiting, pair("When?", "In 1938.")))
-    ann.send(Server.assignments.hand_in(waiting))
+    summer = another_class(class, instructor("dvoyre"), "Summer workshop", [class.ann, class.bo])
+    dvoyre = copy summer.instructor.client
+    _ = handed_in(summer, class.ann)
 
     other = Details { ..was, title: "Her father's arrest", narrator_id: class.bo.id }
     longer = pair("Where?", "In Lodz, over my uncle's bakery.")
@@ -198,8 +193,8 @@ test "running one class tells its instructor nothing of an interview in another"
     class.bo.client.send(label(id, asked[0], :open))
     expect dvoyre.send(overrule(id, asked[0], :leading)) fails e and e.kind is :not_found
     expect dvoyre.send(rule(id, typed_in(class, id)[0], :ended)) fails e and e.kind is :not_found
-    expect dvoyre.send(Server.assignments.share_out(other_class)) == 1
-    dvoyre.send(Server.classes.remove_student(other_class, class.bo.id))
+    expect dvoyre.send(Server.assignments.share_out(summer.id)) == 1
+    remove_student(summer, class.bo.id)
     expect class.bo.client.send(Server.labeling.assigned()).map(it => it.id) == [id]
   })
 }

@@ -7,8 +7,10 @@ import ./classes
 import ./interviews
 import ./labeling
 import ./main { play }
-import ./transcript
-import ./workshop { add_di, details, handed_in, labelers, new_interview, pair, workshop }
+import ./workshop {
+  add_di, details, handed_in, labelers, listed, new_interview, pair, remove_student, typed_in,
+  workshop,
+}
 
 with scenarios
 
@@ -73,9 +75,8 @@ test "removing a student frees the interviews that they were labeling" {
       (copy class.instructor.client, new_interview(class), new_interview(class))
     rivke.send(Server.assignments.assign(first, class.bo.id))
     rivke.send(Server.assignments.assign(second, class.cy.id))
-    rivke.send(Server.classes.remove_student(class.id, class.bo.id))
-    expect rivke.send(Server.assignments.in_class(class.id)).map(it => it.labeler else "")
-      == ["cy", ""]
+    remove_student(class, class.bo.id)
+    expect listed(class).map(it => it.labeler else "") == ["cy", ""]
   })
 }
 
@@ -86,7 +87,7 @@ test "sharing out gives everyone one to label, and leaves out a draft and a fini
     for student in [copy class.ann, copy class.bo, copy class.cy] { _ = handed_in(class, student) }
     _ = new_interview(class)
     finished = handed_in(class, class.ann)
-    question = copy class.ann.client.send(Server.transcript.exchanges(finished))[0]
+    question = copy typed_in(class, finished)[0]
     class.instructor.client.send(
       Server.labeling.overrule(question.id, finished, Seen.of("Who?"), :open)
     )
@@ -113,7 +114,7 @@ test "sharing out keeps the instructor's choices, counts them, and never picks t
     expect class.ann.client.send(share_out) fails e and e.kind is :not_found
     expect rivke.send(share_out) == 2 and labelers(class) == ["bo", "cy", "cy"]
 
-    rivke.send(Server.classes.remove_student(class.id, class.cy.id))
+    remove_student(class, class.cy.id)
     expect rivke.send(share_out) == 1 and labelers(class) == ["bo", "bo", ""]
   })
 }

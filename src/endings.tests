@@ -3,32 +3,17 @@ import calls { Seen }
 import test_tabs { BrowserTab, css }
 import server/scenarios { becomes_true, wait }
 import ./account { joined }
-import ./classes
-import ./enrollment
 import ./labeling
 import ./main { play }
+import ./screens { endings, tallies }
 import ./transcript
 import ./workshop {
-  kitchen, labeled_interview, new_interview, overrule, pair, set_story_length, typed_in, workshop,
-  Workshop,
+  another_class, kitchen, labeled_interview, new_interview, overrule, pair, set_story_length,
+  typed_in, workshop, Workshop,
 }
 import ../share/pairs { AnswerText }
 
 with scenarios, test_tabs
-
-// Returns the numbers in the list, which the chart and the transcript have to agree with.
-pub fn endings(tab: BrowserTab) -> List<Text> {
-  tab.click("Transcript")
-  marked = tab.texts(css(".exchange:has(.ending) > .question-number"))
-  tab.click("Findings")
-  expect tab.texts(css(".column:has(.ending-mark) small")) == marked
-  expect tab.texts(css(".ending-list .question-number")) == marked
-  marked
-}
-
-pub fn tallies(tab: BrowserTab) -> List<Text> {
-  tab.texts(css(".tallies li :is(.kind-name, .tally)")).chunks(2).list().map(row => row.join(" "))
-}
 
 test "the findings list each ending, tally each kind, and follow an overruling" {
   play(() => {
@@ -122,16 +107,8 @@ test "tallies are pooled, with each interview judged alone and by its own class'
   play(() => {
     class = workshop()
     _ = labeled_interview(class, [(:yes_or_no, 3), (:open, 90), (:yes_or_no, 4), (:open, 90)])
-    other = Workshop {
-      ..class,
-      id: class.instructor.client.send(Server.classes.start("Summer workshop")),
-    }
-
-    code = copy class.instructor.client.send(Server.classes.overview(other.id)).join_code
-    for member in [class.ann, class.bo, class.cy] {
-      member.client.send(Server.enrollment.join(code))
-    }
-
+    students = [class.ann, class.bo, class.cy]
+    other = another_class(class, class.instructor, "Summer workshop", students)
     set_story_length(other, 20)
     for held_in in [class, other] {
       _ = labeled_interview(held_in, [(:yes_or_no, 2), (:open, 24), (:yes_or_no, 6), (:open, 70)])

@@ -2,8 +2,7 @@ import test_tabs { css }
 import server/scenarios { becomes_true }
 import ./account { joined }
 import ./main { play }
-import ./workshop { workshop }
-import ./classes
+import ./workshop { join_code, workshop }
 
 with scenarios
 
@@ -28,9 +27,7 @@ test "a student joins with the code on the instructor's screen" with test_tabs {
 test "nobody joins twice, or joins the class that they teach" {
   play(() => {
     class = workshop()
-    join = Server.enrollment.join(
-      class.instructor.client.send(Server.classes.overview(class.id)).join_code
-    )
+    join = Server.enrollment.join(join_code(class))
     expect class.ann.client.send(join) fails e and e.message == "You're already in that class."
     expect class.instructor.client.send(join) fails e and e.message == "You teach that class."
   })

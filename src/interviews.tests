@@ -2,10 +2,10 @@ import tasks
 import test_tabs { css }
 import server/scenarios { wait }
 import ./account { joined, signed_in }
-import ./classes
-import ./enrollment
 import ./main { play }
-import ./workshop { details, instructor, new_interview, pair, workshop }
+import ./workshop {
+  another_class, details, instructor, new_interview, pair, remove_student, workshop,
+}
 
 with scenarios
 
@@ -58,10 +58,8 @@ test "whatever happens to the form, the narrator that's saved is one that the st
   chosen = each("", "bo", "cy", "Someone outside the class")
   play(() => {
     class = workshop()
-    (ann, rivke) = (copy class.ann.client, copy class.instructor.client)
-    other = rivke.send(Server.classes.start("Summer workshop"))
-    code = copy rivke.send(Server.classes.overview(other)).join_code
-    for member in [copy ann, copy class.bo.client] { member.send(Server.enrollment.join(code)) }
+    ann = copy class.ann.client
+    _ = another_class(class, class.instructor, "Summer workshop", [class.ann, class.bo])
 
     tab = ann.open_tab("/")
     tab.click("New interview")
@@ -71,7 +69,7 @@ test "whatever happens to the form, the narrator that's saved is one that the st
     match meanwhile {
       :nothing => {}
       :other_class => tab.type("Class", "Summer workshop")
-      :bo_leaves => rivke.send(Server.classes.remove_student(class.id, class.bo.id))
+      :bo_leaves => remove_student(class, class.bo.id)
     }
 
     wait(15s)
@@ -133,7 +131,7 @@ test "an interview can still be renamed after its narrator has left the class" w
   play(() => {
     class = workshop()
     tab = class.ann.client.open_tab("/interviews/{new_interview(class)}")
-    class.instructor.client.send(Server.classes.remove_student(class.id, class.cy.id))
+    remove_student(class, class.cy.id)
     tab.reload()
     tab.click("More for this interview")
     tab.click("Edit details")
@@ -147,7 +145,7 @@ test "a student who is removed keeps their own interviews, but starts no more" {
   play(() => {
     class = workshop()
     (ann, id) = (copy class.ann.client, new_interview(class, [pair("Where?", "In Vilne.")]))
-    class.instructor.client.send(Server.classes.remove_student(class.id, class.ann.id))
+    remove_student(class, class.ann.id)
     expect ann.send(Server.interviews.mine()).map(it => it.id) == [id]
     expect class.instructor.client.send(Server.interviews.one(id)).measures.size == 1
     expect ann.send(Server.interviews.start(class.id, details(none))) fails e
@@ -158,7 +156,7 @@ test "a student who is removed keeps their own interviews, but starts no more" {
 test "a student has up to 20 interviews in a class, even if two are started at once" {
   play(() => {
     class = workshop()
-    (ann, rivke) = (copy class.ann.client, copy class.instructor.client)
+    ann = copy class.ann.client
     start = Server.interviews.start(class.id, details(none))
     ids = List.filled_by(19, _ => ann.send(start))
     replies = simulate(only: [], () => tasks.map_index(2, _ => ann.post_call(start)))
@@ -166,9 +164,8 @@ test "a student has up to 20 interviews in a class, even if two are started at o
     expect ann.send(start) fails e and e.message == "You can have up to 20 interviews in a class."
     _ = class.bo.client.send(start)
 
-    other = rivke.send(Server.classes.start("Summer workshop"))
-    ann.send(Server.enrollment.join(rivke.send(Server.classes.overview(other)).join_code))
-    _ = ann.send(Server.interviews.start(other, details(none)))
+    other = another_class(class, class.instructor, "Summer workshop", [class.ann])
+    _ = ann.send(Server.interviews.start(other.id, details(none)))
 
     first = Outline { id: ids[0], title: "The kitchen", question_count: 0 }
     ann.send(Server.interviews.delete(Seen.of(first)))

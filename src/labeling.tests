@@ -3,11 +3,10 @@ import tasks
 import server/scenarios
 import ./account { signed_in }
 import ./assignments
-import ./classes
 import ./interviews
 import ./main { play }
 import ./transcript
-import ./workshop { assigned_interview, label, labels_of, overrule, pair, workshop }
+import ./workshop { assigned_interview, label, labels_of, overrule, pair, remove_student, workshop }
 
 with scenarios
 
@@ -70,7 +69,7 @@ test "a labeler who is replaced or removed loses the questions, and their labels
     if each(true, false) {
       class.instructor.client.send(Server.assignments.assign(id, class.cy.id))
     } else {
-      class.instructor.client.send(Server.classes.remove_student(class.id, class.bo.id))
+      remove_student(class, class.bo.id)
     }
 
     expect class.bo.client.send(Server.labeling.assigned()).is_empty()

@@ -14,7 +14,7 @@ import ./main { play }
 import ./rulings
 import ./transcript
 import ./workshop {
-  another_class, assigned_interview, instructor, pair, Person, workshop, Workshop,
+  another_class, assigned_interview, instructor, listed, pair, Person, typed_in, workshop, Workshop,
 }
 
 type Who = ann | bo | cy | rivke | moyshe
@@ -167,7 +167,7 @@ fn take_step(both: Classes, id: Str, edit model: Model, step: Step, wording: Str
       }
     }
     :rule(at, verdict) => {
-      seen = copy workshop.typed_in(class, id).get(at) else return
+      seen = copy typed_in(class, id).get(at) else return
       decision = Decision { verdict, comment: Comment(wording) }
       if is_accepted(client, workshop.rule(id, seen, verdict, decision.comment), may and at > 0) {
         model.rows[at].ruling = Ruling { decision, has_lapsed: false }
@@ -218,11 +218,11 @@ fn is_accepted<T: Owned>(client: TestClient, call: ExportCall<T>, is_allowed: Bo
 // Compares what each of the five is sent, and gives the model's new rows their ids.
 fn compare(both: Classes, id: Str, edit model: Model) {
   (class, other) = both.as_of(model)
-  expect other.instructor.client.send(Server.assignments.in_class(other.id)).is_empty()
+  expect listed(other).is_empty()
   expect other.instructor.client.send(Server.transcript.exchanges(id)) fails e
     and e.kind is :not_found
 
-  exchanges = class.ann.client.send(Server.transcript.exchanges(id))
+  exchanges = typed_in(class, id)
   expect exchanges.map(it => it.pair) == model.rows.map(pair_of)
   for at, exchange in exchanges {
     if model.rows[at].id.is_empty() { model.rows[at].id = exchange.id }
@@ -242,7 +242,7 @@ fn compare(both: Classes, id: Str, edit model: Model) {
   measures = model.rows.map(
     row => (if row.instructor is none { row.classmate } else { row.instructor }, row.words)
   )
-  summary = copy class.instructor.client.send(Server.assignments.in_class(class.id))[0]
+  summary = copy listed(class)[0]
   expect summary.measures.map(it => (it.kind, it.words)) == measures
   expect summary.reworded_count == model.rows.count(row => row.is_marked)
 
@@ -273,7 +273,7 @@ fn two_pairs(model: Model, question_id: Str) -> List<(Text, Pair)> {
 }
 
 fn revisions_of(class: Workshop, id: Str) -> Map<Text, Int> {
-  Map.of(class.ann.client.send(Server.transcript.exchanges(id)), it => (it.id, it.revision))
+  Map.of(typed_in(class, id), it => (it.id, it.revision))
 }
 
 fn new_row(question: Str, words: Size) -> Row { Row { id: "", question, words } }

@@ -5,47 +5,19 @@ import server/scenarios { becomes_true, kill, start, wait }
 import ./account { signed_in }
 import ./assignments
 import ./classes
-import ./endings { endings, tallies }
 import ./interviews { Summary }
 import ./labeling
 import ./main { play }
 import ./people
+import ./screens { endings, in_class_table, tallies }
 import ./transcript
 import ./workshop {
-  another_class, details, fix_typo, instructor, kitchen, label, labelers, overrule, pair, rule,
-  set_story_length, typed_in, workshop, Workshop,
+  another_class, details, fix_typo, instructor, kitchen, label, labelers, listed, move_to, overrule,
+  pair, remove_student, rule, set_story_length, typed_in, workshop, Workshop, year, Year,
 }
 import ../share/pairs { AnswerText }
 
 with scenarios, test_tabs
-
-// Rivke teaches Spring and Summer, and Moyshe teaches Fall. Ann, Bo and Cy are in all three. `id`
-// is the kitchen's, which is handed in to Spring.
-pub data Year { spring: Workshop, summer: Workshop, fall: Workshop, id: Text }
-
-pub fn year() -> Year {
-  spring = workshop()
-  students = [spring.ann, spring.bo, spring.cy]
-  summer = another_class(spring, spring.instructor, "Summer workshop", students)
-  fall = another_class(spring, instructor("moyshe"), "Fall workshop", students)
-  set_story_length(summer, 30)
-  set_story_length(fall, 100)
-  id = kitchen(spring)
-  spring.ann.client.send(Server.assignments.hand_in(id))
-  Year { spring, summer, fall, id }
-}
-
-pub fn move_to(class: Workshop, id: Str) {
-  class.ann.client.send(Server.interviews.move(id, class.id))
-}
-
-pub fn listed(class: Workshop) -> List<Summary> {
-  class.instructor.client.send(Server.assignments.in_class(class.id))
-}
-
-pub fn remove(class: Workshop, student_id: Str) {
-  class.instructor.client.send(Server.classes.remove_student(class.id, student_id))
-}
 
 // Returns how many interviews the class lists, which its counts have to agree with, and its tally
 // for yes-or-no.
@@ -108,7 +80,7 @@ test "a labeler who isn't in the new class loses the interview, and their labels
     Year { spring, fall, id, .. } = year()
     (bo, typed) = (copy spring.bo.client, typed_in(spring, id))
     asked = bo.send(Server.labeling.sheet(id)).questions
-    remove(fall, spring.bo.id)
+    remove_student(fall, spring.bo.id)
     move_to(fall, id)
     expect labelers(fall) == [""] and typed_in(fall, id) == typed
     expect bo.send(Server.labeling.assigned()).is_empty()
@@ -124,9 +96,9 @@ test "a disabled labeler keeps the interview, and only leaving the new class tak
     Year { spring, fall, id, .. } = year()
     signed_in("admin").send(Server.people.set_disabled(spring.bo.id, true))
     move_to(fall, id)
-    remove(spring, spring.bo.id)
+    remove_student(spring, spring.bo.id)
     expect labelers(fall) == ["bo"]
-    remove(fall, spring.bo.id)
+    remove_student(fall, spring.bo.id)
     expect labelers(fall) == [""]
   })
 }
@@ -192,7 +164,7 @@ test "a mark moves too, and the table doesn't say that the new instructor gave t
     spring.instructor.client.send(overrule(id, asked[1], :leading))
     _ = spring.ann.client.send(fix_typo(id, typed_in(spring, id)[1], in_question: true))
     move_to(fall, id)
-    expect fall.instructor.client.open_tab("/classes/{fall.id}").texts(css("td .reworded"))
+    expect in_class_table(fall, ".reworded")
       == ["1 question reworded since an instructor labeled it"]
   })
 }

@@ -1,10 +1,9 @@
 // The form that moves an interview to another class.
 import test_tabs { BrowserTab, css }
 import server/scenarios { wait }
-import ./endings { endings }
 import ./main { play }
-import ./moving { listed, move_to, remove, Year, year }
-import ./workshop { add_di, handed_in, Workshop }
+import ./screens { endings }
+import ./workshop { add_di, handed_in, listed, move_to, remove_student, Workshop, year, Year }
 
 with scenarios, test_tabs
 
@@ -49,7 +48,7 @@ test "a moved interview keeps its address and its figures, and takes the new sto
 test "the form starts with no class chosen, and says who will read it and who will stop labeling" {
   play(() => {
     Year { spring, fall, id, .. } = year()
-    remove(fall, spring.bo.id)
+    remove_student(fall, spring.bo.id)
     tab = begin_move(spring, id)
     expect tab.texts(css(".consequences p"))
       == ["Only you and the new class's instructor will be able to read the answers."]
@@ -77,10 +76,10 @@ test "a move to a class that she was removed from while her form was open is ref
   was_last = each(true, false)
   play(() => {
     Year { spring, summer, fall, id } = year()
-    if was_last { remove(fall, spring.ann.id) }
+    if was_last { remove_student(fall, spring.ann.id) }
     (tab, at_first) = (begin_move(spring, id), listed(spring))
     tab.click(to_summer)
-    remove(summer, spring.ann.id)
+    remove_student(summer, spring.ann.id)
     wait(15s)
     tab.click("Move")
     expect tab.has_text(css("dialog[open]"), "You aren't a student in that class.")
@@ -114,8 +113,8 @@ test "a student with no other class isn't offered a move" {
 test "a student who was removed moves her interview out but not back, and it keeps its narrator" {
   play(() => {
     Year { spring, summer, id, .. } = year()
-    remove(spring, spring.ann.id)
-    remove(summer, spring.cy.id)
+    remove_student(spring, spring.ann.id)
+    remove_student(summer, spring.cy.id)
     move_to(spring, id)  // It's there already, so there's nothing to refuse.
     tab = begin_move(spring, id)
     tab.click(to_summer)

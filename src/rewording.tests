@@ -5,6 +5,7 @@ import server/scenarios { kill, start }
 import ../share/kinds { Labels }
 import ../share/pairs { Pair }
 import ./main { play }
+import ./screens { in_class_table }
 import ./transcript
 import ./workshop { assigned_interview, label, labels_of, overrule, pair, workshop, Workshop }
 
@@ -28,10 +29,6 @@ fn marked(class: Workshop, id: Str) -> List<Text> {
   shown[0]
 }
 
-fn marks_in_table(class: Workshop) -> List<Text> {
-  class.instructor.client.open_tab("/classes/{class.id}").texts(css("td .reworded"))
-}
-
 test "a question that loses the instructor's label is marked until the instructor labels it" {
   play(() => {
     class = workshop()
@@ -39,14 +36,15 @@ test "a question that loses the instructor's label is marked until the instructo
     (id, asked) = assigned_interview(class, [first, second])
     for question in asked { class.bo.client.send(label(id, question, :open)) }
     class.instructor.client.send(overrule(id, asked[0], :leading))
-    expect marks_in_table(class).is_empty()
+    expect in_class_table(class, ".reworded").is_empty()
 
     correct(class, id, asked[0].id, first, pair("Where ?", "In Vilne."))
     correct(class, id, asked[0].id, pair("Where ?", "In Vilne."), first)
     correct(class, id, asked[1].id, second, pair("What year?", "In 1938."))
     expect labels_of(class, id) == [Labels {}, Labels {}]
     expect marked(class, id) == ["Where?"]
-      and marks_in_table(class) == ["1 question reworded since an instructor labeled it"]
+      and in_class_table(class, ".reworded")
+        == ["1 question reworded since an instructor labeled it"]
 
     class.bo.client.send(label(id, asked[0], :open))
     class.ann.client.send(Server.transcript.move(id, asked[0].id, none))
@@ -59,6 +57,6 @@ test "a question that loses the instructor's label is marked until the instructo
 
     desk.click("Label of question 2")
     desk.click(css("[role=menu] .kind-name", text: "Open"))
-    expect marked(class, id).is_empty() and marks_in_table(class).is_empty()
+    expect marked(class, id).is_empty() and in_class_table(class, ".reworded").is_empty()
   })
 }

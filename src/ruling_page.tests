@@ -2,12 +2,12 @@
 import calls { Edit, Seen }
 import test_tabs { BrowserTab, css }
 import server/scenarios { kill, start, wait }
-import ./endings { endings, tallies }
 import ./main { play }
-import ./moving { move_to, Year, year }
+import ./screens { endings, in_class_table, tallies }
 import ./transcript
 import ./workshop {
-  fix_typo, kitchen, labeled_interview, rule, set_story_length, typed_in, workshop, Workshop,
+  fix_typo, kitchen, labeled_interview, move_to, rule, set_story_length, typed_in, workshop,
+  Workshop, year, Year,
 }
 
 with scenarios, test_tabs
@@ -18,10 +18,6 @@ const comment_field = "Comment (optional)"
 fn notes(tab: BrowserTab) -> List<Text> {
   tab.click("Transcript")
   tab.texts(css(".exchange:has(.ruling) > .question-number, .exchange .ruling > *"))
-}
-
-fn lapses_in_table(class: Workshop) -> List<Text> {
-  class.instructor.client.open_tab("/classes/{class.id}").texts(css("td .lapsed-count"))
 }
 
 // Rivke has filled in a ruling that question 2 didn't end a story, and hasn't saved it.
@@ -117,7 +113,7 @@ test "a lapsed ruling keeps its comment under a notice, until the instructor rul
     id = kitchen(class)
     desk = begin_ruling(class, id)
     desk.click("Save")
-    expect lapses_in_table(class).is_empty()
+    expect in_class_table(class, ".lapsed-count").is_empty()
 
     _ = class.ann.client.send(fix_typo(id, typed_in(class, id)[0]))
     tab = class.ann.client.open_tab("/interviews/{id}")
@@ -128,13 +124,13 @@ test "a lapsed ruling keeps its comment under a notice, until the instructor rul
       "The ruling was that it didn't end a story, and no longer counts.",
       "Only checking a date",
     ]
-    expect lapses_in_table(class) == ["1 ruling lapsed when the transcript changed"]
+    expect in_class_table(class, ".lapsed-count") == ["1 ruling lapsed when the transcript changed"]
 
     wait(15s)
     desk.click("Change the ruling on question 2")
     desk.click("Save")
     expect endings(desk) == ["6", "8"] and not notes(desk).has(notice)
-    expect lapses_in_table(class).is_empty()
+    expect in_class_table(class, ".lapsed-count").is_empty()
   })
 }
 
@@ -209,7 +205,7 @@ test "a lapsed ruling on what is now the first question can be withdrawn" {
     expect endings(desk) == ["5", "7"] and notes(desk).has(notice)
     desk.click("Change the ruling on question 1")
     desk.click("Withdraw")
-    expect notes(desk).is_empty() and lapses_in_table(class).is_empty()
+    expect notes(desk).is_empty() and in_class_table(class, ".lapsed-count").is_empty()
   })
 }
 

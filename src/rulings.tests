@@ -2,13 +2,14 @@ import tasks
 import server/scenarios { kill, start }
 import ../share/verdicts { Ruling, Verdict }
 import ./account { signed_in }
-import ./assignments
 import ./interviews { Outline }
 import ./labeling
 import ./main { play }
 import ./people
 import ./transcript
-import ./workshop { fix_typo, instructor, kitchen, overrule, pair, typed_in, workshop, Workshop }
+import ./workshop {
+  fix_typo, instructor, kitchen, listed, overrule, pair, typed_in, workshop, Workshop,
+}
 
 with scenarios
 
@@ -29,8 +30,7 @@ fn rulings_in(class: Workshop, id: Str) -> List<Ruling> {
 
 // These are what the class's figures are worked out from.
 fn counting_verdicts(class: Workshop) -> List<Verdict> {
-  summaries = class.instructor.client.send(Server.assignments.in_class(class.id))
-  summaries.flat_map(it => it.measures).filter_map(it => it.ruled)
+  listed(class).flat_map(it => it.measures).filter_map(it => it.ruled)
 }
 
 test "only the class's instructor rules or withdraws, and nobody rules on the first question" {

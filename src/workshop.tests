@@ -1,4 +1,5 @@
-// The class that most scenes begin with.
+// The class that most scenes begin with, and the steps that they share. Helpers that read a screen
+// are in screens.tests, and those that sign someone in are in account.tests and people.tests.
 import calls { Edit, ExportCall, Seen }
 import time
 import server/scenarios { TestClient }
@@ -10,15 +11,16 @@ import ../share/verdicts { Comment, Decision, Verdict }
 import ./assignments
 import ./classes
 import ./enrollment
-import ./interviews { Details }
+import ./interviews { Details, Summary }
 import ./labeling { AskedQuestion }
 import ./people { invited }
 import ./rulings
 import ./state { Title }
 import ./transcript
 
-pub data Person { client: TestClient, id: Text }
+// ## Classes
 
+pub data Person { client: TestClient, id: Text }
 pub data Workshop { id: Text, instructor: Person, ann: Person, bo: Person, cy: Person }
 
 // Rivke teaches Ann, Bo and Cy.
@@ -40,15 +42,26 @@ pub fn instructor(name: Str) -> Person {
   Person { client, id }
 }
 
-pub fn student(name: Str, join_code: Str) -> Person {
+pub fn student(name: Str, code: Str) -> Person {
   (client, id) = invited(name)
-  client.send(Server.enrollment.join(join_code))
+  client.send(Server.enrollment.join(code))
   Person { client, id }
 }
 
+pub fn join_code(class: Workshop) -> Text {
+  class.instructor.client.send(Server.classes.overview(class.id)).join_code
+}
+
 // For a scene that needs a fourth student.
-pub fn add_di(class: Workshop) -> Person {
-  student("di", class.instructor.client.send(Server.classes.overview(class.id)).join_code)
+pub fn add_di(class: Workshop) -> Person { student("di", join_code(class)) }
+
+pub fn remove_student(class: Workshop, student_id: Str) {
+  class.instructor.client.send(Server.classes.remove_student(class.id, student_id))
+}
+
+pub fn set_story_length(class: Workshop, length: StoryLength) {
+  was = class.instructor.client.send(Server.classes.overview(class.id)).story_length
+  _ = class.instructor.client.send(Server.classes.set_story_length(class.id, Edit.of(was, length)))
 }
 
 // Starts a class that these students join too.
@@ -59,14 +72,35 @@ pub fn another_class(
   students: [Person],
 ) -> Workshop {
   id = teacher.client.send(Server.classes.start(title))
-  code = copy teacher.client.send(Server.classes.overview(id)).join_code
+  other = Workshop { ..class, id, instructor: teacher }
+  code = join_code(other)
   for member in students { member.client.send(Server.enrollment.join(code)) }
-  Workshop { ..class, id, instructor: teacher }
+  other
 }
+
+// Rivke teaches Spring and Summer, and Moyshe teaches Fall. Ann, Bo and Cy are in all three. `id`
+// is the kitchen's, which is handed in to Spring.
+pub data Year { spring: Workshop, summer: Workshop, fall: Workshop, id: Text }
+
+pub fn year() -> Year {
+  spring = workshop()
+  students = [spring.ann, spring.bo, spring.cy]
+  summer = another_class(spring, spring.instructor, "Summer workshop", students)
+  fall = another_class(spring, instructor("moyshe"), "Fall workshop", students)
+  set_story_length(summer, 30)
+  set_story_length(fall, 100)
+  id = kitchen(spring)
+  spring.ann.client.send(Server.assignments.hand_in(id))
+  Year { spring, summer, fall, id }
+}
+
+// ## Interviews
 
 pub fn details(narrator_id: Text?) -> Details {
   Details { title: "The kitchen", narrator_id, held_on: time.date(Clock.now()) }
 }
+
+pub fn pair(question: QuestionText, answer: AnswerText) -> Pair { Pair { question, answer } }
 
 // Ann types up her interview with Cy.
 pub fn new_interview(class: Workshop, said: [Pair] = []) -> Text {
@@ -75,10 +109,11 @@ pub fn new_interview(class: Workshop, said: [Pair] = []) -> Text {
   id
 }
 
-pub fn pair(question: QuestionText, answer: AnswerText) -> Pair { Pair { question, answer } }
-
-pub fn questions_of(class: Workshop, id: Str) -> List<Text> {
-  class.ann.client.send(Server.transcript.exchanges(id)).map(it => Text(it.pair.question))
+pub fn handed_in(class: Workshop, interviewer: Person, narrator_id: Text? = none) -> Text {
+  id = interviewer.client.send(Server.interviews.start(class.id, details(narrator_id)))
+  interviewer.client.send(Server.transcript.add(id, pair("Who?", "Me.")))
+  interviewer.client.send(Server.assignments.hand_in(id))
+  id
 }
 
 // Ann types up an interview, and the instructor has Bo label it. Returns its id and its questions.
@@ -86,18 +121,6 @@ pub fn assigned_interview(class: Workshop, said: [Pair]) -> (Text, List<AskedQue
   id = new_interview(class, said)
   class.instructor.client.send(Server.assignments.assign(id, class.bo.id))
   (id, class.bo.client.send(Server.labeling.sheet(id)).questions)
-}
-
-pub fn label(id: Str, question: AskedQuestion, kind: Kind?) -> ExportCall<()> {
-  Server.labeling.label(question.id, id, Seen.of(question.text), kind)
-}
-
-pub fn overrule(id: Str, question: AskedQuestion, kind: Kind?) -> ExportCall<()> {
-  Server.labeling.overrule(question.id, id, Seen.of(question.text), kind)
-}
-
-pub fn labels_of(class: Workshop, id: Str) -> List<Labels> {
-  class.ann.client.send(Server.transcript.exchanges(id)).map(it => it.labels)
 }
 
 // Ann types up answers of these lengths, and Bo gives their questions these labels.
@@ -119,13 +142,18 @@ pub fn kitchen(class: Workshop) -> Text {
   ])
 }
 
-pub fn set_story_length(class: Workshop, length: StoryLength) {
-  was = class.instructor.client.send(Server.classes.overview(class.id)).story_length
-  _ = class.instructor.client.send(Server.classes.set_story_length(class.id, Edit.of(was, length)))
+pub fn move_to(class: Workshop, id: Str) {
+  class.ann.client.send(Server.interviews.move(id, class.id))
 }
 
-pub fn typed_in(class: Workshop, id: Str) -> List<Exchange> {
-  class.ann.client.send(Server.transcript.exchanges(id))
+// ## Calls for a scene to send
+
+pub fn label(id: Str, question: AskedQuestion, kind: Kind?) -> ExportCall<()> {
+  Server.labeling.label(question.id, id, Seen.of(question.text), kind)
+}
+
+pub fn overrule(id: Str, question: AskedQuestion, kind: Kind?) -> ExportCall<()> {
+  Server.labeling.overrule(question.id, id, Seen.of(question.text), kind)
 }
 
 pub fn rule(
@@ -150,16 +178,26 @@ pub fn fix_typo(id: Str, seen: Exchange, in_question: Bool = false) -> ExportCal
   Server.transcript.correct(id, seen.id, Edit.of(seen.pair, fixed))
 }
 
-pub fn handed_in(class: Workshop, interviewer: Person, narrator_id: Text? = none) -> Text {
-  id = interviewer.client.send(Server.interviews.start(class.id, details(narrator_id)))
-  interviewer.client.send(Server.transcript.add(id, pair("Who?", "Me.")))
-  interviewer.client.send(Server.assignments.hand_in(id))
-  id
+// ## What the server has
+
+pub fn typed_in(class: Workshop, id: Str) -> List<Exchange> {
+  class.ann.client.send(Server.transcript.exchanges(id))
+}
+
+pub fn questions_of(class: Workshop, id: Str) -> List<Text> {
+  typed_in(class, id).map(it => Text(it.pair.question))
+}
+
+pub fn labels_of(class: Workshop, id: Str) -> List<Labels> {
+  typed_in(class, id).map(it => it.labels)
+}
+
+// Gives the newest interview first.
+pub fn listed(class: Workshop) -> List<Summary> {
+  class.instructor.client.send(Server.assignments.in_class(class.id))
 }
 
 // Gives the oldest interview's first.
 pub fn labelers(class: Workshop) -> List<Text> {
-  class.instructor.client.send(Server.assignments.in_class(class.id))
-    .reversed()
-    .map(it => it.labeler else "")
+  listed(class).reversed().map(it => it.labeler else "")
 }
