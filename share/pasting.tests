@@ -27,6 +27,21 @@ test "nothing is dropped silently" {
   expect problem_with("Q: {"x".repeat(1_001)}\nA: Yes.").starts_with("Line 1 needs a question")
 }
 
+test "a question has up to 1,000 characters and an answer 20,000, with its mark's notes" {
+  too_long = "Line 2 needs an answer of up to 20,000 characters, or [silence]."
+  (opening, room) = each(("Q: {"x".repeat(1_000)}\nA: ", 20_000), ("Q: Who?\nA [sighs]: ", 19_992))
+  expect read(opening + "x".repeat(room))[0].answer.size == 20_000
+  expect problem_with(opening + "x".repeat(room + 1)) == too_long
+}
+
+// README.md lists these among its limits.
+test "two sound pastes are refused" {
+  expect problem_with("Q: You moved to L.A.: why?\nA: Work.")
+    == "Line 1 seems to have an answer in its question."
+  expect problem_with("Q [0:05]:\nWhere?\nA: Here.")
+    == "Line 2 should begin with A: or ע:, or be joined to its question's line."
+}
+
 test "any text is read or refused" (text: Text) { _ = problem_with(text) }
 
 test "a note in a mark doesn't put the answer in the question" {
@@ -339,6 +354,27 @@ test "a mark's notes are kept at the start of the answer, and aren't counted" {
 test "a mark with a time and a note begins a new pair" {
   expect read("Q: Where?\nA: Here.\n[0:05] Q [laughs]: When?\n[0:09] A [sighs]: In 1938.")[1]
     == Pair { question: "[0:05] [laughs] When?", answer: "[0:09] [sighs] In 1938." }
+}
+
+test "a number in round brackets is a note, and a note alone is an answer" {
+  found = read("(1) Q: Where?\nA: In Vilne.\n2) Q: Why?\nA [sighs]:")
+  expect found == [
+    Pair { question: "[1] Where?", answer: "In Vilne." },
+    Pair { question: "Why?", answer: "[sighs]" },
+  ]
+  expect found.map(it => words.count(it.answer)) == [2, 0]
+}
+
+test "a mark's round brackets may hold square ones, but can't reach across one" {
+  (line, saved, length) = each(
+    ("A (speaks [Polish]): So (yes).", "[speaks [Polish]] So (yes).", 2),
+    ("A [sighs (long]: So.", "[sighs (long] So.", 1),
+  )
+  expect read("Q: Who?\n{line}").map(it => Text(it.answer)) == [saved]
+  expect words.count(saved) == length
+
+  expect problem_with("Q: Who?\n{each("A (sighs [long): So.", "A (sighs [long) pause]: So.")}")
+    == "Line 2 should begin with A: or ע:, or be joined to its question's line."
 }
 
 test "round brackets, or a square one that's never closed, don't hide a mark" {

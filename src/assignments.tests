@@ -7,9 +7,10 @@ import ./classes
 import ./interviews
 import ./labeling
 import ./main { play }
+import ./transcript
 import ./workshop {
-  add_di, details, handed_in, labelers, listed, new_interview, pair, remove_student, typed_in,
-  workshop,
+  add_di, details, fix_typo, handed_in, labelers, listed, new_interview, pair, remove_student,
+  typed_in, workshop,
 }
 
 with scenarios
@@ -101,6 +102,43 @@ test "sharing out gives everyone one to label, and leaves out a draft and a fini
     expect desk.is_visible("3 interviews have been given a labeler.")
       and not desk.is_visible("Share out")
     expect labelers(class) == ["bo", "cy", "ann", "", ""]
+  })
+}
+
+test "the card, the stages and sharing out agree on which interviews need a labeler"
+    with test_tabs {
+  play(() => {
+    class = workshop()
+    (ann, rivke) = (copy class.ann.client, copy class.instructor.client)
+    ids = List.filled_by(4, _ => handed_in(class, class.ann))
+    typed = ids.map(id => typed_in(class, id)[0])
+    ann.send(Server.transcript.remove(ids[1], typed[1].id, Seen.of(typed[1].pair)))
+    for at in [2, 3] {
+      rivke.send(Server.labeling.overrule(typed[at].id, ids[at], Seen.of("Who?"), :open))
+    }
+
+    _ = ann.send(fix_typo(ids[3], typed[3], in_question: true))
+
+    desk = rivke.open_tab("/")
+    expect desk.is_visible("2 need a labeler")
+    desk.click("Spring workshop")
+    expect desk.texts(css("td .stage")).reversed()
+      == ["Needs a labeler", "Being typed", "Labeled", "Needs a labeler"]
+    expect desk.is_visible("2 interviews need a labeler.")
+    desk.click("Share out")
+    expect labelers(class) == ["bo", "", "", "cy"]
+  })
+}
+
+test "a student who was removed can finish an interview and hand it in, and it's shared out" {
+  play(() => {
+    class = workshop()
+    id = new_interview(class)
+    remove_student(class, class.ann.id)
+    class.ann.client.send(Server.transcript.add(id, pair("Who?", "Me.")))
+    class.ann.client.send(Server.assignments.hand_in(id))
+    expect class.instructor.client.send(Server.assignments.share_out(class.id)) == 1
+    expect labelers(class) == ["bo"]
   })
 }
 

@@ -3,7 +3,9 @@ import test_tabs { css, open_tab }
 import server/scenarios { becomes_true }
 import ./account { joined }
 import ./main { play }
-import ./workshop { labeled_interview, new_interview, overrule, workshop, Workshop }
+import ./workshop {
+  assigned_interview, label, labeled_interview, new_interview, overrule, pair, workshop, Workshop,
+}
 import ./labeling
 
 with scenarios, test_tabs
@@ -92,6 +94,21 @@ test "with no questions or no labels, the findings say what they're waiting for"
     expect tab.texts(css(".comparison .figure")) == ["–", "–", "–", "–"]
     expect tab.is_visible("This can be found once the questions are labeled.")
     expect tab.count(css(".run-band")) == 0
+  })
+}
+
+test "an interview of nothing but silences has a chart and figures of 0" {
+  play(() => {
+    class = workshop()
+    (id, asked) = assigned_interview(class, [pair("Why?", "[silence]"), pair("So?", "[silence]")])
+    class.bo.client.send(label(id, asked[0], :open))
+    class.bo.client.send(label(id, asked[1], :yes_or_no))
+    tab = class.ann.client.open_tab("/interviews/{id}?tab=findings")
+    expect tab.texts(css(".axis span")) == ["0", "1"]
+    expect tab.texts(css(".comparison .figure")) == ["0", "0", "–", "–"]
+    expect tab.is_visible("No kind of question drew longer answers than another.")
+    expect tab.is_visible("2 questions in a row, from 1 to 2.")
+    expect tab.is_visible("No answer reached 40 words, so there was no story to end.")
   })
 }
 

@@ -76,6 +76,22 @@ test "a question that was finished during a save doesn't follow the caret into A
   })
 }
 
+test "a question that's left by Tab during a save is quoted back, and its answer stays" {
+  play(() => {
+    class = workshop()
+    tab = first_pair(class, new_interview(class))
+    tab.set_network(each(:late_request(800ms), :late_reply(800ms)))
+    tab.click(add)
+    keys(tab, "Why?")
+    tab.press("tab")
+    keys(tab, "So.")
+    wait(2s)
+    expect tab.texts(css(".exchange .speech")) == ["Where?", "In Vilne."]
+    expect tab.value("Question 2") == "" and tab.value("Answer") == "So."
+    expect notices(tab).contains("didn't take what you typed: “Why?”")
+  })
+}
+
 test "a pair that can't be saved stays in its fields, and what was typed since is quoted" {
   play(() => {
     class = workshop()
