@@ -3,9 +3,8 @@
 // A question doesn't, since an answer whose mark wasn't understood would then become part of it,
 // and the labeler would read it.
 import unicode
-import ./brackets { before_wrapped_notes, Piece, pieces_of }
+import ./brackets { before_wrapped_notes, Piece, pieces_of, without_notes }
 import ./pairs { AnswerText, is_blank, max_questions, Pair, QuestionText }
-import ./words { without_notes }
 
 // What's wrong, for the person who pasted it.
 pub data Problem { message: Text }
@@ -214,7 +213,7 @@ fn marks_in(text: Str) -> List<Speaker> {
   if not text.has(':') { return [] }
   bared = pieces_of(text)
     .map(it => if is_bracketed_speaker(it) { " {it.inside()} " } else { "{it.text}" })
-  spoken = without_notes(bared.join("").replace("(", "[").replace(")", "]"))
+  spoken = without_notes(bared.join(""), :any_two)
   marks_at_colons(text) + marks_at_colons(spoken)
 }
 

@@ -1,3 +1,6 @@
+import ./brackets { plainly_without_notes }
+import ./words
+
 fn problem_with(text: Str) -> Text {
   _ = read(text) catch problem { return problem.message }
   "none"
@@ -197,7 +200,7 @@ table Story | text: Str {
 }
 
 // What was spoken, without the notes.
-fn spoken(text: Str) -> Text { unicode.words(without_notes(text)).join(" ") }
+fn spoken(text: Str) -> Text { unicode.words(plainly_without_notes(text)).join(" ") }
 
 test "no part of a mark is left in what was said, and nothing that was said is lost" (
   turns: List<(Mark, Mark, Story)>,

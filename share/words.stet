@@ -1,6 +1,7 @@
 // Counting the words in an answer, in Yiddish or English. The page counts as someone types, and the
 // server counts for the figures, so both use this.
 import unicode
+import ./brackets { without_notes }
 
 // A word stands between spaces or long dashes, and has a letter or a digit in it. Two or more
 // hyphens are a long dash. A transcriber's note in square brackets wasn't spoken, so it isn't
@@ -14,24 +15,6 @@ pub fn count(text: Str) -> Size {
 fn without_dashes(text: Str) -> Text {
   plain = text.replace("־", "-").replace("\u{2010}", "-").replace("\u{2011}", "-")
   plain.replace("--", " ").replace("—", " ")
-}
-
-// Each note, with any notes inside it, becomes a space. A bracket that's never closed is a slip,
-// and mustn't hide the rest of a story.
-pub fn without_notes(text: Str) -> Text {
-  var spoken = "", note_starts = List<Size>()
-  for c in text.chars {
-    if c == '[' {
-      spoken.push(' ')
-      note_starts.push(spoken.size)
-    } else if c == ']' and note_starts.pop() is some(start) {
-      spoken.truncate(start)
-    } else {
-      spoken.push_char(c)
-    }
-  }
-
-  spoken
 }
 
 fn has_letter_or_digit(piece: Str) -> Bool {
