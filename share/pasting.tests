@@ -490,6 +490,11 @@ test "a line that's a note is never taken for a question or its answer" (aside: 
   expect problem_with("Q:\n{aside.text()}\nA: Yes.") != "none"
 }
 
+test "round brackets around a turn may come before a wrapped note, but not inside one" {
+  expect read("Q: Who?\n(A: So) [she\nsighs]")[0].answer == "So) [she\nsighs]"
+  expect problem_with("Q: Who?\n[(A: So)\nshe sighs]").starts_with("Line 2 should begin")
+}
+
 test "stray brackets don't swallow the pairs after them" {
   expect read("Q: Where?\nA: In [Vilne.\nQ: When?\nA: In 1938 [laughs].").size == 2
   expect problem_with("Q: Where?\nA: In [Vilne.\nQ: When?\nA: In 1938].")
