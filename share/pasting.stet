@@ -1,11 +1,12 @@
-// Reading a transcript that was typed somewhere else. Each question starts a line with "Q:" and
-// each answer with "A:", or in Yiddish with "פֿ:" and "ע:". An answer runs on until the next mark.
-// A question doesn't, since an answer whose mark wasn't understood would then become part of it,
-// and the labeler would read it.
+// Reading a transcript that was typed somewhere else, by walking through its turns. marks.stet
+// reads the mark that begins each, and run_together.stet notices one that has run into the last.
+// An answer runs on until the next mark. A question doesn't, since an answer whose mark wasn't
+// understood would then become part of it, and the labeler would read it.
 import unicode
-import ./brackets { before_wrapped_notes, Piece, pieces_of, without_notes }
-import ./marks { is_bracketed_speaker, is_in_time, letters_of, mark_of, Speaker, speaker_for }
+import ./brackets { before_wrapped_notes }
+import ./marks { mark_of, Speaker }
 import ./pairs { AnswerText, is_blank, max_questions, Pair, QuestionText }
+import ./run_together { answer_holds_another_pair, question_holds_another_turn }
 
 // What's wrong, for the person who pasted it.
 pub data Problem { message: Text }
@@ -98,71 +99,6 @@ fn read_turns(lines: [Str]) -> List<Turn> {
   turns
 }
 
-fn trimmed(text: Str) -> Str {
-  if is_blank(text) { "" } else { unicode.trim(text) }
-}
-
-// Lines are often run together when they're copied, as in "Where? A: In Vilne." This returns whose
-// marks stand anywhere in a text. A mark may be inside a note, or have a note inside it.
-fn marks_in(text: Str) -> List<Speaker> {
-  if not text.has(':') { return [] }
-  bared = pieces_of(text)
-    .map(it => if is_bracketed_speaker(it) { " {it.inside()} " } else { "{it.text}" })
-  spoken = without_notes(bared.join(""), :any_two)
-  marks_at_colons(text) + marks_at_colons(spoken)
-}
-
-fn marks_at_colons(text: Str) -> List<Speaker> {
-  var found = List<Speaker>(), start = 0
-  for at, byte in text.bytes {
-    if byte != ':' or is_in_time(text, at) { continue }
-    if mark_at_end(text[start..at]) is some(speaker) { found.push(speaker) }
-    start = at + 1
-  }
-
-  found
-}
-
-fn mark_at_end(text: Str) -> Speaker? {
-  (up_to_letter, _) = unicode.split_suffix_where(text, c => not unicode.is_letter(c))
-  (before, word) = unicode.split_suffix_where(up_to_letter, is_in_word)
-
-  // A plain word is let through in mid-sentence, as in "I'd like an honest answer: why?"
-  (_, previous) = unicode.split_suffix_where(unicode.trim(before), c => is_in_word(c) or c == ',')
-  if letters_of(word) is "answer" | "question" | "פראגע" and not previous.is_empty() { return none }
-  speaker_for(word)
-}
-
-fn is_in_word(c: Char) -> Bool { unicode.is_letter(c) or unicode.mark_category(c) is not none }
-
-// The labeler reads a question's notes too, so a mark in one of those counts.
-fn has_mark_in(question: Str) -> Bool {
-  notes = pieces_of(question).filter(it => it.is_note)
-  not marks_in(question).is_empty() or notes.any(it => not marks_in(it.inside()).is_empty())
-}
-
-// A mark that's in square brackets, colon and all, is part of that note. But a wrapped note with
-// both marks is likelier to be two stray brackets, which would swallow the pairs between them.
-fn has_pair_in(answer: Str) -> Bool {
-  counted = pieces_of(answer).filter(piece => {
-    hides_marks = piece.is_note and piece.text.starts_with("[") and piece.text.has(':')
-    not hides_marks or (piece.text.has('\n') and has_both_marks(piece.text))
-  })
-
-  has_both_marks(counted.map(it => it.text).join(""))
-}
-
-// It takes both, since a narrator may well say something that looks like one.
-fn has_both_marks(text: Str) -> Bool {
-  marks = marks_in(text)
-  marks.has(:interviewer) and marks.has(:narrator)
-}
-
-// Word processors have line breaks of their own, which `lines` doesn't split at.
-fn has_line_break(text: Str) -> Bool {
-  ["\r", "\u{b}", "\u{c}", "\u{85}", "\u{2028}", "\u{2029}"].any(it => text.contains(it))
-}
-
 fn pair_of(asked: Turn, next: Turn?) -> Pair {
   if asked.speaker is :narrator {
     fail problem_at(asked.line_number, "has an answer with no question")
@@ -174,7 +110,7 @@ fn pair_of(asked: Turn, next: Turn?) -> Pair {
 
   question = QuestionText.of(trimmed(asked.text))
     else fail problem_at(asked.line_number, "needs a question of up to 1,000 characters")
-  if has_mark_in(question) or has_line_break(question) {
+  if question_holds_another_turn(question) {
     fail problem_at(asked.line_number, "seems to have an answer in its question")
   }
 
@@ -183,11 +119,15 @@ fn pair_of(asked: Turn, next: Turn?) -> Pair {
     "needs an answer of up to 20,000 characters, or [silence]",
   )
 
-  if has_pair_in(answer) {
+  if answer_holds_another_pair(answer) {
     fail problem_at(answered.line_number, "seems to have another question in its answer")
   }
 
   Pair { question, answer }
+}
+
+fn trimmed(text: Str) -> Str {
+  if is_blank(text) { "" } else { unicode.trim(text) }
 }
 
 fn problem_at(line_number: Int, reason: Str) -> Problem {
