@@ -81,25 +81,32 @@ test "an answer on its question's own line is refused" {
     == "Line 1 seems to have an answer in its question."
 }
 
-// The ways that people mark who is speaking. `read` is meant to understand only some of them.
-table Style | asks: Str       | answers: Str  | is_understood: Bool {
-  plain     | "Q: "           | "A: "         | true
-  yiddish   | "\u{200f}פֿ: "   | "ע: "         | true
-  numbered  | "3. Question: " | "Answer 3: "  | true
-  noted     | "Q [laughs]: "  | "A [sighs]: " | true
-  timed     | "[1:05] Q: "    | "(1:09) A: "  | true
-  above     | "Q:\n"          | "A:\n\n"      | true
-  named     | "Ann: "         | "Cy: "        | false
-  dotted    | "Q. "           | "A. "         | false
-  twice     | "Q [a] [b]: "   | "A [a] [b]: " | true
-  unmarked  | ""              | ""            | false
+// Ways of showing who is speaking that `read` isn't meant to understand.
+table Unknown | asks: Str | answers: Str {
+  named       | "Ann: "   | "Cy: "
+  dotted      | "Q. "     | "A. "
+  unmarked    | ""        | ""
 }
 
-type Styles = List<(Style, Style)> where 1 <= it.size <= 4
+// How a turn begins. A mark stands beside what was said, or on a line above it.
+type Lead = beside(Mark) | above(Word) | unknown(Unknown)
 
-test "however the speakers are marked, no answer ends up in a question" (styles: Styles) {
-  typed = styles.map(((asked, answered)) => "{asked.asks}Where?\n{answered.answers}In Vilne.\n")
-  is_understood = styles.all(pair => pair.0.is_understood and pair.1.is_understood)
+fn Lead.asks_and_answers(self) -> (Text, Text) {
+  match self {
+    :beside(mark) => (mark.asks(), mark.answers())
+    :above(word) => ("{word.asks}:\n", "{word.answers}:\n\n")
+    :unknown(way) => (way.asks, way.answers)
+  }
+}
+
+type Leads = List<(Lead, Lead)> where 1 <= it.size <= 4
+
+test "however the speakers are marked, no answer ends up in a question" (leads: Leads) {
+  typed = leads.map(((asked, answered)) => {
+    "{asked.asks_and_answers().0}Where?\n{answered.asks_and_answers().1}In Vilne.\n"
+  })
+
+  is_understood = not leads.any(it => it.0 is :unknown(_) or it.1 is :unknown(_))
   found = read(typed.join("")) catch _ {
     expect not is_understood
     return
@@ -107,7 +114,7 @@ test "however the speakers are marked, no answer ends up in a question" (styles:
 
   expect found.all(it => not it.question.contains("Vilne"))
   if is_understood {
-    expect found.size == styles.size
+    expect found.size == leads.size
     expect found.all(it => it.question.ends_with("Where?") and it.answer.ends_with("In Vilne."))
   }
 }
@@ -128,52 +135,69 @@ test "an answer inside a question is refused, whichever form its mark takes" {
 
 // ## Marks that are built from their parts
 
-type Word = letter | small_letter | spelled | small_spelled | yiddish_letter | yiddish_spelled
+// A test that needs a mark which `read` understands takes one of these. To have them all try a new
+// form of mark, add it to Word, Trimming or Remark.
+data Mark { before: Notes, word: Word, trimming: Trimming, after: Notes }
 
-type Trimming =
-  | bare
-  | number
-  | number_first
-  | note
-  | note_first
-  | aside
-  | time
-  | time_first
-  | long_time
-  | bracketed
-  | direction
-
-data Mark { word: Word, trimming: Trimming }
-
-table spellings(word: Word) -> (Str, Str) {
-  :letter          => ("Q", "A")
-  :small_letter    => ("q", "a")
-  :spelled         => ("Question", "Answer")
-  :small_spelled   => ("question", "answer")
-  :yiddish_letter  => ("פֿ", "ע")
-  :yiddish_spelled => ("פֿראַגע", "ענטפֿער")
+table Word        | asks: Str  | answers: Str {
+  letter          | "Q"        | "A"
+  small_letter    | "q"        | "a"
+  spelled         | "Question" | "Answer"
+  small_spelled   | "question" | "answer"
+  yiddish_letter  | "פֿ"        | "ע"
+  yiddish_spelled | "פֿראַגע"    | "ענטפֿער"
 }
 
-fn Mark.asks(self) -> Text { @around(spellings(@word).0) }
-fn Mark.answers(self) -> Text { @around(spellings(@word).1) }
+// W stands for the word.
+table Trimming     | pattern: Str {
+  bare             | "W"
+  number           | "W 3"
+  number_first     | "3. W"
+  bracketed        | "[W]"
+  bracketed_number | "[W 3]"
+  direction        | "\u{200f}W\u{200e} "
+}
+
+// What a note may have in it. A colon may follow anything, so that it looks like the end of a mark.
+table Remark | text: Str {
+  word       | "sighs"
+  yiddish    | "לאַכט"
+  query      | "?"
+  number     | "7"
+  year       | "1932"
+  time       | "00:01:25"
+  minutes    | "0:09"
+  short_time | "0:9"
+  decimal    | "12.05"
+  colon      | "tape:"
+  nested     | "[unclear]"
+  aside      | "(?)"
+}
+
+data Note { remarks: List<Remark>, is_round: Bool } where 1 <= remarks.size <= 3
+type Notes = List<Note> where it.size <= 2
+
+fn Note.text(self) -> Text { @remarks.map(it => it.text).join(" ") }
+
+fn Note.typed(self) -> Text {
+  if @is_round { "({@text()})" } else { "[{@text()}]" }
+}
+
+fn Mark.asks(self) -> Text { @around(@word.asks) }
+fn Mark.answers(self) -> Text { @around(@word.answers) }
 
 fn Mark.around(self, word: Str) -> Text {
-  match @trimming {
-    :bare => "{word}: "
-    :number => "{word} 3: "
-    :number_first => "3. {word}: "
-    :note => "{word} [sighs]: "
-    :note_first => "[sighs] {word}: "
-    :aside => "{word} (sighs): "
-    :time => "{word} [0:09]: "
-    :time_first => "(0:09) {word}: "
-    :long_time => "{word} (01:02:03): "
-    :bracketed => "[{word}]: "
-    :direction => "\u{200f}{word}\u{200e} : "
-  }
+  speaker = @trimming.pattern.replace("W", word)
+  "{(@before.map(it => it.typed()) + [speaker] + @after.map(it => it.typed())).join(" ")}: "
 }
 
-test "a mark that's understood at the start of a line is noticed inside a question" (mark: Mark) {
+// What should be saved of it.
+fn Mark.kept(self) -> Text { (@before + @after).map(it => "[{it.text()}] ").join("") }
+
+test "a mark that's understood at the start of a line is noticed inside a question" {
+  note = Note { remarks: [each(Remark.word, :minutes, :time)], is_round: each(false, true) }
+  plain = Mark { before: [], word: each(Word.all), trimming: each(Trimming.all), after: [] }
+  mark = each(plain, Mark { ..plain, before: [note] }, Mark { ..plain, after: [note] })
   expect read("Q: Where?\n{mark.answers()}In Vilne.")[0].answer.ends_with("In Vilne.")
 
   question = each("Where?", "Where? ", "Tell me!", "You lived—", "And…\t", "\"Home?\"", "וווּ? ")
@@ -325,7 +349,7 @@ test "a number in a mark is dropped if it's from 1 to 300, and any other gets th
 ) {
   number = each(drawn, 0, 1, 300, 301)
   pattern = numbered.pattern.replace("N", numeral.of(number))
-  (asks, answers) = spellings(word)
+  (asks, answers) = (word.asks, word.answers)
   (text, line_number) = each(
     ("Q: When?\nA: In\n{pattern.replace("W", asks)} Where?\nA: Here.", 3),
     ("Q: When?\nA: In\nQ: Where?\n{pattern.replace("W", answers)} Here.", 4),
@@ -385,45 +409,9 @@ test "round brackets, or a square one that's never closed, don't hide a mark" {
   expect read("Q: Who?\n{line}").map(it => Text(it.answer)) == [saved]
 }
 
-// What a note may have in it. A colon may follow anything, so that it looks like the end of a mark.
-table Remark | text: Str {
-  word       | "sighs"
-  yiddish    | "לאַכט"
-  query      | "?"
-  number     | "7"
-  year       | "1932"
-  time       | "00:01:25"
-  short_time | "0:9"
-  decimal    | "12.05"
-  colon      | "tape:"
-  nested     | "[unclear]"
-  aside      | "(?)"
-}
-
-data Note { remarks: List<Remark>, is_round: Bool } where 1 <= remarks.size <= 3
-type Notes = List<Note> where it.size <= 2
-
-fn Note.text(self) -> Text { @remarks.map(it => it.text).join(" ") }
-
-fn Note.typed(self) -> Text {
-  if @is_round { "({@text()})" } else { "[{@text()}]" }
-}
-
-data NotedMark { before: Notes, word: Word, is_bracketed: Bool, is_numbered: Bool, after: Notes }
-
-fn NotedMark.around(self, word: Str) -> Text {
-  numbered = if @is_numbered { "{word} 3" } else { "{word}" }
-  speaker = if @is_bracketed { "[{numbered}]" } else { numbered }
-  "{(@before.map(it => it.typed()) + [speaker] + @after.map(it => it.typed())).join(" ")}: "
-}
-
-fn NotedMark.asks(self) -> Text { @around(spellings(@word).0) }
-fn NotedMark.answers(self) -> Text { @around(spellings(@word).1) }
-fn NotedMark.kept(self) -> Text { (@before + @after).map(it => "[{it.text()}] ").join("") }
-
 test "every note in a mark is kept whole and in order, in square brackets, before what was said" (
-  asked: NotedMark,
-  answered: NotedMark,
+  asked: Mark,
+  answered: Mark,
   story: Story,
 ) {
   found = read("{asked.asks()}Where?\n{answered.answers()}{story.text}")
@@ -432,7 +420,7 @@ test "every note in a mark is kept whole and in order, in square brackets, befor
   expect words.count(found[0].answer) == words.count(story.text)
 }
 
-test "an answer's mark is noticed inside a question, whatever notes it has" (mark: NotedMark) {
+test "an answer's mark is noticed inside a question, whatever notes it has" (mark: Mark) {
   expect problem_with("Q: Where? {mark.answers()}In Vilne.\nA: In 1938.")
     == "Line 1 seems to have an answer in its question."
 }
