@@ -188,6 +188,10 @@ test "a mark with a time and a note begins a new pair" {
     == Pair { question: "[0:05] [laughs] When?", answer: "[0:09] [sighs] In 1938." }
 }
 
+test "of two speakers in brackets, the last is the mark and the other is a note" {
+  expect read("Q: Who?\n[Q] [A]: Me.")[0].answer == "[Q] Me."
+}
+
 test "a number in round brackets is a note, and a note alone is an answer" {
   found = read("(1) Q: Where?\nA: In Vilne.\n2) Q: Why?\nA [sighs]:")
   expect found == [

@@ -180,6 +180,10 @@ test "a line that's a note is never taken for a question or its answer" (aside: 
   expect problem_with("Q:\n{aside.text()}\nA: Yes.") != "none"
 }
 
+test "a line whose mark is in a wrapped note isn't taken for the question under a bare mark" {
+  expect problem_with("Q:\n[A: she is\ncrying]\nA: Yes.").starts_with("Line 2 should begin")
+}
+
 test "round brackets around a turn may come before a wrapped note, but not inside one" {
   expect read("Q: Who?\n(A: So) [she\nsighs]")[0].answer == "So) [she\nsighs]"
   expect problem_with("Q: Who?\n[(A: So)\nshe sighs]").starts_with("Line 2 should begin")

@@ -42,6 +42,15 @@ test "an answer's mark is noticed inside a question, whatever notes it has" (mar
     == "Line 1 seems to have an answer in its question."
 }
 
+test "a mark is noticed though it touches the word before, or its note's brackets don't match" {
+  expect problem_with("Q: {each("Tell me where[A]:", "Where? A (sighs]:")} In Vilne.\nA: In 1938.")
+    == "Line 1 seems to have an answer in its question."
+}
+
+test "an answer may have both marks in a note that isn't wrapped" {
+  expect read("Q: Where?\nA: Here. [Q: inaudible. A: no]").size == 1
+}
+
 test "a question and its answer aren't counted as part of the answer before them" {
   rest = each(
     " Q: When? A: In 1938.",
