@@ -1,5 +1,4 @@
 // A question with its answer, as they're typed.
-import unicode
 
 pub const max_questions = 300
 
@@ -13,9 +12,3 @@ pub type AnswerText = Text
     "Enter an answer of up to 20,000 characters. If there was none, type [silence]."
 
 pub data Pair { question: QuestionText, answer: AnswerText }
-
-// Whether nothing in a text can be seen. Yiddish that's copied from a word processor has invisible
-// direction marks, even on empty lines. The types above allow those, since some are already saved.
-pub fn is_blank(text: Str) -> Bool {
-  unicode.words(text).all(word => unicode.trim_where(word, unicode.is_default_ignorable).is_empty())
-}

@@ -3,9 +3,10 @@
 // An answer runs on until the next mark. A question doesn't, since an answer whose mark wasn't
 // understood would then become part of it, and the labeler would read it.
 import unicode
+import ./blank_text { looks_blank }
 import ./brackets { before_wrapped_notes }
 import ./marks { mark_of, Speaker }
-import ./pairs { AnswerText, is_blank, max_questions, Pair, QuestionText }
+import ./pairs { AnswerText, max_questions, Pair, QuestionText }
 import ./run_together { answer_holds_another_pair, question_holds_another_turn }
 
 // What's wrong, for the person who pasted it.
@@ -49,8 +50,8 @@ spec fn awaits_question(lines: [Str], start: Int, end: Int) -> Bool {
   0 <= start < end <= lines.size
     and mark_of(lines[start]) is some(marked)
     and marked.speaker is :interviewer
-    and is_blank(marked.said)
-    and every at in start + 1..end { is_blank(lines[at]) }
+    and looks_blank(marked.said)
+    and every at in start + 1..end { looks_blank(lines[at]) }
 }
 
 fn read_turns(lines: [Str]) -> List<Turn> {
@@ -74,7 +75,7 @@ fn read_turns(lines: [Str]) -> List<Turn> {
 
     invariant if turns.last() is some(last)
         and last.speaker is :interviewer
-        and is_blank(last.text) {
+        and looks_blank(last.text) {
       awaits_question(lines, last.line_number - 1, index)
     }
 
@@ -85,11 +86,11 @@ fn read_turns(lines: [Str]) -> List<Turn> {
       turns.push(Turn { speaker: marked.speaker, line_number: index + 1, text: marked.said })
     } else if turns.last()?.speaker == :narrator {
       turns[turns.size - 1].text.add("\n{line}")
-    } else if is_blank(line) {
+    } else if looks_blank(line) {
       continue
     } else if turns.is_empty() {
       fail problem_at(index + 1, "should begin with Q: or פֿ:")
-    } else if is_blank(turns[turns.size - 1].text) and mark is none {
+    } else if looks_blank(turns[turns.size - 1].text) and mark is none {
       turns[turns.size - 1].text = line
     } else {
       fail problem_at(index + 1, "should begin with A: or ע:, or be joined to its question's line")
@@ -127,7 +128,7 @@ fn pair_of(asked: Turn, next: Turn?) -> Pair {
 }
 
 fn trimmed(text: Str) -> Str {
-  if is_blank(text) { "" } else { unicode.trim(text) }
+  if looks_blank(text) { "" } else { unicode.trim(text) }
 }
 
 fn problem_at(line_number: Int, reason: Str) -> Problem {

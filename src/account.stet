@@ -20,8 +20,7 @@ pub fn is_disabled(accounts: Members, user_id: Str) -> Bool {
 export query my_name(user: User, db: State) -> Text { name_of(db, user.id) }
 
 export mutation rename(user: User, edit db: State, change: Edit<Text>) -> Text {
-  name = UserName.of(change.over(name_of(db, user.id)))
-    else fail calls.invalid("Enter a name of up to 100 characters.")
+  name = UserName.of(change.over(name_of(db, user.id))) else fail calls.invalid(blanks.name_message)
   blanks.check_name(name)
   db.names.put(user.id, name)
   name

@@ -13,7 +13,7 @@ import ./workshop { details, new_interview, pair, questions_of, workshop }
 
 with scenarios
 
-test "an answer or a question with only an invisible mark is refused as blank" with test_tabs {
+test "an answer or a question with only an invisible character is refused as blank" with test_tabs {
   play(() => {
     class = workshop()
     id = new_interview(class)

@@ -1,8 +1,8 @@
 // Who may make which change to the saved rows. `State.rules` asks these of every change, so they
 // don't share any code with access.stet, whose mistakes they're there to stop.
 import server/members { Members }
+import ../share/blank_text { looks_blank }
 import ../share/kinds { Labels }
-import ../share/pairs { is_blank }
 import ./roles { Role }
 import ./state { Interview, State }
 
@@ -93,12 +93,16 @@ pub fn Change.assigns_enabled_accounts(self, accounts: Members) -> Bool {
 
 // One that an earlier release saved may stay as it is.
 pub fn Change.saves_visible_titles_and_names(self) -> Bool {
-  @after.names.all_new_values(@before.names, name => name, name => not is_blank(name))
-    and @after.classes.all_new_values(@before.classes, it => it.title, title => not is_blank(title))
+  @after.names.all_new_values(@before.names, name => name, name => not looks_blank(name))
+    and @after.classes.all_new_values(
+      @before.classes,
+      it => it.title,
+      title => not looks_blank(title),
+    )
     and @after.interviews.all_new_values(
       @before.interviews,
       it => it.title,
-      title => not is_blank(title),
+      title => not looks_blank(title),
     )
 }
 

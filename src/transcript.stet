@@ -3,11 +3,13 @@ import calls { Edit, Seen }
 import codec
 import server/backend { After, Tx, User }
 import server/private_rows { Private }
+import ../share/blank_text { looks_blank }
 import ../share/exchanges { Exchange }
 import ../share/kinds { Labels }
-import ../share/pairs { is_blank, max_questions, Pair }
+import ../share/pairs { max_questions, Pair }
 import ../share/words
 import ./access
+import ./blanks
 import ./order { is_appended }
 import ./revisions
 import ./rights
@@ -93,7 +95,7 @@ pub Addition is backend.Change {
       fail calls.invalid("An interview can have up to {max_questions} questions.")
     }
 
-    check_not_blank(@said)
+    blanks.check_pairs(@said)
     last = last_position(db, id)
     for index, pair in @said {
       invariant every i in 0..index {
@@ -120,21 +122,7 @@ pub Addition is backend.Change {
 }
 
 spec fn can_be_seen(pair: Pair) -> Bool {
-  not is_blank(pair.question) and not is_blank(pair.answer)
-}
-
-// The messages are those that a form gives for an empty field.
-fn check_not_blank(said: [Pair]) {
-  if said.any(pair => is_blank(pair.question)) {
-    fail calls.invalid("Enter a question of up to 1,000 characters.", field: "question")
-  }
-
-  if said.any(pair => is_blank(pair.answer)) {
-    fail calls.invalid(
-      "Enter an answer of up to 20,000 characters. If there was none, type [silence].",
-      field: "answer",
-    )
-  }
+  not looks_blank(pair.question) and not looks_blank(pair.answer)
 }
 
 fn last_position(db: State, id: Str) -> Int {
@@ -172,7 +160,7 @@ export mutation correct(
   saved = db.question(id, question_id)
   saved_pair = Pair { question: saved.text, answer: access.answer(db, user, id, question_id) }
   pair = change.over(saved_pair)
-  check_not_blank([pair])
+  blanks.check_pairs([pair])
   if pair != saved_pair {
     next_id = revisions.next_id(db, id, question_id)
     revisions.raise(edit db, id, question_id)

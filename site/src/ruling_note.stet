@@ -1,5 +1,5 @@
 // A ruling and its comment, beside their question.
-import ../../share/pairs { is_blank }
+import ../../share/blank_text { looks_blank }
 import ../../share/verdicts { Ruling, Verdict }
 import ./speech { Speech }
 
@@ -26,7 +26,7 @@ pub view RulingNote(ruling: Ruling?, counted: Verdict?) {
     } else {
       <p>"The instructor ruled that this {did(verdict)}.{overturned(verdict, counted)}"</p>
     }
-    if not is_blank(shown.decision.comment) {
+    if not looks_blank(shown.decision.comment) {
       <Speech class="comment" text={shown.decision.comment}/>
     }
   </div>

@@ -1,5 +1,5 @@
 // Text that someone spoke, which runs from the right if it's Yiddish.
-import ../../share/pairs { is_blank }
+import ../../share/blank_text { looks_blank }
 import ../../share/words
 
 pub view Speech(text: Str, ...p) {
@@ -42,7 +42,7 @@ pub view FoldedAnswer(text: Str, number: Int, shows_end: Bool) {
 // Blank lines after the last words would push those out of sight.
 fn without_blank_end(text: Str) -> Text {
   lines = text.lines()
-  last = lines.find_last_where(line => not is_blank(line)) else return ""
+  last = lines.find_last_where(line => not looks_blank(line)) else return ""
   lines[..last + 1].join("\n")
 }
 
