@@ -3,6 +3,7 @@ import calls
 import server/backend { Tx, User }
 import server/members { Members }
 import ../share/kinds { Labels }
+import ../share/waiting
 import ./access
 import ./account
 import ./interviews { Summary }
@@ -62,14 +63,13 @@ pub fn set_labeler(edit db: State, accounts: Members, user: User, id: Str, label
   db.interviews.put(id, Interview { ..saved, labeler_id })
 }
 
-// One whose questions all have labels needs nobody, as when its labeler finished and then left.
 pub fn needs_labeler(db: State, user: User, id: Str) -> Bool {
   claim if succeeds { result == is_waiting(db, id) }
 
   saved = access.interview(db, user, id, :read)
-  saved.is_handed_in
-    and saved.labeler_id is none
-    and db.questions_in_order(id).any(row => row.1.labels.kind() is none)
+  waiting.needs_labeler(saved.is_handed_in, saved.labeler_id is not none, () => {
+    db.questions_in_order(id).any(row => row.1.labels.kind() is none)
+  })
 }
 
 pub spec fn is_waiting(db: State, id: Str) -> Bool {

@@ -130,6 +130,42 @@ test "the card, the stages and sharing out agree on which interviews need a labe
   })
 }
 
+type Labeled = no_questions | none_yet | one | both
+
+table expected_stage(is_handed_in: Bool, has_labeler: Bool, labeled: Labeled) -> Str {
+  _    | _     | :both             => "Labeled"
+  _    | true  | _                 => "Being labeled"
+  true | false | :none_yet or :one => "Needs a labeler"
+  _    | _     | _                 => "Being typed"
+}
+
+test "an interview is counted and shared out just when its stage says that it needs a labeler"
+    with test_tabs {
+  (is_handed_in, has_labeler, labeled) = (each(true, false), each(true, false), each(Labeled.all))
+  play(() => {
+    class = workshop()
+    (ann, rivke) = (copy class.ann.client, copy class.instructor.client)
+    id = new_interview(class, [pair("Who?", "Me."), pair("Who?", "You.")])
+    if is_handed_in { ann.send(Server.assignments.hand_in(id)) }
+    if has_labeler { rivke.send(Server.assignments.assign(id, class.bo.id)) }
+    for at, typed in typed_in(class, id) {
+      if labeled is :no_questions {
+        ann.send(Server.transcript.remove(id, typed.id, Seen.of(typed.pair)))
+      } else if labeled is :both or (labeled is :one and at == 0) {
+        rivke.send(Server.labeling.overrule(typed.id, id, Seen.of("Who?"), :open))
+      }
+    }
+
+    stage = expected_stage(is_handed_in, has_labeler, labeled)
+    is_needed = stage == "Needs a labeler"
+    desk = rivke.open_tab("/")
+    expect desk.is_visible("1 needs a labeler") == is_needed
+    desk.click("Spring workshop")
+    expect desk.texts(css("td .stage")) == [stage] and desk.is_visible("Share out") == is_needed
+    expect (rivke.send(Server.assignments.share_out(class.id)) == 1) == is_needed
+  })
+}
+
 test "a student who was removed can finish an interview and hand it in, and it's shared out" {
   play(() => {
     class = workshop()

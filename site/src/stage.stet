@@ -1,4 +1,5 @@
 // How far along an interview is.
+import ../../share/waiting { needs_labeler }
 import ../../src/interviews { Summary }
 
 pub table Stage   | title: Str        | tone: Literal {
@@ -9,13 +10,14 @@ pub table Stage   | title: Str        | tone: Literal {
 }
 
 pub fn stage_of(interview: Summary) -> Stage {
-  if not interview.measures.is_empty() and interview.measures.all(it => it.kind is not none) {
-    return :labeled
-  }
-
-  if interview.labeler_id is not none { return :being_labeled }
-  if interview.is_handed_in and not interview.measures.is_empty() {
+  has_labeler = interview.labeler_id is not none
+  has_unlabeled = interview.measures.any(it => it.kind is none)
+  if needs_labeler(interview.is_handed_in, has_labeler, () => has_unlabeled) {
     :needs_a_labeler
+  } else if not has_unlabeled and not interview.measures.is_empty() {
+    :labeled
+  } else if has_labeler {
+    :being_labeled
   } else {
     :being_typed
   }
