@@ -2,6 +2,9 @@
 
 pub const max_questions = 300
 
+// How the refusal of any more begins, from the server or in a paste's preview.
+pub const question_limit = "An interview can have up to {max_questions} questions"
+
 pub type QuestionText = Text
   where not it.is_blank() and it.char_count() <= 1_000,
     "Enter a question of up to 1,000 characters."

@@ -6,7 +6,7 @@ import server/private_rows { Private }
 import ../share/blank_text { looks_blank }
 import ../share/exchanges { Exchange }
 import ../share/kinds { Labels }
-import ../share/pairs { max_questions, Pair }
+import ../share/pairs { max_questions, Pair, question_limit }
 import ../share/words
 import ./access
 import ./blanks
@@ -92,7 +92,7 @@ pub Addition is backend.Change {
     id = @interview_id
     _ = access.interview(db, user, id, :write)
     if db.questions.count_under(id) + @said.size > max_questions {
-      fail calls.invalid("An interview can have up to {max_questions} questions.")
+      fail calls.invalid("{question_limit}.")
     }
 
     blanks.check_pairs(@said)

@@ -7,11 +7,12 @@ import ../../share/exchanges { Exchange, measures_of }
 import ../../share/stories { Judgment }
 import ./exchange_label { ExchangeLabel }
 import ./pair_forms { NewPairForm, PairEditor }
+import ./paste_dialog { PasteDialog }
+import ./reorder_dialog { ReorderDialog }
 import ./ruling_dialog { RuleButton }
 import ./ruling_note { RulingNote }
 import ./speech { Speech }
 import ./story_views { EndingName }
-import ./transcript_dialogs { PasteDialog, ReorderDialog }
 import ../../src/transcript
 
 pub view Transcript(interview: Summary, exchanges: [Exchange], on.rule: Text) {

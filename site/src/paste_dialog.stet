@@ -1,38 +1,23 @@
-// The dialogs that work on a whole transcript: pasting one in, and putting it in order.
-import json { Json }
-import extra/sortable { Sortable }
+// Where the interviewer pastes in a transcript, and sees what it will add.
 import widgets/dialog
-import ../../share/pairs { max_questions, Pair }
+import ../../share/pairs { Pair }
+import ../../share/paste_limits
 import ../../share/pasting
-import ../../share/exchanges { Exchange }
 import ../../share/words
-import ./speech { Speech }
 import ../../src/transcript
+import ./speech { Speech }
 
 // A paste that's refused has a problem and no pairs.
 data Reading { found: List<Pair> = [], problem: Text? = none }
 
-// What `add_several` is sent. The server takes no request of more than `max_request_size` bytes.
-data Request { id: Text, said: List<Pair> }
-
-Request is Json
-
-const max_request_size = 2_000_000
-
 fn try_reading(text: Str, interview_id: Str, saved_count: Int) -> Reading {
-  found = pasting.read(text) catch problem { return Reading { problem: problem.message } }
-  total = saved_count + found.size
-  if total > max_questions {
-    return Reading {
-      problem: "An interview can have up to {max_questions} questions, and these would make {total}.",
-    }
+  {
+    found = pasting.read(text)
+    paste_limits.check(found, interview_id, saved_count)
+    Reading { found }
+  } catch problem {
+    Reading { problem: problem.message }
   }
-
-  if json.encode(Request { id: interview_id, said: found }).size > max_request_size {
-    return Reading { problem: "That's over 2 MB, so paste it in parts." }
-  }
-
-  Reading { found }
 }
 
 pub view PasteDialog(interview_id: Str, saved_count: Int, on.close) {
@@ -110,35 +95,4 @@ view PreviewedPair(pair: Pair, number: Int) {
       <small class="length muted"><bdi>{speech.word_count(words.count(pair.answer))}</bdi></small>
     </div>
   </li>
-}
-
-pub view ReorderDialog(interview_id: Str, exchanges: [Exchange], on.close) {
-  live shown = with_pending_moves(exchanges)
-
-  // A row stays where it's dropped while its move is being saved.
-  fn with_pending_moves(saved: [Exchange]) -> List<Exchange> {
-    var rows: List<Exchange> = saved
-    for call in Server.transcript.move.pending {
-      from = rows.find_where(row => row.id == call.args.question_id) else continue
-      moved = rows.remove(from)
-      rows.insert(rows.find_where(row => row.id == call.args.before_id) else rows.size, moved)
-    }
-
-    rows
-  }
-
-  <dialog.Dialog class="roomy stack" aria-label="Reorder the questions" on.close={on.close()}>
-    <h2>"Reorder the questions"</h2>
-    <p class="muted">"Drag a question to its place. Its answer goes with it."</p>
-    <Sortable
-      items={@shown}
-      id={exchange => exchange.id}
-      name={exchange => Text(exchange.pair.question)}
-      label="Questions"
-      on.move={Server.transcript.move(interview_id, value.id, value.before)}
-    >
-      view row(exchange) { <Speech class="reordered" text={exchange.pair.question}/> }
-    </Sortable>
-    <footer><button class="primary" on.click={on.close()}>"Done"</button></footer>
-  </dialog.Dialog>
 }
