@@ -2,8 +2,8 @@
 import browser
 import ../../share/findings { Measure }
 import ../../share/stories { Judgment }
+import ./chart_scale { percent }
 import ./kind_views { color_class }
-import ./length_chart { percent }
 import ./story_views { EndingMark }
 
 pub view ChartOverview(measures: [Measure], judgments: [Judgment], chosen: Int, on.choose: Int) {

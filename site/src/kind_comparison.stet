@@ -1,8 +1,8 @@
 // The four kinds of question side by side, for one interview or for several together.
 import ../../share/findings { Measure, Median }
 import ../../share/kinds { Kind }
+import ./chart_scale { percent }
 import ./kind_views { color_class, KindName }
-import ./length_chart { percent }
 
 data Figure { kind: Kind, median: Median }
 

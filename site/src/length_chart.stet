@@ -3,6 +3,7 @@ import ../../share/findings { Measure, Run }
 import ../../share/kinds { Kind }
 import ../../share/stories { Judgment }
 import ./chart_overview { ChartOverview }
+import ./chart_scale { percent }
 import ./kind_views
 import ./kind_views { color_class, KindMark, KindName }
 import ./speech
@@ -23,10 +24,6 @@ expect ticks_for(0) == [0, 1]
 expect ticks_for(25) == [0, 5, 10, 15, 20, 25]
 expect ticks_for(26) == [0, 10, 20, 30]
 expect ticks_for(61) == [0, 20, 40, 60, 80]
-
-pub fn percent(part: Int, whole: Int) -> F64 {
-  if whole == 0 { 0.0 } else { 100.0 * F64(part) / F64(whole) }
-}
 
 pub view LengthChart(
   measures: [Measure],
