@@ -156,7 +156,7 @@ test "a key is stopped once if its question was just reworded, as a button is" {
   })
 }
 
-type Meddling = remove | reword | move_last | answer_again
+type Meddling = remove | reword | put_last | answer_again
 
 test "whatever the interviewer does meanwhile, a key labels only the wording that it was on" {
   (meddling, changed, aimed) = (each(Meddling.all), each(0..3), each(0, 1))
@@ -174,7 +174,7 @@ test "whatever the interviewer does meanwhile, a key labels only the wording tha
         ..was,
         question: "Else?",
       })))
-      :move_last => ann.post_call(Server.transcript.move(id, question_id, none))
+      :put_last => ann.post_call(Server.transcript.move(id, question_id, none))
       :answer_again => ann.post_call(Server.transcript.correct(id, question_id, Edit.of(was, Pair {
         ..was,
         answer: "Else.",

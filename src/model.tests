@@ -25,7 +25,7 @@ type Threshold = Int where 10 <= it <= 50
 
 type Action =
   | paste(Length, Length)
-  | move(Place, Place?)
+  | reorder(Place, Place?)
   | remove(Place)
   | reword(Place)
   | answer_again(Place, Length)
@@ -48,7 +48,7 @@ data Row {
   words: Size,
   classmate: Kind? = none,
   instructor: Kind? = none,
-  is_marked: Bool = false,
+  is_flagged: Bool = false,
   ruling: Ruling? = none,
 }
 
@@ -119,7 +119,7 @@ fn take_step(both: Classes, id: Str, edit model: Model, step: Step, wording: Str
       sent = Server.transcript.add_several(id, added.map(pair_of))
       if is_accepted(client, sent, may) { model.rows.extend(added) }
     }
-    :move(from, to) => {
+    :reorder(from, to) => {
       row = copy model.rows.get(from) else return
       next_id: Text? = if to is some(at) { model.rows.get(at)?.id } else { none }
       sent = Server.transcript.move(id, row.id, next_id)
@@ -135,12 +135,12 @@ fn take_step(both: Classes, id: Str, edit model: Model, step: Step, wording: Str
     }
     :reword(at) => {
       row = copy model.rows.get(at) else return
-      is_marked = row.is_marked or row.instructor is not none
+      is_flagged = row.is_flagged or row.instructor is not none
       reworded = Row {
         id: row.id,
         question: wording,
         words: row.words,
-        is_marked,
+        is_flagged,
         ruling: row.ruling,
       }
 
@@ -163,7 +163,11 @@ fn take_step(both: Classes, id: Str, edit model: Model, step: Step, wording: Str
       row = copy model.rows.get(at) else return
       sent = Server.labeling.overrule(row.id, id, Seen.of(row.question), kind)
       if is_accepted(client, sent, may) {
-        model.rows[at] = Row { ..row, instructor: kind, is_marked: row.is_marked and kind is none }
+        model.rows[at] = Row {
+          ..row,
+          instructor: kind,
+          is_flagged: row.is_flagged and kind is none,
+        }
       }
     }
     :rule(at, verdict) => {
@@ -232,7 +236,7 @@ fn compare(both: Classes, id: Str, edit model: Model) {
     row => (row.id, row.question, Labels { classmate: row.classmate, instructor: row.instructor })
   )
   expect exchanges.map(it => (it.id, Text(it.pair.question), it.labels)) == asked
-  expect exchanges.map(it => it.lost_instructor_label) == model.rows.map(row => row.is_marked)
+  expect exchanges.map(it => it.lost_instructor_label) == model.rows.map(row => row.is_flagged)
   for who in [Who.bo, :cy] {
     sheets = person(both, who).client.send(Server.labeling.assigned())
     seen = sheets.map(sheet => sheet.questions.map(it => (it.id, it.text, it.labels)))
@@ -244,7 +248,7 @@ fn compare(both: Classes, id: Str, edit model: Model) {
   )
   summary = copy listed(class)[0]
   expect summary.measures.map(it => (it.kind, it.words)) == measures
-  expect summary.reworded_count == model.rows.count(row => row.is_marked)
+  expect summary.reworded_count == model.rows.count(row => row.is_flagged)
 
   expect exchanges.map(it => it.ruling) == model.rows.map(row => row.ruling)
   expect summary.lapsed_count == model.rows.count(row => row.ruling?.has_lapsed == true)

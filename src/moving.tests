@@ -157,7 +157,7 @@ test "labels, rulings and lapses outlast a move and a restart, and the new instr
   })
 }
 
-test "a mark moves too, and the table doesn't say that the new instructor gave the lost label" {
+test "a flag moves too, and the table doesn't say that the new instructor gave the lost label" {
   play(() => {
     Year { spring, fall, id, .. } = year()
     asked = spring.bo.client.send(Server.labeling.sheet(id)).questions

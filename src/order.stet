@@ -42,29 +42,29 @@ pub spec fn is_appended(
     }
 }
 
-// The questions other than `moved` are in the order that they were.
-pub spec fn keeps_others(before: State, after: State, id: Str, moved: Str) -> Bool {
+// The questions other than `placed` are in the order that they were.
+pub spec fn keeps_others(before: State, after: State, id: Str, placed: Str) -> Bool {
   every a: Text {
     every b: Text {
-      if a != moved and b != moved and is_before(before, id, a, b) { is_before(after, id, a, b) }
+      if a != placed and b != placed and is_before(before, id, a, b) { is_before(after, id, a, b) }
     }
   }
 }
 
-// `moved` comes just before `next`, with nothing between, or is last if there's no `next`.
-pub spec fn is_placed(db: State, id: Str, moved: Str, next: Text?) -> Bool {
+// `placed` comes just before `next`, with nothing between, or is last if there's no `next`.
+pub spec fn is_placed(db: State, id: Str, placed: Str, next: Text?) -> Bool {
   if next is some(next_id) {
-    is_before(db, id, moved, next_id) and every other: Text {
-      not (is_before(db, id, moved, other) and is_before(db, id, other, next_id))
+    is_before(db, id, placed, next_id) and every other: Text {
+      not (is_before(db, id, placed, other) and is_before(db, id, other, next_id))
     }
   } else {
     every other: Text {
-      other == moved or db.questions.row((id, other)) is none or is_before(db, id, other, moved)
+      other == placed or db.questions.row((id, other)) is none or is_before(db, id, other, placed)
     }
   }
 }
 
-// No question is added, lost, reworded, relabeled or marked, and only this interview's change
+// No question is added, lost, reworded, relabeled or flagged, and only this interview's change
 // places.
 pub spec fn changes_only_places(before: State, after: State, id: Str) -> Bool {
   identical(after.answers, before.answers) and every key: (Text, Text) {

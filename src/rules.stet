@@ -41,7 +41,7 @@ pub fn Change.keeps_interviews(self) -> Bool {
 }
 
 // The labeler comes along if they're a student of the new class, and otherwise there's none.
-pub fn Change.keeps_moves(self) -> Bool {
+pub fn Change.keeps_interview_moves(self) -> Bool {
   @after.interviews.all_changes(@before.interviews, (_, old_row, new_row) => {
     (some(was), some(moved)) = (old_row, new_row) else return true
     if moved.class_id == was.class_id { return true }
@@ -76,7 +76,7 @@ pub fn Change.keeps_labelers(self) -> Bool {
   @after.interviews.all_changes(@before.interviews, (_, old_row, new_row) => {
     interview = new_row else return true
 
-    // `keeps_moves` sees to this labeler.
+    // `keeps_interview_moves` sees to this labeler.
     if old_row is some(was) and was.class_id != interview.class_id { return true }
     interview.labeler_id == old_row?.labeler_id or @is_by_instructor(interview.class_id)
   })
@@ -138,8 +138,8 @@ pub fn Change.keeps_wordings(self) -> Bool {
   })
 }
 
-// Only rewording sets the mark, and only an instructor's label takes it off.
-pub fn Change.keeps_marks(self) -> Bool {
+// Only rewording sets the flag, and only an instructor's label takes it off.
+pub fn Change.keeps_reworded_flags(self) -> Bool {
   @after.questions.all_changes(@before.questions, (_, old_row, new_row) => {
     question = new_row else return true
     was = old_row else return not question.lost_instructor_label

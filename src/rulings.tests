@@ -98,23 +98,23 @@ test "a comment has up to 500 characters, in either alphabet" {
   })
 }
 
-table Meanwhile           | lapses: Bool {
-  fix_answer_1            | true
-  fix_answer_1_undone     | true
-  reword_1                | true
-  fix_answer_2            | true
-  reword_2                | true
-  move_5_between_and_back | true
-  move_1_away             | true
-  move_2_away             | true
-  remove_1                | true
-  relabel_2               | false
-  save_2_unchanged        | false
-  correct_3               | false
-  add                     | false
-  move_10_to_top          | false
-  move_2_nowhere          | false
-  remove_3                | false
+table Meanwhile          | lapses: Bool {
+  fix_answer_1           | true
+  fix_answer_1_undone    | true
+  reword_1               | true
+  fix_answer_2           | true
+  reword_2               | true
+  put_5_between_and_back | true
+  put_1_last             | true
+  put_2_last             | true
+  remove_1               | true
+  relabel_2              | false
+  save_2_unchanged       | false
+  correct_3              | false
+  add                    | false
+  put_10_first           | false
+  put_2_where_it_is      | false
+  remove_3               | false
 }
 
 fn happen(class: Workshop, id: Str, meanwhile: Meanwhile) {
@@ -128,12 +128,12 @@ fn happen(class: Workshop, id: Str, meanwhile: Meanwhile) {
     :reword_1 => _ = ann.send(fix_typo(id, typed[0], in_question: true))
     :fix_answer_2 => _ = ann.send(fix_typo(id, typed[1]))
     :reword_2 => _ = ann.send(fix_typo(id, typed[1], in_question: true))
-    :move_5_between_and_back => {
+    :put_5_between_and_back => {
       ann.send(Server.transcript.move(id, typed[4].id, typed[1].id))
       ann.send(Server.transcript.move(id, typed[4].id, typed[5].id))
     }
-    :move_1_away => ann.send(Server.transcript.move(id, typed[0].id, none))
-    :move_2_away => ann.send(Server.transcript.move(id, typed[1].id, none))
+    :put_1_last => ann.send(Server.transcript.move(id, typed[0].id, none))
+    :put_2_last => ann.send(Server.transcript.move(id, typed[1].id, none))
     :remove_1 => ann.send(Server.transcript.remove(id, typed[0].id, Seen.of(typed[0].pair)))
     :relabel_2 => {
       asked = class.bo.client.send(Server.labeling.sheet(id)).questions
@@ -143,8 +143,8 @@ fn happen(class: Workshop, id: Str, meanwhile: Meanwhile) {
       ann.send(Server.transcript.correct(id, typed[1].id, Edit.of(typed[1].pair, typed[1].pair)))
     :correct_3 => _ = ann.send(fix_typo(id, typed[2]))
     :add => ann.send(Server.transcript.add(id, pair("And then?", "Nothing.")))
-    :move_10_to_top => ann.send(Server.transcript.move(id, typed[9].id, typed[0].id))
-    :move_2_nowhere => ann.send(Server.transcript.move(id, typed[1].id, typed[2].id))
+    :put_10_first => ann.send(Server.transcript.move(id, typed[9].id, typed[0].id))
+    :put_2_where_it_is => ann.send(Server.transcript.move(id, typed[1].id, typed[2].id))
     :remove_3 => ann.send(Server.transcript.remove(id, typed[2].id, Seen.of(typed[2].pair)))
   }
 }

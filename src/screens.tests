@@ -5,11 +5,11 @@ import ./workshop { Workshop }
 // Returns the numbers in the list, which the chart and the transcript have to agree with.
 pub fn endings(tab: BrowserTab) -> List<Text> {
   tab.click("Transcript")
-  marked = tab.texts(css(".exchange:has(.ending) > .question-number"))
+  numbers = tab.texts(css(".exchange:has(.ending) > .question-number"))
   tab.click("Findings")
-  expect tab.texts(css(".column:has(.ending-mark) small")) == marked
-  expect tab.texts(css(".ending-list .question-number")) == marked
-  marked
+  expect tab.texts(css(".column:has(.ending-mark) small")) == numbers
+  expect tab.texts(css(".ending-list .question-number")) == numbers
+  numbers
 }
 
 pub fn tallies(tab: BrowserTab) -> List<Text> {

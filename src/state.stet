@@ -79,8 +79,8 @@ pub data Question {
   text: QuestionText,
   labels: Labels = Labels {},
 
-  // It was reworded since the instructor labeled it. This isn't in `labels`, which a labeler is
-  // sent.
+  // The flag on a question that was reworded since the instructor labeled it. This isn't in
+  // `labels`, which a labeler is sent.
   lost_instructor_label: Bool = false,
 } where not lost_instructor_label or labels.instructor is none
 
@@ -231,7 +231,7 @@ pub State is saved_state.Stored {
 
     kept_moves = tx.keeps_rule(
       "only its interviewer moves an interview, and only into a class that they're a student of",
-      change.keeps_moves(),
+      change.keeps_interview_moves(),
     )
     proved require kept_moves
 
@@ -259,11 +259,11 @@ pub State is saved_state.Stored {
     kept_wordings = tx.keeps_rule("a label never outlives its wording", change.keeps_wordings())
     proved require kept_wordings
 
-    kept_marks = tx.keeps_rule(
-      "a question that loses the instructor's label is marked until it has one again",
-      change.keeps_marks(),
+    kept_flags = tx.keeps_rule(
+      "a question that loses the instructor's label is flagged until it has one again",
+      change.keeps_reworded_flags(),
     )
-    proved require kept_marks
+    proved require kept_flags
 
     kept_revisions = tx.keeps_rule("a question's revision only goes up", change.keeps_revisions())
     proved require kept_revisions

@@ -251,20 +251,20 @@ test "a label never outlives its wording" {
     == (user_id == "ann")
 }
 
-test "a question that loses the instructor's label is marked until it has one again" {
-  is_marked = each(true, false)
-  reworded = Question { position: 1, text: "When?", lost_instructor_label: is_marked }
-  expect is_allowed("ann", db => db.questions.put(("talk", "first"), reworded)) == not is_marked
+test "a question that loses the instructor's label is flagged until it has one again" {
+  is_flagged = each(true, false)
+  reworded = Question { position: 1, text: "When?", lost_instructor_label: is_flagged }
+  expect is_allowed("ann", db => db.questions.put(("talk", "first"), reworded)) == not is_flagged
 
   var before = sample()
   edit_question(edit before, it => { it.labels.instructor = :leading })
   expect is_allowed("ann", before: before, db => db.questions.put(("talk", "first"), reworded))
-    == is_marked
+    == is_flagged
 
   before.questions.put(("talk", "first"), Question { ..reworded, lost_instructor_label: true })
   user_id = each("ann", "bo", "rivke")
   expect is_allowed(user_id, before: before, db => db.questions.put(("talk", "first"), reworded))
-    == is_marked
+    == is_flagged
   labeled = Question { position: 1, text: "When?", labels: Labels { instructor: :open } }
   expect is_allowed(user_id, before: before, db => db.questions.put(("talk", "first"), labeled))
     == (user_id == "rivke")

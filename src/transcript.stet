@@ -205,7 +205,8 @@ export mutation remove(user: User, edit db: State, id: Text, question_id: Text, 
   }
 }
 
-// Puts a question just before another, or last if `before_id` is none.
+// Reorders a question: puts it just before another, or last if `before_id` is none. This is only
+// called `move` because that's the call's address. Everywhere else, it's an interview that moves.
 export mutation move(user: User, edit db: State, id: Text, question_id: Text, before_id: Text?) {
   claim if succeeds { order.is_placed(db, id, question_id, before_id) }
   claim if succeeds { order.keeps_others(old db, db, id, question_id) }
@@ -227,7 +228,7 @@ export mutation move(user: User, edit db: State, id: Text, question_id: Text, be
   _ = access.interview(db, user, id, :write)
   ids = db.questions_in_order(id).map(row => row.0)
   old_next_id = revisions.next_id(db, id, question_id)
-  renumber(edit db, id, with_move(ids, question_id, before_id))
+  renumber(edit db, id, reordered(ids, question_id, before_id))
 
   // Just these three now follow something else, unless it was put back where it stood.
   if before_id != old_next_id {
@@ -242,17 +243,20 @@ export mutation move(user: User, edit db: State, id: Text, question_id: Text, be
   prove order.changes_only_places(old db, db, id)
   prove if rules.has_distinct_places(old db) { order.keeps_track(old db, db) } by {
     if rules.has_distinct_places(old db) {
-      revisions.move_is_tracked(old db, db, id, question_id, old_next_id, before_id)
+      revisions.reordering_is_tracked(old db, db, id, question_id, old_next_id, before_id)
     }
   }
 }
 
-fn with_move(ids: [Text], moved: Text, before_id: Text?) -> List<Text> {
-  from = ids.find(moved) else fail calls.invalid("That question has been removed.")
+fn reordered(ids: [Text], question_id: Text, before_id: Text?) -> List<Text> {
+  from = ids.find(question_id) else fail calls.invalid("That question has been removed.")
   var others: List<Text> = ids
   others.remove(from)
   place = if before_id is some(next) { others.find(next) } else { others.size }
-  others.insert(place else fail calls.invalid("The questions have changed. Try again."), moved)
+  others.insert(
+    place else fail calls.invalid("The questions have changed. Try again."),
+    question_id,
+  )
   others
 }
 

@@ -34,7 +34,7 @@ test "an instructor who is made a student again can't read the answers any more"
   })
 }
 
-test "nobody but the interviewer adds, corrects, moves or removes a question" {
+test "nobody but the interviewer adds, corrects, reorders or removes a question" {
   play(() => {
     class = workshop()
     (first, second) = (pair("Where?", "In Vilne."), pair("When?", "In 1938."))
@@ -84,7 +84,7 @@ test "a question is added once, even if it's sent again after the server is kill
   })
 }
 
-test "a question moves before another or to the end, and a new one still comes last" {
+test "a question is put before another or at the end, and a new one still comes last" {
   play(() => {
     class = workshop()
     id = new_interview(class, [pair("a", "1"), pair("b", "2"), pair("c", "3")])
@@ -101,7 +101,7 @@ test "a question moves before another or to the end, and a new one still comes l
   })
 }
 
-test "a paste, a move and a removal at once each take effect, and keep the rest in order" {
+test "a paste, a reordering and a removal at once each take effect, and keep the rest in order" {
   play(() => {
     class = workshop()
     id = new_interview(class, [pair("a", "1"), pair("b", "2"), pair("c", "3"), pair("d", "4")])

@@ -37,7 +37,7 @@ pub type Mutation =
   | rename_class(Edit<Title>)
   | set_story_length(Edit<StoryLength>)
   | update(Edit<Details>)
-  | move_to(Text)
+  | move_interview(Text)
   | delete(Seen<Outline>)
   | hand_in
   | assign(Text?)
@@ -78,7 +78,7 @@ pub fn mutation_keeps_secrets(
       same_effect(edit a, edit b, user, db => classes.set_story_length(user, edit db, id, change))
     :update(change) =>
       same_effect(edit a, edit b, user, db => interviews.update(user, now, edit db, id, change))
-    :move_to(class_id) => move_keeps_secrets(edit a, edit b, user, id, class_id)
+    :move_interview(class_id) => interview_move_keeps_secrets(edit a, edit b, user, id, class_id)
     :delete(seen) => same_effect(edit a, edit b, user, db => interviews.delete(user, edit db, seen))
     :hand_in => same_effect(edit a, edit b, user, db => assignments.hand_in(user, edit db, id))
     :assign(labeler_id) => same_effect(
@@ -150,7 +150,7 @@ fn correction_keeps_secrets(
 }
 
 // So does this one.
-fn move_keeps_secrets(
+fn interview_move_keeps_secrets(
   edit a: State,
   edit b: State,
   user: User,
@@ -166,7 +166,7 @@ fn move_keeps_secrets(
 
 // These make new ids or loop over rows, so only their replies are compared. transcript.stet claims
 // what the last two save.
-pub type Typing = start(Details) | add(Addition) | move(Text, Text?)
+pub type Typing = start(Details) | add(Addition) | reorder(Text, Text?)
 
 pub fn typing_keeps_secrets(
   edit a: State,
@@ -193,7 +193,7 @@ pub fn typing_keeps_secrets(
       outcome(() => addition.save(user, edit a, edit tx_a)),
       outcome(() => addition.save(user, edit b, edit tx_b)),
     )
-    :move(question_id, before_id) => same_outcome(
+    :reorder(question_id, before_id) => same_outcome(
       outcome(() => transcript.move(user, edit a, id, question_id, before_id)),
       outcome(() => transcript.move(user, edit b, id, question_id, before_id)),
     )

@@ -59,7 +59,7 @@ def check():
     [summary] = timed(instructor, "assignments/in_class", class_id=class_id)
     assert [measure["words"] for measure in summary["measures"]] == [WORDS] * QUESTIONS
 
-    # The move parted the first two questions, and the correction touched two rulings.
+    # The reordering parted the first two questions, and the correction touched two rulings.
     assert summary["lapsed_count"] == 3
     assert sum("ruled" in measure for measure in summary["measures"]) == QUESTIONS - 1 - 3
     timed(instructor, "rulings/withdraw", id=interview_id, question_id=ruled["question_id"], seen=decision)

@@ -24,7 +24,7 @@ view LabelingScreen(id: Text) at "/label/{id}" in Shell {
   live sheet = await Server.labeling.sheet(id)
 
   // The keys act on this question. It's kept as it was when they came to it, since the interviewer
-  // may move, reword or remove it meanwhile.
+  // may reorder, reword or remove it meanwhile.
   var aimed_at: AskedQuestion? = @sheet.questions.get(first_to_label(@sheet.questions))
   live current = @sheet.questions.find_where(it => it.id == @aimed_at?.id)
   var listener = shortcuts.Listener()

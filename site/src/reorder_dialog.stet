@@ -6,15 +6,15 @@ import ../../src/transcript
 import ./speech { Speech }
 
 pub view ReorderDialog(interview_id: Str, exchanges: [Exchange], on.close) {
-  live shown = with_pending_moves(exchanges)
+  live shown = with_pending_order(exchanges)
 
-  // A row stays where it's dropped while its move is being saved.
-  fn with_pending_moves(saved: [Exchange]) -> List<Exchange> {
+  // A row stays where it's dropped while its new place is being saved.
+  fn with_pending_order(saved: [Exchange]) -> List<Exchange> {
     var rows: List<Exchange> = saved
     for call in Server.transcript.move.pending {
       from = rows.find_where(row => row.id == call.args.question_id) else continue
-      moved = rows.remove(from)
-      rows.insert(rows.find_where(row => row.id == call.args.before_id) else rows.size, moved)
+      dropped = rows.remove(from)
+      rows.insert(rows.find_where(row => row.id == call.args.before_id) else rows.size, dropped)
     }
 
     rows

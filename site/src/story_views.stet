@@ -1,4 +1,4 @@
-// How the questions that ended a story are marked and tallied.
+// How the questions that ended a story are shown and tallied.
 import ../../share/kinds { Kind }
 import ../../share/stories { Judgment }
 import ../../src/interviews { Summary }

@@ -1,4 +1,5 @@
-// Lemmas for transcript.stet. They say whose neighbor changes when a question is removed or moved.
+// Lemmas for transcript.stet. They say whose neighbor changes when a question is removed or
+// reordered.
 part of revisions
 
 spec fn revision_of(db: State, key: (Text, Text)) -> Int { db.revisions.row(key) else 0 }
@@ -53,39 +54,39 @@ pub proof fn removal_is_tracked(before: State, after: State, id: Str, removed: T
   }
 }
 
-// A question that a move leaves alone still has the one before it.
+// A question that a reordering leaves alone still has the one before it.
 proof fn stays_behind(
   before: State,
   after: State,
   id: Str,
-  moved: Text,
+  placed: Text,
   from: Text?,
   to: Text?,
   first: Text,
   second: Text,
 ) {
-  require is_move(before, after, id, moved, from, to)
+  require is_reordering(before, after, id, placed, from, to)
   require order.is_placed(before, id, first, second)
-  require from == to or (second != moved and from != second and to != second)
+  require from == to or (second != placed and from != second and to != second)
   claim order.is_placed(after, id, first, second)
 
-  if first == moved {
+  if first == placed {
     prove from == second
-  } else if second == moved {
+  } else if second == placed {
     prove order.is_before(after, id, first, second)
   } else {
     prove order.is_before(after, id, first, second)
-    prove not (order.is_before(after, id, first, moved)
-      and order.is_before(after, id, moved, second))
+    prove not (order.is_before(after, id, first, placed)
+      and order.is_before(after, id, placed, second))
   }
 }
 
-// `moved` stood just before `from`, and now stands just before `to`. It reads the same backward.
-pub spec fn is_move(
+// `placed` stood just before `from`, and now stands just before `to`. It reads the same backward.
+pub spec fn is_reordering(
   before: State,
   after: State,
   id: Str,
-  moved: Text,
+  placed: Text,
   from: Text?,
   to: Text?,
 ) -> Bool {
@@ -95,37 +96,41 @@ pub spec fn is_move(
     and (every other: Text {
       (before.questions.row((id, other)) is none) == (after.questions.row((id, other)) is none)
     })
-    and before.questions.row((id, moved)) is not none
-    and order.keeps_others(before, after, id, moved)
-    and order.keeps_others(after, before, id, moved)
-    and order.is_placed(before, id, moved, from)
-    and order.is_placed(after, id, moved, to)
+    and before.questions.row((id, placed)) is not none
+    and order.keeps_others(before, after, id, placed)
+    and order.keeps_others(after, before, id, placed)
+    and order.is_placed(before, id, placed, from)
+    and order.is_placed(after, id, placed, to)
 }
 
 // A question that's put somewhere else has a new one before it.
-proof fn moved_has_new_neighbor(
+proof fn placed_has_new_neighbor(
   before: State,
   after: State,
   id: Str,
-  moved: Text,
+  placed: Text,
   from: Text?,
   to: Text?,
 ) {
-  require is_move(before, after, id, moved, from, to) and from != to
+  require is_reordering(before, after, id, placed, from, to) and from != to
   claim any other: Text {
-    order.is_placed(before, id, other, moved) != order.is_placed(after, id, other, moved)
+    order.is_placed(before, id, other, placed) != order.is_placed(after, id, other, placed)
   }
 
-  if to is some(next) and order.is_before(before, id, next, moved) {
-    has_neighbor(before, id, next, moved)
+  if to is some(next) and order.is_before(before, id, next, placed) {
+    has_neighbor(before, id, next, placed)
     prove every other: Text {
-      if order.is_placed(before, id, other, moved) { not order.is_before(after, id, other, moved) }
+      if order.is_placed(before, id, other, placed) {
+        not order.is_before(after, id, other, placed)
+      }
     }
   } else if from is some(next) {
-    prove order.is_before(after, id, next, moved)
-    has_neighbor(after, id, next, moved)
+    prove order.is_before(after, id, next, placed)
+    has_neighbor(after, id, next, placed)
     prove every other: Text {
-      if order.is_placed(after, id, other, moved) { not order.is_before(before, id, other, moved) }
+      if order.is_placed(after, id, other, placed) {
+        not order.is_before(before, id, other, placed)
+      }
     }
   }
 }
@@ -154,20 +159,20 @@ spec fn position_of(db: State, id: Str, question_id: Str) -> Int {
   db.questions.row((id, question_id))?.position else 0
 }
 
-pub proof fn move_is_tracked(
+pub proof fn reordering_is_tracked(
   before: State,
   after: State,
   id: Str,
-  moved: Text,
+  placed: Text,
   from: Text?,
   to: Text?,
 ) {
-  require is_move(before, after, id, moved, from, to)
+  require is_reordering(before, after, id, placed, from, to)
     and order.changes_only_places(before, after, id)
   require if from == to {
     raises_only(before, after, id, none, none, none)
   } else {
-    raises_only(before, after, id, moved, from, to)
+    raises_only(before, after, id, placed, from, to)
   }
 
   claim order.keeps_track(before, after)
@@ -175,29 +180,29 @@ pub proof fn move_is_tracked(
   prove every key: (Text, Text) {
     if after.questions.row(key) is not none {
       order.has_same_two_pairs(before, after, key.0, key.1)
-        == (key.0 != id or from == to or (moved != key.1 and from != key.1 and to != key.1))
+        == (key.0 != id or from == to or (placed != key.1 and from != key.1 and to != key.1))
     }
   } by {
     if key.0 != id {
       prove every other: Text {
         order.is_placed(before, key.0, other, key.1) == order.is_placed(after, key.0, other, key.1)
       }
-    } else if from == to or (moved != key.1 and from != key.1 and to != key.1) {
+    } else if from == to or (placed != key.1 and from != key.1 and to != key.1) {
       prove every other: Text {
         order.is_placed(before, id, other, key.1) == order.is_placed(after, id, other, key.1)
       } by {
         if order.is_placed(before, id, other, key.1) {
-          stays_behind(before, after, id, moved, from, to, other, key.1)
+          stays_behind(before, after, id, placed, from, to, other, key.1)
         }
 
         if order.is_placed(after, id, other, key.1) {
-          stays_behind(after, before, id, moved, to, from, other, key.1)
+          stays_behind(after, before, id, placed, to, from, other, key.1)
         }
       }
-    } else if moved == key.1 {
-      moved_has_new_neighbor(before, after, id, moved, from, to)
+    } else if placed == key.1 {
+      placed_has_new_neighbor(before, after, id, placed, from, to)
     } else {
-      prove order.is_placed(before, id, moved, key.1) != order.is_placed(after, id, moved, key.1)
+      prove order.is_placed(before, id, placed, key.1) != order.is_placed(after, id, placed, key.1)
     }
   }
 }
